@@ -1,0 +1,29 @@
+// A mine's message broker, which keeps a qualified officer responsible for every safety channel.
+// README.md describes the protocol.
+
+import cli
+import net
+import tasks
+import server/listener
+import ./broker { Shared }
+import ./session
+
+data Options is cli.Cli {
+  listen: net.Address,  // where clients connect
+}
+
+// The exit code is 2 for a bad option, and 1 for any other failure.
+fn main() {
+  Options { listen: address } = cli.read<Options>("broker")
+  with Shared = broker.share() {
+    has_listened = listener.serve(
+      address.host,
+      address.port,
+      session.options,
+      port => Console.line("listening on {address.line_with_port(port)}"),
+      connection => session.serve(edit connection),
+      session.send_goodbye,
+    )
+    if not has_listened { tasks.quit(1) }
+  }
+}

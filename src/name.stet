@@ -1,0 +1,15 @@
+// The names of clients, channels and qualifications.
+
+const max_size = 64
+
+// A name is one word of a line, and has only one spelling, so it can't pass for another.
+pub type Name = Text where is_name(it)
+
+pub fn is_name(word: Str) -> Bool {
+  1 <= word.size <= max_size
+    and word[0] is 'a'..='z' | '0'..='9'
+    and word.bytes.all(byte => byte is 'a'..='z' | '0'..='9' | '-' | '_' | '.')
+}
+
+expect is_name("gas-north") and is_name("3.east_wing") and is_name("a".repeat(64))
+expect not is_name(each("", "-", "Ann", "a b", "a\n", "é", "a".repeat(65)))
