@@ -2,12 +2,48 @@
 //
 // A chain gives an uncovered channel to an officer, who makes room by passing one of theirs to
 // another, and so on up to an officer who was under their limit.
+part proofs/reshuffle
 
 // `is_qualified` has an item for each channel.
 pub data Officer { limit: Size, is_qualified: List<Bool> }
 
 // For each channel, the officer who is responsible for it.
 pub type Plan = List<Size?>
+
+pub spec fn load(plan: [Size?], officer: Int) -> Int {
+  plan.count(watcher => watcher is some(at) and at == officer)
+}
+
+// Nobody is assigned beyond their qualifications or limit.
+pub spec fn is_allowed(officers: [Officer], plan: [Size?]) -> Bool {
+  (every at in 0..officers.size { officers[at].is_qualified.size == plan.size })
+    and (every channel in 0..plan.size {
+      if plan[channel] is some(at) { at < officers.size and officers[at].is_qualified[channel] }
+    })
+    and (every at in 0..officers.size { load(plan, at) <= officers[at].limit })
+}
+
+pub spec fn keeps_covered(after: [Size?], before: [Size?]) -> Bool {
+  after.size == before.size and every channel in 0..before.size {
+    if before[channel] is not none { after[channel] is not none }
+  }
+}
+
+// Whether `after` is an allowed plan that covers all that `before` does, and more.
+pub spec fn improves(officers: [Officer], after: [Size?], before: [Size?]) -> Bool {
+  is_allowed(officers, after)
+    and keeps_covered(after, before)
+    and any channel in 0..before.size { before[channel] is none and after[channel] is not none }
+}
+
+// No reshuffle can cover any channel that this plan leaves uncovered.
+pub spec fn is_complete(officers: [Officer], plan: [Size?]) -> Bool {
+  every other: Plan { not improves(officers, other, plan) }
+}
+
+spec fn moves_between(after: [Size?], before: [Size?]) -> Int {
+  range_list(0, before.size).count(channel => after.get(channel) != before.get(channel))
+}
 
 data Move { channel: Size, taker: Size }
 
@@ -18,7 +54,19 @@ data Room { moves: Size, passes_on: Move? = none }
 
 // Covers all the channels that can be covered, always taking the shortest chain that's left.
 pub fn cover_all(officers: [Officer], edit plan: Plan) {
-  while cover_one(officers, edit plan) {}
+  proved require is_allowed(officers, plan)
+  claim is_allowed(officers, plan) and is_complete(officers, plan)
+  claim keeps_covered(plan, old plan)
+
+  // Nothing moves unless that covers more.
+  claim plan == old plan or improves(officers, plan, old plan)
+
+  loop {
+    invariant is_allowed(officers, plan) and keeps_covered(plan, old plan)
+    invariant plan == old plan or improves(officers, plan, old plan)
+
+    if not cover_one(officers, edit plan) { return }
+  }
 }
 
 // Covers one more channel by the shortest chain, or returns false if there's none. This is a
@@ -26,16 +74,54 @@ pub fn cover_all(officers: [Officer], edit plan: Plan) {
 //
 // Among chains of one length, the first channel wins, and goes to the least busy officer.
 fn cover_one(officers: [Officer], edit plan: Plan) -> Bool {
+  proved require is_allowed(officers, plan)
+  claim if result { improves(officers, plan, old plan) } else { plan == old plan }
+  claim if not result { is_complete(officers, plan) }
+
+  // No other way to cover more moves fewer channels.
+  claim every other: Plan {
+    if improves(officers, other, old plan) {
+      moves_between(plan, old plan) <= moves_between(other, old plan)
+    }
+  }
+
   loads = count_loads(officers.size, plan)
   var rooms = List.filled_by(officers.size, at => {
     Room { moves: if loads[at] < officers[at].limit { 0 } else { plan.size + 1 } }
   })
 
   for moves in 0..plan.size {
+    invariant plan == old plan and are_ways_sound(officers, plan, rooms)
+    invariant every at in 0..rooms.size { rooms[at].moves <= moves or rooms[at].moves > plan.size }
+    invariant has_searched(officers, plan, rooms, moves)
+
     takers = officers_with_room(rooms, moves, loads)
-    if takers.is_empty() { return false }
+    if takers.is_empty() {
+      prove every at in 0..rooms.size { rooms[at].moves != moves }
+      proof search_is_over(officers, plan, rooms)
+      return false
+    }
 
     for channel in 0..plan.size {
+      invariant plan == old plan and are_ways_sound(officers, plan, rooms)
+      invariant every at in 0..rooms.size {
+        rooms[at].moves <= moves + 1 or rooms[at].moves > plan.size
+      }
+
+      invariant every at in takers { at < rooms.size and rooms[at].moves == moves }
+      invariant every at in 0..rooms.size {
+        if rooms[at].moves == moves { takers.has(at) }
+      }
+
+      invariant has_searched(officers, plan, rooms, moves)
+      invariant every at in 0..rooms.size {
+        every done in 0..channel {
+          if rooms[at].moves == moves and officers[at].is_qualified[done] {
+            plan[done] is some(giver) and rooms[giver].moves <= moves + 1
+          }
+        }
+      }
+
       watcher = plan[channel]
       if watcher is some(giver) and rooms[giver].moves <= moves + 1 { continue }
       taker = takers.first_where(at => officers[at].is_qualified[channel]) else continue
@@ -43,18 +129,25 @@ fn cover_one(officers: [Officer], edit plan: Plan) -> Bool {
       if watcher is some(giver) {
         rooms[giver] = Room { moves: moves + 1, passes_on: Move { channel, taker } }
       } else {
-        make_move(edit plan, rooms, Move { channel, taker })
+        proof no_chain_is_shorter(officers, plan, rooms, moves)
+        make_move(officers, edit plan, rooms, Move { channel, taker })
         return true
       }
     }
   }
 
+  proof search_is_over(officers, plan, rooms)
   false
 }
 
 fn count_loads(officer_count: Size, plan: [Size?]) -> List<Size> {
+  claim result.size == officer_count
+  claim every at in 0..officer_count { result[at] == load(plan, at) }
+
   var loads = List.filled(officer_count, Size(0))
-  for watcher in plan {
+  for channel, watcher in plan {
+    invariant every at in 0..officer_count { loads[at] == load(plan[..channel], at) }
+
     if watcher is some(at) { loads[at] += 1 }
   }
 
@@ -63,8 +156,18 @@ fn count_loads(officer_count: Size, plan: [Size?]) -> List<Size> {
 
 // Returns the officers who can make room in just this many moves, with the least busy first.
 fn officers_with_room(rooms: [Room], moves: Size, loads: [Size]) -> List<Size> {
+  claim every at in result { at < rooms.size and rooms[at].moves == moves }
+  claim every at in 0..rooms.size {
+    if rooms[at].moves == moves { result.has(at) }
+  }
+
   var found = List<Size>()
   for at, room in rooms {
+    invariant every one in found { one < rooms.size and rooms[one].moves == moves }
+    invariant every one in 0..at {
+      if rooms[one].moves == moves { found.has(one) }
+    }
+
     if room.moves == moves { found.push(at) }
   }
 
@@ -73,7 +176,39 @@ fn officers_with_room(rooms: [Room], moves: Size, loads: [Size]) -> List<Size> {
 }
 
 // Makes a move, after those that make room for it.
-fn make_move(edit plan: Plan, rooms: [Room], move: Move) {
-  if rooms[move.taker].passes_on is some(earlier) { make_move(edit plan, rooms, earlier) }
+fn make_move(officers: [Officer], edit plan: Plan, rooms: [Room], move: Move) {
+  proved require is_allowed(officers, plan) and are_ways_sound(officers, plan, rooms)
+  proved require is_possible(officers, plan, rooms, move)
+  proved require if plan[move.channel] is some(giver) {
+    rooms[giver].moves > rooms[move.taker].moves
+  }
+
+  claim is_allowed(officers, plan) and keeps_covered(plan, old plan)
+  claim plan[move.channel] == move.taker
+  claim moves_between(plan, old plan) <= rooms[move.taker].moves + 1
+
+  // Of the officers who are further from having room, only the giver is affected.
+  claim every channel in 0..plan.size {
+    if channel != move.channel and plan[channel] != (old plan)[channel] {
+      (old plan)[channel] is some(at) and rooms[at].moves <= rooms[move.taker].moves
+    }
+  }
+
+  claim every at in 0..officers.size {
+    if rooms[at].moves > rooms[move.taker].moves {
+      load(plan, at) == load(old plan, at) - Int((old plan)[move.channel] == Size(at))
+    }
+  }
+
+  if rooms[move.taker].passes_on is some(earlier) { make_move(officers, edit plan, rooms, earlier) }
+  prove load(plan, move.taker) < officers[move.taker].limit
+  prove moves_between(plan, old plan) <= rooms[move.taker].moves
+  prove plan[move.channel] == (old plan)[move.channel]
+  spec before = plan
   plan[move.channel] = move.taker
+  proof one_move_adds_one(plan, before, old plan, move.channel)
+  prove every at in 0..officers.size {
+    load(plan, at)
+      == load(before, at) - Int(before[move.channel] == Size(at)) + Int(at == move.taker)
+  }
 }
