@@ -1,0 +1,115 @@
+// Who is on duty, and who is responsible for each channel. A channel here is a position in the
+// mine's list of channels.
+import ./name { Name }
+import ./reshuffle { Officer, Plan, is_allowed, is_complete, keeps_covered, load }
+
+pub data Duty { officer: Name, limit: Size, qualifications: Set<Name> }
+
+pub type Roster {
+  pub readonly needs: List<Name>,  // The qualification that each channel needs.
+  pub readonly duties: List<Duty> = [],
+  officers: List<Officer> = [],  // The same as `duties`, in the form that a reshuffle searches.
+  pub readonly plan: Plan,
+}
+  claim @plan.size == @needs.size and @officers.size == @duties.size
+  claim every at in 0..@duties.size { describes(@officers[at], @duties[at], @needs) }
+
+  // Nobody is on duty twice, which would get around their limit.
+  claim every at in 0..@duties.size {
+    every earlier in 0..at { @duties[earlier].officer != @duties[at].officer }
+  }
+
+  // Nobody is assigned beyond their qualifications or limit.
+  claim is_allowed(@officers, @plan)
+
+  // A channel is uncovered only when no reshuffle can cover it.
+  claim is_complete(@officers, @plan)
+
+spec fn describes(officer: Officer, duty: Duty, needs: [Name]) -> Bool {
+  officer.limit == duty.limit
+    and officer.is_qualified.size == needs.size
+    and every channel in 0..needs.size {
+      officer.is_qualified[channel] == duty.qualifications.has(needs[channel])
+    }
+}
+
+pub fn Roster.new(take needs: List<Name>) -> Roster {
+  claim result.needs == needs and result.duties.is_empty()
+
+  plan: Plan = List.filled(needs.size, none)
+  Roster { needs, plan }
+}
+
+fn Roster.position(self, officer: Name) -> Size? {
+  @duties.find_where(duty => duty.officer == officer)
+}
+
+pub fn Roster.is_on_duty(self, officer: Name) -> Bool {
+  claim result == any duty in @duties { duty.officer == officer }
+
+  @position(officer) is not none
+}
+
+// Returns the officer who is responsible for a channel.
+pub fn Roster.watcher(self, channel: Size) -> Name? {
+  require channel < @needs.size
+  claim if @plan[channel] is some(at) { result == @duties[at].officer } else { result is none }
+  claim if result is some(officer) {
+    any duty in @duties {
+      duty.officer == officer and duty.qualifications.has(@needs[channel])
+    }
+  }
+
+  @duties[try @plan[channel]].officer
+}
+
+// Returns false if the officer is on duty already.
+pub fn Roster.start_duty(edit self, take duty: Duty) -> Bool {
+  claim result == not (old self).is_on_duty(duty.officer)
+  claim @duties == if result { old @duties + [duty] } else { old @duties }
+  claim @needs == old @needs and keeps_covered(@plan, old @plan)
+
+  if @is_on_duty(duty.officer) { return false }
+  is_qualified = @needs.map(need => duty.qualifications.has(need))
+  prove load(@plan, @officers.size) == 0
+  @officers.push(Officer { limit: duty.limit, is_qualified })
+  @duties.push(duty)
+  reshuffle.cover_all(@officers, edit @plan)
+  true
+}
+
+// Takes an officer off duty at once, whatever that leaves uncovered.
+pub fn Roster.end_duty(edit self, officer: Name) {
+  claim not @is_on_duty(officer)
+  claim every duty in old @duties { duty.officer == officer or @duties.has(duty) }
+  claim @needs == old @needs
+
+  // Only their own channels can be left uncovered.
+  claim every channel in 0..@needs.size {
+    if (old self).watcher(channel) is some(watcher) and watcher != officer {
+      @plan[channel] is not none
+    }
+  }
+
+  gone = @position(officer) else return
+  @duties.remove(gone)
+  @officers.remove(gone)
+  @plan = without_officer(@plan, gone)
+  reshuffle.cover_all(@officers, edit @plan)
+}
+
+// Uncovers an officer's channels, and closes the gap in the officers' positions.
+fn without_officer(plan: [Size?], gone: Size) -> Plan {
+  claim result.size == plan.size
+  claim every channel in 0..plan.size { result[channel] == renumber(plan[channel], gone) }
+  claim every at: Size {
+    load(result, at) == load(plan, if at < gone { at } else { at + 1 })
+  }
+
+  plan.map(watcher => renumber(watcher, gone))
+}
+
+fn renumber(watcher: Size?, gone: Size) -> Size? {
+  at = try watcher
+  if at == gone { none } else if at > gone { at - 1 } else { at }
+}
