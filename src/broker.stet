@@ -2,27 +2,49 @@
 // other client sees it half done, and a panic leaves the state as it was.
 import shared_state { SharedState, Table, Tx, Visitor }
 import tasks
+import ./channels { Channel }
 import ./command { Command, Refusal }
+import ./feed { Feed }
 import ./name { Name }
 import ./outbox { Lines, Outbox }
+import ./roster { Roster }
 
 const output_added = tasks.Notify.new()
 
 pub shared port Shared = SharedState<Broker>
 
-pub type Broker { outboxes: Table<Name, Outbox> = Table() }
+// What's Frozen isn't copied by a change that leaves it alone.
+pub type Broker {
+  channels: Frozen<List<Name>>,  // In the roster's order.
+  roster: Frozen<Roster>,
+  feeds: Table<Name, Feed>,
+  outboxes: Table<Name, Outbox> = Table(),
+}
+
+fn Broker.new(channels: [Channel]) -> Broker {
+  var feeds = Table<Name, Feed>()
+  for position, channel in channels { feeds.put(channel.name, Feed(position)) }
+  Broker {
+    channels: Frozen.of(channels.map(channel => channel.name)),
+    roster: Frozen.of(Roster(channels.map(channel => channel.needs))),
+    feeds,
+  }
+}
 
 fn Broker.visit_tables(edit self, edit visitor: Visitor) {
+  @feeds.visit(edit visitor)
   @outboxes.visit_with_rows(edit visitor, Outbox.visit_tables)
 }
 
-pub fn share() -> SharedState<Broker> { shared_state.new(Broker {}, Broker.visit_tables) }
+pub fn share(channels: [Channel]) -> SharedState<Broker> {
+  shared_state.new(Broker(channels), Broker.visit_tables)
+}
 
 // Returns false if someone who is connected has that name.
 pub fn Broker.connect(edit self, edit tx: Tx, client: Name) -> Bool {
   if @outboxes.has(client) { return false }
   @outboxes.put(client, Outbox())
-  @tell(edit tx, client, Frozen.of("ok hello\n"))
+  @tell(edit tx, client, Frozen.of("{@board()}ok hello\n"))
   true
 }
 
@@ -32,6 +54,10 @@ pub fn Broker.disconnect(edit self, client: Name) { @outboxes.remove(client) }
 pub fn Broker.run(edit self, edit tx: Tx, client: Name, command: Command) {
   reply = match command {
     :ping => "ping"
+    :status => {
+      @tell(edit tx, client, Frozen.of(@board()))
+      "status"
+    }
     :quit => "quit"
   }
 
@@ -41,6 +67,24 @@ pub fn Broker.run(edit self, edit tx: Tx, client: Name, command: Command) {
 
 pub fn Broker.refuse(edit self, edit tx: Tx, client: Name, refusal: Refusal) {
   @tell(edit tx, client, Frozen.of("error {refusal.code}\n"))
+}
+
+// Says who is responsible for each channel, and the number of its next message.
+fn Broker.board(self) -> Text {
+  var lines = ""
+  for position, channel in @channels.value {
+    number = @feeds.at(channel).next_number
+    lines.add("{coverage_line(channel, number, @roster.watcher(position))}\n")
+  }
+
+  lines
+}
+
+fn coverage_line(channel: Name, number: Int, watcher: Name?) -> Text {
+  match watcher {
+    some(officer) => "covered {channel} {number} {officer}"
+    none => "uncovered {channel} {number}"
+  }
 }
 
 fn Broker.tell(edit self, edit tx: Tx, client: Name, lines: Lines) {

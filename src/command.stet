@@ -3,7 +3,7 @@ import ./name { Name }
 
 pub const max_line_size = 4096
 
-pub type Command = ping | quit
+pub type Command = ping | status | quit
 
 // Why a command did nothing.
 pub table Refusal | code: Str {
@@ -20,6 +20,7 @@ pub fn parse_hello(line: [u8]) -> Name? {
 pub fn parse(line: [u8]) -> Command? {
   match (try line.utf8()).words().list() {
     ["ping"] => :ping
+    ["status"] => :status
     ["quit"] => :quit
     else => none
   }

@@ -2,20 +2,30 @@
 // README.md describes the protocol.
 
 import cli
+import io
 import net
 import tasks
+import server/config
 import server/listener
 import ./broker { Shared }
+import ./channels { Channel }
 import ./session
 
-data Options is cli.Cli {
+data Options {
   listen: net.Address,  // where clients connect
+  channels: cli.File,   // the file that lists each channel and the qualification that it needs
 }
 
-// The exit code is 2 for a bad option, and 1 for any other failure.
+Options is cli.Cli { channels as "--channels" }
+
+fn load_channels(file: cli.File) -> List<Channel> {
+  channels.parse(io.read_text(file.path())) catch e { fail config.exit_error(2, "{file}: {e}") }
+}
+
+// The exit code is 2 for a bad option or file of channels, and 1 for any other failure.
 fn main() {
-  Options { listen: address } = cli.read<Options>("broker")
-  with Shared = broker.share() {
+  Options { listen: address, channels: file } = cli.read<Options>("broker")
+  with Shared = broker.share(load_channels(file)) {
     has_listened = listener.serve(
       address.host,
       address.port,

@@ -1,10 +1,15 @@
 // These tests run the real main on a simulated network and clock, so a wait takes no time and a
 // race can be repeated.
 import tasks
-import server/scenarios { checkpoint, close, send_sigterm, write_bytes }
+import server/scenarios { checkpoint, close, run_command, send_sigterm, write_bytes }
 
 fn with_broker(scenario: fn()) {
-  scenarios.run(main, settings: ["--listen", "127.0.0.1:8090"], scenario)
+  scenarios.run(
+    main,
+    settings: ["--listen", "127.0.0.1:8090", "--channels", "mine.channels"],
+    files: [("mine.channels", "north gas\nsouth gas\nbelt fire\n")],
+    scenario,
+  )
 }
 
 // Sends text on a client's connection, which stays open, and returns what arrives within a second.
@@ -14,6 +19,22 @@ fn receive(client: Str) -> Text { send(client, "") }
 
 fn connect(client: Str) {
   expect send(client, "hello {client}\n").ends_with("ok hello\n")
+}
+
+test "a newcomer is told which channels are uncovered, and can ask again" with scenarios {
+  with_broker(() => {
+    board = "uncovered north 1\nuncovered south 1\nuncovered belt 1\n"
+    expect send("ann", "hello ann\n") == "{board}ok hello\n"
+    expect send("ann", "status\n") == "{board}ok status\n"
+  })
+}
+
+test "a bad or missing file of channels stops the start" with scenarios {
+  scenarios.run(main, autostart: false, files: [("bad", "north gas\nsouth\n")], () => {
+    bad = run_command("--listen 127.0.0.1:8090 --channels bad")
+    expect bad.exit_code == 2 and bad.stderr.contains("line 2 should be")
+    expect run_command("--listen 127.0.0.1:8090 --channels missing").exit_code == 2
+  })
 }
 
 test "a first line that isn't a hello closes the connection" with scenarios {

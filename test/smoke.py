@@ -5,8 +5,11 @@ import socket
 import subprocess
 
 port = int(os.environ["PORT"])
+with open("channels", "w") as file:
+    file.write("north gas\n")
 broker = subprocess.Popen(
-    [os.environ["PROGRAM"], "--listen", f"127.0.0.1:{port}"], stdout=subprocess.PIPE
+    [os.environ["PROGRAM"], "--listen", f"127.0.0.1:{port}", "--channels", "channels"],
+    stdout=subprocess.PIPE,
 )
 try:
     assert broker.stdout.readline().startswith(b"listening on")
