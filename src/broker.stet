@@ -7,7 +7,7 @@ import ./command { Command, Refusal }
 import ./feed { Feed }
 import ./name { Name }
 import ./outbox { Lines, Outbox }
-import ./roster { Roster }
+import ./roster { Duty, Roster }
 
 const output_added = tasks.Notify.new()
 
@@ -48,17 +48,29 @@ pub fn Broker.connect(edit self, edit tx: Tx, client: Name) -> Bool {
   true
 }
 
-pub fn Broker.disconnect(edit self, client: Name) { @outboxes.remove(client) }
+pub fn Broker.disconnect(edit self, edit tx: Tx, client: Name) {
+  @outboxes.remove(client)
+  @end_duty(edit tx, client)
+}
 
 // Carries out a command. Its one reply follows whatever else it makes the broker send.
-pub fn Broker.run(edit self, edit tx: Tx, client: Name, command: Command) {
+pub fn Broker.run(edit self, edit tx: Tx, client: Name, command: Command) fails Refusal {
   reply = match command {
     :ping => "ping"
     :status => {
       @tell(edit tx, client, Frozen.of(@board()))
       "status"
     }
-    :quit => "quit"
+    :duty(limit, qualifications) => {
+      @start_duty(edit tx, Duty { officer: client, limit, qualifications })
+
+      // The number of channels that they're qualified for lets an officer notice a typo.
+      "duty {@roster.needs.count(need => qualifications.has(need))}"
+    }
+    :quit => {
+      @end_duty(edit tx, client)
+      "quit"
+    }
   }
 
   @tell(edit tx, client, Frozen.of("ok {reply}\n"))
@@ -67,6 +79,43 @@ pub fn Broker.run(edit self, edit tx: Tx, client: Name, command: Command) {
 
 pub fn Broker.refuse(edit self, edit tx: Tx, client: Name, refusal: Refusal) {
   @tell(edit tx, client, Frozen.of("error {refusal.code}\n"))
+}
+
+fn Broker.start_duty(edit self, edit tx: Tx, take duty: Duty) fails Refusal {
+  var roster = copy @roster.value
+  if not roster.start_duty(duty) { fail Refusal.already_on_duty }
+  @adopt(edit tx, roster)
+}
+
+fn Broker.end_duty(edit self, edit tx: Tx, client: Name) {
+  if not @roster.is_on_duty(client) { return }
+  var roster = copy @roster.value
+  roster.end_duty(client)
+  @adopt(edit tx, roster)
+}
+
+// The only way that the roster changes. Everyone is told of each channel that changes hands, along
+// with the number of the first message that the change applies to.
+fn Broker.adopt(edit self, edit tx: Tx, take roster: Roster) {
+  var news = ""
+  for position, channel in @channels.value {
+    before = @roster.watcher(position)
+    after = roster.watcher(position)
+    if after == before { continue }
+
+    number = @feeds.at(channel).next_number
+    line = if before is some(giver) and after is some(taker) {
+      "handover {channel} {number} {giver} {taker}"
+    } else {
+      coverage_line(channel, number, after)
+    }
+
+    news.add("{line}\n")
+    tx.log_after_commit("{line}")
+  }
+
+  @roster = Frozen.of(roster)
+  if not news.is_empty() { @tell_everyone(edit tx, Frozen.of(news)) }
 }
 
 // Says who is responsible for each channel, and the number of its next message.
@@ -85,6 +134,10 @@ fn coverage_line(channel: Name, number: Int, watcher: Name?) -> Text {
     some(officer) => "covered {channel} {number} {officer}"
     none => "uncovered {channel} {number}"
   }
+}
+
+fn Broker.tell_everyone(edit self, edit tx: Tx, lines: Lines) {
+  for client in @outboxes.keys() { @tell(edit tx, client, lines) }
 }
 
 fn Broker.tell(edit self, edit tx: Tx, client: Name, lines: Lines) {

@@ -21,6 +21,16 @@ fn connect(client: Str) {
   expect send(client, "hello {client}\n").ends_with("ok hello\n")
 }
 
+// Puts each officer on duty, and drops what they've been sent so far.
+fn staff(duties: [(Str, Str)]) {
+  for (officer, duty) in duties {
+    connect(officer)
+    expect send(officer, "duty {duty}\n").contains("ok duty")
+  }
+
+  for (officer, _) in duties { _ = receive(officer) }
+}
+
 test "a newcomer is told which channels are uncovered, and can ask again" with scenarios {
   with_broker(() => {
     board = "uncovered north 1\nuncovered south 1\nuncovered belt 1\n"
@@ -70,6 +80,36 @@ test "of clients that ask for one name at once, one gets it" with scenarios {
     replies = simulate(only: [], () => tasks.map_index(3, i => send("client-{i}", "hello ann\n")))
     expect replies.count(reply => reply.ends_with("ok hello\n")) == 1
     expect replies.count(reply => reply == "error name-taken\n") == 2
+  })
+}
+
+test "everyone is told what an officer takes on" with scenarios {
+  with_broker(() => {
+    connect("desk")
+    connect("ann")
+    expect send("ann", "duty 1 gas\n") == "covered north 1 ann\nok duty 2\n"
+    expect send("ann", "duty 3 gas fire\n") == "error already-on-duty\n"
+    expect receive("desk") == "covered north 1 ann\n"
+  })
+}
+
+test "a dropped officer's channel is covered along a chain" with scenarios {
+  with_broker(() => {
+    staff([("ann", "1 gas"), ("dan", "1 gas"), ("bob", "1 gas fire"), ("cat", "1 fire")])
+    close("ann")
+    expect receive("dan") == "handover north 1 ann bob\nhandover belt 1 bob cat\n"
+  })
+}
+
+test "everyone is told of a channel that can't be covered, and when it is again" with scenarios {
+  with_broker(() => {
+    staff([("ann", "1 fire"), ("bob", "5 gas")])
+    connect("desk")
+    expect send("ann", "quit\n") == "uncovered belt 1\nok quit\n"
+    staff([("cat", "1 fire")])
+    for client in ["bob", "desk"] {
+      expect receive(client) == "uncovered belt 1\ncovered belt 1 cat\n"
+    }
   })
 }
 

@@ -24,7 +24,7 @@ pub const options: listener.Options = listener.Options {
 unique type Member { client: Name } cleanup disconnect(client)
 
 fn disconnect(client: Name) {
-  shared_state.change(Shared, (state, _) => state.disconnect(client))
+  shared_state.change(Shared, (state, tx) => state.disconnect(edit tx, client))
 }
 
 pub fn serve(edit connection: Connection) {
@@ -55,11 +55,14 @@ pub fn serve(edit connection: Connection) {
 
 // A mistyped command is only refused, since closing the connection would take an officer off duty.
 fn run_line(client: Name, line: [u8]) {
-  parsed = command.parse(line)
-  shared_state.change(Shared, (state, tx) => match parsed {
-    some(request) => state.run(edit tx, client, request)
-    none => state.refuse(edit tx, client, :bad_command)
-  })
+  request = command.parse(line) else return refuse(client, :bad_command)
+  shared_state.change(Shared, (state, tx) => state.run(edit tx, client, request)) catch refusal {
+    refuse(client, refusal)
+  }
+}
+
+fn refuse(client: Name, refusal: Refusal) {
+  shared_state.change(Shared, (state, tx) => state.refuse(edit tx, client, refusal))
 }
 
 fn send_all(edit connection: Connection, all: [Lines]) {
