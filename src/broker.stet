@@ -4,7 +4,7 @@ import shared_state { SharedState, Table, Tx, Visitor }
 import tasks
 import ./channels { Channel }
 import ./command { Command, Refusal }
-import ./feed { Feed }
+import ./feed { Delivery, Feed }
 import ./name { Name }
 import ./outbox { Lines, Outbox }
 import ./roster { Duty, Roster }
@@ -50,6 +50,10 @@ pub fn Broker.connect(edit self, edit tx: Tx, client: Name) -> Bool {
 
 pub fn Broker.disconnect(edit self, edit tx: Tx, client: Name) {
   @outboxes.remove(client)
+  for channel in @feeds.keys_where((_, feed) => feed.listeners.has(client)) {
+    @feeds.at_to_edit(channel).unlisten(client)
+  }
+
   @end_duty(edit tx, client)
 }
 
@@ -61,6 +65,17 @@ pub fn Broker.run(edit self, edit tx: Tx, client: Name, command: Command) fails 
       @tell(edit tx, client, Frozen.of(@board()))
       "status"
     }
+    :listen(channel) => {
+      edit feed = @feeds.get_to_edit(channel) else fail Refusal.no_such_channel
+      feed.listen(client)
+      "listen {channel} {feed.next_number}"
+    }
+    :unlisten(channel) => {
+      edit feed = @feeds.get_to_edit(channel) else fail Refusal.no_such_channel
+      feed.unlisten(client)
+      "unlisten {channel}"
+    }
+    :post(channel, text) => @post(edit tx, client, channel, text)
     :duty(limit, qualifications) => {
       @start_duty(edit tx, Duty { officer: client, limit, qualifications })
 
@@ -79,6 +94,22 @@ pub fn Broker.run(edit self, edit tx: Tx, client: Name, command: Command) fails 
 
 pub fn Broker.refuse(edit self, edit tx: Tx, client: Name, refusal: Refusal) {
   @tell(edit tx, client, Frozen.of("error {refusal.code}\n"))
+}
+
+// Returns the reply, which tells the sender who is responsible, or that nobody is.
+fn Broker.post(edit self, edit tx: Tx, sender: Name, channel: Name, text: Str) -> Text
+    fails Refusal {
+  edit feed = @feeds.get_to_edit(channel) else fail Refusal.no_such_channel
+  watcher = @roster.watcher(feed.position)
+  Delivery { number, recipients } = feed.publish(watcher)
+
+  marked: Lines = Frozen.of("message {channel} {number} responsible {sender} {text}\n")
+  plain: Lines = Frozen.of("message {channel} {number} copy {sender} {text}\n")
+  for one in recipients {
+    @tell(edit tx, one.client, if one.is_responsible { marked } else { plain })
+  }
+
+  "post {channel} {number} {watcher else "-"}"
 }
 
 fn Broker.start_duty(edit self, edit tx: Tx, take duty: Duty) fails Refusal {

@@ -2,13 +2,23 @@
 import ./name { Name }
 
 pub const max_line_size = 4096
+const max_message_size = 1000
 
-pub type Command = ping | status | duty(limit: Size, qualifications: Set<Name>) | quit
+pub type Command =
+  | ping
+  | status
+  | listen(channel: Name)
+  | unlisten(channel: Name)
+  | post(channel: Name, text: Text)
+  | duty(limit: Size, qualifications: Set<Name>)
+  | quit
 
 // Why a command did nothing.
 pub table Refusal | code: Str {
   bad_command     | "bad-command"
   name_taken      | "name-taken"
+  bad_message     | "bad-message"
+  no_such_channel | "no-such-channel"
   already_on_duty | "already-on-duty"
 }
 
@@ -18,15 +28,36 @@ pub fn parse_hello(line: [u8]) -> Name? {
   Name.of(client)
 }
 
-pub fn parse(line: [u8]) -> Command? {
-  words = (try line.utf8()).words().list()
+pub fn parse(line: [u8]) -> Command fails Refusal {
+  text = line.utf8() else fail Refusal.bad_command
+  command = parse_text(text) else fail Refusal.bad_command
+  if command is :post(_, message) and not is_message(message) { fail Refusal.bad_message }
+  command
+}
+
+// With a control character, such as CR, a message could pass for a line of the broker's own.
+fn is_message(text: Str) -> Bool {
+  1 <= text.size <= max_message_size and not text.char_list().any(char => char.is_unsafe_to_print())
+}
+
+fn parse_text(line: Str) -> Command? {
+  words = line.words().list()
   match words {
     ["ping"] => :ping
     ["status"] => :status
+    ["listen", channel] => :listen(try Name.of(channel))
+    ["unlisten", channel] => :unlisten(try Name.of(channel))
+    ["post", channel, ..] => :post(try Name.of(channel), after_word(after_word(line)))
     ["duty", limit, _, ..] => parse_duty(limit, words[2..])
     ["quit"] => :quit
     else => none
   }
+}
+
+// Returns what follows the first word, without the blanks around it.
+fn after_word(text: Str) -> Str {
+  trimmed = text.trim()
+  trimmed[(trimmed.bytes.find_where(byte => byte.is_space()) else trimmed.size)..].trim()
 }
 
 fn parse_duty(digits: Str, words: [Str]) -> Command? {
@@ -41,8 +72,19 @@ fn parse_duty(digits: Str, words: [Str]) -> Command? {
 expect parse_hello("hello ann") == "ann"
 expect parse_hello(each("hello", "hello Ann", "hello ann bob", "ping", "")) is none
 expect parse(" ping ") == :ping
-expect parse(each("", "ping 1", "PING", "hello ann")) is none
-expect parse("duty 2 gas fire gas") == :duty(2, Set.of([Name("gas"), Name("fire")]))
+expect parse(each("", "ping 1", "PING", "hello ann", "listen", "post")) fails :bad_command
+expect parse([0xff]) fails :bad_command
 
-expect parse("duty {each("", "2", "gas", "0 gas", "-1 gas", "1 Gas", "{"9".repeat(30)} gas")}")
-  is none
+expect parse("duty 2 gas fire gas") == :duty(2, Set.of([Name("gas"), Name("fire")]))
+expect parse("duty {each("", "2", "gas", "0 gas", "-1 gas", "1 Gas")}") fails :bad_command
+expect parse("duty {"9".repeat(30)} gas") fails :bad_command
+
+expect parse(" post  post\tCH₄ at  2% ") == :post("post", "CH₄ at  2%")
+expect parse("post gas {"x".repeat(1000)}") == :post("gas", "x".repeat(1000))
+expect parse("post gas {each("", "a\rb", "a\u{1b}[2K", "x".repeat(1001))}") fails :bad_message
+
+test "any line is a command or is refused" (start: u8, rest: List<u8>) {
+  verb = ["", "post gas ", "duty ", "listen "][start % 4]
+  request = parse(concat([verb, rest])) catch _ { return }
+  if request is :post(_, text) { expect text.bytes.all(byte => byte >= ' ') }
+}

@@ -1,8 +1,49 @@
-// One channel's numbered messages.
+// One channel's listeners and numbered messages.
+import ./name { Name }
 
 pub type Feed {
   pub readonly position: Size,  // The channel's position in the roster.
   pub readonly next_number: Int = 1,
+  pub readonly listeners: Set<Name> = Set(),
 }
+  // No number is used twice.
+  claim every method { @next_number >= old @next_number }
+
+pub data Recipient { client: Name, is_responsible: Bool }
+pub data Delivery { number: Int, recipients: List<Recipient> }
 
 pub fn Feed.new(position: Size) -> Feed { Feed { position } }
+
+pub fn Feed.listen(edit self, client: Name) { @listeners.add(client) }
+
+pub fn Feed.unlisten(edit self, client: Name) { @listeners.swap_remove(client) }
+
+// Numbers a message, and says who gets it. The watcher does, whether or not they asked to listen.
+pub fn Feed.publish(edit self, watcher: Name?) -> Delivery {
+  claim result.number == old @next_number and @next_number == result.number + 1
+
+  // Only the watcher's copy is marked, and there's one of those if the channel is covered.
+  claim every one in result.recipients { one.is_responsible == (watcher == one.client) }
+  claim result.recipients.count(one => one.is_responsible) == Int(watcher is not none)
+
+  // Each listener gets one copy, and nobody else gets any.
+  claim every client: Name {
+    result.recipients.count(one => one.client == client)
+      == Int(@listeners.has(client) or watcher == client)
+  }
+
+  var recipients = List<Recipient>()
+  if watcher is some(client) { recipients.push(Recipient { client, is_responsible: true }) }
+  for client in @listeners {
+    invariant every other: Name {
+      recipients.count(one => one.client == other)
+        == Int((@listeners.has(other) and not _rest.has(other)) or watcher == other)
+    }
+
+    if watcher != client { recipients.push(Recipient { client, is_responsible: false }) }
+  }
+
+  number = @next_number
+  @next_number += 1
+  Delivery { number, recipients }
+}

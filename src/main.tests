@@ -113,6 +113,72 @@ test "everyone is told of a channel that can't be covered, and when it is again"
   })
 }
 
+test "listeners get a copy of each message, and the officer gets the marked one" with scenarios {
+  with_broker(() => {
+    staff([("ann", "1 fire")])
+    for client in ["desk", "sensor"] { connect(client) }
+    expect send("desk", "listen belt\nlisten belt\n") == "ok listen belt 1\n".repeat(2)
+    expect send("sensor", "post belt smoke at  drive 2\n") == "ok post belt 1 ann\n"
+    expect receive("ann") == "message belt 1 responsible sensor smoke at  drive 2\n"
+    expect receive("desk") == "message belt 1 copy sensor smoke at  drive 2\n"
+
+    expect send("ann", "listen belt\n") == "ok listen belt 2\n"
+    expect send("desk", "unlisten belt\n") == "ok unlisten belt\n"
+    expect send("sensor", "post belt clear\n") == "ok post belt 2 ann\n"
+    expect receive("ann") == "message belt 2 responsible sensor clear\n"
+    expect receive("desk") == ""
+  })
+}
+
+test "a message on an uncovered channel is copied, and its sender is warned" with scenarios {
+  with_broker(() => {
+    connect("desk")
+    expect send("desk", "listen north\npost north leak\n")
+      == "ok listen north 1\nmessage north 1 copy desk leak\nok post north 1 -\n"
+    expect send("desk", "{each("listen west", "unlisten west", "post west leak")}\n")
+      == "error no-such-channel\n"
+  })
+}
+
+test "a name that's used again doesn't inherit what it listened to" with scenarios {
+  with_broker(() => {
+    connect("desk")
+    _ = send("desk", "listen north\n")
+    close("desk")
+    connect("desk")
+    expect send("desk", "post north leak\n") == "ok post north 1 -\n"
+  })
+}
+
+// The numbers of the messages that are marked as the reader's responsibility.
+fn marked_numbers(output: Str) -> List<Int> {
+  output.lines().filter_map(line => {
+    ["message", _, number, "responsible", ..] = line.words().list() else return none
+    number.to_int()
+  })
+}
+
+// Checks that `leave` hands the belt from ann to bob between two messages, while two sensors post.
+fn check_handover_in_a_race(leave: Str) {
+  staff([("ann", "1 fire"), ("bob", "1 fire")])
+  for client in ["left", "right", "desk"] { connect(client) }
+  _ = send("desk", "listen belt\n")
+
+  posts = "post belt smoke\n".repeat(3)
+  steps = [("left", posts), ("ann", "ping\n{leave}\n"), ("right", posts)]
+  replies = simulate(only: [], () => tasks.map(steps, ((client, text)) => send(client, text)))
+
+  anns = marked_numbers(replies[1])
+  expect anns + marked_numbers(receive("bob")) == [1, 2, 3, 4, 5, 6]
+
+  seen = receive("desk").lines().map(line => Text(line))
+  expect seen.size == 7 and seen[anns.size] == "handover belt {anns.size + 1} ann bob"
+}
+
+test "a handover falls between two messages when an officer quits" with scenarios {
+  with_broker(() => check_handover_in_a_race("quit"))
+}
+
 test "a shutdown tells clients, and doesn't wait for them" with scenarios {
   with_broker(() => {
     connect("ann")

@@ -55,8 +55,10 @@ pub fn serve(edit connection: Connection) {
 
 // A mistyped command is only refused, since closing the connection would take an officer off duty.
 fn run_line(client: Name, line: [u8]) {
-  request = command.parse(line) else return refuse(client, :bad_command)
-  shared_state.change(Shared, (state, tx) => state.run(edit tx, client, request)) catch refusal {
+  {
+    request = command.parse(line)
+    shared_state.change(Shared, (state, tx) => state.run(edit tx, client, request))
+  } catch refusal {
     refuse(client, refusal)
   }
 }
