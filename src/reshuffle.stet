@@ -57,6 +57,7 @@ pub fn cover_all(officers: [Officer], edit plan: Plan) {
   proved require is_allowed(officers, plan)
   claim is_allowed(officers, plan) and is_complete(officers, plan)
   claim keeps_covered(plan, old plan)
+  claim terminates
 
   // Nothing moves unless that covers more.
   claim plan == old plan or improves(officers, plan, old plan)
@@ -65,7 +66,11 @@ pub fn cover_all(officers: [Officer], edit plan: Plan) {
     invariant is_allowed(officers, plan) and keeps_covered(plan, old plan)
     invariant plan == old plan or improves(officers, plan, old plan)
 
+    decreases uncovered_count(plan)
+
+    spec before = plan
     if not cover_one(officers, edit plan) { return }
+    proof fewer_are_uncovered(plan, before, plan.size)
   }
 }
 
@@ -185,6 +190,8 @@ fn make_move(officers: [Officer], edit plan: Plan, rooms: [Room], move: Move) {
 
   claim is_allowed(officers, plan) and keeps_covered(plan, old plan)
   claim plan[move.channel] == move.taker
+  claim terminates
+  decreases rooms[move.taker].moves
   claim moves_between(plan, old plan) <= rooms[move.taker].moves + 1
 
   // Of the officers who are further from having room, only the giver is affected.
@@ -200,6 +207,7 @@ fn make_move(officers: [Officer], edit plan: Plan, rooms: [Room], move: Move) {
     }
   }
 
+  // allow(deep-input): a chain has no more moves than there are channels.
   if rooms[move.taker].passes_on is some(earlier) { make_move(officers, edit plan, rooms, earlier) }
   prove load(plan, move.taker) < officers[move.taker].limit
   prove moves_between(plan, old plan) <= rooms[move.taker].moves

@@ -199,3 +199,17 @@ proof fn one_move_adds_one(after: [Size?], before: [Size?], start: [Size?], move
     channel => before.get(channel) != start.get(channel),
   )
 }
+
+spec fn uncovered_count(plan: [Size?]) -> Int { plan.count(watcher => watcher is none) }
+
+proof fn fewer_are_uncovered(after: [Size?], before: [Size?], count: Int) {
+  require keeps_covered(after, before), 0 <= count <= before.size
+  claim uncovered_count(after[..count]) <= uncovered_count(before[..count])
+  claim every channel in 0..count {
+    if before[channel] is none and after[channel] is not none {
+      uncovered_count(after[..count]) < uncovered_count(before[..count])
+    }
+  }
+
+  if count > 0 { fewer_are_uncovered(after, before, count - 1) }
+}
