@@ -1,6 +1,6 @@
 // The state that all connections share. Each command is one change to it, made on a draft, so no
 // other client sees it half done, and a panic leaves the state as it was.
-import shared_state { SharedState, Table, Tx, Visitor }
+import shared_state { KeyQueue, SharedState, Table, Tx, Visitor }
 import tasks
 import ./channels { Channel }
 import ./command { Command, Refusal }
@@ -17,6 +17,7 @@ pub shared port Shared = SharedState<Broker>
 pub type Broker {
   channels: Frozen<List<Name>>,  // In the roster's order.
   roster: Frozen<Roster>,
+  awaiting_relief: KeyQueue<Name> = KeyQueue(),  // Officers who asked for a break, in that order.
   feeds: Table<Name, Feed>,
   outboxes: Table<Name, Outbox> = Table(),
 }
@@ -32,6 +33,7 @@ fn Broker.new(channels: [Channel]) -> Broker {
 }
 
 fn Broker.visit_tables(edit self, edit visitor: Visitor) {
+  @awaiting_relief.visit(edit visitor)
   @feeds.visit(edit visitor)
   @outboxes.visit_with_rows(edit visitor, Outbox.visit_tables)
 }
@@ -82,6 +84,17 @@ pub fn Broker.run(edit self, edit tx: Tx, client: Name, command: Command) fails 
       // The number of channels that they're qualified for lets an officer notice a typo.
       "duty {@roster.needs.count(need => qualifications.has(need))}"
     }
+    :take_break => {
+      if not @roster.is_on_duty(client) { fail Refusal.not_on_duty }
+      if not @awaiting_relief.has(client) { @awaiting_relief.push_back(client) }
+      @relieve(edit tx, copy @roster.value, [client])
+      "break"
+    }
+    :stay => {
+      if not @roster.is_on_duty(client) { fail Refusal.not_on_duty }
+      @awaiting_relief.remove(client)
+      "stay"
+    }
     :quit => {
       @end_duty(edit tx, client)
       "quit"
@@ -115,13 +128,30 @@ fn Broker.post(edit self, edit tx: Tx, sender: Name, channel: Name, text: Str) -
 fn Broker.start_duty(edit self, edit tx: Tx, take duty: Duty) fails Refusal {
   var roster = copy @roster.value
   if not roster.start_duty(duty) { fail Refusal.already_on_duty }
+
+  // This is the only time to ask again, since nobody's leaving can make another officer spare.
+  @relieve(edit tx, roster, @awaiting_relief.keys())
+}
+
+// Adopts a roster, after taking off it each of these officers, in order, who can be spared.
+fn Broker.relieve(edit self, edit tx: Tx, take roster: Roster, officers: [Name]) {
+  var relieved = List<Name>()
+  for officer in officers {
+    if roster.relieve(officer) { relieved.push(officer) }
+  }
+
   @adopt(edit tx, roster)
+  for officer in relieved {
+    @awaiting_relief.remove(officer)
+    @tell(edit tx, officer, Frozen.of("relieved\n"))
+  }
 }
 
 fn Broker.end_duty(edit self, edit tx: Tx, client: Name) {
   if not @roster.is_on_duty(client) { return }
   var roster = copy @roster.value
   roster.end_duty(client)
+  @awaiting_relief.remove(client)
   @adopt(edit tx, roster)
 }
 

@@ -11,6 +11,8 @@ pub type Command =
   | unlisten(channel: Name)
   | post(channel: Name, text: Text)
   | duty(limit: Size, qualifications: Set<Name>)
+  | take_break
+  | stay
   | quit
 
 // Why a command did nothing.
@@ -20,6 +22,7 @@ pub table Refusal | code: Str {
   bad_message     | "bad-message"
   no_such_channel | "no-such-channel"
   already_on_duty | "already-on-duty"
+  not_on_duty     | "not-on-duty"
 }
 
 // Reads a connection's first line, which gives the client's name.
@@ -49,6 +52,8 @@ fn parse_text(line: Str) -> Command? {
     ["unlisten", channel] => :unlisten(try Name.of(channel))
     ["post", channel, ..] => :post(try Name.of(channel), after_word(after_word(line)))
     ["duty", limit, _, ..] => parse_duty(limit, words[2..])
+    ["break"] => :take_break
+    ["stay"] => :stay
     ["quit"] => :quit
     else => none
   }

@@ -98,6 +98,22 @@ pub fn Roster.end_duty(edit self, officer: Name) {
   reshuffle.cover_all(@officers, edit @plan)
 }
 
+// Takes an officer off duty if others can cover all their channels. Returns whether it did.
+pub fn Roster.relieve(edit self, officer: Name) -> Bool {
+  // A break never leaves a channel uncovered.
+  claim keeps_covered(@plan, old @plan)
+  claim if result { not @is_on_duty(officer) } else { identical(self, old self) }
+
+  var trial = copy self
+  trial.end_duty(officer)
+  for channel, watcher in @plan {
+    if watcher is not none and trial.plan[channel] is none { return false }
+  }
+
+  self = trial
+  true
+}
+
 // Uncovers an officer's channels, and closes the gap in the officers' positions.
 fn without_officer(plan: [Size?], gone: Size) -> Plan {
   claim result.size == plan.size

@@ -42,3 +42,15 @@ test "the channels of an officer who leaves are covered while they can be" {
   roster.end_duty("bob")
   expect roster.board() == "- cat"
 }
+
+test "an officer is relieved of all their channels or of none" {
+  var roster = staffed(["gas", "fire"], [("ann", 2, "gas fire"), ("bob", 1, "gas fire")])
+  expect not roster.relieve("ann") and roster.board() == "ann ann"
+  expect roster.start_duty(Duty { officer: "cat", limit: 1, qualifications: Set.of([Name("gas")]) })
+  expect roster.relieve("ann") and roster.board() == "cat bob"
+}
+
+test "a channel that was uncovered already doesn't hold up a break" {
+  var roster = staffed(["gas", "fire"], [("ann", 1, "gas"), ("bob", 1, "gas")])
+  expect roster.relieve("ann") and roster.board() == "bob -"
+}
