@@ -19,6 +19,7 @@ pub type Command =
 pub table Refusal | code: Str {
   bad_command     | "bad-command"
   name_taken      | "name-taken"
+  too_long        | "too-long"
   bad_message     | "bad-message"
   no_such_channel | "no-such-channel"
   already_on_duty | "already-on-duty"

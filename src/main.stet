@@ -12,9 +12,12 @@ import ./channels { Channel }
 import ./session
 
 data Options {
-  listen: net.Address,  // where clients connect
-  channels: cli.File,   // the file that lists each channel and the qualification that it needs
+  listen: net.Address,     // where clients connect
+  channels: cli.File,      // the file that lists each channel and the qualification that it needs
+  silence: Silence = 10s,  // how long a client may send nothing before it counts as gone
 }
+
+type Silence = Duration where it >= 1s, "has to be at least 1s"
 
 Options is cli.Cli { channels as "--channels" }
 
@@ -24,14 +27,14 @@ fn load_channels(file: cli.File) -> List<Channel> {
 
 // The exit code is 2 for a bad option or file of channels, and 1 for any other failure.
 fn main() {
-  Options { listen: address, channels: file } = cli.read<Options>("broker")
+  Options { listen: address, channels: file, silence } = cli.read<Options>("broker")
   with Shared = broker.share(load_channels(file)) {
     has_listened = listener.serve(
       address.host,
       address.port,
       session.options,
       port => Console.line("listening on {address.line_with_port(port)}"),
-      connection => session.serve(edit connection),
+      connection => session.serve(edit connection, silence),
       session.send_goodbye,
     )
     if not has_listened { tasks.quit(1) }

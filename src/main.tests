@@ -1,12 +1,12 @@
 // These tests run the real main on a simulated network and clock, so a wait takes no time and a
 // race can be repeated.
 import tasks
-import server/scenarios { checkpoint, close, run_command, send_sigterm, write_bytes }
+import server/scenarios { checkpoint, close, run_command, send_sigterm, wait, write_bytes }
 
-fn with_broker(scenario: fn()) {
+fn with_broker(silence: Str = "1h", scenario: fn()) {
   scenarios.run(
     main,
-    settings: ["--listen", "127.0.0.1:8090", "--channels", "mine.channels"],
+    settings: ["--listen", "127.0.0.1:8090", "--channels", "mine.channels", "--silence", silence],
     files: [("mine.channels", "north gas\nsouth gas\nbelt fire\n")],
     scenario,
   )
@@ -58,6 +58,7 @@ test "a later bad line is only refused" with scenarios {
   with_broker(() => {
     connect("ann")
     expect send("ann", "pong\nping\r\n") == "error bad-command\nok ping\n"
+    expect send("ann", "post north {"x".repeat(9000)}\nping\n") == "error too-long\nok ping\n"
   })
 }
 
@@ -218,6 +219,54 @@ test "of two officers who could cover for each other, only one gets a break" wit
     replies = simulate(only: [], () => tasks.map(["ann", "bob"], name => send(name, "break\n")))
     expect replies.count(reply => reply.contains("relieved")) == 1
     expect not replies.any(reply => reply.contains("uncovered"))
+  })
+}
+
+test "an officer who finishes no line in time is replaced, even in a busy channel" with scenarios {
+  with_broker(silence: "10s", () => {
+    staff([("ann", "1 fire")])
+    _ = send("ann", "ping\n")
+    since = checkpoint()
+    connect("cat")
+    _ = send("cat", "duty 1 fire\n")
+
+    trickle = each("", "x")
+    var news = ""
+    while not news.contains("handover belt") {
+      expect checkpoint().at - since.at < 10_500
+      _ = write_bytes("ann", trickle, 100ms)
+      news = send("cat", "post belt smoke\n")
+    }
+
+    expect checkpoint().at - since.at >= 9_500
+    expect news.contains(" ann cat\n")
+  })
+}
+
+test "pings keep a client connected, and a silent one is told why it's dropped" with scenarios {
+  with_broker(silence: "10s", () => {
+    staff([("ann", "1 fire")])
+    for _ in 0..5 {
+      wait(8s)
+      expect send("ann", "ping\n") == "ok ping\n"
+    }
+
+    wait(10s)
+    reply = write_bytes("ann", "", 1s)
+    expect reply.bytes() == "bye silent\n" and reply.is_closed()
+    expect send("again", "hello ann\n").contains("uncovered belt 1\nok hello")
+  })
+}
+
+test "an officer is replaced in time even while a write to them is stuck" with scenarios {
+  with_broker(silence: "10s", () => {
+    staff([("ann", "1 fire")])
+    connect("sensor")
+    _ = send("sensor", "post belt {"x".repeat(1000)}\n".repeat(150))
+    wait(6s)
+    expect send("sensor", "ping\n").ends_with("ok ping\n")
+    wait(4s)
+    expect receive("sensor") == "uncovered belt 151\n"
   })
 }
 

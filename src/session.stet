@@ -3,7 +3,7 @@
 import net
 import shared_state
 import tasks
-import server/listener { Connection }
+import server/listener { Connection, EndReason }
 import ./broker { Shared }
 import ./command { Refusal, max_line_size }
 import ./name { Name }
@@ -27,7 +27,7 @@ fn disconnect(client: Name) {
   shared_state.change(Shared, (state, tx) => state.disconnect(edit tx, client))
 }
 
-pub fn serve(edit connection: Connection) {
+pub fn serve(edit connection: Connection, silence: Duration) {
   connection.mark_idle()
 
   // A bad first line closes the connection, since the client may be speaking some other protocol.
@@ -38,19 +38,44 @@ pub fn serve(edit connection: Connection) {
   }
 
   member = Member { client }
-  loop {
-    output = shared_state.change(Shared, (state, _) => state.take_output(member.client))
-    send_all(edit connection, output.lines)
-    if output.is_last { return }
 
-    connection.mark_idle()
-    line = connection.read_line_or(
-      max_line_size,
-      broker.output_added_for(member.client),
-      () => shared_state.read(Shared, state => state.has_output(member.client)),
-    ) else continue
-    run_line(member.client, line)
+  // The listener's timeouts start again with every byte that moves in either direction. That would
+  // keep an officer responsible who hasn't finished a line for hours, so the deadline is our own.
+  connection.idle_timeout = forever
+  connection.write_timeout = forever
+  var deadline = Clock.monotonic() + silence
+  loop {
+    time_left = deadline - Clock.monotonic()
+    if time_left <= 0s { fail EndReason.idle }
+    match tasks.limit_waits(time_left, () => take_turn(edit connection, member.client)) {
+      :heard => deadline = Clock.monotonic() + silence
+      :has_output => {}
+      :finished => return
+    }
   }
+}
+
+type Turn = heard | has_output | finished
+
+// Sends what's in the outbox, and then waits for a line or for more to send.
+fn take_turn(edit connection: Connection, client: Name) -> Turn {
+  output = shared_state.change(Shared, (state, _) => state.take_output(client))
+  send_all(edit connection, output.lines)
+  if output.is_last { return :finished }
+
+  connection.mark_idle()
+  line = connection.read_line_or(
+    max_line_size,
+    broker.output_added_for(client),
+    () => shared_state.read(Shared, state => state.has_output(client)),
+  ) catch :too_long {
+    connection.skip_line()
+    refuse(client, :too_long)
+    return :heard
+  }
+
+  run_line(client, line else return :has_output)
+  :heard
 }
 
 // A mistyped command is only refused, since closing the connection would take an officer off duty.
@@ -79,7 +104,7 @@ fn send_all(edit connection: Connection, all: [Lines]) {
 }
 
 // The listener calls this whenever a connection ends, unless `serve` returned normally.
-pub fn send_goodbye(socket: net.Conn, reason: listener.EndReason) {
+pub fn send_goodbye(socket: net.Conn, reason: EndReason) {
   why = match reason {
     :full => "full"
     :draining => "shutdown"
