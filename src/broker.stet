@@ -20,6 +20,8 @@ pub type Broker {
   awaiting_relief: KeyQueue<Name> = KeyQueue(),  // Officers who asked for a break, in that order.
   feeds: Table<Name, Feed>,
   outboxes: Table<Name, Outbox> = Table(),
+  // Whose outboxes this change has filled. It's empty between changes.
+  too_slow: Set<Name> = Set(),
 }
 
 fn Broker.new(channels: [Channel]) -> Broker {
@@ -57,10 +59,13 @@ pub fn Broker.disconnect(edit self, edit tx: Tx, client: Name) {
   }
 
   @end_duty(edit tx, client)
+  @drop_slow_clients(edit tx)
 }
 
 // Carries out a command. Its one reply follows whatever else it makes the broker send.
 pub fn Broker.run(edit self, edit tx: Tx, client: Name, command: Command) fails Refusal {
+  if @outboxes.at(client).is_closed { return }
+
   reply = match command {
     :ping => "ping"
     :status => {
@@ -103,10 +108,12 @@ pub fn Broker.run(edit self, edit tx: Tx, client: Name, command: Command) fails 
 
   @tell(edit tx, client, Frozen.of("ok {reply}\n"))
   if command is :quit { @outboxes.at_to_edit(client).close() }
+  @drop_slow_clients(edit tx)
 }
 
 pub fn Broker.refuse(edit self, edit tx: Tx, client: Name, refusal: Refusal) {
   @tell(edit tx, client, Frozen.of("error {refusal.code}\n"))
+  @drop_slow_clients(edit tx)
 }
 
 // Returns the reply, which tells the sender who is responsible, or that nobody is.
@@ -202,8 +209,26 @@ fn Broker.tell_everyone(edit self, edit tx: Tx, lines: Lines) {
 }
 
 fn Broker.tell(edit self, edit tx: Tx, client: Name, lines: Lines) {
-  @outboxes.at_to_edit(client).add(lines)
+  edit outbox = @outboxes.at_to_edit(client)
+  if outbox.is_closed { return }
+  outbox.add(lines)
+  if outbox.is_full() { @too_slow.add(client) }
   tx.wake_all(output_added_for(client))
+}
+
+// Takes them off duty now, since their own tasks are likely to be stuck in a write. The news of
+// that may fill more outboxes.
+fn Broker.drop_slow_clients(edit self, edit tx: Tx) {
+  while not @too_slow.is_empty() {
+    clients = replace(edit @too_slow, Set()).keys()
+    for client in clients {
+      edit outbox = @outboxes.at_to_edit(client)
+      outbox.add(Frozen.of("bye too-slow\n"))
+      outbox.close()
+    }
+
+    for client in clients { @end_duty(edit tx, client) }
+  }
 }
 
 pub fn output_added_for(client: Name) -> tasks.Notify { output_added.derive_from_text(client) }

@@ -1,7 +1,9 @@
 // These tests run the real main on a simulated network and clock, so a wait takes no time and a
 // race can be repeated.
 import tasks
-import server/scenarios { checkpoint, close, run_command, send_sigterm, wait, write_bytes }
+import server/scenarios {
+  checkpoint, close, run_command, send_sigterm, wait, write_bytes, write_bytes_until,
+}
 
 fn with_broker(silence: Str = "1h", scenario: fn()) {
   scenarios.run(
@@ -267,6 +269,41 @@ test "an officer is replaced in time even while a write to them is stuck" with s
     expect send("sensor", "ping\n").ends_with("ok ping\n")
     wait(4s)
     expect receive("sensor") == "uncovered belt 151\n"
+  })
+}
+
+// Posts to the belt, and returns all that arrives until the last post is answered.
+fn flood(client: Str, count: Size) -> Text {
+  posts = "post belt {"x".repeat(80)}\n".repeat(count)
+  reply = write_bytes_until(client, "{posts}ping\n", 60s, so_far => {
+    so_far.bytes().ends_with("ok ping\n")
+  })
+
+  reply.bytes().utf8_lossy()
+}
+
+test "a fast sender is slowed down, and loses nothing" with scenarios {
+  with_broker(() => {
+    connect("sensor")
+    since = checkpoint()
+    for _ in 0..4 { expect flood("sensor", 399).count("ok post") == 399 }
+    expect 2900 <= checkpoint().at - since.at < 3500
+  })
+}
+
+test "an officer who falls far behind is replaced, and sees no gap" with scenarios {
+  set_time_limit(120s)
+  with_broker(() => {
+    staff([("ann", "1 fire")])
+    connect("sensor")
+    var replies = ""
+    for _ in 0..14 { replies.add(flood("sensor", 500)) }
+    given = replies.count(" ann\n")
+    expect 5000 <= given < 7000 and replies.contains("uncovered belt {given + 1}\n")
+
+    output = write_bytes_until("ann", "", 60s, reply => reply.is_closed()).bytes().utf8_lossy()
+    expect marked_numbers(output) == List.filled_by(given, at => at + 1)
+    expect output.ends_with("bye too-slow\n")
   })
 }
 

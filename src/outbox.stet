@@ -2,6 +2,8 @@
 // arrive in the order in which they happened, and nobody waits for a slow client.
 import shared_state { Queue, Visitor }
 
+const max_waiting = 5000
+
 // One or more whole lines. Everyone who is sent the same lines shares one copy.
 pub type Lines = Frozen<Text>
 
@@ -12,6 +14,9 @@ pub fn Outbox.new() -> Outbox { Outbox {} }
 pub fn Outbox.visit_tables(edit self, edit visitor: Visitor) { @waiting.visit(edit visitor) }
 
 pub fn Outbox.is_empty(self) -> Bool { @waiting.is_empty() }
+
+// A full outbox still takes lines, so that its client sees no gap before it's disconnected.
+pub fn Outbox.is_full(self) -> Bool { @waiting.size() >= max_waiting }
 
 pub fn Outbox.add(edit self, take lines: Lines) {
   if not @is_closed { @waiting.push_back(lines) }

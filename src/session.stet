@@ -1,6 +1,7 @@
 // One client's connection: it passes the client's lines to the broker, and sends what's in the
 // client's outbox.
 import net
+import rate_limit { Bucket, BucketLimit }
 import shared_state
 import tasks
 import server/listener { Connection, EndReason }
@@ -11,6 +12,9 @@ import ./outbox { Lines }
 
 const max_clients = 2000
 const write_size = 16 << 10  // Lines are joined into writes of about this many bytes.
+
+// A client that sends lines faster is slowed down, so that it can't flood officers off duty.
+const pace = BucketLimit { n: 200, per: 1s, burst: 1000 }
 
 pub const options: listener.Options = listener.Options {
   max_connections: max_clients,
@@ -44,14 +48,25 @@ pub fn serve(edit connection: Connection, silence: Duration) {
   connection.idle_timeout = forever
   connection.write_timeout = forever
   var deadline = Clock.monotonic() + silence
+  var allowance = Bucket.full(pace, Clock.monotonic())
   loop {
     time_left = deadline - Clock.monotonic()
     if time_left <= 0s { fail EndReason.idle }
     match tasks.limit_waits(time_left, () => take_turn(edit connection, member.client)) {
-      :heard => deadline = Clock.monotonic() + silence
+      :heard => {
+        deadline = Clock.monotonic() + silence
+        tasks.limit_waits(silence, () => keep_pace(edit connection, edit allowance))
+      }
       :has_output => {}
       :finished => return
     }
+  }
+}
+
+fn keep_pace(edit connection: Connection, edit allowance: Bucket) {
+  while allowance.try_take(pace, Clock.monotonic()) is :wait(delay) {
+    connection.flush()
+    if tasks.sleep(delay) is not :woke { return }
   }
 }
 
