@@ -82,6 +82,11 @@ pub fn Broker.run(edit self, edit tx: Tx, client: Name, command: Command) fails 
       feed.unlisten(client)
       "unlisten {channel}"
     }
+    :recent(channel) => {
+      feed = @feeds.get(channel) else fail Refusal.no_such_channel
+      @tell(edit tx, client, Frozen.of(feed.recent.map(message => message.value).join("")))
+      "recent {channel}"
+    }
     :post(channel, text) => @post(edit tx, client, channel, text)
     :duty(limit, qualifications) => {
       @start_duty(edit tx, Duty { officer: client, limit, qualifications })
@@ -122,6 +127,8 @@ fn Broker.post(edit self, edit tx: Tx, sender: Name, channel: Name, text: Str) -
   edit feed = @feeds.get_to_edit(channel) else fail Refusal.no_such_channel
   watcher = @roster.watcher(feed.position)
   Delivery { number, recipients } = feed.publish(watcher)
+  receipt = "{channel} {number} {watcher else "-"}"
+  feed.remember(Frozen.of("past {receipt} {sender} {text}\n"))
 
   marked: Lines = Frozen.of("message {channel} {number} responsible {sender} {text}\n")
   plain: Lines = Frozen.of("message {channel} {number} copy {sender} {text}\n")
@@ -129,7 +136,7 @@ fn Broker.post(edit self, edit tx: Tx, sender: Name, channel: Name, text: Str) -
     @tell(edit tx, one.client, if one.is_responsible { marked } else { plain })
   }
 
-  "post {channel} {number} {watcher else "-"}"
+  "post {receipt}"
 }
 
 fn Broker.start_duty(edit self, edit tx: Tx, take duty: Duty) fails Refusal {

@@ -9,6 +9,7 @@ pub type Command =
   | status
   | listen(channel: Name)
   | unlisten(channel: Name)
+  | recent(channel: Name)
   | post(channel: Name, text: Text)
   | duty(limit: Size, qualifications: Set<Name>)
   | take_break
@@ -51,6 +52,7 @@ fn parse_text(line: Str) -> Command? {
     ["status"] => :status
     ["listen", channel] => :listen(try Name.of(channel))
     ["unlisten", channel] => :unlisten(try Name.of(channel))
+    ["recent", channel] => :recent(try Name.of(channel))
     ["post", channel, ..] => :post(try Name.of(channel), after_word(after_word(line)))
     ["duty", limit, _, ..] => parse_duty(limit, words[2..])
     ["break"] => :take_break

@@ -1,10 +1,14 @@
 // One channel's listeners and numbered messages.
 import ./name { Name }
+import ./outbox { Lines }
+
+const max_recent = 100
 
 pub type Feed {
   pub readonly position: Size,  // The channel's position in the roster.
   pub readonly next_number: Int = 1,
   pub readonly listeners: Set<Name> = Set(),
+  pub readonly recent: List<Lines> = [],  // The latest messages, oldest first.
 }
   // No number is used twice.
   claim every method { @next_number >= old @next_number }
@@ -17,6 +21,12 @@ pub fn Feed.new(position: Size) -> Feed { Feed { position } }
 pub fn Feed.listen(edit self, client: Name) { @listeners.add(client) }
 
 pub fn Feed.unlisten(edit self, client: Name) { @listeners.swap_remove(client) }
+
+// Keeps a message for an officer who takes over after a gap, or from someone who vanished.
+pub fn Feed.remember(edit self, take message: Lines) {
+  if @recent.size == max_recent { @recent.remove(0) }
+  @recent.push(message)
+}
 
 // Numbers a message, and says who gets it. The watcher does, whether or not they asked to listen.
 pub fn Feed.publish(edit self, watcher: Name?) -> Delivery {

@@ -138,7 +138,7 @@ test "a message on an uncovered channel is copied, and its sender is warned" wit
     connect("desk")
     expect send("desk", "listen north\npost north leak\n")
       == "ok listen north 1\nmessage north 1 copy desk leak\nok post north 1 -\n"
-    expect send("desk", "{each("listen west", "unlisten west", "post west leak")}\n")
+    expect send("desk", "{each("listen west", "unlisten west", "post west leak", "recent west")}\n")
       == "error no-such-channel\n"
   })
 }
@@ -304,6 +304,26 @@ test "an officer who falls far behind is replaced, and sees no gap" with scenari
     output = write_bytes_until("ann", "", 60s, reply => reply.is_closed()).bytes().utf8_lossy()
     expect marked_numbers(output) == List.filled_by(given, at => at + 1)
     expect output.ends_with("bye too-slow\n")
+  })
+}
+
+test "an officer can read what was posted before they took over" with scenarios {
+  with_broker(() => {
+    staff([("ann", "1 fire")])
+    connect("sensor")
+    expect send("sensor", "recent belt\n") == "ok recent belt\n"
+    _ = send("sensor", "post belt warm\n")
+    close("ann")
+    _ = receive("sensor")
+    _ = send("sensor", "post belt on fire\n")
+
+    staff([("bob", "1 fire")])
+    expect send("bob", "recent belt\n")
+      == "past belt 1 ann sensor warm\npast belt 2 - sensor on fire\nok recent belt\n"
+
+    _ = flood("sensor", 99)
+    latest = send("sensor", "recent belt\n")
+    expect latest.starts_with("past belt 2 ") and latest.count("past belt") == 100
   })
 }
 
