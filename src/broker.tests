@@ -1,0 +1,198 @@
+// Runs generated commands through the broker, and checks NOTES.md's rules using only the lines that
+// clients are sent. The model knows nothing of chains: it tries every assignment.
+
+type Person = ann | bob | cat | dan
+type Place = north | south | belt | hoist
+type Skills = gas | fire | gas_fire | fire_shaft | gas_shaft
+type Limit = Int where 1 <= it <= 3
+
+type Action =
+  | duty(Limit, Skills)
+  | take_break
+  | stay
+  | listen(Place)
+  | unlisten(Place)
+  | post(Place)
+  | reconnect
+
+table need(place: Place) -> Str {
+  :north or :south => "gas"
+  :belt            => "fire"
+  :hoist           => "shaft"
+}
+
+data Shift { limit: Int, skills: Skills }
+
+data Model {
+  shifts: Map<Person, Shift> = Map(),
+  wants_break: List<Person> = [],
+  listening: Set<(Person, Place)> = Set(),
+  watchers: Map<Place, Person> = Map(),  // As announced.
+  posts: List<Place> = [],
+}
+
+fn Model.next_number(self, place: Place) -> Int { @posts.count(one => one == place) + 1 }
+
+fn Model.take_off_duty(edit self, person: Person) {
+  @shifts.swap_remove(person)
+  @wants_break.retain(other => other != person)
+}
+
+// Whether these officers could cover all these channels between them.
+fn can_cover(take shifts: Map<Person, Shift>, places: [Place]) -> Bool {
+  place = places.first() else return true
+  for person, shift in shifts {
+    if shift.limit > 0 and shift.skills.name.contains(need(place)) {
+      var rest = shifts
+      rest[person] = Shift { ..shift, limit: shift.limit - 1 }
+      if can_cover(rest, places[1..]) { return true }
+    }
+  }
+
+  false
+}
+
+fn Model.check_coverage(self) {
+  for place, person in @watchers {
+    shift = @shifts.get(person) else panic("{person} has a channel while off duty")
+    expect shift.skills.name.contains(need(place))
+    expect @watchers.count((_, other) => other == person) <= shift.limit
+  }
+
+  covered = @watchers.keys()
+  for place in Place.all {
+    if not covered.has(place) { expect not can_cover(@shifts, covered + [place]) }
+  }
+
+  // Nobody is kept waiting for a break that they could have.
+  for person in @wants_break {
+    var others = copy @shifts
+    others.swap_remove(person)
+    expect not can_cover(others, covered)
+  }
+}
+
+fn person_named(word: Str) -> Person { Person.from_name(word) else panic("nobody is {word}") }
+
+// Follows one announcement. Only an officer who has left may leave a channel uncovered.
+fn Model.hear(edit self, line: Str, gone: Person?) {
+  words = line.words().list()
+  place = Place.from_name(words[1]) else panic("no channel in {line}")
+  expect words[2].to_int() == @next_number(place)
+  before = @watchers.swap_remove(place)
+  match words {
+    ["covered", _, _, taker] => {
+      expect before is none
+      @watchers[place] = person_named(taker)
+    }
+    ["handover", _, _, giver, taker] => {
+      expect before == person_named(giver) and giver != taker
+      @watchers[place] = person_named(taker)
+    }
+    ["uncovered", _, _] => { expect before is not none and before == gone }
+    else => panic("{line} isn't an announcement")
+  }
+}
+
+fn Broker.drain(edit self, person: Person) -> List<Text> {
+  text = @take_output(Name(person.name)).lines.map(lines => lines.value).join("")
+  text.lines().map(line => Text(line))
+}
+
+fn Broker.say(edit self, person: Person, line: Str) {
+  var tx = Tx.for_test()
+  @run(edit tx, Name(person.name), command.parse(line))
+}
+
+// Has the person connect, and checks that they're shown what everyone else has been told.
+fn Broker.greet(edit self, person: Person, model: Model) {
+  var tx = Tx.for_test()
+  expect @connect(edit tx, Name(person.name))
+  expect @drain(person)
+    == Place.all.map(place => match model.watchers.get(place) {
+      some(watcher) => "covered {place.name} {model.next_number(place)} {watcher.name}"
+      none => "uncovered {place.name} {model.next_number(place)}"
+    })[..] + ["ok hello"]
+}
+
+fn act(edit state: Broker, edit model: Model, person: Person, action: Action) {
+  is_on_duty = model.shifts.has(person)
+  match action {
+    :duty(limit, skills) => {
+      line = "duty {limit} {skills.name.replace("_", " ")}"
+      if is_on_duty {
+        expect state.say(person, line) fails :already_on_duty
+      } else {
+        state.say(person, line)
+        model.shifts[person] = Shift { limit, skills }
+      }
+    }
+    :take_break | :stay if not is_on_duty => {
+      expect state.say(person, if action is :stay { "stay" } else { "break" }) fails :not_on_duty
+    }
+    :take_break => {
+      state.say(person, "break")
+      model.wants_break.push_unique(person)
+    }
+    :stay => {
+      state.say(person, "stay")
+      model.wants_break.retain(other => other != person)
+    }
+    :listen(place) => {
+      state.say(person, "listen {place.name}")
+      model.listening.add((person, place))
+    }
+    :unlisten(place) => {
+      state.say(person, "unlisten {place.name}")
+      model.listening.swap_remove((person, place))
+    }
+    :post(place) => state.say(person, "post {place.name} alarm")
+    :reconnect => {
+      var tx = Tx.for_test()
+      state.disconnect(edit tx, Name(person.name))
+      model.take_off_duty(person)
+      model.listening.retain(((listener, _)) => listener != person)
+    }
+  }
+}
+
+// The messages that a reader should get from someone's action.
+fn Model.messages_for(self, reader: Person, sender: Person, action: Action) -> List<Text> {
+  :post(place) = action else return []
+  is_watcher = @watchers.get(place) == reader
+  if not is_watcher and not @listening.has((reader, place)) { return [] }
+  mark = if is_watcher { "responsible" } else { "copy" }
+  ["message {place.name} {@next_number(place)} {mark} {sender.name} alarm"]
+}
+
+test "the rules hold after any commands" (steps: List<(Person, Action)>) {
+  var state = Broker(Place.all.map(one => Channel { name: Name(one.name), needs: Name(need(one)) }))
+  var model = Model {}
+  for person in Person.all { state.greet(person, model) }
+
+  for (person, action) in steps {
+    act(edit state, edit model, person, action)
+    gone: Person? = if action is :reconnect { person } else { none }
+
+    var news = List<List<Text>>()
+    for reader in Person.all {
+      if reader == gone { continue }
+      var lines = state.drain(reader)
+      expect lines.filter(line => line.starts_with("message "))
+        == model.messages_for(reader, person, action)
+      if lines.has("relieved") {
+        expect model.wants_break.has(reader)
+        model.take_off_duty(reader)
+      }
+
+      lines.retain(line => line.cut(' ').0 is not "message" | "relieved" | "ok")
+      news.push(lines)
+    }
+
+    expect news.all(lines => lines == news[0])
+    for line in news[0] { model.hear(line, gone) }
+    if action is :post(place) { model.posts.push(place) }
+    if gone is not none { state.greet(person, model) }
+    model.check_coverage()
+  }
+}
