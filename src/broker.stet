@@ -89,7 +89,8 @@ pub fn Broker.run(edit self, edit tx: Tx, client: Name, command: Command) fails 
     }
     :post(channel, text) => @post(edit tx, client, channel, text)
     :duty(limit, qualifications) => {
-      @start_duty(edit tx, Duty { officer: client, limit, qualifications })
+      duty = Duty { officer: client, limit, qualifications: Frozen.of(qualifications) }
+      @start_duty(edit tx, duty)
 
       // The number of channels that they're qualified for lets an officer notice a typo.
       "duty {@roster.needs.count(need => qualifications.has(need))}"
@@ -186,7 +187,7 @@ fn Broker.adopt(edit self, edit tx: Tx, take roster: Roster) {
     }
 
     news.add("{line}\n")
-    tx.log_after_commit("{line}")
+    tx.log_after_commit("announced {line}")
   }
 
   @roster = Frozen.of(roster)

@@ -5,7 +5,7 @@
 part proofs/reshuffle
 
 // `is_qualified` has an item for each channel.
-pub data Officer { limit: Size, is_qualified: List<Bool> }
+pub data Officer { limit: Size, is_qualified: Frozen<List<Bool>> }
 
 // For each channel, the officer who is responsible for it.
 pub type Plan = List<Size?>
@@ -16,9 +16,11 @@ pub spec fn load(plan: [Size?], officer: Int) -> Int {
 
 // Nobody is assigned beyond their qualifications or limit.
 pub spec fn is_allowed(officers: [Officer], plan: [Size?]) -> Bool {
-  (every at in 0..officers.size { officers[at].is_qualified.size == plan.size })
+  (every at in 0..officers.size { officers[at].is_qualified.value.size == plan.size })
     and (every channel in 0..plan.size {
-      if plan[channel] is some(at) { at < officers.size and officers[at].is_qualified[channel] }
+      if plan[channel] is some(at) {
+        at < officers.size and officers[at].is_qualified.value[channel]
+      }
     })
     and (every at in 0..officers.size { load(plan, at) <= officers[at].limit })
 }
@@ -121,7 +123,7 @@ fn cover_one(officers: [Officer], edit plan: Plan) -> Bool {
       invariant has_searched(officers, plan, rooms, moves)
       invariant every at in 0..rooms.size {
         every done in 0..channel {
-          if rooms[at].moves == moves and officers[at].is_qualified[done] {
+          if rooms[at].moves == moves and officers[at].is_qualified.value[done] {
             plan[done] is some(giver) and rooms[giver].moves <= moves + 1
           }
         }
@@ -129,7 +131,7 @@ fn cover_one(officers: [Officer], edit plan: Plan) -> Bool {
 
       watcher = plan[channel]
       if watcher is some(giver) and rooms[giver].moves <= moves + 1 { continue }
-      taker = takers.first_where(at => officers[at].is_qualified[channel]) else continue
+      taker = takers.first_where(at => officers[at].is_qualified.value[channel]) else continue
 
       if watcher is some(giver) {
         rooms[giver] = Room { moves: moves + 1, passes_on: Move { channel, taker } }

@@ -3,7 +3,8 @@
 import ./name { Name }
 import ./reshuffle { Officer, Plan, is_allowed, is_complete, keeps_covered, load }
 
-pub data Duty { officer: Name, limit: Size, qualifications: Set<Name> }
+// A roster is copied for every change, so its large parts are shared.
+pub data Duty { officer: Name, limit: Size, qualifications: Frozen<Set<Name>> }
 
 pub type Roster {
   pub readonly needs: List<Name>,  // The qualification that each channel needs.
@@ -27,9 +28,9 @@ pub type Roster {
 
 spec fn describes(officer: Officer, duty: Duty, needs: [Name]) -> Bool {
   officer.limit == duty.limit
-    and officer.is_qualified.size == needs.size
+    and officer.is_qualified.value.size == needs.size
     and every channel in 0..needs.size {
-      officer.is_qualified[channel] == duty.qualifications.has(needs[channel])
+      officer.is_qualified.value[channel] == duty.qualifications.value.has(needs[channel])
     }
 }
 
@@ -56,7 +57,7 @@ pub fn Roster.watcher(self, channel: Size) -> Name? {
   claim if @plan[channel] is some(at) { result == @duties[at].officer } else { result is none }
   claim if result is some(officer) {
     any duty in @duties {
-      duty.officer == officer and duty.qualifications.has(@needs[channel])
+      duty.officer == officer and duty.qualifications.value.has(@needs[channel])
     }
   }
 
@@ -70,9 +71,9 @@ pub fn Roster.start_duty(edit self, take duty: Duty) -> Bool {
   claim @needs == old @needs and keeps_covered(@plan, old @plan)
 
   if @is_on_duty(duty.officer) { return false }
-  is_qualified = @needs.map(need => duty.qualifications.has(need))
+  is_qualified = @needs.map(need => duty.qualifications.value.has(need))
   prove load(@plan, @officers.size) == 0
-  @officers.push(Officer { limit: duty.limit, is_qualified })
+  @officers.push(Officer { limit: duty.limit, is_qualified: Frozen.of(is_qualified) })
   @duties.push(duty)
   reshuffle.cover_all(@officers, edit @plan)
   true

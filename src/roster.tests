@@ -1,7 +1,7 @@
 fn staffed(needs: [Str], duties: [(Str, Size, Str)]) -> Roster {
   var roster = Roster(needs.map(need => Name(need)))
   for (officer, limit, skills) in duties {
-    qualifications = Set.of(skills.words().map(word => Name(word)))
+    qualifications = Frozen.of(Set.of(skills.words().map(word => Name(word))))
     expect roster.start_duty(Duty { officer: Name(officer), limit, qualifications })
   }
 
@@ -46,7 +46,8 @@ test "the channels of an officer who leaves are covered while they can be" {
 test "an officer is relieved of all their channels or of none" {
   var roster = staffed(["gas", "fire"], [("ann", 2, "gas fire"), ("bob", 1, "gas fire")])
   expect not roster.relieve("ann") and roster.board() == "ann ann"
-  expect roster.start_duty(Duty { officer: "cat", limit: 1, qualifications: Set.of([Name("gas")]) })
+  qualifications = Frozen.of(Set.of([Name("gas")]))
+  expect roster.start_duty(Duty { officer: "cat", limit: 1, qualifications })
   expect roster.relieve("ann") and roster.board() == "cat bob"
 }
 

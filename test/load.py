@@ -1,0 +1,167 @@
+#!/usr/bin/env python3
+"""Runs the built broker at its largest sizes, on real sockets."""
+import asyncio
+import contextlib
+import os
+import resource
+import subprocess
+import time
+
+PORT = int(os.environ["PORT"])
+CHANNELS = 500
+CLIENTS = 2000
+
+
+class Client(asyncio.Protocol):
+    """Keeps all that it's sent, and reads it only when asked."""
+
+    def __init__(self):
+        self.received = bytearray()
+        self.read_to = 0
+        self.changed = asyncio.Event()
+        self.is_closed = False
+
+    def data_received(self, data):
+        self.received += data
+        self.changed.set()
+
+    def connection_lost(self, error):
+        self.is_closed = True
+        self.changed.set()
+
+    async def read_through(self, text):
+        """Returns the unread lines, up to the first that has this text."""
+        start = self.read_to
+        while (at := self.received.find(text.encode(), start)) < 0 or (
+            end := self.received.find(b"\n", at)
+        ) < 0:
+            assert not self.is_closed, f"closed before {text}: {self.received[-200:]}"
+            if at < 0:
+                start = max(start, len(self.received) - len(text))
+            self.changed.clear()
+            await self.changed.wait()
+        lines = self.received[self.read_to : end].decode().split("\n")
+        self.read_to = end + 1
+        return lines
+
+    async def ask(self, line):
+        self.transport.write(f"{line}\n".encode())
+        return await self.read_through(f"ok {line.split()[0]}")
+
+
+async def connect(name, *commands):
+    loop = asyncio.get_running_loop()
+    transport, client = await loop.create_connection(Client, "127.0.0.1", PORT)
+    client.transport = transport
+    for line in [f"hello {name}", *commands]:
+        await client.ask(line)
+    return client
+
+
+@contextlib.contextmanager
+def timed(what):
+    start = time.monotonic()
+    yield
+    print(f"{what}: {time.monotonic() - start:.2f} s", flush=True)
+
+
+@contextlib.contextmanager
+def broker(silence):
+    """Starts a broker on which channel cN needs qualification qN."""
+    with open("channels", "w") as file:
+        file.writelines(f"c{n} q{n}\n" for n in range(CHANNELS))
+    command = [os.environ["PROGRAM"], "--listen", f"127.0.0.1:{PORT}", "--channels", "channels"]
+    with open("log", "w") as log:
+        process = subprocess.Popen(
+            [*command, "--silence", silence], stdout=subprocess.PIPE, stderr=log
+        )
+    try:
+        assert process.stdout.readline().startswith(b"listening on")
+        yield
+        process.terminate()
+        assert process.wait(30) == 0
+    finally:
+        process.kill()
+
+
+EVERYTHING = " ".join(f"q{n}" for n in range(CHANNELS))
+
+
+async def longest_chain():
+    """Each officer can take the channel before theirs, and only the last has room."""
+    first = await connect("o0", "duty 1 q0")
+    for n in range(1, CHANNELS + 1):
+        last = await connect(f"o{n}", f"duty 1 q{n - 1} q{n}")
+    with timed("a chain through every channel"):
+        first.transport.abort()
+        news = await last.read_through(f"handover c{CHANNELS - 1} ")
+    assert news == [f"handover c{n} 1 o{n} o{n + 1}" for n in range(CHANNELS)]
+
+
+async def everyone_leaves():
+    """One officer's channels are shared among a full house, who then all drop at once."""
+    desk = await connect("desk", "listen c0")
+    chief = await connect("chief", f"duty {CHANNELS} {EVERYTHING}")
+    with timed("a full house goes on duty"):
+        officers = [
+            await connect(f"o{n}", f"duty 1 {EVERYTHING}", "listen c0") for n in range(CLIENTS - 2)
+        ]
+    await desk.ask("ping")
+    with timed("every channel is handed over"):
+        news = await chief.ask("break")
+    assert len({line.split()[-1] for line in news[:-2]}) == CHANNELS and news[-2] == "relieved"
+
+    with timed("20 of the largest messages reach everyone"):
+        chief.transport.write(f"post c0 {'x' * 1000}\n".encode() * 20)
+        copies = [await one.read_through("message c0 20 ") for one in officers]
+    marks = [line.split()[3] for lines in copies for line in lines if line.startswith("message")]
+    assert len(marks) == 20 * len(officers) and marks.count("responsible") == 20
+
+    with timed("a full house drops"):
+        for one in officers:
+            one.transport.abort()
+        while any(line.startswith("covered") for line in (await desk.ask("status"))[-CHANNELS - 1 :]):
+            await asyncio.sleep(0.1)
+
+
+async def everyone_wants_a_break():
+    """A newcomer makes the broker think again about every break, in a full house."""
+    for n in range(CLIENTS - CHANNELS - 1):
+        await connect(f"idle{n}", "duty 1 first-aid")
+    officers = [await connect(f"o{n}", f"duty 1 {EVERYTHING}") for n in range(CHANNELS)]
+    for one in officers:
+        await one.ask("break")
+    with timed("a newcomer relieves one of 500"):
+        relief = await connect("relief")
+        news = await relief.ask(f"duty 1 {EVERYTHING}")
+    assert news == ["handover c0 1 o0 relief", f"ok duty {CHANNELS}"]
+
+
+async def flood_and_silence():
+    """An officer who pings outlasts a flood, and is replaced on falling silent."""
+    ann = await connect("ann", "duty 1 q0")
+    sensors = [await connect(f"s{n}") for n in range(20)]
+    for sensor in sensors:
+        sensor.transport.write(b"post c0 alarm\n" * 2200)
+    lines = []
+    while not any(" c0 44000 " in line for line in lines[-3000:]):
+        lines += await ann.ask("ping")
+        await asyncio.sleep(0.2)
+    numbers = [int(line.split()[2]) for line in lines if " responsible " in line]
+    assert numbers == list(range(1, 44001))
+
+    await ann.read_through("bye silent")
+    bob = await connect("bob")
+    assert (await bob.ask("status"))[0] == "uncovered c0 44001"
+
+
+_, most_files = resource.getrlimit(resource.RLIMIT_NOFILE)
+resource.setrlimit(resource.RLIMIT_NOFILE, (min(most_files, 4 * CLIENTS), most_files))
+for scene, silence in [
+    (longest_chain, "10m"),
+    (everyone_leaves, "10m"),
+    (everyone_wants_a_break, "10m"),
+    (flood_and_silence, "4s"),
+]:
+    with broker(silence), timed(scene.__name__):
+        asyncio.run(asyncio.wait_for(scene(), 240))
