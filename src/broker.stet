@@ -36,7 +36,7 @@ fn Broker.new(channels: [Channel]) -> Broker {
 
 fn Broker.visit_tables(edit self, edit visitor: Visitor) {
   @awaiting_relief.visit(edit visitor)
-  @feeds.visit(edit visitor)
+  @feeds.visit_with_rows(edit visitor, Feed.visit_tables)
   @outboxes.visit_with_rows(edit visitor, Outbox.visit_tables)
 }
 
@@ -97,7 +97,7 @@ pub fn Broker.run(edit self, edit tx: Tx, client: Name, command: Command) fails 
     }
     :take_break => {
       if not @roster.is_on_duty(client) { fail Refusal.not_on_duty }
-      if not @awaiting_relief.has(client) { @awaiting_relief.push_back(client) }
+      @awaiting_relief.push_back(client)  // Someone who asks again keeps their place.
       @relieve(edit tx, copy @roster.value, [client])
       "break"
     }

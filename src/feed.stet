@@ -1,4 +1,5 @@
 // One channel's listeners and numbered messages.
+import shared_state { Table, Visitor }
 import ./name { Name }
 import ./outbox { Lines }
 
@@ -7,7 +8,7 @@ const max_recent = 100
 pub type Feed {
   pub readonly position: Size,  // The channel's position in the roster.
   pub readonly next_number: Int = 1,
-  pub readonly listeners: Set<Name> = Set(),
+  pub readonly listeners: Table<Name, ()> = Table(),
   pub readonly recent: List<Lines> = [],  // The latest messages, oldest first.
 }
   // No number is used twice.
@@ -18,9 +19,11 @@ pub data Delivery { number: Int, recipients: List<Recipient> }
 
 pub fn Feed.new(position: Size) -> Feed { Feed { position } }
 
-pub fn Feed.listen(edit self, client: Name) { @listeners.add(client) }
+pub fn Feed.visit_tables(edit self, edit visitor: Visitor) { @listeners.visit(edit visitor) }
 
-pub fn Feed.unlisten(edit self, client: Name) { @listeners.swap_remove(client) }
+pub fn Feed.listen(edit self, client: Name) { @listeners.put(client, ()) }
+
+pub fn Feed.unlisten(edit self, client: Name) { @listeners.remove(client) }
 
 // Keeps a message for an officer who takes over after a gap, or from someone who vanished.
 pub fn Feed.remember(edit self, take message: Lines) {
@@ -39,15 +42,16 @@ pub fn Feed.publish(edit self, watcher: Name?) -> Delivery {
   // Each listener gets one copy, and nobody else gets any.
   claim every client: Name {
     result.recipients.count(one => one.client == client)
-      == Int(@listeners.has(client) or watcher == client)
+      == if watcher == client { 1 } else { @listeners.keys().count_of(client) }
   }
 
   var recipients = List<Recipient>()
   if watcher is some(client) { recipients.push(Recipient { client, is_responsible: true }) }
-  for client in @listeners {
+  listeners = @listeners.keys()
+  for at, client in listeners {
     invariant every other: Name {
       recipients.count(one => one.client == other)
-        == Int((@listeners.has(other) and not _rest.has(other)) or watcher == other)
+        == if watcher == other { 1 } else { listeners[..at].count_of(other) }
     }
 
     if watcher != client { recipients.push(Recipient { client, is_responsible: false }) }

@@ -208,6 +208,7 @@ test "breaks are given in the order asked, and a request can be taken back" with
     staff([("ann", "1 gas"), ("bob", "1 gas")])
     for officer in ["ann", "bob"] { expect send(officer, "break\n") == "ok break\n" }
     expect send("ann", "stay\nbreak\n") == "ok stay\nok break\n"
+    expect send("bob", "break\n") == "ok break\n"
 
     staff([("cat", "1 gas")])
     expect receive("bob") == "handover south 1 bob cat\nrelieved\n"

@@ -120,8 +120,10 @@ async def everyone_leaves():
     with timed("a full house drops"):
         for one in officers:
             one.transport.abort()
-        while any(line.startswith("covered") for line in (await desk.ask("status"))[-CHANNELS - 1 :]):
+        board = ["covered"]
+        while any(line.startswith("covered") for line in board):
             await asyncio.sleep(0.1)
+            board = (await desk.ask("status"))[-CHANNELS - 1 :]
 
 
 async def everyone_wants_a_break():
@@ -135,6 +137,19 @@ async def everyone_wants_a_break():
         relief = await connect("relief")
         news = await relief.ask(f"duty 1 {EVERYTHING}")
     assert news == ["handover c0 1 o0 relief", f"ok duty {CHANNELS}"]
+
+
+async def everyone_listens():
+    """An officer's leaving is handled even when it touches a million subscriptions."""
+    clients = [await connect(f"l{n}") for n in range(CLIENTS)]
+    with timed("a full house listens to every channel"):
+        for one in clients:
+            one.transport.write("".join(f"listen c{n}\n" for n in range(CHANNELS)).encode())
+            await one.read_through(f"ok listen c{CHANNELS - 1} ")
+    await clients[0].ask("duty 1 q0")
+    with timed("one of them drops"):
+        clients[0].transport.abort()
+        await clients[1].read_through("uncovered c0 1")
 
 
 async def flood_and_silence():
@@ -161,6 +176,7 @@ for scene, silence in [
     (longest_chain, "10m"),
     (everyone_leaves, "10m"),
     (everyone_wants_a_break, "10m"),
+    (everyone_listens, "10m"),
     (flood_and_silence, "4s"),
 ]:
     with broker(silence), timed(scene.__name__):
