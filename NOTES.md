@@ -5,6 +5,11 @@
   sign-in. So the broker believes whoever can reach its port, and belongs on a trusted network.
 - **May an officer take a break that would leave a channel uncovered?** We say no: the officer stays
   on duty until someone can relieve them. Anyone can still quit at once.
+- **Who answers for a message that an officer never saw?** A message can be marked for an officer who
+  has vanished, until the broker notices. Marking it again would give it two officers, so we don't.
+  Whoever takes over can read it with `recent`, and also what was posted while nobody watched.
+- **Are some channels more important?** The spec doesn't rank them. When officers are short, a
+  covered channel keeps its coverage, whatever else goes without.
 - **Should anything outlast a restart?** We say no. Everyone connects again, and each channel's
   numbers start again at 1.
 
@@ -16,3 +21,26 @@
 5. A break never leaves a channel uncovered.
 6. Every listener gets every message of its channels, once and in order, or else is disconnected.
 7. An officer who has vanished doesn't stay responsible.
+
+## Other rules
+- Channels move only to restore coverage or to give a break, and never to even out the work.
+- When several channels need covering, the shortest chain goes first. Each chain is the shortest at
+  its turn, though their total may not be the least. Only the net changes are announced.
+- Among chains of one length, the channel that's earlier in the file wins. It goes to the officer
+  with the fewest channels, and then to the one who has been on duty longest.
+- A break hands over all of an officer's channels or none. Until then the officer is on duty like
+  any other, and may be given more. Breaks are given in the order asked, passing over those that
+  can't be given yet.
+- To change their limit or qualifications, an officer goes off duty and on again. A limit is at
+  least 1, and a qualification that no channel needs is accepted.
+- A name belongs to one connection. After a drop that the broker hasn't noticed, it's taken until
+  `--silence` has passed. A client that connects again is off duty and listens to nothing.
+- `--silence` is at least 1s, and applies to every client after its hello. It also ends a client that
+  takes that long to read what it has been sent.
+- A name, of a client, a channel or a qualification, has 1 to 64 of `a-z 0-9 - _ .`, and starts with
+  a letter or a digit.
+- A line has at most 4,096 bytes. A message has 1 to 1,000, without the blanks around it, and has no
+  control characters, tabs or marks that change the text's direction.
+- There are at most 500 channels and 2,000 clients. A bad channels file exits with 2.
+- After a burst of 1,000 lines, a client is slowed to 200 a second. None are dropped.
+- A client with 5,000 messages and notices waiting is taken off duty and disconnected.
