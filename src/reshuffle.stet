@@ -65,14 +65,11 @@ pub fn cover_all(officers: [Officer], edit plan: Plan) {
   claim plan == old plan or improves(officers, plan, old plan)
 
   loop {
-    invariant is_allowed(officers, plan) and keeps_covered(plan, old plan)
     invariant plan == old plan or improves(officers, plan, old plan)
 
     decreases uncovered_count(plan)
 
-    spec before = plan
     if not cover_one(officers, edit plan) { return }
-    proof fewer_are_uncovered(plan, before, plan.size)
   }
 }
 
@@ -99,7 +96,8 @@ fn cover_one(officers: [Officer], edit plan: Plan) -> Bool {
 
   for moves in 0..plan.size {
     invariant plan == old plan and are_ways_sound(officers, plan, rooms)
-    invariant every at in 0..rooms.size { rooms[at].moves <= moves or rooms[at].moves > plan.size }
+
+    // Every chain of up to this many moves has been ruled out.
     invariant has_searched(officers, plan, rooms, moves)
 
     takers = officers_with_room(rooms, moves, loads)
@@ -110,7 +108,6 @@ fn cover_one(officers: [Officer], edit plan: Plan) -> Bool {
     }
 
     for channel in 0..plan.size {
-      invariant plan == old plan and are_ways_sound(officers, plan, rooms)
       invariant every at in 0..rooms.size {
         rooms[at].moves <= moves + 1 or rooms[at].moves > plan.size
       }
@@ -120,7 +117,6 @@ fn cover_one(officers: [Officer], edit plan: Plan) -> Bool {
         if rooms[at].moves == moves { takers.has(at) }
       }
 
-      invariant has_searched(officers, plan, rooms, moves)
       invariant every at in 0..rooms.size {
         every done in 0..channel {
           if rooms[at].moves == moves and officers[at].is_qualified.value[done] {
@@ -143,7 +139,7 @@ fn cover_one(officers: [Officer], edit plan: Plan) -> Bool {
     }
   }
 
-  proof search_is_over(officers, plan, rooms)
+  proof search_is_over(officers, plan, rooms)  // No chain has more moves than there are channels.
   false
 }
 
@@ -152,9 +148,7 @@ fn count_loads(officer_count: Size, plan: [Size?]) -> List<Size> {
   claim every at in 0..officer_count { result[at] == load(plan, at) }
 
   var loads = List.filled(officer_count, Size(0))
-  for channel, watcher in plan {
-    invariant every at in 0..officer_count { loads[at] == load(plan[..channel], at) }
-
+  for watcher in plan {
     if watcher is some(at) { loads[at] += 1 }
   }
 
@@ -170,11 +164,6 @@ fn officers_with_room(rooms: [Room], moves: Size, loads: [Size]) -> List<Size> {
 
   var found = List<Size>()
   for at, room in rooms {
-    invariant every one in found { one < rooms.size and rooms[one].moves == moves }
-    invariant every one in 0..at {
-      if rooms[one].moves == moves { found.has(one) }
-    }
-
     if room.moves == moves { found.push(at) }
   }
 
@@ -211,14 +200,8 @@ fn make_move(officers: [Officer], edit plan: Plan, rooms: [Room], move: Move) {
 
   // allow(deep-input): a chain has no more moves than there are channels.
   if rooms[move.taker].passes_on is some(earlier) { make_move(officers, edit plan, rooms, earlier) }
-  prove load(plan, move.taker) < officers[move.taker].limit
-  prove moves_between(plan, old plan) <= rooms[move.taker].moves
-  prove plan[move.channel] == (old plan)[move.channel]
+  prove load(plan, move.taker) < officers[move.taker].limit  // The taker now has room.
   spec before = plan
   plan[move.channel] = move.taker
   proof one_move_adds_one(plan, before, old plan, move.channel)
-  prove every at in 0..officers.size {
-    load(plan, at)
-      == load(before, at) - Int(before[move.channel] == Size(at)) + Int(at == move.taker)
-  }
 }

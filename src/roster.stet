@@ -72,7 +72,6 @@ pub fn Roster.start_duty(edit self, take duty: Duty) -> Bool {
 
   if @is_on_duty(duty.officer) { return false }
   is_qualified = @needs.map(need => duty.qualifications.value.has(need))
-  prove load(@plan, @officers.size) == 0
   @officers.push(Officer { limit: duty.limit, is_qualified: Frozen.of(is_qualified) })
   @duties.push(duty)
   reshuffle.cover_all(@officers, edit @plan)

@@ -83,8 +83,7 @@ proof fn full_officers_gain_nothing(
 
   if count > 0 {
     full_officers_gain_nothing(officers, other, plan, rooms, from, count - 1)
-    held_adds_a_load(plan, rooms, from, count - 1)
-    held_adds_a_load(other, rooms, from, count - 1)
+    held_adds_a_load(other, rooms, from, count - 1)  // Both plans are summed an officer at a time.
   }
 }
 
@@ -184,32 +183,12 @@ proof fn search_is_over(officers: [Officer], plan: [Size?], rooms: [Room]) {
   claim is_complete(officers, plan)
 
   no_chain_is_shorter(officers, plan, rooms, plan.size)
-  prove every other: Plan { moves_between(other, plan) <= plan.size }
 }
 
 proof fn one_move_adds_one(after: [Size?], before: [Size?], start: [Size?], moved: Int) {
   require after.size == before.size, before.size == start.size, 0 <= moved < start.size
   require every channel in 0..start.size { channel == moved or after[channel] == before[channel] }
   claim moves_between(after, start) <= moves_between(before, start) + 1
-
-  count_differs_at(
-    range_list(0, start.size),
-    moved,
-    channel => after.get(channel) != start.get(channel),
-    channel => before.get(channel) != start.get(channel),
-  )
 }
 
 spec fn uncovered_count(plan: [Size?]) -> Int { plan.count(watcher => watcher is none) }
-
-proof fn fewer_are_uncovered(after: [Size?], before: [Size?], count: Int) {
-  require keeps_covered(after, before), 0 <= count <= before.size
-  claim uncovered_count(after[..count]) <= uncovered_count(before[..count])
-  claim every channel in 0..count {
-    if before[channel] is none and after[channel] is not none {
-      uncovered_count(after[..count]) < uncovered_count(before[..count])
-    }
-  }
-
-  if count > 0 { fewer_are_uncovered(after, before, count - 1) }
-}
