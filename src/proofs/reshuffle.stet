@@ -83,7 +83,8 @@ proof fn full_officers_gain_nothing(
 
   if count > 0 {
     full_officers_gain_nothing(officers, other, plan, rooms, from, count - 1)
-    held_adds_a_load(other, rooms, from, count - 1)  // Both plans are summed an officer at a time.
+    held_adds_a_load(plan, rooms, from, count - 1)   // This officer is at their limit here,
+    held_adds_a_load(other, rooms, from, count - 1)  // and can't be over it here.
   }
 }
 
