@@ -165,11 +165,15 @@ fn Model.messages_for(self, reader: Person, sender: Person, action: Action) -> L
   ["message {place.name} {@next_number(place)} {mark} {sender.name} alarm"]
 }
 
-test "the rules hold after any commands" (steps: List<(Person, Action)>) {
+// Everyone is connected, and nobody is on duty.
+fn full_room() -> Broker {
   var state = Broker(Place.all.map(one => Channel { name: Name(one.name), needs: Name(need(one)) }))
-  var model = Model {}
-  for person in Person.all { state.greet(person, model) }
+  for person in Person.all { state.greet(person, Model {}) }
+  state
+}
 
+test "the rules hold after any commands" (steps: List<(Person, Action)>) {
+  var state = full_room(), model = Model {}
   for (person, action) in steps {
     act(edit state, edit model, person, action)
     gone: Person? = if action is :reconnect { person } else { none }
@@ -195,4 +199,57 @@ test "the rules hold after any commands" (steps: List<(Person, Action)>) {
     if gone is not none { state.greet(person, model) }
     model.check_coverage()
   }
+}
+
+// Leaves the person's outbox with room for just one more message or notice.
+fn Broker.fall_behind(edit self, person: Person) {
+  _ = @drain(person)
+  for _ in 0..4999 { @say(person, "ping") }
+}
+
+type LastStraw = reply | refusal | message | announcement | disconnect
+
+test "whatever fills an officer's outbox takes them off duty in the same change" {
+  var state = full_room(), tx = Tx.for_test()
+  state.say(:ann, "duty 1 fire")
+  state.say(:bob, "duty 1 shaft")
+  state.fall_behind(:ann)
+  expect state.roster.is_on_duty("ann")
+
+  match each(LastStraw.all) {
+    :reply => state.say(:ann, "ping")
+    :refusal => state.refuse(edit tx, "ann", :bad_command)
+    :message => state.say(:cat, "post belt smoke")
+    :announcement => state.say(:cat, "duty 1 gas")
+    :disconnect => state.disconnect(edit tx, "bob")
+  }
+
+  expect state.drain(:dan).last() is some(line) and line.starts_with("uncovered belt ")
+  lines = state.drain(:ann)
+  expect lines.size == 5001 and lines.last() == "bye too-slow"
+}
+
+test "the news that one slow officer was dropped can drop another" {
+  var state = full_room()
+  for officer in [Person.ann, :bob, :cat] { state.say(officer, "duty 1 fire") }
+  for officer in [Person.ann, :bob] { state.fall_behind(officer) }
+  _ = state.drain(:dan)
+  state.say(:ann, "ping")
+  expect state.drain(:dan) == ["handover belt 1 ann bob", "handover belt 1 bob cat"]
+}
+
+test "a client who has been told goodbye can't go on duty or post" {
+  var state = full_room()
+  state.say(:dan, "listen belt")
+  _ = state.drain(:dan)
+  if each(true, false) {
+    state.say(:ann, "quit")
+  } else {
+    state.fall_behind(:ann)
+    state.say(:ann, "ping")
+  }
+
+  state.say(:ann, "duty 1 fire")
+  state.say(:ann, "post belt smoke")
+  expect state.drain(:dan).is_empty()
 }

@@ -116,6 +116,25 @@ test "everyone is told of a channel that can't be covered, and when it is again"
   })
 }
 
+test "the log has each change of hands, once and in order" with scenarios {
+  with_broker(() => {
+    since = checkpoint()
+    staff([("ann", "1 fire"), ("bob", "1 fire"), ("cat", "1 fire")])
+    _ = send("ann", "post belt smoke\nbreak\n")
+    close("bob")
+    _ = receive("cat")
+    _ = send("cat", "quit\n")
+
+    news = [
+      "covered belt 1 ann",
+      "handover belt 2 ann bob",
+      "handover belt 2 bob cat",
+      "uncovered belt 2",
+    ]
+    expect since.log_lines() == news.map(line => "announced \"{line}\"")
+  })
+}
+
 test "listeners get a copy of each message, and the officer gets the marked one" with scenarios {
   with_broker(() => {
     staff([("ann", "1 fire")])
@@ -258,6 +277,17 @@ test "pings keep a client connected, and a silent one is told why it's dropped" 
     reply = write_bytes("ann", "", 1s)
     expect reply.bytes() == "bye silent\n" and reply.is_closed()
     expect send("again", "hello ann\n").contains("uncovered belt 1\nok hello")
+  })
+}
+
+test "a line that's refused still shows that its client is there" with scenarios {
+  with_broker(silence: "10s", () => {
+    staff([("ann", "1 fire")])
+    (line, code) = each((Text("pong"), "bad-command"), ("x".repeat(9000), "too-long"))
+    for _ in 0..3 {
+      wait(7s)
+      expect send("ann", "{line}\n") == "error {code}\n"
+    }
   })
 }
 
