@@ -10,6 +10,9 @@
   Whoever takes over can read it with `recent`, and also what was posted while nobody watched.
 - **Are some channels more important?** The spec doesn't rank them. When officers are short, a
   covered channel keeps its coverage, whatever else goes without.
+- **What if the broker can't take a vanished officer off duty,** because of a bug or a lack of memory?
+  It tries five times in about 2 s, and then exits with 1. We think that closing every connection is
+  safer than showing a channel as covered when it isn't. So run it under something that restarts it.
 - **Should anything outlast a restart?** We say no. Everyone connects again, and each channel's
   numbers start again at 1.
 

@@ -95,7 +95,8 @@ The errors are `bad-command`, `bad-message`, `too-long`, `name-taken`, `no-such-
   10 ms, and the slowest command, with 500 officers waiting for a break, took 0.7 s.
 
 Indexes and arithmetic that aren't proved safe are checked at run time. A command that fails such a
-check changes nothing, and ends only its own connection.
+check changes nothing, and ends only its own connection. But if disconnecting that client, or any
+other, keeps failing too, the broker exits with 1. Both are tested by damaging its state.
 
 ## The code
 

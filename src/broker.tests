@@ -1,5 +1,10 @@
 // Runs generated commands through the broker, and checks NOTES.md's rules using only the lines that
 // clients are sent. The model knows nothing of chains: it tries every assignment.
+import sim
+import server/listener
+import server/scenarios { checkpoint, close, wait, write_bytes }
+import ./clients { connect, receive, send, staff }
+import ./session
 
 type Person = ann | bob | cat | dan
 type Place = north | south | belt | hoist
@@ -252,4 +257,95 @@ test "a client who has been told goodbye can't go on duty or post" {
   state.say(:ann, "duty 1 fire")
   state.say(:ann, "post belt smoke")
   expect state.drain(:dan).is_empty()
+}
+
+const damage_time = 30s
+
+// No input is known to make a change panic. So this takes the belt's feed away for a while, and any
+// change that needs it then fails a run-time check partway through.
+fn damage(lasting: Duration) {
+  _ = tasks.sleep(damage_time)
+  feed = shared_state.change(Shared, (state, _) => {
+    removed = copy state.feeds.at("belt")
+    state.feeds.remove("belt")
+    removed
+  })
+
+  _ = tasks.sleep(lasting)
+  shared_state.change(Shared, (state, _) => state.feeds.put("belt", feed))
+}
+
+fn serve_with_damage(lasting: Duration) -> u8 {
+  mine = [Channel { name: "north", needs: "gas" }, Channel { name: "belt", needs: "fire" }]
+  with Shared = share(mine) {
+    expect listener.serve(
+      "127.0.0.1",
+      scenarios.port,
+      session.options,
+      _ => {},
+      connection => session.serve(edit connection, 1h),
+      session.send_goodbye,
+      background: () => damage(lasting),
+    )
+  }
+
+  0
+}
+
+// Puts the officers on duty, and starts the scene just after the damage is done.
+fn with_damage(lasting: Duration, duties: [(Str, Str)], scene: fn()) {
+  scenarios.run(
+    () => serve_with_damage(lasting),
+    () => {
+      started = checkpoint()
+      for client in ["desk", "cat"] { connect(client) }
+      staff(duties)
+      for client in ["desk", "cat"] { _ = receive(client) }
+      wait(damage_time + 100ms - Duration.from_ms(checkpoint().at - started.at))
+      scene()
+    },
+  )
+}
+
+test "a command that panics changes nothing, and ends only its own connection" with scenarios {
+  sim.allow_panics(1)
+  with_damage(5s, [], () => {
+    since = checkpoint()
+    reply = write_bytes("cat", "duty 2 gas fire\n", 1s)
+    expect reply.bytes().is_empty() and reply.is_closed()
+    expect send("desk", "post north leak\n") == "ok post north 1 -\n"
+    expect not since.was_logged("announced")
+
+    wait(5s)
+    expect send("again", "hello cat\n") == "uncovered north 2\nuncovered belt 1\nok hello\n"
+  })
+}
+
+test "an officer whose command panics is replaced" with scenarios {
+  sim.allow_panics(1)
+  with_damage(5s, [("ann", "1 gas"), ("bob", "1 gas")], () => {
+    expect write_bytes("ann", "status\n", 1s).is_closed()
+    expect receive("desk") == "handover north 1 ann bob\n"
+  })
+}
+
+test "a disconnect that panics is tried again" with scenarios {
+  sim.allow_panics(2)
+  with_damage(1s, [("ann", "1 fire"), ("bob", "1 fire")], () => {
+    close("ann")
+    wait(1s)
+    expect receive("desk") == "handover belt 1 ann bob\n"
+    expect send("again", "hello ann\n").ends_with("ok hello\n")
+  })
+}
+
+test "the broker stops rather than leave an officer responsible who has gone" with scenarios {
+  sim.allow_panics(6)
+  with_damage(1h, [("ann", "1 fire"), ("bob", "1 fire")], () => {
+    since = checkpoint()
+    if each(true, false) { close("ann") } else { _ = send("ann", "quit\n") }
+    wait(3s)
+    expect since.exit_codes() == [1] and since.was_logged("can't be disconnected")
+    expect write_bytes("desk", "", 1s).is_closed()
+  })
 }

@@ -4,6 +4,7 @@ import tasks
 import server/scenarios {
   checkpoint, close, run_command, send_sigterm, wait, write_bytes, write_bytes_until,
 }
+import ./clients { connect, receive, send, staff }
 
 fn with_broker(silence: Str = "1h", scenario: fn()) {
   scenarios.run(
@@ -12,25 +13,6 @@ fn with_broker(silence: Str = "1h", scenario: fn()) {
     files: [("mine.channels", "north gas\nsouth gas\nbelt fire\n")],
     scenario,
   )
-}
-
-// Sends text on a client's connection, which stays open, and returns what arrives within a second.
-fn send(client: Str, text: Str) -> Text { write_bytes(client, text, 1s).bytes().utf8_lossy() }
-
-fn receive(client: Str) -> Text { send(client, "") }
-
-fn connect(client: Str) {
-  expect send(client, "hello {client}\n").ends_with("ok hello\n")
-}
-
-// Puts each officer on duty, and drops what they've been sent so far.
-fn staff(duties: [(Str, Str)]) {
-  for (officer, duty) in duties {
-    connect(officer)
-    expect send(officer, "duty {duty}\n").contains("ok duty")
-  }
-
-  for (officer, _) in duties { _ = receive(officer) }
 }
 
 test "a newcomer is told which channels are uncovered, and can ask again" with scenarios {

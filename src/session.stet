@@ -11,6 +11,7 @@ import ./name { Name }
 import ./outbox { Lines }
 
 const max_clients = 2000
+const disconnect_tries = 5
 const write_size = 16 << 10  // Lines are joined into writes of about this many bytes.
 
 // A client that sends lines faster is slowed down, so that it can't flood officers off duty.
@@ -27,8 +28,27 @@ pub const options: listener.Options = listener.Options {
 // However a connection ends, even in a panic, its Member is dropped and the broker hears of it.
 unique type Member { client: Name } cleanup disconnect(client)
 
+// If this failed for good, an officer who has gone would be shown as responsible forever. Stopping
+// the broker is then the only way left to let everyone know.
 fn disconnect(client: Name) {
-  shared_state.change(Shared, (state, tx) => state.disconnect(edit tx, client))
+  for _ in 0..disconnect_tries {
+    if try_to_disconnect(client) { return }
+    _ = tasks.sleep(500ms)
+  }
+
+  Log.line("stopping, since {client} can't be disconnected")
+  tasks.quit(1)
+}
+
+fn try_to_disconnect(client: Name) -> Bool {
+  tasks.isolated(
+    () => shared_state.change(Shared, (state, tx) => state.disconnect(edit tx, client))
+  ) catch why {
+    Log.line("couldn't disconnect {client}: {why}")
+    return false
+  }
+
+  true
 }
 
 pub fn serve(edit connection: Connection, silence: Duration) {
