@@ -40,6 +40,8 @@
   `--silence` has passed. A client that connects again is off duty and listens to nothing.
 - `--silence` is at least 1s, and applies to every client after its hello. It also ends a client that
   takes that long to read what it has been sent.
+- A pause of the broker, however long, uses up at most half of the time that a client has left. So
+  after a pause, or while the broker is overloaded, a silent officer is replaced that much later.
 - A name, of a client, a channel or a qualification, has 1 to 64 of `a-z 0-9 - _ .`, and starts with
   a letter or a digit.
 - A line has at most 4,096 bytes. A message has 1 to 1,000, without the blanks around it, and has no

@@ -2,7 +2,7 @@
 // race can be repeated.
 import tasks
 import server/scenarios {
-  checkpoint, close, run_command, send_sigterm, wait, write_bytes, write_bytes_until,
+  checkpoint, close, main_host, run_command, send_sigterm, wait, write_bytes, write_bytes_until,
 }
 import ./clients { connect, receive, send, staff }
 
@@ -270,6 +270,44 @@ test "a line that's refused still shows that its client is there" with scenarios
       wait(7s)
       expect send("ann", "{line}\n") == "error {code}\n"
     }
+  })
+}
+
+test "a pause of the broker isn't held against an officer who keeps pinging" with scenarios {
+  with_broker(silence: "2s", () => {
+    staff([("ann", "1 fire")])
+    since = checkpoint()
+    for _ in 0..each(1..=4) {
+      _ = write_bytes("ann", "ping\n", 500ms)
+      wait(400ms)
+    }
+
+    main_host().pause(3s)
+    var replies = ""
+    for _ in 0..12 {
+      replies.add(write_bytes("ann", "ping\n", 100ms).bytes().utf8_lossy())
+      wait(400ms)
+    }
+
+    expect replies == "ok ping\n".repeat(12) and not since.was_logged("uncovered")
+  })
+}
+
+test "after a pause, only the officer who fell silent is replaced" with scenarios {
+  with_broker(silence: "10s", () => {
+    staff([("ann", "1 fire"), ("bob", "1 fire")])
+    _ = send("bob", "ping\n")
+    main_host().pause(30s)
+
+    // Nothing of bob's is waiting when the pause ends, as if the network had been cut too.
+    wait(31s)
+    var news = ""
+    for _ in 0..9 {
+      news.add(send("bob", "ping\n").replace("ok ping\n", ""))
+      wait(900ms)
+    }
+
+    expect news == "handover belt 1 ann bob\n"
   })
 }
 

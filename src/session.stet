@@ -9,6 +9,7 @@ import ./broker { Shared }
 import ./command { Refusal, max_line_size }
 import ./name { Name }
 import ./outbox { Lines }
+import ./silence { Pulse, Signs }
 
 const max_clients = 2000
 const disconnect_tries = 5
@@ -51,7 +52,7 @@ fn try_to_disconnect(client: Name) -> Bool {
   true
 }
 
-pub fn serve(edit connection: Connection, silence: Duration) {
+pub fn serve(edit connection: Connection, max_silence: Duration) {
   connection.mark_idle()
 
   // A bad first line closes the connection, since the client may be speaking some other protocol.
@@ -67,15 +68,23 @@ pub fn serve(edit connection: Connection, silence: Duration) {
   // keep an officer responsible who hasn't finished a line for hours, so the deadline is our own.
   connection.idle_timeout = forever
   connection.write_timeout = forever
-  var deadline = Clock.monotonic() + silence
+  with Pulse = Signs() {
+    tasks.cancel_when(
+      () => converse(edit connection, member.client),
+      () => silence.watch(max_silence),
+    ) catch reason {
+      fail if Pulse.has_given_up() { EndReason.idle } else { reason }
+    }
+  }
+}
+
+fn converse(edit connection: Connection, client: Name) {
   var allowance = Bucket.full(pace, Clock.monotonic())
   loop {
-    time_left = deadline - Clock.monotonic()
-    if time_left <= 0s { fail EndReason.idle }
-    match tasks.limit_waits(time_left, () => take_turn(edit connection, member.client)) {
+    match take_turn(edit connection, client) {
       :heard => {
-        deadline = Clock.monotonic() + silence
-        tasks.limit_waits(silence, () => keep_pace(edit connection, edit allowance))
+        Pulse.hear(Clock.monotonic())
+        keep_pace(edit connection, edit allowance)
       }
       :has_output => {}
       :finished => return

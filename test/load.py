@@ -1,89 +1,11 @@
 #!/usr/bin/env python3
 """Runs the built broker at its largest sizes, on real sockets."""
 import asyncio
-import contextlib
-import os
 import resource
-import subprocess
-import time
 
-PORT = int(os.environ["PORT"])
-CHANNELS = 500
+from harness import CHANNELS, broker, connect, timed
+
 CLIENTS = 2000
-
-
-class Client(asyncio.Protocol):
-    """Keeps all that it's sent, and reads it only when asked."""
-
-    def __init__(self):
-        self.received = bytearray()
-        self.read_to = 0
-        self.changed = asyncio.Event()
-        self.is_closed = False
-
-    def data_received(self, data):
-        self.received += data
-        self.changed.set()
-
-    def connection_lost(self, error):
-        self.is_closed = True
-        self.changed.set()
-
-    async def read_through(self, text):
-        """Returns the unread lines, up to the first that has this text."""
-        start = self.read_to
-        while (at := self.received.find(text.encode(), start)) < 0 or (
-            end := self.received.find(b"\n", at)
-        ) < 0:
-            assert not self.is_closed, f"closed before {text}: {self.received[-200:]}"
-            if at < 0:
-                start = max(start, len(self.received) - len(text))
-            self.changed.clear()
-            await self.changed.wait()
-        lines = self.received[self.read_to : end].decode().split("\n")
-        self.read_to = end + 1
-        return lines
-
-    async def ask(self, line):
-        self.transport.write(f"{line}\n".encode())
-        return await self.read_through(f"ok {line.split()[0]}")
-
-
-async def connect(name, *commands):
-    loop = asyncio.get_running_loop()
-    transport, client = await loop.create_connection(Client, "127.0.0.1", PORT)
-    client.transport = transport
-    for line in [f"hello {name}", *commands]:
-        await client.ask(line)
-    return client
-
-
-@contextlib.contextmanager
-def timed(what):
-    start = time.monotonic()
-    yield
-    print(f"{what}: {time.monotonic() - start:.2f} s", flush=True)
-
-
-@contextlib.contextmanager
-def broker(silence):
-    """Starts a broker on which channel cN needs qualification qN."""
-    with open("channels", "w") as file:
-        file.writelines(f"c{n} q{n}\n" for n in range(CHANNELS))
-    command = [os.environ["PROGRAM"], "--listen", f"127.0.0.1:{PORT}", "--channels", "channels"]
-    with open("log", "w") as log:
-        process = subprocess.Popen(
-            [*command, "--silence", silence], stdout=subprocess.PIPE, stderr=log
-        )
-    try:
-        assert process.stdout.readline().startswith(b"listening on")
-        yield
-        process.terminate()
-        assert process.wait(30) == 0
-    finally:
-        process.kill()
-
-
 EVERYTHING = " ".join(f"q{n}" for n in range(CHANNELS))
 
 
