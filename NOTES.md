@@ -47,5 +47,9 @@
 - A line has at most 4,096 bytes. A message has 1 to 1,000, without the blanks around it, and has no
   control characters, tabs or marks that change the text's direction.
 - There are at most 500 channels and 2,000 clients. A bad channels file exits with 2.
-- After a burst of 1,000 lines, a client is slowed to 200 a second. None are dropped.
+- After a burst of 1,000 lines, a client is slowed to 200 a second. None are dropped for that.
+- If a connection breaks or falls silent with lines still waiting, the posts among the next 1 MB are
+  delivered at that same pace, without replies, and other commands aren't carried out. The client
+  is off duty at once, but its name is taken until then. Nothing is carried out after a `quit`, a
+  `bye too-slow` or a command that fails a run-time check.
 - A client with 5,000 messages and notices waiting is taken off duty and disconnected.

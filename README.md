@@ -74,6 +74,13 @@ number of the first message that they apply to.
 The errors are `bad-command`, `bad-message`, `too-long`, `name-taken`, `no-such-channel`,
 `already-on-duty` and `not-on-duty`. Only an error on the first line closes the connection.
 
+**If you write a sender, rely on a post only once you've read its `ok post`.** It then has its number,
+and is queued for OFFICER and every listener. That doesn't say that anyone has read it, and if
+OFFICER is `-`, nobody is responsible for it. If the connection ends before that reply, the post may
+or may not have been delivered, so send it again and accept a repeat. The broker does deliver the
+posts that had reached it, but closing with replies unread lets your own system drop what it hasn't
+sent yet. To leave safely, send `quit` and read up to `ok quit`.
+
 ## How sure it is
 
 **Proved,** for any channels and officers:

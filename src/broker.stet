@@ -62,6 +62,22 @@ pub fn Broker.disconnect(edit self, edit tx: Tx, client: Name) {
   @drop_slow_clients(edit tx)
 }
 
+// Takes a client off duty, and sends it nothing more. Returns false if it had already quit or been
+// dropped.
+pub fn Broker.hang_up(edit self, edit tx: Tx, client: Name) -> Bool {
+  if @outboxes.at(client).is_closed { return false }
+  @outboxes.at_to_edit(client).close()
+  @end_duty(edit tx, client)
+  @drop_slow_clients(edit tx)
+  true
+}
+
+// Posts for a client that has hung up, and so can't be told if there's no such channel.
+pub fn Broker.post_unanswered(edit self, edit tx: Tx, sender: Name, channel: Name, text: Str) {
+  _ = @post(edit tx, sender, channel, text) catch _ { return }
+  @drop_slow_clients(edit tx)
+}
+
 // Carries out a command. Its one reply follows whatever else it makes the broker send.
 pub fn Broker.run(edit self, edit tx: Tx, client: Name, command: Command) fails Refusal {
   if @outboxes.at(client).is_closed { return }

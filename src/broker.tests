@@ -212,7 +212,7 @@ fn Broker.fall_behind(edit self, person: Person) {
   for _ in 0..4999 { @say(person, "ping") }
 }
 
-type LastStraw = reply | refusal | message | announcement | disconnect
+type LastStraw = reply | refusal | message | announcement | disconnect | hang_up | leftover
 
 test "whatever fills an officer's outbox takes them off duty in the same change" {
   var state = full_room(), tx = Tx.for_test()
@@ -227,6 +227,8 @@ test "whatever fills an officer's outbox takes them off duty in the same change"
     :message => state.say(:cat, "post belt smoke")
     :announcement => state.say(:cat, "duty 1 gas")
     :disconnect => state.disconnect(edit tx, "bob")
+    :hang_up => { expect state.hang_up(edit tx, "bob") }
+    :leftover => state.post_unanswered(edit tx, "cat", "belt", "smoke")
   }
 
   expect state.drain(:dan).last() is some(line) and line.starts_with("uncovered belt ")
@@ -256,6 +258,8 @@ test "a client who has been told goodbye can't go on duty or post" {
 
   state.say(:ann, "duty 1 fire")
   state.say(:ann, "post belt smoke")
+  var tx = Tx.for_test()
+  expect not state.hang_up(edit tx, "ann")
   expect state.drain(:dan).is_empty()
 }
 

@@ -342,6 +342,75 @@ test "a fast sender is slowed down, and loses nothing" with scenarios {
   })
 }
 
+fn numbered_posts(count: Size) -> Text { List.filled_by(count, at => "post belt {at}\n").join("") }
+
+// Waits for the belt to go quiet, and returns the text of each message that the client was sent.
+fn texts_heard_by(client: Str) -> List<Text> {
+  var output = "", more = receive(client)
+  while not more.is_empty() {
+    output.add(more)
+    more = receive(client)
+  }
+
+  output.lines().filter_map(line => {
+    ["message", _, _, _, _, text] = line.words().list() else return none
+    Text(text)
+  })
+}
+
+test "the whole posts of a sender who closes without reading are all delivered" with scenarios {
+  with_broker(() => {
+    staff([("ann", "1 fire")])
+    count = each(2, 1100)
+    posts = "{numbered_posts(count)}post west lost\npong\npost belt last\r\npost belt cut-o"
+    _ = write_bytes("sensor", "hello sensor\n{posts}", 0s)
+    close("sensor")
+    expect texts_heard_by("ann") == List.filled_by(count, at => "{at}") + ["last"]
+    connect("sensor")
+  })
+}
+
+test "an officer who closes is replaced at once, and their posts keep to the pace" with scenarios {
+  with_broker(() => {
+    connect("desk")
+    staff([("ann", "1 gas")])
+    _ = receive("desk")
+    _ = write_bytes("ann", "{numbered_posts(2000)}duty 1 fire\nquit\npost belt late\n", 0s)
+    close("ann")
+    wait(1s)
+    expect receive("desk") == "uncovered north 1\n"
+    expect send("again", "hello ann\n") == "error name-taken\n"
+
+    wait(5s)
+    expect send("third", "hello ann\n").ends_with("uncovered belt 2001\nok hello\n")
+    expect receive("desk") == ""
+  })
+}
+
+test "nothing that follows a quit is posted, even if its reply is lost" with scenarios {
+  with_broker(() => {
+    staff([("ann", "1 fire")])
+    count = each(1, 1000, 1001)
+    _ = write_bytes("sensor", "hello sensor\n{numbered_posts(count)}quit\npost belt late\n", 0s)
+    close("sensor")
+    expect texts_heard_by("ann") == List.filled_by(count, at => "{at}")
+  })
+}
+
+test "the end of an overlong line isn't taken for a post when its sender has gone" with scenarios {
+  with_broker(() => {
+    staff([("ann", "1 fire")])
+    _ = write_bytes("sensor", "hello sensor\n", 0s)
+    _ = write_bytes(
+      "sensor",
+      "ping\n{" ".repeat(each(5000, 30_000))}post belt a\npost belt b\n",
+      0s,
+    )
+    close("sensor")
+    expect texts_heard_by("ann") == ["b"]
+  })
+}
+
 test "an officer who falls far behind is replaced, and sees no gap" with scenarios {
   set_time_limit(120s)
   with_broker(() => {

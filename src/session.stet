@@ -1,12 +1,12 @@
 // One client's connection: it passes the client's lines to the broker, and sends what's in the
 // client's outbox.
 import net
-import rate_limit { Bucket, BucketLimit }
 import shared_state
 import tasks
 import server/listener { Connection, EndReason }
 import ./broker { Shared }
 import ./command { Refusal, max_line_size }
+import ./inbox { Inbox }
 import ./name { Name }
 import ./outbox { Lines }
 import ./silence { Pulse, Signs }
@@ -14,9 +14,6 @@ import ./silence { Pulse, Signs }
 const max_clients = 2000
 const disconnect_tries = 5
 const write_size = 16 << 10  // Lines are joined into writes of about this many bytes.
-
-// A client that sends lines faster is slowed down, so that it can't flood officers off duty.
-const pace = BucketLimit { n: 200, per: 1s, burst: 1000 }
 
 pub const options: listener.Options = listener.Options {
   max_connections: max_clients,
@@ -68,9 +65,25 @@ pub fn serve(edit connection: Connection, max_silence: Duration) {
   // keep an officer responsible who hasn't finished a line for hours, so the deadline is our own.
   connection.idle_timeout = forever
   connection.write_timeout = forever
+  var inbox = Inbox()
+  converse_until_silent(edit connection, edit inbox, member.client, max_silence) catch reason {
+    if reason is :aborted | :idle {
+      post_leftovers(connection, edit inbox, member.client, reason)
+    }
+
+    fail reason
+  }
+}
+
+fn converse_until_silent(
+  edit connection: Connection,
+  edit inbox: Inbox,
+  client: Name,
+  max_silence: Duration,
+) {
   with Pulse = Signs() {
     tasks.cancel_when(
-      () => converse(edit connection, member.client),
+      () => converse(edit connection, edit inbox, client),
       () => silence.watch(max_silence),
     ) catch reason {
       fail if Pulse.has_given_up() { EndReason.idle } else { reason }
@@ -78,13 +91,15 @@ pub fn serve(edit connection: Connection, max_silence: Duration) {
   }
 }
 
-fn converse(edit connection: Connection, client: Name) {
-  var allowance = Bucket.full(pace, Clock.monotonic())
+fn converse(edit connection: Connection, edit inbox: Inbox, client: Name) {
+  // If the client has closed already, the first reply causes a reset, and some systems then drop
+  // what hasn't been read.
+  inbox.read_ahead(edit connection, 0s)
   loop {
-    match take_turn(edit connection, client) {
+    match take_turn(edit connection, edit inbox, client) {
       :heard => {
         Pulse.hear(Clock.monotonic())
-        keep_pace(edit connection, edit allowance)
+        inbox.keep_pace(edit connection)
       }
       :has_output => {}
       :finished => return
@@ -92,17 +107,28 @@ fn converse(edit connection: Connection, client: Name) {
   }
 }
 
-fn keep_pace(edit connection: Connection, edit allowance: Bucket) {
-  while allowance.try_take(pace, Clock.monotonic()) is :wait(delay) {
-    connection.flush()
-    if tasks.sleep(delay) is not :woke { return }
+// A sensor may write its alarms and close without reading. The client goes off duty at once, but
+// keeps its name until these are posted, so that its next connection's posts can't overtake them.
+fn post_leftovers(connection: Connection, edit inbox: Inbox, client: Name, reason: EndReason) {
+  posts = inbox.leftover_posts(connection)
+  if posts.is_empty() { return }
+  if not shared_state.change(Shared, (state, tx) => state.hang_up(edit tx, client)) { return }
+
+  tasks.limit_waits(1s, () => send_goodbye(connection.socket, reason))
+  Net.shutdown(connection.socket)
+  for post in posts {
+    shared_state.change(
+      Shared,
+      (state, tx) => state.post_unanswered(edit tx, client, post.channel, post.text),
+    )
+    if not inbox.wait_for_turn() { return }
   }
 }
 
 type Turn = heard | has_output | finished
 
 // Sends what's in the outbox, and then waits for a line or for more to send.
-fn take_turn(edit connection: Connection, client: Name) -> Turn {
+fn take_turn(edit connection: Connection, edit inbox: Inbox, client: Name) -> Turn {
   output = shared_state.change(Shared, (state, _) => state.take_output(client))
   send_all(edit connection, output.lines)
   if output.is_last { return :finished }
@@ -113,7 +139,7 @@ fn take_turn(edit connection: Connection, client: Name) -> Turn {
     broker.output_added_for(client),
     () => shared_state.read(Shared, state => state.has_output(client)),
   ) catch :too_long {
-    connection.skip_line()
+    inbox.skip_line(edit connection)
     refuse(client, :too_long)
     return :heard
   }

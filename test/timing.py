@@ -2,8 +2,10 @@
 """Tries the built broker with timing that depends on the real kernel and clock."""
 import asyncio
 import signal
+import socket
+import time
 
-from harness import CHANNELS, broker, connect, timed
+from harness import CHANNELS, PORT, broker, connect, timed
 
 
 async def board(client):
@@ -22,6 +24,42 @@ async def paused(process):
     assert (await board(ann))[:2] == ["covered c0 1 ann", "uncovered c1 1"]
 
 
-for scene in [paused]:
+async def keep_pinging(client):
+    while True:
+        client.transport.write(b"ping\n")
+        await asyncio.sleep(0.3)
+
+
+def write_and_close(sender, count, gap):
+    with socket.create_connection(("127.0.0.1", PORT)) as connection:
+        connection.sendall(f"hello {sender}\n".encode())
+        time.sleep(gap)
+        connection.sendall("".join(f"post c0 {n}\n" for n in range(count)).encode())
+
+
+async def senders_who_never_read(_process):
+    """Closing with replies unread resets the connection, but what had arrived is delivered."""
+    ann = await connect("ann", "duty 1 q0")
+    pings = asyncio.create_task(keep_pinging(ann))
+    counts = {"large": 900, "paced": 1500} | {f"small{n}": 2 for n in range(100)}
+    for at, (sender, count) in enumerate(counts.items()):
+        await asyncio.to_thread(write_and_close, sender, count, at % 3 / 500)
+
+    lines = await ann.read_through(f"message c0 {sum(counts.values())} ")
+    pings.cancel()
+    messages = [line.split()[4:] for line in lines if line.startswith("message")]
+    for sender, count in counts.items():
+        assert [int(text) for name, text in messages if name == sender] == list(range(count))
+
+
+async def sender_who_only_reads_later(_process):
+    """A sender who shuts its own side still gets every reply, for longer than --silence."""
+    sensor = await connect("sensor")
+    sensor.transport.write(f"post c0 {'x' * 200}\n".encode() * 1700)
+    sensor.transport.write_eof()
+    assert len(await sensor.read_through("ok post c0 1700 ")) == 1700
+
+
+for scene in [paused, senders_who_never_read, sender_who_only_reads_later]:
     with broker("2s") as process, timed(scene.__name__):
-        asyncio.run(asyncio.wait_for(scene(process), 120))
+        asyncio.run(asyncio.wait_for(scene(process), 60))

@@ -1,0 +1,80 @@
+// What one client has sent, and how fast the broker takes it.
+import rate_limit { Bucket, BucketLimit }
+import tasks
+import server/listener { Connection }
+import ./command { max_line_size }
+import ./name { Name }
+
+// A client that sends lines faster is slowed down, so that it can't flood officers off duty.
+const pace = BucketLimit { n: 200, per: 1s, burst: 1000 }
+
+const max_leftover_size = 1 << 20
+const never_woken = tasks.Notify.new()
+
+pub type Inbox { allowance: Bucket, is_mid_line: Bool = false }
+
+pub fn Inbox.new() -> Inbox { Inbox { allowance: Bucket.full(pace, Clock.monotonic()) } }
+
+// Waits, and meanwhile lets the connection's buffer fill.
+pub fn Inbox.read_ahead(self, edit connection: Connection, time: Duration) {
+  _ = connection.wait_for(never_woken, time, () => false)
+}
+
+pub fn Inbox.skip_line(edit self, edit connection: Connection) {
+  @is_mid_line = true
+  connection.skip_line()
+  @is_mid_line = false
+}
+
+// Waits until the client may send another line.
+pub fn Inbox.keep_pace(edit self, edit connection: Connection) {
+  while @allowance.try_take(pace, Clock.monotonic()) is :wait(delay) {
+    connection.flush()
+    if tasks.sleep(delay) is not :woke { return }
+  }
+}
+
+// The same, for a connection that has ended. Returns false if the broker is shutting down.
+pub fn Inbox.wait_for_turn(edit self) -> Bool {
+  while @allowance.try_take(pace, Clock.monotonic()) is :wait(delay) {
+    if tasks.sleep(delay) is not :woke { return false }
+  }
+
+  tasks.yield_now()
+}
+
+pub data Post { channel: Name, text: Text }
+
+// Returns the posts that had arrived but not been read when the connection ended.
+pub fn Inbox.leftover_posts(self, connection: Connection) -> List<Post> {
+  // The connection's own reads fail after a reset, but Linux still has what came before it.
+  var unread = copy connection.buffered()
+  while unread.size < max_leftover_size {
+    room = max_leftover_size - unread.size
+    if Net.read_some(connection.socket, edit unread, room) is not :ok(1..) { break }
+  }
+
+  posts_in(if @is_mid_line { unread.cut('\n').1 else return [] } else { unread })
+}
+
+// Leaves out what would have been refused, an unfinished line, and whatever follows a quit.
+fn posts_in(input: [u8]) -> List<Post> {
+  var posts = List<Post>()
+  for line in input[..input.find_last('\n') else 0].split('\n') {
+    if (line.strip_suffix("\r") else line).size > max_line_size { continue }
+    request = command.parse(line) catch _ { continue }
+    if request is :quit { break }
+    if request is :post(channel, text) { posts.push(Post { channel, text }) }
+  }
+
+  posts
+}
+
+const leak = Post { channel: "gas", text: "leak" }
+
+expect posts_in("ping\npost gas leak\r\npost gas\n\npost gas leak\npost gas le") == [leak, leak]
+expect posts_in("post gas leak\nquit\npost gas late\n") == [leak]
+expect posts_in(each("", "post gas leak")).is_empty()
+
+expect posts_in("{"post gas leak".pad_end(4096)}{each("\n", "\r\n")}") == [leak]
+expect posts_in("{"post gas leak".pad_end(4097)}\n").is_empty()
