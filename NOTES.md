@@ -40,6 +40,9 @@
   `--silence` has passed. A client that connects again is off duty and listens to nothing.
 - `--silence` is at least 1s, and applies to every client after its hello. It also ends a client that
   takes that long to read what it has been sent.
+- An officer's line counts as heard when it arrives, even if it then waits its turn. The broker looks
+  only 64 KB ahead, so an officer who stays further ahead than that for `--silence` counts as gone.
+  Anyone else is also heard whenever one of their lines is carried out.
 - A pause of the broker, however long, uses up at most half of the time that a client has left. So
   after a pause, or while the broker is overloaded, a silent officer is replaced that much later.
 - A name, of a client, a channel or a qualification, has 1 to 64 of `a-z 0-9 - _ .`, and starts with

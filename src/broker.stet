@@ -255,6 +255,8 @@ fn Broker.drop_slow_clients(edit self, edit tx: Tx) {
   }
 }
 
+pub fn Broker.is_on_duty(self, client: Name) -> Bool { @roster.is_on_duty(client) }
+
 pub fn output_added_for(client: Name) -> tasks.Notify { output_added.derive_from_text(client) }
 
 pub fn Broker.has_output(self, client: Name) -> Bool { not @outboxes.at(client).is_empty() }

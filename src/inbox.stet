@@ -4,19 +4,30 @@ import tasks
 import server/listener { Connection }
 import ./command { max_line_size }
 import ./name { Name }
+import ./silence { Pulse }
 
 // A client that sends lines faster is slowed down, so that it can't flood officers off duty.
 const pace = BucketLimit { n: 200, per: 1s, burst: 1000 }
 
 const max_leftover_size = 1 << 20
 const never_woken = tasks.Notify.new()
+const read_ahead_size = 64 << 10  // The most that a connection buffers during a wait.
 
-pub type Inbox { allowance: Bucket, is_mid_line: Bool = false }
+// How far the pace has held the broker back from what the client has sent.
+type Backlog =
+  | empty
+  | buffered     // Whatever is read next has only just arrived.
+  | overflowing  // More is waiting than the buffer holds, and there's no telling how old it is.
+
+pub type Inbox { allowance: Bucket, backlog: Backlog = :empty, is_mid_line: Bool = false }
 
 pub fn Inbox.new() -> Inbox { Inbox { allowance: Bucket.full(pace, Clock.monotonic()) } }
 
+// Whether the line that was just read had to wait its turn.
+pub fn Inbox.is_behind(self) -> Bool { @backlog is not :empty }
+
 // Waits, and meanwhile lets the connection's buffer fill.
-pub fn Inbox.read_ahead(self, edit connection: Connection, time: Duration) {
+pub fn read_ahead(edit connection: Connection, time: Duration) {
   _ = connection.wait_for(never_woken, time, () => false)
 }
 
@@ -26,12 +37,26 @@ pub fn Inbox.skip_line(edit self, edit connection: Connection) {
   @is_mid_line = false
 }
 
-// Waits until the client may send another line.
+// Waits until the client may send another line. One that arrives meanwhile is heard at once.
 pub fn Inbox.keep_pace(edit self, edit connection: Connection) {
   while @allowance.try_take(pace, Clock.monotonic()) is :wait(delay) {
     connection.flush()
-    if tasks.sleep(delay) is not :woke { return }
+    known = connection.buffered_size()
+    read_ahead(edit connection, delay)
+    if @backlog is not :overflowing and connection.buffered()[known..].has('\n') {
+      Pulse.hear(Clock.monotonic())
+    }
+
+    @backlog = if connection.buffered_size() < read_ahead_size { :buffered } else { :overflowing }
   }
+
+  is_caught_up = match @backlog {
+    :empty => true
+    :buffered => not connection.buffered().has('\n')
+    :overflowing => not connection.buffered().has('\n') and Net.peek(connection.socket) is :quiet
+  }
+
+  if is_caught_up { @backlog = :empty }
 }
 
 // The same, for a connection that has ended. Returns false if the broker is shutting down.

@@ -397,6 +397,58 @@ test "nothing that follows a quit is posted, even if its reply is lost" with sce
   })
 }
 
+// Sends 1,700 lines at once, which take 3.5 s at the broker's pace. Then has the client read its
+// replies for that long, and send `meanwhile` twice a second.
+fn send_backlog(client: Str, line: Str, meanwhile: Str) -> Text {
+  var output = Text("")
+  for tick in 0..8 {
+    reply = write_bytes(client, if tick == 0 { line.repeat(1700) } else { meanwhile }, 0s)
+    output.add(reply.bytes().utf8_lossy())
+    if reply.is_closed() { return output }
+    wait(500ms)
+  }
+
+  output + receive(client)
+}
+
+test "lines that wait their turn don't keep a silent officer responsible" with scenarios {
+  with_broker(silence: "2s", () => {
+    staff([("ann", "1 fire")])
+    since = checkpoint()
+    _ = write_bytes("ann", each("ping\n", "post north leak\n").repeat(1700), 0s)
+    wait(1900ms)
+    expect not since.was_logged("uncovered belt")
+    wait(200ms)
+    expect since.was_logged("uncovered belt")
+  })
+}
+
+test "an officer who falls silent is told so, and their waiting posts are delivered"
+    with scenarios {
+  with_broker(silence: "2s", () => {
+    staff([("ann", "1 fire")])
+    expect send_backlog("ann", "post north leak\n", "").ends_with("bye silent\n")
+    wait(2s)
+    expect send("desk", "hello desk\n").starts_with("uncovered north 1701\n")
+  })
+}
+
+test "an officer whose pings wait behind other lines stays responsible" with scenarios {
+  with_broker(silence: "2s", () => {
+    staff([("ann", "1 fire")])
+    output = send_backlog("ann", "post north leak\n", "ping\n")
+    expect output.count("ok post") == 1700 and output.ends_with("ok ping\n".repeat(7))
+  })
+}
+
+test "a sender who isn't on duty gets every reply, however long that takes" with scenarios {
+  with_broker(silence: "2s", () => {
+    connect("sensor")
+    output = send_backlog("sensor", "post north leak\n", "")
+    expect output.ends_with("ok post north 1700 -\nbye silent\n")
+  })
+}
+
 test "the end of an overlong line isn't taken for a post when its sender has gone" with scenarios {
   with_broker(() => {
     staff([("ann", "1 fire")])

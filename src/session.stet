@@ -6,7 +6,7 @@ import tasks
 import server/listener { Connection, EndReason }
 import ./broker { Shared }
 import ./command { Refusal, max_line_size }
-import ./inbox { Inbox }
+import ./inbox { Inbox, read_ahead }
 import ./name { Name }
 import ./outbox { Lines }
 import ./silence { Pulse, Signs }
@@ -94,11 +94,14 @@ fn converse_until_silent(
 fn converse(edit connection: Connection, edit inbox: Inbox, client: Name) {
   // If the client has closed already, the first reply causes a reset, and some systems then drop
   // what hasn't been read.
-  inbox.read_ahead(edit connection, 0s)
+  read_ahead(edit connection, 0s)
   loop {
     match take_turn(edit connection, edit inbox, client) {
       :heard => {
-        Pulse.hear(Clock.monotonic())
+        // An old line doesn't show that an officer is still there. Anyone else may take their time.
+        is_stale =
+          inbox.is_behind() and shared_state.read(Shared, state => state.is_on_duty(client))
+        if not is_stale { Pulse.hear(Clock.monotonic()) }
         inbox.keep_pace(edit connection)
       }
       :has_output => {}

@@ -60,6 +60,30 @@ async def sender_who_only_reads_later(_process):
     assert len(await sensor.read_through("ok post c0 1700 ")) == 1700
 
 
-for scene in [paused, senders_who_never_read, sender_who_only_reads_later]:
+async def silence_behind_a_backlog(_process):
+    """A backlog doesn't keep a silent officer on duty, even if the kernel holds most of it."""
+    desk = await connect("desk")
+    pinger = await connect("pinger", "duty 1 q0")
+    pings = [asyncio.create_task(keep_pinging(one)) for one in (desk, pinger)]
+    pinger.transport.write(b"ping\n" * 4000)
+    for backlog in [b"ping\n" * 4000, b"ping\n" * 100_000, f"ping{' ' * 200}\n".encode() * 1650]:
+        ann = await connect("ann", "duty 1 q1")
+        start = time.monotonic()
+        ann.transport.write(backlog)
+        await desk.read_through("uncovered c1 ")
+        assert 1.9 < time.monotonic() - start < 3.5
+        ann.transport.abort()
+
+    for task in pings:
+        task.cancel()
+    assert (await board(desk))[0] == "covered c0 1 pinger"
+
+
+for scene in [
+    paused,
+    senders_who_never_read,
+    sender_who_only_reads_later,
+    silence_behind_a_backlog,
+]:
     with broker("2s") as process, timed(scene.__name__):
         asyncio.run(asyncio.wait_for(scene(process), 60))
