@@ -1,6 +1,6 @@
 // One channel's listeners and numbered messages.
 import shared_state { Table, Visitor }
-import ./name { Name }
+import ./name { Name, names_in }
 import ./outbox { Lines }
 
 const max_recent = 100
@@ -21,9 +21,21 @@ pub fn Feed.new(position: Size) -> Feed { Feed { position } }
 
 pub fn Feed.visit_tables(edit self, edit visitor: Visitor) { @listeners.visit(edit visitor) }
 
-pub fn Feed.listen(edit self, client: Name) { @listeners.put(client, ()) }
+pub fn Feed.listen(edit self, client: Name) {
+  claim every one: Name {
+    @listeners.has(one) == (one == client or (old @listeners).has(one))
+  }
 
-pub fn Feed.unlisten(edit self, client: Name) { @listeners.remove(client) }
+  @listeners.put(client, ())
+}
+
+pub fn Feed.unlisten(edit self, client: Name) {
+  claim every one: Name {
+    @listeners.has(one) == (one != client and (old @listeners).has(one))
+  }
+
+  @listeners.remove(client)
+}
 
 // Keeps a message for an officer who takes over after a gap, or from someone who vanished.
 pub fn Feed.remember(edit self, take message: Lines) {
@@ -33,6 +45,7 @@ pub fn Feed.remember(edit self, take message: Lines) {
 
 // Numbers a message, and says who gets it. The watcher does, whether or not they asked to listen.
 pub fn Feed.publish(edit self, watcher: Name?) -> Delivery {
+  claim identical(@listeners, old @listeners)
   claim result.number == old @next_number and @next_number == result.number + 1
 
   // Only the watcher's copy is marked, and there's one of those if the channel is covered.
@@ -42,12 +55,12 @@ pub fn Feed.publish(edit self, watcher: Name?) -> Delivery {
   // Each listener gets one copy, and nobody else gets any.
   claim every client: Name {
     result.recipients.count(one => one.client == client)
-      == if watcher == client { 1 } else { @listeners.keys().count_of(client) }
+      == Int(watcher == client or @listeners.has(client))
   }
 
   var recipients = List<Recipient>()
   if watcher is some(client) { recipients.push(Recipient { client, is_responsible: true }) }
-  listeners = @listeners.keys()
+  listeners = names_in(@listeners)
   for at, client in listeners {
     invariant every other: Name {
       recipients.count(one => one.client == other)

@@ -1,4 +1,5 @@
 // The names of clients, channels and qualifications.
+import shared_state { Table }
 
 const max_size = 64
 
@@ -13,3 +14,12 @@ pub fn is_name(word: Str) -> Bool {
 
 expect is_name("gas-north") and is_name("3.east_wing") and is_name("a".repeat(64))
 expect not is_name(each("", "-", "Ann", "a b", "a\n", "é", "a".repeat(65)))
+
+// The library doesn't claim this of a table's keys, so it's proved here.
+pub fn names_in<Row: Copy + Owned>(rows: Table<Name, Row>) -> List<Name> {
+  claim every one: Name {
+    (result.count_of(one) > 0) == rows.has(one) and result.count_of(one) <= 1
+  }
+
+  rows.keys()
+}
