@@ -77,6 +77,64 @@ fn Model.check_coverage(self) {
   }
 }
 
+type Assignment = Map<Place, Person>
+
+fn all_assignments(shifts: Map<Person, Shift>) -> List<Assignment> {
+  var all: List<Assignment> = [Map()]
+  for place in Place.all {
+    for partial in copy all {
+      for person, shift in shifts {
+        has_room = partial.count((_, other) => other == person) < shift.limit
+        if has_room and shift.skills.name.contains(need(place)) {
+          var longer = partial
+          longer[place] = person
+          all.push(longer)
+        }
+      }
+    }
+  }
+
+  all
+}
+
+// Every assignment that can be reached by covering more, again and again, in the fewest moves.
+fn reshuffles(shifts: Map<Person, Shift>, take start: Assignment) -> List<Assignment> {
+  start.retain((_, person) => shifts.has(person))
+  all = all_assignments(shifts)
+  var reached: List<Assignment> = [start], finished = List<Assignment>(), done = 0
+  while done < reached.size {
+    before = copy reached[done]
+    done += 1
+    fuller = all.filter(one => one.size > before.size and before.all((place, _) => one.has(place)))
+    moves = fuller.map(one => one.count((place, person) => before.get(place) != person))
+    if fuller.is_empty() { finished.push(before) }
+    for at, one in fuller {
+      if moves[at] == moves.min() { reached.push_unique(one) }
+    }
+  }
+
+  finished
+}
+
+data Outcome { shifts: Map<Person, Shift>, watchers: Assignment }
+
+// All that the rules allow the broker to do next: restore coverage, and then give breaks in the
+// order asked.
+fn Model.fair_outcomes(self) -> List<Outcome> {
+  var outcomes =
+    reshuffles(@shifts, @watchers).map(watchers => Outcome { shifts: @shifts, watchers })
+  for person in @wants_break {
+    outcomes = outcomes.flat_map(outcome => {
+      var others = copy outcome.shifts
+      others.swap_remove(person)
+      if not can_cover(others, outcome.watchers.keys()) { return [outcome] }
+      reshuffles(others, outcome.watchers).map(watchers => Outcome { shifts: others, watchers })
+    })
+  }
+
+  outcomes
+}
+
 fn person_named(word: Str) -> Person { Person.from_name(word) else panic("nobody is {word}") }
 
 // Follows one announcement. Only an officer who has left may leave a channel uncovered.
@@ -182,6 +240,7 @@ test "the rules hold after any commands" (steps: List<(Person, Action)>) {
   for (person, action) in steps {
     act(edit state, edit model, person, action)
     gone: Person? = if action is :reconnect { person } else { none }
+    fair = model.fair_outcomes()
 
     var news = List<List<Text>>()
     for reader in Person.all {
@@ -203,6 +262,7 @@ test "the rules hold after any commands" (steps: List<(Person, Action)>) {
     if action is :post(place) { model.posts.push(place) }
     if gone is not none { state.greet(person, model) }
     model.check_coverage()
+    expect fair.has(Outcome { shifts: model.shifts, watchers: model.watchers })
   }
 }
 
