@@ -47,6 +47,31 @@ spec fn moves_between(after: [Size?], before: [Size?]) -> Int {
   range_list(0, before.size).count(channel => after.get(channel) != before.get(channel))
 }
 
+// `after` covers more than `before`, and no other way to cover more moves fewer channels.
+spec fn is_shortest_chain(officers: [Officer], after: [Size?], before: [Size?]) -> Bool {
+  improves(officers, after, before) and every other: Plan {
+    if improves(officers, other, before) {
+      moves_between(after, before) <= moves_between(other, before)
+    }
+  }
+}
+
+spec data Path { plans: List<Plan> }
+
+spec fn leads_to(officers: [Officer], path: Path, after: [Size?], before: [Size?]) -> Bool {
+  path.plans.size > 0
+    and path.plans[0] == before
+    and path.plans[path.plans.size - 1] == after
+    and every step in 1..path.plans.size {
+      is_shortest_chain(officers, path.plans[step], path.plans[step - 1])
+    }
+}
+
+// `after` comes from `before` by shortest chains, one after another, and by no other moves.
+pub spec fn is_reshuffle(officers: [Officer], after: [Size?], before: [Size?]) -> Bool {
+  any path: Path { leads_to(officers, path, after, before) }
+}
+
 data Move { channel: Size, taker: Size }
 
 // How an officer can make room for one more channel: in how many moves, and what they pass on. One
@@ -59,17 +84,21 @@ pub fn cover_all(officers: [Officer], edit plan: Plan) {
   proved require is_allowed(officers, plan)
   claim is_allowed(officers, plan) and is_complete(officers, plan)
   claim keeps_covered(plan, old plan)
+  claim is_reshuffle(officers, plan, old plan)
   claim terminates
 
   // Nothing moves unless that covers more.
   claim plan == old plan or improves(officers, plan, old plan)
 
+  spec var path = Path { plans: [plan] }
   loop {
     invariant plan == old plan or improves(officers, plan, old plan)
+    invariant leads_to(officers, path, plan, old plan)
 
     decreases uncovered_count(plan)
 
     if not cover_one(officers, edit plan) { return }
+    spec path = Path { plans: path.plans + [plan] }
   }
 }
 
@@ -79,15 +108,8 @@ pub fn cover_all(officers: [Officer], edit plan: Plan) {
 // Among chains of one length, the first channel wins, and goes to the least busy officer.
 fn cover_one(officers: [Officer], edit plan: Plan) -> Bool {
   proved require is_allowed(officers, plan)
-  claim if result { improves(officers, plan, old plan) } else { plan == old plan }
+  claim if result { is_shortest_chain(officers, plan, old plan) } else { plan == old plan }
   claim if not result { is_complete(officers, plan) }
-
-  // No other way to cover more moves fewer channels.
-  claim every other: Plan {
-    if improves(officers, other, old plan) {
-      moves_between(plan, old plan) <= moves_between(other, old plan)
-    }
-  }
 
   loads = count_loads(officers.size, plan)
   var rooms = List.filled_by(officers.size, at => {

@@ -1,7 +1,7 @@
 // Who is on duty, and who is responsible for each channel. A channel here is a position in the
 // mine's list of channels.
 import ./name { Name }
-import ./reshuffle { Officer, Plan, is_allowed, is_complete, keeps_covered, load }
+import ./reshuffle { Officer, Plan, is_allowed, is_complete, is_reshuffle, keeps_covered, load }
 
 // A roster is copied for every change, so its large parts are shared.
 pub data Duty { officer: Name, limit: Size, qualifications: Frozen<Set<Name>> }
@@ -69,6 +69,7 @@ pub fn Roster.start_duty(edit self, take duty: Duty) -> Bool {
   claim result == not (old self).is_on_duty(duty.officer)
   claim @duties == if result { old @duties + [duty] } else { old @duties }
   claim @needs == old @needs and keeps_covered(@plan, old @plan)
+  claim if result { is_reshuffle(@officers, @plan, old @plan) } else { identical(self, old self) }
 
   if @is_on_duty(duty.officer) { return false }
   is_qualified = @needs.map(need => duty.qualifications.value.has(need))
@@ -81,8 +82,15 @@ pub fn Roster.start_duty(edit self, take duty: Duty) -> Bool {
 // Takes an officer off duty at once, whatever that leaves uncovered.
 pub fn Roster.end_duty(edit self, officer: Name) {
   claim not @is_on_duty(officer)
-  claim every duty in old @duties { duty.officer == officer or @duties.has(duty) }
   claim @needs == old @needs
+
+  // Nobody else's duty changes, and their channels only move along shortest chains.
+  claim if (old self).position(officer) is some(gone) {
+    identical(@duties, (old @duties).without(gone))
+      and is_reshuffle(@officers, @plan, without_officer(old @plan, gone))
+  } else {
+    identical(self, old self)
+  }
 
   // Only their own channels can be left uncovered.
   claim every channel in 0..@needs.size {
