@@ -1,7 +1,11 @@
 // Who is on duty, and who is responsible for each channel. A channel here is a position in the
 // mine's list of channels.
 import ./name { Name }
-import ./reshuffle { Officer, Plan, is_allowed, is_complete, is_reshuffle, keeps_covered, load }
+import ./reshuffle {
+  Officer, Plan, improves, is_allowed, is_complete, is_reshuffle, keeps_covered, load,
+}
+
+part proofs/roster
 
 // A roster is copied for every change, so its large parts are shared.
 pub data Duty { officer: Name, limit: Size, qualifications: Frozen<Set<Name>> }
@@ -99,27 +103,47 @@ pub fn Roster.end_duty(edit self, officer: Name) {
     }
   }
 
+  // Nobody's leaving covers a channel, and if they had none, every channel stays where it is.
+  claim keeps_covered(old @plan, @plan)
+  claim if every channel in 0..@needs.size { (old self).watcher(channel) != officer } {
+    every channel in 0..@needs.size { @watcher(channel) == (old self).watcher(channel) }
+  }
+
   gone = @position(officer) else return
   @duties.remove(gone)
   @officers.remove(gone)
   @plan = without_officer(@plan, gone)
   reshuffle.cover_all(@officers, edit @plan)
+  proof leaving_covers_nothing(old @officers, old @plan, gone, @plan)
 }
 
 // Takes an officer off duty if others can cover all their channels. Returns whether it did.
 pub fn Roster.relieve(edit self, officer: Name) -> Bool {
   // A break never leaves a channel uncovered.
   claim keeps_covered(@plan, old @plan)
-  claim if result { not @is_on_duty(officer) } else { identical(self, old self) }
+  claim identical(self, if result { (old self).without(officer) } else { old self })
+  claim if result { not @is_on_duty(officer) }
 
-  var trial = copy self
-  trial.end_duty(officer)
+  // It's refused only if there's no way for the others to cover all that's covered now.
+  claim if not result {
+    @position(officer) is some(at) and every other: Plan {
+      not (is_allowed(@officers.without(at), other) and keeps_covered(other, @plan))
+    }
+  }
+
+  trial = @without(officer)
   for channel, watcher in @plan {
     if watcher is not none and trial.plan[channel] is none { return false }
   }
 
   self = trial
   true
+}
+
+fn Roster.without(self, officer: Name) -> Roster {
+  var rest = copy self
+  rest.end_duty(officer)
+  rest
 }
 
 // Uncovers an officer's channels, and closes the gap in the officers' positions.
