@@ -1,15 +1,13 @@
 // The state that all connections share. Each command is one change to it, made on a draft, so no
 // other client sees it half done, and a panic leaves the state as it was.
 import shared_state { KeyQueue, SharedState, Table, Tx, Visitor }
-import tasks
 import ./channels { Channel }
 import ./command { Command, Refusal }
 import ./feed { Delivery, Feed }
+import ./lines { Lines, Notice }
 import ./name { Name }
-import ./outbox { Lines, Outbox }
+import ./outbox { Outboxes, Output }
 import ./roster { Duty, Roster }
-
-const output_added = tasks.Notify.new()
 
 pub shared port Shared = SharedState<Broker>
 
@@ -19,9 +17,7 @@ pub type Broker {
   roster: Frozen<Roster>,
   awaiting_relief: KeyQueue<Name> = KeyQueue(),  // Officers who asked for a break, in that order.
   feeds: Table<Name, Feed>,
-  outboxes: Table<Name, Outbox> = Table(),
-  // Whose outboxes this change has filled. It's empty between changes.
-  too_slow: Set<Name> = Set(),
+  outboxes: Outboxes = Outboxes(),
 }
 
 fn Broker.new(channels: [Channel]) -> Broker {
@@ -37,7 +33,7 @@ fn Broker.new(channels: [Channel]) -> Broker {
 fn Broker.visit_tables(edit self, edit visitor: Visitor) {
   @awaiting_relief.visit(edit visitor)
   @feeds.visit_with_rows(edit visitor, Feed.visit_tables)
-  @outboxes.visit_with_rows(edit visitor, Outbox.visit_tables)
+  @outboxes.visit_tables(edit visitor)
 }
 
 pub fn share(channels: [Channel]) -> SharedState<Broker> {
@@ -47,8 +43,10 @@ pub fn share(channels: [Channel]) -> SharedState<Broker> {
 // Returns false if someone who is connected has that name.
 pub fn Broker.connect(edit self, edit tx: Tx, client: Name) -> Bool {
   if @outboxes.has(client) { return false }
-  @outboxes.put(client, Outbox())
-  @tell(edit tx, client, Frozen.of("{@board()}ok hello\n"))
+  board = @board()
+  @outboxes.open(client)
+  @outboxes.tell(edit tx, client, board)
+  @outboxes.tell(edit tx, client, Lines.plain("ok hello\n"))
   true
 }
 
@@ -65,8 +63,8 @@ pub fn Broker.disconnect(edit self, edit tx: Tx, client: Name) {
 // Takes a client off duty, and sends it nothing more. Returns false if it had already quit or been
 // dropped.
 pub fn Broker.hang_up(edit self, edit tx: Tx, client: Name) -> Bool {
-  if @outboxes.at(client).is_closed { return false }
-  @outboxes.at_to_edit(client).close()
+  if not @outboxes.is_open(client) { return false }
+  @outboxes.close(client)
   @end_duty(edit tx, client)
   @drop_slow_clients(edit tx)
   true
@@ -80,12 +78,12 @@ pub fn Broker.post_unanswered(edit self, edit tx: Tx, sender: Name, channel: Nam
 
 // Carries out a command. Its one reply follows whatever else it makes the broker send.
 pub fn Broker.run(edit self, edit tx: Tx, client: Name, command: Command) fails Refusal {
-  if @outboxes.at(client).is_closed { return }
+  if not @outboxes.is_open(client) { return }
 
   reply = match command {
     :ping => "ping"
     :status => {
-      @tell(edit tx, client, Frozen.of(@board()))
+      @outboxes.tell(edit tx, client, @board())
       "status"
     }
     :listen(channel) => {
@@ -100,7 +98,11 @@ pub fn Broker.run(edit self, edit tx: Tx, client: Name, command: Command) fails 
     }
     :recent(channel) => {
       feed = @feeds.get(channel) else fail Refusal.no_such_channel
-      @tell(edit tx, client, Frozen.of(feed.recent.map(message => message.value).join("")))
+      @outboxes.tell(
+        edit tx,
+        client,
+        Lines.plain(feed.recent.map(message => message.value).join("")),
+      )
       "recent {channel}"
     }
     :post(channel, text) => @post(edit tx, client, channel, text)
@@ -128,13 +130,13 @@ pub fn Broker.run(edit self, edit tx: Tx, client: Name, command: Command) fails 
     }
   }
 
-  @tell(edit tx, client, Frozen.of("ok {reply}\n"))
-  if command is :quit { @outboxes.at_to_edit(client).close() }
+  @outboxes.tell(edit tx, client, Lines.plain("ok {reply}\n"))
+  if command is :quit { @outboxes.close(client) }
   @drop_slow_clients(edit tx)
 }
 
 pub fn Broker.refuse(edit self, edit tx: Tx, client: Name, refusal: Refusal) {
-  @tell(edit tx, client, Frozen.of("error {refusal.code}\n"))
+  @outboxes.tell(edit tx, client, Lines.plain("error {refusal.code}\n"))
   @drop_slow_clients(edit tx)
 }
 
@@ -147,10 +149,10 @@ fn Broker.post(edit self, edit tx: Tx, sender: Name, channel: Name, text: Str) -
   receipt = "{channel} {number} {watcher else "-"}"
   feed.remember(Frozen.of("past {receipt} {sender} {text}\n"))
 
-  marked: Lines = Frozen.of("message {channel} {number} responsible {sender} {text}\n")
-  plain: Lines = Frozen.of("message {channel} {number} copy {sender} {text}\n")
+  marked = Lines.message(channel, number, is_marked: true, sender, text)
+  unmarked = Lines.message(channel, number, is_marked: false, sender, text)
   for one in recipients {
-    @tell(edit tx, one.client, if one.is_responsible { marked } else { plain })
+    @outboxes.tell(edit tx, one.client, if one.is_responsible { marked } else { unmarked })
   }
 
   "post {receipt}"
@@ -174,7 +176,7 @@ fn Broker.relieve(edit self, edit tx: Tx, take roster: Roster, officers: [Name])
   @adopt(edit tx, roster)
   for officer in relieved {
     @awaiting_relief.remove(officer)
-    @tell(edit tx, officer, Frozen.of("relieved\n"))
+    @outboxes.tell(edit tx, officer, Lines.plain("relieved\n"))
   }
 }
 
@@ -189,82 +191,49 @@ fn Broker.end_duty(edit self, edit tx: Tx, client: Name) {
 // The only way that the roster changes. Everyone is told of each channel that changes hands, along
 // with the number of the first message that the change applies to.
 fn Broker.adopt(edit self, edit tx: Tx, take roster: Roster) {
-  var news = ""
+  notices = @changes_to(roster)
+  @roster = Frozen.of(roster)
+  if notices.is_empty() { return }
+  @outboxes.tell_everyone(edit tx, Lines.news(notices))
+  for notice in notices { tx.log_after_commit("announced {notice.line()}") }
+}
+
+fn Broker.changes_to(self, roster: Roster) -> List<Notice> {
+  var notices = List<Notice>()
   for position, channel in @channels.value {
-    before = @roster.watcher(position)
-    after = roster.watcher(position)
-    if after == before { continue }
-
-    number = @feeds.at(channel).next_number
-    line = if before is some(giver) and after is some(taker) {
-      "handover {channel} {number} {giver} {taker}"
-    } else {
-      coverage_line(channel, number, after)
+    giver = @roster.watcher(position)
+    taker = roster.watcher(position)
+    if giver != taker {
+      notices.push(Notice { channel, number: @feeds.at(channel).next_number, giver, taker })
     }
-
-    news.add("{line}\n")
-    tx.log_after_commit("announced {line}")
   }
 
-  @roster = Frozen.of(roster)
-  if not news.is_empty() { @tell_everyone(edit tx, Frozen.of(news)) }
+  notices
 }
 
 // Says who is responsible for each channel, and the number of its next message.
-fn Broker.board(self) -> Text {
-  var lines = ""
+fn Broker.board(self) -> Lines {
+  var notices = List<Notice>()
   for position, channel in @channels.value {
     number = @feeds.at(channel).next_number
-    lines.add("{coverage_line(channel, number, @roster.watcher(position))}\n")
+    notices.push(Notice { channel, number, giver: none, taker: @roster.watcher(position) })
   }
 
-  lines
-}
-
-fn coverage_line(channel: Name, number: Int, watcher: Name?) -> Text {
-  match watcher {
-    some(officer) => "covered {channel} {number} {officer}"
-    none => "uncovered {channel} {number}"
-  }
-}
-
-fn Broker.tell_everyone(edit self, edit tx: Tx, lines: Lines) {
-  for client in @outboxes.keys() { @tell(edit tx, client, lines) }
-}
-
-fn Broker.tell(edit self, edit tx: Tx, client: Name, lines: Lines) {
-  edit outbox = @outboxes.at_to_edit(client)
-  if outbox.is_closed { return }
-  outbox.add(lines)
-  if outbox.is_full() { @too_slow.add(client) }
-  tx.wake_all(output_added_for(client))
+  Lines.news(notices)
 }
 
 // Takes them off duty now, since their own tasks are likely to be stuck in a write. The news of
 // that may fill more outboxes.
 fn Broker.drop_slow_clients(edit self, edit tx: Tx) {
-  while not @too_slow.is_empty() {
-    clients = replace(edit @too_slow, Set()).keys()
-    for client in clients {
-      edit outbox = @outboxes.at_to_edit(client)
-      outbox.add(Frozen.of("bye too-slow\n"))
-      outbox.close()
-    }
-
+  loop {
+    clients = @outboxes.close_full(edit tx)
+    if clients.is_empty() { return }
     for client in clients { @end_duty(edit tx, client) }
   }
 }
 
 pub fn Broker.is_on_duty(self, client: Name) -> Bool { @roster.is_on_duty(client) }
 
-pub fn output_added_for(client: Name) -> tasks.Notify { output_added.derive_from_text(client) }
+pub fn Broker.has_output(self, client: Name) -> Bool { @outboxes.has_output(client) }
 
-pub fn Broker.has_output(self, client: Name) -> Bool { not @outboxes.at(client).is_empty() }
-
-// If `is_last` is set, the connection ends after these lines.
-pub data Output { lines: List<Lines>, is_last: Bool }
-
-pub fn Broker.take_output(edit self, client: Name) -> Output {
-  edit outbox = @outboxes.at_to_edit(client)
-  Output { lines: outbox.take_all(), is_last: outbox.is_closed }
-}
+pub fn Broker.take_output(edit self, client: Name) -> Output { @outboxes.take_output(client) }

@@ -1,6 +1,7 @@
 // Runs generated commands through the broker, and checks NOTES.md's rules using only the lines that
 // clients are sent. The model knows nothing of chains: it tries every assignment.
 import sim
+import tasks
 import server/listener
 import server/scenarios { checkpoint, close, wait, write_bytes }
 import ./clients { connect, receive, send, staff }
@@ -158,7 +159,7 @@ fn Model.hear(edit self, line: Str, gone: Person?) {
 }
 
 fn Broker.drain(edit self, person: Person) -> List<Text> {
-  text = @take_output(Name(person.name)).lines.map(lines => lines.value).join("")
+  text = @take_output(Name(person.name)).lines.map(lines => lines.text.value).join("")
   text.lines().map(line => Text(line))
 }
 

@@ -1,7 +1,6 @@
 // One channel's listeners and numbered messages.
 import shared_state { Table, Visitor }
 import ./name { Name, names_in }
-import ./outbox { Lines }
 
 const max_recent = 100
 
@@ -9,7 +8,7 @@ pub type Feed {
   pub readonly position: Size,  // The channel's position in the roster.
   pub readonly next_number: Int = 1,
   pub readonly listeners: Table<Name, ()> = Table(),
-  pub readonly recent: List<Lines> = [],  // The latest messages, oldest first.
+  pub readonly recent: List<Frozen<Text>> = [],  // The latest messages, oldest first.
 }
   // No number is used twice.
   claim every method { @next_number >= old @next_number }
@@ -38,7 +37,7 @@ pub fn Feed.unlisten(edit self, client: Name) {
 }
 
 // Keeps a message for an officer who takes over after a gap, or from someone who vanished.
-pub fn Feed.remember(edit self, take message: Lines) {
+pub fn Feed.remember(edit self, take message: Frozen<Text>) {
   if @recent.size == max_recent { @recent.remove(0) }
   @recent.push(message)
 }

@@ -7,8 +7,9 @@ import server/listener { Connection, EndReason }
 import ./broker { Shared }
 import ./command { Refusal, max_line_size }
 import ./inbox { Inbox, read_ahead }
+import ./lines { Lines }
 import ./name { Name }
-import ./outbox { Lines }
+import ./outbox
 import ./silence { Pulse, Signs }
 
 const max_clients = 2000
@@ -139,7 +140,7 @@ fn take_turn(edit connection: Connection, edit inbox: Inbox, client: Name) -> Tu
   connection.mark_idle()
   line = connection.read_line_or(
     max_line_size,
-    broker.output_added_for(client),
+    outbox.output_added_for(client),
     () => shared_state.read(Shared, state => state.has_output(client)),
   ) catch :too_long {
     inbox.skip_line(edit connection)
@@ -168,7 +169,7 @@ fn refuse(client: Name, refusal: Refusal) {
 fn send_all(edit connection: Connection, all: [Lines]) {
   var joined = ""
   for at, lines in all {
-    joined.add(lines.value)
+    joined.add(lines.text.value)
     if joined.size >= write_size or at == all.size - 1 {
       connection.send(joined)
       joined.clear()
