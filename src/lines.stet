@@ -2,7 +2,10 @@
 import ./name { Name }
 
 // One or more whole lines. Everyone who is sent the same lines shares one copy.
-pub type Lines { pub readonly text: Frozen<Text> }
+pub type Lines { pub readonly text: Frozen<Text>, pub readonly meaning: ProofOnly<Meaning> }
+
+// Claims are about what lines mean, and tests check that their text says so.
+pub type Meaning = news(List<Notice>) | message(channel: Name, number: Int, is_marked: Bool) | other
 
 // Says that `taker` is responsible for a channel from message `number` on, or that nobody is.
 pub data Notice { channel: Name, number: Int, giver: Name?, taker: Name? }
@@ -16,9 +19,11 @@ pub fn Notice.line(self) -> Text {
 }
 
 pub fn Lines.news(notices: [Notice]) -> Lines {
+  claim result.meaning is :news(all) and all == notices
+
   var text = ""
   for notice in notices { text.add("{notice.line()}\n") }
-  Lines { text: Frozen.of(text) }
+  Lines { text: Frozen.of(text), meaning: proof_only(:news(copy notices)) }
 }
 
 pub fn Lines.message(
@@ -28,9 +33,18 @@ pub fn Lines.message(
   sender: Name,
   text: Str,
 ) -> Lines {
+  claim result.meaning == :message(channel, number, is_marked)
+
   mark = if is_marked { "responsible" } else { "copy" }
-  Lines { text: Frozen.of("message {channel} {number} {mark} {sender} {text}\n") }
+  Lines {
+    text: Frozen.of("message {channel} {number} {mark} {sender} {text}\n"),
+    meaning: proof_only(:message(channel, number, is_marked)),
+  }
 }
 
 // For any line that is neither a notice nor a message.
-pub fn Lines.plain(take text: Text) -> Lines { Lines { text: Frozen.of(text) } }
+pub fn Lines.plain(take text: Text) -> Lines {
+  claim result.meaning is :other
+
+  Lines { text: Frozen.of(text), meaning: proof_only(:other) }
+}

@@ -2,7 +2,7 @@
 // they arrive in the order in which they happened, and nobody waits for a slow client.
 import shared_state { Queue, Table, Tx, Visitor }
 import tasks
-import ./lines { Lines }
+import ./lines { Lines, Meaning }
 import ./name { Name, names_in }
 
 const max_waiting = 5000
@@ -10,7 +10,11 @@ const output_added = tasks.Notify.new()
 
 pub fn output_added_for(client: Name) -> tasks.Notify { output_added.derive_from_text(client) }
 
-type Outbox { waiting: Queue<Lines> = Queue(), is_closed: Bool = false }
+type Outbox {
+  waiting: Queue<Lines> = Queue(),
+  is_closed: Bool = false,
+  history: ProofOnly<List<Meaning>> = proof_only([]),  // Of all that has ever been queued here.
+}
 
 fn Outbox.visit_tables(edit self, edit visitor: Visitor) { @waiting.visit(edit visitor) }
 
@@ -18,12 +22,36 @@ fn Outbox.visit_tables(edit self, edit visitor: Visitor) { @waiting.visit(edit v
 pub type Outboxes {
   rows: Table<Name, Outbox> = Table(),
   // Whose outboxes this change has filled. It's empty between changes.
-  too_slow: Set<Name> = Set(),
+  pub readonly too_slow: Set<Name> = Set(),
 }
 
-pub fn Outboxes.new() -> Outboxes { Outboxes {} }
+pub spec fn Outboxes.history(self, client: Name) -> [Meaning] {
+  if @rows.get(client) is some(outbox) { outbox.history } else { [] }
+}
+
+// The same clients are connected, and the same outboxes are open.
+pub spec fn Outboxes.has_same_clients(self, other: Outboxes) -> Bool {
+  every one: Name {
+    @has(one) == other.has(one) and @is_open(one) == other.is_open(one)
+  }
+}
+
+// This client's outbox is just as it is in `other`.
+pub spec fn Outboxes.agrees_on(self, other: Outboxes, client: Name) -> Bool {
+  @has(client) == other.has(client)
+    and @is_open(client) == other.is_open(client)
+    and @history(client) == other.history(client)
+}
+
+pub fn Outboxes.new() -> Outboxes {
+  claim result.too_slow.is_empty() and every one: Name { not result.has(one) }
+
+  Outboxes {}
+}
 
 pub fn Outboxes.visit_tables(edit self, edit visitor: Visitor) {
+  claim @too_slow == old @too_slow and every one: Name { @agrees_on(old self, one) }
+
   @rows.visit_with_rows(edit visitor, Outbox.visit_tables)
 }
 
@@ -33,30 +61,102 @@ pub fn Outboxes.is_open(self, client: Name) -> Bool {
   @rows.get(client) is some(outbox) and not outbox.is_closed
 }
 
-pub fn Outboxes.open(edit self, client: Name) { @rows.put(client, Outbox {}) }
+pub fn Outboxes.open(edit self, client: Name) {
+  claim @is_open(client) and @history(client).is_empty()
+  claim every one: Name { one == client or @agrees_on(old self, one) }
+
+  @rows.put(client, Outbox {})
+}
 
 // The connection ends once it has sent what's there.
-pub fn Outboxes.close(edit self, client: Name) { @rows.at_to_edit(client).is_closed = true }
+pub fn Outboxes.close(edit self, client: Name) {
+  claim @has(client) and not @is_open(client) and @history(client) == (old self).history(client)
+  claim every one: Name { one == client or @agrees_on(old self, one) }
 
-pub fn Outboxes.remove(edit self, client: Name) { @rows.remove(client) }
+  @rows.at_to_edit(client).is_closed = true
+}
+
+pub fn Outboxes.remove(edit self, client: Name) {
+  claim not @has(client)
+  claim every one: Name { one == client or @agrees_on(old self, one) }
+
+  @rows.remove(client)
+}
 
 // A full outbox still takes lines, so that its client sees no gap before it's disconnected.
 pub fn Outboxes.tell(edit self, edit tx: Tx, client: Name, lines: Lines) {
+  claim @has_same_clients(old self)
+  claim every one: Name {
+    @history(one)
+      == if one == client and @is_open(one) {
+        (old self).history(one) + [lines.meaning]
+      } else {
+        (old self).history(one)
+      }
+  }
+
   edit outbox = @rows.at_to_edit(client)
   if outbox.is_closed { return }
   outbox.waiting.push_back(lines)
+  outbox.history = proof_only(outbox.history + [lines.meaning])
   if outbox.waiting.size() >= max_waiting { @too_slow.add(client) }
   tx.wake_all(output_added_for(client))
 }
 
 pub fn Outboxes.tell_everyone(edit self, edit tx: Tx, lines: Lines) {
-  for client in names_in(@rows) { @tell(edit tx, client, lines) }
+  claim @has_same_clients(old self)
+  claim every one: Name {
+    @history(one)
+      == if @is_open(one) {
+        (old self).history(one) + [lines.meaning]
+      } else {
+        (old self).history(one)
+      }
+  }
+
+  clients = names_in(@rows)
+  for at, client in clients {
+    invariant @has_same_clients(old self)
+    invariant every one: Name {
+      @history(one)
+        == if @is_open(one) and clients[..at].count_of(one) > 0 {
+          (old self).history(one) + [lines.meaning]
+        } else {
+          (old self).history(one)
+        }
+    }
+
+    prove clients[..at].count_of(client) == 0
+    @tell(edit tx, client, lines)
+  }
 }
 
 // Says goodbye to the clients whose outboxes have filled, and returns their names.
 pub fn Outboxes.close_full(edit self, edit tx: Tx) -> List<Name> {
+  claim @too_slow.is_empty() and if result.is_empty() { (old @too_slow).is_empty() }
+  claim every one: Name {
+    if result.has(one) { @has(one) and not @is_open(one) } else { @agrees_on(old self, one) }
+  }
+
+  claim every one: Name {
+    @history(one) == (old self).history(one) or @history(one) == (old self).history(one) + [:other]
+  }
+
   clients = @too_slow.keys()
-  for client in clients {
+  for at, client in clients {
+    invariant every one: Name {
+      if clients[..at].has(one) {
+        @has(one) and not @is_open(one)
+      } else {
+        @agrees_on(old self, one)
+      }
+    }
+
+    invariant every one: Name {
+      @history(one) == (old self).history(one)
+        or @history(one) == (old self).history(one) + [:other]
+    }
+
     @tell(edit tx, client, Lines.plain("bye too-slow\n"))
     @close(client)
   }
@@ -71,6 +171,8 @@ pub fn Outboxes.has_output(self, client: Name) -> Bool { not @rows.at(client).wa
 pub data Output { lines: List<Lines>, is_last: Bool }
 
 pub fn Outboxes.take_output(edit self, client: Name) -> Output {
+  claim @too_slow == old @too_slow and every one: Name { @agrees_on(old self, one) }
+
   edit outbox = @rows.at_to_edit(client)
   var lines = List<Lines>()
   while outbox.waiting.pop_front() is some(next) { lines.push(next) }
