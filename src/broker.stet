@@ -1,10 +1,11 @@
 // The state that all connections share. Each command is one change to it, made on a draft, so no
 // other client sees it half done, and a panic leaves the state as it was.
 import shared_state { KeyQueue, SharedState, Table, Tx, Visitor }
-import ./channels { Channel }
+import ./channels { Channel, are_distinct }
 import ./command { Command, Refusal }
 import ./feed { Delivery, Feed }
-import ./lines { Lines, Notice }
+import ./history { announced, is_coherent, least_number }
+import ./lines { Lines, Meaning, Notice }
 import ./name { Name }
 import ./outbox { Outboxes, Output }
 import ./roster { Duty, Roster }
@@ -19,10 +20,54 @@ pub type Broker {
   feeds: Table<Name, Feed>,
   outboxes: Outboxes = Outboxes(),
 }
+  claim @channels.value.size == @roster.needs.size and are_indexed(@feeds, @channels.value)
+
+  // Everyone has been told who is responsible for each channel, or that nobody is.
+  claim every client: Name {
+    if @outboxes.is_open(client) {
+      is_up_to_date(@outboxes.history(client), @feeds, @roster.value)
+    }
+  }
+
+  // In what any client is sent, each handover falls between two messages.
+  claim every client: Name { is_coherent(@outboxes.history(client), client) }
+
+spec fn are_indexed(feeds: Table<Name, Feed>, channels: [Name]) -> Bool {
+  (every at in 0..channels.size {
+    feeds.get(channels[at]) is some(feed) and feed.position == at
+  })
+    and every channel: Name {
+      if feeds.get(channel) is some(feed) { channels.get(feed.position) == channel }
+    }
+}
+
+spec fn is_up_to_date(history: [Meaning], feeds: Table<Name, Feed>, roster: Roster) -> Bool {
+  every channel: Name {
+    if feeds.get(channel) is some(feed) {
+      announced(history, channel) == roster.officer_at(feed.position)
+        and least_number(history, channel) <= feed.next_number
+    }
+  }
+}
 
 fn Broker.new(channels: [Channel]) -> Broker {
+  proved require are_distinct(channels)
+
   var feeds = Table<Name, Feed>()
-  for position, channel in channels { feeds.put(channel.name, Feed(position)) }
+  for position, channel in channels {
+    invariant every at in 0..position {
+      feeds.get(channels[at].name) is some(feed) and feed.position == at
+    }
+
+    invariant every name: Name {
+      if feeds.get(name) is some(feed) {
+        feed.position < position and channels[feed.position].name == name
+      }
+    }
+
+    feeds.put(channel.name, Feed(position))
+  }
+
   Broker {
     channels: Frozen.of(channels.map(channel => channel.name)),
     roster: Frozen.of(Roster(channels.map(channel => channel.needs))),
@@ -37,6 +82,8 @@ fn Broker.visit_tables(edit self, edit visitor: Visitor) {
 }
 
 pub fn share(channels: [Channel]) -> SharedState<Broker> {
+  proved require are_distinct(channels)
+
   shared_state.new(Broker(channels), Broker.visit_tables)
 }
 
@@ -143,6 +190,23 @@ pub fn Broker.refuse(edit self, edit tx: Tx, client: Name, refusal: Refusal) {
 // Returns the reply, which tells the sender who is responsible, or that nobody is.
 fn Broker.post(edit self, edit tx: Tx, sender: Name, channel: Name, text: Str) -> Text
     fails Refusal {
+  claim fails == not @feeds.has(channel)
+
+  // The officer and each listener get the message once, under its number, and nobody else gets it.
+  // Only the officer's copy is marked.
+  claim if (old @feeds).get(channel) is some(posted) {
+    officer = @roster.officer_at(posted.position)
+    every one: Name {
+      history = (old @outboxes).history(one)
+      @outboxes.history(one)
+        == if @outboxes.is_open(one) and (officer == one or posted.listeners.has(one)) {
+          history + [:message(channel, posted.next_number, officer == one)]
+        } else {
+          history
+        }
+    }
+  }
+
   edit feed = @feeds.get_to_edit(channel) else fail Refusal.no_such_channel
   watcher = @roster.watcher(feed.position)
   Delivery { number, recipients } = feed.publish(watcher)
@@ -151,7 +215,20 @@ fn Broker.post(edit self, edit tx: Tx, sender: Name, channel: Name, text: Str) -
 
   marked = Lines.message(channel, number, is_marked: true, sender, text)
   unmarked = Lines.message(channel, number, is_marked: false, sender, text)
-  for one in recipients {
+  for at, one in recipients {
+    invariant @outboxes.has_same_clients(old @outboxes)
+    invariant every client: Name {
+      history = (old @outboxes).history(client)
+      @outboxes.history(client)
+        == if @outboxes.is_open(client)
+            and recipients[..at].count(other => other.client == client) > 0 {
+              history + [:message(channel, number, watcher == client)]
+            } else {
+              history
+            }
+    }
+
+    prove recipients[..at].count(other => other.client == one.client) == 0
     @outboxes.tell(edit tx, one.client, if one.is_responsible { marked } else { unmarked })
   }
 
@@ -168,6 +245,8 @@ fn Broker.start_duty(edit self, edit tx: Tx, take duty: Duty) fails Refusal {
 
 // Adopts a roster, after taking off it each of these officers, in order, who can be spared.
 fn Broker.relieve(edit self, edit tx: Tx, take roster: Roster, officers: [Name]) {
+  proved require roster.needs == @roster.needs
+
   var relieved = List<Name>()
   for officer in officers {
     if roster.relieve(officer) { relieved.push(officer) }
@@ -191,6 +270,9 @@ fn Broker.end_duty(edit self, edit tx: Tx, client: Name) {
 // The only way that the roster changes. Everyone is told of each channel that changes hands, along
 // with the number of the first message that the change applies to.
 fn Broker.adopt(edit self, edit tx: Tx, take roster: Roster) {
+  proved require roster.needs == @roster.needs
+  claim identical(@roster.value, roster)
+
   notices = @changes_to(roster)
   @roster = Frozen.of(roster)
   if notices.is_empty() { return }
@@ -199,6 +281,19 @@ fn Broker.adopt(edit self, edit tx: Tx, take roster: Roster) {
 }
 
 fn Broker.changes_to(self, roster: Roster) -> List<Notice> {
+  claim every notice in result {
+    @feeds.get(notice.channel) is some(feed)
+      and notice.number == feed.next_number
+      and notice.giver == @roster.officer_at(feed.position)
+      and notice.taker == roster.officer_at(feed.position)
+      and notice.giver != notice.taker
+  }
+
+  claim every at in 0..@channels.value.size {
+    @roster.officer_at(at) == roster.officer_at(at)
+      or any notice in result { notice.channel == @channels.value[at] }
+  }
+
   var notices = List<Notice>()
   for position, channel in @channels.value {
     giver = @roster.watcher(position)
@@ -213,6 +308,16 @@ fn Broker.changes_to(self, roster: Roster) -> List<Notice> {
 
 // Says who is responsible for each channel, and the number of its next message.
 fn Broker.board(self) -> Lines {
+  claim result.meaning is :news(all)
+    and all.size == @channels.value.size
+    and every at in 0..all.size {
+      all[at].channel == @channels.value[at]
+        and all[at].giver is none
+        and all[at].taker == @roster.officer_at(at)
+        and @feeds.get(all[at].channel) is some(feed)
+        and all[at].number == feed.next_number
+    }
+
   var notices = List<Notice>()
   for position, channel in @channels.value {
     number = @feeds.at(channel).next_number

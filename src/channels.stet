@@ -18,7 +18,15 @@ pub FileError is Shown {
   }
 }
 
+pub spec fn are_distinct(channels: [Channel]) -> Bool {
+  every at in 0..channels.size {
+    every earlier in 0..at { channels[earlier].name != channels[at].name }
+  }
+}
+
 pub fn parse(text: Str) -> List<Channel> {
+  claim if succeeds { are_distinct(result) }
+
   var channels = List<Channel>()
   for index, line in text.lines() {
     (entry, _comment) = line.cut('#')

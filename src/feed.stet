@@ -12,6 +12,7 @@ pub type Feed {
 }
   // No number is used twice.
   claim every method { @next_number >= old @next_number }
+  claim @next_number >= 1
 
 pub data Recipient { client: Name, is_responsible: Bool }
 pub data Delivery { number: Int, recipients: List<Recipient> }

@@ -55,9 +55,14 @@ pub fn Roster.is_on_duty(self, officer: Name) -> Bool {
   @position(officer) is not none
 }
 
+pub spec fn Roster.officer_at(self, channel: Int) -> Name? {
+  (try @duties.get(try try @plan.get(channel))).officer
+}
+
 // Returns the officer who is responsible for a channel.
 pub fn Roster.watcher(self, channel: Size) -> Name? {
   require channel < @needs.size
+  claim result == @officer_at(channel)
   claim if @plan[channel] is some(at) { result == @duties[at].officer } else { result is none }
   claim if result is some(officer) {
     any duty in @duties {
@@ -120,7 +125,7 @@ pub fn Roster.end_duty(edit self, officer: Name) {
 // Takes an officer off duty if others can cover all their channels. Returns whether it did.
 pub fn Roster.relieve(edit self, officer: Name) -> Bool {
   // A break never leaves a channel uncovered.
-  claim keeps_covered(@plan, old @plan)
+  claim @needs == old @needs and keeps_covered(@plan, old @plan)
   claim identical(self, if result { (old self).without(officer) } else { old self })
   claim if result { not @is_on_duty(officer) }
 
