@@ -32,6 +32,17 @@ pub type Broker {
   // In what any client is sent, each handover falls between two messages.
   claim every client: Name { is_coherent(@outboxes.history(client), client) }
 
+  // No message has two responsible officers. Its feed records one or none, for good, and only that
+  // officer's copy is marked.
+  claim every client: Name { are_marks_true(@outboxes.history(client), client, @feeds) }
+  claim every method {
+    every channel: Name {
+      if (old @feeds).get(channel) is some(earlier) {
+        @feeds.get(channel) is some(later) and earlier.officers.is_prefix_of(later.officers)
+      }
+    }
+  }
+
 spec fn are_indexed(feeds: Table<Name, Feed>, channels: [Name]) -> Bool {
   (every at in 0..channels.size {
     feeds.get(channels[at]) is some(feed) and feed.position == at
@@ -46,6 +57,16 @@ spec fn is_up_to_date(history: [Meaning], feeds: Table<Name, Feed>, roster: Rost
     if feeds.get(channel) is some(feed) {
       announced(history, channel) == roster.officer_at(feed.position)
         and least_number(history, channel) <= feed.next_number
+    }
+  }
+}
+
+spec fn are_marks_true(history: [Meaning], reader: Name, feeds: Table<Name, Feed>) -> Bool {
+  every meaning in history {
+    if meaning is :message(channel, number, is_marked) {
+      feeds.get(channel) is some(feed)
+        and 1 <= number <= feed.officers.size
+        and is_marked == (feed.officers[number - 1] == reader)
     }
   }
 }

@@ -9,10 +9,12 @@ pub type Feed {
   pub readonly next_number: Int = 1,
   pub readonly listeners: Table<Name, ()> = Table(),
   pub readonly recent: List<Frozen<Text>> = [],  // The latest messages, oldest first.
+  // Who was responsible for each message so far.
+  pub readonly officers: ProofOnly<List<Name?>> = proof_only([]),
 }
   // No number is used twice.
   claim every method { @next_number >= old @next_number }
-  claim @next_number >= 1
+  claim @next_number == @officers.size + 1
 
 pub data Recipient { client: Name, is_responsible: Bool }
 pub data Delivery { number: Int, recipients: List<Recipient> }
@@ -45,7 +47,7 @@ pub fn Feed.remember(edit self, take message: Frozen<Text>) {
 
 // Numbers a message, and says who gets it. The watcher does, whether or not they asked to listen.
 pub fn Feed.publish(edit self, watcher: Name?) -> Delivery {
-  claim identical(@listeners, old @listeners)
+  claim identical(@listeners, old @listeners) and @officers == old @officers + [watcher]
   claim result.number == old @next_number and @next_number == result.number + 1
 
   // Only the watcher's copy is marked, and there's one of those if the channel is covered.
@@ -72,5 +74,6 @@ pub fn Feed.publish(edit self, watcher: Name?) -> Delivery {
 
   number = @next_number
   @next_number += 1
+  @officers = proof_only(@officers + [watcher])
   Delivery { number, recipients }
 }
