@@ -8,6 +8,7 @@ import ./history { announced, is_coherent, least_number }
 import ./lines { Lines, Meaning, Notice }
 import ./name { Name }
 import ./outbox { Outboxes, Output }
+import ./reshuffle { keeps_covered }
 import ./roster { Duty, Roster }
 
 pub shared port Shared = SharedState<Broker>
@@ -43,6 +44,17 @@ pub type Broker {
     }
   }
 
+  // Whoever has gone, quit or fallen too far behind is off duty by the end of that same change.
+  claim every pub method {
+    if (old self).is_settled() { @is_settled() }
+  }
+
+spec fn Broker.is_settled(self) -> Bool {
+  @outboxes.too_slow.is_empty() and every one: Name {
+    if @roster.is_on_duty(one) { @outboxes.is_open(one) }
+  }
+}
+
 spec fn are_indexed(feeds: Table<Name, Feed>, channels: [Name]) -> Bool {
   (every at in 0..channels.size {
     feeds.get(channels[at]) is some(feed) and feed.position == at
@@ -73,6 +85,7 @@ spec fn are_marks_true(history: [Meaning], reader: Name, feeds: Table<Name, Feed
 
 fn Broker.new(channels: [Channel]) -> Broker {
   proved require are_distinct(channels)
+  claim result.is_settled()
 
   var feeds = Table<Name, Feed>()
   for position, channel in channels {
@@ -115,10 +128,13 @@ pub fn Broker.connect(edit self, edit tx: Tx, client: Name) -> Bool {
   @outboxes.open(client)
   @outboxes.tell(edit tx, client, board)
   @outboxes.tell(edit tx, client, Lines.plain("ok hello\n"))
+  @drop_slow_clients(edit tx)
   true
 }
 
 pub fn Broker.disconnect(edit self, edit tx: Tx, client: Name) {
+  claim not @roster.is_on_duty(client)
+
   @outboxes.remove(client)
   for channel in @feeds.keys_where((_, feed) => feed.listeners.has(client)) {
     @feeds.at_to_edit(channel).unlisten(client)
@@ -212,6 +228,11 @@ pub fn Broker.refuse(edit self, edit tx: Tx, client: Name, refusal: Refusal) {
 fn Broker.post(edit self, edit tx: Tx, sender: Name, channel: Name, text: Str) -> Text
     fails Refusal {
   claim fails == not @feeds.has(channel)
+  claim if fails {
+    identical(@outboxes, old @outboxes)
+  } else {
+    @outboxes.has_same_clients(old @outboxes)
+  }
 
   // The officer and each listener get the message once, under its number, and nobody else gets it.
   // Only the officer's copy is marked.
@@ -257,6 +278,11 @@ fn Broker.post(edit self, edit tx: Tx, sender: Name, channel: Name, text: Str) -
 }
 
 fn Broker.start_duty(edit self, edit tx: Tx, take duty: Duty) fails Refusal {
+  claim if fails { identical(self, old self) } else { @outboxes.has_same_clients(old @outboxes) }
+  claim every one: Name {
+    if @roster.is_on_duty(one) { one == duty.officer or (old @roster).is_on_duty(one) }
+  }
+
   var roster = copy @roster.value
   if not roster.start_duty(duty) { fail Refusal.already_on_duty }
 
@@ -267,9 +293,22 @@ fn Broker.start_duty(edit self, edit tx: Tx, take duty: Duty) fails Refusal {
 // Adopts a roster, after taking off it each of these officers, in order, who can be spared.
 fn Broker.relieve(edit self, edit tx: Tx, take roster: Roster, officers: [Name]) {
   proved require roster.needs == @roster.needs
+  claim @outboxes.has_same_clients(old @outboxes)
+  claim every one: Name {
+    if @roster.is_on_duty(one) { (old roster).is_on_duty(one) }
+  }
+
+  // A break never leaves a channel uncovered.
+  claim keeps_covered(@roster.plan, (old roster).plan)
 
   var relieved = List<Name>()
   for officer in officers {
+    invariant every one: Name {
+      if roster.is_on_duty(one) { (old roster).is_on_duty(one) }
+    }
+
+    invariant keeps_covered(roster.plan, (old roster).plan)
+
     if roster.relieve(officer) { relieved.push(officer) }
   }
 
@@ -281,6 +320,11 @@ fn Broker.relieve(edit self, edit tx: Tx, take roster: Roster, officers: [Name])
 }
 
 fn Broker.end_duty(edit self, edit tx: Tx, client: Name) {
+  claim @outboxes.has_same_clients(old @outboxes)
+  claim every one: Name {
+    @roster.is_on_duty(one) == (one != client and (old @roster).is_on_duty(one))
+  }
+
   if not @roster.is_on_duty(client) { return }
   var roster = copy @roster.value
   roster.end_duty(client)
@@ -292,7 +336,7 @@ fn Broker.end_duty(edit self, edit tx: Tx, client: Name) {
 // with the number of the first message that the change applies to.
 fn Broker.adopt(edit self, edit tx: Tx, take roster: Roster) {
   proved require roster.needs == @roster.needs
-  claim identical(@roster.value, roster)
+  claim identical(@roster.value, roster) and @outboxes.has_same_clients(old @outboxes)
 
   notices = @changes_to(roster)
   @roster = Frozen.of(roster)
@@ -351,10 +395,32 @@ fn Broker.board(self) -> Lines {
 // Takes them off duty now, since their own tasks are likely to be stuck in a write. The news of
 // that may fill more outboxes.
 fn Broker.drop_slow_clients(edit self, edit tx: Tx) {
+  claim @outboxes.too_slow.is_empty()
+  claim every one: Name {
+    if @roster.is_on_duty(one) {
+      (old @roster).is_on_duty(one) and @outboxes.is_open(one) == (old @outboxes).is_open(one)
+    }
+  }
+
   loop {
+    invariant every one: Name {
+      if @roster.is_on_duty(one) {
+        (old @roster).is_on_duty(one) and @outboxes.is_open(one) == (old @outboxes).is_open(one)
+      }
+    }
+
     clients = @outboxes.close_full(edit tx)
     if clients.is_empty() { return }
-    for client in clients { @end_duty(edit tx, client) }
+    for at, client in clients {
+      invariant every one: Name {
+        if @roster.is_on_duty(one) {
+          (old @roster).is_on_duty(one)
+            and (clients[at..].has(one) or @outboxes.is_open(one) == (old @outboxes).is_open(one))
+        }
+      }
+
+      @end_duty(edit tx, client)
+    }
   }
 }
 

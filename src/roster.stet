@@ -90,7 +90,10 @@ pub fn Roster.start_duty(edit self, take duty: Duty) -> Bool {
 
 // Takes an officer off duty at once, whatever that leaves uncovered.
 pub fn Roster.end_duty(edit self, officer: Name) {
-  claim not @is_on_duty(officer)
+  claim every one: Name {
+    @is_on_duty(one) == (one != officer and (old self).is_on_duty(one))
+  }
+
   claim @needs == old @needs
 
   // Nobody else's duty changes, and their channels only move along shortest chains.
