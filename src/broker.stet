@@ -307,8 +307,6 @@ fn Broker.relieve(edit self, edit tx: Tx, take roster: Roster, officers: [Name])
       if roster.is_on_duty(one) { (old roster).is_on_duty(one) }
     }
 
-    invariant keeps_covered(roster.plan, (old roster).plan)
-
     if roster.relieve(officer) { relieved.push(officer) }
   }
 

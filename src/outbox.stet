@@ -116,7 +116,6 @@ pub fn Outboxes.tell_everyone(edit self, edit tx: Tx, lines: Lines) {
 
   clients = names_in(@rows)
   for at, client in clients {
-    invariant @has_same_clients(old self)
     invariant every one: Name {
       @history(one)
         == if @is_open(one) and clients[..at].count_of(one) > 0 {

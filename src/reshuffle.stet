@@ -117,6 +117,7 @@ fn cover_one(officers: [Officer], edit plan: Plan) -> Bool {
   })
 
   for moves in 0..plan.size {
+    // Nothing moves until a whole chain has been found.
     invariant plan == old plan and are_ways_sound(officers, plan, rooms)
 
     // Every chain of up to this many moves has been ruled out.
@@ -124,6 +125,7 @@ fn cover_one(officers: [Officer], edit plan: Plan) -> Bool {
 
     takers = officers_with_room(rooms, moves, loads)
     if takers.is_empty() {
+      // Nobody is at this level, so nobody is at a later one either.
       prove every at in 0..rooms.size { rooms[at].moves != moves }
       proof search_is_over(officers, plan, rooms)
       return false
@@ -139,6 +141,7 @@ fn cover_one(officers: [Officer], edit plan: Plan) -> Bool {
         if rooms[at].moves == moves { takers.has(at) }
       }
 
+      // So far, whoever holds a channel that a taker could have is at most one level higher.
       invariant every at in 0..rooms.size {
         every done in 0..channel {
           if rooms[at].moves == moves and officers[at].is_qualified.value[done] {

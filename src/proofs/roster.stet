@@ -53,5 +53,5 @@ proof fn leaving_covers_nothing(officers: [Officer], before: Plan, gone: Size, a
   }
 
   prove is_allowed(officers, whole) and keeps_covered(whole, before)
-  prove not improves(officers, whole, before)
+  prove not improves(officers, whole, before)  // Since `before` was complete.
 }
