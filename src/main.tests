@@ -375,6 +375,7 @@ test "an officer who closes is replaced at once, and their posts keep to the pac
     connect("desk")
     staff([("ann", "1 gas")])
     _ = receive("desk")
+    expect send("ann", "{"x".repeat(5000)}\n") == "error too-long\n"
     _ = write_bytes("ann", "{numbered_posts(2000)}duty 1 fire\nquit\npost belt late\n", 0s)
     close("ann")
     wait(1s)
@@ -423,6 +424,20 @@ test "lines that wait their turn don't keep a silent officer responsible" with s
   })
 }
 
+test "nor do lines that the broker had no room to read when they arrived" with scenarios {
+  with_broker(silence: "2s", () => {
+    staff([("ann", "1 fire")])
+    since = checkpoint()
+    for part in ["ping\n".repeat(12_000), "ping\n".repeat(12_000)] {
+      _ = write_bytes("ann", part, 0s)
+      wait(50ms)
+    }
+
+    wait(2100ms)
+    expect since.was_logged("uncovered belt")
+  })
+}
+
 test "an officer who falls silent is told so, and their waiting posts are delivered"
     with scenarios {
   with_broker(silence: "2s", () => {
@@ -438,6 +453,12 @@ test "an officer whose pings wait behind other lines stays responsible" with sce
     staff([("ann", "1 fire")])
     output = send_backlog("ann", "post north leak\n", "ping\n")
     expect output.count("ok post") == 1700 and output.ends_with("ok ping\n".repeat(7))
+
+    // Once the backlog is gone, each line counts again.
+    for _ in 0..3 {
+      expect send("ann", "ping\n") == "ok ping\n"
+      wait(1s)
+    }
   })
 }
 

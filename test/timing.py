@@ -52,6 +52,18 @@ async def senders_who_never_read(_process):
         assert [int(text) for name, text in messages if name == sender] == list(range(count))
 
 
+async def reset_within_an_overlong_line(process):
+    """The rest of a line that was being skipped doesn't pass for a post."""
+    ann = await connect("ann", "duty 1 q0")
+    with socket.create_connection(("127.0.0.1", PORT)) as connection:
+        connection.sendall(b"hello sensor\n" + b"x" * 5000)
+        await asyncio.sleep(0.3)
+        process.send_signal(signal.SIGSTOP)
+        connection.sendall(b"post c0 tail\npost c0 whole\n")
+    process.send_signal(signal.SIGCONT)
+    assert await ann.read_through("message ") == ["message c0 1 responsible sensor whole"]
+
+
 async def sender_who_only_reads_later(_process):
     """A sender who shuts its own side still gets every reply, for longer than --silence."""
     sensor = await connect("sensor")
@@ -82,6 +94,7 @@ async def silence_behind_a_backlog(_process):
 for scene in [
     paused,
     senders_who_never_read,
+    reset_within_an_overlong_line,
     sender_who_only_reads_later,
     silence_behind_a_backlog,
 ]:
