@@ -4,8 +4,8 @@ import shared_state { KeyQueue, SharedState, Table, Tx, Visitor }
 import ./channels { Channel, are_distinct }
 import ./command { Command, Refusal }
 import ./feed { Delivery, Feed }
-import ./history { announced, is_coherent, least_number }
-import ./lines { Lines, Meaning, Notice }
+import ./history { are_marks_true, is_coherent, is_up_to_date }
+import ./lines { Lines, Notice }
 import ./name { Name }
 import ./outbox { Outboxes, Output }
 import ./reshuffle { keeps_covered }
@@ -55,6 +55,7 @@ spec fn Broker.is_settled(self) -> Bool {
   }
 }
 
+// Each channel has one feed, which knows its position.
 spec fn are_indexed(feeds: Table<Name, Feed>, channels: [Name]) -> Bool {
   (every at in 0..channels.size {
     feeds.get(channels[at]) is some(feed) and feed.position == at
@@ -62,25 +63,6 @@ spec fn are_indexed(feeds: Table<Name, Feed>, channels: [Name]) -> Bool {
     and every channel: Name {
       if feeds.get(channel) is some(feed) { channels.get(feed.position) == channel }
     }
-}
-
-spec fn is_up_to_date(history: [Meaning], feeds: Table<Name, Feed>, roster: Roster) -> Bool {
-  every channel: Name {
-    if feeds.get(channel) is some(feed) {
-      announced(history, channel) == roster.officer_at(feed.position)
-        and least_number(history, channel) <= feed.next_number
-    }
-  }
-}
-
-spec fn are_marks_true(history: [Meaning], reader: Name, feeds: Table<Name, Feed>) -> Bool {
-  every meaning in history {
-    if meaning is :message(channel, number, is_marked) {
-      feeds.get(channel) is some(feed)
-        and 1 <= number <= feed.officers.size
-        and is_marked == (feed.officers[number - 1] == reader)
-    }
-  }
 }
 
 fn Broker.new(channels: [Channel]) -> Broker {

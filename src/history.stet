@@ -1,29 +1,32 @@
 // What a client can tell from the lines that it has been sent, in order. Only claims use this.
+import shared_state { Table }
+import ./feed { Feed }
 import ./lines { Meaning, Notice }
 import ./name { Name }
+import ./roster { Roster }
 
 // The officer whom the latest notice about this channel named, if it named one.
-pub spec fn announced(history: [Meaning], channel: Name) -> Name? {
+spec fn announced(history: [Meaning], channel: Name) -> Name? {
   last = history.last() else return none
   if notice_in(last, channel) is some(notice) { return notice.taker }
   announced(history[..history.size - 1], channel)
 }
 
 // The least number that the channel's next message or notice may have.
-pub spec fn least_number(history: [Meaning], channel: Name) -> Int {
+spec fn least_number(history: [Meaning], channel: Name) -> Int {
   last = history.last() else return 1
   if notice_in(last, channel) is some(notice) { return notice.number }
   if last is :message(on, number, _) and on == channel { return number + 1 }
   least_number(history[..history.size - 1], channel)
 }
 
-pub spec fn notice_in(meaning: Meaning, channel: Name) -> Notice? {
+spec fn notice_in(meaning: Meaning, channel: Name) -> Notice? {
   :news(notices) = meaning else return none
   notices[try notices.find_last_where(notice => notice.channel == channel)]
 }
 
 // Whether these lines agree with all that the reader was sent before them.
-pub spec fn follows(next: Meaning, history: [Meaning], reader: Name) -> Bool {
+spec fn follows(next: Meaning, history: [Meaning], reader: Name) -> Bool {
   match next {
     // A handover comes after every earlier message, and is from whoever was responsible.
     :news(notices) => every notice in notices {
@@ -41,4 +44,25 @@ pub spec fn is_coherent(history: [Meaning], reader: Name) -> Bool {
   last = history.last() else return true
   earlier = history[..history.size - 1]
   follows(last, earlier, reader) and is_coherent(earlier, reader)
+}
+
+// The latest notices name the roster's officers, and no number has run ahead of its feed.
+pub spec fn is_up_to_date(history: [Meaning], feeds: Table<Name, Feed>, roster: Roster) -> Bool {
+  every channel: Name {
+    if feeds.get(channel) is some(feed) {
+      announced(history, channel) == roster.officer_at(feed.position)
+        and least_number(history, channel) <= feed.next_number
+    }
+  }
+}
+
+// Each message is marked just if its feed has the reader down as its officer.
+pub spec fn are_marks_true(history: [Meaning], reader: Name, feeds: Table<Name, Feed>) -> Bool {
+  every meaning in history {
+    if meaning is :message(channel, number, is_marked) {
+      feeds.get(channel) is some(feed)
+        and 1 <= number <= feed.officers.size
+        and is_marked == (feed.officers[number - 1] == reader)
+    }
+  }
 }
