@@ -92,6 +92,8 @@ fn Broker.new(channels: [Channel]) -> Broker {
 }
 
 fn Broker.visit_tables(edit self, edit visitor: Visitor) {
+  claim if (old self).is_settled() { @is_settled() }  // The library calls this between changes.
+
   @awaiting_relief.visit(edit visitor)
   @feeds.visit_with_rows(edit visitor, Feed.visit_tables)
   @outboxes.visit_tables(edit visitor)
@@ -260,6 +262,7 @@ fn Broker.post(edit self, edit tx: Tx, sender: Name, channel: Name, text: Str) -
 }
 
 fn Broker.start_duty(edit self, edit tx: Tx, take duty: Duty) fails Refusal {
+  claim fails == (old @roster).is_on_duty(duty.officer)
   claim if fails { identical(self, old self) } else { @outboxes.has_same_clients(old @outboxes) }
   claim every one: Name {
     if @roster.is_on_duty(one) { one == duty.officer or (old @roster).is_on_duty(one) }
