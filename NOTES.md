@@ -10,9 +10,10 @@
   Whoever takes over can read it with `recent`, and also what was posted while nobody watched.
 - **Are some channels more important?** The spec doesn't rank them. When officers are short, a
   covered channel keeps its coverage, whatever else goes without.
-- **What if the broker can't take a vanished officer off duty,** because of a bug or a lack of memory?
-  It tries five times in about 2 s, and then exits with 1. We think that closing every connection is
-  safer than showing a channel as covered when it isn't. So run it under something that restarts it.
+- **What if the broker can't take a vanished officer off duty,** because of a bug or a lack of
+  memory? It tries five times in about 2 s, and then exits with 1. We think that closing every
+  connection is safer than showing a channel as covered when it isn't. So run it under something
+  that restarts it.
 - **Should anything outlast a restart?** We say no. Everyone connects again, and each channel's
   numbers start again at 1.
 
@@ -38,13 +39,13 @@
   least 1, and a qualification that no channel needs is accepted.
 - A name belongs to one connection. After a drop that the broker hasn't noticed, it's taken until
   `--silence` has passed. A client that connects again is off duty and listens to nothing.
-- `--silence` is at least 1s, and applies to every client after its hello. It also ends a client that
-  takes that long to read what it has been sent.
-- An officer's line counts as heard when it arrives, even if it then waits its turn. The broker looks
-  only 64 KB ahead, so an officer who stays further ahead than that for `--silence` counts as gone.
-  Anyone else is also heard whenever one of their lines is carried out.
+- `--silence` is at least 1s, and applies to every client after its hello. It also ends a client
+  that takes that long to read what it has been sent.
+- An officer's line counts as heard when it arrives, even if it then waits its turn. The broker
+  looks only 64 KB ahead, so an officer who stays further ahead than that for `--silence` counts as
+  gone. Anyone else is also heard whenever one of their lines is carried out.
 - A pause of the broker, however long, uses up at most half of the time that a client has left. So
-  after a pause, or while the broker is overloaded, a silent officer is replaced that much later.
+  a silent officer is replaced later than `--silence` if the broker was paused or overloaded.
 - A name, of a client, a channel or a qualification, has 1 to 64 of `a-z 0-9 - _ .`, and starts with
   a letter or a digit.
 - A line has at most 4,096 bytes. A message has 1 to 1,000, without the blanks around it, and has no

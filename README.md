@@ -74,39 +74,62 @@ number of the first message that they apply to.
 The errors are `bad-command`, `bad-message`, `too-long`, `name-taken`, `no-such-channel`,
 `already-on-duty` and `not-on-duty`. Only an error on the first line closes the connection.
 
-**If you write a sender, rely on a post only once you've read its `ok post`.** It then has its number,
-and is queued for OFFICER and every listener. That doesn't say that anyone has read it, and if
-OFFICER is `-`, nobody is responsible for it. If the connection ends before that reply, the post may
-or may not have been delivered, so send it again and accept a repeat. The broker does deliver the
-posts that had reached it, but closing with replies unread lets your own system drop what it hasn't
-sent yet. To leave safely, send `quit` and read up to `ok quit`.
+**If you write a sender, rely on a post only once you've read its `ok post`.** It then has its
+number, and is queued for OFFICER and every listener. That doesn't say that anyone has read it, and
+if OFFICER is `-`, nobody is responsible for it. If the connection ends before that reply, the post
+may or may not have been delivered, so send it again and accept a repeat. The broker does deliver
+the posts that had reached it, but closing with replies unread lets your own system drop what it
+hasn't sent yet. To leave safely, send `quit` and read up to `ok quit`.
 
 ## How sure it is
 
-**Proved,** for any channels and officers:
-- The roster never gives anyone a channel beyond their qualifications or limit.
-- It leaves a channel uncovered only if no assignment could cover it along with those that are
-  covered. Only a departing officer's own channels can lose their coverage.
-- Each chain moves as few channels as any way of covering one more, and the search always ends.
-- Relieving an officer for a break leaves no channel uncovered that was covered.
-- A channel never uses a message number twice. A message's list of recipients has the officer once,
-  marked, and each other listener, unmarked. With no officer, nobody is marked.
+**Proved of the roster,** for any channels and officers:
+- Nobody has a channel beyond their qualifications or limit.
+- A channel is uncovered only if no assignment could cover it along with those that are covered.
+  Only a departing officer's own channels can lose their coverage, and nobody else's duty changes.
+- When someone goes on duty, leaves or is relieved, other channels move only along chains. Each
+  chain moves as few channels as any way of covering more at its turn, though the total may not be
+  the least. The search always ends.
+- An officer is relieved just if the others can cover all that's covered, and all of it then is.
+
+**Proved of the broker,** after any commands in any order:
+- Every client that hasn't been told goodbye has been sent who is responsible for each channel, or
+  that it's uncovered.
+- A handover falls between two messages. In what any client is sent, a notice's number is above
+  those of the channel's earlier messages, and at most those of its later ones. A message is marked
+  just if the latest notice named its reader.
+- No message is marked for two officers, and a channel never gives a number to two messages.
+- A post is sent once to the officer and to each listener that hasn't been told goodbye, and to
+  nobody else.
+- Whoever is on duty is connected, and hasn't been told goodbye. So an officer whose connection is
+  ended, for whatever reason, goes off duty in that same step.
+
+These proofs stop at the outbox: "sent" means queued for that client's connection. They're about
+what a line means, and not its text. They cover the calls that return, and rely on the library to
+commit each change whole or not at all.
 
 **Only tested:**
-- That the lines sent match the roster and those lists: everyone hears of each change, a handover
-  falls between two messages, and each listener gets each message once. These are checked against a
-  model, and with clients that race.
+- That each command does what the protocol says, including who listens, and that the lines' text
+  matches their meaning. A model that tries every assignment checks the text, and which channels
+  move.
+- That queued lines reach the socket, in order, even when clients race.
 - That a break is given as soon as it can be, and in the order asked.
-- Reading commands and the channels file, and noticing clients that are silent or slow.
+- Noticing that a client has closed, fallen silent or become too slow, including behind a backlog
+  and after a pause of the broker.
+- The pace, and delivering the posts of a sender who has gone.
+- Reading commands and the channels file, and that the log has every handover.
 - The largest sizes, on real sockets. With 500 channels and 2,000 officers, a reshuffle took about
   10 ms, and the slowest command, with 500 officers waiting for a break, took 0.7 s.
 
-Indexes and arithmetic that aren't proved safe are checked at run time. A command that fails such a
-check changes nothing, and ends only its own connection. But if disconnecting that client, or any
-other, keeps failing too, the broker exits with 1. Both are tested by damaging its state.
+**Checked at run time:** indexes, lookups and arithmetic that aren't proved safe. A command that
+fails such a check changes nothing, and ends only its own connection. But if disconnecting that
+client, or any other, keeps failing too, the broker exits with 1. Both are tested by damaging its
+state.
 
 ## The code
 
-In src/, reshuffle.stet finds chains, with its proof in proofs/. roster.stet keeps who watches what,
-and feed.stet numbers a channel's messages. broker.stet runs each command as one change, and puts
-its lines in outboxes, which session.stet sends.
+In src/, reshuffle.stet finds chains, and roster.stet keeps who watches what. Their lemmas are in
+proofs/. feed.stet numbers a channel's messages. broker.stet runs each command as one change, and
+puts the lines of lines.stet in the outboxes of outbox.stet. Its claims use the terms in
+history.stet. session.stet runs a connection: it sends the outbox, reads at the pace of inbox.stet,
+and is ended by silence.stet. The scripts in test/ run the built broker.
