@@ -77,9 +77,10 @@ The errors are `bad-command`, `bad-message`, `too-long`, `name-taken`, `no-such-
 **If you write a sender, rely on a post only once you've read its `ok post`.** It then has its
 number, and is queued for OFFICER and every listener. That doesn't say that anyone has read it, and
 if OFFICER is `-`, nobody is responsible for it. If the connection ends before that reply, the post
-may or may not have been delivered, so send it again and accept a repeat. The broker does deliver
-the posts that had reached it, but closing with replies unread lets your own system drop what it
-hasn't sent yet. To leave safely, send `quit` and read up to `ok quit`.
+may or may not have been delivered, so send it again and accept a repeat. The broker tries to
+deliver the posts that had reached it, within the limits in NOTES.md, but closing with replies
+unread lets your own system drop what it hasn't sent yet. To leave safely, send `quit` and read up
+to `ok quit`.
 
 ## How sure it is
 
@@ -101,8 +102,8 @@ hasn't sent yet. To leave safely, send `quit` and read up to `ok quit`.
 - No message is marked for two officers, and a channel never gives a number to two messages.
 - A post is sent once to the officer and to each listener that hasn't been told goodbye, and to
   nobody else.
-- Whoever is on duty is connected, and hasn't been told goodbye. So an officer whose connection is
-  ended, for whatever reason, goes off duty in that same step.
+- Whoever is on duty has an open outbox. So the step that closes or removes an officer's outbox, when
+  they quit or are dropped, also takes them off duty.
 
 These proofs stop at the outbox: "sent" means queued for that client's connection. They're about
 what a line means, and not its text. They cover the calls that return, and rely on the library to
