@@ -46,6 +46,17 @@ test "a later bad line is only refused" with scenarios {
   })
 }
 
+test "an officer gets alarms while an overlong line of theirs is unfinished" with scenarios {
+  with_broker(() => {
+    staff([("ann", "1 fire")])
+    connect("sensor")
+    expect send("ann", "x".repeat(5000)) == ""
+    expect send("sensor", "post belt smoke\n") == "ok post belt 1 ann\n"
+    expect receive("ann") == "message belt 1 responsible sensor smoke\n"
+    expect send("ann", "post belt tail\nping\n") == "error too-long\nok ping\n"
+  })
+}
+
 test "a name is taken until its client quits or drops" with scenarios {
   with_broker(() => {
     connect("ann")
