@@ -57,6 +57,37 @@ test "an officer gets alarms while an overlong line of theirs is unfinished" wit
   })
 }
 
+type Length = short | longest | one_over | several_over | over_the_buffer
+
+table size_of(length: Length) -> Size {
+  :short           => 4
+  :longest         => 4096
+  :one_over        => 4097
+  :several_over    => 9000
+  :over_the_buffer => 70_000
+}
+
+test "wherever an officer's lines break off, alarms reach them and each line gets one reply" (
+  lines: [(Length, u16, Bool); 3],
+) with scenarios {
+  with_broker(() => {
+    staff([("ann", "1 fire")])
+    connect("sensor")
+    for at, (length, cut, has_cr) in lines {
+      line = "ping".pad_start(size_of(length)) + if has_cr { "\r" } else { "" }
+      sent = line.size - cut % line.size
+      for piece in line[..sent].bytes.chunks(30_000) {
+        expect write_bytes("ann", piece, 100ms).bytes().is_empty()
+      }
+
+      _ = send("sensor", "post belt smoke\n")
+      expect receive("ann") == "message belt {at + 1} responsible sensor smoke\n"
+      expect send("ann", "{line[sent..]}\n")
+        == if length is :short | :longest { "ok ping\n" } else { "error too-long\n" }
+    }
+  })
+}
+
 test "a name is taken until its client quits or drops" with scenarios {
   with_broker(() => {
     connect("ann")
