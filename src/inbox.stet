@@ -31,11 +31,15 @@ pub fn read_ahead(edit connection: Connection, time: Duration) {
   _ = connection.wait_for(never_woken, time, () => false)
 }
 
-pub fn Inbox.skip_line(edit self, edit connection: Connection) {
+// Drops what has arrived of an overlong line, up to its end. Waiting for that end here would hold
+// back the client's outbox.
+pub fn Inbox.skip_start_of_line(edit self, edit connection: Connection) {
+  connection.skip(connection.buffered().find_or_end('\n'))
   @is_mid_line = true
-  connection.skip_line()
-  @is_mid_line = false
 }
+
+// Call this once for each line that's read. Returns whether it's just the end of an overlong one.
+pub fn Inbox.end_line(edit self) -> Bool { replace(edit @is_mid_line, false) }
 
 // Waits until the client may send another line. One that arrives meanwhile is heard at once.
 pub fn Inbox.keep_pace(edit self, edit connection: Connection) {

@@ -105,7 +105,7 @@ fn converse(edit connection: Connection, edit inbox: Inbox, client: Name) {
         if not is_stale { Pulse.hear(Clock.monotonic()) }
         inbox.keep_pace(edit connection)
       }
-      :has_output => {}
+      :no_line => {}
       :finished => return
     }
   }
@@ -129,7 +129,7 @@ fn post_leftovers(connection: Connection, edit inbox: Inbox, client: Name, reaso
   }
 }
 
-type Turn = heard | has_output | finished
+type Turn = heard | no_line | finished
 
 // Sends what's in the outbox, and then waits for a line or for more to send.
 fn take_turn(edit connection: Connection, edit inbox: Inbox, client: Name) -> Turn {
@@ -143,12 +143,13 @@ fn take_turn(edit connection: Connection, edit inbox: Inbox, client: Name) -> Tu
     outbox.output_added_for(client),
     () => shared_state.read(Shared, state => state.has_output(client)),
   ) catch :too_long {
-    inbox.skip_line(edit connection)
-    refuse(client, :too_long)
-    return :heard
+    inbox.skip_start_of_line(edit connection)
+    none
   }
 
-  run_line(client, line else return :has_output)
+  whole = line else return :no_line
+  was_too_long = inbox.end_line()
+  if was_too_long { refuse(client, :too_long) } else { run_line(client, whole) }
   :heard
 }
 
