@@ -1,6 +1,7 @@
 #!/usr/bin/env python3
 """Tries the built broker with timing that depends on the real kernel and clock."""
 import asyncio
+import contextlib
 import signal
 import socket
 import time
@@ -91,12 +92,34 @@ async def silence_behind_a_backlog(_process):
     assert (await board(desk))[0] == "covered c0 1 pinger"
 
 
-for scene in [
-    paused,
-    senders_who_never_read,
-    reset_within_an_overlong_line,
-    sender_who_only_reads_later,
-    silence_behind_a_backlog,
+async def alarm_behind_a_backlog(process):
+    """On a busy broker, an alarm doesn't wait for the officer's own lines to be carried out."""
+    ann = await connect("ann", "duty 1 q0")
+    with contextlib.ExitStack() as stack:
+        others = [
+            stack.enter_context(socket.create_connection(("127.0.0.1", PORT))) for _ in range(500)
+        ]
+        for n, other in enumerate(others):
+            other.sendall(f"hello o{n}\n".encode())
+            other.recv(1)
+
+        # They all take turns, so ann's lines are carried out slowly without ever reaching the pace.
+        process.send_signal(signal.SIGSTOP)
+        for other in others:
+            other.sendall(b"ping\n" * 900)
+        ann.transport.write(b"post c0 alarm\n" + b"ping\n" * 700)
+        process.send_signal(signal.SIGCONT)
+        await ann.read_through("message c0 1 responsible")
+        assert ann.received.count(b"ok ping") < 700
+
+
+for scene, silence in [
+    (paused, "2s"),
+    (senders_who_never_read, "2s"),
+    (reset_within_an_overlong_line, "2s"),
+    (sender_who_only_reads_later, "2s"),
+    (silence_behind_a_backlog, "2s"),
+    (alarm_behind_a_backlog, "10m"),
 ]:
-    with broker("2s") as process, timed(scene.__name__):
+    with broker(silence) as process, timed(scene.__name__):
         asyncio.run(asyncio.wait_for(scene(process), 60))
