@@ -44,7 +44,6 @@ pub fn Inbox.end_line(edit self) -> Bool { replace(edit @is_mid_line, false) }
 // Waits until the client may send another line. One that arrives meanwhile is heard at once.
 pub fn Inbox.keep_pace(edit self, edit connection: Connection) {
   while @allowance.try_take(pace, Clock.monotonic()) is :wait(delay) {
-    connection.flush()
     known = connection.buffered_size()
     read_ahead(edit connection, delay)
     if @backlog is not :overflowing and connection.buffered()[known..].has('\n') {

@@ -173,6 +173,7 @@ fn send_all(edit connection: Connection, all: [Lines]) {
     joined.add(lines.text.value)
     if joined.size >= write_size or at == all.size - 1 {
       connection.send(joined)
+      connection.flush()  // Or an alarm could be held back until the client's backlog is gone.
       joined.clear()
     }
   }
