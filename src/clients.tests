@@ -1,5 +1,6 @@
 // The clients in a scene.
-import server/scenarios { write_bytes }
+import net
+import server/scenarios { wait, write_bytes }
 
 // Sends text on a client's connection, which stays open, and returns what arrives within a second.
 pub fn send(client: Str, text: Str) -> Text { write_bytes(client, text, 1s).bytes().utf8_lossy() }
@@ -18,4 +19,21 @@ pub fn staff(duties: [(Str, Str)]) {
   }
 
   for (officer, _) in duties { _ = receive(officer) }
+}
+
+// A client on a link that carries 200 KB a second. The others read all that there is at once.
+pub type SlowClient { socket: net.Conn }
+
+pub fn SlowClient.new() -> SlowClient {
+  :ok(socket) = Net.connect("127.0.0.1", scenarios.port) else panic("the broker isn't listening")
+  SlowClient { socket }
+}
+
+// Sends text, and returns what the link carries in the next 100 ms.
+pub fn SlowClient.tick(self, text: Str) -> Text {
+  _ = Net.write(@socket, text)
+  wait(100ms)
+  var output = List<u8>()
+  _ = Net.read_some(@socket, edit output, 20_000)
+  output.utf8_lossy()
 }

@@ -4,7 +4,7 @@ import tasks
 import server/scenarios {
   checkpoint, close, main_host, run_command, send_sigterm, wait, write_bytes, write_bytes_until,
 }
-import ./clients { connect, receive, send, staff }
+import ./clients { SlowClient, connect, receive, send, staff }
 
 fn with_broker(silence: Str = "1h", scenario: fn()) {
   scenarios.run(
@@ -501,6 +501,38 @@ test "an officer whose pings wait behind other lines stays responsible" with sce
       expect send("ann", "ping\n") == "ok ping\n"
       wait(1s)
     }
+  })
+}
+
+// Posts this many of the largest messages, from a sensor that doesn't wait for the replies.
+fn post_burst(sensor: Str, channel: Str, count: Size) {
+  _ = SlowClient().tick("hello {sensor}\n{"post {channel} {"x".repeat(1000)}\n".repeat(count)}")
+}
+
+test "an officer who keeps pinging stays responsible while reading a long burst" with scenarios {
+  with_broker(silence: "2s", () => {
+    ann = SlowClient()
+    expect ann.tick("hello ann\nduty 1 fire\n").ends_with("ok duty 1\n")
+    since = checkpoint()
+    post_burst("sensor", "belt", 900)
+
+    var output = ""
+    for _ in 0..60 { output.add(ann.tick("ping\n")) }
+    expect not since.was_logged("uncovered belt")
+    expect marked_numbers(output) == List.filled_by(900, at => at + 1)
+  })
+}
+
+test "old lines with long replies don't keep a silent officer responsible" with scenarios {
+  with_broker(silence: "2s", () => {
+    post_burst("sensor", "north", 100)
+    ann = SlowClient()
+    since = checkpoint()
+    _ = ann.tick("hello ann\nduty 1 fire\n{"recent north\n".repeat(30)}")
+    for _ in 0..18 { _ = ann.tick("") }
+    expect not since.was_logged("uncovered belt")
+    for _ in 0..2 { _ = ann.tick("") }
+    expect since.was_logged("uncovered belt")
   })
 }
 
