@@ -536,6 +536,46 @@ test "old lines with long replies don't keep a silent officer responsible" with 
   })
 }
 
+// What happens once while an officer is on a slow link. With `alarms`, they also ping.
+type Traffic = quiet | ping | many_pings | long_replies | overlong | alarms
+
+table lines_for(traffic: Traffic) -> Text {
+  :quiet           => ""
+  :ping or :alarms => "ping\n"
+  :many_pings      => "ping\n".repeat(1100)
+  :long_replies    => "recent north\n".repeat(30)
+  :overlong        => "{"x".repeat(5000)}\n"
+}
+
+type Ticks = Int where 1 <= it <= 25
+
+test "whatever the traffic, an officer who reads is replaced just when their lines stop" (
+  steps: [(Traffic, Ticks); 5],
+) with scenarios {
+  with_broker(silence: "2s", () => {
+    post_burst("sensor", "north", 20)
+    ann = SlowClient()
+    since = checkpoint()
+    var last_sent = since.at
+    _ = ann.tick("hello ann\nduty 1 fire\n")
+    for at, (traffic, ticks) in steps[..] + [(:quiet, 25)] {
+      if traffic is :alarms { post_burst("sensor-{at}", "belt", 600) }
+      for tick in 0..ticks {
+        quiet_for = checkpoint().at - last_sent
+        if since.was_logged("uncovered belt") {
+          expect quiet_for >= 2000
+          return
+        }
+
+        expect quiet_for < 2300  // A line may wait for one write before it's noticed.
+        text = lines_for(if tick == 0 { traffic } else { :quiet })
+        if not text.is_empty() { last_sent = checkpoint().at }
+        _ = ann.tick(text)
+      }
+    }
+  })
+}
+
 test "a sender who isn't on duty gets every reply, however long that takes" with scenarios {
   with_broker(silence: "2s", () => {
     connect("sensor")
