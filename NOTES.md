@@ -39,8 +39,8 @@
   least 1, and a qualification that no channel needs is accepted.
 - A name belongs to one connection. After a drop that the broker hasn't noticed, it's taken until
   `--silence` has passed. A client that connects again is off duty and listens to nothing.
-- `--silence` is at least 1s, and applies to every client after its hello. It also ends a client
-  that takes that long to read what it has been sent.
+- `--silence` is at least 1s, and applies to every client after its hello. No line is heard during
+  a write, so it also ends a client that stops reading for that long once its connection is full.
 - An officer's line counts as heard when it arrives, even if it then waits its turn. The broker
   looks only 64 KB ahead, so an officer who stays further ahead than that for `--silence` counts as
   gone. Anyone else is also heard whenever one of their lines is carried out.

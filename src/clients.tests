@@ -30,10 +30,10 @@ pub fn SlowClient.new() -> SlowClient {
 }
 
 // Sends text, and returns what the link carries in the next 100 ms.
-pub fn SlowClient.tick(self, text: Str) -> Text {
+pub fn SlowClient.tick(self, text: Str, reads: Size = 20_000) -> Text {
   _ = Net.write(@socket, text)
   wait(100ms)
   var output = List<u8>()
-  _ = Net.read_some(@socket, edit output, 20_000)
+  _ = Net.read_some(@socket, edit output, reads)
   output.utf8_lossy()
 }

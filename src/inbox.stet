@@ -13,10 +13,10 @@ const max_leftover_size = 1 << 20
 const never_woken = tasks.Notify.new()
 const read_ahead_size = 64 << 10  // The most that a connection buffers during a wait.
 
-// How far the pace has held the broker back from what the client has sent.
+// How far the broker is behind what the client has sent.
 type Backlog =
   | empty
-  | buffered     // Whatever is read next has only just arrived.
+  | buffered     // Whole lines are waiting in the buffer, and they've all been heard.
   | overflowing  // More is waiting than the buffer holds, and there's no telling how old it is.
 
 pub type Inbox { allowance: Bucket, backlog: Backlog = :empty, is_mid_line: Bool = false }
@@ -26,9 +26,21 @@ pub fn Inbox.new() -> Inbox { Inbox { allowance: Bucket.full(pace, Clock.monoton
 // Whether the line that was just read had to wait its turn.
 pub fn Inbox.is_behind(self) -> Bool { @backlog is not :empty }
 
-// Waits, and meanwhile lets the connection's buffer fill.
-pub fn read_ahead(edit connection: Connection, time: Duration) {
+// Waits, and meanwhile lets the connection's buffer fill. A line is heard when it arrives there, so
+// call this after anything that may have taken a while.
+pub fn Inbox.read_ahead(edit self, edit connection: Connection, time: Duration) {
+  known = if @backlog is :empty { 0 } else { connection.buffered_size() }
   _ = connection.wait_for(never_woken, time, () => false)
+  input = connection.buffered()
+  if @backlog is not :overflowing and input[known..].has('\n') { Pulse.hear(Clock.monotonic()) }
+
+  @backlog = if input.size >= read_ahead_size {
+    :overflowing
+  } else if input.has('\n') {
+    :buffered
+  } else {
+    :empty
+  }
 }
 
 // Drops what has arrived of an overlong line, up to its end. Waiting for that end here would hold
@@ -41,25 +53,11 @@ pub fn Inbox.skip_start_of_line(edit self, edit connection: Connection) {
 // Call this once for each line that's read. Returns whether it's just the end of an overlong one.
 pub fn Inbox.end_line(edit self) -> Bool { replace(edit @is_mid_line, false) }
 
-// Waits until the client may send another line. One that arrives meanwhile is heard at once.
+// Waits until the client may send another line.
 pub fn Inbox.keep_pace(edit self, edit connection: Connection) {
   while @allowance.try_take(pace, Clock.monotonic()) is :wait(delay) {
-    known = connection.buffered_size()
-    read_ahead(edit connection, delay)
-    if @backlog is not :overflowing and connection.buffered()[known..].has('\n') {
-      Pulse.hear(Clock.monotonic())
-    }
-
-    @backlog = if connection.buffered_size() < read_ahead_size { :buffered } else { :overflowing }
+    @read_ahead(edit connection, delay)
   }
-
-  is_caught_up = match @backlog {
-    :empty => true
-    :buffered => not connection.buffered().has('\n')
-    :overflowing => not connection.buffered().has('\n') and Net.peek(connection.socket) is :quiet
-  }
-
-  if is_caught_up { @backlog = :empty }
 }
 
 // The same, for a connection that has ended. Returns false if the broker is shutting down.

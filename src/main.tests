@@ -523,6 +523,17 @@ test "an officer who keeps pinging stays responsible while reading a long burst"
   })
 }
 
+test "but pings don't keep an officer responsible who has stopped reading" with scenarios {
+  with_broker(silence: "2s", () => {
+    ann = SlowClient()
+    expect ann.tick("hello ann\nduty 1 fire\n").ends_with("ok duty 1\n")
+    since = checkpoint()
+    post_burst("sensor", "belt", 900)
+    for _ in 0..20 { _ = ann.tick("ping\n", reads: 0) }
+    expect since.was_logged("uncovered belt")
+  })
+}
+
 test "old lines with long replies don't keep a silent officer responsible" with scenarios {
   with_broker(silence: "2s", () => {
     post_burst("sensor", "north", 100)
@@ -556,18 +567,20 @@ test "whatever the traffic, an officer who reads is replaced just when their lin
     post_burst("sensor", "north", 20)
     ann = SlowClient()
     since = checkpoint()
-    var last_sent = since.at
+    var last_sent = since.at, longest_quiet = 0
     _ = ann.tick("hello ann\nduty 1 fire\n")
     for at, (traffic, ticks) in steps[..] + [(:quiet, 25)] {
       if traffic is :alarms { post_burst("sensor-{at}", "belt", 600) }
       for tick in 0..ticks {
+        // A line isn't noticed during a write, which takes a tick or two.
         quiet_for = checkpoint().at - last_sent
+        longest_quiet = max(longest_quiet, quiet_for)
         if since.was_logged("uncovered belt") {
-          expect quiet_for >= 2000
+          expect longest_quiet >= 1800
           return
         }
 
-        expect quiet_for < 2300  // A line may wait for one write before it's noticed.
+        expect quiet_for < 2300
         text = lines_for(if tick == 0 { traffic } else { :quiet })
         if not text.is_empty() { last_sent = checkpoint().at }
         _ = ann.tick(text)

@@ -6,7 +6,7 @@ import tasks
 import server/listener { Connection, EndReason }
 import ./broker { Shared }
 import ./command { Refusal, max_line_size }
-import ./inbox { Inbox, read_ahead }
+import ./inbox { Inbox }
 import ./lines { Lines }
 import ./name { Name }
 import ./outbox
@@ -95,7 +95,7 @@ fn converse_until_silent(
 fn converse(edit connection: Connection, edit inbox: Inbox, client: Name) {
   // If the client has closed already, the first reply causes a reset, and some systems then drop
   // what hasn't been read.
-  read_ahead(edit connection, 0s)
+  inbox.read_ahead(edit connection, 0s)
   loop {
     match take_turn(edit connection, edit inbox, client) {
       :heard => {
@@ -134,7 +134,7 @@ type Turn = heard | no_line | finished
 // Sends what's in the outbox, and then waits for a line or for more to send.
 fn take_turn(edit connection: Connection, edit inbox: Inbox, client: Name) -> Turn {
   output = shared_state.change(Shared, (state, _) => state.take_output(client))
-  send_all(edit connection, output.lines)
+  send_all(edit connection, edit inbox, output.lines)
   if output.is_last { return :finished }
 
   connection.mark_idle()
@@ -167,7 +167,7 @@ fn refuse(client: Name, refusal: Refusal) {
   shared_state.change(Shared, (state, tx) => state.refuse(edit tx, client, refusal))
 }
 
-fn send_all(edit connection: Connection, all: [Lines]) {
+fn send_all(edit connection: Connection, edit inbox: Inbox, all: [Lines]) {
   var joined = ""
   for at, lines in all {
     joined.add(lines.text.value)
@@ -175,6 +175,7 @@ fn send_all(edit connection: Connection, all: [Lines]) {
       connection.send(joined)
       connection.flush()  // Or an alarm could be held back until the client's backlog is gone.
       joined.clear()
+      inbox.read_ahead(edit connection, 0s)
     }
   }
 }
