@@ -1,0 +1,64 @@
+#!/usr/bin/env python3
+"""Limits how long one newcomer keeps the broker from alarms, while breaks can't be given."""
+import asyncio
+import itertools
+import resource
+import statistics
+
+from harness import CHANNELS, broker, connect
+
+CLIENTS = 2000
+MOST_SECONDS = 0.15
+TIGHT = 400  # The officers on these first channels want a break. The others have plenty of cover.
+
+
+def qualifications(channels):
+    return " ".join(f"q{n}" for n in channels)
+
+
+ALL_TIGHT = qualifications(range(TIGHT))
+
+# The duties of those who want a break, and of anyone who could take a part of their work.
+WAITING = {
+    "all at their limits": ([f"1 {ALL_TIGHT}"] * TIGHT, []),
+    "each needing more room than is left": ([f"2 {ALL_TIGHT}"] * (TIGHT // 2), [f"1 {ALL_TIGHT}"]),
+    "each the only one qualified": ([f"3 q{n}" for n in range(TIGHT)], []),
+}
+
+# The duty of each other officer.
+OTHERS = {
+    "alike": lambda n: f"1 {qualifications(range(TIGHT, CHANNELS))}",
+    "varied": lambda n: f"2 q{TIGHT + n % (CHANNELS - TIGHT)}",
+}
+
+
+def processor_seconds(process):
+    with open(f"/proc/{process.pid}/schedstat") as file:
+        return int(file.read().split()[0]) / 1e9
+
+
+async def cost_of_a_newcomer(process, waiting, helpers, other):
+    officers = [await connect(f"o{n}", f"duty {duty}") for n, duty in enumerate(waiting)]
+    for n, duty in enumerate([other(n) for n in range(CLIENTS - TIGHT - 10)] + helpers):
+        await connect(f"other{n}", f"duty {duty}")
+    for one in officers:
+        assert "relieved" not in await one.ask("break")
+
+    costs = []
+    for n in range(5):
+        newcomer = await connect(f"new{n}")
+        before = processor_seconds(process)
+        await newcomer.ask(f"duty {other(n)}")
+        costs.append(processor_seconds(process) - before)
+    return statistics.median(costs)
+
+
+_, most_files = resource.getrlimit(resource.RLIMIT_NOFILE)
+resource.setrlimit(resource.RLIMIT_NOFILE, (min(most_files, 4 * CLIENTS), most_files))
+costs = []
+for waiting, others in itertools.product(WAITING, OTHERS):
+    with broker("10m") as process:
+        scene = cost_of_a_newcomer(process, *WAITING[waiting], OTHERS[others])
+        costs.append(asyncio.run(asyncio.wait_for(scene, 240)))
+    print(f"{waiting}, among others who are {others}: {costs[-1]:.3f} s", flush=True)
+assert max(costs) < MOST_SECONDS
