@@ -2,10 +2,12 @@
 //
 // A chain gives an uncovered channel to an officer, who makes room by passing one of theirs to
 // another, and so on up to an officer who was under their limit.
+import bitset { BitSet }
+
 part proofs/reshuffle
 
-// `is_qualified` has an item for each channel.
-pub data Officer { limit: Size, is_qualified: Frozen<List<Bool>> }
+// `channels` are those that the officer is qualified for.
+pub data Officer { limit: Size, channels: Frozen<BitSet> }
 
 // For each channel, the officer who is responsible for it.
 pub type Plan = List<Size?>
@@ -16,11 +18,9 @@ pub spec fn load(plan: [Size?], officer: Int) -> Int {
 
 // Nobody is assigned beyond their qualifications or limit.
 pub spec fn is_allowed(officers: [Officer], plan: [Size?]) -> Bool {
-  (every at in 0..officers.size { officers[at].is_qualified.value.size == plan.size })
+  plan.size <= Size.max_items()
     and (every channel in 0..plan.size {
-      if plan[channel] is some(at) {
-        at < officers.size and officers[at].is_qualified.value[channel]
-      }
+      if plan[channel] is some(at) { at < officers.size and officers[at].channels.has(channel) }
     })
     and (every at in 0..officers.size { load(plan, at) <= officers[at].limit })
 }
@@ -131,6 +131,7 @@ fn cover_one(officers: [Officer], edit plan: Plan) -> Bool {
       return false
     }
 
+    first_takers = first_qualified(officers, takers, plan.size)
     for channel in 0..plan.size {
       invariant every at in 0..rooms.size {
         rooms[at].moves <= moves + 1 or rooms[at].moves > plan.size
@@ -144,7 +145,7 @@ fn cover_one(officers: [Officer], edit plan: Plan) -> Bool {
       // So far, whoever holds a channel that a taker could have is at most one level higher.
       invariant every at in 0..rooms.size {
         every done in 0..channel {
-          if rooms[at].moves == moves and officers[at].is_qualified.value[done] {
+          if rooms[at].moves == moves and officers[at].channels.has(done) {
             plan[done] is some(giver) and rooms[giver].moves <= moves + 1
           }
         }
@@ -152,7 +153,7 @@ fn cover_one(officers: [Officer], edit plan: Plan) -> Bool {
 
       watcher = plan[channel]
       if watcher is some(giver) and rooms[giver].moves <= moves + 1 { continue }
-      taker = takers.first_where(at => officers[at].is_qualified.value[channel]) else continue
+      taker = first_takers[channel] else continue
 
       if watcher is some(giver) {
         rooms[giver] = Room { moves: moves + 1, passes_on: Move { channel, taker } }
@@ -194,6 +195,41 @@ fn officers_with_room(rooms: [Room], moves: Size, loads: [Size]) -> List<Size> {
 
   found.sort_by(at => loads[at])
   found
+}
+
+// For each channel, the first of these takers who is qualified for it. This avoids asking every
+// taker about every channel, since a shift change searches again for each break that's waiting.
+fn first_qualified(officers: [Officer], takers: [Size], channel_count: Size) -> List<Size?> {
+  proved require every at in takers { at < officers.size }
+  claim result.size == channel_count
+  claim every channel in 0..channel_count {
+    if result[channel] is some(at) {
+      takers.has(at) and officers[at].channels.has(channel)
+    } else {
+      every at in takers { not officers[at].channels.has(channel) }
+    }
+  }
+
+  var firsts: List<Size?> = List.filled(channel_count, none)
+  var left = BitSet().complement(channel_count)
+  for done, at in takers {
+    invariant every channel in 0..channel_count {
+      if firsts[channel] is some(first) {
+        takers.has(first) and officers[first].channels.has(channel)
+      } else {
+        left.has(channel)
+          and every earlier in takers[..done] { not officers[earlier].channels.has(channel) }
+      }
+    }
+
+    if not left.has_any(officers[at].channels.value) { continue }
+    var taken = copy left
+    taken.retain_all(officers[at].channels.value)
+    left.remove_all(taken)
+    for channel in taken.list() { firsts[channel] = at }
+  }
+
+  firsts
 }
 
 // Makes a move, after those that make room for it.

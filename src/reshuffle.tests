@@ -1,6 +1,15 @@
+fn officer_with(limit: Size, is_qualified: [Bool]) -> Officer {
+  var channels = BitSet()
+  for channel, is_so in is_qualified {
+    if is_so { channels.add(channel) }
+  }
+
+  Officer { limit, channels: Frozen.of(channels) }
+}
+
 // `skills` has an x for each channel that the officer is qualified for.
 fn officer(limit: Size, skills: Str) -> Officer {
-  Officer { limit, is_qualified: Frozen.of(skills.bytes.map(byte => byte == 'x')) }
+  officer_with(limit, skills.bytes.map(byte => byte == 'x'))
 }
 
 fn covered(officers: [Officer], take plan: Plan) -> Plan {
@@ -39,7 +48,7 @@ fn allowed_plans(officers: [Officer], channel_count: Size) -> List<Plan> {
     for plan in plans {
       longer.push(plan + [none])
       for at, one in officers {
-        if one.is_qualified.value[channel] and plan.count(watcher => watcher == at) < one.limit {
+        if one.channels.has(channel) and plan.count(watcher => watcher == at) < one.limit {
           longer.push(plan + [some(Size(at))])
         }
       }
@@ -71,8 +80,7 @@ test "a chain is found if any plan covers more, and no such plan moves fewer cha
   drawn: [(Limit, [Bool; 5]); 4],
   start: u16,
 ) {
-  officers =
-    drawn.map(((limit, skills)) => Officer { limit, is_qualified: Frozen.of(copy skills[..]) })
+  officers = drawn.map(((limit, skills)) => officer_with(limit, skills))
   plans = allowed_plans(officers, 5)
   var plan = copy plans[start % plans.size]
   loop {

@@ -1,5 +1,6 @@
 // Who is on duty, and who is responsible for each channel. A channel here is a position in the
 // mine's list of channels.
+import bitset { BitSet }
 import ./name { Name }
 import ./reshuffle {
   Officer, Plan, improves, is_allowed, is_complete, is_reshuffle, keeps_covered, load,
@@ -31,11 +32,24 @@ pub type Roster {
   claim is_complete(@officers, @plan)
 
 spec fn describes(officer: Officer, duty: Duty, needs: [Name]) -> Bool {
-  officer.limit == duty.limit
-    and officer.is_qualified.value.size == needs.size
-    and every channel in 0..needs.size {
-      officer.is_qualified.value[channel] == duty.qualifications.value.has(needs[channel])
+  officer.limit == duty.limit and every channel in 0..needs.size {
+    officer.channels.has(channel) == duty.qualifications.value.has(needs[channel])
+  }
+}
+
+fn Duty.as_officer(self, needs: [Name]) -> Officer {
+  claim describes(result, self, needs)
+
+  var channels = BitSet()
+  for channel, need in needs {
+    invariant every one in 0..needs.size {
+      channels.has(one) == (one < channel and @qualifications.value.has(needs[one]))
     }
+
+    if @qualifications.value.has(need) { channels.add(channel) }
+  }
+
+  Officer { limit: @limit, channels: Frozen.of(channels) }
 }
 
 pub fn Roster.new(take needs: List<Name>) -> Roster {
@@ -81,8 +95,7 @@ pub fn Roster.start_duty(edit self, take duty: Duty) -> Bool {
   claim if result { is_reshuffle(@officers, @plan, old @plan) } else { identical(self, old self) }
 
   if @is_on_duty(duty.officer) { return false }
-  is_qualified = @needs.map(need => duty.qualifications.value.has(need))
-  @officers.push(Officer { limit: duty.limit, is_qualified: Frozen.of(is_qualified) })
+  @officers.push(duty.as_officer(@needs))
   @duties.push(duty)
   reshuffle.cover_all(@officers, edit @plan)
   true

@@ -9,7 +9,7 @@ part of reshuffle
 spec fn is_possible(officers: [Officer], plan: [Size?], rooms: [Room], move: Move) -> Bool {
   move.channel < plan.size
     and move.taker < officers.size
-    and officers[move.taker].is_qualified.value.get(move.channel) == true
+    and officers[move.taker].channels.has(move.channel)
     and move.taker < rooms.size
     and rooms[move.taker].moves <= plan.size
 }
@@ -32,7 +32,7 @@ spec fn are_ways_sound(officers: [Officer], plan: [Size?], rooms: [Room]) -> Boo
 spec fn has_searched(officers: [Officer], plan: [Size?], rooms: [Room], depth: Int) -> Bool {
   rooms.size == officers.size and every at in 0..rooms.size {
     every channel in 0..plan.size {
-      if rooms[at].moves < depth and officers[at].is_qualified.value.get(channel) == true {
+      if rooms[at].moves < depth and officers[at].channels.has(channel) {
         plan[channel] is some(giver)
           and giver < rooms.size
           and rooms[giver].moves <= rooms[at].moves + 1
