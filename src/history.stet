@@ -5,11 +5,15 @@ import ./lines { Meaning, Notice }
 import ./name { Name }
 import ./roster { Roster }
 
+spec fn latest_notice(history: [Meaning], channel: Name) -> Notice? {
+  last = history.last() else return none
+  if notice_in(last, channel) is some(notice) { return notice }
+  latest_notice(history[..history.size - 1], channel)
+}
+
 // The officer whom the latest notice about this channel named, if it named one.
 spec fn announced(history: [Meaning], channel: Name) -> Name? {
-  last = history.last() else return none
-  if notice_in(last, channel) is some(notice) { return notice.taker }
-  announced(history[..history.size - 1], channel)
+  (try latest_notice(history, channel)).taker
 }
 
 // The least number that the channel's next message or notice may have.
@@ -46,11 +50,13 @@ pub spec fn is_coherent(history: [Meaning], reader: Name) -> Bool {
   follows(last, earlier, reader) and is_coherent(earlier, reader)
 }
 
-// The latest notices name the roster's officers, and no number has run ahead of its feed.
+// Each channel has had a notice, even if it's uncovered. The latest notices name the roster's
+// officers, and no number has run ahead of its feed.
 pub spec fn is_up_to_date(history: [Meaning], feeds: Table<Name, Feed>, roster: Roster) -> Bool {
   every channel: Name {
     if feeds.get(channel) is some(feed) {
-      announced(history, channel) == roster.officer_at(feed.position)
+      latest_notice(history, channel) is some(notice)
+        and notice.taker == roster.officer_at(feed.position)
         and least_number(history, channel) <= feed.next_number
     }
   }
