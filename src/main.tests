@@ -611,6 +611,18 @@ test "the end of an overlong line isn't taken for a post when its sender has gon
   })
 }
 
+test "nor is it when that end arrives while a write to its sender is stuck" with scenarios {
+  with_broker(silence: "2s", () => {
+    sender = SlowClient()
+    _ = sender.tick("hello sender\nlisten north\n{"x".repeat(5000)}")
+    post_burst("sensor", "north", 200)
+    _ = sender.tick("post belt tail\npost belt whole\n", reads: 0)
+    wait(4s)
+    connect("desk")
+    expect send("desk", "recent belt\n") == "past belt 1 - sender whole\nok recent belt\n"
+  })
+}
+
 test "an officer who falls far behind is replaced, and sees no gap" with scenarios {
   set_time_limit(120s)
   with_broker(() => {
