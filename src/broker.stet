@@ -96,6 +96,7 @@ fn Broker.visit_tables(edit self, edit visitor: Visitor) {
 
   @awaiting_relief.visit(edit visitor)
   @feeds.visit_with_rows(edit visitor, Feed.visit_tables)
+  prove are_indexed(@feeds, @channels.value)  // Without this step, the proof needs a long search.
   @outboxes.visit_tables(edit visitor)
 }
 
