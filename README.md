@@ -14,7 +14,8 @@ It has no sign-in and saves nothing, so run it on a trusted network. See [NOTES.
 
 Each line of [the channels file](mine.channels) has a channel and the qualification that it needs.
 A client that sends no line for the time of `--silence` counts as gone. That's 10s unless you set
-it, and the 10m above is for typing by hand. The log has every handover.
+it, and the 10m above is for typing by hand. The log, on standard error, has every handover,
+unless whatever reads it falls 1 MB behind. Lines are then dropped, so as not to hold up alarms.
 
 Connect with any TCP client, such as `nc 127.0.0.1 9000`. Here is ann's side of a shift change:
 
@@ -80,7 +81,7 @@ if OFFICER is `-`, nobody is responsible for it. If the connection ends before t
 may or may not have been delivered, so send it again and accept a repeat. The broker tries to
 deliver the posts that had reached it, within the limits in NOTES.md, but closing with replies
 unread lets your own system drop what it hasn't sent yet. To leave safely, send `quit` and read up
-to `ok quit`.
+to `ok quit`. Otherwise your next `hello` may find the name still taken, and its posts are lost.
 
 ## How sure it is
 
@@ -102,25 +103,27 @@ to `ok quit`.
 - No message is marked for two officers, and a channel never gives a number to two messages.
 - A post is sent once to the officer and to each listener that hasn't been told goodbye, and to
   nobody else.
-- Whoever is on duty has an open outbox. So the step that closes or removes an officer's outbox, when
-  they quit or are dropped, also takes them off duty.
+- Whoever is on duty has an open outbox. So the step that closes or removes an officer's outbox,
+  when they quit or are dropped, also takes them off duty.
 
-These proofs stop at the outbox: "sent" means queued for that client's connection. They're about
-what a line means, and not its text. They cover the calls that return, and rely on the library to
-commit each change whole or not at all.
+These proofs stop at the outbox: "sent" means added to a record that's kept beside each client's
+queue. They're about what a line means, and not its text. They cover the calls that return, and rely
+on the library to commit each change whole or not at all.
 
 **Only tested:**
 - That each command does what the protocol says, including who listens, and that the lines' text
   matches their meaning. A model that tries every assignment checks the text, and which channels
-  move.
-- That queued lines reach the socket, in order, even when clients race.
+  move. So it's tests that tie `duty`, `break` and `post` to the proved steps above.
+- That the queue holds what its record says, and that its lines reach the socket in order, even when
+  clients race, and without waiting for the client's own lines.
 - That a break is given as soon as it can be, and in the order asked.
-- Noticing that a client has closed, fallen silent or become too slow, including behind a backlog
-  and after a pause of the broker.
+- Noticing that a client has closed, fallen silent or become too slow, including behind a backlog,
+  on a slow link and after a pause of the broker.
 - The pace, and delivering the posts of a sender who has gone.
 - Reading commands and the channels file, and that the log has every handover.
 - The largest sizes, on real sockets. With 500 channels and 2,000 officers, a reshuffle took about
-  10 ms, and the slowest command, with 500 officers waiting for a break, took 0.7 s.
+  10 ms, and the slowest command tried, with 500 officers waiting for a break, took 0.05 s. Alarms
+  wait their turn among commands, so one waited 6 s when all 500 reliefs arrived at the same moment.
 
 **Checked at run time:** indexes, lookups and arithmetic that aren't proved safe. A command that
 fails such a check changes nothing, and ends only its own connection. But if disconnecting that

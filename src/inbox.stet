@@ -6,7 +6,8 @@ import ./command { max_line_size }
 import ./name { Name }
 import ./silence { Pulse }
 
-// A client that sends lines faster is slowed down, so that it can't flood officers off duty.
+// A client that sends lines faster is slowed down, so that one alone can't fill an officer's outbox
+// in a burst. Several together still can.
 const pace = BucketLimit { n: 200, per: 1s, burst: 1000 }
 
 const max_leftover_size = 1 << 20
@@ -29,6 +30,7 @@ pub fn Inbox.is_behind(self) -> Bool { @backlog is not :empty }
 // Waits, and meanwhile lets the connection's buffer fill. A line is heard when it arrives there, so
 // call this after anything that may have taken a while.
 pub fn Inbox.read_ahead(edit self, edit connection: Connection, time: Duration) {
+  // A read may have brought in the end of an overlong line, which hasn't been heard yet.
   known = if @backlog is :empty { 0 } else { connection.buffered_size() }
   _ = connection.wait_for(never_woken, time, () => false)
   input = connection.buffered()
