@@ -1,11 +1,11 @@
 #!/usr/bin/env python3
-"""Limits how long one newcomer keeps the broker from alarms, while breaks can't be given."""
+"""Limits how long newcomers keep the broker from alarms, while officers wait for breaks."""
 import asyncio
 import itertools
 import resource
 import statistics
 
-from harness import CHANNELS, broker, connect
+from harness import CHANNELS, broker, connect, timed
 
 CLIENTS = 2000
 MOST_SECONDS = 0.15
@@ -16,6 +16,7 @@ def qualifications(channels):
     return " ".join(f"q{n}" for n in channels)
 
 
+EVERYTHING = qualifications(range(CHANNELS))
 ALL_TIGHT = qualifications(range(TIGHT))
 
 # The duties of those who want a break, and of anyone who could take a part of their work.
@@ -53,6 +54,23 @@ async def cost_of_a_newcomer(process, waiting, helpers, other):
     return statistics.median(costs)
 
 
+async def shift_change():
+    """An alarm gets through while a whole shift is relieved, among officers who can't help."""
+    for n in range(CLIENTS - 2 * CHANNELS - 1):
+        await connect(f"idle{n}", "duty 1 first-aid")
+    leavers = [await connect(f"o{n}", f"duty 1 {EVERYTHING}") for n in range(CHANNELS)]
+    for one in leavers:
+        await one.ask("break")
+    newcomers = [await connect(f"new{n}") for n in range(CHANNELS)]
+    sensor = await connect("sensor")
+    with timed("an alarm behind 500 newcomers"):
+        for one in newcomers:
+            one.transport.write(f"duty 1 {EVERYTHING}\n".encode())
+        await asyncio.wait_for(sensor.ask("post c0 alarm"), 30)
+    for one in leavers:
+        await one.read_through("relieved")
+
+
 _, most_files = resource.getrlimit(resource.RLIMIT_NOFILE)
 resource.setrlimit(resource.RLIMIT_NOFILE, (min(most_files, 4 * CLIENTS), most_files))
 costs = []
@@ -62,3 +80,6 @@ for waiting, others in itertools.product(WAITING, OTHERS):
         costs.append(asyncio.run(asyncio.wait_for(scene, 240)))
     print(f"{waiting}, among others who are {others}: {costs[-1]:.3f} s", flush=True)
 assert max(costs) < MOST_SECONDS
+
+with broker("10m"):
+    asyncio.run(asyncio.wait_for(shift_change(), 240))

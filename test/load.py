@@ -61,23 +61,6 @@ async def everyone_wants_a_break():
     assert news == ["handover c0 1 o0 relief", f"ok duty {CHANNELS}"]
 
 
-async def shift_change():
-    """An alarm gets through while a whole shift is relieved, among officers who can't help."""
-    for n in range(CLIENTS - 2 * CHANNELS - 1):
-        await connect(f"idle{n}", "duty 1 first-aid")
-    leavers = [await connect(f"o{n}", f"duty 1 {EVERYTHING}") for n in range(CHANNELS)]
-    for one in leavers:
-        await one.ask("break")
-    newcomers = [await connect(f"new{n}") for n in range(CHANNELS)]
-    sensor = await connect("sensor")
-    with timed("an alarm behind 500 newcomers"):
-        for one in newcomers:
-            one.transport.write(f"duty 1 {EVERYTHING}\n".encode())
-        await asyncio.wait_for(sensor.ask("post c0 alarm"), 30)
-    for one in leavers:
-        await one.read_through("relieved")
-
-
 async def everyone_listens():
     """An officer's leaving is handled even when it touches a million subscriptions."""
     clients = [await connect(f"l{n}") for n in range(CLIENTS)]
@@ -115,7 +98,6 @@ for scene, silence in [
     (longest_chain, "10m"),
     (everyone_leaves, "10m"),
     (everyone_wants_a_break, "10m"),
-    (shift_change, "10m"),
     (everyone_listens, "10m"),
     (flood_and_silence, "4s"),
 ]:
