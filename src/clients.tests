@@ -29,9 +29,11 @@ pub fn SlowClient.new() -> SlowClient {
   SlowClient { socket }
 }
 
+pub fn SlowClient.write(self, text: Str) { _ = Net.write(@socket, text) }
+
 // Sends text, and returns what the link carries in the next 100 ms.
 pub fn SlowClient.tick(self, text: Str, reads: Size = 20_000) -> Text {
-  _ = Net.write(@socket, text)
+  @write(text)
   wait(100ms)
   var output = List<u8>()
   _ = Net.read_some(@socket, edit output, reads)

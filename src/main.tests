@@ -315,6 +315,34 @@ test "a line that's refused still shows that its client is there" with scenarios
   })
 }
 
+test "an officer's line counts from its arrival, whatever its length, even amid alarms"
+    with scenarios {
+  with_broker(silence: "2s", () => {
+    (ann, sensor) = (SlowClient(), SlowClient())
+    _ = ann.tick("hello ann\nduty 1 fire\n")
+    since = checkpoint()
+    _ = sensor.tick("hello sensor\n")
+    wait(1s)
+
+    // The pause has the broker find both at once, so that it writes to ann partway through her
+    // line.
+    main_host().pause(100ms)
+    length = each(Length.short, :longest, :one_over, :several_over)
+    is_ann_first = each(true, false)
+    if not is_ann_first { sensor.write(numbered_posts(900)) }
+    ann.write("{"ping".pad_start(size_of(length))}\n")
+    if is_ann_first { sensor.write(numbered_posts(900)) }
+
+    var output = ""
+    for _ in 0..19 { output.add(ann.tick("")) }
+    expect not since.was_logged("uncovered belt")
+    expect marked_numbers(output) == List.filled_by(900, at => at + 1)
+    expect output.count(if length is :short | :longest { "ok ping" } else { "error too-long" }) == 1
+    wait(400ms)
+    expect since.was_logged("uncovered belt")
+  })
+}
+
 test "a pause of the broker isn't held against an officer who keeps pinging" with scenarios {
   with_broker(silence: "2s", () => {
     staff([("ann", "1 fire")])
