@@ -440,6 +440,14 @@ test "the whole posts of a sender who closes without reading are all delivered" 
   })
 }
 
+test "a sensor that connects for each alarm loses none" with scenarios {
+  with_broker(() => {
+    staff([("bob", "1 fire")])
+    for at in 0..300 { SlowClient().write("hello sensor\npost belt {at}\n") }
+    expect texts_heard_by("bob").sorted() == List.filled_by(300, at => "{at}").sorted()
+  })
+}
+
 test "an officer who closes is replaced at once, and their posts keep to the pace" with scenarios {
   with_broker(() => {
     connect("desk")
