@@ -31,6 +31,13 @@ pub fn SlowClient.new() -> SlowClient {
 
 pub fn SlowClient.write(self, text: Str) { _ = Net.write(@socket, text) }
 
+// Waits for output. It's empty if the connection has ended.
+pub fn SlowClient.read(self) -> Text {
+  var output = List<u8>()
+  _ = Net.read(@socket, edit output, 20_000)
+  output.utf8_lossy()
+}
+
 // Sends text, and returns what the link carries in the next 100 ms.
 pub fn SlowClient.tick(self, text: Str, reads: Size = 20_000) -> Text {
   @write(text)

@@ -110,6 +110,55 @@ test "of clients that ask for one name at once, one gets it" with scenarios {
   })
 }
 
+type Beats = Int where 0 <= it <= 8
+
+const beat = 300ms
+
+// Asks for a name with a post behind it, and keeps it for a while if it's given. Returns when the
+// hello was answered, and whether with the name.
+fn visit(post: Int, stay: Duration) -> (MonotonicTime, Bool) {
+  client = SlowClient()
+  client.write("hello sensor\npost belt {post}\n")
+  answer = client.read()
+  answered_at = Clock.monotonic()
+  if answer == "error name-taken\n" {
+    expect client.read() == ""
+    return (answered_at, false)
+  }
+
+  expect answer.contains("ok hello\n")
+  _ = tasks.sleep(stay)
+  (answered_at, true)
+}
+
+test "hellos get a name in turn as it's freed, and are refused only after 2 s without it" (
+  visits: [(Beats, Beats); 5],
+) with scenarios {
+  with_broker(() => {
+    staff([("bob", "1 fire")])
+    start = Clock.monotonic()
+    var arrivals = List<Duration>()
+    for (gap, _) in visits { arrivals.push((arrivals.last() else 0s) + beat * (gap + 1)) }
+    answers = tasks.map_index(visits.size, at => {
+      _ = tasks.sleep(arrivals[at])
+      visit(at, beat * visits[at].1)
+    })
+
+    var free_at = 0s, posted = List<Text>()
+    for at, (answered_at, has_name) in answers {
+      expect has_name == (free_at < arrivals[at] + 2s)
+      due = if has_name { max(arrivals[at], free_at) } else { arrivals[at] + 2s }
+      expect due <= answered_at - start < due + 100ms
+      if has_name {
+        free_at = due + beat * visits[at].1
+        posted.push("{at}")
+      }
+    }
+
+    expect texts_heard_by("bob") == posted
+  })
+}
+
 test "everyone is told what an officer takes on" with scenarios {
   with_broker(() => {
     connect("desk")
