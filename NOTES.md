@@ -5,10 +5,6 @@
   lines waiting. In a trial, 20 senders who each posted 1,000 messages at once dropped both officers
   on 100 Mbit links within a second, and the channel was uncovered. Slowing the senders would keep
   it covered, but one slow officer would then delay the alarms of every listener.
-- **Should a `hello` wait for its name?** It's refused at once, and the posts behind it are lost. A
-  shell loop that connected, posted and closed 300 times under one name, without reading, lost about
-  nine posts in ten. A name is also taken until its leftover posts are delivered, which can keep an
-  officer out for minutes. The alternative is a short wait in line for the name.
 
 ## Rules that always hold
 1. No message has two responsible officers: a handover falls between two numbered messages.
@@ -38,6 +34,8 @@
   least 1, and a qualification that no channel needs is accepted.
 - A name belongs to one connection. After a drop that the broker hasn't noticed, it's taken until
   `--silence` has passed. A client that connects again is off duty and listens to nothing.
+- Hellos that wait for one name get it in the order in which the broker read them, even if their
+  clients have gone. Each takes one of the clients' places meanwhile.
 - `--silence` is at least 1s, and applies to every client after its hello. No line is heard during
   a write, so it also ends a client that stops reading for that long once its connection is full.
 - An officer's line counts as heard when it arrives within 64 KB of the one being carried out, even

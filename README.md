@@ -75,13 +75,18 @@ number of the first message that they apply to.
 The errors are `bad-command`, `bad-message`, `too-long`, `name-taken`, `no-such-channel`,
 `already-on-duty` and `not-on-duty`. Only an error on the first line closes the connection.
 
+A `hello` whose name is taken waits for it, for up to 2 seconds, and never displaces its holder. If
+it gets the name, it goes on as usual, with the lines behind it. Otherwise it gets
+`error name-taken`, and those lines are lost.
+
 **If you write a sender, rely on a post only once you've read its `ok post`.** It then has its
 number, and is queued for OFFICER and every listener. That doesn't say that anyone has read it, and
 if OFFICER is `-`, nobody is responsible for it. If the connection ends before that reply, the post
 may or may not have been delivered, so send it again and accept a repeat. The broker tries to
 deliver the posts that had reached it, within the limits in NOTES.md, but closing with replies
 unread lets your own system drop what it hasn't sent yet. To leave safely, send `quit` and read up
-to `ok quit`. Otherwise your next `hello` may find the name still taken, and its posts are lost.
+to `ok quit`. Otherwise the name stays taken until your posts are delivered, which can be longer
+than your next `hello` waits.
 
 ## How sure it is
 
@@ -119,7 +124,7 @@ on the library to commit each change whole or not at all.
 - That a break is given as soon as it can be, and in the order asked.
 - Noticing that a client has closed, fallen silent or become too slow, including behind a backlog,
   on a slow link and after a pause of the broker.
-- The pace, and delivering the posts of a sender who has gone.
+- The pace, delivering the posts of a sender who has gone, and a `hello`'s wait for its name.
 - Reading commands and the channels file, and that the log has every handover.
 - The largest sizes, on real sockets. With 500 channels and 2,000 officers, a reshuffle took about
   10 ms, and the slowest command tried, with 500 officers waiting for a break, took 0.05 s. Alarms
@@ -135,5 +140,5 @@ state.
 In src/, reshuffle.stet finds chains, and roster.stet keeps who watches what. Their lemmas are in
 proofs/. feed.stet numbers a channel's messages. broker.stet runs each command as one change, and
 puts the lines of lines.stet in the outboxes of outbox.stet. Its claims use the terms in
-history.stet. session.stet runs a connection: it sends the outbox, reads at the pace of inbox.stet,
-and is ended by silence.stet. The scripts in test/ run the built broker.
+history.stet. session.stet runs a connection: it gets its name from hello.stet, sends the outbox,
+reads at the pace of inbox.stet, and is ended by silence.stet. The scripts in test/ run the built broker.

@@ -1,6 +1,7 @@
 // The state that all connections share. Each command is one change to it, made on a draft, so no
 // other client sees it half done, and a panic leaves the state as it was.
 import shared_state { KeyQueue, SharedState, Table, Tx, Visitor }
+import tasks
 import ./channels { Channel, are_distinct }
 import ./command { Command, Refusal }
 import ./feed { Delivery, Feed }
@@ -12,6 +13,10 @@ import ./reshuffle { keeps_covered }
 import ./roster { Duty, Roster }
 
 pub shared port Shared = SharedState<Broker>
+
+const name_freed = tasks.Notify.new()
+
+pub fn name_freed_for(client: Name) -> tasks.Notify { name_freed.derive_from_text(client) }
 
 // What's Frozen isn't copied by a change that leaves it alone.
 pub type Broker {
@@ -121,6 +126,7 @@ pub fn Broker.disconnect(edit self, edit tx: Tx, client: Name) {
   claim not @roster.is_on_duty(client)
 
   @outboxes.remove(client)
+  tx.wake_all(name_freed_for(client))
   for channel in @feeds.keys_where((_, feed) => feed.listeners.has(client)) {
     @feeds.at_to_edit(channel).unlisten(client)
   }

@@ -88,10 +88,13 @@ test "wherever an officer's lines break off, alarms reach them and each line get
   })
 }
 
+// The same as `send`, but it outlasts a hello's wait for its name.
+fn send_hello(client: Str, text: Str) -> Text { write_bytes(client, text, 3s).bytes().utf8_lossy() }
+
 test "a name is taken until its client quits or drops" with scenarios {
   with_broker(() => {
     connect("ann")
-    expect send("second", "hello ann\n") == "error name-taken\n"
+    expect send_hello("second", "hello ann\n") == "error name-taken\n"
 
     reply = write_bytes("ann", "quit\nping\n", 1s)
     expect reply.bytes() == "ok quit\n" and reply.is_closed()
@@ -104,9 +107,26 @@ test "a name is taken until its client quits or drops" with scenarios {
 
 test "of clients that ask for one name at once, one gets it" with scenarios {
   with_broker(() => {
-    replies = simulate(only: [], () => tasks.map_index(3, i => send("client-{i}", "hello ann\n")))
+    replies =
+      simulate(only: [], () => tasks.map_index(3, i => send_hello("client-{i}", "hello ann\n")))
     expect replies.count(reply => reply.ends_with("ok hello\n")) == 1
     expect replies.count(reply => reply == "error name-taken\n") == 2
+  })
+}
+
+test "a hello never displaces a name's holder, and doesn't inherit their duty" with scenarios {
+  with_broker(() => {
+    staff([("ann", "1 fire")])
+    since = checkpoint()
+    reply = write_bytes("second", "hello ann\npost belt a\n", 3s)
+    expect reply.bytes() == "error name-taken\n" and reply.is_closed()
+    expect 2000 <= checkpoint().at - since.at < 2200
+    expect send("ann", "status\n").ends_with("covered belt 1 ann\nok status\n")
+
+    expect send("third", "hello ann\n") == ""
+    _ = send("ann", "quit\n")
+    expect receive("third") == "uncovered north 1\nuncovered south 1\nuncovered belt 1\nok hello\n"
+    expect send("third", "break\n") == "error not-on-duty\n"
   })
 }
 
@@ -507,9 +527,9 @@ test "an officer who closes is replaced at once, and their posts keep to the pac
     close("ann")
     wait(1s)
     expect receive("desk") == "uncovered north 1\n"
-    expect send("again", "hello ann\n") == "error name-taken\n"
+    expect send_hello("again", "hello ann\n") == "error name-taken\n"
 
-    wait(5s)
+    wait(3s)
     expect send("third", "hello ann\n").ends_with("uncovered belt 2001\nok hello\n")
     expect receive("desk") == ""
   })

@@ -6,6 +6,7 @@ import tasks
 import server/listener { Connection, EndReason }
 import ./broker { Shared }
 import ./command { Refusal, max_line_size }
+import ./hello
 import ./inbox { Inbox }
 import ./lines { Lines }
 import ./name { Name }
@@ -56,9 +57,7 @@ pub fn serve(edit connection: Connection, max_silence: Duration) {
   // A bad first line closes the connection, since the client may be speaking some other protocol.
   client = command.parse_hello(connection.read_line(max_line_size))
     else return connection.send("error {Refusal.bad_command.code}\n")
-  if not shared_state.change(Shared, (state, tx) => state.connect(edit tx, client)) {
-    return connection.send("error {Refusal.name_taken.code}\n")
-  }
+  if not hello.take_name(client) { return connection.send("error {Refusal.name_taken.code}\n") }
 
   member = Member { client }
 

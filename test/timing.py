@@ -53,6 +53,16 @@ async def senders_who_never_read(_process):
         assert [int(text) for name, text in messages if name == sender] == list(range(count))
 
 
+async def sensor_that_connects_for_each_alarm(_process):
+    """Each hello arrives before the broker has noticed the end of the last connection."""
+    bob = await connect("bob", "duty 1 q0")
+    for n in range(300):
+        with socket.create_connection(("127.0.0.1", PORT)) as connection:
+            connection.sendall(f"hello sensor\npost c0 {n}\n".encode())
+    lines = await bob.read_through("message c0 300 ")
+    assert sorted(int(line.split()[-1]) for line in lines) == list(range(300))
+
+
 async def reset_within_an_overlong_line(process):
     """The rest of a line that was being skipped doesn't pass for a post."""
     ann = await connect("ann", "duty 1 q0")
@@ -116,6 +126,7 @@ async def alarm_behind_a_backlog(process):
 for scene, silence in [
     (paused, "2s"),
     (senders_who_never_read, "2s"),
+    (sensor_that_connects_for_each_alarm, "10m"),
     (reset_within_an_overlong_line, "2s"),
     (sender_who_only_reads_later, "2s"),
     (silence_behind_a_backlog, "2s"),
