@@ -63,10 +63,10 @@ def timed(what):
 
 
 @contextlib.contextmanager
-def broker(silence):
-    """Starts a broker on which channel cN needs qualification qN."""
+def broker(silence, channels="".join(f"c{n} q{n}\n" for n in range(CHANNELS))):
+    """Starts a broker. Unless you give others, channel cN needs qualification qN."""
     with open("channels", "w") as file:
-        file.writelines(f"c{n} q{n}\n" for n in range(CHANNELS))
+        file.write(channels)
     command = [os.environ["PROGRAM"], "--listen", f"127.0.0.1:{PORT}", "--channels", "channels"]
     with open("log", "w") as log:
         process = subprocess.Popen(

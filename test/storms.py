@@ -1,0 +1,123 @@
+#!/usr/bin/env python3
+"""Sends storms of alarms to officers on links of several speeds, with the kernel's own buffers."""
+import asyncio
+import socket
+import time
+
+from harness import PORT, broker, connect, timed
+
+MINE = "gas-north gas\ngas-south gas\nfire fire\nhoist shaft\n"
+MBIT = 125_000  # In bytes a second.
+
+
+async def on_link(name, speed, *commands):
+    """Connects a client who pings twice a second, and reads this many bytes a second."""
+    client = await connect(name, *commands)
+    client.transport.pause_reading()
+    link = socket.fromfd(
+        client.transport.get_extra_info("socket").fileno(), socket.AF_INET, socket.SOCK_STREAM
+    )
+    link.setblocking(False)
+
+    async def ping():
+        while not client.transport.is_closing():
+            client.transport.write(b"ping\n")
+            await asyncio.sleep(0.5)
+
+    async def read():
+        due = time.monotonic()
+        with link:
+            while speed and (data := await asyncio.get_running_loop().sock_recv(link, 16_384)):
+                client.data_received(data)
+                due = max(due, time.monotonic() - 0.05) + len(data) / speed
+                await asyncio.sleep(due - time.monotonic())
+        if speed:
+            client.connection_lost(None)
+
+    client.tasks = [asyncio.create_task(ping()), asyncio.create_task(read())]
+    return client
+
+
+def posts(count, size):
+    return "".join(f"post gas-north {str(n).zfill(size)}\n" for n in range(count)).encode()
+
+
+async def storm(senders=20, count=1000, size=1000):
+    """Starts the senders. Returns a task that gives each post's officer, in order of number."""
+    clients = [await connect(f"s{n}") for n in range(senders)]
+    for client in clients:
+        client.transport.write(posts(count, size) + b"quit\n")
+
+    async def officers():
+        lines = [line for client in clients for line in await client.read_through("ok quit")]
+        replies = [line.split() for line in lines if line.startswith("ok post")]
+        replies.sort(key=lambda words: int(words[3]))
+        assert [int(words[3]) for words in replies] == list(range(1, senders * count + 1))
+        return [words[4] for words in replies]
+
+    return asyncio.create_task(officers())
+
+
+async def check_gets_all(officer, mark, total=20_000):
+    """Checks that gas-north's messages come in order, and each sender's too. Returns the rest."""
+    lines = await officer.read_through(f"message gas-north {total} ")
+    messages = [line.split() for line in lines if line.startswith("message gas-north")]
+    assert [words[2:4] for words in messages] == [[str(n + 1), mark] for n in range(total)]
+    counts = {}
+    for *_, sender, text in messages:
+        assert int(text) == counts.get(sender, 0)
+        counts[sender] = int(text) + 1
+    lines += await officer.ask("stay")  # Only an officer on duty gets an ok.
+    return [line for line in lines if not line.startswith(("message gas-north", "ok "))]
+
+
+async def two_officers():
+    """Both the officer and another who listens outlast the big storm."""
+    bob = await on_link("bob", 100 * MBIT)
+    ann = await on_link("ann", 100 * MBIT, "duty 1 gas")
+    await bob.ask("duty 1 gas")
+    await bob.ask("listen gas-north")
+    assert await (await storm()) == ["ann"] * 20_000
+    assert await check_gets_all(ann, "responsible") == ["covered gas-south 1 bob"]
+    assert await check_gets_all(bob, "copy") == []
+
+
+async def senders_who_have_gone():
+    """Their posts wait too."""
+    ann = await on_link("ann", 10 * MBIT, "duty 2 gas")
+    for n in range(200):
+        with socket.create_connection(("127.0.0.1", PORT)) as connection:
+            connection.sendall(f"hello s{n}\n".encode() + posts(100, 200))
+    assert await check_gets_all(ann, "responsible") == []
+
+
+async def stuck_officer():
+    """An officer who pings but doesn't read is replaced, and the posts go on to her successor."""
+    await on_link("ann", 0, "duty 2 gas")
+    bob = await on_link("bob", 1000 * MBIT, "duty 2 gas")
+    officers = await (await storm())
+    given = officers.count("ann")
+    assert officers == ["ann"] * given + ["bob"] * (20_000 - given)
+    news = [line for line in await bob.ask("stay") if not line.startswith(("message", "ok "))]
+    assert news == [f"handover gas-north {given + 1} ann bob", "handover gas-south 1 ann bob"]
+
+
+async def stuck_listener():
+    """A listener who is off duty doesn't hold up the storm for their --silence, and is dropped."""
+    ann = await on_link("ann", 1000 * MBIT, "duty 2 gas")
+    cal = await connect("cal", "listen gas-north")
+    cal.transport.pause_reading()
+    assert await asyncio.wait_for(await storm(), 20) == ["ann"] * 20_000
+    assert await check_gets_all(ann, "responsible") == []
+    cal.transport.resume_reading()
+    await cal.read_through("bye too-slow")
+
+
+for scene, silence in [
+    (two_officers, "10s"),
+    (senders_who_have_gone, "10s"),
+    (stuck_officer, "2s"),
+    (stuck_listener, "10m"),
+]:
+    with broker(silence, MINE), timed(scene.__name__):
+        asyncio.run(asyncio.wait_for(scene(), 60))
