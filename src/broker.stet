@@ -8,7 +8,7 @@ import ./feed { Delivery, Feed }
 import ./history { are_marks_true, is_coherent, is_up_to_date }
 import ./lines { Lines, Notice }
 import ./name { Name }
-import ./outbox { Outboxes, Output }
+import ./outbox { Outboxes, Output, far_behind }
 import ./reshuffle { keeps_covered }
 import ./roster { Duty, Roster }
 
@@ -58,6 +58,12 @@ spec fn Broker.is_settled(self) -> Bool {
   @outboxes.too_slow.is_empty() and every one: Name {
     if @roster.is_on_duty(one) { @outboxes.is_open(one) }
   }
+}
+
+// Whether a post to this channel would be sent to this client.
+spec fn Broker.is_sent(self, channel: Name, client: Name) -> Bool {
+  @feeds.get(channel) is some(feed)
+    and (@roster.officer_at(feed.position) == client or feed.listeners.has(client))
 }
 
 // Each channel has one feed, which knows its position.
@@ -218,6 +224,11 @@ pub fn Broker.refuse(edit self, edit tx: Tx, client: Name, refusal: Refusal) {
 // Returns the reply, which tells the sender who is responsible, or that nobody is.
 fn Broker.post(edit self, edit tx: Tx, sender: Name, channel: Name, text: Str) -> Text
     fails Refusal {
+  // However many clients post, their messages can't pile up in an officer's outbox.
+  proved require every one: Name {
+    if @roster.is_on_duty(one) and @is_sent(channel, one) { @outboxes.backlog(one) < far_behind }
+  }
+
   claim fails == not @feeds.has(channel)
   claim if fails {
     identical(@outboxes, old @outboxes)

@@ -6,6 +6,7 @@ import ./lines { Lines, Meaning }
 import ./name { Name, names_in }
 
 const max_waiting = 5000
+pub const far_behind = 200  // In lines waiting, like `max_waiting`.
 const output_added = tasks.Notify.new()
 
 pub fn output_added_for(client: Name) -> tasks.Notify { output_added.derive_from_text(client) }
@@ -60,6 +61,9 @@ pub fn Outboxes.has(self, client: Name) -> Bool { @rows.has(client) }
 pub fn Outboxes.is_open(self, client: Name) -> Bool {
   @rows.get(client) is some(outbox) and not outbox.is_closed
 }
+
+// How many lines are waiting.
+pub fn Outboxes.backlog(self, client: Name) -> Size { @rows.get(client)?.waiting.size() else 0 }
 
 pub fn Outboxes.open(edit self, client: Name) {
   claim @is_open(client) and @history(client).is_empty()
