@@ -1,10 +1,12 @@
 # Notes
 
 ## Open questions
-- **Should a storm of alarms drop an officer, or slow its senders?** We drop any client with 5,000
-  lines waiting. In a trial, 20 senders who each posted 1,000 messages at once dropped both officers
-  on 100 Mbit links within a second, and the channel was uncovered. Slowing the senders would keep
-  it covered, but one slow officer would then delay the alarms of every listener.
+- **Should a `hello` wait longer while the name's posts are waiting?** It waits 2 s, as asked. So if
+  a stuck officer holds up the alarm of a sensor that connects for each one, that sensor's next
+  alarms are refused with its hellos. It can avoid that by using a new name each time.
+- **What about the lines behind a waiting post, if their sender is dropped as too slow?** That post
+  is delivered, but nothing else is carried out after `bye too-slow`, as before. It only affects a
+  sender who also listens, and doesn't read.
 
 ## Rules that always hold
 1. No message has two responsible officers: a handover falls between two numbered messages.
@@ -13,7 +15,12 @@
 4. A reshuffle follows the shortest chain, and never uncovers one channel to cover another.
 5. Giving a break never uncovers a channel.
 6. Every listener gets every message of its channels, once and in order, or else is disconnected.
-7. An officer who has vanished doesn't stay responsible.
+7. An officer who has vanished doesn't stay responsible, even while posts wait for them or a post
+   of their own waits.
+8. However many clients post, and however fast, an officer who keeps reading and pinging isn't
+   dropped for it.
+9. A post that waited is numbered and delivered once, and marked for whoever is responsible when
+   it's numbered.
 
 ## Other rules
 - Channels move only to restore coverage or to give a break, and never to even out the work.
@@ -54,6 +61,7 @@
 - After a burst of 1,000 lines, a client is slowed to 200 a second. None are dropped for that.
 - If a connection breaks or falls silent with lines still waiting, the posts among the next 1 MB are
   delivered at that same pace, without replies, and other commands aren't carried out. The client
-  is off duty at once, but its name is taken until then. Nothing is carried out after a `quit`, a
-  `bye too-slow` or a command that fails a run-time check.
+  is off duty at once, but keeps its name and its place until then. Nothing but a post that was
+  already waiting is carried out after a `quit`, a `bye too-slow` or a command that fails a run-time
+  check.
 - A client with 5,000 messages and notices waiting is taken off duty and disconnected.

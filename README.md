@@ -79,6 +79,13 @@ A `hello` whose name is taken waits for it, for up to 2 seconds, and never displ
 it gets the name, it goes on as usual, with the lines behind it. Otherwise it gets
 `error name-taken`, and those lines are lost.
 
+**In a storm of alarms, the senders are slowed.** A post waits, unnumbered and unanswered, while an
+officer on duty who would be sent it is *far behind*, which is 200 lines waiting at the broker. It
+goes on when they catch up or go off duty, even if its sender has gone.
+- The sender's later lines wait behind it, and waiting senders take turns, one post each.
+- The sender is still sent its messages and notices. If it's off duty, the wait isn't its silence.
+- A listener who is off duty slows nobody, and is dropped at 5,000 lines.
+
 **If you write a sender, rely on a post only once you've read its `ok post`.** It then has its
 number, and is queued for OFFICER and every listener. That doesn't say that anyone has read it, and
 if OFFICER is `-`, nobody is responsible for it. If the connection ends before that reply, the post

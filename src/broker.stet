@@ -7,10 +7,11 @@ import ./command { Command, Refusal }
 import ./feed { Delivery, Feed }
 import ./history { are_marks_true, is_coherent, is_up_to_date }
 import ./lines { Lines, Notice }
-import ./name { Name }
+import ./name { Name, names_in }
 import ./outbox { Outboxes, Output, far_behind }
 import ./reshuffle { keeps_covered }
 import ./roster { Duty, Roster }
+import ./waitlist { Post, Turn, Waitlist }
 
 pub shared port Shared = SharedState<Broker>
 
@@ -25,6 +26,7 @@ pub type Broker {
   awaiting_relief: KeyQueue<Name> = KeyQueue(),  // Officers who asked for a break, in that order.
   feeds: Table<Name, Feed>,
   outboxes: Outboxes = Outboxes(),
+  waitlist: Waitlist = Waitlist(),
 }
   claim @channels.value.size == @roster.needs.size and are_indexed(@feeds, @channels.value)
 
@@ -106,6 +108,7 @@ fn Broker.visit_tables(edit self, edit visitor: Visitor) {
   claim if (old self).is_settled() { @is_settled() }  // The library calls this between changes.
 
   @awaiting_relief.visit(edit visitor)
+  @waitlist.visit_tables(edit visitor)
   @feeds.visit_with_rows(edit visitor, Feed.visit_tables)
   prove are_indexed(@feeds, @channels.value)  // Without this step, the proof needs a long search.
   @outboxes.visit_tables(edit visitor)
@@ -117,9 +120,9 @@ pub fn share(channels: [Channel]) -> SharedState<Broker> {
   shared_state.new(Broker(channels), Broker.visit_tables)
 }
 
-// Returns false if someone who is connected has that name.
+// Returns false if someone has that name who is connected, or whose post is still waiting.
 pub fn Broker.connect(edit self, edit tx: Tx, client: Name) -> Bool {
-  if @outboxes.has(client) { return false }
+  if @outboxes.has(client) or @is_waiting(client) { return false }
   board = @board()
   @outboxes.open(client)
   @outboxes.tell(edit tx, client, board)
@@ -152,12 +155,22 @@ pub fn Broker.hang_up(edit self, edit tx: Tx, client: Name) -> Bool {
 }
 
 // Posts for a client that has hung up, and so can't be told if there's no such channel.
-pub fn Broker.post_unanswered(edit self, edit tx: Tx, sender: Name, channel: Name, text: Str) {
-  _ = @post(edit tx, sender, channel, text) catch _ { return }
-  @drop_slow_clients(edit tx)
+pub fn Broker.post_unanswered(edit self, edit tx: Tx, sender: Name, post: Post) {
+  @offer(edit tx, sender, post) catch _ {}
 }
 
-// Carries out a command. Its one reply follows whatever else it makes the broker send.
+// Lets a sender's waiting post go on. Returns false if it still has to wait.
+pub fn Broker.release(edit self, edit tx: Tx, sender: Name) -> Bool {
+  post = copy @waitlist.posts.at(sender)
+  if @is_held_up(post.channel) { return false }
+  @waitlist.remove(sender)
+  tx.wake_all(name_freed_for(sender))
+  @post_and_reply(edit tx, sender, post)
+  true
+}
+
+// Carries out a command. Its one reply follows whatever else it makes the broker send. A post may
+// be left waiting, and the client's next command then has to wait too.
 pub fn Broker.run(edit self, edit tx: Tx, client: Name, command: Command) fails Refusal {
   if not @outboxes.is_open(client) { return }
 
@@ -175,6 +188,7 @@ pub fn Broker.run(edit self, edit tx: Tx, client: Name, command: Command) fails 
     :unlisten(channel) => {
       edit feed = @feeds.get_to_edit(channel) else fail Refusal.no_such_channel
       feed.unlisten(client)
+      @waitlist.ask_for_round(edit tx)
       "unlisten {channel}"
     }
     :recent(channel) => {
@@ -186,7 +200,7 @@ pub fn Broker.run(edit self, edit tx: Tx, client: Name, command: Command) fails 
       )
       "recent {channel}"
     }
-    :post(channel, text) => @post(edit tx, client, channel, text)
+    :post(channel, text) => return @offer(edit tx, client, Post { channel, text })
     :duty(limit, qualifications) => {
       duty = Duty { officer: client, limit, qualifications: Frozen.of(qualifications) }
       @start_duty(edit tx, duty)
@@ -221,20 +235,43 @@ pub fn Broker.refuse(edit self, edit tx: Tx, client: Name, refusal: Refusal) {
   @drop_slow_clients(edit tx)
 }
 
+// While a round is due, a new post joins it, or it could take the room that others have waited for.
+fn Broker.offer(edit self, edit tx: Tx, sender: Name, post: Post) fails Refusal {
+  if not @feeds.has(post.channel) { fail Refusal.no_such_channel }
+  if @waitlist.is_due or @is_held_up(post.channel) {
+    @waitlist.add(sender, post)
+  } else {
+    @post_and_reply(edit tx, sender, post)
+  }
+}
+
+// Whether an officer on duty who would be sent a post to this channel is far behind.
+fn Broker.is_held_up(self, channel: Name) -> Bool {
+  feed = @feeds.at(channel)
+  watcher = @roster.watcher(feed.position)
+  if watcher is some(officer) and @outboxes.backlog(officer) >= far_behind { return true }
+
+  // The first test saves going through the whole roster for every post.
+  names_in(feed.listeners).any(client => @outboxes.backlog(client) >= far_behind)
+    and @roster.duties.any(duty => {
+      feed.listeners.has(duty.officer) and @outboxes.backlog(duty.officer) >= far_behind
+    })
+}
+
+fn Broker.post_and_reply(edit self, edit tx: Tx, sender: Name, post: Post) {
+  reply = @post(edit tx, sender, post.channel, post.text)
+  if @outboxes.is_open(sender) { @outboxes.tell(edit tx, sender, Lines.plain("ok {reply}\n")) }
+  @drop_slow_clients(edit tx)
+}
+
 // Returns the reply, which tells the sender who is responsible, or that nobody is.
-fn Broker.post(edit self, edit tx: Tx, sender: Name, channel: Name, text: Str) -> Text
-    fails Refusal {
+fn Broker.post(edit self, edit tx: Tx, sender: Name, channel: Name, text: Str) -> Text {
   // However many clients post, their messages can't pile up in an officer's outbox.
   proved require every one: Name {
     if @roster.is_on_duty(one) and @is_sent(channel, one) { @outboxes.backlog(one) < far_behind }
   }
 
-  claim fails == not @feeds.has(channel)
-  claim if fails {
-    identical(@outboxes, old @outboxes)
-  } else {
-    @outboxes.has_same_clients(old @outboxes)
-  }
+  claim @outboxes.has_same_clients(old @outboxes)
 
   // The officer and each listener get the message once, under its number, and nobody else gets it.
   // Only the officer's copy is marked.
@@ -251,7 +288,7 @@ fn Broker.post(edit self, edit tx: Tx, sender: Name, channel: Name, text: Str) -
     }
   }
 
-  edit feed = @feeds.get_to_edit(channel) else fail Refusal.no_such_channel
+  edit feed = @feeds.at_to_edit(channel)
   watcher = @roster.watcher(feed.position)
   Delivery { number, recipients } = feed.publish(watcher)
   receipt = "{channel} {number} {watcher else "-"}"
@@ -341,6 +378,7 @@ fn Broker.adopt(edit self, edit tx: Tx, take roster: Roster) {
 
   notices = @changes_to(roster)
   @roster = Frozen.of(roster)
+  @waitlist.ask_for_round(edit tx)
   if notices.is_empty() { return }
   @outboxes.tell_everyone(edit tx, Lines.news(notices))
   for notice in notices { tx.log_after_commit("announced {notice.line()}") }
@@ -429,4 +467,14 @@ pub fn Broker.is_on_duty(self, client: Name) -> Bool { @roster.is_on_duty(client
 
 pub fn Broker.has_output(self, client: Name) -> Bool { @outboxes.has_output(client) }
 
-pub fn Broker.take_output(edit self, client: Name) -> Output { @outboxes.take_output(client) }
+pub fn Broker.take_output(edit self, edit tx: Tx, client: Name) -> Output {
+  if @outboxes.backlog(client) >= far_behind { @waitlist.ask_for_round(edit tx) }
+  @outboxes.take_output(client)
+}
+
+// Whether a post of this client's is waiting.
+pub fn Broker.is_waiting(self, client: Name) -> Bool { @waitlist.posts.has(client) }
+
+pub fn Broker.is_round_due(self) -> Bool { @waitlist.is_due }
+
+pub fn Broker.start_round(edit self) -> List<Turn> { @waitlist.start_round() }

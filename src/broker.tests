@@ -159,7 +159,8 @@ fn Model.hear(edit self, line: Str, gone: Person?) {
 }
 
 fn Broker.drain(edit self, person: Person) -> List<Text> {
-  text = @take_output(Name(person.name)).lines.map(lines => lines.text.value).join("")
+  var tx = Tx.for_test()
+  text = @take_output(edit tx, Name(person.name)).lines.map(lines => lines.text.value).join("")
   text.lines().map(line => Text(line))
 }
 
@@ -273,7 +274,7 @@ fn Broker.fall_behind(edit self, person: Person) {
   for _ in 0..4999 { @say(person, "ping") }
 }
 
-type LastStraw = reply | refusal | message | announcement | disconnect | hang_up | leftover
+type LastStraw = reply | refusal | announcement | disconnect | hang_up
 
 test "whatever fills an officer's outbox takes them off duty in the same change" {
   var state = full_room(), tx = Tx.for_test()
@@ -285,14 +286,34 @@ test "whatever fills an officer's outbox takes them off duty in the same change"
   match each(LastStraw.all) {
     :reply => state.say(:ann, "ping")
     :refusal => state.refuse(edit tx, "ann", :bad_command)
-    :message => state.say(:cat, "post belt smoke")
     :announcement => state.say(:cat, "duty 1 gas")
     :disconnect => state.disconnect(edit tx, "bob")
     :hang_up => { expect state.hang_up(edit tx, "bob") }
-    :leftover => state.post_unanswered(edit tx, "cat", "belt", "smoke")
   }
 
   expect state.drain(:dan).last() is some(line) and line.starts_with("uncovered belt ")
+  lines = state.drain(:ann)
+  expect lines.size == 5001 and lines.last() == "bye too-slow"
+}
+
+type Posting = live | leftover | released
+
+test "a post that fills a listener's outbox drops them in the same change" {
+  var state = full_room(), tx = Tx.for_test()
+  state.say(:ann, "listen belt")
+  state.say(:bob, "duty 1 fire")
+  state.fall_behind(:ann)
+  match each(Posting.all) {
+    :live => state.say(:cat, "post belt smoke")
+    :leftover => state.post_unanswered(edit tx, "cat", Post { channel: "belt", text: "smoke" })
+    :released => {
+      state.fall_behind(:bob)
+      state.say(:cat, "post belt smoke")
+      _ = state.drain(:bob)
+      expect state.release(edit tx, "cat")
+    }
+  }
+
   lines = state.drain(:ann)
   expect lines.size == 5001 and lines.last() == "bye too-slow"
 }

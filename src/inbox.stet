@@ -3,11 +3,11 @@ import rate_limit { Bucket, BucketLimit }
 import tasks
 import server/listener { Connection }
 import ./command { max_line_size }
-import ./name { Name }
 import ./silence { Pulse }
+import ./waitlist { Post }
 
-// A client that sends lines faster is slowed down, so that one alone can't fill an officer's outbox
-// in a burst. Several together still can.
+// A client that sends lines faster is slowed down, so that one alone can't fill a listener's outbox
+// in a burst. Several together still can, unless the listener is on duty.
 const pace = BucketLimit { n: 200, per: 1s, burst: 1000 }
 
 const max_leftover_size = 1 << 20
@@ -30,9 +30,20 @@ pub fn Inbox.is_behind(self) -> Bool { @backlog is not :empty }
 // Waits, and meanwhile lets the connection's buffer fill. A line is heard when it arrives there, so
 // call this after anything that may have taken a while.
 pub fn Inbox.read_ahead(edit self, edit connection: Connection, time: Duration) {
+  @read_ahead_until(edit connection, time, never_woken, () => false)
+}
+
+// The same, but it stops waiting once `test` is true after a wake of `key`.
+pub fn Inbox.read_ahead_until(
+  edit self,
+  edit connection: Connection,
+  time: Duration,
+  key: tasks.Notify,
+  test: concurrent nonblocking fn() -> Bool,
+) {
   // A read may have brought in the end of an overlong line, which hasn't been heard yet.
   known = if @backlog is :empty { 0 } else { connection.buffered_size() }
-  _ = connection.wait_for(never_woken, time, () => false)
+  _ = connection.wait_for(key, time, test)
   input = connection.buffered()
   if @backlog is not :overflowing and input[known..].has('\n') { Pulse.hear(Clock.monotonic()) }
 
@@ -70,8 +81,6 @@ pub fn Inbox.wait_for_turn(edit self) -> Bool {
 
   tasks.yield_now()
 }
-
-pub data Post { channel: Name, text: Text }
 
 // Returns the posts that had arrived but not been read when the connection ended.
 pub fn Inbox.leftover_posts(self, connection: Connection) -> List<Post> {

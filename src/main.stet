@@ -9,6 +9,7 @@ import server/config
 import server/listener
 import ./broker { Shared }
 import ./channels { Channel }
+import ./release
 import ./session
 
 data Options {
@@ -36,6 +37,7 @@ fn main() {
       port => Console.line("listening on {address.line_with_port(port)}"),
       connection => session.serve(edit connection, silence),
       session.send_goodbye,
+      background: release.run,
     )
     if not has_listened { tasks.quit(1) }
   }

@@ -609,9 +609,15 @@ test "an officer whose pings wait behind other lines stays responsible" with sce
   })
 }
 
-// Posts this many of the largest messages, from a sensor that doesn't wait for the replies.
-fn post_burst(sensor: Str, channel: Str, count: Size) {
-  _ = SlowClient().tick("hello {sensor}\n{"post {channel} {"x".repeat(1000)}\n".repeat(count)}")
+// Posts this many of the largest messages, from sensors that close without reading. Each sends only
+// what its connection holds, so that the test doesn't wait when the posts do.
+fn post_burst(sensors: Str, channel: Str, count: Size) {
+  for start in 0..count by 50 {
+    posts = "post {channel} {"x".repeat(1000)}\n".repeat(min(50, count - start))
+    SlowClient().write("hello {sensors}-{start}\n{posts}")
+  }
+
+  wait(100ms)
 }
 
 test "an officer who keeps pinging stays responsible while reading a long burst" with scenarios {
@@ -728,18 +734,17 @@ test "nor is it when that end arrives while a write to its sender is stuck" with
   })
 }
 
-test "an officer who falls far behind is replaced, and sees no gap" with scenarios {
+test "a listener who falls too far behind slows nobody, is dropped, and sees no gap"
+    with scenarios {
   set_time_limit(120s)
   with_broker(() => {
-    staff([("ann", "1 fire")])
-    connect("sensor")
-    var replies = ""
-    for _ in 0..14 { replies.add(flood("sensor", 500)) }
-    given = replies.count(" ann\n")
-    expect 5000 <= given < 7000 and replies.contains("uncovered belt {given + 1}\n")
+    for client in ["desk", "sensor"] { connect(client) }
+    _ = send("desk", "listen belt\n")
+    for _ in 0..14 { expect flood("sensor", 500).count("ok post") == 500 }
 
-    output = write_bytes_until("ann", "", 60s, reply => reply.is_closed()).bytes().utf8_lossy()
-    expect marked_numbers(output) == List.filled_by(given, at => at + 1)
+    output = write_bytes_until("desk", "", 60s, reply => reply.is_closed()).bytes().utf8_lossy()
+    numbers = output.lines().filter_map(line => (try line.words().get(2)).to_int())
+    expect 5000 <= numbers.size < 7000 and numbers == List.filled_by(numbers.size, at => at + 1)
     expect output.ends_with("bye too-slow\n")
   })
 }

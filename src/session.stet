@@ -4,7 +4,7 @@ import net
 import shared_state
 import tasks
 import server/listener { Connection, EndReason }
-import ./broker { Shared }
+import ./broker { Shared, name_freed_for }
 import ./command { Refusal, max_line_size }
 import ./hello
 import ./inbox { Inbox }
@@ -15,6 +15,7 @@ import ./silence { Pulse, Signs }
 
 const max_clients = 2000
 const disconnect_tries = 5
+const listen_every = 100ms   // While a client's post waits, its lines are heard this often.
 const write_size = 16 << 10  // Lines are joined into writes of about this many bytes.
 
 pub const options: listener.Options = listener.Options {
@@ -99,11 +100,11 @@ fn converse(edit connection: Connection, edit inbox: Inbox, client: Name) {
     match take_turn(edit connection, edit inbox, client) {
       :heard => {
         // An old line doesn't show that an officer is still there. Anyone else may take their time.
-        is_stale =
-          inbox.is_behind() and shared_state.read(Shared, state => state.is_on_duty(client))
+        is_stale = inbox.is_behind() and is_on_duty(client)
         if not is_stale { Pulse.hear(Clock.monotonic()) }
         inbox.keep_pace(edit connection)
       }
+      :post_waits => if not is_on_duty(client) { Pulse.hear(Clock.monotonic()) }
       :no_line => {}
       :finished => return
     }
@@ -114,33 +115,42 @@ fn converse(edit connection: Connection, edit inbox: Inbox, client: Name) {
 // keeps its name until these are posted, so that its next connection's posts can't overtake them.
 fn post_leftovers(connection: Connection, edit inbox: Inbox, client: Name, reason: EndReason) {
   posts = inbox.leftover_posts(connection)
-  if posts.is_empty() { return }
+  if posts.is_empty() and not is_waiting(client) { return }
   if not shared_state.change(Shared, (state, tx) => state.hang_up(edit tx, client)) { return }
 
   tasks.limit_waits(1s, () => send_goodbye(connection.socket, reason))
   Net.shutdown(connection.socket)
+  if not wait_until_posted(client) { return }
   for post in posts {
-    shared_state.change(
-      Shared,
-      (state, tx) => state.post_unanswered(edit tx, client, post.channel, post.text),
-    )
-    if not inbox.wait_for_turn() { return }
+    shared_state.change(Shared, (state, tx) => state.post_unanswered(edit tx, client, post))
+    if not (wait_until_posted(client) and inbox.wait_for_turn()) { return }
   }
 }
 
-type Turn = heard | no_line | finished
+// Returns false if the broker is shutting down.
+fn wait_until_posted(client: Name) -> Bool {
+  name_freed_for(client).wait_until(forever, () => not is_waiting(client))
+}
+
+type Turn = heard | no_line | post_waits | finished
 
 // Sends what's in the outbox, and then waits for a line or for more to send.
 fn take_turn(edit connection: Connection, edit inbox: Inbox, client: Name) -> Turn {
-  output = shared_state.change(Shared, (state, _) => state.take_output(client))
+  output = shared_state.change(Shared, (state, tx) => state.take_output(edit tx, client))
   send_all(edit connection, edit inbox, output.lines)
   if output.is_last { return :finished }
 
   connection.mark_idle()
+  output_added = outbox.output_added_for(client)
+  if is_waiting(client) {
+    inbox.read_ahead_until(edit connection, listen_every, output_added, () => has_output(client))
+    return :post_waits
+  }
+
   line = connection.read_line_or(
     max_line_size,
-    outbox.output_added_for(client),
-    () => shared_state.read(Shared, state => state.has_output(client)),
+    output_added,
+    () => has_output(client),
   ) catch :too_long {
     inbox.skip_start_of_line(edit connection)
     none
@@ -178,6 +188,12 @@ fn send_all(edit connection: Connection, edit inbox: Inbox, all: [Lines]) {
     }
   }
 }
+
+fn is_on_duty(client: Name) -> Bool { shared_state.read(Shared, state => state.is_on_duty(client)) }
+
+fn is_waiting(client: Name) -> Bool { shared_state.read(Shared, state => state.is_waiting(client)) }
+
+fn has_output(client: Name) -> Bool { shared_state.read(Shared, state => state.has_output(client)) }
 
 // The listener calls this whenever a connection ends, unless `serve` returned normally.
 pub fn send_goodbye(socket: net.Conn, reason: EndReason) {
