@@ -32,10 +32,15 @@ pub fn SlowClient.new() -> SlowClient {
 pub fn SlowClient.write(self, text: Str) { _ = Net.write(@socket, text) }
 
 // Waits for output. It's empty if the connection has ended.
-pub fn SlowClient.read(self) -> Text {
+pub fn SlowClient.read(self, most: Size = 20_000) -> Text {
   var output = List<u8>()
-  _ = Net.read(@socket, edit output, 20_000)
+  _ = Net.read(@socket, edit output, most)
   output.utf8_lossy()
+}
+
+// Resets the connection, or else closes just its sending side.
+pub fn SlowClient.end(self, is_reset: Bool) {
+  if is_reset { net.reset(@socket) } else { Net.shutdown(@socket) }
 }
 
 // Sends text, and returns what the link carries in the next 100 ms.

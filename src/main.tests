@@ -483,6 +483,13 @@ test "a fast sender is slowed down, and loses nothing" with scenarios {
 
 fn numbered_posts(count: Size) -> Text { List.filled_by(count, at => "post belt {at}\n").join("") }
 
+fn texts_in(output: Str) -> List<Text> {
+  output.lines().filter_map(line => {
+    ["message", _, _, _, _, text] = line.words().list() else return none
+    Text(text)
+  })
+}
+
 // Waits for the belt to go quiet, and returns the text of each message that the client was sent.
 fn texts_heard_by(client: Str) -> List<Text> {
   var output = "", more = receive(client)
@@ -491,10 +498,7 @@ fn texts_heard_by(client: Str) -> List<Text> {
     more = receive(client)
   }
 
-  output.lines().filter_map(line => {
-    ["message", _, _, _, _, text] = line.words().list() else return none
-    Text(text)
-  })
+  texts_in(output)
 }
 
 test "the whole posts of a sender who closes without reading are all delivered" with scenarios {
@@ -746,6 +750,91 @@ test "a listener who falls too far behind slows nobody, is dropped, and sees no 
     numbers = output.lines().filter_map(line => (try line.words().get(2)).to_int())
     expect 5000 <= numbers.size < 7000 and numbers == List.filled_by(numbers.size, at => at + 1)
     expect output.ends_with("bye too-slow\n")
+  })
+}
+
+// Runs a scene while ann, who pings, reads a burst on the belt so slowly that she stays far behind
+// for over 5 s. She then catches up. Returns the texts that she got, besides the burst's.
+fn while_ann_is_far_behind(scene: fn()) -> List<Text> {
+  ann = SlowClient()
+  _ = ann.tick("hello ann\nduty 1 fire\n")
+  post_burst("burst", "belt", 600)
+
+  // Once she has read a little, the broker is sure to be writing a full batch of 200 lines.
+  var output = ann.tick("ping\n", reads: 30_000)
+  wait(100ms)
+  tasks.cancel_when_with(edit output, scene, so_far => {
+    while tasks.sleep(500ms) is :woke {
+      ann.write("ping\n")
+      so_far.add(ann.read(10_000))
+    }
+  })
+
+  for _ in 0..15 { output.add(ann.tick("ping\n", reads: 100_000)) }
+  texts_in(output).filter(text => text.size < 1000)
+}
+
+test "a sender whose post waits is sent its messages, isn't silent, and keeps its order"
+    with scenarios {
+  with_broker(silence: "2s", () => {
+    heard = while_ann_is_far_behind(() => {
+      connect("desk")
+      expect send("desk", "listen north\npost belt a\nstatus\npost belt b\n")
+        == "ok listen north 1\n"
+      wait(3s)
+      expect send("bob", "hello bob\nduty 1 gas\npost north leak\n")
+        .ends_with("ok post north 1 bob\n")
+      expect receive("desk") == "covered north 1 bob\nmessage north 1 copy bob leak\n"
+    })
+
+    expect heard == ["a", "b"]
+    replies = receive("desk").lines().filter(line => line.starts_with("ok "))
+    expect replies.map(line => line.words().get(1)) == ["post", "status", "post"]
+  })
+}
+
+test "a waiting post outlasts its connection, and keeps its sender's name" with scenarios {
+  with_broker(() => {
+    texts: List<Text> = each(["a"], ["a", "b", "c"])
+    heard = while_ann_is_far_behind(() => {
+      sensor = SlowClient()
+      _ = sensor.tick("hello sensor\n{texts.map(text => "post belt {text}\n").join("")}")
+      sensor.end(is_reset: each(true, false))
+      expect send_hello("again", "hello sensor\npost belt late\n") == "error name-taken\n"
+    })
+
+    expect heard == texts
+    connect("sensor")
+  })
+}
+
+test "an officer whose own post waits is replaced just when their pings stop" with scenarios {
+  with_broker(silence: "2s", () => {
+    heard = while_ann_is_far_behind(() => {
+      since = checkpoint()
+      bob = SlowClient()
+      _ = bob.tick("hello bob\nduty 1 gas\npost belt a\npost belt b\n")
+      for _ in 0..each(0, 25) { expect not bob.tick("ping\n").contains("ok p") }
+      wait(1700ms)
+      expect not since.was_logged("uncovered north")
+      wait(400ms)
+      expect since.was_logged("uncovered north")
+    })
+
+    expect heard == ["a", "b"]
+  })
+}
+
+test "a shutdown tells a sender whose post waits" with scenarios {
+  with_broker(() => {
+    staff([("ann", "1 fire")])
+    post_burst("burst", "belt", 500)
+    connect("desk")
+    expect send("desk", "post belt a\n") == ""
+    since = checkpoint()
+    send_sigterm()
+    expect since.exit_codes() == [0]
+    expect receive("desk").ends_with("bye shutdown\n")
   })
 }
 
