@@ -48,6 +48,8 @@
 - An officer's line counts as heard when it arrives within 64 KB of the one being carried out, even
   if it then waits its turn. Anyone else is also heard whenever one of their lines is carried out.
   So an officer sends bulk on another connection.
+- An officer who closes even just their sending side, while a post of theirs waits, is off duty at
+  once. They still get their replies.
 - Messages and notices are sent to a client without waiting for its own unfinished or waiting lines.
 - A pause of the broker, however long, uses up at most half of the time that a client has left. So
   a silent officer is replaced later than `--silence` if the broker was paused or overloaded.

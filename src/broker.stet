@@ -154,6 +154,14 @@ pub fn Broker.hang_up(edit self, edit tx: Tx, client: Name) -> Bool {
   true
 }
 
+// Takes a client off duty, but goes on sending to it.
+pub fn Broker.stand_down(edit self, edit tx: Tx, client: Name) {
+  claim not @roster.is_on_duty(client)
+
+  @end_duty(edit tx, client)
+  @drop_slow_clients(edit tx)
+}
+
 // Posts for a client that has hung up, and so can't be told if there's no such channel.
 pub fn Broker.post_unanswered(edit self, edit tx: Tx, sender: Name, post: Post) {
   @offer(edit tx, sender, post) catch _ {}

@@ -20,7 +20,12 @@ type Backlog =
   | buffered     // Whole lines are waiting in the buffer, and they've all been heard.
   | overflowing  // More is waiting than the buffer holds, and there's no telling how old it is.
 
-pub type Inbox { allowance: Bucket, backlog: Backlog = :empty, is_mid_line: Bool = false }
+pub type Inbox {
+  allowance: Bucket,
+  backlog: Backlog = :empty,
+  is_mid_line: Bool = false,
+  pub readonly has_ended: Bool = false,  // No more lines can arrive, though some may be waiting.
+}
 
 pub fn Inbox.new() -> Inbox { Inbox { allowance: Bucket.full(pace, Clock.monotonic()) } }
 
@@ -43,7 +48,7 @@ pub fn Inbox.read_ahead_until(
 ) {
   // A read may have brought in the end of an overlong line, which hasn't been heard yet.
   known = if @backlog is :empty { 0 } else { connection.buffered_size() }
-  _ = connection.wait_for(key, time, test)
+  if connection.wait_for(key, time, test) is :peer_closed { @has_ended = true }
   input = connection.buffered()
   if @backlog is not :overflowing and input[known..].has('\n') { Pulse.hear(Clock.monotonic()) }
 

@@ -825,6 +825,23 @@ test "an officer whose own post waits is replaced just when their pings stop" wi
   })
 }
 
+test "an officer who closes while their own post waits is replaced at once" with scenarios {
+  with_broker(() => {
+    bob = SlowClient()
+    is_reset = each(true, false)
+    heard = while_ann_is_far_behind(() => {
+      since = checkpoint()
+      _ = bob.tick("hello bob\nduty 1 gas\npost belt a\n{"ping\n".repeat(each(0, 15_000))}")
+      bob.end(is_reset)
+      wait(200ms)
+      expect since.was_logged("uncovered north")
+    })
+
+    expect heard == ["a"]
+    if not is_reset { expect bob.read().contains("ok post belt") }
+  })
+}
+
 test "a shutdown tells a sender whose post waits" with scenarios {
   with_broker(() => {
     staff([("ann", "1 fire")])

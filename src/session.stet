@@ -104,7 +104,12 @@ fn converse(edit connection: Connection, edit inbox: Inbox, client: Name) {
         if not is_stale { Pulse.hear(Clock.monotonic()) }
         inbox.keep_pace(edit connection)
       }
-      :post_waits => if not is_on_duty(client) { Pulse.hear(Clock.monotonic()) }
+      :post_waits => if not is_on_duty(client) {
+        Pulse.hear(Clock.monotonic())
+      } else if inbox.has_ended {
+        // They may have gone, and with no reply to write, nothing else would show it.
+        shared_state.change(Shared, (state, tx) => state.stand_down(edit tx, client))
+      }
       :no_line => {}
       :finished => return
     }
