@@ -82,7 +82,8 @@ it gets the name, it goes on as usual, with the lines behind it. Otherwise it ge
 **In a storm of alarms, the senders are slowed.** A post waits, unnumbered and unanswered, while an
 officer on duty who would be sent it is *far behind*, which is 200 lines waiting at the broker. It
 goes on when they catch up or go off duty, even if its sender has gone.
-- The sender's later lines wait behind it, and waiting senders take turns, one post each.
+- The sender's later lines wait behind it, and waiting senders take turns, one post each. A post that
+  would pass an older one already waits at 100 lines, so that the oldest always gets its turn.
 - The sender is still sent its messages and notices. If it's off duty, the wait isn't its silence.
 - A listener who is off duty slows nobody, and is dropped at 5,000 lines.
 

@@ -11,7 +11,7 @@ import ./name { Name, names_in }
 import ./outbox { Outboxes, Output, far_behind }
 import ./reshuffle { keeps_covered }
 import ./roster { Duty, Roster }
-import ./waitlist { Post, Turn, Waitlist }
+import ./waitlist { Post, Turn, Waitlist, passing_limit }
 
 pub shared port Shared = SharedState<Broker>
 
@@ -170,7 +170,7 @@ pub fn Broker.post_unanswered(edit self, edit tx: Tx, sender: Name, post: Post) 
 // Lets a sender's waiting post go on. Returns false if it still has to wait.
 pub fn Broker.release(edit self, edit tx: Tx, sender: Name) -> Bool {
   post = copy @waitlist.posts.at(sender)
-  if @is_held_up(post.channel) { return false }
+  if @must_wait(sender, post.channel) { return false }
   @waitlist.remove(sender)
   tx.wake_all(name_freed_for(sender))
   @post_and_reply(edit tx, sender, post)
@@ -246,7 +246,7 @@ pub fn Broker.refuse(edit self, edit tx: Tx, client: Name, refusal: Refusal) {
 // While a round is due, a new post joins it, or it could take the room that others have waited for.
 fn Broker.offer(edit self, edit tx: Tx, sender: Name, post: Post) fails Refusal {
   if not @feeds.has(post.channel) { fail Refusal.no_such_channel }
-  if @waitlist.is_due or @is_held_up(post.channel) {
+  if @waitlist.is_due or @must_wait(sender, post.channel) {
     @waitlist.add(sender, post)
   } else {
     @post_and_reply(edit tx, sender, post)
@@ -254,15 +254,16 @@ fn Broker.offer(edit self, edit tx: Tx, sender: Name, post: Post) fails Refusal 
 }
 
 // Whether an officer on duty who would be sent a post to this channel is far behind.
-fn Broker.is_held_up(self, channel: Name) -> Bool {
+fn Broker.must_wait(self, sender: Name, channel: Name) -> Bool {
+  limit = @waitlist.limit_for(sender)
   feed = @feeds.at(channel)
   watcher = @roster.watcher(feed.position)
-  if watcher is some(officer) and @outboxes.backlog(officer) >= far_behind { return true }
+  if watcher is some(officer) and @outboxes.backlog(officer) >= limit { return true }
 
   // The first test saves going through the whole roster for every post.
-  names_in(feed.listeners).any(client => @outboxes.backlog(client) >= far_behind)
+  names_in(feed.listeners).any(client => @outboxes.backlog(client) >= limit)
     and @roster.duties.any(duty => {
-      feed.listeners.has(duty.officer) and @outboxes.backlog(duty.officer) >= far_behind
+      feed.listeners.has(duty.officer) and @outboxes.backlog(duty.officer) >= limit
     })
 }
 
@@ -476,7 +477,7 @@ pub fn Broker.is_on_duty(self, client: Name) -> Bool { @roster.is_on_duty(client
 pub fn Broker.has_output(self, client: Name) -> Bool { @outboxes.has_output(client) }
 
 pub fn Broker.take_output(edit self, edit tx: Tx, client: Name) -> Output {
-  if @outboxes.backlog(client) >= far_behind { @waitlist.ask_for_round(edit tx) }
+  if @outboxes.backlog(client) >= passing_limit { @waitlist.ask_for_round(edit tx) }
   @outboxes.take_output(client)
 }
 

@@ -4,7 +4,7 @@ import ./channels { Channel }
 import ./command
 
 type Person = ann | bob | cat | dan | eve
-type Place = north | belt
+type Place = north | belt | hoist
 type Skills = gas | fire | gas_fire
 
 type Action =
@@ -57,7 +57,11 @@ fn open_mine() {
   _ = drain("desk")
 }
 
-const mine = [Channel { name: "north", needs: "gas" }, Channel { name: "belt", needs: "fire" }]
+const mine = [
+  Channel { name: "north", needs: "gas" },
+  Channel { name: "belt", needs: "fire" },
+  Channel { name: "hoist", needs: "shaft" },
+]
 
 with Shared = broker.share(mine)
 
@@ -164,4 +168,42 @@ test "a post waits just while an officer who'd be sent it is far behind, and the
         == due.filter(((to, _)) => to == reader).map(((_, line)) => line)
     }
   }
+}
+
+fn post_until_it_waits(sender: Str, channel: Str) {
+  while not shared_state.read(Shared, state => state.is_waiting(Name(sender))) {
+    say(sender, "post {channel} storm")
+  }
+}
+
+test "an alarm for two officers gets through, though a storm refills each one's outbox at once" {
+  open_mine()
+  for (officer, skill) in [("ann", "gas"), ("bob", "fire")] {
+    say(officer, "duty 1 {skill}")
+    say(officer, "listen hoist")
+  }
+
+  post_until_it_waits("cat", "north")
+  post_until_it_waits("dan", "belt")
+  say("eve", "post hoist alarm")
+  for _ in 0..2 {
+    for (officer, sender, channel) in [("ann", "cat", "north"), ("bob", "dan", "belt")] {
+      _ = drain(officer)
+      finish_rounds()
+      post_until_it_waits(sender, channel)
+    }
+  }
+
+  expect drain("eve").has("ok post hoist 1 -")
+}
+
+test "senders take turns, and a new post doesn't take the room that they waited for" {
+  open_mine()
+  say("ann", "duty 2 gas fire")
+  post_until_it_waits("cat", "north")
+  say("dan", "post belt second")
+  _ = drain("ann")
+  say("eve", "post north third")
+  finish_rounds()
+  expect drain("ann").map(line => line.cut_last(' ').1) == ["storm", "second", "third"]
 }

@@ -3,6 +3,11 @@
 import shared_state { KeyQueue, Table, Tx, Visitor }
 import tasks
 import ./name { Name }
+import ./outbox { far_behind }
+
+// A post that would pass an older one may fill an officer's outbox only this far. The rest is kept
+// for the oldest, which could otherwise wait forever for two busy officers to have room at once.
+pub const passing_limit = far_behind / 2
 
 pub const round_due = tasks.Notify.new()
 
@@ -32,6 +37,13 @@ pub fn Waitlist.add(edit self, sender: Name, take post: Post) {
 pub fn Waitlist.remove(edit self, sender: Name) {
   @posts.remove(sender)
   @senders.remove(sender)
+}
+
+// This sender's post waits while an officer who would be sent it has this many lines waiting.
+pub fn Waitlist.limit_for(self, sender: Name) -> Size {
+  claim passing_limit <= result <= far_behind
+
+  if @senders.first() is some(first) and first != sender { passing_limit } else { far_behind }
 }
 
 // Call this for any change that could let a post go on.
