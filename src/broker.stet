@@ -177,6 +177,14 @@ pub fn Broker.release(edit self, edit tx: Tx, sender: Name) -> Bool {
   true
 }
 
+// Gives up on a waiting post that failed a run-time check, and on its sender.
+pub fn Broker.abandon(edit self, edit tx: Tx, sender: Name) {
+  @waitlist.remove(sender)
+  @waitlist.ask_for_round(edit tx)
+  tx.wake_all(name_freed_for(sender))
+  _ = @hang_up(edit tx, sender)
+}
+
 // Carries out a command. Its one reply follows whatever else it makes the broker send. A post may
 // be left waiting, and the client's next command then has to wait too.
 pub fn Broker.run(edit self, edit tx: Tx, client: Name, command: Command) fails Refusal {

@@ -3,8 +3,9 @@
 import sim
 import tasks
 import server/listener
-import server/scenarios { checkpoint, close, wait, write_bytes }
+import server/scenarios { checkpoint, close, wait, write_bytes, write_bytes_until }
 import ./clients { connect, receive, send, staff }
+import ./release
 import ./session
 
 type Person = ann | bob | cat | dan
@@ -371,7 +372,7 @@ fn serve_with_damage(lasting: Duration) -> u8 {
       _ => {},
       connection => session.serve(edit connection, 1h),
       session.send_goodbye,
-      background: () => damage(lasting),
+      background: () => { _ = tasks.all(() => damage(lasting), release.run) },
     )
   }
 
@@ -413,6 +414,27 @@ test "an officer whose command panics is replaced" with scenarios {
     expect write_bytes("ann", "status\n", 1s).is_closed()
     expect receive("desk") == "handover north 1 ann bob\n"
   })
+}
+
+test "a waiting post that panics ends only its sender's connection" with scenarios {
+  sim.allow_panics(1)
+  scenarios.run(
+    () => serve_with_damage(1h),
+    () => {
+      staff([("ann", "2 gas fire")])
+      for client in ["cat", "dan"] { connect(client) }
+      _ = send("dan", "post north {"x".repeat(1000)}\n".repeat(50))
+      _ = send("dan", "post north {"x".repeat(1000)}\n".repeat(50))
+      _ = send("dan", "post north leak\n".repeat(300))
+      expect send("cat", "post belt smoke\n") == ""
+      wait(damage_time)
+
+      _ = write_bytes_until("ann", "", 5s, reply => reply.bytes().contains("north 400 "))
+      expect receive("dan").ends_with("ok post north 400 ann\n")
+      reply = write_bytes("cat", "", 1s)
+      expect reply.bytes().is_empty() and reply.is_closed()
+    },
+  )
 }
 
 test "a disconnect that panics is tried again" with scenarios {

@@ -1,7 +1,9 @@
 // Lets waiting posts go on. This is a task of its own, since a sender's may be stuck in a write.
 import shared_state
+import tasks
 import ./broker { Shared }
 import ./name { Name }
+import ./session
 import ./waitlist { round_due }
 
 pub fn run() {
@@ -9,7 +11,7 @@ pub fn run() {
     forever,
     () => shared_state.read(Shared, state => state.is_round_due()),
   ) {
-    release_round()
+    tasks.isolated(release_round) catch why { Log.line("couldn't post: {why}") }
   }
 }
 
@@ -22,6 +24,19 @@ fn release_round() {
   }
 }
 
+// A post that panics ends only its sender's connection, as it would have if it hadn't waited.
+unique type Attempt { sender: Name } cleanup abandon(sender)
+
 fn release(sender: Name) -> Bool {
-  shared_state.change(Shared, (state, tx) => state.release(edit tx, sender))
+  attempt = Attempt { sender }
+  has_gone = shared_state.change(Shared, (state, tx) => state.release(edit tx, sender))
+  attempt.cancel_cleanup()
+  has_gone
+}
+
+fn abandon(sender: Name) {
+  session.disconnect_by(
+    sender,
+    () => shared_state.change(Shared, (state, tx) => state.abandon(edit tx, sender)),
+  )
 }

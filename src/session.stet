@@ -29,11 +29,18 @@ pub const options: listener.Options = listener.Options {
 // However a connection ends, even in a panic, its Member is dropped and the broker hears of it.
 unique type Member { client: Name } cleanup disconnect(client)
 
+fn disconnect(client: Name) {
+  disconnect_by(
+    client,
+    () => shared_state.change(Shared, (state, tx) => state.disconnect(edit tx, client)),
+  )
+}
+
 // If this failed for good, an officer who has gone would be shown as responsible forever. Stopping
 // the broker is then the only way left to let everyone know.
-fn disconnect(client: Name) {
+pub fn disconnect_by(client: Name, change: concurrent fn()) {
   for _ in 0..disconnect_tries {
-    if try_to_disconnect(client) { return }
+    if try_to_disconnect(client, change) { return }
     _ = tasks.sleep(500ms)
   }
 
@@ -41,10 +48,8 @@ fn disconnect(client: Name) {
   tasks.quit(1)
 }
 
-fn try_to_disconnect(client: Name) -> Bool {
-  tasks.isolated(
-    () => shared_state.change(Shared, (state, tx) => state.disconnect(edit tx, client))
-  ) catch why {
+fn try_to_disconnect(client: Name, change: concurrent fn()) -> Bool {
+  tasks.isolated(change) catch why {
     Log.line("couldn't disconnect {client}: {why}")
     return false
   }
