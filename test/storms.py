@@ -82,6 +82,33 @@ async def two_officers():
     assert await check_gets_all(bob, "copy") == []
 
 
+async def lone_alarms():
+    """An alarm waits for one post of each sender, and only if it's for the officer who's behind."""
+    dee = await on_link("dee", 10 * MBIT, "duty 1 shaft")
+    ann = await on_link("ann", 10 * MBIT, "duty 2 gas")
+    senders = await storm(200, 100, 200)
+    await asyncio.sleep(0.3)
+    south, hoist = await connect("south"), await connect("hoist")
+    start = time.monotonic()
+    south.transport.write(b"post gas-south leak\n")
+    assert await hoist.ask("post hoist stuck") == ["ok post hoist 1 dee"]
+    assert await south.read_through("ok post") == ["ok post gas-south 1 ann"]
+    assert time.monotonic() - start < 1
+    await dee.read_through("message hoist 1 responsible")
+
+    # It also reaches ann long before the storm's end.
+    assert await check_gets_all(ann, "responsible") == ["message gas-south 1 responsible south leak"]
+    assert ann.received.index(b"message gas-south") < len(ann.received) / 2
+    assert await senders == ["ann"] * 20_000
+
+
+async def slow_officer():
+    """An officer who reads 1 MB in each --silence hasn't stopped reading."""
+    ann = await on_link("ann", 4 * MBIT, "duty 2 gas")
+    assert await (await storm(20, 150)) == ["ann"] * 3000
+    assert await check_gets_all(ann, "responsible", 3000) == []
+
+
 async def senders_who_have_gone():
     """Their posts wait too."""
     ann = await on_link("ann", 10 * MBIT, "duty 2 gas")
@@ -115,6 +142,8 @@ async def stuck_listener():
 
 for scene, silence in [
     (two_officers, "10s"),
+    (lone_alarms, "10s"),
+    (slow_officer, "2s"),
     (senders_who_have_gone, "10s"),
     (stuck_officer, "2s"),
     (stuck_listener, "10m"),
