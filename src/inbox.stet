@@ -71,6 +71,29 @@ pub fn Inbox.skip_start_of_line(edit self, edit connection: Connection) {
 // Call this once for each line that's read. Returns whether it's just the end of an overlong one.
 pub fn Inbox.end_line(edit self) -> Bool { replace(edit @is_mid_line, false) }
 
+// Reads the pings that are next in the buffer, as far as the pace allows, and returns how many.
+pub fn Inbox.take_pings(edit self, edit connection: Connection) -> Size {
+  var count: Size = 0
+  while not @is_mid_line and size_of_ping(connection.buffered()) is some(size) {
+    if @allowance.try_take(pace, Clock.monotonic()) is :wait(_) { break }
+    connection.skip(size)
+    count += 1
+  }
+
+  @read_ahead(edit connection, 0s)
+  count
+}
+
+// Returns none unless the input starts with a whole ping.
+fn size_of_ping(input: [u8]) -> Size? {
+  end = try input.find('\n')
+  request = command.parse(input[..end]) catch _ { return none }
+  if request is :ping and end <= max_line_size { end + 1 } else { none }
+}
+
+expect size_of_ping("ping\r\nping\n") == 6
+expect size_of_ping(each("", "ping", "quit\nping\n", "pong\n", "{"ping".pad_end(4097)}\n")) is none
+
 // Waits until the client may send another line.
 pub fn Inbox.keep_pace(edit self, edit connection: Connection) {
   while @allowance.try_take(pace, Clock.monotonic()) is :wait(delay) {

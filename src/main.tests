@@ -638,6 +638,23 @@ test "an officer who keeps pinging stays responsible while reading a long burst"
   })
 }
 
+test "a storm doesn't leave an officer's pings to pile up until they can't be heard"
+    with scenarios {
+  with_broker(silence: "2s", () => {
+    ann = SlowClient()
+    _ = ann.tick("hello ann\nduty 1 fire\n")
+    since = checkpoint()
+    post_burst("sensor", "belt", 1500)
+
+    // With long pings, what would take an hour's storm takes a few seconds.
+    var output = ""
+    for _ in 0..85 { output.add(ann.tick("{"ping".pad_end(4000)}\n")) }
+    output.add(ann.tick(""))
+    expect not since.was_logged("uncovered belt") and output.count("ok ping") == 85
+    expect marked_numbers(output) == List.filled_by(1500, at => at + 1)
+  })
+}
+
 test "but pings don't keep an officer responsible who has stopped reading" with scenarios {
   with_broker(silence: "2s", () => {
     ann = SlowClient()

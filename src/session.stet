@@ -157,6 +157,11 @@ fn take_turn(edit connection: Connection, edit inbox: Inbox, client: Name) -> Tu
     return :post_waits
   }
 
+  // In a storm every turn is long, and one line a turn wouldn't keep up with an officer's pings.
+  if inbox.is_behind() and has_output(client) and is_on_duty(client) {
+    for _ in 0..inbox.take_pings(edit connection) { run_line(client, "ping") }
+  }
+
   line = connection.read_line_or(
     max_line_size,
     output_added,
