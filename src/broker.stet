@@ -68,6 +68,20 @@ spec fn Broker.is_sent(self, channel: Name, client: Name) -> Bool {
     and (@roster.officer_at(feed.position) == client or feed.listeners.has(client))
 }
 
+// Each officer on duty who would be sent such a post has fewer than `limit` lines waiting.
+spec fn Broker.has_room(self, channel: Name, limit: Int) -> Bool {
+  every one: Name {
+    if @roster.is_on_duty(one) and @is_sent(channel, one) { @outboxes.backlog(one) < limit }
+  }
+}
+
+// Since `earlier`, this channel has numbered one message, for its officer at that time.
+spec fn Broker.has_numbered_one(self, channel: Name, earlier: Broker) -> Bool {
+  earlier.feeds.get(channel) is some(before)
+    and @feeds.get(channel) is some(after)
+    and after.officers == before.officers + [earlier.roster.officer_at(before.position)]
+}
+
 // Each channel has one feed, which knows its position.
 spec fn are_indexed(feeds: Table<Name, Feed>, channels: [Name]) -> Bool {
   (every at in 0..channels.size {
@@ -169,6 +183,18 @@ pub fn Broker.post_unanswered(edit self, edit tx: Tx, sender: Name, post: Post) 
 
 // Lets a sender's waiting post go on. Returns false if it still has to wait.
 pub fn Broker.release(edit self, edit tx: Tx, sender: Name) -> Bool {
+  // It's numbered just as it stops waiting, and so only once.
+  claim if result { not @is_waiting(sender) } else { identical(self, old self) }
+  claim every channel: Name {
+    if (old @waitlist).posts.get(sender)?.channel == channel {
+      if result {
+        @has_numbered_one(channel, old self)
+      } else {
+        not @has_room(channel, passing_limit)
+      }
+    }
+  }
+
   post = copy @waitlist.posts.at(sender)
   if @must_wait(sender, post.channel) { return false }
   @waitlist.remove(sender)
@@ -253,6 +279,20 @@ pub fn Broker.refuse(edit self, edit tx: Tx, client: Name, refusal: Refusal) {
 
 // While a round is due, a new post joins it, or it could take the room that others have waited for.
 fn Broker.offer(edit self, edit tx: Tx, sender: Name, post: Post) fails Refusal {
+  claim fails == not (old @feeds).has(post.channel)
+  claim if (old self).is_settled() { @is_settled() }
+
+  // The post is either numbered or kept, and isn't kept without a reason.
+  claim if succeeds {
+    if identical(@waitlist.posts, old @waitlist.posts) {
+      @has_numbered_one(post.channel, old self)
+    } else {
+      @waitlist.posts.get(sender) == post
+        and identical(@feeds, old @feeds)
+        and (@waitlist.is_due or not @has_room(post.channel, passing_limit))
+    }
+  }
+
   if not @feeds.has(post.channel) { fail Refusal.no_such_channel }
   if @waitlist.is_due or @must_wait(sender, post.channel) {
     @waitlist.add(sender, post)
@@ -263,6 +303,8 @@ fn Broker.offer(edit self, edit tx: Tx, sender: Name, post: Post) fails Refusal 
 
 // Whether an officer on duty who would be sent a post to this channel is far behind.
 fn Broker.must_wait(self, sender: Name, channel: Name) -> Bool {
+  claim if result { not @has_room(channel, passing_limit) } else { @has_room(channel, far_behind) }
+
   limit = @waitlist.limit_for(sender)
   feed = @feeds.at(channel)
   watcher = @roster.watcher(feed.position)
@@ -276,6 +318,10 @@ fn Broker.must_wait(self, sender: Name, channel: Name) -> Bool {
 }
 
 fn Broker.post_and_reply(edit self, edit tx: Tx, sender: Name, post: Post) {
+  proved require @has_room(post.channel, far_behind)
+  claim @has_numbered_one(post.channel, old self)
+  claim if (old self).is_settled() { @is_settled() }
+
   reply = @post(edit tx, sender, post.channel, post.text)
   if @outboxes.is_open(sender) { @outboxes.tell(edit tx, sender, Lines.plain("ok {reply}\n")) }
   @drop_slow_clients(edit tx)
@@ -284,10 +330,8 @@ fn Broker.post_and_reply(edit self, edit tx: Tx, sender: Name, post: Post) {
 // Returns the reply, which tells the sender who is responsible, or that nobody is.
 fn Broker.post(edit self, edit tx: Tx, sender: Name, channel: Name, text: Str) -> Text {
   // However many clients post, their messages can't pile up in an officer's outbox.
-  proved require every one: Name {
-    if @roster.is_on_duty(one) and @is_sent(channel, one) { @outboxes.backlog(one) < far_behind }
-  }
-
+  proved require @has_room(channel, far_behind)
+  claim @has_numbered_one(channel, old self)
   claim @outboxes.has_same_clients(old @outboxes)
 
   // The officer and each listener get the message once, under its number, and nobody else gets it.
