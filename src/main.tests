@@ -655,6 +655,18 @@ test "a storm doesn't leave an officer's pings to pile up until they can't be he
   })
 }
 
+test "nor is the end of an overlong line taken for a ping in a storm" with scenarios {
+  with_broker(() => {
+    ann = SlowClient()
+    var output = ann.tick("hello ann\nduty 1 fire\n{"x".repeat(5000)}")
+    post_burst("sensor", "belt", 500)
+    output.add(ann.tick("ping\nstatus\n"))
+    for _ in 0..30 { output.add(ann.tick("")) }
+    expect output.contains("error too-long") and output.contains("ok status")
+    expect not output.contains("ok ping")
+  })
+}
+
 test "but pings don't keep an officer responsible who has stopped reading" with scenarios {
   with_broker(silence: "2s", () => {
     ann = SlowClient()

@@ -145,12 +145,23 @@ fn is_about_a_post(line: Str) -> Bool {
   line.starts_with("message ") or line.starts_with("ok post ")
 }
 
+// Random steps seldom get this far: posts wait for both a channel's officer and one who listens.
+const busy_opening: List<(Person, Action)> = [
+  (:ann, :duty(:gas_fire)),
+  (:bob, :duty(:gas)),
+  (:bob, :listen(:hoist)),
+  (:ann, :stop_reading),
+  (:bob, :stop_reading),
+  (:cat, :post(:north)),
+  (:dan, :post(:hoist)),
+]
+
 test "a post waits just while an officer who'd be sent it is far behind, and then goes once" (
   steps: [(Person, Action); 40],
 ) {
   open_mine()
   var model = Model {}
-  for at, (person, action) in steps {
+  for at, (person, action) in busy_opening[..] + steps[..] {
     model.act(person, action, "{at}")
     finish_rounds()
 
@@ -206,4 +217,34 @@ test "senders take turns, and a new post doesn't take the room that they waited 
   say("eve", "post north third")
   finish_rounds()
   expect drain("ann").map(line => line.cut_last(' ').1) == ["storm", "second", "third"]
+}
+
+test "a post goes on as soon as the officer who is far behind wouldn't hold it up" {
+  open_mine()
+  say("ann", "duty 1 gas")
+  say("ann", "listen belt")
+  post_until_it_waits("cat", "belt")
+  match each("read", "unlisten belt", "break", "quit") {
+    "read" => { _ = drain("ann") }
+    line => {
+      say("bob", "duty 1 gas")
+      finish_rounds()
+      say("ann", line)
+    }
+  }
+
+  finish_rounds()
+  expect not shared_state.read(Shared, state => state.is_waiting("cat"))
+}
+
+test "a post that would pass an older one waits at 100 lines, and only for its own officer" {
+  open_mine()
+  say("ann", "duty 1 gas")
+  say("bob", "duty 1 fire")
+  _ = drain("bob")
+  post_until_it_waits("cat", "north")
+  post_until_it_waits("dan", "belt")
+  expect drain("bob").size == 100
+  finish_rounds()
+  expect drain("bob") == ["message belt 101 responsible dan storm"]
 }

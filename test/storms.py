@@ -1,11 +1,13 @@
 #!/usr/bin/env python3
 """Sends storms of alarms to officers on links of several speeds, with the kernel's own buffers."""
 import asyncio
+import resource
 import socket
 import time
 
 from harness import PORT, broker, connect, timed
 
+CLIENTS = 2000
 MINE = "gas-north gas\ngas-south gas\nfire fire\nhoist shaft\n"
 MBIT = 125_000  # In bytes a second.
 
@@ -140,6 +142,28 @@ async def stuck_listener():
     await cal.read_through("bye too-slow")
 
 
+async def everyone_waits():
+    """Senders who have gone keep their places while their posts wait, and none is lost."""
+    ann = await connect("ann", "duty 1 gas")
+    ann.transport.pause_reading()
+    bulk = await connect("bulk")
+    bulk.transport.write(f"post gas-north {'x' * 1000}\n".encode() * 2000)
+    await asyncio.sleep(2)
+    for n in range(CLIENTS - 2):
+        with socket.create_connection(("127.0.0.1", PORT)) as connection:
+            connection.sendall(f"hello s{n}\npost gas-north {'x' * 1000}\n".encode())
+            connection.recv(1)
+    with socket.create_connection(("127.0.0.1", PORT)) as connection:
+        connection.sendall(b"hello late\n")
+        assert connection.recv(100) == b"bye full\n"
+
+    ann.transport.resume_reading()
+    lines = await ann.read_through(f"message gas-north {2000 + CLIENTS - 2} ")
+    assert len({line.split()[4] for line in lines}) == CLIENTS - 1
+
+
+_, most_files = resource.getrlimit(resource.RLIMIT_NOFILE)
+resource.setrlimit(resource.RLIMIT_NOFILE, (min(most_files, 4 * CLIENTS), most_files))
 for scene, silence in [
     (two_officers, "10s"),
     (lone_alarms, "10s"),
@@ -147,6 +171,7 @@ for scene, silence in [
     (senders_who_have_gone, "10s"),
     (stuck_officer, "2s"),
     (stuck_listener, "10m"),
+    (everyone_waits, "10m"),
 ]:
     with broker(silence, MINE), timed(scene.__name__):
         asyncio.run(asyncio.wait_for(scene(), 60))
