@@ -3,7 +3,8 @@
 ## Open questions
 - **Should a `hello` wait longer while the name's posts are waiting?** It waits 2 s, as asked. So if
   a stuck officer holds up the alarm of a sensor that connects for each one, that sensor's next
-  alarms are refused with its hellos. It can avoid that by using a new name each time.
+  alarms are refused with its hellos. A new name for each alarm avoids that, but each then keeps
+  one of the 2,000 places until it's delivered.
 - **What about the lines behind a waiting post, if their sender is dropped as too slow?** That post
   is delivered, but nothing else is carried out after `bye too-slow`, as before. It only affects a
   sender who also listens, and doesn't read.
@@ -44,10 +45,13 @@
 - Hellos that wait for one name get it in the order in which the broker read them, even if their
   clients have gone. Each takes one of the clients' places meanwhile.
 - `--silence` is at least 1s, and applies to every client after its hello. No line is heard during
-  a write, so it also ends a client that stops reading for that long once its connection is full.
+  a write, so it also ends a client that stops reading for that long once its connection is full,
+  even if a post of its own is waiting.
 - An officer's line counts as heard when it arrives within 64 KB of the one being carried out, even
   if it then waits its turn. Anyone else is also heard whenever one of their lines is carried out.
-  So an officer sends bulk on another connection.
+  So an officer sends bulk on another connection, above all in a storm, when their posts may wait.
+- When waiting posts are about to go on, any new post goes after them, even on another channel. It
+  doesn't wait for those that are still held up.
 - An officer who closes even just their sending side, while a post of theirs waits, is off duty at
   once. They still get their replies.
 - Messages and notices are sent to a client without waiting for its own unfinished or waiting lines.

@@ -82,19 +82,26 @@ it gets the name, it goes on as usual, with the lines behind it. Otherwise it ge
 **In a storm of alarms, the senders are slowed.** A post waits, unnumbered and unanswered, while an
 officer on duty who would be sent it is *far behind*, which is 200 lines waiting at the broker. It
 goes on when they catch up or go off duty, even if its sender has gone.
-- The sender's later lines wait behind it, and waiting senders take turns, one post each. A post that
-  would pass an older one already waits at 100 lines, so that the oldest always gets its turn.
+- The sender's later lines wait behind it, and waiting senders take turns, one post each. A post
+  that would pass an older one already waits at 100 lines, so that the oldest always gets its turn.
 - The sender is still sent its messages and notices. If it's off duty, the wait isn't its silence.
 - A listener who is off duty slows nobody, and is dropped at 5,000 lines.
+- An officer counts as having stopped reading if their system takes nothing more for the rest of
+  their `--silence`. It takes data in steps, so read at least 1 MB in each `--silence`, which is 100
+  KB a second by default, and ping several times in it. A receive buffer of over 8 MB needs more.
+  With `--silence 2s`, 64 KB a second was enough with a small buffer, and 250 KB with one of 3 MB.
+- A stuck officer holds up a post for at most `--silence`, and is then replaced. One who reads
+  slowly can hold it up for longer: until they've read what was ahead of it, and one post of each
+  sender.
 
 **If you write a sender, rely on a post only once you've read its `ok post`.** It then has its
 number, and is queued for OFFICER and every listener. That doesn't say that anyone has read it, and
 if OFFICER is `-`, nobody is responsible for it. If the connection ends before that reply, the post
 may or may not have been delivered, so send it again and accept a repeat. The broker tries to
 deliver the posts that had reached it, within the limits in NOTES.md, but closing with replies
-unread lets your own system drop what it hasn't sent yet. To leave safely, send `quit` and read up
-to `ok quit`. Otherwise the name stays taken until your posts are delivered, which can be longer
-than your next `hello` waits.
+unread lets your own system drop what it hasn't sent yet, which is more in a storm. To leave safely,
+send `quit` and read up to `ok quit`. Otherwise the name stays taken until your posts are delivered,
+which can be longer than your next `hello` waits.
 
 ## How sure it is
 
@@ -116,6 +123,10 @@ than your next `hello` waits.
 - No message is marked for two officers, and a channel never gives a number to two messages.
 - A post is sent once to the officer and to each listener that hasn't been told goodbye, and to
   nobody else.
+- A post is never numbered while an officer on duty who would be sent it has 200 lines waiting.
+- A post to a channel that exists is either numbered or left waiting. The step that lets a waiting
+  post go on numbers it once, for whoever is responsible then, and takes it off the waiting list.
+  That step refuses only while such an officer has 100 lines waiting.
 - Whoever is on duty has an open outbox. So the step that closes or removes an officer's outbox,
   when they quit or are dropped, also takes them off duty.
 
@@ -132,11 +143,14 @@ on the library to commit each change whole or not at all.
 - That a break is given as soon as it can be, and in the order asked.
 - Noticing that a client has closed, fallen silent or become too slow, including behind a backlog,
   on a slow link and after a pause of the broker.
+- That a waiting post is kept, and goes on promptly and in its turn, and that an officer who reads
+  and pings outlasts a storm.
 - The pace, delivering the posts of a sender who has gone, and a `hello`'s wait for its name.
 - Reading commands and the channels file, and that the log has every handover.
 - The largest sizes, on real sockets. With 500 channels and 2,000 officers, a reshuffle took about
   10 ms, and the slowest command tried, with 500 officers waiting for a break, took 0.05 s. Alarms
   wait their turn among commands, so one waited 6 s when all 500 reliefs arrived at the same moment.
+  With 1,990 senders in a storm and an officer at 100 Mbit/s, a lone alarm waited 0.2 s.
 
 **Checked at run time:** indexes, lookups and arithmetic that aren't proved safe. A command that
 fails such a check changes nothing, and ends only its own connection. But if disconnecting that
@@ -148,5 +162,6 @@ state.
 In src/, reshuffle.stet finds chains, and roster.stet keeps who watches what. Their lemmas are in
 proofs/. feed.stet numbers a channel's messages. broker.stet runs each command as one change, and
 puts the lines of lines.stet in the outboxes of outbox.stet. Its claims use the terms in
-history.stet. session.stet runs a connection: it gets its name from hello.stet, sends the outbox,
-reads at the pace of inbox.stet, and is ended by silence.stet. The scripts in test/ run the built broker.
+history.stet. It keeps waiting posts in waitlist.stet, and the task in release.stet lets them go on.
+session.stet runs a connection: it gets its name from hello.stet, sends the outbox, reads at the
+pace of inbox.stet, and is ended by silence.stet. The scripts in test/ run the built broker.

@@ -1,5 +1,5 @@
 // What each client has yet to be sent. Replies, messages and notices all go through its outbox, so
-// they arrive in the order in which they happened, and nobody waits for a slow client.
+// they arrive in the order in which they happened, and no task waits for a slow client.
 import shared_state { Queue, Table, Tx, Visitor }
 import tasks
 import ./lines { Lines, Meaning }
