@@ -280,6 +280,7 @@ pub fn Broker.refuse(edit self, edit tx: Tx, client: Name, refusal: Refusal) {
 // While a round is due, a new post joins it, or it could take the room that others have waited for.
 fn Broker.offer(edit self, edit tx: Tx, sender: Name, post: Post) fails Refusal {
   claim fails == not (old @feeds).has(post.channel)
+  claim if fails { identical(self, old self) }
   claim if (old self).is_settled() { @is_settled() }
 
   // The post is either numbered or kept, and isn't kept without a reason.
