@@ -1,13 +1,10 @@
 # Notes
 
 ## Open questions
-- **Should a `hello` wait longer while the name's posts are waiting?** It waits 2 s, as asked. So if
-  a stuck officer holds up the alarm of a sensor that connects for each one, that sensor's next
-  alarms are refused with its hellos. A new name for each alarm avoids that, but each then keeps
-  one of the 2,000 places until it's delivered.
-- **What about the lines behind a waiting post, if their sender is dropped as too slow?** That post
-  is delivered, but nothing else is carried out after `bye too-slow`, as before. It only affects a
-  sender who also listens, and doesn't read.
+- **Should there be a limit on the hellos that wait for one name?** Each keeps one of the 2,000
+  places, and now for as long as the name's post waits. Behind a stuck officer, a sensor that
+  connects twice a second takes 20 places by default, but 1,200 with `--silence 10m`. There's no
+  limit, since a refused hello loses its alarm.
 
 ## Rules that always hold
 1. No message has two responsible officers: a handover falls between two numbered messages.
@@ -22,6 +19,11 @@
    dropped for it.
 9. A post that waited is numbered and delivered once, and marked for whoever is responsible when
    it's numbered.
+10. Nothing behind a waiting post is carried out after `bye too-slow`.
+11. An alarm stays open until its channel's officer acknowledges it, and that officer has always
+    been sent every open alarm, or the `missed` line that covers it.
+12. However many open alarms an officer takes over, one who reads and pings isn't dropped for it.
+13. Being overdue never uncovers a channel.
 
 ## Other rules
 - Channels move only to restore coverage or to give a break, and never to even out the work.
@@ -33,8 +35,14 @@
 - A break hands over all of an officer's channels or none. Until then the officer is on duty like
   any other, and may be given more. Breaks are given in the order asked, passing over those that
   can't be given yet. The relief doesn't confirm it, and may have vanished unnoticed.
-- Messages aren't acknowledged, so one can be marked for an officer who never sees it. It isn't
-  marked again: a successor catches up by `recent`.
+- A message can be marked for an officer who never sees it, and isn't marked again. A successor is
+  sent it if it's an open alarm. On a channel with no time, they catch up by `recent`.
+- A channel's clock runs while it has an officer and an open alarm. It goes back to zero when the
+  channel changes hands or an `ack` closes something, and a pause counts as it does for silence.
+- An officer with an overdue channel waits for a break, whatever `stay` says, until they have none.
+  They have one place in line, which they keep for as long as they wait for either reason.
+- A channel changes hands only when that's announced. So an overdue officer is relieved by a
+  newcomer if they can be, even if that newcomer's reshuffle would have moved the overdue channel.
 - There's no sign-in, so officers are believed about their qualifications.
 - Nothing outlasts a restart, and each channel's numbers then start again at 1.
 - If the broker can't take someone off duty, in five tries over about 2 s, it exits with 1.
@@ -43,7 +51,8 @@
 - A name belongs to one connection. After a drop that the broker hasn't noticed, it's taken until
   `--silence` has passed. A client that connects again is off duty and listens to nothing.
 - Hellos that wait for one name get it in the order in which the broker read them, even if their
-  clients have gone. Each takes one of the clients' places meanwhile.
+  clients have gone. Each takes one of the clients' places meanwhile. Their 2 s stand still while a
+  post under that name waits, and then go on from where they were.
 - `--silence` is at least 1s, and applies to every client after its hello. No line is heard during
   a write, so it also ends a client that stops reading for that long once its connection is full,
   even if a post of its own is waiting.
