@@ -1,16 +1,22 @@
 // The operator's file of channels. Each line has a channel and the qualification that it needs.
+// If it ends with a time, the channel's messages are alarms.
+import time
 import ./name { Name }
 
 const max_channels = 500
 
-pub data Channel { name: Name, needs: Name }
+// How long an officer has to acknowledge an alarm.
+pub type AckTime = Duration where 1s <= it <= 24h
+
+pub data Channel { name: Name, needs: Name, ack_time: AckTime? = none }
 
 pub type FileError = bad_line(number: Int) | repeated(channel: Name) | no_channels | too_many
 
 pub FileError is Shown {
   fn text(self) -> LogLine {
     match self {
-      :bad_line(number) => "line {number} should be a channel's name and a qualification"
+      :bad_line(number) =>
+        "line {number} should be a channel, a qualification and perhaps a time from 1s to 24h"
       :repeated(channel) => "the channel {channel} is listed twice"
       :no_channels => "there are no channels"
       :too_many => "there are more than {max_channels} channels"
@@ -43,14 +49,28 @@ pub fn parse(text: Str) -> List<Channel> {
 }
 
 fn parse_entry(entry: Str) -> Channel? {
-  [channel, needs] = entry.words().list() else return none
-  Channel { name: try Name.of(channel), needs: try Name.of(needs) }
+  words = entry.words().list()
+  ack_time: AckTime? = match words {
+    [_, _] => none
+    [_, _, word] => try AckTime.of(try time.parse_duration(word))
+    else => return none
+  }
+
+  Channel { name: try Name.of(words[0]), needs: try Name.of(words[1]), ack_time }
 }
 
 expect parse("# level 3\r\n\r\ngas-3  gas # methane\r\nhoist shaft")
   == [Channel { name: "gas-3", needs: "gas" }, Channel { name: "hoist", needs: "shaft" }]
 
 expect parse("a b\n{each("gas", "gas a b", "Gas a", "gas A")}") fails :bad_line(2)
+
+expect parse("a b 1s\nc d 1m30s # why\ne f 24h\ng h").map(channel => channel.ack_time)
+  == [1s, 90s, 24h, none]
+
+expect parse(
+  "fire fire {each("0s", "999ms", "24h1ms", "25h", "-2s", "2", "soon", "2s x", "1m 2s")}"
+) fails :bad_line(1)
+
 expect parse("gas a\ngas b") fails :repeated("gas")
 expect parse("# nothing\n") fails :no_channels
 
