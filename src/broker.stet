@@ -2,6 +2,7 @@
 // other client sees it half done, and a panic leaves the state as it was.
 import shared_state { KeyQueue, SharedState, Table, Tx, Visitor }
 import tasks
+import ./alarms { Alarms }
 import ./channels { Channel, are_distinct }
 import ./command { Command, Refusal }
 import ./feed { Delivery, Feed }
@@ -25,6 +26,7 @@ pub type Broker {
   roster: Frozen<Roster>,
   awaiting_relief: KeyQueue<Name> = KeyQueue(),  // Officers who asked for a break, in that order.
   feeds: Table<Name, Feed>,
+  alarms: Table<Name, Alarms>,  // For each channel that has a time.
   outboxes: Outboxes = Outboxes(),
   waitlist: Waitlist = Waitlist(),
 }
@@ -96,7 +98,7 @@ fn Broker.new(channels: [Channel]) -> Broker {
   proved require are_distinct(channels)
   claim result.is_settled()
 
-  var feeds = Table<Name, Feed>()
+  var feeds = Table<Name, Feed>(), timed = Table<Name, Alarms>()
   for position, channel in channels {
     invariant every at in 0..position {
       feeds.get(channels[at].name) is some(feed) and feed.position == at
@@ -109,12 +111,14 @@ fn Broker.new(channels: [Channel]) -> Broker {
     }
 
     feeds.put(channel.name, Feed(position))
+    if channel.ack_time is not none { timed.put(channel.name, Alarms()) }
   }
 
   Broker {
     channels: Frozen.of(channels.map(channel => channel.name)),
     roster: Frozen.of(Roster(channels.map(channel => channel.needs))),
     feeds,
+    alarms: timed,
   }
 }
 
@@ -125,6 +129,7 @@ fn Broker.visit_tables(edit self, edit visitor: Visitor) {
   @waitlist.visit_tables(edit visitor)
   @feeds.visit_with_rows(edit visitor, Feed.visit_tables)
   prove are_indexed(@feeds, @channels.value)  // Without this step, the proof needs a long search.
+  @alarms.visit_with_rows(edit visitor, Alarms.visit_tables)
   @outboxes.visit_tables(edit visitor)
 }
 
@@ -243,6 +248,15 @@ pub fn Broker.run(edit self, edit tx: Tx, client: Name, command: Command) fails 
       "recent {channel}"
     }
     :post(channel, text) => return @offer(edit tx, client, Post { channel, text })
+    :open(channel) => {
+      count = @alarms_of(channel).open_count()
+      @outboxes.tell(edit tx, client, @alarms.at(channel).show(channel))
+      "open {channel} {count}"
+    }
+    :ack(channel, number) => {
+      @acknowledge(edit tx, client, channel, number)
+      "ack {channel} {number}"
+    }
     :duty(limit, qualifications) => {
       duty = Duty { officer: client, limit, qualifications: Frozen.of(qualifications) }
       @start_duty(edit tx, duty)
@@ -355,6 +369,9 @@ fn Broker.post(edit self, edit tx: Tx, sender: Name, channel: Name, text: Str) -
   Delivery { number, recipients } = feed.publish(watcher)
   receipt = "{channel} {number} {watcher else "-"}"
   feed.remember(Frozen.of("past {receipt} {sender} {text}\n"))
+  if edit @alarms.get_to_edit(channel) is some(open) {
+    open.add("open {receipt} {sender} {text}\n")
+  }
 
   marked = Lines.message(channel, number, is_marked: true, sender, text)
   unmarked = Lines.message(channel, number, is_marked: false, sender, text)
@@ -376,6 +393,26 @@ fn Broker.post(edit self, edit tx: Tx, sender: Name, channel: Name, text: Str) -
   }
 
   "post {receipt}"
+}
+
+fn Broker.alarms_of(self, channel: Name) -> read Alarms fails Refusal {
+  if not @feeds.has(channel) { fail Refusal.no_such_channel }
+  @alarms.get(channel) else fail Refusal.no_acks
+}
+
+fn Broker.officer_of(self, channel: Name) -> Name? { @roster.watcher(@feeds.at(channel).position) }
+
+fn Broker.acknowledge(edit self, edit tx: Tx, client: Name, channel: Name, number: Int)
+    fails Refusal {
+  is_numbered = number < @alarms_of(channel).next_number
+  if @officer_of(channel) != client { fail Refusal.not_responsible }
+  if not is_numbered { fail Refusal.no_such_message }
+  if not @alarms.at_to_edit(channel).close_through(number) { return }
+
+  line = "acked {channel} {number} {client}"
+  news = Lines.plain("{line}\n")
+  for listener in names_in(@feeds.at(channel).listeners) { @outboxes.tell(edit tx, listener, news) }
+  tx.log_after_commit("announced {line}")
 }
 
 fn Broker.start_duty(edit self, edit tx: Tx, take duty: Duty) fails Refusal {

@@ -4,7 +4,7 @@ import sim
 import tasks
 import server/listener
 import server/scenarios { checkpoint, close, wait, write_bytes, write_bytes_until }
-import ./clients { connect, receive, send, staff }
+import ./clients { as_read, connect, receive, send, staff }
 import ./release
 import ./session
 
@@ -161,8 +161,7 @@ fn Model.hear(edit self, line: Str, gone: Person?) {
 
 fn Broker.drain(edit self, person: Person) -> List<Text> {
   var tx = Tx.for_test()
-  text = @take_output(edit tx, Name(person.name)).lines.map(lines => lines.text.value).join("")
-  text.lines().map(line => Text(line))
+  as_read(@take_output(edit tx, Name(person.name)).lines)
 }
 
 fn Broker.say(edit self, person: Person, line: Str) {

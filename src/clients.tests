@@ -1,6 +1,13 @@
 // The clients in a scene.
 import net
 import server/scenarios { wait, write_bytes }
+import ./lines { Lines }
+
+// What a client would read, for tests that have no connections.
+pub fn as_read(all: [Lines]) -> List<Text> {
+  parts = all.flat_map(one => List.filled_by(one.part_count(), at => Text(one.part(at))))
+  parts.join("").lines().map(line => Text(line))
+}
 
 // Sends text on a client's connection, which stays open, and returns what arrives within a second.
 pub fn send(client: Str, text: Str) -> Text { write_bytes(client, text, 1s).bytes().utf8_lossy() }

@@ -11,6 +11,8 @@ pub type Command =
   | unlisten(channel: Name)
   | recent(channel: Name)
   | post(channel: Name, text: Text)
+  | open(channel: Name)
+  | ack(channel: Name, number: Int)
   | duty(limit: Size, qualifications: Set<Name>)
   | take_break
   | stay
@@ -25,6 +27,9 @@ pub table Refusal | code: Str {
   no_such_channel | "no-such-channel"
   already_on_duty | "already-on-duty"
   not_on_duty     | "not-on-duty"
+  no_acks         | "no-acks"
+  not_responsible | "not-responsible"
+  no_such_message | "no-such-message"
 }
 
 // Reads a connection's first line, which gives the client's name.
@@ -54,6 +59,8 @@ fn parse_text(line: Str) -> Command? {
     ["unlisten", channel] => :unlisten(try Name.of(channel))
     ["recent", channel] => :recent(try Name.of(channel))
     ["post", channel, ..] => :post(try Name.of(channel), after_word(after_word(line)))
+    ["open", channel] => :open(try Name.of(channel))
+    ["ack", channel, number] => :ack(try Name.of(channel), try parse_number(number))
     ["duty", limit, _, ..] => parse_duty(limit, words[2..])
     ["break"] => :take_break
     ["stay"] => :stay
@@ -66,6 +73,13 @@ fn parse_text(line: Str) -> Command? {
 fn after_word(text: Str) -> Str {
   trimmed = text.trim()
   trimmed[(trimmed.bytes.find_where(byte => byte.is_space()) else trimmed.size)..].trim()
+}
+
+// A number that's too large for an Int is still a whole number, and no message has it yet.
+fn parse_number(digits: Str) -> Int? {
+  if not digits.bytes.all(byte => byte.is_digit()) { return none }
+  number = digits.to_int() else Int.max_value()
+  if number > 0 { number } else { none }
 }
 
 fn parse_duty(digits: Str, words: [Str]) -> Command? {
@@ -87,12 +101,17 @@ expect parse("duty 2 gas fire gas") == :duty(2, Set.of([Name("gas"), Name("fire"
 expect parse("duty {each("", "2", "gas", "0 gas", "-1 gas", "1 Gas")}") fails :bad_command
 expect parse("duty {"9".repeat(30)} gas") fails :bad_command
 
+expect parse("open gas") == :open("gas") and parse("ack gas 007") == :ack("gas", 7)
+expect parse("ack gas {"9".repeat(30)}") == :ack("gas", Int.max_value())
+expect parse("ack gas {each("", "0", "00", "-1", "+1", "1.0", "x", "1 2")}") fails :bad_command
+expect parse(each("open", "open gas 1", "ack Gas 1")) fails :bad_command
+
 expect parse(" post  post\tCH₄ at  2% ") == :post("post", "CH₄ at  2%")
 expect parse("post gas {"x".repeat(1000)}") == :post("gas", "x".repeat(1000))
 expect parse("post gas {each("", "a\rb", "a\u{1b}[2K", "x".repeat(1001))}") fails :bad_message
 
 test "any line is a command or is refused" (start: u8, rest: List<u8>) {
-  verb = ["", "post gas ", "duty ", "listen "][start % 4]
+  verb = ["", "post gas ", "duty ", "listen ", "ack gas "][start % 5]
   request = parse(concat([verb, rest])) catch _ { return }
   if request is :post(_, text) { expect text.bytes.all(byte => byte >= ' ') }
 }

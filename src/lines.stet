@@ -2,7 +2,22 @@
 import ./name { Name }
 
 // One or more whole lines. Everyone who is sent the same lines shares one copy.
-pub type Lines { pub readonly text: Frozen<Text>, pub readonly meaning: ProofOnly<Meaning> }
+pub type Lines {
+  text: Frozen<Text>,
+  // The lines of open alarms, which follow `text`. Together they could be too large to join.
+  alarms: Frozen<List<Frozen<Text>>>? = none,
+  pub readonly meaning: ProofOnly<Meaning>,
+}
+
+pub fn Lines.alarm_count(self) -> Size { @alarms?.value.size else 0 }
+
+pub fn Lines.part_count(self) -> Int { 1 + @alarm_count() }
+
+pub fn Lines.part(self, at: Int) -> Str {
+  require 0 <= at < @part_count()
+
+  if at > 0 and @alarms is some(texts) { texts.value[at - 1].value } else { @text.value }
+}
 
 // Claims are about what lines mean, and tests check that their text says so.
 pub type Meaning = news(List<Notice>) | message(channel: Name, number: Int, is_marked: Bool) | other
@@ -40,6 +55,18 @@ pub fn Lines.message(
     text: Frozen.of("message {channel} {number} {mark} {sender} {text}\n"),
     meaning: proof_only(:message(channel, number, is_marked)),
   }
+}
+
+// Shows the alarms from `first` to `last`. Those that are older than the texts are shown as missed.
+pub fn Lines.open_alarms(
+  channel: Name,
+  first: Int,
+  last: Int,
+  take texts: List<Frozen<Text>>,
+) -> Lines {
+  last_missed = last - texts.size
+  missed = if first <= last_missed { "missed {channel} {first} {last_missed}\n" } else { "" }
+  Lines { text: Frozen.of(missed), alarms: Frozen.of(texts), meaning: proof_only(:other) }
 }
 
 // For any line that is neither a notice nor a message.

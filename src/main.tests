@@ -6,11 +6,13 @@ import server/scenarios {
 }
 import ./clients { SlowClient, connect, receive, send, staff }
 
-fn with_broker(silence: Str = "1h", scenario: fn()) {
+const untimed = "north gas\nsouth gas\nbelt fire\n"
+
+fn with_broker(silence: Str = "1h", channels: Str = untimed, scenario: fn()) {
   scenarios.run(
     main,
     settings: ["--listen", "127.0.0.1:8090", "--channels", "mine.channels", "--silence", silence],
-    files: [("mine.channels", "north gas\nsouth gas\nbelt fire\n")],
+    files: [("mine.channels", Text(channels))],
     scenario,
   )
 }
@@ -912,5 +914,94 @@ test "a shutdown tells clients, and doesn't wait for them" with scenarios {
     expect since.exit_codes() == [0]
     expect checkpoint().at - since.at < 1000
     expect receive("ann") == "bye shutdown\n"
+  })
+}
+
+// Runs a scene on channels that have alarms, with a sender called s.
+fn with_alarms(silence: Str = "10m", scene: fn()) {
+  channels = "gas-north gas 60s\ngas-south gas\nfire fire 60s\nhoist shaft 2s\n"
+  with_broker(silence, channels, () => {
+    connect("s")
+    scene()
+  })
+}
+
+test "a channel with a bad time stops the start" with scenarios {
+  file = "fire fire {each("0s", "25h", "soon", "2s x")}\n"
+  scenarios.run(main, autostart: false, files: [("bad", file)], () => {
+    expect run_command("--listen 127.0.0.1:8090 --channels bad").exit_code == 2
+  })
+}
+
+test "an alarm is open until it's acknowledged, which its listeners hear once" with scenarios {
+  with_alarms(() => {
+    expect send("s", "post fire smoke\npost fire flames\n")
+      == "ok post fire 1 -\nok post fire 2 -\n"
+    connect("cal")
+    _ = send("cal", "listen fire\n")
+    staff([("ann", "1 fire")])
+    for client in ["s", "cal"] { expect receive(client) == "covered fire 3 ann\n" }
+
+    since = checkpoint()
+    for news in ["acked fire 1 ann\n", ""] {
+      expect send("ann", "ack fire 1\n") == "ok ack fire 1\n"
+      expect receive("cal") == news and receive("s") == ""
+    }
+
+    expect since.log_lines() == ["announced \"acked fire 1 ann\""]
+    expect send("cal", "open fire\n") == "open fire 2 - s flames\nok open fire 1\n"
+    expect send("ann", "listen fire\nack fire 2\nopen fire\n")
+      == "ok listen fire 3\nacked fire 2 ann\nok ack fire 2\nok open fire 0\n"
+  })
+}
+
+test "an ack that's refused closes nothing" with scenarios {
+  with_alarms(() => {
+    staff([("ann", "1 fire")])
+    _ = send("s", "post fire smoke\n")
+    _ = receive("ann")
+    refusals = [
+      ("ack fire 0", "bad-command"),
+      ("ack fire", "bad-command"),
+      ("ack belt 0", "bad-command"),
+      ("ack belt 1", "no-such-channel"),
+      ("open belt", "no-such-channel"),
+      ("ack gas-south 1", "no-acks"),
+      ("open gas-south", "no-acks"),
+      ("ack hoist 1", "not-responsible"),
+      ("ack fire 2", "no-such-message"),
+      ("ack fire 99999999999999999999999", "no-such-message"),
+    ]
+    for (line, code) in refusals { expect send("ann", "{line}\n") == "error {code}\n" }
+    expect send("s", "ack fire 1\n") == "error not-responsible\n"
+    expect send("s", "open fire\n") == "open fire 1 ann s smoke\nok open fire 1\n"
+  })
+}
+
+// The lines for alarms that `post_to_fire` posted while it was uncovered.
+fn open_on_fire(first: Int, last: Int) -> Text {
+  List.filled_by(last + 1 - first, at => "open fire {first + at} - s {first + at}\n").join("")
+}
+
+fn post_to_fire(count: Size) {
+  posts = List.filled_by(count, at => "post fire {at + 1}\n").join("")
+  _ = write_bytes_until("s", posts, 60s, reply => reply.bytes().contains("fire {count} "))
+}
+
+test "alarms before the latest 1,000 are shown as missed, and still count" with scenarios {
+  with_alarms(() => {
+    post_to_fire(1200)
+    staff([("ann", "1 fire")])
+    steps = [
+      (150, "missed fire 151 200\n{open_on_fire(201, 1200)}ok open fire 1050\n"),
+      (199, "missed fire 200 200\n{open_on_fire(201, 1200)}ok open fire 1001\n"),
+      (200, "{open_on_fire(201, 1200)}ok open fire 1000\n"),
+      (201, "{open_on_fire(202, 1200)}ok open fire 999\n"),
+    ]
+    for (number, shown) in steps {
+      expect send("ann", "ack fire {number}\nopen fire\n") == "ok ack fire {number}\n{shown}"
+    }
+
+    expect send("ann", "recent fire\n").count("past fire") == 100
   })
 }

@@ -188,6 +188,6 @@ test "lines leave in order, and nothing is added after the close" {
   for text in ["a\n", "b\n"] { outboxes.tell(edit tx, "ann", Lines.plain(text)) }
   outboxes.close("ann")
   outboxes.tell(edit tx, "ann", Lines.plain("c\n"))
-  expect outboxes.take_output("ann").lines.map(lines => lines.text.value) == ["a\n", "b\n"]
+  expect outboxes.take_output("ann").lines.map(lines => Text(lines.part(0))) == ["a\n", "b\n"]
   expect not outboxes.has_output("ann")
 }

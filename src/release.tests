@@ -1,6 +1,7 @@
 // Runs generated commands while some clients don't read, and checks when each post goes on.
 import ./broker
 import ./channels { Channel }
+import ./clients { as_read }
 import ./command
 
 type Person = ann | bob | cat | dan | eve
@@ -35,7 +36,7 @@ fn say(client: Str, line: Str) {
 
 fn drain(client: Str) -> List<Text> {
   output = shared_state.change(Shared, (state, tx) => state.take_output(edit tx, Name(client)))
-  output.lines.map(lines => lines.text.value).join("").lines().map(line => Text(line))
+  as_read(output.lines)
 }
 
 fn connect(client: Str) -> Bool {

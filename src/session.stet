@@ -193,15 +193,24 @@ fn refuse(client: Name, refusal: Refusal) {
 
 fn send_all(edit connection: Connection, edit inbox: Inbox, all: [Lines]) {
   var joined = ""
-  for at, lines in all {
-    joined.add(lines.text.value)
-    if joined.size >= write_size or at == all.size - 1 {
-      connection.send(joined)
-      connection.flush()  // Or an alarm could be held back until the client's backlog is gone.
-      joined.clear()
-      inbox.read_ahead(edit connection, 0s)
+  for lines in all {
+    for at in 0..lines.part_count() {
+      if joined.size >= write_size {
+        send_now(edit connection, edit inbox, joined)
+        joined.clear()
+      }
+
+      joined.add(lines.part(at))
     }
   }
+
+  if not joined.is_empty() { send_now(edit connection, edit inbox, joined) }
+}
+
+fn send_now(edit connection: Connection, edit inbox: Inbox, text: Str) {
+  connection.send(text)
+  connection.flush()  // Or an alarm could be held back until the client's backlog is gone.
+  inbox.read_ahead(edit connection, 0s)
 }
 
 fn is_on_duty(client: Name) -> Bool { shared_state.read(Shared, state => state.is_on_duty(client)) }
