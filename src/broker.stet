@@ -481,6 +481,14 @@ fn Broker.adopt(edit self, edit tx: Tx, take roster: Roster) {
   if notices.is_empty() { return }
   @outboxes.tell_everyone(edit tx, Lines.news(notices))
   for notice in notices { tx.log_after_commit("announced {notice.line()}") }
+  for notice in notices { @hand_over_alarms(edit tx, notice) }
+}
+
+fn Broker.hand_over_alarms(edit self, edit tx: Tx, notice: Notice) {
+  open = @alarms.get(notice.channel) else return
+  if notice.taker is some(officer) and open.open_count() > 0 {
+    @outboxes.tell(edit tx, officer, open.show(notice.channel))
+  }
 }
 
 fn Broker.changes_to(self, roster: Roster) -> List<Notice> {

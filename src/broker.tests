@@ -4,6 +4,7 @@ import sim
 import tasks
 import server/listener
 import server/scenarios { checkpoint, close, wait, write_bytes, write_bytes_until }
+import ./channels { AckTime }
 import ./clients { as_read, connect, receive, send, staff }
 import ./release
 import ./session
@@ -13,6 +14,8 @@ type Place = north | south | belt | hoist
 type Skills = gas | fire | gas_fire | fire_shaft | gas_shaft
 type Limit = Int where 1 <= it <= 3
 
+type Number = Int where 1 <= it <= 3
+
 type Action =
   | duty(Limit, Skills)
   | take_break
@@ -20,6 +23,8 @@ type Action =
   | listen(Place)
   | unlisten(Place)
   | post(Place)
+  | open(Place)
+  | ack(Place, Number)
   | reconnect
 
 table need(place: Place) -> Str {
@@ -28,6 +33,13 @@ table need(place: Place) -> Str {
   :hoist           => "shaft"
 }
 
+table ack_time(place: Place) -> AckTime? {
+  :south          => none
+  :north or :belt => 2s
+  :hoist          => 3s
+}
+
+data Alarm { place: Place, number: Int, line: Text }
 data Shift { limit: Int, skills: Skills }
 
 data Model {
@@ -36,9 +48,14 @@ data Model {
   listening: Set<(Person, Place)> = Set(),
   watchers: Map<Place, Person> = Map(),  // As announced.
   posts: List<Place> = [],
+  open: List<Alarm> = [],
 }
 
 fn Model.next_number(self, place: Place) -> Int { @posts.count(one => one == place) + 1 }
+
+fn Model.open_lines(self, place: Place) -> List<Text> {
+  @open.filter(alarm => alarm.place == place).map(alarm => alarm.line)
+}
 
 fn Model.take_off_duty(edit self, person: Person) {
   @shifts.swap_remove(person)
@@ -180,6 +197,40 @@ fn Broker.greet(edit self, person: Person, model: Model) {
     })[..] + ["ok hello"]
 }
 
+fn Model.refusal_of_ack(self, person: Person, place: Place, number: Int) -> Refusal? {
+  if ack_time(place) is none { return :no_acks }
+  if @watchers.get(place) != person { return :not_responsible }
+  if number >= @next_number(place) { :no_such_message } else { none }
+}
+
+// Opens and closes alarms. Returns each line about them that's due before any handover, with its
+// reader.
+fn Model.follow_alarms(edit self, person: Person, action: Action) -> List<(Person, Text)> {
+  match action {
+    :post(place) if ack_time(place) is not none => {
+      number = @next_number(place)
+      line = "open {place.name} {number} {@watchers.get(place)?.name else "-"} {person.name} alarm"
+      @open.push(Alarm { place, number, line })
+      []
+    }
+    :open(place) => @open_lines(place).map(line => (person, line))
+    :ack(place, number) if @refusal_of_ack(person, place, number) is none => {
+      count = @open.size
+      @open.retain(alarm => alarm.place != place or alarm.number > number)
+      if @open.size == count { return [] }
+      readers = Person.all.filter(reader => @listening.has((reader, place)))
+      readers.map(reader => (reader, "acked {place.name} {number} {person.name}"))
+    }
+    else => []
+  }
+}
+
+// The open alarms of each channel that the reader has got since `before`.
+fn Model.taken_over(self, reader: Person, before: Assignment) -> List<Text> {
+  places = Place.all.filter(place => @watchers.get(place) == reader and before.get(place) != reader)
+  places.flat_map(place => @open_lines(place))
+}
+
 fn act(edit state: Broker, edit model: Model, person: Person, action: Action) {
   is_on_duty = model.shifts.has(person)
   match action {
@@ -212,6 +263,15 @@ fn act(edit state: Broker, edit model: Model, person: Person, action: Action) {
       model.listening.swap_remove((person, place))
     }
     :post(place) => state.say(person, "post {place.name} alarm")
+    :open(place) if ack_time(place) is none => {
+      expect state.say(person, "open {place.name}") fails :no_acks
+    }
+    :open(place) => state.say(person, "open {place.name}")
+    :ack(place, number) => {
+      var refused: Refusal? = none
+      state.say(person, "ack {place.name} {number}") catch refusal { refused = refusal }
+      expect refused == model.refusal_of_ack(person, place, number)
+    }
     :reconnect => {
       var tx = Tx.for_test()
       state.disconnect(edit tx, Name(person.name))
@@ -232,19 +292,28 @@ fn Model.messages_for(self, reader: Person, sender: Person, action: Action) -> L
 
 // Everyone is connected, and nobody is on duty.
 fn full_room() -> Broker {
-  var state = Broker(Place.all.map(one => Channel { name: Name(one.name), needs: Name(need(one)) }))
+  var state = Broker(Place.all.map(one => Channel {
+    name: Name(one.name),
+    needs: Name(need(one)),
+    ack_time: ack_time(one),
+  }))
+
   for person in Person.all { state.greet(person, Model {}) }
   state
 }
 
-test "the rules hold after any commands" (steps: List<(Person, Action)>) {
+fn is_notice(line: Str) -> Bool { line.cut(' ').0 is "covered" | "handover" | "uncovered" }
+
+fn check_steps(steps: [(Person, Action)]) {
   var state = full_room(), model = Model {}
   for (person, action) in steps {
     act(edit state, edit model, person, action)
+    due = model.follow_alarms(person, action)
     gone: Person? = if action is :reconnect { person } else { none }
     fair = model.fair_outcomes()
+    before = copy model.watchers
 
-    var news = List<List<Text>>()
+    var news = List<List<Text>>(), rest = Map<Person, List<Text>>()
     for reader in Person.all {
       if reader == gone { continue }
       var lines = state.drain(reader)
@@ -256,16 +325,31 @@ test "the rules hold after any commands" (steps: List<(Person, Action)>) {
       }
 
       lines.retain(line => line.cut(' ').0 is not "message" | "relieved" | "ok")
-      news.push(lines)
+      news.push(lines.filter(is_notice))
+      rest[reader] = lines
     }
 
     expect news.all(lines => lines == news[0])
     for line in news[0] { model.hear(line, gone) }
+    for reader, lines in rest {
+      first = due.filter(((to, _)) => to == reader).map(((_, line)) => line)
+      expect lines == first + news[0] + model.taken_over(reader, before)
+    }
+
     if action is :post(place) { model.posts.push(place) }
     if gone is not none { state.greet(person, model) }
     model.check_coverage()
     expect fair.has(Outcome { shifts: model.shifts, watchers: model.watchers })
   }
+}
+
+test "the rules hold after any commands" (steps: List<(Person, Action)>) { check_steps(steps) }
+
+// Random steps seldom get this far: every channel has an officer, and two messages.
+test "they hold too when alarms are open from the start" (steps: [(Person, Action); 40]) {
+  duties: List<(Person, Action)> = [(:ann, :duty(2, :gas_fire)), (:bob, :duty(2, :fire_shaft))]
+  posts = Place.all.map(place => (Person.dan, Action.post(place)))
+  check_steps(duties[..] + posts[..] + posts[..] + steps[..])
 }
 
 // Leaves the person's outbox with room for just one more message or notice.

@@ -939,7 +939,9 @@ test "an alarm is open until it's acknowledged, which its listeners hear once" w
       == "ok post fire 1 -\nok post fire 2 -\n"
     connect("cal")
     _ = send("cal", "listen fire\n")
-    staff([("ann", "1 fire")])
+    connect("ann")
+    expect send("ann", "duty 1 fire\n")
+      == "covered fire 3 ann\nopen fire 1 - s smoke\nopen fire 2 - s flames\nok duty 1\n"
     for client in ["s", "cal"] { expect receive(client) == "covered fire 3 ann\n" }
 
     since = checkpoint()
@@ -991,7 +993,10 @@ fn post_to_fire(count: Size) {
 test "alarms before the latest 1,000 are shown as missed, and still count" with scenarios {
   with_alarms(() => {
     post_to_fire(1200)
-    staff([("ann", "1 fire")])
+    connect("ann")
+    expect send("ann", "duty 1 fire\n")
+      == "covered fire 1201 ann\nmissed fire 1 200\n{open_on_fire(201, 1200)}ok duty 1\n"
+
     steps = [
       (150, "missed fire 151 200\n{open_on_fire(201, 1200)}ok open fire 1050\n"),
       (199, "missed fire 200 200\n{open_on_fire(201, 1200)}ok open fire 1001\n"),
@@ -1003,5 +1008,36 @@ test "alarms before the latest 1,000 are shown as missed, and still count" with 
     }
 
     expect send("ann", "recent fire\n").count("past fire") == 100
+  })
+}
+
+test "each officer along a chain is sent the open alarms that they take over" with scenarios {
+  with_alarms(() => {
+    staff([("bob", "1 fire"), ("ann", "1 gas fire"), ("dee", "1 gas"), ("eve", "1 gas")])
+    _ = send("s", "post fire a\npost fire b\npost gas-north c\n")
+    _ = receive("ann")
+    expect send("bob", "ack fire 1\n").ends_with("ok ack fire 1\n")
+    close("bob")
+
+    news = "handover gas-north 2 ann eve\nhandover fire 3 bob ann\n"
+    for client in ["s", "dee"] { expect receive(client) == news }
+    expect receive("ann") == "{news}open fire 2 bob s b\n"
+    expect receive("eve") == "{news}open gas-north 1 ann s c\n"
+    expect send("ann", "ack gas-north 1\n") == "error not-responsible\n"
+    expect send("eve", "ack gas-north 1\n") == "ok ack gas-north 1\n"
+  })
+}
+
+test "when an ack, posts and a drop race, the successor gets just what's open" with scenarios {
+  with_alarms(() => {
+    staff([("ann", "1 fire"), ("bob", "1 fire")])
+    _ = send("s", "post fire 1\n")
+    steps = [("s", "post fire 2\npost fire 3\npost fire 4\n"), ("ann", "ack fire 2\nquit\n")]
+    replies = simulate(only: [], () => tasks.map(steps, ((client, text)) => send(client, text)))
+
+    lines = receive("bob").lines().map(line => Text(line))
+    expect lines[0].starts_with("handover fire ")
+    expect lines[1..].map(line => line.cut_last(' ').1)
+      == if replies[1].contains("ok ack") { ["3", "4"] } else { ["1", "2", "3", "4"] }
   })
 }
