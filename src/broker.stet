@@ -7,7 +7,7 @@ import ./channels { Channel, are_distinct }
 import ./command { Command, Refusal }
 import ./feed { Delivery, Feed }
 import ./history { are_marks_true, is_coherent, is_up_to_date }
-import ./lines { Lines, Notice }
+import ./lines { Lines, Notice, overdue_line }
 import ./name { Name, names_in }
 import ./outbox { Outboxes, Output, far_behind }
 import ./reshuffle { keeps_covered }
@@ -111,7 +111,7 @@ fn Broker.new(channels: [Channel]) -> Broker {
     }
 
     feeds.put(channel.name, Feed(position))
-    if channel.ack_time is not none { timed.put(channel.name, Alarms()) }
+    if channel.ack_time is some(time) { timed.put(channel.name, Alarms(time)) }
   }
 
   Broker {
@@ -370,7 +370,7 @@ fn Broker.post(edit self, edit tx: Tx, sender: Name, channel: Name, text: Str) -
   receipt = "{channel} {number} {watcher else "-"}"
   feed.remember(Frozen.of("past {receipt} {sender} {text}\n"))
   if edit @alarms.get_to_edit(channel) is some(open) {
-    open.add("open {receipt} {sender} {text}\n")
+    open.add("open {receipt} {sender} {text}\n", watcher)
   }
 
   marked = Lines.message(channel, number, is_marked: true, sender, text)
@@ -407,12 +407,43 @@ fn Broker.acknowledge(edit self, edit tx: Tx, client: Name, channel: Name, numbe
   is_numbered = number < @alarms_of(channel).next_number
   if @officer_of(channel) != client { fail Refusal.not_responsible }
   if not is_numbered { fail Refusal.no_such_message }
-  if not @alarms.at_to_edit(channel).close_through(number) { return }
+  was_overdue = @alarms.at(channel).clock is :overdue(_)
+  if not @alarms.at_to_edit(channel).close_through(number, client) { return }
 
   line = "acked {channel} {number} {client}"
   news = Lines.plain("{line}\n")
-  for listener in names_in(@feeds.at(channel).listeners) { @outboxes.tell(edit tx, listener, news) }
   tx.log_after_commit("announced {line}")
+  if was_overdue {
+    @outboxes.tell_everyone(edit tx, news)
+  } else {
+    for listener in names_in(@feeds.at(channel).listeners) {
+      @outboxes.tell(edit tx, listener, news)
+    }
+  }
+}
+
+// Counts the time since the last call, and tells everyone of the channels that it makes overdue.
+pub fn Broker.run_clocks(edit self, edit tx: Tx) {
+  now = Clock.monotonic()
+  var ran_out = List<(MonotonicTime, Name)>()
+  for channel in @channels.value {
+    if @alarms.get(channel)?.clock is not some(:running(_, _, _)) { continue }
+    if @alarms.at_to_edit(channel).run_clock(now) is some(at) { ran_out.push((at, channel)) }
+  }
+
+  if ran_out.is_empty() { return }
+  ran_out.sort_by(((at, _)) => at)
+  var text = ""
+  for (_, channel) in ran_out {
+    open = @alarms.at(channel)
+    :overdue(officer) = open.clock else panic("the clock of {channel} has just run out")
+    line = overdue_line(channel, open.first_open, officer)
+    text.add("{line}\n")
+    tx.log_after_commit("announced {line}")
+  }
+
+  @outboxes.tell_everyone(edit tx, Lines.plain(text))
+  @drop_slow_clients(edit tx)
 }
 
 fn Broker.start_duty(edit self, edit tx: Tx, take duty: Duty) fails Refusal {
@@ -485,7 +516,8 @@ fn Broker.adopt(edit self, edit tx: Tx, take roster: Roster) {
 }
 
 fn Broker.hand_over_alarms(edit self, edit tx: Tx, notice: Notice) {
-  open = @alarms.get(notice.channel) else return
+  edit open = @alarms.get_to_edit(notice.channel) else return
+  open.restart_clock(notice.taker)
   if notice.taker is some(officer) and open.open_count() > 0 {
     @outboxes.tell(edit tx, officer, open.show(notice.channel))
   }
@@ -517,7 +549,7 @@ fn Broker.changes_to(self, roster: Roster) -> List<Notice> {
   notices
 }
 
-// Says who is responsible for each channel, and the number of its next message.
+// Says who is responsible for each channel, the number of its next message, and if it's overdue.
 fn Broker.board(self) -> Lines {
   claim result.meaning is :news(all)
     and all.size == @channels.value.size
@@ -532,7 +564,8 @@ fn Broker.board(self) -> Lines {
   var notices = List<Notice>()
   for position, channel in @channels.value {
     number = @feeds.at(channel).next_number
-    notices.push(Notice { channel, number, giver: none, taker: @roster.watcher(position) })
+    overdue = if @alarms.get(channel) is some(open) { open.overdue_number() } else { none }
+    notices.push(Notice { channel, number, giver: none, taker: @roster.watcher(position), overdue })
   }
 
   Lines.news(notices)
@@ -571,6 +604,8 @@ fn Broker.drop_slow_clients(edit self, edit tx: Tx) {
 }
 
 pub fn Broker.is_on_duty(self, client: Name) -> Bool { @roster.is_on_duty(client) }
+
+pub fn Broker.has_clocks(self) -> Bool { not @alarms.is_empty() }
 
 pub fn Broker.has_output(self, client: Name) -> Bool { @outboxes.has_output(client) }
 

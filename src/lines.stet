@@ -22,8 +22,9 @@ pub fn Lines.part(self, at: Int) -> Str {
 // Claims are about what lines mean, and tests check that their text says so.
 pub type Meaning = news(List<Notice>) | message(channel: Name, number: Int, is_marked: Bool) | other
 
-// Says that `taker` is responsible for a channel from message `number` on, or that nobody is.
-pub data Notice { channel: Name, number: Int, giver: Name?, taker: Name? }
+// Says that `taker` is responsible for a channel from message `number` on, or that nobody is. If
+// the channel is overdue, `overdue` is its oldest open alarm.
+pub data Notice { channel: Name, number: Int, giver: Name?, taker: Name?, overdue: Int? = none }
 
 pub fn Notice.line(self) -> Text {
   match (@giver, @taker) {
@@ -33,11 +34,21 @@ pub fn Notice.line(self) -> Text {
   }
 }
 
+pub fn overdue_line(channel: Name, number: Int, officer: Name) -> Text {
+  "overdue {channel} {number} {officer}"
+}
+
 pub fn Lines.news(notices: [Notice]) -> Lines {
   claim result.meaning is :news(all) and all == notices
 
   var text = ""
-  for notice in notices { text.add("{notice.line()}\n") }
+  for notice in notices {
+    text.add("{notice.line()}\n")
+    if notice.overdue is some(number) and notice.taker is some(officer) {
+      text.add("{overdue_line(notice.channel, number, officer)}\n")
+    }
+  }
+
   Lines { text: Frozen.of(text), meaning: proof_only(:news(copy notices)) }
 }
 

@@ -1041,3 +1041,89 @@ test "when an ack, posts and a drop race, the successor gets just what's open" w
       == if replies[1].contains("ok ack") { ["3", "4"] } else { ["1", "2", "3", "4"] }
   })
 }
+
+// Checks that the line is announced once, within 100 ms of `time` after `start` begins.
+fn expect_after(time: Duration, line: Str, start: fn()) {
+  since = checkpoint()
+  start()
+  wait(time - 10ms - Duration.from_ms(checkpoint().at - since.at))
+  expect not since.was_logged(line)
+  wait(110ms)
+  expect since.log_lines().count(one => one == "announced \"{line}\"") == 1
+}
+
+// Leaves ann alone with the hoist, which is overdue with two alarms.
+fn let_hoist_go_overdue() {
+  staff([("ann", "1 shaft")])
+  expect_after(2s, "overdue hoist 1 ann", () => {
+    _ = send("s", "post hoist a\n")
+    wait(1s)
+    _ = send("s", "post hoist b\n")
+    _ = receive("ann")
+  })
+
+  for client in ["s", "ann"] { expect receive(client) == "overdue hoist 1 ann\n" }
+}
+
+test "an overdue channel is announced once, and shown until an ack ends that" with scenarios {
+  with_alarms(() => {
+    let_hoist_go_overdue()
+    wait(10s)
+    board = "covered hoist 3 ann\noverdue hoist 1 ann\n"
+    expect send("cal", "hello cal\nlisten hoist\n")
+      .ends_with("{board}ok hello\nok listen hoist 3\n")
+    expect send("s", "status\n")
+      == "uncovered gas-north 1\nuncovered gas-south 1\nuncovered fire 1\n{board}ok status\n"
+
+    expect send("ann", "ack hoist 2\n") == "acked hoist 2 ann\nok ack hoist 2\n"
+    wait(10s)
+    for client in ["s", "cal"] { expect receive(client) == "acked hoist 2 ann\n" }
+    expect send("s", "status\n").ends_with("covered hoist 3 ann\nok status\n")
+  })
+}
+
+test "an ack starts the clock again only if it closes something" with scenarios {
+  with_alarms(() => {
+    let_hoist_go_overdue()
+    expect_after(2s, "overdue hoist 2 ann", () => {
+      expect send("ann", "ack hoist 1\n") == "acked hoist 1 ann\nok ack hoist 1\n"
+      wait(1s)
+      expect send("ann", "ack hoist 1\n") == "ok ack hoist 1\n"
+    })
+
+    expect receive("s") == "acked hoist 1 ann\noverdue hoist 2 ann\n"
+  })
+}
+
+test "the clock doesn't run while a channel is uncovered" with scenarios {
+  with_alarms(() => {
+    had_officer = each(true, false)
+    if had_officer { staff([("bob", "1 shaft")]) }
+    _ = send("s", "post hoist a\n")
+    if had_officer { close("bob") }
+    wait(10s)
+    expect not receive("s").contains("overdue")
+    expect_after(2s, "overdue hoist 1 ann", () => { _ = send("ann", "hello ann\nduty 1 shaft\n") })
+  })
+}
+
+test "a long time runs out just as promptly" with scenarios {
+  with_alarms(() => {
+    staff([("ann", "1 fire")])
+    expect_after(60s, "overdue fire 1 ann", () => { _ = send("s", "post fire a\n") })
+  })
+}
+
+test "a pause of the broker uses up at most half of the time that's left" with scenarios {
+  with_alarms(() => {
+    staff([("ann", "1 shaft")])
+    since = checkpoint()
+    _ = send("s", "post hoist a\n")
+    wait(300ms)
+    main_host().pause(30s)
+    wait(30s + 700ms)
+    expect not since.was_logged("overdue")
+    wait(200ms)
+    expect since.was_logged("overdue hoist 1 ann")
+  })
+}

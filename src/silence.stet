@@ -18,14 +18,17 @@ fn Signs.give_up(edit self) { @is_silent = true }
 
 fn Signs.has_given_up(self) -> Bool { @is_silent }
 
+// A client can't be heard while the broker is paused or busy. So a nap counts for this long at
+// most, and leaves half of the time for reading what has arrived meanwhile.
+pub fn longest_nap(left: Duration) -> Duration {
+  if left > shortest_nap { left / 2 } else { left }
+}
+
 // Returns once the client hasn't been heard for this long, or if it's canceled.
-//
-// A client can't be heard while the broker is paused or busy. So a nap counts only for as long as
-// it was meant to last, and leaves half of the time for reading what has arrived meanwhile.
 pub fn watch(limit: Duration) {
   var left = limit
   while left > 0s {
-    nap = if left > shortest_nap { left / 2 } else { left }
+    nap = longest_nap(left)
     if tasks.sleep(nap) is not :woke { return }
     left = match Pulse.take_latest() {
       some(heard) => limit - min(Clock.monotonic() - heard, nap)
