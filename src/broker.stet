@@ -24,7 +24,8 @@ pub fn name_freed_for(client: Name) -> tasks.Notify { name_freed.derive_from_tex
 pub type Broker {
   channels: Frozen<List<Name>>,  // In the roster's order.
   roster: Frozen<Roster>,
-  awaiting_relief: KeyQueue<Name> = KeyQueue(),  // Officers who asked for a break, in that order.
+  awaiting_relief: KeyQueue<Name> = KeyQueue(),  // Officers who wait for a break, in order.
+  asked_for_break: Table<Name, ()> = Table(),    // Any others there have an overdue channel.
   feeds: Table<Name, Feed>,
   alarms: Table<Name, Alarms>,  // For each channel that has a time.
   outboxes: Outboxes = Outboxes(),
@@ -126,6 +127,7 @@ fn Broker.visit_tables(edit self, edit visitor: Visitor) {
   claim if (old self).is_settled() { @is_settled() }  // The library calls this between changes.
 
   @awaiting_relief.visit(edit visitor)
+  @asked_for_break.visit(edit visitor)
   @waitlist.visit_tables(edit visitor)
   @feeds.visit_with_rows(edit visitor, Feed.visit_tables)
   prove are_indexed(@feeds, @channels.value)  // Without this step, the proof needs a long search.
@@ -266,13 +268,15 @@ pub fn Broker.run(edit self, edit tx: Tx, client: Name, command: Command) fails 
     }
     :take_break => {
       if not @roster.is_on_duty(client) { fail Refusal.not_on_duty }
+      @asked_for_break.put(client, ())
       @awaiting_relief.push_back(client)  // Someone who asks again keeps their place.
       @relieve(edit tx, copy @roster.value, [client])
       "break"
     }
     :stay => {
       if not @roster.is_on_duty(client) { fail Refusal.not_on_duty }
-      @awaiting_relief.remove(client)
+      @asked_for_break.remove(client)
+      @review_break(client)
       "stay"
     }
     :quit => {
@@ -415,6 +419,7 @@ fn Broker.acknowledge(edit self, edit tx: Tx, client: Name, channel: Name, numbe
   tx.log_after_commit("announced {line}")
   if was_overdue {
     @outboxes.tell_everyone(edit tx, news)
+    @review_break(client)
   } else {
     for listener in names_in(@feeds.at(channel).listeners) {
       @outboxes.tell(edit tx, listener, news)
@@ -423,6 +428,7 @@ fn Broker.acknowledge(edit self, edit tx: Tx, client: Name, channel: Name, numbe
 }
 
 // Counts the time since the last call, and tells everyone of the channels that it makes overdue.
+// Their officers then wait for a break.
 pub fn Broker.run_clocks(edit self, edit tx: Tx) {
   now = Clock.monotonic()
   var ran_out = List<(MonotonicTime, Name)>()
@@ -433,16 +439,19 @@ pub fn Broker.run_clocks(edit self, edit tx: Tx) {
 
   if ran_out.is_empty() { return }
   ran_out.sort_by(((at, _)) => at)
-  var text = ""
+  var text = "", newly_waiting = List<Name>()
   for (_, channel) in ran_out {
     open = @alarms.at(channel)
     :overdue(officer) = open.clock else panic("the clock of {channel} has just run out")
     line = overdue_line(channel, open.first_open, officer)
     text.add("{line}\n")
     tx.log_after_commit("announced {line}")
+    if not @awaiting_relief.has(officer) { newly_waiting.push(officer) }
+    @awaiting_relief.push_back(officer)
   }
 
   @outboxes.tell_everyone(edit tx, Lines.plain(text))
+  @relieve(edit tx, copy @roster.value, newly_waiting)
   @drop_slow_clients(edit tx)
 }
 
@@ -482,7 +491,7 @@ fn Broker.relieve(edit self, edit tx: Tx, take roster: Roster, officers: [Name])
 
   @adopt(edit tx, roster)
   for officer in relieved {
-    @awaiting_relief.remove(officer)
+    @forget_break(officer)
     @outboxes.tell(edit tx, officer, Lines.plain("relieved\n"))
   }
 }
@@ -496,8 +505,19 @@ fn Broker.end_duty(edit self, edit tx: Tx, client: Name) {
   if not @roster.is_on_duty(client) { return }
   var roster = copy @roster.value
   roster.end_duty(client)
-  @awaiting_relief.remove(client)
+  @forget_break(client)
   @adopt(edit tx, roster)
+}
+
+fn Broker.forget_break(edit self, officer: Name) {
+  @awaiting_relief.remove(officer)
+  @asked_for_break.remove(officer)
+}
+
+// An officer stops waiting for a break once they have neither a request nor an overdue channel.
+fn Broker.review_break(edit self, officer: Name) {
+  is_overdue = @alarms.any((_, open) => open.clock is :overdue(one) and one == officer)
+  if not is_overdue and not @asked_for_break.has(officer) { @awaiting_relief.remove(officer) }
 }
 
 // The only way that the roster changes. Everyone is told of each channel that changes hands, along
@@ -517,10 +537,13 @@ fn Broker.adopt(edit self, edit tx: Tx, take roster: Roster) {
 
 fn Broker.hand_over_alarms(edit self, edit tx: Tx, notice: Notice) {
   edit open = @alarms.get_to_edit(notice.channel) else return
+  was_overdue = open.clock is :overdue(_)
   open.restart_clock(notice.taker)
   if notice.taker is some(officer) and open.open_count() > 0 {
     @outboxes.tell(edit tx, officer, open.show(notice.channel))
   }
+
+  if was_overdue and notice.giver is some(officer) { @review_break(officer) }
 }
 
 fn Broker.changes_to(self, roster: Roster) -> List<Notice> {

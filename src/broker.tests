@@ -26,6 +26,7 @@ type Action =
   | open(Place)
   | ack(Place, Number)
   | reconnect
+  | wait_a_second
 
 table need(place: Place) -> Str {
   :north or :south => "gas"
@@ -44,11 +45,13 @@ data Shift { limit: Int, skills: Skills }
 
 data Model {
   shifts: Map<Person, Shift> = Map(),
-  wants_break: List<Person> = [],
+  wants_break: List<Person> = [],  // Whether they asked or are overdue.
+  asked: Set<Person> = Set(),
   listening: Set<(Person, Place)> = Set(),
   watchers: Map<Place, Person> = Map(),  // As announced.
   posts: List<Place> = [],
   open: List<Alarm> = [],
+  clocks: Map<Place, Duration> = Map(),  // Those that aren't at zero.
 }
 
 fn Model.next_number(self, place: Place) -> Int { @posts.count(one => one == place) + 1 }
@@ -59,7 +62,34 @@ fn Model.open_lines(self, place: Place) -> List<Text> {
 
 fn Model.take_off_duty(edit self, person: Person) {
   @shifts.swap_remove(person)
+  @asked.swap_remove(person)
   @wants_break.retain(other => other != person)
+}
+
+// The line that's shown while the channel is overdue.
+fn Model.overdue(self, place: Place) -> Text? {
+  if try @clocks.get(place) < try ack_time(place) { return none }
+  oldest = try @open.first_where(alarm => alarm.place == place)
+  "overdue {place.name} {oldest.number} {(try @watchers.get(place)).name}"
+}
+
+fn Model.end_needless_waits(edit self) {
+  late = @watchers.filter_map((place, person) => @overdue(place).map(_ => person))
+  @wants_break = @wants_break.filter(person => @asked.has(person) or late.has(person))
+}
+
+// Returns the lines that everyone is sent.
+fn Model.wait_a_second(edit self) -> List<Text> {
+  var lines = List<Text>()
+  for place in Place.all {
+    officer = @watchers.get(place) else continue
+    if @open_lines(place).is_empty() or @overdue(place) is not none { continue }
+    @clocks.get_or_insert(place, 0s) += 1s
+    lines.push(@overdue(place) else continue)
+    @wants_break.push_unique(officer)
+  }
+
+  lines
 }
 
 // Whether these officers could cover all these channels between them.
@@ -162,6 +192,7 @@ fn Model.hear(edit self, line: Str, gone: Person?) {
   place = Place.from_name(words[1]) else panic("no channel in {line}")
   expect words[2].to_int() == @next_number(place)
   before = @watchers.swap_remove(place)
+  @clocks.swap_remove(place)
   match words {
     ["covered", _, _, taker] => {
       expect before is none
@@ -186,15 +217,25 @@ fn Broker.say(edit self, person: Person, line: Str) {
   @run(edit tx, Name(person.name), command.parse(line))
 }
 
+fn Broker.wait_a_second(edit self) {
+  var tx = Tx.for_test()
+  for _ in 0..20 {
+    _ = tasks.sleep(50ms)
+    @run_clocks(edit tx)
+  }
+}
+
 // Has the person connect, and checks that they're shown what everyone else has been told.
 fn Broker.greet(edit self, person: Person, model: Model) {
   var tx = Tx.for_test()
   expect @connect(edit tx, Name(person.name))
-  expect @drain(person)
-    == Place.all.map(place => match model.watchers.get(place) {
-      some(watcher) => "covered {place.name} {model.next_number(place)} {watcher.name}"
-      none => "uncovered {place.name} {model.next_number(place)}"
-    })[..] + ["ok hello"]
+  expect @drain(person) == Place.all.flat_map(place => model.board(place))[..] + ["ok hello"]
+}
+
+fn Model.board(self, place: Place) -> List<Text> {
+  watcher = @watchers.get(place) else return ["uncovered {place.name} {@next_number(place)}"]
+  covered = "covered {place.name} {@next_number(place)} {watcher.name}"
+  [covered, @overdue(place) else return [covered]]
 }
 
 fn Model.refusal_of_ack(self, person: Person, place: Place, number: Int) -> Refusal? {
@@ -215,12 +256,15 @@ fn Model.follow_alarms(edit self, person: Person, action: Action) -> List<(Perso
     }
     :open(place) => @open_lines(place).map(line => (person, line))
     :ack(place, number) if @refusal_of_ack(person, place, number) is none => {
+      was_overdue = @overdue(place) is not none
       count = @open.size
       @open.retain(alarm => alarm.place != place or alarm.number > number)
       if @open.size == count { return [] }
-      readers = Person.all.filter(reader => @listening.has((reader, place)))
+      @clocks.swap_remove(place)
+      readers = Person.all.filter(reader => was_overdue or @listening.has((reader, place)))
       readers.map(reader => (reader, "acked {place.name} {number} {person.name}"))
     }
+    :wait_a_second => @wait_a_second().flat_map(line => Person.all.map(reader => (reader, line)))
     else => []
   }
 }
@@ -248,11 +292,12 @@ fn act(edit state: Broker, edit model: Model, person: Person, action: Action) {
     }
     :take_break => {
       state.say(person, "break")
+      model.asked.add(person)
       model.wants_break.push_unique(person)
     }
     :stay => {
       state.say(person, "stay")
-      model.wants_break.retain(other => other != person)
+      model.asked.swap_remove(person)
     }
     :listen(place) => {
       state.say(person, "listen {place.name}")
@@ -272,6 +317,7 @@ fn act(edit state: Broker, edit model: Model, person: Person, action: Action) {
       state.say(person, "ack {place.name} {number}") catch refusal { refused = refusal }
       expect refused == model.refusal_of_ack(person, place, number)
     }
+    :wait_a_second => state.wait_a_second()
     :reconnect => {
       var tx = Tx.for_test()
       state.disconnect(edit tx, Name(person.name))
@@ -309,6 +355,7 @@ fn check_steps(steps: [(Person, Action)]) {
   for (person, action) in steps {
     act(edit state, edit model, person, action)
     due = model.follow_alarms(person, action)
+    model.end_needless_waits()
     gone: Person? = if action is :reconnect { person } else { none }
     fair = model.fair_outcomes()
     before = copy model.watchers
@@ -337,6 +384,7 @@ fn check_steps(steps: [(Person, Action)]) {
     }
 
     if action is :post(place) { model.posts.push(place) }
+    model.end_needless_waits()
     if gone is not none { state.greet(person, model) }
     model.check_coverage()
     expect fair.has(Outcome { shifts: model.shifts, watchers: model.watchers })
@@ -345,11 +393,18 @@ fn check_steps(steps: [(Person, Action)]) {
 
 test "the rules hold after any commands" (steps: List<(Person, Action)>) { check_steps(steps) }
 
-// Random steps seldom get this far: every channel has an officer, and two messages.
-test "they hold too when alarms are open from the start" (steps: [(Person, Action); 40]) {
+// Random steps seldom get this far: every channel has an officer and two messages, and time passes
+// after about every other step.
+test "they hold too when alarms are open from the start" (steps: [(Person, Action, Bool); 40]) {
   duties: List<(Person, Action)> = [(:ann, :duty(2, :gas_fire)), (:bob, :duty(2, :fire_shaft))]
   posts = Place.all.map(place => (Person.dan, Action.post(place)))
-  check_steps(duties[..] + posts[..] + posts[..] + steps[..])
+  later = steps.flat_map(((person, action, waits)) => {
+    var some_steps: List<(Person, Action)> = [(person, action)]
+    if waits { some_steps.push((person, :wait_a_second)) }
+    some_steps
+  })
+
+  check_steps(duties[..] + posts[..] + posts[..] + later[..])
 }
 
 // Leaves the person's outbox with room for just one more message or notice.
@@ -358,12 +413,14 @@ fn Broker.fall_behind(edit self, person: Person) {
   for _ in 0..4999 { @say(person, "ping") }
 }
 
-type LastStraw = reply | refusal | announcement | disconnect | hang_up
+type LastStraw = reply | refusal | announcement | disconnect | hang_up | acked | overdue
 
 test "whatever fills an officer's outbox takes them off duty in the same change" {
   var state = full_room(), tx = Tx.for_test()
   state.say(:ann, "duty 1 fire")
   state.say(:bob, "duty 1 shaft")
+  state.say(:ann, "listen hoist")
+  state.say(:cat, "post hoist stuck")
   state.fall_behind(:ann)
   expect state.roster.is_on_duty("ann")
 
@@ -373,6 +430,8 @@ test "whatever fills an officer's outbox takes them off duty in the same change"
     :announcement => state.say(:cat, "duty 1 gas")
     :disconnect => state.disconnect(edit tx, "bob")
     :hang_up => { expect state.hang_up(edit tx, "bob") }
+    :acked => state.say(:bob, "ack hoist 1")
+    :overdue => for _ in 0..3 { state.wait_a_second() }
   }
 
   expect state.drain(:dan).last() is some(line) and line.starts_with("uncovered belt ")

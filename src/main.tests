@@ -1127,3 +1127,70 @@ test "a pause of the broker uses up at most half of the time that's left" with s
     expect since.was_logged("overdue hoist 1 ann")
   })
 }
+
+test "an overdue officer is relieved, but the last one stays responsible" with scenarios {
+  with_alarms(() => {
+    staff([("ann", "1 shaft"), ("bob", "1 shaft")])
+    expect_after(4s, "overdue hoist 1 bob", () => {
+      expect_after(2s, "handover hoist 3 ann bob", () => {
+        _ = send("s", "post hoist a\n")
+        wait(1s)
+        _ = send("s", "post hoist b\n")
+        _ = receive("ann")
+      })
+
+      news = "overdue hoist 1 ann\nhandover hoist 3 ann bob\n"
+      expect receive("s") == news and receive("ann") == "{news}relieved\n"
+      expect receive("bob") == "{news}open hoist 1 ann s a\nopen hoist 2 ann s b\n"
+    })
+
+    wait(10s)
+    for client in ["s", "ann", "bob"] { expect receive(client) == "overdue hoist 1 bob\n" }
+    expect send("cal", "hello cal\n")
+      .ends_with("covered hoist 3 bob\noverdue hoist 1 bob\nok hello\n")
+  })
+}
+
+test "an overdue officer waits for a break until they ack, unless they've asked too"
+    with scenarios {
+  with_alarms(() => {
+    let_hoist_go_overdue()
+    relief = "handover hoist 3 ann bob\n"
+    (lines, shown) = each(
+      ("stay\n", "{relief}open hoist 1 ann s a\nopen hoist 2 ann s b\n"),
+      ("ack hoist 2\n", Text("")),
+      ("break\nack hoist 2\n", Text(relief)),
+      ("break\nstay\nack hoist 2\n", Text("")),
+    )
+    expect send("ann", lines).count("ok ") == lines.count("\n")
+    connect("bob")
+    expect send("bob", "duty 1 shaft\n") == "{shown}ok duty 1\n"
+    expect receive("ann") == if shown.is_empty() { "" } else { "{relief}relieved\n" }
+  })
+}
+
+test "an officer stops waiting when a chain takes their overdue channel" with scenarios {
+  with_alarms(() => {
+    staff([("ann", "1 fire shaft")])
+    _ = send("s", "post fire a\n")
+    wait(61s)
+    expect receive("ann").ends_with("overdue fire 1 ann\n")
+    staff([("bob", "1 fire"), ("cal", "1 shaft")])
+    expect receive("ann") == "handover fire 2 ann bob\ncovered hoist 1 ann\n"
+  })
+}
+
+test "of two overdue officers, the first whose time ran out gets the one relief" with scenarios {
+  with_alarms(() => {
+    staff([("dee", "1 gas"), ("ann", "1 fire"), ("eve", "1 gas")])
+    is_relief_there = each(true, false)
+    if is_relief_there { staff([("bob", "1 gas fire")]) }
+    sensor = SlowClient()
+    sensor.write("hello sensor\npost fire a\n")
+    wait(each(2ms, 5s))
+    sensor.write("post gas-north b\n")
+    wait(61s)
+    if not is_relief_there { staff([("bob", "1 gas fire")]) }
+    expect receive("ann").contains("relieved") and not receive("dee").contains("relieved")
+  })
+}
