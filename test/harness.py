@@ -2,11 +2,13 @@
 import asyncio
 import contextlib
 import os
+import socket
 import subprocess
 import time
 
 PORT = int(os.environ["PORT"])
 CHANNELS = 500
+MBIT = 125_000  # In bytes a second.
 
 
 class Client(asyncio.Protocol):
@@ -41,6 +43,10 @@ class Client(asyncio.Protocol):
         self.read_to = end + 1
         return lines
 
+    def forget_what_was_read(self):
+        del self.received[: self.read_to]
+        self.read_to = 0
+
     async def ask(self, line):
         self.transport.write(f"{line}\n".encode())
         return await self.read_through(f"ok {line.split()[0]}")
@@ -52,6 +58,34 @@ async def connect(name, *commands):
     client.transport = transport
     for line in [f"hello {name}", *commands]:
         await client.ask(line)
+    return client
+
+
+async def on_link(name, speed, *commands):
+    """Connects a client who pings twice a second, and reads this many bytes a second."""
+    client = await connect(name, *commands)
+    client.transport.pause_reading()
+    link = socket.fromfd(
+        client.transport.get_extra_info("socket").fileno(), socket.AF_INET, socket.SOCK_STREAM
+    )
+    link.setblocking(False)
+
+    async def ping():
+        while not client.transport.is_closing():
+            client.transport.write(b"ping\n")
+            await asyncio.sleep(0.5)
+
+    async def read():
+        due = time.monotonic()
+        with link:
+            while speed and (data := await asyncio.get_running_loop().sock_recv(link, 16_384)):
+                client.data_received(data)
+                due = max(due, time.monotonic() - 0.05) + len(data) / speed
+                await asyncio.sleep(due - time.monotonic())
+        if speed:
+            client.connection_lost(None)
+
+    client.tasks = [asyncio.create_task(ping()), asyncio.create_task(read())]
     return client
 
 

@@ -5,39 +5,10 @@ import resource
 import socket
 import time
 
-from harness import PORT, broker, connect, timed
+from harness import MBIT, PORT, broker, connect, on_link, timed
 
 CLIENTS = 2000
 MINE = "gas-north gas\ngas-south gas\nfire fire\nhoist shaft\n"
-MBIT = 125_000  # In bytes a second.
-
-
-async def on_link(name, speed, *commands):
-    """Connects a client who pings twice a second, and reads this many bytes a second."""
-    client = await connect(name, *commands)
-    client.transport.pause_reading()
-    link = socket.fromfd(
-        client.transport.get_extra_info("socket").fileno(), socket.AF_INET, socket.SOCK_STREAM
-    )
-    link.setblocking(False)
-
-    async def ping():
-        while not client.transport.is_closing():
-            client.transport.write(b"ping\n")
-            await asyncio.sleep(0.5)
-
-    async def read():
-        due = time.monotonic()
-        with link:
-            while speed and (data := await asyncio.get_running_loop().sock_recv(link, 16_384)):
-                client.data_received(data)
-                due = max(due, time.monotonic() - 0.05) + len(data) / speed
-                await asyncio.sleep(due - time.monotonic())
-        if speed:
-            client.connection_lost(None)
-
-    client.tasks = [asyncio.create_task(ping()), asyncio.create_task(read())]
-    return client
 
 
 def posts(count, size):

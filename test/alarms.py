@@ -1,0 +1,70 @@
+#!/usr/bin/env python3
+"""Has officers take over and acknowledge many alarms, with the kernel's own buffers."""
+import asyncio
+import resource
+import signal
+import time
+
+from harness import CHANNELS, MBIT, broker, connect, on_link, timed
+
+CLIENTS = 2000
+USUAL = "gas-north gas 60s\ngas-south gas\nfire fire 60s\nhoist shaft 2s\n"
+
+
+def gas_channels(count, ack_time):
+    return "".join(f"c{n} gas {ack_time}\n" for n in range(count))
+
+
+async def write_posts(sender, channel, count=1000):
+    client = await connect(sender)
+    client.transport.write(f"post {channel} {'x' * 1000}\n".encode() * count + b"quit\n")
+    await client.read_through("ok quit")
+
+
+async def take_over(count, speed):
+    """An officer takes over channels that have 1,000 of the largest alarms each."""
+    for n in range(count):
+        await write_posts("s", f"c{n}")
+    ann = await on_link("ann", speed)
+    ann.transport.write(f"duty {count} gas\n".encode())
+    await ann.read_through(f"covered c{count - 1} 1001 ann")
+    for n in range(count):
+        lines = await ann.read_through(f"open c{n} 1000 ")
+        assert lines == [f"open c{n} {number} - s {'x' * 1000}" for number in range(1, 1001)]
+        ann.forget_what_was_read()
+    assert await ann.read_through("ok duty") == [f"ok duty {count}"]
+    await ann.ask("stay")  # Only an officer on duty gets an ok.
+
+
+async def long_takeover(_process):
+    await take_over(20, 100 * MBIT)
+
+
+async def acks_in_a_storm(_process):
+    """An officer who keeps acknowledging what she has read is never overdue."""
+    ann = await on_link("ann", 10 * MBIT, "duty 1 shaft")
+    senders = asyncio.gather(*(write_posts(f"s{n}", "hoist") for n in range(20)))
+    latest = 0
+    while latest < 20_000:
+        await asyncio.sleep(0.1)
+        assert not ann.is_closed
+        at = ann.received.rfind(b"message hoist ", 0, ann.received.rfind(b"\n"))
+        if at >= 0:
+            latest = int(ann.received[at : at + 30].split()[2])
+            ann.transport.write(f"ack hoist {latest}\n".encode())
+
+    await senders
+    lines = await ann.ask("open hoist")
+    numbers = [int(line.split()[2]) for line in lines if line.startswith("message hoist")]
+    assert numbers == list(range(1, 20_001)) and lines[-1] == "ok open hoist 0"
+    assert not any(line.startswith(("overdue", "error")) for line in lines)
+
+
+_, most_files = resource.getrlimit(resource.RLIMIT_NOFILE)
+resource.setrlimit(resource.RLIMIT_NOFILE, (min(most_files, 4 * CLIENTS), most_files))
+for scene, silence, channels in [
+    (long_takeover, "2s", gas_channels(20, "10m")),
+    (acks_in_a_storm, "2s", USUAL),
+]:
+    with broker(silence, channels) as process, timed(scene.__name__):
+        asyncio.run(asyncio.wait_for(scene(process), 120))
