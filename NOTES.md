@@ -59,6 +59,8 @@
 - An officer's line counts as heard when it arrives within 64 KB of the one being carried out, even
   if it then waits its turn. Anyone else is also heard whenever one of their lines is carried out.
   So an officer sends bulk on another connection, above all in a storm, when their posts may wait.
+- While an officer is being sent a takeover or a storm, their pings and acks are carried out between
+  writes, though the replies come afterward. Any other line waits, and so do those behind it.
 - When waiting posts are about to go on, any new post goes after them, even on another channel. It
   doesn't wait for those that are still held up.
 - An officer who closes even just their sending side, while a post of theirs waits, is off duty at
@@ -79,4 +81,6 @@
   is off duty at once, but keeps its name and its place until then. Nothing but a post that was
   already waiting is carried out after a `quit`, a `bye too-slow` or a command that fails a run-time
   check.
-- A client with 5,000 messages and notices waiting is taken off duty and disconnected.
+- A client with 5,000 messages and notices waiting is taken off duty and disconnected. That limit
+  is higher by one for each `open` line that it's still being sent. Toward this limit and the 200 of
+  a storm, one channel's `missed` and `open` lines count as one, as a `recent`'s do.

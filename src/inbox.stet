@@ -2,7 +2,7 @@
 import rate_limit { Bucket, BucketLimit }
 import tasks
 import server/listener { Connection }
-import ./command { max_line_size }
+import ./command { Command, max_line_size }
 import ./silence { Pulse }
 import ./waitlist { Post }
 
@@ -71,28 +71,31 @@ pub fn Inbox.skip_start_of_line(edit self, edit connection: Connection) {
 // Call this once for each line that's read. Returns whether it's just the end of an overlong one.
 pub fn Inbox.end_line(edit self) -> Bool { replace(edit @is_mid_line, false) }
 
-// Reads the pings that are next in the buffer, as far as the pace allows, and returns how many.
-pub fn Inbox.take_pings(edit self, edit connection: Connection) -> Size {
-  var count: Size = 0
-  while not @is_mid_line and size_of_ping(connection.buffered()) is some(size) {
+// Reads the pings and acks that are next in the buffer, as far as the pace allows.
+pub fn Inbox.take_routine(edit self, edit connection: Connection, most: Int) -> List<Command> {
+  var requests = List<Command>()
+  while requests.size < most and not @is_mid_line {
+    (request, size) = routine_line(connection.buffered()) else break
     if @allowance.try_take(pace, Clock.monotonic()) is :wait(_) { break }
     connection.skip(size)
-    count += 1
+    requests.push(request)
   }
 
   @read_ahead(edit connection, 0s)
-  count
+  requests
 }
 
-// Returns none unless the input starts with a whole ping.
-fn size_of_ping(input: [u8]) -> Size? {
+// Returns the ping or ack that the input starts with, if it's whole, and the size of its line.
+fn routine_line(input: [u8]) -> (Command, Size)? {
   end = try input.find('\n')
   request = command.parse(input[..end]) catch _ { return none }
-  if request is :ping and end <= max_line_size { end + 1 } else { none }
+  if request is :ping | :ack(_, _) and end <= max_line_size { (request, end + 1) } else { none }
 }
 
-expect size_of_ping("ping\r\nping\n") == 6
-expect size_of_ping(each("", "ping", "quit\nping\n", "pong\n", "{"ping".pad_end(4097)}\n")) is none
+expect routine_line("ping\r\nping\n") == (:ping, 6)
+expect routine_line("ack gas 12\nping\n") == (:ack("gas", 12), 11)
+expect routine_line(each("", "ping", "ack gas 1", "quit\nping\n", "pong\n")) is none
+expect routine_line("{"ping".pad_end(4097)}\n") is none
 
 // Waits until the client may send another line.
 pub fn Inbox.keep_pace(edit self, edit connection: Connection) {

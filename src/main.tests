@@ -1194,3 +1194,69 @@ test "of two overdue officers, the first whose time ran out gets the one relief"
     expect receive("ann").contains("relieved") and not receive("dee").contains("relieved")
   })
 }
+
+// Has the client read 200 KB a second for this many ticks of 100 ms, and each time acknowledge the
+// latest of the channel's alarms that it has read. Returns all that it read.
+fn read_and_ack(client: SlowClient, channel: Str, ticks: Size, padding: Size = 0) -> Text {
+  var output = "", line = "ping"
+  for _ in 0..ticks {
+    more = client.tick("{line.pad_end(padding)}\n")
+    output.add(more)
+    for whole in more.cut_last('\n').0.lines() {
+      if whole.words().list() is ["message" | "open", on, number, _, ..] and on == channel {
+        line = "ack {channel} {number}"
+      }
+    }
+  }
+
+  output
+}
+
+test "a storm doesn't leave an officer's acks to pile up" with scenarios {
+  with_alarms(silence: "2s", () => {
+    ann = SlowClient()
+    _ = ann.tick("hello ann\nduty 1 shaft\n")
+    post_burst("sensor", "hoist", 1500)
+
+    // With long lines, what would take an hour's storm takes a few seconds.
+    output = read_and_ack(ann, "hoist", 90, padding: each(0, 4000))
+    expect marked_numbers(output) == List.filled_by(1500, at => at + 1)
+    expect not output.contains("overdue")
+    expect ann.tick("open hoist\n").ends_with("ok open hoist 0\n")
+  })
+}
+
+test "an officer's acks count while she's still reading what she took over" with scenarios {
+  with_alarms(silence: "2s", () => {
+    post_burst("sensor", "hoist", 1000)
+    ann = SlowClient()
+    ann.write("hello ann\nduty 1 shaft\n")
+    output = read_and_ack(ann, "hoist", 60, padding: each(0, 4000))
+    expect output.count("open hoist") == 1000 and not output.contains("overdue")
+    expect output.cut_text("ok duty 1\n").0.count("ok ") == 1
+    expect ann.tick("open hoist\n").ends_with("ok open hoist 0\n")
+  })
+}
+
+test "but an ack waits behind its officer's own waiting post" with scenarios {
+  with_alarms(() => {
+    ann = SlowClient()
+    _ = ann.tick("hello ann\nduty 1 fire\n")
+    post_burst("sensor", "fire", 1500)
+    var output = ann.tick("post fire mine\nack fire 1\n")
+    for _ in 0..85 { output.add(ann.tick("")) }
+    replies = output.lines().filter(line => line.starts_with("ok "))
+    expect replies.map(line => line.words().get(1)) == ["post", "ack"]
+  })
+}
+
+test "an officer who stops reading during a takeover is replaced" with scenarios {
+  with_alarms(silence: "2s", () => {
+    post_burst("sensor", "fire", 1000)
+    ann = SlowClient()
+    _ = ann.tick("hello ann\nduty 1 fire\n")
+    since = checkpoint()
+    for _ in 0..21 { _ = ann.tick("ping\n", reads: 0) }
+    expect since.was_logged("uncovered fire")
+  })
+}

@@ -14,6 +14,8 @@ pub fn output_added_for(client: Name) -> tasks.Notify { output_added.derive_from
 type Outbox {
   waiting: Queue<Lines> = Queue(),
   is_closed: Bool = false,
+  // How many open alarms are waiting or being written. As many more lines may pile up behind them.
+  extra_room: Int = 0,
   history: ProofOnly<List<Meaning>> = proof_only([]),  // Of all that has ever been queued here.
 }
 
@@ -103,7 +105,8 @@ pub fn Outboxes.tell(edit self, edit tx: Tx, client: Name, lines: Lines) {
   if outbox.is_closed { return }
   outbox.waiting.push_back(lines)
   outbox.history = proof_only(outbox.history + [lines.meaning])
-  if outbox.waiting.size() >= max_waiting { @too_slow.add(client) }
+  outbox.extra_room += lines.alarm_count()
+  if outbox.waiting.size() >= max_waiting + outbox.extra_room { @too_slow.add(client) }
   tx.wake_all(output_added_for(client))
 }
 
@@ -179,6 +182,7 @@ pub fn Outboxes.take_output(edit self, client: Name) -> Output {
   edit outbox = @rows.at_to_edit(client)
   var lines = List<Lines>()
   while outbox.waiting.pop_front() is some(next) { lines.push(next) }
+  outbox.extra_room = lines.sum(taken => taken.alarm_count())
   Output { lines, is_last: outbox.is_closed }
 }
 
@@ -190,4 +194,19 @@ test "lines leave in order, and nothing is added after the close" {
   outboxes.tell(edit tx, "ann", Lines.plain("c\n"))
   expect outboxes.take_output("ann").lines.map(lines => Text(lines.part(0))) == ["a\n", "b\n"]
   expect not outboxes.has_output("ann")
+}
+
+test "there's room for one more line behind each open alarm, until those have been written" {
+  var outboxes = Outboxes(), tx = Tx.for_test()
+  outboxes.open("ann")
+  texts = List.filled(300, Frozen.of(Text("open\n")))
+  outboxes.tell(edit tx, "ann", Lines.open_alarms("gas", 1, 300, texts))
+  (takes, room) = each((0, 5299), (1, 5300), (2, 5000))
+  for _ in 0..takes { _ = outboxes.take_output("ann") }
+  for _ in 0..room {
+    expect outboxes.too_slow.is_empty()
+    outboxes.tell(edit tx, "ann", Lines.plain("ok ping\n"))
+  }
+
+  expect outboxes.too_slow.has("ann")
 }

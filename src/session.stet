@@ -5,7 +5,7 @@ import shared_state
 import tasks
 import server/listener { Connection, EndReason }
 import ./broker { Shared, name_freed_for }
-import ./command { Refusal, max_line_size }
+import ./command { Command, Refusal, max_line_size }
 import ./hello
 import ./inbox { Inbox }
 import ./lines { Lines }
@@ -147,7 +147,7 @@ type Turn = heard | no_line | post_waits | finished
 // Sends what's in the outbox, and then waits for a line or for more to send.
 fn take_turn(edit connection: Connection, edit inbox: Inbox, client: Name) -> Turn {
   output = shared_state.change(Shared, (state, tx) => state.take_output(edit tx, client))
-  send_all(edit connection, edit inbox, output.lines)
+  send_all(edit connection, edit inbox, client, output.lines)
   if output.is_last { return :finished }
 
   connection.mark_idle()
@@ -158,9 +158,7 @@ fn take_turn(edit connection: Connection, edit inbox: Inbox, client: Name) -> Tu
   }
 
   // In a storm every turn is long, and one line a turn wouldn't keep up with an officer's pings.
-  if inbox.is_behind() and has_output(client) and is_on_duty(client) {
-    for _ in 0..inbox.take_pings(edit connection) { run_line(client, "ping") }
-  }
+  if inbox.is_behind() and has_output(client) { keep_up(edit connection, edit inbox, client) }
 
   line = connection.read_line_or(
     max_line_size,
@@ -177,12 +175,25 @@ fn take_turn(edit connection: Connection, edit inbox: Inbox, client: Name) -> Tu
   :heard
 }
 
+// Carries out the pings and acks that are next among an officer's lines.
+fn keep_up(
+  edit connection: Connection,
+  edit inbox: Inbox,
+  client: Name,
+  most: Int = Int.max_value(),
+) {
+  if not is_on_duty(client) or is_waiting(client) { return }
+  for request in inbox.take_routine(edit connection, most) { run(client, request) }
+}
+
 // A mistyped command is only refused, since closing the connection would take an officer off duty.
 fn run_line(client: Name, line: [u8]) {
-  {
-    request = command.parse(line)
-    shared_state.change(Shared, (state, tx) => state.run(edit tx, client, request))
-  } catch refusal {
+  request = command.parse(line) catch refusal { return refuse(client, refusal) }
+  run(client, request)
+}
+
+fn run(client: Name, request: Command) {
+  shared_state.change(Shared, (state, tx) => state.run(edit tx, client, request)) catch refusal {
     refuse(client, refusal)
   }
 }
@@ -191,12 +202,18 @@ fn refuse(client: Name, refusal: Refusal) {
   shared_state.change(Shared, (state, tx) => state.refuse(edit tx, client, refusal))
 }
 
-fn send_all(edit connection: Connection, edit inbox: Inbox, all: [Lines]) {
+// Sending a takeover can last for minutes, so an officer's pings and acks go on between the writes.
+// No more of them are answered than lines were sent, so that the replies can't outgrow the outbox.
+fn send_all(edit connection: Connection, edit inbox: Inbox, client: Name, all: [Lines]) {
   var joined = ""
   for lines in all {
     for at in 0..lines.part_count() {
       if joined.size >= write_size {
         send_now(edit connection, edit inbox, joined)
+        if inbox.is_behind() {
+          keep_up(edit connection, edit inbox, client, joined.count("\n"))
+        }
+
         joined.clear()
       }
 
