@@ -16,9 +16,10 @@ import ./waitlist { Post, Turn, Waitlist, passing_limit }
 
 pub shared port Shared = SharedState<Broker>
 
-const name_freed = tasks.Notify.new()
+const name_changed = tasks.Notify.new()
 
-pub fn name_freed_for(client: Name) -> tasks.Notify { name_freed.derive_from_text(client) }
+// Woken when the name is freed, and when a post under it starts or stops waiting.
+pub fn name_changed_for(client: Name) -> tasks.Notify { name_changed.derive_from_text(client) }
 
 // What's Frozen isn't copied by a change that leaves it alone.
 pub type Broker {
@@ -156,7 +157,7 @@ pub fn Broker.disconnect(edit self, edit tx: Tx, client: Name) {
   claim not @roster.is_on_duty(client)
 
   @outboxes.remove(client)
-  tx.wake_all(name_freed_for(client))
+  tx.wake_all(name_changed_for(client))
   for channel in @feeds.keys_where((_, feed) => feed.listeners.has(client)) {
     @feeds.at_to_edit(channel).unlisten(client)
   }
@@ -205,7 +206,7 @@ pub fn Broker.release(edit self, edit tx: Tx, sender: Name) -> Bool {
   post = copy @waitlist.posts.at(sender)
   if @must_wait(sender, post.channel) { return false }
   @waitlist.remove(sender)
-  tx.wake_all(name_freed_for(sender))
+  tx.wake_all(name_changed_for(sender))
   @post_and_reply(edit tx, sender, post)
   true
 }
@@ -214,7 +215,7 @@ pub fn Broker.release(edit self, edit tx: Tx, sender: Name) -> Bool {
 pub fn Broker.abandon(edit self, edit tx: Tx, sender: Name) {
   @waitlist.remove(sender)
   @waitlist.ask_for_round(edit tx)
-  tx.wake_all(name_freed_for(sender))
+  tx.wake_all(name_changed_for(sender))
   _ = @hang_up(edit tx, sender)
 }
 
@@ -315,6 +316,7 @@ fn Broker.offer(edit self, edit tx: Tx, sender: Name, post: Post) fails Refusal 
   if not @feeds.has(post.channel) { fail Refusal.no_such_channel }
   if @waitlist.is_due or @must_wait(sender, post.channel) {
     @waitlist.add(sender, post)
+    tx.wake_all(name_changed_for(sender))
   } else {
     @post_and_reply(edit tx, sender, post)
   }

@@ -831,11 +831,50 @@ test "a waiting post outlasts its connection, and keeps its sender's name" with 
       sensor = SlowClient()
       _ = sensor.tick("hello sensor\n{texts.map(text => "post belt {text}\n").join("")}")
       sensor.end(is_reset: each(true, false))
-      expect send_hello("again", "hello sensor\npost belt late\n") == "error name-taken\n"
+      expect send_hello("again", "hello sensor\npost belt late\n") == ""
     })
 
-    expect heard == texts
-    connect("sensor")
+    expect heard == texts + ["late"]
+    expect receive("again").contains("ok hello\nok post belt ")
+  })
+}
+
+test "behind a stuck officer, a sensor that connects for each alarm loses none" with scenarios {
+  with_broker(silence: "10s", () => {
+    (ann, bob) = (SlowClient(), SlowClient())
+    _ = ann.tick("hello ann\nduty 2 gas\n")
+    _ = bob.tick("hello bob\nduty 2 gas\n")
+    post_burst("burst", "north", 600)
+
+    var output = ""
+    for at in 1..=30 {
+      if at <= 20 { SlowClient().write("hello sensor\npost south {at}\n") }
+      ann.write("ping\n")
+      output.add(bob.tick("ping\n", reads: 100_000))
+      wait(400ms)
+    }
+
+    expect texts_in(output).filter(text => text.size < 1000) == List.filled_by(20, at => "{at + 1}")
+  })
+}
+
+test "a hello's 2 s stand still while a post under its name waits, and then go on" with scenarios {
+  with_broker(() => {
+    staff([("ann", "1 fire")])
+    post_burst("burst", "belt", 600)
+    connect("desk")
+    hellos = [SlowClient(), SlowClient()]
+    for one in hellos { one.write("hello desk\n") }
+    wait(1200ms)
+    _ = write_bytes("desk", "post belt a\n", 0s)
+    wait(30s)
+
+    close("ann")
+    start = Clock.monotonic()
+    for one in hellos {
+      expect one.read() == "error name-taken\n"
+      expect 650ms < Clock.monotonic() - start <= 810ms
+    }
   })
 }
 
@@ -873,16 +912,18 @@ test "an officer who closes while their own post waits is replaced at once" with
   })
 }
 
-test "a shutdown tells a sender whose post waits" with scenarios {
+test "a shutdown tells a sender whose post waits, and a hello behind it" with scenarios {
   with_broker(() => {
     staff([("ann", "1 fire")])
     post_burst("burst", "belt", 500)
     connect("desk")
     expect send("desk", "post belt a\n") == ""
+    expect send_hello("again", "hello desk\n") == ""
     since = checkpoint()
     send_sigterm()
     expect since.exit_codes() == [0]
     expect receive("desk").ends_with("bye shutdown\n")
+    expect receive("again").ends_with("bye shutdown\n")
   })
 }
 

@@ -4,7 +4,7 @@ import net
 import shared_state
 import tasks
 import server/listener { Connection, EndReason }
-import ./broker { Shared, name_freed_for }
+import ./broker { Shared, name_changed_for }
 import ./command { Command, Refusal, max_line_size }
 import ./hello
 import ./inbox { Inbox }
@@ -63,7 +63,10 @@ pub fn serve(edit connection: Connection, max_silence: Duration) {
   // A bad first line closes the connection, since the client may be speaking some other protocol.
   client = command.parse_hello(connection.read_line(max_line_size))
     else return connection.send("error {Refusal.bad_command.code}\n")
-  if not hello.take_name(client) { return connection.send("error {Refusal.name_taken.code}\n") }
+  if not hello.take_name(client) {
+    if tasks.is_canceled() { fail EndReason.draining }
+    return connection.send("error {Refusal.name_taken.code}\n")
+  }
 
   member = Member { client }
 
@@ -139,7 +142,7 @@ fn post_leftovers(connection: Connection, edit inbox: Inbox, client: Name, reaso
 
 // Returns false if the broker is shutting down.
 fn wait_until_posted(client: Name) -> Bool {
-  name_freed_for(client).wait_until(forever, () => not is_waiting(client))
+  name_changed_for(client).wait_until(forever, () => not is_waiting(client))
 }
 
 type Turn = heard | no_line | post_waits | finished

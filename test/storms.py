@@ -102,6 +102,40 @@ async def stuck_officer():
     assert news == [f"handover gas-north {given + 1} ann bob", "handover gas-south 1 ann bob"]
 
 
+async def sensor_behind_a_stuck_officer():
+    """Its hellos outwait the officer, so a sensor that connects for each alarm loses none."""
+    await on_link("ann", 0, "duty 2 gas")
+    bob = await on_link("bob", 1000 * MBIT, "duty 2 gas")
+    senders = await storm()
+    await asyncio.sleep(1)
+    for n in range(1, 21):
+        with socket.create_connection(("127.0.0.1", PORT)) as connection:
+            connection.sendall(f"hello sensor\npost gas-south {n}\n".encode())
+        await asyncio.sleep(0.5)
+    lines = await bob.read_through("message gas-south 20 ")
+    assert [line for line in lines if line.startswith("message gas-south")] == [
+        f"message gas-south {n} responsible sensor {n}" for n in range(1, 21)
+    ]
+    await senders
+
+
+async def long_line_of_hellos():
+    """Many hellos wait for one name, and then all go on amid a storm, within their 2 s."""
+    ann = await connect("ann", "duty 2 gas")
+    ann.transport.pause_reading()
+    bob = await on_link("bob", 100 * MBIT, "duty 2 gas")
+    senders = await storm()
+    await asyncio.sleep(1)
+    count = 1000
+    for n in range(count):
+        with socket.create_connection(("127.0.0.1", PORT)) as connection:
+            connection.sendall(f"hello sensor\npost gas-south {n}\n".encode())
+    await asyncio.sleep(2.5)
+    ann.transport.abort()
+    await bob.read_through(f"message gas-south {count} ")
+    await senders
+
+
 async def stuck_listener():
     """A listener who is off duty doesn't hold up the storm for their --silence, and is dropped."""
     ann = await on_link("ann", 1000 * MBIT, "duty 2 gas")
@@ -141,6 +175,8 @@ for scene, silence in [
     (slow_officer, "2s"),
     (senders_who_have_gone, "10s"),
     (stuck_officer, "2s"),
+    (sensor_behind_a_stuck_officer, "10s"),
+    (long_line_of_hellos, "10m"),
     (stuck_listener, "10m"),
     (everyone_waits, "10m"),
 ]:
