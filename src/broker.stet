@@ -222,6 +222,9 @@ pub fn Broker.abandon(edit self, edit tx: Tx, sender: Name) {
 // Carries out a command. Its one reply follows whatever else it makes the broker send. A post may
 // be left waiting, and the client's next command then has to wait too.
 pub fn Broker.run(edit self, edit tx: Tx, client: Name, command: Command) fails Refusal {
+  // Nothing is carried out for a client who has been told goodbye.
+  claim if not (old @outboxes).is_open(client) { identical(self, old self) }
+
   if not @outboxes.is_open(client) { return }
 
   reply = match command {

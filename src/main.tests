@@ -912,6 +912,31 @@ test "an officer who closes while their own post waits is replaced at once" with
   })
 }
 
+test "a waiting post is delivered after `bye too-slow`, but nothing behind it is" with scenarios {
+  set_time_limit(120s)
+  with_broker(() => {
+    staff([("ann", "1 gas")])
+    post_burst("burst", "north", 600)
+    desk = SlowClient()
+    _ = desk.tick("hello desk\nlisten belt\npost north a\npost south b\nduty 1 fire\n")
+    connect("sensor")
+    for _ in 0..14 { _ = flood("sensor", 500) }
+
+    // It may read its goodbye, or have its connection break first.
+    if each(true, false) {
+      var output = desk.read()
+      while not output.ends_with("bye too-slow\n") { output.add(desk.read(1 << 20)) }
+    } else {
+      desk.end(is_reset: true)
+    }
+
+    close("ann")
+    wait(5s)
+    expect send("cat", "hello cat\n")
+      == "uncovered north 602\nuncovered south 1\nuncovered belt 7001\nok hello\n"
+  })
+}
+
 test "a shutdown tells a sender whose post waits, and a hello behind it" with scenarios {
   with_broker(() => {
     staff([("ann", "1 fire")])
