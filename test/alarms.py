@@ -40,6 +40,55 @@ async def long_takeover(_process):
     await take_over(20, 100 * MBIT)
 
 
+async def largest_takeover(process):
+    """It's far more than a connection may hold in memory, and it doesn't hold up other clients."""
+    desk = await connect("desk")
+    waits = []
+
+    async def keep_asking():
+        while True:
+            start = time.monotonic()
+            await desk.ask("ping")
+            waits.append(time.monotonic() - start)
+            await asyncio.sleep(0.02)
+
+    asking = asyncio.create_task(keep_asking())
+    await take_over(CHANNELS, 10_000 * MBIT)
+    asking.cancel()
+    with open(f"/proc/{process.pid}/status") as file:
+        peak = next(line.split()[1] for line in file if line.startswith("VmHWM"))
+    print(f"the longest wait was {max(waits):.2f} s, and the broker took {int(peak) >> 10} MB")
+    assert max(waits) < 2
+
+
+async def everything_goes_overdue(_process):
+    """In a full house, every channel's officer is overdue at about one time, and is relieved."""
+    officers = [await connect(f"o{n}", "duty 1 gas") for n in range(CLIENTS - 1)]
+    sensor = await connect("sensor")
+    start = time.monotonic()
+    sensor.transport.write("".join(f"post c{n} leak\n" for n in range(CHANNELS)).encode())
+    await sensor.read_through(f"ok post c{CHANNELS - 1} ")
+    posted = time.monotonic()
+    await sensor.read_through("overdue c0 1 o0")
+    assert time.monotonic() - start >= 3
+    await sensor.read_through(f"overdue c{CHANNELS - 1} 1 ")
+    print(f"the last was announced {time.monotonic() - posted - 3:.2f} s after its time")
+    for one in officers[:CHANNELS]:
+        await one.read_through("relieved")
+
+
+async def paused(process):
+    """An ack that's sent during a pause of the broker is in time, and the clock then goes on."""
+    ann = await connect("ann", "duty 1 shaft", "post hoist a", "post hoist b")
+    process.send_signal(signal.SIGSTOP)
+    await asyncio.sleep(3)
+    ann.transport.write(b"ack hoist 1\n")
+    start = time.monotonic()
+    process.send_signal(signal.SIGCONT)
+    assert await ann.read_through("overdue") == ["ok ack hoist 1", "overdue hoist 2 ann"]
+    assert 2 <= time.monotonic() - start < 2.5
+
+
 async def acks_in_a_storm(_process):
     """An officer who keeps acknowledging what she has read is never overdue."""
     ann = await on_link("ann", 10 * MBIT, "duty 1 shaft")
@@ -64,6 +113,9 @@ _, most_files = resource.getrlimit(resource.RLIMIT_NOFILE)
 resource.setrlimit(resource.RLIMIT_NOFILE, (min(most_files, 4 * CLIENTS), most_files))
 for scene, silence, channels in [
     (long_takeover, "2s", gas_channels(20, "10m")),
+    (largest_takeover, "10s", gas_channels(CHANNELS, "10m")),
+    (everything_goes_overdue, "10m", gas_channels(CHANNELS, "3s")),
+    (paused, "10m", USUAL),
     (acks_in_a_storm, "2s", USUAL),
 ]:
     with broker(silence, channels) as process, timed(scene.__name__):
