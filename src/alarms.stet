@@ -29,6 +29,8 @@ pub fn Alarms.visit_tables(edit self, edit visitor: Visitor) { @texts.visit(edit
 pub fn Alarms.open_count(self) -> Int { @next_number - @first_open }
 
 pub fn Alarms.add(edit self, take line: Text, officer: Name?) {
+  claim @first_open == old @first_open and @next_number == old @next_number + 1
+
   if @texts.size() == max_texts { @texts.pop_front() }
   @texts.push_back(Frozen.of(line))
   @next_number += 1
@@ -38,6 +40,7 @@ pub fn Alarms.add(edit self, take line: Text, officer: Name?) {
 // Returns false if none of them was still open.
 pub fn Alarms.close_through(edit self, number: Int, officer: Name) -> Bool {
   require number < @next_number
+  claim @first_open == max(old @first_open, number + 1) and @next_number == old @next_number
 
   if number < @first_open { return false }
   @first_open = number + 1

@@ -55,6 +55,18 @@ pub type Broker {
     }
   }
 
+  // Every message of a channel that has a time is an alarm.
+  claim every channel: Name {
+    if @alarms.get(channel) is some(open) {
+      @feeds.get(channel) is some(feed) and feed.next_number == open.next_number
+    }
+  }
+
+  // Nothing but an ack closes an alarm. `run` and `acknowledge` say whose, and which alarms.
+  claim every method except [run, acknowledge] {
+    every channel: Name { @first_open(channel) == (old self).first_open(channel) }
+  }
+
   // Whoever has gone, quit or fallen too far behind is off duty by the end of that same change.
   claim every pub method {
     if (old self).is_settled() { @is_settled() }
@@ -64,6 +76,13 @@ spec fn Broker.is_settled(self) -> Bool {
   @outboxes.too_slow.is_empty() and every one: Name {
     if @roster.is_on_duty(one) { @outboxes.is_open(one) }
   }
+}
+
+// The alarms from this number on are open. It's none for a channel that has no time.
+spec fn Broker.first_open(self, channel: Name) -> Int? { @alarms.get(channel)?.first_open }
+
+spec fn Broker.is_responsible(self, channel: Name, client: Name) -> Bool {
+  @feeds.get(channel) is some(feed) and @roster.officer_at(feed.position) == client
 }
 
 // Whether a post to this channel would be sent to this client.
@@ -224,6 +243,15 @@ pub fn Broker.abandon(edit self, edit tx: Tx, sender: Name) {
 pub fn Broker.run(edit self, edit tx: Tx, client: Name, command: Command) fails Refusal {
   // Nothing is carried out for a client who has been told goodbye.
   claim if not (old @outboxes).is_open(client) { identical(self, old self) }
+
+  // Alarms are closed only by their officer's ack, and only up to its number.
+  claim every channel: Name {
+    @first_open(channel) == (old self).first_open(channel)
+      or (command is :ack(on, number)
+        and on == channel
+        and (old self).is_responsible(channel, client)
+        and @first_open(channel) == number + 1)
+  }
 
   if not @outboxes.is_open(client) { return }
 
@@ -413,6 +441,21 @@ fn Broker.officer_of(self, channel: Name) -> Name? { @roster.watcher(@feeds.at(c
 
 fn Broker.acknowledge(edit self, edit tx: Tx, client: Name, channel: Name, number: Int)
     fails Refusal {
+  claim if fails { identical(self, old self) } else { @outboxes.has_same_clients(old @outboxes) }
+  claim succeeds
+    == ((old self).is_responsible(channel, client)
+      and (old @alarms).get(channel) is some(open)
+      and number < open.next_number)
+  claim every one: Name {
+    before = (old self).first_open(one)
+    @first_open(one)
+      == if succeeds and one == channel and before is some(first) {
+        max(first, number + 1)
+      } else {
+        before
+      }
+  }
+
   is_numbered = number < @alarms_of(channel).next_number
   if @officer_of(channel) != client { fail Refusal.not_responsible }
   if not is_numbered { fail Refusal.no_such_message }
@@ -432,9 +475,22 @@ fn Broker.acknowledge(edit self, edit tx: Tx, client: Name, channel: Name, numbe
   }
 }
 
+pub fn Broker.run_clocks(edit self, edit tx: Tx) {
+  @mark_overdue(edit tx)
+  @drop_slow_clients(edit tx)
+}
+
 // Counts the time since the last call, and tells everyone of the channels that it makes overdue.
 // Their officers then wait for a break.
-pub fn Broker.run_clocks(edit self, edit tx: Tx) {
+fn Broker.mark_overdue(edit self, edit tx: Tx) {
+  claim @outboxes.has_same_clients(old @outboxes)
+  claim every one: Name {
+    if @roster.is_on_duty(one) { (old @roster).is_on_duty(one) }
+  }
+
+  // Being overdue never uncovers a channel.
+  claim keeps_covered(@roster.plan, old @roster.plan)
+
   now = Clock.monotonic()
   var ran_out = List<(MonotonicTime, Name)>()
   for channel in @channels.value {
@@ -457,7 +513,6 @@ pub fn Broker.run_clocks(edit self, edit tx: Tx) {
 
   @outboxes.tell_everyone(edit tx, Lines.plain(text))
   @relieve(edit tx, copy @roster.value, newly_waiting)
-  @drop_slow_clients(edit tx)
 }
 
 fn Broker.start_duty(edit self, edit tx: Tx, take duty: Duty) fails Refusal {
