@@ -77,6 +77,8 @@ pub fn Alarms.overdue_number(self) -> Int? {
 }
 
 pub fn Alarms.show(self, channel: Name) -> Lines {
+  claim result.meaning == :open_alarms(channel, @first_open, @next_number - 1)
+
   var texts = List<Frozen<Text>>()
   @texts.each(text => texts.push(text))
   Lines.open_alarms(channel, @first_open, @next_number - 1, texts)

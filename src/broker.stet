@@ -6,7 +6,7 @@ import ./alarms { Alarms }
 import ./channels { Channel, are_distinct }
 import ./command { Command, Refusal }
 import ./feed { Delivery, Feed }
-import ./history { are_marks_true, is_coherent, is_up_to_date }
+import ./history { are_marks_true, is_coherent, is_up_to_date, was_shown }
 import ./lines { Lines, Notice, overdue_line }
 import ./name { Name, names_in }
 import ./outbox { Outboxes, Output, far_behind }
@@ -72,6 +72,11 @@ pub type Broker {
     if (old self).is_settled() { @is_settled() }
   }
 
+  // By then, each officer has also been sent every open alarm of their channels.
+  claim every pub method {
+    if (old self).is_settled() and (old self).are_alarms_shown() { @are_alarms_shown() }
+  }
+
 spec fn Broker.is_settled(self) -> Bool {
   @outboxes.too_slow.is_empty() and every one: Name {
     if @roster.is_on_duty(one) { @outboxes.is_open(one) }
@@ -83,6 +88,23 @@ spec fn Broker.first_open(self, channel: Name) -> Int? { @alarms.get(channel)?.f
 
 spec fn Broker.is_responsible(self, channel: Name, client: Name) -> Bool {
   @feeds.get(channel) is some(feed) and @roster.officer_at(feed.position) == client
+}
+
+// The channel's officer has been sent each of its open alarms, unless they've been told goodbye.
+spec fn Broker.is_shown(self, channel: Name) -> Bool {
+  every one: Name {
+    if @is_responsible(channel, one)
+        and @outboxes.is_open(one)
+        and @alarms.get(channel) is some(open) {
+      every number in open.first_open..open.next_number {
+        was_shown(@outboxes.history(one), channel, number)
+      }
+    }
+  }
+}
+
+spec fn Broker.are_alarms_shown(self) -> Bool {
+  every channel: Name { @is_shown(channel) }
 }
 
 // Whether a post to this channel would be sent to this client.
@@ -117,7 +139,7 @@ spec fn are_indexed(feeds: Table<Name, Feed>, channels: [Name]) -> Bool {
 
 fn Broker.new(channels: [Channel]) -> Broker {
   proved require are_distinct(channels)
-  claim result.is_settled()
+  claim result.is_settled() and result.are_alarms_shown()
 
   var feeds = Table<Name, Feed>(), timed = Table<Name, Alarms>()
   for position, channel in channels {
@@ -145,6 +167,7 @@ fn Broker.new(channels: [Channel]) -> Broker {
 
 fn Broker.visit_tables(edit self, edit visitor: Visitor) {
   claim if (old self).is_settled() { @is_settled() }  // The library calls this between changes.
+  claim if (old self).are_alarms_shown() { @are_alarms_shown() }
 
   @awaiting_relief.visit(edit visitor)
   @asked_for_break.visit(edit visitor)
@@ -317,6 +340,7 @@ pub fn Broker.run(edit self, edit tx: Tx, client: Name, command: Command) fails 
     }
   }
 
+  prove if (old self).are_alarms_shown() { @are_alarms_shown() }
   @outboxes.tell(edit tx, client, Lines.plain("ok {reply}\n"))
   if command is :quit { @outboxes.close(client) }
   @drop_slow_clients(edit tx)
@@ -332,6 +356,7 @@ fn Broker.offer(edit self, edit tx: Tx, sender: Name, post: Post) fails Refusal 
   claim fails == not (old @feeds).has(post.channel)
   claim if fails { identical(self, old self) }
   claim if (old self).is_settled() { @is_settled() }
+  claim if (old self).are_alarms_shown() { @are_alarms_shown() }
 
   // The post is either numbered or kept, and isn't kept without a reason.
   claim if succeeds {
@@ -373,6 +398,7 @@ fn Broker.post_and_reply(edit self, edit tx: Tx, sender: Name, post: Post) {
   proved require @has_room(post.channel, far_behind)
   claim @has_numbered_one(post.channel, old self)
   claim if (old self).is_settled() { @is_settled() }
+  claim if (old self).are_alarms_shown() { @are_alarms_shown() }
 
   reply = @post(edit tx, sender, post.channel, post.text)
   if @outboxes.is_open(sender) { @outboxes.tell(edit tx, sender, Lines.plain("ok {reply}\n")) }
@@ -385,6 +411,7 @@ fn Broker.post(edit self, edit tx: Tx, sender: Name, channel: Name, text: Str) -
   proved require @has_room(channel, far_behind)
   claim @has_numbered_one(channel, old self)
   claim @outboxes.has_same_clients(old @outboxes)
+  claim if (old self).are_alarms_shown() { @are_alarms_shown() }
 
   // The officer and each listener get the message once, under its number, and nobody else gets it.
   // Only the officer's copy is marked.
@@ -442,6 +469,7 @@ fn Broker.officer_of(self, channel: Name) -> Name? { @roster.watcher(@feeds.at(c
 fn Broker.acknowledge(edit self, edit tx: Tx, client: Name, channel: Name, number: Int)
     fails Refusal {
   claim if fails { identical(self, old self) } else { @outboxes.has_same_clients(old @outboxes) }
+  claim if (old self).are_alarms_shown() { @are_alarms_shown() }
   claim succeeds
     == ((old self).is_responsible(channel, client)
       and (old @alarms).get(channel) is some(open)
@@ -470,6 +498,8 @@ fn Broker.acknowledge(edit self, edit tx: Tx, client: Name, channel: Name, numbe
     @review_break(client)
   } else {
     for listener in names_in(@feeds.at(channel).listeners) {
+      invariant if (old self).are_alarms_shown() { @are_alarms_shown() }
+
       @outboxes.tell(edit tx, listener, news)
     }
   }
@@ -487,6 +517,8 @@ fn Broker.mark_overdue(edit self, edit tx: Tx) {
   claim every one: Name {
     if @roster.is_on_duty(one) { (old @roster).is_on_duty(one) }
   }
+
+  claim if (old self).are_alarms_shown() { @are_alarms_shown() }
 
   // Being overdue never uncovers a channel.
   claim keeps_covered(@roster.plan, old @roster.plan)
@@ -522,6 +554,8 @@ fn Broker.start_duty(edit self, edit tx: Tx, take duty: Duty) fails Refusal {
     if @roster.is_on_duty(one) { one == duty.officer or (old @roster).is_on_duty(one) }
   }
 
+  claim if (old self).are_alarms_shown() { @are_alarms_shown() }
+
   var roster = copy @roster.value
   if not roster.start_duty(duty) { fail Refusal.already_on_duty }
 
@@ -536,6 +570,8 @@ fn Broker.relieve(edit self, edit tx: Tx, take roster: Roster, officers: [Name])
   claim every one: Name {
     if @roster.is_on_duty(one) { (old roster).is_on_duty(one) }
   }
+
+  claim if (old self).are_alarms_shown() { @are_alarms_shown() }
 
   // A break never leaves a channel uncovered.
   claim keeps_covered(@roster.plan, (old roster).plan)
@@ -562,6 +598,8 @@ fn Broker.end_duty(edit self, edit tx: Tx, client: Name) {
     @roster.is_on_duty(one) == (one != client and (old @roster).is_on_duty(one))
   }
 
+  claim if (old self).are_alarms_shown() { @are_alarms_shown() }
+
   if not @roster.is_on_duty(client) { return }
   var roster = copy @roster.value
   roster.end_duty(client)
@@ -585,6 +623,7 @@ fn Broker.review_break(edit self, officer: Name) {
 fn Broker.adopt(edit self, edit tx: Tx, take roster: Roster) {
   proved require roster.needs == @roster.needs
   claim identical(@roster.value, roster) and @outboxes.has_same_clients(old @outboxes)
+  claim if (old self).are_alarms_shown() { @are_alarms_shown() }
 
   notices = @changes_to(roster)
   @roster = Frozen.of(roster)
@@ -592,10 +631,28 @@ fn Broker.adopt(edit self, edit tx: Tx, take roster: Roster) {
   if notices.is_empty() { return }
   @outboxes.tell_everyone(edit tx, Lines.news(notices))
   for notice in notices { tx.log_after_commit("announced {notice.line()}") }
-  for notice in notices { @hand_over_alarms(edit tx, notice) }
+  for at, notice in notices {
+    invariant every channel: Name {
+      if (old self).are_alarms_shown() {
+        @is_shown(channel) or any later in notices[at..] { later.channel == channel }
+      }
+    }
+
+    @hand_over_alarms(edit tx, notice)
+  }
 }
 
 fn Broker.hand_over_alarms(edit self, edit tx: Tx, notice: Notice) {
+  claim @outboxes.has_same_clients(old @outboxes)
+  claim every channel: Name {
+    if (old self).is_shown(channel) { @is_shown(channel) }
+  }
+
+  claim if @feeds.get(notice.channel) is some(feed)
+      and notice.taker == @roster.officer_at(feed.position) {
+    @is_shown(notice.channel)
+  }
+
   edit open = @alarms.get_to_edit(notice.channel) else return
   was_overdue = open.clock is :overdue(_)
   open.restart_clock(notice.taker)
@@ -658,6 +715,7 @@ fn Broker.board(self) -> Lines {
 // that may fill more outboxes.
 fn Broker.drop_slow_clients(edit self, edit tx: Tx) {
   claim @outboxes.too_slow.is_empty()
+  claim if (old self).are_alarms_shown() { @are_alarms_shown() }
   claim every one: Name {
     if @roster.is_on_duty(one) {
       (old @roster).is_on_duty(one) and @outboxes.is_open(one) == (old @outboxes).is_open(one)

@@ -40,7 +40,7 @@ spec fn follows(next: Meaning, history: [Meaning], reader: Name) -> Bool {
     // A message is new, and is marked just if the latest notice named its reader.
     :message(channel, number, is_marked) => number >= least_number(history, channel)
       and is_marked == (announced(history, channel) == reader)
-    :other => true
+    :open_alarms(_, _, _) | :other => true
   }
 }
 
@@ -71,4 +71,12 @@ pub spec fn are_marks_true(history: [Meaning], reader: Name, feeds: Table<Name, 
         and is_marked == (feed.officers[number - 1] == reader)
     }
   }
+}
+
+// Whether the reader was sent this alarm: as a message, as an `open` line or in a `missed` line.
+pub spec fn was_shown(history: [Meaning], channel: Name, number: Int) -> Bool {
+  last = history.last() else return false
+  if last is :message(on, sent, _) and on == channel and sent == number { return true }
+  if last is :open_alarms(on, low, high) and on == channel and low <= number <= high { return true }
+  was_shown(history[..history.size - 1], channel, number)
 }

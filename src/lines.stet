@@ -20,7 +20,11 @@ pub fn Lines.part(self, at: Int) -> Str {
 }
 
 // Claims are about what lines mean, and tests check that their text says so.
-pub type Meaning = news(List<Notice>) | message(channel: Name, number: Int, is_marked: Bool) | other
+pub type Meaning =
+  | news(List<Notice>)
+  | message(channel: Name, number: Int, is_marked: Bool)
+  | open_alarms(channel: Name, first: Int, last: Int)
+  | other
 
 // Says that `taker` is responsible for a channel from message `number` on, or that nobody is. If
 // the channel is overdue, `overdue` is its oldest open alarm.
@@ -75,12 +79,18 @@ pub fn Lines.open_alarms(
   last: Int,
   take texts: List<Frozen<Text>>,
 ) -> Lines {
+  claim result.meaning == :open_alarms(channel, first, last)
+
   last_missed = last - texts.size
   missed = if first <= last_missed { "missed {channel} {first} {last_missed}\n" } else { "" }
-  Lines { text: Frozen.of(missed), alarms: Frozen.of(texts), meaning: proof_only(:other) }
+  Lines {
+    text: Frozen.of(missed),
+    alarms: Frozen.of(texts),
+    meaning: proof_only(:open_alarms(channel, first, last)),
+  }
 }
 
-// For any line that is neither a notice nor a message.
+// For any line that isn't a notice, a message or an open alarm.
 pub fn Lines.plain(take text: Text) -> Lines {
   claim result.meaning is :other
 
