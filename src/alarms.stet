@@ -28,8 +28,20 @@ pub fn Alarms.visit_tables(edit self, edit visitor: Visitor) { @texts.visit(edit
 
 pub fn Alarms.open_count(self) -> Int { @next_number - @first_open }
 
+// Whether the clock is running against this officer, or has run out on them.
+pub spec fn Alarms.is_timing(self, officer: Name) -> Bool {
+  @clock is :running(one, _, _) | :overdue(one) and one == officer
+}
+
 pub fn Alarms.add(edit self, take line: Text, officer: Name?) {
   claim @first_open == old @first_open and @next_number == old @next_number + 1
+
+  // Later alarms don't reset the clock.
+  claim if old @first_open < old @next_number {
+    @clock == old @clock
+  } else {
+    every one: Name { @is_timing(one) == (officer == one) }
+  }
 
   if @texts.size() == max_texts { @texts.pop_front() }
   @texts.push_back(Frozen.of(line))
@@ -51,6 +63,10 @@ pub fn Alarms.close_through(edit self, number: Int, officer: Name) -> Bool {
 
 // Puts the clock back to zero. It runs while there's both an officer and an open alarm.
 pub fn Alarms.restart_clock(edit self, officer: Name?) {
+  claim every one: Name {
+    @is_timing(one) == (officer == one and @first_open < @next_number)
+  }
+
   @clock = if officer is some(one) and @open_count() > 0 {
     :running(one, @ack_time, Clock.monotonic())
   } else {
@@ -60,6 +76,8 @@ pub fn Alarms.restart_clock(edit self, officer: Name?) {
 
 // Counts the time up to `now`. If that makes the channel overdue, it returns when the time ran out.
 pub fn Alarms.run_clock(edit self, now: MonotonicTime) -> MonotonicTime? {
+  claim every one: Name { @is_timing(one) == (old self).is_timing(one) }
+
   :running(officer, left, as_of) = copy @clock else return none
   still_left = left - min(now - as_of, silence.longest_nap(left))
   if still_left > 0s {

@@ -72,9 +72,10 @@ pub type Broker {
     if (old self).is_settled() { @is_settled() }
   }
 
-  // By then, each officer has also been sent every open alarm of their channels.
+  // By then, each officer has also been sent every open alarm of their channels, and is on the
+  // clock for them.
   claim every pub method {
-    if (old self).is_settled() and (old self).are_alarms_shown() { @are_alarms_shown() }
+    if (old self).is_settled() and (old self).are_alarms_watched() { @are_alarms_watched() }
   }
 
 spec fn Broker.is_settled(self) -> Bool {
@@ -90,21 +91,22 @@ spec fn Broker.is_responsible(self, channel: Name, client: Name) -> Bool {
   @feeds.get(channel) is some(feed) and @roster.officer_at(feed.position) == client
 }
 
-// The channel's officer has been sent each of its open alarms, unless they've been told goodbye.
-spec fn Broker.is_shown(self, channel: Name) -> Bool {
+// The channel's officer is on the clock just if it has open alarms. They have been sent each of
+// those, unless they've been told goodbye.
+spec fn Broker.is_watched(self, channel: Name) -> Bool {
+  open = @alarms.get(channel) else return true
   every one: Name {
-    if @is_responsible(channel, one)
-        and @outboxes.is_open(one)
-        and @alarms.get(channel) is some(open) {
-      every number in open.first_open..open.next_number {
-        was_shown(@outboxes.history(one), channel, number)
+    open.is_timing(one) == (@is_responsible(channel, one) and open.first_open < open.next_number)
+      and if @is_responsible(channel, one) and @outboxes.is_open(one) {
+        every number in open.first_open..open.next_number {
+          was_shown(@outboxes.history(one), channel, number)
+        }
       }
-    }
   }
 }
 
-spec fn Broker.are_alarms_shown(self) -> Bool {
-  every channel: Name { @is_shown(channel) }
+spec fn Broker.are_alarms_watched(self) -> Bool {
+  every channel: Name { @is_watched(channel) }
 }
 
 // Whether a post to this channel would be sent to this client.
@@ -139,12 +141,18 @@ spec fn are_indexed(feeds: Table<Name, Feed>, channels: [Name]) -> Bool {
 
 fn Broker.new(channels: [Channel]) -> Broker {
   proved require are_distinct(channels)
-  claim result.is_settled() and result.are_alarms_shown()
+  claim result.is_settled() and result.are_alarms_watched()
 
   var feeds = Table<Name, Feed>(), timed = Table<Name, Alarms>()
   for position, channel in channels {
     invariant every at in 0..position {
       feeds.get(channels[at].name) is some(feed) and feed.position == at
+    }
+
+    invariant every name: Name {
+      if timed.get(name) is some(open) {
+        open.clock is :stopped and open.first_open == open.next_number
+      }
     }
 
     invariant every name: Name {
@@ -167,7 +175,7 @@ fn Broker.new(channels: [Channel]) -> Broker {
 
 fn Broker.visit_tables(edit self, edit visitor: Visitor) {
   claim if (old self).is_settled() { @is_settled() }  // The library calls this between changes.
-  claim if (old self).are_alarms_shown() { @are_alarms_shown() }
+  claim if (old self).are_alarms_watched() { @are_alarms_watched() }
 
   @awaiting_relief.visit(edit visitor)
   @asked_for_break.visit(edit visitor)
@@ -340,7 +348,7 @@ pub fn Broker.run(edit self, edit tx: Tx, client: Name, command: Command) fails 
     }
   }
 
-  prove if (old self).are_alarms_shown() { @are_alarms_shown() }
+  prove if (old self).are_alarms_watched() { @are_alarms_watched() }
   @outboxes.tell(edit tx, client, Lines.plain("ok {reply}\n"))
   if command is :quit { @outboxes.close(client) }
   @drop_slow_clients(edit tx)
@@ -356,7 +364,7 @@ fn Broker.offer(edit self, edit tx: Tx, sender: Name, post: Post) fails Refusal 
   claim fails == not (old @feeds).has(post.channel)
   claim if fails { identical(self, old self) }
   claim if (old self).is_settled() { @is_settled() }
-  claim if (old self).are_alarms_shown() { @are_alarms_shown() }
+  claim if (old self).are_alarms_watched() { @are_alarms_watched() }
 
   // The post is either numbered or kept, and isn't kept without a reason.
   claim if succeeds {
@@ -398,7 +406,7 @@ fn Broker.post_and_reply(edit self, edit tx: Tx, sender: Name, post: Post) {
   proved require @has_room(post.channel, far_behind)
   claim @has_numbered_one(post.channel, old self)
   claim if (old self).is_settled() { @is_settled() }
-  claim if (old self).are_alarms_shown() { @are_alarms_shown() }
+  claim if (old self).are_alarms_watched() { @are_alarms_watched() }
 
   reply = @post(edit tx, sender, post.channel, post.text)
   if @outboxes.is_open(sender) { @outboxes.tell(edit tx, sender, Lines.plain("ok {reply}\n")) }
@@ -411,7 +419,7 @@ fn Broker.post(edit self, edit tx: Tx, sender: Name, channel: Name, text: Str) -
   proved require @has_room(channel, far_behind)
   claim @has_numbered_one(channel, old self)
   claim @outboxes.has_same_clients(old @outboxes)
-  claim if (old self).are_alarms_shown() { @are_alarms_shown() }
+  claim if (old self).are_alarms_watched() { @are_alarms_watched() }
 
   // The officer and each listener get the message once, under its number, and nobody else gets it.
   // Only the officer's copy is marked.
@@ -469,7 +477,7 @@ fn Broker.officer_of(self, channel: Name) -> Name? { @roster.watcher(@feeds.at(c
 fn Broker.acknowledge(edit self, edit tx: Tx, client: Name, channel: Name, number: Int)
     fails Refusal {
   claim if fails { identical(self, old self) } else { @outboxes.has_same_clients(old @outboxes) }
-  claim if (old self).are_alarms_shown() { @are_alarms_shown() }
+  claim if (old self).are_alarms_watched() { @are_alarms_watched() }
   claim succeeds
     == ((old self).is_responsible(channel, client)
       and (old @alarms).get(channel) is some(open)
@@ -498,7 +506,7 @@ fn Broker.acknowledge(edit self, edit tx: Tx, client: Name, channel: Name, numbe
     @review_break(client)
   } else {
     for listener in names_in(@feeds.at(channel).listeners) {
-      invariant if (old self).are_alarms_shown() { @are_alarms_shown() }
+      invariant if (old self).are_alarms_watched() { @are_alarms_watched() }
 
       @outboxes.tell(edit tx, listener, news)
     }
@@ -518,7 +526,7 @@ fn Broker.mark_overdue(edit self, edit tx: Tx) {
     if @roster.is_on_duty(one) { (old @roster).is_on_duty(one) }
   }
 
-  claim if (old self).are_alarms_shown() { @are_alarms_shown() }
+  claim if (old self).are_alarms_watched() { @are_alarms_watched() }
 
   // Being overdue never uncovers a channel.
   claim keeps_covered(@roster.plan, old @roster.plan)
@@ -526,6 +534,8 @@ fn Broker.mark_overdue(edit self, edit tx: Tx) {
   now = Clock.monotonic()
   var ran_out = List<(MonotonicTime, Name)>()
   for channel in @channels.value {
+    invariant if (old self).are_alarms_watched() { @are_alarms_watched() }
+
     if @alarms.get(channel)?.clock is not some(:running(_, _, _)) { continue }
     if @alarms.at_to_edit(channel).run_clock(now) is some(at) { ran_out.push((at, channel)) }
   }
@@ -554,7 +564,7 @@ fn Broker.start_duty(edit self, edit tx: Tx, take duty: Duty) fails Refusal {
     if @roster.is_on_duty(one) { one == duty.officer or (old @roster).is_on_duty(one) }
   }
 
-  claim if (old self).are_alarms_shown() { @are_alarms_shown() }
+  claim if (old self).are_alarms_watched() { @are_alarms_watched() }
 
   var roster = copy @roster.value
   if not roster.start_duty(duty) { fail Refusal.already_on_duty }
@@ -571,7 +581,7 @@ fn Broker.relieve(edit self, edit tx: Tx, take roster: Roster, officers: [Name])
     if @roster.is_on_duty(one) { (old roster).is_on_duty(one) }
   }
 
-  claim if (old self).are_alarms_shown() { @are_alarms_shown() }
+  claim if (old self).are_alarms_watched() { @are_alarms_watched() }
 
   // A break never leaves a channel uncovered.
   claim keeps_covered(@roster.plan, (old roster).plan)
@@ -598,7 +608,7 @@ fn Broker.end_duty(edit self, edit tx: Tx, client: Name) {
     @roster.is_on_duty(one) == (one != client and (old @roster).is_on_duty(one))
   }
 
-  claim if (old self).are_alarms_shown() { @are_alarms_shown() }
+  claim if (old self).are_alarms_watched() { @are_alarms_watched() }
 
   if not @roster.is_on_duty(client) { return }
   var roster = copy @roster.value
@@ -623,7 +633,7 @@ fn Broker.review_break(edit self, officer: Name) {
 fn Broker.adopt(edit self, edit tx: Tx, take roster: Roster) {
   proved require roster.needs == @roster.needs
   claim identical(@roster.value, roster) and @outboxes.has_same_clients(old @outboxes)
-  claim if (old self).are_alarms_shown() { @are_alarms_shown() }
+  claim if (old self).are_alarms_watched() { @are_alarms_watched() }
 
   notices = @changes_to(roster)
   @roster = Frozen.of(roster)
@@ -633,8 +643,8 @@ fn Broker.adopt(edit self, edit tx: Tx, take roster: Roster) {
   for notice in notices { tx.log_after_commit("announced {notice.line()}") }
   for at, notice in notices {
     invariant every channel: Name {
-      if (old self).are_alarms_shown() {
-        @is_shown(channel) or any later in notices[at..] { later.channel == channel }
+      if (old self).are_alarms_watched() {
+        @is_watched(channel) or any later in notices[at..] { later.channel == channel }
       }
     }
 
@@ -643,14 +653,11 @@ fn Broker.adopt(edit self, edit tx: Tx, take roster: Roster) {
 }
 
 fn Broker.hand_over_alarms(edit self, edit tx: Tx, notice: Notice) {
+  proved require @feeds.get(notice.channel) is some(feed)
+    and notice.taker == @roster.officer_at(feed.position)
   claim @outboxes.has_same_clients(old @outboxes)
   claim every channel: Name {
-    if (old self).is_shown(channel) { @is_shown(channel) }
-  }
-
-  claim if @feeds.get(notice.channel) is some(feed)
-      and notice.taker == @roster.officer_at(feed.position) {
-    @is_shown(notice.channel)
+    if channel == notice.channel or (old self).is_watched(channel) { @is_watched(channel) }
   }
 
   edit open = @alarms.get_to_edit(notice.channel) else return
@@ -715,7 +722,7 @@ fn Broker.board(self) -> Lines {
 // that may fill more outboxes.
 fn Broker.drop_slow_clients(edit self, edit tx: Tx) {
   claim @outboxes.too_slow.is_empty()
-  claim if (old self).are_alarms_shown() { @are_alarms_shown() }
+  claim if (old self).are_alarms_watched() { @are_alarms_watched() }
   claim every one: Name {
     if @roster.is_on_duty(one) {
       (old @roster).is_on_duty(one) and @outboxes.is_open(one) == (old @outboxes).is_open(one)
