@@ -3,7 +3,8 @@
 A mine's message broker, which keeps one qualified officer responsible for every safety channel. It
 numbers each message, copies it to the channel's listeners, and marks the officer's copy. When an
 officer takes a break, leaves or vanishes, it reshuffles channels along the shortest chain that
-restores coverage. If there's no such chain, it tells everyone.
+restores coverage. If there's no such chain, it tells everyone. On a channel with a time, each
+message is an alarm, which stays open until the officer acknowledges it.
 
 It has no sign-in and saves nothing, so run it on a trusted network. See [NOTES.md](NOTES.md).
 
@@ -12,10 +13,11 @@ It has no sign-in and saves nothing, so run it on a trusted network. See [NOTES.
     stet build
     tmp/main --listen 127.0.0.1:9000 --channels mine.channels --silence 10m
 
-Each line of [the channels file](mine.channels) has a channel and the qualification that it needs.
-A client that sends no line for the time of `--silence` counts as gone. That's 10s unless you set
-it, and the 10m above is for typing by hand. The log, on standard error, has every handover,
-unless whatever reads it falls 1 MB behind. Lines are then dropped, so as not to hold up alarms.
+Each line of [the channels file](mine.channels) has a channel and the qualification that it needs,
+and may end with a time from 1s to 24h, which makes its messages alarms. A client that sends no line
+for the time of `--silence` counts as gone. That's 10s unless you set it, and the 10m above is for
+typing by hand. The log, on standard error, has every handover, unless whatever reads it falls 1 MB
+behind. Lines are then dropped, so as not to hold up alarms.
 
 Connect with any TCP client, such as `nc 127.0.0.1 9000`. Here is ann's side of a shift change:
 
@@ -39,6 +41,17 @@ She stays responsible until someone else sends `hello bob` and `duty 2 fire`. Th
     handover fire 2 ann bob
     relieved
 
+Now say that the file has `fire fire 30s`, and ann doesn't acknowledge her alarm. If bob is on duty
+with room to spare, he takes it over after 30 seconds:
+
+    overdue fire 1 ann
+    handover fire 2 ann bob
+    open fire 1 ann ann smoke at belt 2
+    > ack fire 1
+    ok ack fire 1
+    > open fire
+    ok open fire 0
+
 ## The protocol
 
 Both sides send lines of UTF-8. Each command gets one reply, `ok …` or `error CODE`, after any other
@@ -46,13 +59,15 @@ lines that it causes.
 
 | Command | What it does | Reply |
 |-|-|-|
-| `hello NAME` | Comes first. Shows each channel's coverage | `ok hello` |
-| `status` | Shows each channel's coverage again | `ok status` |
+| `hello NAME` | Comes first. Shows each channel's coverage, and whether it's overdue | `ok hello` |
+| `status` | Shows that again | `ok status` |
 | `ping` | Keeps a quiet client connected | `ok ping` |
 | `listen CHANNEL` | Asks for copies of its messages, from number N | `ok listen CHANNEL N` |
 | `unlisten CHANNEL` | Stops those copies | `ok unlisten CHANNEL` |
 | `post CHANNEL TEXT` | Sends a message. OFFICER is `-` if nobody is responsible | `ok post CHANNEL N OFFICER` |
 | `recent CHANNEL` | Shows its last 100 messages, to catch up on taking over | `ok recent CHANNEL` |
+| `open CHANNEL` | Shows its open alarms, oldest first | `ok open CHANNEL COUNT` |
+| `ack CHANNEL N` | Closes its open alarms up to N. Only its present officer may | `ok ack CHANNEL N` |
 | `duty LIMIT QUALIFICATION…` | Goes on duty, or back on after a break. COUNT is how many channels the officer is qualified for | `ok duty COUNT` |
 | `break` | Asks to go off duty as soon as others can cover the officer's channels | `ok break` |
 | `stay` | Takes that request back | `ok stay` |
@@ -69,15 +84,32 @@ number of the first message that they apply to.
 | `message CHANNEL N responsible SENDER TEXT` | The officer's copy, which comes without a `listen` |
 | `message CHANNEL N copy SENDER TEXT` | Any other listener's copy |
 | `past CHANNEL N OFFICER SENDER TEXT` | One of the messages that `recent` shows |
+| `open CHANNEL N OFFICER SENDER TEXT` | An open alarm, and whom it was marked for, or `-` |
+| `missed CHANNEL FIRST LAST` | These alarms are open too, but are older than the 1,000 whose text is kept |
+| `acked CHANNEL N OFFICER` | An `ack` closed something. It goes to the listeners, or to everyone if the channel was overdue |
+| `overdue CHANNEL N OFFICER` | The officer's time has run out, and N is the oldest open alarm. It goes to everyone |
 | `relieved` | Your break has begun. You're off duty, and still connected |
 | `bye WHY` | The connection is ending: `silent`, `too-slow`, `shutdown`, `full`, or `too-long` for a first line |
 
 The errors are `bad-command`, `bad-message`, `too-long`, `name-taken`, `no-such-channel`,
-`already-on-duty` and `not-on-duty`. Only an error on the first line closes the connection.
+`already-on-duty`, `not-on-duty`, `no-acks` (the channel has no time), `not-responsible` and
+`no-such-message`. Only an error on the first line closes the connection.
 
-A `hello` whose name is taken waits for it, for up to 2 seconds, and never displaces its holder. If
-it gets the name, it goes on as usual, with the lines behind it. Otherwise it gets
-`error name-taken`, and those lines are lost.
+A `hello` whose name is taken waits for it, and never displaces its holder. It waits for up to 2
+seconds, not counting any time that a post under that name waits for an officer. If it gets the
+name, it goes on as usual, with the lines behind it. Otherwise it gets `error name-taken`, and those
+lines are lost.
+
+**An alarm stays open until its channel's officer acknowledges it.**
+- Whoever gets a channel is sent its `missed` and `open` lines unasked, after the notices and before
+  its next message. Nothing is numbered or marked again.
+- A channel is *overdue* once it has had an open alarm for its whole time, with the same officer and
+  no `ack` that closed anything. It stays so until such an `ack`, or until it changes hands.
+- Its officer then waits for a break, whatever `stay` says, and is relieved as soon as others can
+  cover all their channels. Until then they stay responsible.
+- **An `ack` waits behind its officer's own waiting post,** and the clock runs meanwhile. So an
+  officer should post on another connection. During a long takeover, an `ack` also waits behind any
+  command but `ping` and `ack`.
 
 **In a storm of alarms, the senders are slowed.** A post waits, unnumbered and unanswered, while an
 officer on duty who would be sent it is *far behind*, which is 200 lines waiting at the broker. It
@@ -101,7 +133,7 @@ may or may not have been delivered, so send it again and accept a repeat. The br
 deliver the posts that had reached it, within the limits in NOTES.md, but closing with replies
 unread lets your own system drop what it hasn't sent yet, which is more in a storm. To leave safely,
 send `quit` and read up to `ok quit`. Otherwise the name stays taken until your posts are delivered,
-which can be longer than your next `hello` waits.
+which for more than about 1,400 at once is longer than your next `hello` waits.
 
 ## How sure it is
 
@@ -129,6 +161,15 @@ which can be longer than your next `hello` waits.
   That step refuses only while such an officer has 100 lines waiting.
 - Whoever is on duty has an open outbox. So the step that closes or removes an officer's outbox,
   when they quit or are dropped, also takes them off duty.
+- No command is carried out for a client whose outbox is closed. That the session doesn't pass on
+  its leftover posts after `bye too-slow` is only tested.
+- On a channel that has alarms, every message is one. Nothing closes an alarm but an `ack` from the
+  channel's present officer, and that closes just those up to its number.
+- That officer has been sent every open alarm: as a message, an `open` line or a `missed` line.
+- A channel's clock is running or has run out just while it has an officer and an open alarm, and is
+  then for that officer. How much time it counts is only tested.
+- The step that makes channels overdue and relieves their officers uncovers none. Like any notice,
+  its line can still be the one that drops an officer as too slow.
 
 These proofs stop at the outbox: "sent" means added to a record that's kept beside each client's
 queue. They're about what a line means, and not its text. They cover the calls that return, and rely
@@ -140,17 +181,23 @@ on the library to commit each change whole or not at all.
   move. So it's tests that tie `duty`, `break` and `post` to the proved steps above.
 - That the queue holds what its record says, and that its lines reach the socket in order, even when
   clients race, and without waiting for the client's own lines.
-- That a break is given as soon as it can be, and in the order asked.
+- That a break is given as soon as it can be, and in the order asked, and that an overdue officer
+  waits for one.
+- When a channel becomes overdue, including after a pause, and who is sent `overdue` and `acked`.
+- Which alarms' texts are kept, and the order of a takeover's lines.
 - Noticing that a client has closed, fallen silent or become too slow, including behind a backlog,
   on a slow link and after a pause of the broker.
 - That a waiting post is kept, and goes on promptly and in its turn, and that an officer who reads
-  and pings outlasts a storm.
+  and pings outlasts a storm or a long takeover.
 - The pace, delivering the posts of a sender who has gone, and a `hello`'s wait for its name.
 - Reading commands and the channels file, and that the log has every handover.
 - The largest sizes, on real sockets. With 500 channels and 2,000 officers, a reshuffle took about
   10 ms, and the slowest command tried, with 500 officers waiting for a break, took 0.05 s. Alarms
   wait their turn among commands, so one waited 6 s when all 500 reliefs arrived at the same moment.
   With 1,990 senders in a storm and an officer at 100 Mbit/s, a lone alarm waited 0.2 s.
+  With 1,000 of the largest alarms open on each of 500 channels, the broker took 600 MB, and other
+  clients waited at most 0.03 s while one officer took them all over. When all 500 channels went
+  overdue among 2,000 clients, the last was announced 0.2 s after its time.
 
 **Checked at run time:** indexes, lookups and arithmetic that aren't proved safe. A command that
 fails such a check changes nothing, and ends only its own connection. But if disconnecting that
@@ -160,8 +207,9 @@ state.
 ## The code
 
 In src/, reshuffle.stet finds chains, and roster.stet keeps who watches what. Their lemmas are in
-proofs/. feed.stet numbers a channel's messages. broker.stet runs each command as one change, and
-puts the lines of lines.stet in the outboxes of outbox.stet. Its claims use the terms in
-history.stet. It keeps waiting posts in waitlist.stet, and the task in release.stet lets them go on.
-session.stet runs a connection: it gets its name from hello.stet, sends the outbox, reads at the
-pace of inbox.stet, and is ended by silence.stet. The scripts in test/ run the built broker.
+proofs/. feed.stet numbers a channel's messages, and alarms.stet keeps its open alarms and its
+clock, which the task in overdue.stet runs. broker.stet runs each command as one change, and puts
+the lines of lines.stet in the outboxes of outbox.stet. Its claims use the terms in history.stet. It
+keeps waiting posts in waitlist.stet, and the task in release.stet lets them go on. session.stet
+runs a connection: it gets its name from hello.stet, sends the outbox, reads at the pace of
+inbox.stet, and is ended by silence.stet. The scripts in test/ run the built broker.
