@@ -348,6 +348,7 @@ pub fn Broker.run(edit self, edit tx: Tx, client: Name, command: Command) fails 
     }
   }
 
+  // Whichever command it was, each officer has still been sent their open alarms.
   prove if (old self).are_alarms_watched() { @are_alarms_watched() }
   @outboxes.tell(edit tx, client, Lines.plain("ok {reply}\n"))
   if command is :quit { @outboxes.close(client) }
@@ -554,6 +555,9 @@ fn Broker.mark_overdue(edit self, edit tx: Tx) {
   }
 
   @outboxes.tell_everyone(edit tx, Lines.plain(text))
+
+  // Without this step, the proof needs a long search.
+  prove if (old self).are_alarms_watched() { @are_alarms_watched() }
   @relieve(edit tx, copy @roster.value, newly_waiting)
 }
 
@@ -730,12 +734,6 @@ fn Broker.drop_slow_clients(edit self, edit tx: Tx) {
   }
 
   loop {
-    invariant every one: Name {
-      if @roster.is_on_duty(one) {
-        (old @roster).is_on_duty(one) and @outboxes.is_open(one) == (old @outboxes).is_open(one)
-      }
-    }
-
     clients = @outboxes.close_full(edit tx)
     if clients.is_empty() { return }
     for at, client in clients {
