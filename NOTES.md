@@ -5,6 +5,9 @@
   places, and now for as long as the name's post waits. Behind a stuck officer, a sensor that
   connects twice a second takes 20 places by default, but 1,200 with `--silence 10m`. There's no
   limit, since a refused hello loses its alarm.
+- **Should a clock wait until its channel's `open` lines have been written?** It starts at the
+  handover, as asked. So in a takeover that takes longer to read than a later channel's time, the
+  new officer goes overdue before seeing that channel's alarms, and may be relieved.
 
 ## Rules that always hold
 1. No message has two responsible officers: a handover falls between two numbered messages.

@@ -42,7 +42,7 @@ She stays responsible until someone else sends `hello bob` and `duty 2 fire`. Th
     relieved
 
 Now say that the file has `fire fire 30s`, and ann doesn't acknowledge her alarm. If bob is on duty
-with room to spare, he takes it over after 30 seconds:
+with room to spare, he takes it over after 30 seconds. Here is his side:
 
     overdue fire 1 ann
     handover fire 2 ann bob
@@ -133,7 +133,7 @@ may or may not have been delivered, so send it again and accept a repeat. The br
 deliver the posts that had reached it, within the limits in NOTES.md, but closing with replies
 unread lets your own system drop what it hasn't sent yet, which is more in a storm. To leave safely,
 send `quit` and read up to `ok quit`. Otherwise the name stays taken until your posts are delivered,
-which for more than about 1,400 at once is longer than your next `hello` waits.
+which can be longer than your next `hello` waits.
 
 ## How sure it is
 
@@ -161,10 +161,10 @@ which for more than about 1,400 at once is longer than your next `hello` waits.
   That step refuses only while such an officer has 100 lines waiting.
 - Whoever is on duty has an open outbox. So the step that closes or removes an officer's outbox,
   when they quit or are dropped, also takes them off duty.
-- No command is carried out for a client whose outbox is closed. That the session doesn't pass on
-  its leftover posts after `bye too-slow` is only tested.
+- Once a client has been told goodbye, its commands change nothing. The posts left over from a
+  broken connection take another path, and it's only tested that `bye too-slow` stops those too.
 - On a channel that has alarms, every message is one. Nothing closes an alarm but an `ack` from the
-  channel's present officer, and that closes just those up to its number.
+  channel's present officer, and that closes none beyond its number.
 - That officer has been sent every open alarm: as a message, an `open` line or a `missed` line.
 - A channel's clock is running or has run out just while it has an officer and an open alarm, and is
   then for that officer. How much time it counts is only tested.
