@@ -1,13 +1,10 @@
 # Notes
 
 ## Open questions
-- **Should there be a limit on the hellos that wait for one name?** Each keeps one of the 2,000
-  places, and now for as long as the name's post waits. Behind a stuck officer, a sensor that
-  connects twice a second takes 20 places by default, but 1,200 with `--silence 10m`. There's no
-  limit, since a refused hello loses its alarm.
-- **Should a clock wait until its channel's `open` lines have been written?** It starts at the
-  handover, as asked. So in a takeover that takes longer to read than a later channel's time, the
-  new officer goes overdue before seeing that channel's alarms, and may be relieved.
+- **Should an officer who is unqualified, or at their limit, be able to `take` a channel?** The
+  ticket lets any officer on duty take one, but that would break rule 2, which it doesn't name. So
+  they're refused, after the ticket's errors, with `not-qualified` or else `at-limit`. Room could
+  sometimes be made by passing on another of the taker's channels, but the ticket moves only one.
 
 ## Rules that always hold
 1. No message has two responsible officers: a handover falls between two numbered messages.
@@ -27,9 +24,13 @@
     been sent every open alarm, or the `missed` line that covers it.
 12. However many open alarms an officer takes over, one who reads and pings isn't dropped for it.
 13. Being overdue never uncovers a channel.
+14. Whoever takes a channel is sent all its open alarms, or the `missed` line that covers them,
+    before its next message.
+15. A `take` that is refused changes nothing, and doesn't reset the clock.
 
 ## Other rules
-- Channels move only to restore coverage or to give a break, and never to even out the work.
+- Channels move only to restore coverage, to give a break or by a `take` of one that's overdue, and
+  never to even out the work. Later reshuffles treat a channel that was taken like any other.
 - When several channels need covering, the shortest chain goes first. Each chain is the shortest at
   its turn, which may not be the fewest moves in all. Only the net changes are announced.
 - Channels have no rank. When officers are short, a covered channel keeps its coverage.
@@ -42,8 +43,10 @@
   sent it if it's an open alarm. On a channel with no time, they catch up by `recent`.
 - A channel's clock runs while it has an officer and an open alarm. It goes back to zero when the
   channel changes hands or an `ack` closes something, and a pause counts as it does for silence.
+- A clock starts at the handover, however long the takeover's lines take to read.
 - An officer with an overdue channel waits for a break, whatever `stay` says, until they have none.
   They have one place in line, which they keep for as long as they wait for either reason.
+- An officer who is waiting for a break may `take` a channel, and keeps their place in line.
 - A channel changes hands only when that's announced. So an overdue officer is relieved by a
   newcomer if they can be, even if that newcomer's reshuffle would have moved the overdue channel.
 - There's no sign-in, so officers are believed about their qualifications.
@@ -53,9 +56,10 @@
   least 1, and a qualification that no channel needs is accepted.
 - A name belongs to one connection. After a drop that the broker hasn't noticed, it's taken until
   `--silence` has passed. A client that connects again is off duty and listens to nothing.
-- Hellos that wait for one name get it in the order in which the broker read them, even if their
-  clients have gone. Each takes one of the clients' places meanwhile. Their 2 s stand still while a
-  post under that name waits, and then go on from where they were.
+- There's no limit on the hellos that wait for one name. They get it in the order in which the
+  broker read them, even if their clients have gone. Each takes one of the clients' places
+  meanwhile. Their 2 s stand still while a post under that name waits, and then go on from where
+  they were.
 - `--silence` is at least 1s, and applies to every client after its hello. No line is heard during
   a write, so it also ends a client that stops reading for that long once its connection is full,
   even if a post of its own is waiting.
