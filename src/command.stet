@@ -30,6 +30,8 @@ pub table Refusal | code: Str {
   no_acks         | "no-acks"
   not_responsible | "not-responsible"
   no_such_message | "no-such-message"
+  not_qualified   | "not-qualified"
+  at_limit        | "at-limit"
 }
 
 // Reads a connection's first line, which gives the client's name.

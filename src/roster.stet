@@ -1,6 +1,7 @@
 // Who is on duty, and who is responsible for each channel. A channel here is a position in the
 // mine's list of channels.
 import bitset { BitSet }
+import ./command { Refusal }
 import ./name { Name }
 import ./reshuffle {
   Officer, Plan, improves, is_allowed, is_complete, is_reshuffle, keeps_covered, load,
@@ -159,6 +160,18 @@ pub fn Roster.relieve(edit self, officer: Name) -> Bool {
 
   self = trial
   true
+}
+
+// Gives one channel to an officer on duty. The same officers then cover the same channels, so this
+// can't let another channel be covered, or anyone be relieved.
+pub fn Roster.reassign(edit self, channel: Size, officer: Name) fails Refusal {
+  require channel < @needs.size
+
+  taker = @position(officer) else panic("{officer} isn't on duty")
+  duty = @duties[taker]
+  if not duty.qualifications.value.has(@needs[channel]) { fail Refusal.not_qualified }
+  if @plan.count(watcher => watcher == taker) >= duty.limit { fail Refusal.at_limit }
+  @plan[channel] = taker
 }
 
 fn Roster.without(self, officer: Name) -> Roster {

@@ -55,3 +55,14 @@ test "a channel that was uncovered already doesn't hold up a break" {
   var roster = staffed(["gas", "fire"], [("ann", 1, "gas"), ("bob", 1, "gas")])
   expect roster.relieve("ann") and roster.board() == "bob -"
 }
+
+test "a channel is reassigned alone, and only within its taker's qualifications and limit" {
+  var roster =
+    staffed(["gas", "gas", "fire"], [("ann", 3, "gas fire"), ("bob", 1, "gas"), ("cat", 1, "fire")])
+  expect roster.reassign(0, "cat") fails :not_qualified
+  roster.reassign(1, "bob")
+  expect roster.board() == "ann bob ann"
+  expect roster.reassign(0, "bob") fails :at_limit
+  expect roster.reassign(2, "bob") fails :not_qualified
+  expect roster.board() == "ann bob ann"
+}
