@@ -322,6 +322,10 @@ pub fn Broker.run(edit self, edit tx: Tx, client: Name, command: Command) fails 
       @acknowledge(edit tx, client, channel, number)
       "ack {channel} {number}"
     }
+    :take_channel(channel) => {
+      @take_channel(edit tx, client, channel)
+      "take {channel}"
+    }
     :duty(limit, qualifications) => {
       duty = Duty { officer: client, limit, qualifications: Frozen.of(qualifications) }
       @start_duty(edit tx, duty)
@@ -512,6 +516,17 @@ fn Broker.acknowledge(edit self, edit tx: Tx, client: Name, channel: Name, numbe
       @outboxes.tell(edit tx, listener, news)
     }
   }
+}
+
+fn Broker.take_channel(edit self, edit tx: Tx, client: Name, channel: Name) fails Refusal {
+  feed = @feeds.get(channel) else fail Refusal.no_such_channel
+  if not @roster.is_on_duty(client) { fail Refusal.not_on_duty }
+  if @alarms.get(channel)?.clock is not some(:overdue(_)) { fail Refusal.not_overdue }
+  if @officer_of(channel) == client { fail Refusal.already_responsible }
+
+  var roster = copy @roster.value
+  roster.reassign(feed.position, client)
+  @adopt(edit tx, roster)
 }
 
 pub fn Broker.run_clocks(edit self, edit tx: Tx) {

@@ -13,25 +13,28 @@ pub type Command =
   | post(channel: Name, text: Text)
   | open(channel: Name)
   | ack(channel: Name, number: Int)
+  | take_channel(channel: Name)
   | duty(limit: Size, qualifications: Set<Name>)
   | take_break
   | stay
   | quit
 
 // Why a command did nothing.
-pub table Refusal | code: Str {
-  bad_command     | "bad-command"
-  name_taken      | "name-taken"
-  too_long        | "too-long"
-  bad_message     | "bad-message"
-  no_such_channel | "no-such-channel"
-  already_on_duty | "already-on-duty"
-  not_on_duty     | "not-on-duty"
-  no_acks         | "no-acks"
-  not_responsible | "not-responsible"
-  no_such_message | "no-such-message"
-  not_qualified   | "not-qualified"
-  at_limit        | "at-limit"
+pub table Refusal     | code: Str {
+  bad_command         | "bad-command"
+  name_taken          | "name-taken"
+  too_long            | "too-long"
+  bad_message         | "bad-message"
+  no_such_channel     | "no-such-channel"
+  already_on_duty     | "already-on-duty"
+  not_on_duty         | "not-on-duty"
+  no_acks             | "no-acks"
+  not_responsible     | "not-responsible"
+  no_such_message     | "no-such-message"
+  not_overdue         | "not-overdue"
+  already_responsible | "already-responsible"
+  not_qualified       | "not-qualified"
+  at_limit            | "at-limit"
 }
 
 // Reads a connection's first line, which gives the client's name.
@@ -63,6 +66,7 @@ fn parse_text(line: Str) -> Command? {
     ["post", channel, ..] => :post(try Name.of(channel), after_word(after_word(line)))
     ["open", channel] => :open(try Name.of(channel))
     ["ack", channel, number] => :ack(try Name.of(channel), try parse_number(number))
+    ["take", channel] => :take_channel(try Name.of(channel))
     ["duty", limit, _, ..] => parse_duty(limit, words[2..])
     ["break"] => :take_break
     ["stay"] => :stay
@@ -108,12 +112,15 @@ expect parse("ack gas {"9".repeat(30)}") == :ack("gas", Int.max_value())
 expect parse("ack gas {each("", "0", "00", "-1", "+1", "1.0", "x", "1 2")}") fails :bad_command
 expect parse(each("open", "open gas 1", "ack Gas 1")) fails :bad_command
 
+expect parse("take gas") == :take_channel("gas")
+expect parse(each("take", "take gas now", "take Gas")) fails :bad_command
+
 expect parse(" post  post\tCH₄ at  2% ") == :post("post", "CH₄ at  2%")
 expect parse("post gas {"x".repeat(1000)}") == :post("gas", "x".repeat(1000))
 expect parse("post gas {each("", "a\rb", "a\u{1b}[2K", "x".repeat(1001))}") fails :bad_message
 
 test "any line is a command or is refused" (start: u8, rest: List<u8>) {
-  verb = ["", "post gas ", "duty ", "listen ", "ack gas "][start % 5]
+  verb = ["", "post gas ", "duty ", "listen ", "ack gas ", "take "][start % 6]
   request = parse(concat([verb, rest])) catch _ { return }
   if request is :post(_, text) { expect text.bytes.all(byte => byte >= ' ') }
 }
