@@ -25,6 +25,7 @@ type Action =
   | post(Place)
   | open(Place)
   | ack(Place, Number)
+  | take_channel(Place)
   | reconnect
   | wait_a_second
 
@@ -167,9 +168,15 @@ fn reshuffles(shifts: Map<Person, Shift>, take start: Assignment) -> List<Assign
 
 data Outcome { shifts: Map<Person, Shift>, watchers: Assignment }
 
-// All that the rules allow the broker to do next: restore coverage, and then give breaks in the
-// order asked.
-fn Model.fair_outcomes(self) -> List<Outcome> {
+// All that the rules allow the broker to do after an action. A take moves just its own channel.
+// Otherwise it restores coverage, and then gives breaks in the order asked.
+fn Model.fair_outcomes(self, actor: Person, action: Action) -> List<Outcome> {
+  if action is :take_channel(place) {
+    var watchers = copy @watchers
+    if @refusal_of_take(actor, place) is none { watchers[place] = actor }
+    return [Outcome { shifts: @shifts, watchers }]
+  }
+
   var outcomes =
     reshuffles(@shifts, @watchers).map(watchers => Outcome { shifts: @shifts, watchers })
   for person in @wants_break {
@@ -242,6 +249,14 @@ fn Model.refusal_of_ack(self, person: Person, place: Place, number: Int) -> Refu
   if ack_time(place) is none { return :no_acks }
   if @watchers.get(place) != person { return :not_responsible }
   if number >= @next_number(place) { :no_such_message } else { none }
+}
+
+fn Model.refusal_of_take(self, person: Person, place: Place) -> Refusal? {
+  shift = @shifts.get(person) else return :not_on_duty
+  if @overdue(place) is none { return :not_overdue }
+  if @watchers.get(place) == person { return :already_responsible }
+  if not shift.skills.name.contains(need(place)) { return :not_qualified }
+  if @watchers.count((_, other) => other == person) < shift.limit { none } else { :at_limit }
 }
 
 // Opens and closes alarms. Returns each line about them that's due before any handover, with its
@@ -317,6 +332,11 @@ fn act(edit state: Broker, edit model: Model, person: Person, action: Action) {
       state.say(person, "ack {place.name} {number}") catch refusal { refused = refusal }
       expect refused == model.refusal_of_ack(person, place, number)
     }
+    :take_channel(place) => {
+      var refused: Refusal? = none
+      state.say(person, "take {place.name}") catch refusal { refused = refusal }
+      expect refused == model.refusal_of_take(person, place)
+    }
     :wait_a_second => state.wait_a_second()
     :reconnect => {
       var tx = Tx.for_test()
@@ -357,7 +377,7 @@ fn check_steps(steps: [(Person, Action)]) {
     due = model.follow_alarms(person, action)
     model.end_needless_waits()
     gone: Person? = if action is :reconnect { person } else { none }
-    fair = model.fair_outcomes()
+    fair = model.fair_outcomes(person, action)
     before = copy model.watchers
 
     var news = List<List<Text>>(), rest = Map<Person, List<Text>>()
@@ -407,6 +427,22 @@ test "they hold too when alarms are open from the start" (steps: [(Person, Actio
   check_steps(duties[..] + posts[..] + posts[..] + later[..])
 }
 
+// A take seldom succeeds there either, since most overdue officers are relieved. Here each officer
+// has a channel that nobody else can cover, and after every step someone tries to take one.
+test "and when officers take each other's channels" (steps: [(Person, Action, Person, Place); 20]) {
+  duties: List<(Person, Action)> = [
+    (:ann, :duty(3, :gas_shaft)),
+    (:bob, :duty(2, :gas_fire)),
+    (:cat, :duty(1, :gas)),
+  ]
+  posts = Place.all.map(place => (Person.dan, Action.post(place)))
+  later = steps.flat_map(((person, action, taker, place)) => {
+    [(person, action), (person, Action.wait_a_second), (taker, Action.take_channel(place))]
+  })
+
+  check_steps(duties[..] + posts[..] + later[..])
+}
+
 // Leaves the person's outbox with room for just one more message or notice.
 fn Broker.fall_behind(edit self, person: Person) {
   _ = @drain(person)
@@ -437,6 +473,22 @@ test "whatever fills an officer's outbox takes them off duty in the same change"
   expect state.drain(:dan).last() is some(line) and line.starts_with("uncovered belt ")
   lines = state.drain(:ann)
   expect lines.size == 5001 and lines.last() == "bye too-slow"
+}
+
+test "so does a take, whether that officer gives the channel or takes it" {
+  var state = full_room()
+  state.say(:ann, "duty 3 gas shaft")
+  state.say(:bob, "duty 1 gas")
+  state.say(:cat, "post north leak")
+  for _ in 0..3 { state.wait_a_second() }
+  (slow, last_news) = each((Person.ann, "uncovered hoist 1"), (:bob, "handover north 2 bob ann"))
+  state.fall_behind(slow)
+  _ = state.drain(:dan)
+
+  state.say(:bob, "take north")
+  news = state.drain(:dan)
+  expect news.first() == "handover north 2 ann bob" and news.last() == last_news
+  expect state.drain(slow).last() == "bye too-slow"
 }
 
 type Posting = live | leftover | released

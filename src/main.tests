@@ -1478,3 +1478,41 @@ test "a taker is sent the `missed` line for alarms before the latest 1,000" with
       == "handover gas-north 1201 ann bob\nmissed gas-north 1 200\n{shown}ok take gas-north\n"
   })
 }
+
+test "when a take races posts and an ack, each open alarm reaches the taker once" with scenarios {
+  with_ann_overdue(() => {
+    steps = [
+      ("bob", "take gas-north\n"),
+      ("ann", "ack gas-north 1\n"),
+      ("s", "post gas-north c\npost gas-north d\npost gas-north e\n"),
+    ]
+    replies = simulate(only: [], () => tasks.map(steps, ((client, text)) => send(client, text)))
+
+    if replies[1].contains("ok ack") {
+      expect replies[0] == "acked gas-north 1 ann\nerror not-overdue\n"
+    } else {
+      expect marked_numbers(replies[1]) + marked_numbers(replies[0]) == [3, 4, 5]
+      alarms = replies[0].lines().filter(line => line.cut(' ').0 is "open" | "message")
+      expect alarms.map(line => line.cut_last(' ').1) == ["a", "b", "c", "d", "e"]
+    }
+  })
+}
+
+test "posts that wait for a stuck officer go on when their channel is taken" with scenarios {
+  with_broker(channels: "north gas 2s\nhoist shaft\n", () => {
+    ann = SlowClient()
+    _ = ann.tick("hello ann\nduty 2 gas shaft\n")
+    post_burst("burst", "north", 600)
+    connect("s")
+    expect send("s", "post north mine\n") == ""
+    wait(2s)
+    staff([("bob", "1 gas")])
+
+    output = write_bytes_until("bob", "take north\n", 5s, reply => reply.bytes().contains(" 601 "))
+    alarms =
+      output.bytes().utf8_lossy().lines().filter(line => line.cut(' ').0 is "open" | "message")
+    expect alarms.filter_map(line => line.words().get(2)?.to_int())
+      == List.filled_by(601, at => at + 1)
+    expect receive("s").cut_text("ok post north ").1?.contains(" bob\n") == true
+  })
+}
