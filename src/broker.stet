@@ -275,6 +275,9 @@ pub fn Broker.run(edit self, edit tx: Tx, client: Name, command: Command) fails 
   // Nothing is carried out for a client who has been told goodbye.
   claim if not (old @outboxes).is_open(client) { identical(self, old self) }
 
+  // A command that's refused changes nothing, not even a clock.
+  claim if fails { identical(self, old self) }
+
   // Alarms are closed only by their officer's ack, and only up to its number.
   claim every channel: Name {
     @first_open(channel) == (old self).first_open(channel)
@@ -519,6 +522,25 @@ fn Broker.acknowledge(edit self, edit tx: Tx, client: Name, channel: Name, numbe
 }
 
 fn Broker.take_channel(edit self, edit tx: Tx, client: Name, channel: Name) fails Refusal {
+  claim if fails { identical(self, old self) } else { @outboxes.has_same_clients(old @outboxes) }
+  claim identical(@roster.duties, old @roster.duties)
+  claim if (old self).are_alarms_watched() { @are_alarms_watched() }
+  claim succeeds
+    == ((old @alarms).get(channel)?.clock is some(:overdue(_))
+      and not (old self).is_responsible(channel, client)
+      and (old @feeds).get(channel) is some(taken)
+      and (old @roster).can_take(taken.position, client))
+
+  // That channel goes to the taker, and no other changes hands.
+  claim if succeeds {
+    every other: Name {
+      every one: Name {
+        @is_responsible(other, one)
+          == if other == channel { one == client } else { (old self).is_responsible(other, one) }
+      }
+    }
+  }
+
   feed = @feeds.get(channel) else fail Refusal.no_such_channel
   if not @roster.is_on_duty(client) { fail Refusal.not_on_duty }
   if @alarms.get(channel)?.clock is not some(:overdue(_)) { fail Refusal.not_overdue }

@@ -162,10 +162,28 @@ pub fn Roster.relieve(edit self, officer: Name) -> Bool {
   true
 }
 
+// The officer is on duty, qualified for the channel and under their limit.
+pub spec fn Roster.can_take(self, channel: Int, officer: Name) -> Bool {
+  @needs.get(channel) is some(need) and any at in 0..@duties.size {
+    @duties[at].officer == officer
+      and @duties[at].qualifications.value.has(need)
+      and load(@plan, at) < @duties[at].limit
+  }
+}
+
 // Gives one channel to an officer on duty. The same officers then cover the same channels, so this
 // can't let another channel be covered, or anyone be relieved.
 pub fn Roster.reassign(edit self, channel: Size, officer: Name) fails Refusal {
   require channel < @needs.size
+  claim @needs == old @needs and identical(@duties, old @duties)
+  claim if fails { identical(self, old self) }
+  claim if succeeds {
+    every one: Int {
+      @officer_at(one) == if one == channel { some(officer) } else { (old self).officer_at(one) }
+    }
+  }
+
+  claim succeeds == (old self).can_take(channel, officer)
 
   taker = @position(officer) else panic("{officer} isn't on duty")
   duty = @duties[taker]
