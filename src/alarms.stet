@@ -33,6 +33,11 @@ pub spec fn Alarms.is_timing(self, officer: Name) -> Bool {
   @clock is :running(one, _, _) | :overdue(one) and one == officer
 }
 
+// The clock is running against this officer, who has the channel's whole time left.
+pub spec fn Alarms.has_whole_time(self, officer: Name) -> Bool {
+  @clock is :running(one, left, _) and one == officer and left == @ack_time
+}
+
 pub fn Alarms.add(edit self, take line: Text, officer: Name?) {
   claim @first_open == old @first_open and @next_number == old @next_number + 1
 
@@ -66,6 +71,8 @@ pub fn Alarms.restart_clock(edit self, officer: Name?) {
   claim every one: Name {
     @is_timing(one) == (officer == one and @first_open < @next_number)
   }
+
+  claim if officer is some(one) and @first_open < @next_number { @has_whole_time(one) }
 
   @clock = if officer is some(one) and @open_count() > 0 {
     :running(one, @ack_time, Clock.monotonic())

@@ -109,6 +109,25 @@ spec fn Broker.are_alarms_watched(self) -> Bool {
   every channel: Name { @is_watched(channel) }
 }
 
+// If the channel has open alarms, its clock is at zero for this officer. Unless they've been told
+// goodbye, they've been sent all those alarms after the first `known` entries of their history.
+spec fn Broker.is_briefed(self, channel: Name, officer: Name, known: Int) -> Bool {
+  open = @alarms.get(channel) else return true
+  history = @outboxes.history(officer)
+  if open.first_open < open.next_number {
+    open.has_whole_time(officer)
+      and if @outboxes.is_open(officer) {
+        any at in 0..history.size {
+          at >= known
+            and history[at] is :open_alarms(on, first, last)
+            and on == channel
+            and first == open.first_open
+            and last == open.next_number - 1
+        }
+      }
+  }
+}
+
 // Whether a post to this channel would be sent to this client.
 spec fn Broker.is_sent(self, channel: Name, client: Name) -> Bool {
   @feeds.get(channel) is some(feed)
@@ -541,6 +560,12 @@ fn Broker.take_channel(edit self, edit tx: Tx, client: Name, channel: Name) fail
     }
   }
 
+  // The taker is sent its open alarms afresh, before any more are posted, and has its whole time.
+  claim if succeeds {
+    @is_briefed(channel, client, (old @outboxes).history(client).size)
+      and identical(@feeds, old @feeds)
+  }
+
   feed = @feeds.get(channel) else fail Refusal.no_such_channel
   if not @roster.is_on_duty(client) { fail Refusal.not_on_duty }
   if @alarms.get(channel)?.clock is not some(:overdue(_)) { fail Refusal.not_overdue }
@@ -676,6 +701,14 @@ fn Broker.adopt(edit self, edit tx: Tx, take roster: Roster) {
   claim identical(@roster.value, roster) and @outboxes.has_same_clients(old @outboxes)
   claim if (old self).are_alarms_watched() { @are_alarms_watched() }
 
+  claim every channel: Name {
+    every one: Name {
+      if @is_responsible(channel, one) and not (old self).is_responsible(channel, one) {
+        @is_briefed(channel, one, (old @outboxes).history(one).size)
+      }
+    }
+  }
+
   notices = @changes_to(roster)
   @roster = Frozen.of(roster)
   @waitlist.ask_for_round(edit tx)
@@ -689,6 +722,16 @@ fn Broker.adopt(edit self, edit tx: Tx, take roster: Roster) {
       }
     }
 
+    invariant every one: Name {
+      @outboxes.history(one).size >= (old @outboxes).history(one).size
+    }
+
+    invariant every done in notices[..at] {
+      if done.taker is some(one) {
+        @is_briefed(done.channel, one, (old @outboxes).history(one).size)
+      }
+    }
+
     @hand_over_alarms(edit tx, notice)
   }
 }
@@ -699,6 +742,18 @@ fn Broker.hand_over_alarms(edit self, edit tx: Tx, notice: Notice) {
   claim @outboxes.has_same_clients(old @outboxes)
   claim every channel: Name {
     if channel == notice.channel or (old self).is_watched(channel) { @is_watched(channel) }
+  }
+
+  claim every one: Name {
+    (old @outboxes).history(one).is_prefix_of(@outboxes.history(one))
+  }
+
+  claim every channel: Name {
+    channel == notice.channel or identical(@alarms.get(channel), (old @alarms).get(channel))
+  }
+
+  claim if notice.taker is some(one) {
+    @is_briefed(notice.channel, one, (old @outboxes).history(one).size)
   }
 
   edit open = @alarms.get_to_edit(notice.channel) else return
