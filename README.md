@@ -68,6 +68,7 @@ lines that it causes.
 | `recent CHANNEL` | Shows its last 100 messages, to catch up on taking over | `ok recent CHANNEL` |
 | `open CHANNEL` | Shows its open alarms, oldest first | `ok open CHANNEL COUNT` |
 | `ack CHANNEL N` | Closes its open alarms up to N. Only its present officer may | `ok ack CHANNEL N` |
+| `take CHANNEL` | Makes an officer on duty responsible for an overdue channel | `ok take CHANNEL` |
 | `duty LIMIT QUALIFICATION…` | Goes on duty, or back on after a break. COUNT is how many channels the officer is qualified for | `ok duty COUNT` |
 | `break` | Asks to go off duty as soon as others can cover the officer's channels | `ok break` |
 | `stay` | Takes that request back | `ok stay` |
@@ -92,21 +93,33 @@ number of the first message that they apply to.
 | `bye WHY` | The connection is ending: `silent`, `too-slow`, `shutdown`, `full`, or `too-long` for a first line |
 
 The errors are `bad-command`, `bad-message`, `too-long`, `name-taken`, `no-such-channel`,
-`already-on-duty`, `not-on-duty`, `no-acks` (the channel has no time), `not-responsible` and
-`no-such-message`. Only an error on the first line closes the connection.
+`already-on-duty`, `not-on-duty`, `no-acks` (the channel has no time), `not-responsible`,
+`no-such-message`, `not-overdue`, `already-responsible`, `not-qualified` and `at-limit`. Only an
+error on the first line closes the connection.
 
 A `hello` whose name is taken waits for it, and never displaces its holder. It waits for up to 2
 seconds, not counting any time that a post under that name waits for an officer. If it gets the
 name, it goes on as usual, with the lines behind it. Otherwise it gets `error name-taken`, and those
-lines are lost.
+lines are lost. There's no limit on the hellos that wait for one name, and each keeps one of the
+2,000 places for clients. **With a long `--silence` they can fill those places.** Behind a stuck
+officer, a sensor that connects twice a second takes 20 by default, but 1,200 with `--silence 10m`.
 
 **An alarm stays open until its channel's officer acknowledges it.**
 - Whoever gets a channel is sent its `missed` and `open` lines unasked, after the notices and before
   its next message. Nothing is numbered or marked again.
 - A channel is *overdue* once it has had an open alarm for its whole time, with the same officer and
-  no `ack` that closed anything. It stays so until such an `ack`, or until it changes hands.
+  no `ack` that closed anything. It stays so until such an `ack`, or until it changes hands. The new
+  officer's time starts at the handover, however long their `open` lines take to read.
 - Its officer then waits for a break, whatever `stay` says, and is relieved as soon as others can
   cover all their channels. Until then they stay responsible.
+- **Another officer on duty can step in with `take CHANNEL`,** and is responsible for the overdue
+  channel at once. It's a handover like any other, so its alarms stay open until the taker
+  acknowledges them. The old officer stays on duty with their other channels, and stops waiting for
+  a break, unless they asked for one or have another overdue channel.
+- A `take` is refused, and changes nothing, with the first of these that applies: `bad-command`,
+  `no-such-channel`, `not-on-duty`, `not-overdue` (also for a channel that has no time or is
+  uncovered), `already-responsible`, `not-qualified` and `at-limit`. So an officer who may have to
+  step in should go on duty with room to spare.
 - **An `ack` waits behind its officer's own waiting post,** and the clock runs meanwhile. So an
   officer should post on another connection. During a long takeover, an `ack` also waits behind any
   command but `ping` and `ack`.
@@ -170,6 +183,12 @@ which can be longer than your next `hello` waits.
   then for that officer. How much time it counts is only tested.
 - The step that makes channels overdue and relieves their officers uncovers none. Like any notice,
   its line can still be the one that drops an officer as too slow.
+- The step that carries out a `take` succeeds just if the channel is overdue, and the taker is
+  another officer on duty who is qualified and under their limit. It moves that channel alone, and
+  changes nobody's duty. The taker is sent its open alarms afresh, before any later message, and has
+  its whole time left. These lines too can drop an officer as too slow.
+- A command that the broker refuses, such as a `take`, changes nothing, not even a clock. Its
+  `error` line is sent by a later step.
 
 These proofs stop at the outbox: "sent" means added to a record that's kept beside each client's
 queue. They're about what a line means, and not its text. They cover the calls that return, and rely
@@ -178,11 +197,12 @@ on the library to commit each change whole or not at all.
 **Only tested:**
 - That each command does what the protocol says, including who listens, and that the lines' text
   matches their meaning. A model that tries every assignment checks the text, and which channels
-  move. So it's tests that tie `duty`, `break` and `post` to the proved steps above.
+  move. So it's tests that tie `duty`, `break`, `post` and `take` to the proved steps above, and
+  that check which error a refused command gets.
 - That the queue holds what its record says, and that its lines reach the socket in order, even when
   clients race, and without waiting for the client's own lines.
 - That a break is given as soon as it can be, and in the order asked, and that an overdue officer
-  waits for one.
+  waits for one, and stops waiting when their channel is taken.
 - When a channel becomes overdue, including after a pause, and who is sent `overdue` and `acked`.
 - Which alarms' texts are kept, and the order of a takeover's lines.
 - Noticing that a client has closed, fallen silent or become too slow, including behind a backlog,
@@ -197,7 +217,8 @@ on the library to commit each change whole or not at all.
   With 1,990 senders in a storm and an officer at 100 Mbit/s, a lone alarm waited 0.2 s.
   With 1,000 of the largest alarms open on each of 500 channels, the broker took 600 MB, and other
   clients waited at most 0.03 s while one officer took them all over. When all 500 channels went
-  overdue among 2,000 clients, the last was announced 0.2 s after its time.
+  overdue among 2,000 clients, the last was announced 0.2 s after its time. Among as many, a
+  `take` took 3 ms, and others waited at most 0.1 s while one officer took 497 channels in a row.
 
 **Checked at run time:** indexes, lookups and arithmetic that aren't proved safe. A command that
 fails such a check changes nothing, and ends only its own connection. But if disconnecting that
