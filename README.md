@@ -187,8 +187,8 @@ which can be longer than your next `hello` waits.
   another officer on duty who is qualified and under their limit. It moves that channel alone, and
   changes nobody's duty. The taker is sent its open alarms afresh, before any later message, and has
   its whole time left. These lines too can drop an officer as too slow.
-- A command that the broker refuses, such as a `take`, changes nothing, not even a clock. Its
-  `error` line is sent by a later step.
+- The step that carries out a command changes nothing if it refuses it, not even a clock. The
+  `error` line is sent by a later step, which can drop its reader as too slow.
 
 These proofs stop at the outbox: "sent" means added to a record that's kept beside each client's
 queue. They're about what a line means, and not its text. They cover the calls that return, and rely
@@ -218,7 +218,7 @@ on the library to commit each change whole or not at all.
   With 1,000 of the largest alarms open on each of 500 channels, the broker took 600 MB, and other
   clients waited at most 0.03 s while one officer took them all over. When all 500 channels went
   overdue among 2,000 clients, the last was announced 0.2 s after its time. Among as many, a
-  `take` took 3 ms, and others waited at most 0.1 s while one officer took 497 channels in a row.
+  `take` took 3 ms, and others waited up to 0.11 s while one officer took 497 channels in a row.
 
 **Checked at run time:** indexes, lookups and arithmetic that aren't proved safe. A command that
 fails such a check changes nothing, and ends only its own connection. But if disconnecting that
