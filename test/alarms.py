@@ -5,25 +5,13 @@ import resource
 import signal
 import time
 
-from harness import CHANNELS, MBIT, broker, connect, on_link, timed
+from harness import (
+    CHANNELS, MBIT, broker, connect, gas_channels, on_link, timed, without_holding_others_up,
+    write_posts,
+)
 
 CLIENTS = 2000
 USUAL = "gas-north gas 60s\ngas-south gas\nfire fire 60s\nhoist shaft 2s\n"
-
-
-def gas_channels(count, ack_time):
-    return "".join(f"c{n} gas {ack_time}\n" for n in range(count))
-
-
-def channels_to_take(count):
-    """ann alone can cover the hoist and bob the fire, so neither is relieved for being overdue."""
-    return gas_channels(count, "1s") + "hoist shaft\nfire fire\n"
-
-
-async def write_posts(sender, channel, count=1000):
-    client = await connect(sender)
-    client.transport.write(f"post {channel} {'x' * 1000}\n".encode() * count + b"quit\n")
-    await client.read_through("ok quit")
 
 
 async def take_over(count, speed):
@@ -45,56 +33,9 @@ async def long_takeover(_process):
     await take_over(20, 100 * MBIT)
 
 
-async def without_holding_others_up(process, work):
-    desk = await connect("desk")
-    waits = []
-
-    async def keep_asking():
-        while True:
-            start = time.monotonic()
-            await desk.ask("ping")
-            waits.append(time.monotonic() - start)
-            await asyncio.sleep(0.02)
-
-    asking = asyncio.create_task(keep_asking())
-    await work
-    asking.cancel()
-    with open(f"/proc/{process.pid}/status") as file:
-        peak = next(line.split()[1] for line in file if line.startswith("VmHWM"))
-    print(f"the longest wait was {max(waits):.2f} s, and the broker took {int(peak) >> 10} MB")
-    assert max(waits) < 2
-
-
 async def largest_takeover(process):
     """It's far more than a connection may hold in memory, and it doesn't hold up other clients."""
     await without_holding_others_up(process, take_over(CHANNELS, 10_000 * MBIT))
-
-
-async def take_each(count, speed):
-    """bob takes ann's overdue channels, which have 1,000 of the largest alarms each."""
-    ann = await on_link("ann", 10_000 * MBIT, f"duty {CHANNELS} gas shaft")
-    bob = await on_link("bob", speed, f"duty {CHANNELS} gas fire")
-    for n in range(count):
-        await write_posts("s", f"c{n}")
-        await ann.read_through(f"message c{n} 1000 ")
-        ann.forget_what_was_read()
-    await bob.read_through(f"overdue c{count - 1} 1 ann")
-
-    bob.transport.write("".join(f"take c{n}\n" for n in range(count)).encode())
-    for n in range(count):
-        await bob.read_through(f"handover c{n} 1001 ann bob")
-        shown = [f"open c{n} {number} ann s {'x' * 1000}" for number in range(1, 1001)]
-        assert await bob.read_through("ok take") == [*shown, f"ok take c{n}"]
-        bob.forget_what_was_read()
-    await bob.ask("stay")
-
-
-async def long_takes(_process):
-    await take_each(20, 50 * MBIT)
-
-
-async def largest_takes(process):
-    await without_holding_others_up(process, take_each(CHANNELS - 2, 10_000 * MBIT))
 
 
 async def everything_goes_overdue(_process):
@@ -150,8 +91,6 @@ resource.setrlimit(resource.RLIMIT_NOFILE, (min(most_files, 4 * CLIENTS), most_f
 for scene, silence, channels in [
     (long_takeover, "2s", gas_channels(20, "10m")),
     (largest_takeover, "10s", gas_channels(CHANNELS, "10m")),
-    (long_takes, "2s", channels_to_take(20)),
-    (largest_takes, "10s", channels_to_take(CHANNELS - 2)),
     (everything_goes_overdue, "10m", gas_channels(CHANNELS, "3s")),
     (paused, "10m", USUAL),
     (acks_in_a_storm, "2s", USUAL),

@@ -89,6 +89,36 @@ async def on_link(name, speed, *commands):
     return client
 
 
+def gas_channels(count, ack_time):
+    return "".join(f"c{n} gas {ack_time}\n" for n in range(count))
+
+
+async def write_posts(sender, channel, count=1000):
+    client = await connect(sender)
+    client.transport.write(f"post {channel} {'x' * 1000}\n".encode() * count + b"quit\n")
+    await client.read_through("ok quit")
+
+
+async def without_holding_others_up(process, work):
+    desk = await connect("desk")
+    waits = []
+
+    async def keep_asking():
+        while True:
+            start = time.monotonic()
+            await desk.ask("ping")
+            waits.append(time.monotonic() - start)
+            await asyncio.sleep(0.02)
+
+    asking = asyncio.create_task(keep_asking())
+    await work
+    asking.cancel()
+    with open(f"/proc/{process.pid}/status") as file:
+        peak = next(line.split()[1] for line in file if line.startswith("VmHWM"))
+    print(f"the longest wait was {max(waits):.2f} s, and the broker took {int(peak) >> 10} MB")
+    assert max(waits) < 2
+
+
 @contextlib.contextmanager
 def timed(what):
     start = time.monotonic()

@@ -1,0 +1,47 @@
+#!/usr/bin/env python3
+"""Has an officer take many overdue channels, with the kernel's own buffers."""
+import asyncio
+
+from harness import (
+    CHANNELS, MBIT, broker, gas_channels, on_link, timed, without_holding_others_up, write_posts,
+)
+
+
+def channels_to_take(count):
+    """ann alone can cover the hoist and bob the fire, so neither is relieved for being overdue."""
+    return gas_channels(count, "1s") + "hoist shaft\nfire fire\n"
+
+
+async def take_each(count, speed):
+    """bob takes ann's overdue channels, which have 1,000 of the largest alarms each."""
+    ann = await on_link("ann", 10_000 * MBIT, f"duty {CHANNELS} gas shaft")
+    bob = await on_link("bob", speed, f"duty {CHANNELS} gas fire")
+    for n in range(count):
+        await write_posts("s", f"c{n}")
+        await ann.read_through(f"message c{n} 1000 ")
+        ann.forget_what_was_read()
+    await bob.read_through(f"overdue c{count - 1} 1 ann")
+
+    bob.transport.write("".join(f"take c{n}\n" for n in range(count)).encode())
+    for n in range(count):
+        await bob.read_through(f"handover c{n} 1001 ann bob")
+        shown = [f"open c{n} {number} ann s {'x' * 1000}" for number in range(1, 1001)]
+        assert await bob.read_through("ok take") == [*shown, f"ok take c{n}"]
+        bob.forget_what_was_read()
+    await bob.ask("stay")
+
+
+async def long_takes(_process):
+    await take_each(20, 50 * MBIT)
+
+
+async def largest_takes(process):
+    await without_holding_others_up(process, take_each(CHANNELS - 2, 10_000 * MBIT))
+
+
+for scene, silence, channels in [
+    (long_takes, "2s", channels_to_take(20)),
+    (largest_takes, "10s", channels_to_take(CHANNELS - 2)),
+]:
+    with broker(silence, channels) as process, timed(scene.__name__):
+        asyncio.run(asyncio.wait_for(scene(process), 120))
