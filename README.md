@@ -150,67 +150,77 @@ which can be longer than your next `hello` waits.
 
 ## How sure it is
 
-**Proved of the roster,** for any channels and officers:
+**Proved of who watches what,** for any channels and officers:
 - Nobody has a channel beyond their qualifications or limit.
 - A channel is uncovered only if no assignment could cover it along with those that are covered.
-  Only a departing officer's own channels can lose their coverage, and nobody else's duty changes.
+- When an officer leaves, only their own channels can be left uncovered, and everyone else stays on
+  duty.
 - When someone goes on duty, leaves or is relieved, other channels move only along chains. Each
-  chain moves as few channels as any way of covering more at its turn, though the total may not be
-  the least. The search always ends.
-- An officer is relieved just if the others can cover all that's covered, and all of it then is.
+  chain is the shortest at its turn, though the moves in all may not be the fewest. The search for
+  chains always ends.
+- When the broker tries to relieve an officer, it succeeds just if the others can cover all that's
+  covered, and all of that stays covered. Whom it tries, and when, is only tested.
 
-**Proved of the broker,** after any commands in any order:
-- Every client that hasn't been told goodbye has been sent who is responsible for each channel, or
-  that it's uncovered.
-- A handover falls between two messages. In what any client is sent, a notice's number is above
-  those of the channel's earlier messages, and at most those of its later ones. A message is marked
-  just if the latest notice named its reader.
+**Proved of messages and handovers,** from the broker's start until it stops:
+- Every client has been sent who is responsible for each channel, or that it's uncovered.
+- A handover falls between two messages, and its notice is sent between them. A client's copy of a
+  message is marked `responsible` just if the channel's latest notice named that client.
 - No message is marked for two officers, and a channel never gives a number to two messages.
-- A post is sent once to the officer and to each listener that hasn't been told goodbye, and to
-  nobody else.
-- A post is never numbered while an officer on duty who would be sent it has 200 lines waiting.
-- A post to a channel that exists is either numbered or left waiting. The step that lets a waiting
-  post go on numbers it once, for whoever is responsible then, and takes it off the waiting list.
-  That step refuses only while such an officer has 100 lines waiting.
-- Whoever is on duty has an open outbox. So the step that closes or removes an officer's outbox,
-  when they quit or are dropped, also takes them off duty.
-- Once a client has been told goodbye, its commands change nothing. The posts left over from a
-  broken connection take another path, and it's only tested that `bye too-slow` stops those too.
+- A message is sent once to the officer and to each listener, and to nobody else.
+- A post to a channel that exists is either numbered or left waiting. When a waiting post goes on,
+  it's numbered once, for whoever is responsible then, and stops waiting.
+- A post is never numbered while an officer on duty who would be sent it has 200 items queued. It's
+  held back on its turn only if such an officer has 100. An item is usually a line, but all of a
+  channel's `open` lines are one, and what's already being written doesn't count. So an officer can
+  be far more than 200 lines behind. The counting is only tested.
+- An officer goes off duty at the moment that the broker decides to disconnect them.
+- A command that's refused changes nothing, not even a clock.
+- Nor does a command from a client that the broker has decided to disconnect. That leaves out a post
+  that was already waiting, and those left over from a broken connection. It's only tested that
+  `bye too-slow` stops the leftovers.
+
+**Proved of alarms:**
 - On a channel that has alarms, every message is one. Nothing closes an alarm but an `ack` from the
   channel's present officer, and that closes none beyond its number.
-- That officer has been sent every open alarm: as a message, an `open` line or a `missed` line.
-- A channel's clock is running or has run out just while it has an officer and an open alarm, and is
-  then for that officer. How much time it counts is only tested.
-- The step that makes channels overdue and relieves their officers uncovers none. Like any notice,
-  its line can still be the one that drops an officer as too slow.
-- The step that carries out a `take` succeeds just if the channel is overdue, and the taker is
-  another officer on duty who is qualified and under their limit. It moves that channel alone, and
-  changes nobody's duty. The taker is sent its open alarms afresh, before any later message, and has
-  its whole time left. These lines too can drop an officer as too slow.
-- The step that carries out a command changes nothing if it refuses it, not even a clock. The
-  `error` line is sent by a later step, which can drop its reader as too slow.
+- That officer has been sent every open alarm: as a message, in an `open` line, or without its text
+  in a `missed` line.
+- A channel's clock is running, or has run out, just while it has an officer and an open alarm. It's
+  always that officer's clock.
+- Making a channel overdue, and relieving its officer, uncovers no channel.
+- A `take` succeeds just if the channel is overdue, and the taker is another officer on duty who is
+  qualified and under their limit. It moves that channel alone, and takes nobody off duty. The taker
+  is sent its open alarms before any later message, and has the channel's whole time.
 
-These proofs stop at the outbox: "sent" means added to a record that's kept beside each client's
-queue. They're about what a line means, and not its text. They cover the calls that return, and rely
-on the library to commit each change whole or not at all.
+**Where the proofs stop:**
+- "Sent" means recorded as queued for a client, and not that it arrived. The proofs cover which
+  notices, messages and open alarms are sent. They don't cover any line's wording, a message's text
+  or sender, or the replies, such as `ok post`.
+- They promise nothing to a client once the broker has decided to disconnect it, and don't say when
+  it may decide that. Any line can be the one that drops an officer as too slow, even an `overdue`
+  or an `error`, and that can move or uncover their channels.
+- They don't say how soon anything happens, or that a channel ever becomes overdue.
+- They take the channels, times, qualifications and limits as the broker recorded them.
+- They rely on the library to make each change whole or not at all, even if a run-time check fails.
 
 **Only tested:**
-- That each command does what the protocol says, including who listens, and that the lines' text
-  matches their meaning. A model that tries every assignment checks the text, and which channels
-  move. So it's tests that tie `duty`, `break`, `post` and `take` to the proved steps above, and
-  that check which error a refused command gets.
-- That the queue holds what its record says, and that its lines reach the socket in order, even when
-  clients race, and without waiting for the client's own lines.
+- That each command does what the protocol says, including who listens and which error it gets, and
+  that the lines are worded rightly. So it's tests that tie `duty`, `break`, `post` and `take` to
+  the proved rules above. A model that tries every assignment checks the lines, and which channels
+  move.
+- That what's recorded as queued reaches the socket in order, even when clients race, and without
+  waiting for the client's own lines.
 - That a break is given as soon as it can be, and in the order asked, and that an overdue officer
   waits for one, and stops waiting when their channel is taken.
 - When a channel becomes overdue, including after a pause, and who is sent `overdue` and `acked`.
 - Which alarms' texts are kept, and the order of a takeover's lines.
 - Noticing that a client has closed, fallen silent or become too slow, including behind a backlog,
   on a slow link and after a pause of the broker.
-- That a waiting post is kept, and goes on promptly and in its turn, and that an officer who reads
-  and pings outlasts a storm or a long takeover.
+- That a waiting post is kept, and goes on promptly and in its turn.
+- That an officer who reads and pings outlasts a storm or a long takeover. One who also sends an
+  `ack` for each of thousands of alarms can be dropped, as [REVIEWS.md](REVIEWS.md) shows.
 - The pace, delivering the posts of a sender who has gone, and a `hello`'s wait for its name.
-- Reading commands and the channels file, and that the log has every handover.
+- Reading commands and the channels file, including which channels have alarms, and that the log has
+  every handover.
 - The largest sizes, on real sockets. With 500 channels and 2,000 officers, a reshuffle took about
   10 ms, and the slowest command tried, with 500 officers waiting for a break, took 0.05 s. Alarms
   wait their turn among commands, so one waited 6 s when all 500 reliefs arrived at the same moment.
