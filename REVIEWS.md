@@ -74,3 +74,84 @@ README.md or NOTES.md names each of these gaps. Each was tried, and could hurt s
   broker's own lines. Messages and lines at and over their limits, a 3 MB line, and huge numbers.
 - Channels files that are empty, aren't UTF-8, or have a byte-order mark.
 - Half a line left for 80 s with `--silence 10m`, and 75 MB of alarms from one connection.
+
+## 2027-01-09, second review, at 41d857a
+
+The code is as it was above, so those bugs stand. This review looked at clients who are off duty, at
+what one officer's commands do to another, and at reconnecting. All of it was seen on the built
+broker, over real sockets, and each bug at least twice. `--silence` is 10s unless it says otherwise.
+
+### Bugs
+
+**4. In a storm, a listener's own alarm, or their `duty`, waits for minutes or is never carried
+out.**
+- Input: the file has `gas gas` and `fire fire`. cal sends `duty 1 fire`, and is idle. One sender
+  posts 200 messages of 1,000 bytes a second to gas. bob is off duty, listens to gas, reads 190 KB a
+  second, and pings once a second. After 60 s he sends one line, `post fire smoke`.
+- Right answer: cal gets it within seconds. bob is only about 5 s behind in his reading, and by
+  README.md a post waits only for an officer who is far behind, which cal isn't.
+- What it did: cal got it after 93 s. When bob sent it 150 s into the storm, 12 s behind, she never
+  got it. He went on reading and pinging for nearly four minutes, and then got `bye too-slow`.
+- His `duty 1 fire`, with no cal, fared the same. fire stayed uncovered for 90 s more, or for good.
+- It also happens when an officer on gas slows the storm, and she and bob both read 120 KB a second.
+  Sent after 60 s, his post took 50 s and 89 s, though after 180 s it once took just 15 s. If he was
+  on duty himself, it took under 1 s.
+
+**5. An officer who only reads and pings is dropped when other officers acknowledge their alarms.**
+- Input: the file has `hoist shaft`, and eight gas channels of `10m`, each with 1,000 open alarms.
+  ann sends `duty 1 shaft`, listens to the eight, reads 200 KB a second, and pings once a second.
+  One sender posts 2,000 messages of 1,000 bytes to hoist. Two seconds into that, eight officers
+  send `duty 1 gas`, and answer each `open` line with its `ack`.
+- Right answer: ann stays on duty, by rule 8. She reads twice as fast as README.md asks, and unlike
+  in bugs 1 and 2, she sends nothing but pings.
+- What it did: within 0.1 s, everyone got `uncovered hoist`, and she later read `bye too-slow`. That
+  happened in three runs of three, and in two of three with six channels.
+- So did 30 channels of 200 alarms. With no storm at all, so did 30 channels of 1,000, when she read
+  100 KB a second. She stayed on duty with five channels, or if each officer sent one `ack` for all.
+
+**6. Officers going on duty can hold up every alarm for two minutes.**
+- Input, with `--silence 10m`: channels c0 to c248 need q0 to q248, d0 to d249 need r0 to r249, and
+  there's `gas gas 2s`, which ann has. One officer sends `duty 1 q0`, and 249 more send
+  `duty 1 q0 q1`, `duty 1 q1 q2` and so on, so the last is spare. 250 others each send `duty 1 rN`
+  and `break`. Then 1,400 newcomers send `duty 1 first-aid` at once, and a sensor posts to gas.
+- Right answer: the alarm is numbered within seconds. No newcomer is qualified for any channel, so
+  nothing changes hands. The longest wait that README.md gives for a shift change is 6 s.
+- What it did: the alarm waited 127 s. With just ten c channels, it waited 14 s. This is the least
+  likely of the three, since it takes a mine near the limits.
+
+### For the owner to decide
+
+README.md or NOTES.md names each of these gaps, and the first review doesn't list them. Each was
+tried, and could hurt someone.
+- **A chattering sensor can erase an alarm that nobody has seen.** `man down` was followed by 1,000
+  other alarms on an uncovered channel. Its next officer got `missed gas 1 1`, and the text wasn't
+  in `open`, `recent` or the log.
+- **An uncovered channel's alarm is never overdue, and nobody can take it.** ann, qualified for both
+  but with a limit of 1, kept a quiet hoist while gas had an open alarm. She wasn't told of the
+  alarm, and `take gas` got `error not-overdue`.
+- **A break can go to someone who has vanished.** ann got `relieved`, with bob already silent. Her
+  channel was uncovered 9 s later, though she was still connected.
+- **An officer can be relieved for an alarm that hasn't reached her yet.** She took over a channel
+  with 1 MB of open alarms, and a 2s channel behind it. At 200 KB a second, that one went overdue.
+- **Or for posting to a stuck officer.** ann posted one line to his stormy channel, and then
+  acknowledged her own 2s alarm at once. It went overdue, and she was relieved.
+- **An officer can't get her name back after a drop that the broker hasn't noticed.** With
+  `--silence 10m` she got `error name-taken`, and her silent connection stayed responsible.
+- **A sensor that connects for each alarm can lose one.** It wrote 2,000 posts and closed. Its next
+  connection got `error name-taken`, and that one's post was never delivered.
+- **Such a sensor's alarms can also be numbered out of order,** so that an old reading looks new. At
+  1 ms apart, up to 4 of 3,000 were swapped. After a pause of the broker, reading 1 came after 91.
+  None were lost, and at 10 ms apart with no pause, none were swapped.
+
+### Tried, with no bug found
+- Up to 500 officers closing or falling silent together, and 300 with 499,000 open alarms. Coverage
+  came back promptly, and the log had as many handovers as were announced.
+- A storm and a 60 MB takeover, each read at 105 KB a second for a minute, with receive buffers of
+  up to 5 MB. The officer stayed on duty.
+- A client dropped partway through a line. The cut line was never ended by a `bye`.
+- 600 names freed just as their hellos ran out of time, also across a pause. None stayed taken.
+- Who wins a tie, and the order of breaks after `break` again or `stay`, among 300 officers.
+- An officer with half a line keeps her place in a full broker. Memory stayed flat over 20,000
+  connections with different names.
+- HTTP as a first line and inside a message, form feeds and Unicode line ends, a CR LF split at the
+  line limit, and odd limits, times and values of `--silence`.
