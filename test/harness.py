@@ -2,6 +2,7 @@
 import asyncio
 import contextlib
 import os
+import re
 import socket
 import subprocess
 import time
@@ -9,6 +10,9 @@ import time
 PORT = int(os.environ["PORT"])
 CHANNELS = 500
 MBIT = 125_000  # In bytes a second.
+FAST = 10_000 * MBIT
+SHORT, LONG = "CH4 high", "x" * 1000
+ALARM = re.compile(rb"^(?:open (\S+ \d+)|message (\S+ \d+) responsible) .*\n", re.MULTILINE)
 
 
 class Client(asyncio.Protocol):
@@ -19,9 +23,14 @@ class Client(asyncio.Protocol):
         self.read_to = 0
         self.changed = asyncio.Event()
         self.is_closed = False
+        self.acks_each = False  # Whether it answers each alarm with an ack of its own.
 
     def data_received(self, data):
+        start = self.received.rfind(b"\n") + 1
         self.received += data
+        if self.acks_each:
+            alarms = ALARM.findall(self.received, start)
+            self.transport.write(b"".join(b"ack %s\n" % (one or other) for one, other in alarms))
         self.changed.set()
 
     def connection_lost(self, error):
@@ -93,10 +102,34 @@ def gas_channels(count, ack_time):
     return "".join(f"c{n} gas {ack_time}\n" for n in range(count))
 
 
-async def write_posts(sender, channel, count=1000):
+async def write_posts(sender, channel, count=1000, text=LONG):
     client = await connect(sender)
-    client.transport.write(f"post {channel} {'x' * 1000}\n".encode() * count + b"quit\n")
+    client.transport.write(f"post {channel} {text}\n".encode() * count + b"quit\n")
     await client.read_through("ok quit")
+
+
+async def open_alarms(channel_count, text):
+    """Opens 1,000 alarms on each of the first channels."""
+    for n in range(channel_count):
+        await write_posts("s", f"c{n}", text=text)
+
+
+async def acknowledge_each(officer, duty, count):
+    """Has an officer go on duty and ack each alarm, until this many acks have succeeded."""
+    officer.acks_each = True
+    officer.transport.write(f"duty {duty}\n".encode())
+    lines = []
+    for _ in range(count):
+        lines += await officer.read_through("ok ack")
+    assert not any(line.startswith(("error", "overdue", "bye")) for line in lines)
+    return lines
+
+
+def check_acked(lines, channel_count):
+    """Each channel's `acked` lines have rising numbers, and the last has 1000."""
+    for n in range(channel_count):
+        numbers = [int(line.split()[2]) for line in lines if line.startswith(f"acked c{n} ")]
+        assert numbers == sorted(set(numbers)) and numbers[-1] == 1000
 
 
 async def without_holding_others_up(process, work):

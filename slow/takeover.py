@@ -1,0 +1,25 @@
+#!/usr/bin/env python3
+"""An officer on a slow link takes over the channels that she listens to, and acks each alarm.
+
+This takes over a minute, so the gate doesn't run it. Run it as README.md says.
+"""
+import asyncio
+import pathlib
+import sys
+
+sys.path.append(str(pathlib.Path(__file__).parent.parent / "test"))
+from harness import (
+    LONG, acknowledge_each, broker, check_acked, gas_channels, on_link, open_alarms, timed,
+)
+
+
+async def takeover_by_a_listener():
+    await open_alarms(12, LONG)
+    ann = await on_link("ann", 180_000, *(f"listen c{n}" for n in range(12)))
+    lines = await acknowledge_each(ann, "12 gas", 12_000)
+    assert sum(line.startswith("open ") for line in lines) == 12_000
+    check_acked(lines + await ann.ask("stay"), 12)  # Only an officer on duty gets an ok.
+
+
+with broker("10s", gas_channels(12, "10m")), timed("takeover_by_a_listener"):
+    asyncio.run(asyncio.wait_for(takeover_by_a_listener(), 180))
