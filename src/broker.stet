@@ -306,6 +306,11 @@ pub fn Broker.run(edit self, edit tx: Tx, client: Name, command: Command) fails 
         and @first_open(channel) == number + 1)
   }
 
+  // However far behind anyone is, an ack or a ping disconnects nobody and moves no channel.
+  claim if command is :ack(_, _) | :ping and (old self).is_settled() {
+    @outboxes.has_same_clients(old @outboxes) and identical(@roster, old @roster)
+  }
+
   if not @outboxes.is_open(client) { return }
 
   reply = match command {
@@ -382,6 +387,11 @@ pub fn Broker.run(edit self, edit tx: Tx, client: Name, command: Command) fails 
 }
 
 pub fn Broker.refuse(edit self, edit tx: Tx, client: Name, refusal: Refusal) {
+  // An error, such as the reply to an ack that came too late, disconnects nobody.
+  claim if (old self).is_settled() {
+    @outboxes.has_same_clients(old @outboxes) and identical(@roster, old @roster)
+  }
+
   @outboxes.tell(edit tx, client, Lines.plain("error {refusal.code}\n"))
   @drop_slow_clients(edit tx)
 }

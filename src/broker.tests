@@ -491,6 +491,47 @@ test "so does a take, whether that officer gives the channel or takes it" {
   expect state.drain(slow).last() == "bye too-slow"
 }
 
+type Round = Int where 1 <= it <= 150
+type Timed = Place where it is :north | :belt
+type Busy = post(Timed) | ack_each(Timed) | read
+
+// dan and ann are sent the same lines, but dan reads them at once, and so is never far behind.
+test "a slow listener misses only `acked` lines that a later one replaces, and only if far behind" (
+  steps: [(Busy, Round); 12],
+) {
+  var state = full_room(), all = List<Text>()
+  state.say(:bob, "duty 3 gas fire")
+  for reader in [Person.ann, :dan] {
+    for place in ["north", "belt"] { state.say(reader, "listen {place}") }
+    _ = state.drain(reader)
+  }
+
+  for (step, count) in steps[..] + [(:read, 1)] {
+    match step {
+      :post(place) | :ack_each(place) => for _ in 0..count {
+        open = copy state.alarms.at(Name(place.name))
+        if step is :post(_) { state.say(:cat, "post {place.name} alarm") }
+        if step is :ack_each(_) and open.open_count() > 0 {
+          state.say(:bob, "ack {place.name} {open.first_open}")
+        }
+
+        _ = state.drain(:bob)
+        all.append(state.drain(:dan))
+      }
+      :read => {
+        var due = List<Text>(), later = Set<Text>()
+        for at, line in reverse all {
+          is_replaced = line.words().list() is ["acked", place, ..] and not later.add(place)
+          if at < 200 or not is_replaced { due.push(line) }
+        }
+
+        expect state.drain(:ann) == due.reversed()
+        all.clear()
+      }
+    }
+  }
+}
+
 type Posting = live | leftover | released
 
 test "a post that fills a listener's outbox drops them in the same change" {
