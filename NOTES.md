@@ -12,7 +12,8 @@
 3. A channel is uncovered only when no reshuffle can cover it, and then everyone is told.
 4. A reshuffle follows the shortest chain, and never uncovers one channel to cover another.
 5. Giving a break never uncovers a channel.
-6. Every listener gets every message of its channels, once and in order, or else is disconnected.
+6. Every listener gets every message of its channels, once and in order, and the latest `acked` line
+   of each, or else is disconnected.
 7. An officer who has vanished doesn't stay responsible, even while posts wait for them or a post
    of their own waits.
 8. However many clients post, and however fast, an officer who keeps reading and pinging isn't
@@ -27,6 +28,8 @@
 14. Whoever takes a channel is sent all its open alarms, or the `missed` line that covers them,
     before its next message.
 15. A `take` that is refused changes nothing, and doesn't reset the clock.
+16. An officer who keeps reading and pinging isn't dropped because of how she or anyone else
+    acknowledges the alarms that they were sent.
 
 ## Other rules
 - Channels move only to restore coverage, to give a break or by a `take` of one that's overdue, and
@@ -89,5 +92,6 @@
   already waiting is carried out after a `quit`, a `bye too-slow` or a command that fails a run-time
   check.
 - A client with 5,000 messages and notices waiting is taken off duty and disconnected. That limit
-  is higher by one for each `open` line that it's still being sent. Toward this limit and the 200 of
-  a storm, one channel's `missed` and `open` lines count as one, as a `recent`'s do.
+  is higher by one for each `open` line that it's still being sent. Replies and `acked` lines don't
+  count toward it, but do toward the 200 of a storm. Toward both, one channel's `missed` and `open`
+  lines count as one, and so do a `recent`'s toward the 200.

@@ -110,8 +110,11 @@ officer, a sensor that connects twice a second takes 20 by default, but 1,200 wi
 - A channel is *overdue* once it has had an open alarm for its whole time, with the same officer and
   no `ack` that closed anything. It stays so until such an `ack`, or until it changes hands. The new
   officer's time starts at the handover, however long their `open` lines take to read.
-- Its officer then waits for a break, whatever `stay` says, and is relieved as soon as others can
-  cover all their channels. Until then they stay responsible.
+- An `ack` never waits for a listener. A client that's far behind, as described below, may miss an
+  `acked` line, but only if a later one for that channel follows it. No other line is skipped or
+  reordered.
+- An overdue channel's officer waits for a break, whatever `stay` says, and is relieved as soon as
+  others can cover all their channels. Until then they stay responsible.
 - **Another officer on duty can step in with `take CHANNEL`,** and is responsible for the overdue
   channel at once. It's a handover like any other, so its alarms stay open until the taker
   acknowledges them. The old officer stays on duty with their other channels, and stops waiting for

@@ -216,9 +216,8 @@ pub fn Broker.connect(edit self, edit tx: Tx, client: Name) -> Bool {
   if @outboxes.has(client) or @is_waiting(client) { return false }
   board = @board()
   @outboxes.open(client)
-  @outboxes.tell(edit tx, client, board)
-  @outboxes.tell(edit tx, client, Lines.plain("ok hello\n"))
-  @drop_slow_clients(edit tx)
+  @outboxes.tell(edit tx, client, board.as_reply())
+  @outboxes.tell(edit tx, client, Lines.plain("ok hello\n", :reply))
   true
 }
 
@@ -316,7 +315,7 @@ pub fn Broker.run(edit self, edit tx: Tx, client: Name, command: Command) fails 
   reply = match command {
     :ping => "ping"
     :status => {
-      @outboxes.tell(edit tx, client, @board())
+      @outboxes.tell(edit tx, client, @board().as_reply())
       "status"
     }
     :listen(channel) => {
@@ -335,14 +334,14 @@ pub fn Broker.run(edit self, edit tx: Tx, client: Name, command: Command) fails 
       @outboxes.tell(
         edit tx,
         client,
-        Lines.plain(feed.recent.map(message => message.value).join("")),
+        Lines.plain(feed.recent.map(message => message.value).join(""), :reply),
       )
       "recent {channel}"
     }
     :post(channel, text) => return @offer(edit tx, client, Post { channel, text })
     :open(channel) => {
       count = @alarms_of(channel).open_count()
-      @outboxes.tell(edit tx, client, @alarms.at(channel).show(channel))
+      @outboxes.tell(edit tx, client, @alarms.at(channel).show(channel).as_reply())
       "open {channel} {count}"
     }
     :ack(channel, number) => {
@@ -381,19 +380,16 @@ pub fn Broker.run(edit self, edit tx: Tx, client: Name, command: Command) fails 
 
   // Whichever command it was, each officer has still been sent their open alarms.
   prove if (old self).are_alarms_watched() { @are_alarms_watched() }
-  @outboxes.tell(edit tx, client, Lines.plain("ok {reply}\n"))
+  @outboxes.tell(edit tx, client, Lines.plain("ok {reply}\n", :reply))
   if command is :quit { @outboxes.close(client) }
   @drop_slow_clients(edit tx)
 }
 
 pub fn Broker.refuse(edit self, edit tx: Tx, client: Name, refusal: Refusal) {
   // An error, such as the reply to an ack that came too late, disconnects nobody.
-  claim if (old self).is_settled() {
-    @outboxes.has_same_clients(old @outboxes) and identical(@roster, old @roster)
-  }
+  claim @outboxes.has_same_clients(old @outboxes) and identical(@roster, old @roster)
 
-  @outboxes.tell(edit tx, client, Lines.plain("error {refusal.code}\n"))
-  @drop_slow_clients(edit tx)
+  @outboxes.tell(edit tx, client, Lines.plain("error {refusal.code}\n", :reply))
 }
 
 // While a round is due, a new post joins it, or it could take the room that others have waited for.
@@ -446,7 +442,10 @@ fn Broker.post_and_reply(edit self, edit tx: Tx, sender: Name, post: Post) {
   claim if (old self).are_alarms_watched() { @are_alarms_watched() }
 
   reply = @post(edit tx, sender, post.channel, post.text)
-  if @outboxes.is_open(sender) { @outboxes.tell(edit tx, sender, Lines.plain("ok {reply}\n")) }
+  if @outboxes.is_open(sender) {
+    @outboxes.tell(edit tx, sender, Lines.plain("ok {reply}\n", :reply))
+  }
+
   @drop_slow_clients(edit tx)
 }
 
@@ -515,6 +514,7 @@ fn Broker.acknowledge(edit self, edit tx: Tx, client: Name, channel: Name, numbe
     fails Refusal {
   claim if fails { identical(self, old self) } else { @outboxes.has_same_clients(old @outboxes) }
   claim if (old self).are_alarms_watched() { @are_alarms_watched() }
+  claim @outboxes.too_slow == (old @outboxes).too_slow and identical(@roster, old @roster)
   claim succeeds
     == ((old self).is_responsible(channel, client)
       and (old @alarms).get(channel) is some(open)
@@ -536,7 +536,7 @@ fn Broker.acknowledge(edit self, edit tx: Tx, client: Name, channel: Name, numbe
   if not @alarms.at_to_edit(channel).close_through(number, client) { return }
 
   line = "acked {channel} {number} {client}"
-  news = Lines.plain("{line}\n")
+  news = Lines.plain("{line}\n", :acked(Frozen.of(channel)))
   tx.log_after_commit("announced {line}")
   if was_overdue {
     @outboxes.tell_everyone(edit tx, news)
@@ -828,6 +828,10 @@ fn Broker.board(self) -> Lines {
 // that may fill more outboxes.
 fn Broker.drop_slow_clients(edit self, edit tx: Tx) {
   claim @outboxes.too_slow.is_empty()
+  claim if (old @outboxes).too_slow.is_empty() {
+    @outboxes.has_same_clients(old @outboxes) and identical(@roster, old @roster)
+  }
+
   claim if (old self).are_alarms_watched() { @are_alarms_watched() }
   claim every one: Name {
     if @roster.is_on_duty(one) {

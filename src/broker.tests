@@ -446,27 +446,48 @@ test "and when officers take each other's channels" (steps: [(Person, Action, Pe
 // Leaves the person's outbox with room for just one more message or notice.
 fn Broker.fall_behind(edit self, person: Person) {
   _ = @drain(person)
-  for _ in 0..4999 { @say(person, "ping") }
+  var tx = Tx.for_test()
+  for _ in 0..4999 {
+    @outboxes.tell(edit tx, Name(person.name), Lines.plain("filler\n"))
+  }
 }
 
-type LastStraw = reply | refusal | announcement | disconnect | hang_up | acked | overdue
-
-test "whatever fills an officer's outbox takes them off duty in the same change" {
-  var state = full_room(), tx = Tx.for_test()
+// ann has the belt and listens to bob's hoist, which has an open alarm.
+fn room_with_ann_nearly_full() -> Broker {
+  var state = full_room()
   state.say(:ann, "duty 1 fire")
   state.say(:bob, "duty 1 shaft")
   state.say(:ann, "listen hoist")
   state.say(:cat, "post hoist stuck")
   state.fall_behind(:ann)
   expect state.roster.is_on_duty("ann")
+  state
+}
 
+test "replies and `acked` lines don't fill an outbox, or use up its room" {
+  var state = room_with_ann_nearly_full(), tx = Tx.for_test()
+  for line in ["ping", "status", "recent hoist", "open hoist", "post north leak"] {
+    state.say(:ann, line)
+  }
+
+  state.refuse(edit tx, "ann", :bad_command)
+  state.say(:bob, "ack hoist 1")
+  expect state.drain(:ann).last_items(3)
+    == ["ok post north 1 -", "error bad-command", "acked hoist 1 bob"]
+
+  for _ in 0..6000 { state.say(:ann, "ping") }
+  state.say(:cat, "duty 1 gas")
+  expect state.roster.is_on_duty("ann")
+}
+
+type LastStraw = announcement | disconnect | hang_up | overdue
+
+test "whatever fills an officer's outbox takes them off duty in the same change" {
+  var state = room_with_ann_nearly_full(), tx = Tx.for_test()
   match each(LastStraw.all) {
-    :reply => state.say(:ann, "ping")
-    :refusal => state.refuse(edit tx, "ann", :bad_command)
     :announcement => state.say(:cat, "duty 1 gas")
     :disconnect => state.disconnect(edit tx, "bob")
     :hang_up => { expect state.hang_up(edit tx, "bob") }
-    :acked => state.say(:bob, "ack hoist 1")
     :overdue => for _ in 0..3 { state.wait_a_second() }
   }
 
@@ -559,7 +580,9 @@ test "the news that one slow officer was dropped can drop another" {
   for officer in [Person.ann, :bob, :cat] { state.say(officer, "duty 1 fire") }
   for officer in [Person.ann, :bob] { state.fall_behind(officer) }
   _ = state.drain(:dan)
-  state.say(:ann, "ping")
+  var tx = Tx.for_test()
+  state.outboxes.tell(edit tx, "ann", Lines.plain("filler\n"))
+  state.drop_slow_clients(edit tx)
   expect state.drain(:dan) == ["handover belt 1 ann bob", "handover belt 1 bob cat"]
 }
 
@@ -570,8 +593,9 @@ test "a client who has been told goodbye can't go on duty or post" {
   if each(true, false) {
     state.say(:ann, "quit")
   } else {
+    state.say(:ann, "listen north")
     state.fall_behind(:ann)
-    state.say(:ann, "ping")
+    state.say(:cat, "post north leak")
   }
 
   state.say(:ann, "duty 1 fire")

@@ -6,7 +6,19 @@ pub type Lines {
   text: Frozen<Text>,
   // The lines of open alarms, which follow `text`. Together they could be too large to join.
   alarms: Frozen<List<Frozen<Text>>>? = none,
+  pub readonly kind: Kind = :pushed,
   pub readonly meaning: ProofOnly<Meaning>,
+}
+
+pub type Kind =
+  | pushed  // A message, a notice or a takeover's open alarms.
+  | reply   // All or part of the answer to one of the client's own lines.
+  | acked(channel: Frozen<Name>)
+
+pub fn Lines.as_reply(take self) -> Lines {
+  claim result.meaning == @meaning and result.kind is :reply
+
+  Lines { ..self, kind: :reply }
 }
 
 pub fn Lines.alarm_count(self) -> Size { @alarms?.value.size else 0 }
@@ -91,8 +103,8 @@ pub fn Lines.open_alarms(
 }
 
 // For any line that isn't a notice, a message or an open alarm.
-pub fn Lines.plain(take text: Text) -> Lines {
-  claim result.meaning is :other
+pub fn Lines.plain(take text: Text, take kind: Kind = :pushed) -> Lines {
+  claim result.meaning is :other and result.kind == kind
 
-  Lines { text: Frozen.of(text), meaning: proof_only(:other) }
+  Lines { text: Frozen.of(text), kind, meaning: proof_only(:other) }
 }

@@ -1023,6 +1023,18 @@ test "an alarm is open until it's acknowledged, which its listeners hear once" w
   })
 }
 
+test "a listener who isn't far behind gets every `acked` line" with scenarios {
+  with_alarms(() => {
+    staff([("ann", "1 gas")])
+    _ = send("desk", "hello desk\nlisten gas-north\n")
+    _ = send("s", "post gas-north CH4 high\n".repeat(3))
+    _ = receive("desk")
+    _ = send("ann", "ack gas-north 1\nack gas-north 2\nack gas-north 3\n")
+    expect receive("desk")
+      == "acked gas-north 1 ann\nacked gas-north 2 ann\nacked gas-north 3 ann\n"
+  })
+}
+
 test "an ack that's refused closes nothing" with scenarios {
   with_alarms(() => {
     staff([("ann", "1 fire")])

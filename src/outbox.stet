@@ -1,6 +1,6 @@
 // What each client has yet to be sent. Replies, messages and notices all go through its outbox, so
 // they arrive in the order in which they happened, and no task waits for a slow client.
-import shared_state { Queue, Table, Tx, Visitor }
+import shared_state { KeyQueue, Queue, Table, Tx, Visitor }
 import tasks
 import ./lines { Lines, Meaning }
 import ./name { Name, names_in }
@@ -11,15 +11,54 @@ const output_added = tasks.Notify.new()
 
 pub fn output_added_for(client: Name) -> tasks.Notify { output_added.derive_from_text(client) }
 
+// An `acked` line that a later one may replace. It follows this many of the waiting lines.
+data LateAck { lines: Lines, follows: Size }
+
 type Outbox {
   waiting: Queue<Lines> = Queue(),
+  // The latest `acked` line of each channel since the client fell far behind, and their order.
+  late_acks: Table<Name, LateAck> = Table(),
+  late_order: KeyQueue<Name> = KeyQueue(),
   is_closed: Bool = false,
-  // How many open alarms are waiting or being written. As many more lines may pile up behind them.
+  // One for each open alarm that's waiting or being written, so that as many more lines may pile up
+  // behind them, and one for each waiting reply or `acked` line, so that those don't count.
   extra_room: Int = 0,
   history: ProofOnly<List<Meaning>> = proof_only([]),  // Of all that has ever been queued here.
 }
 
-fn Outbox.visit_tables(edit self, edit visitor: Visitor) { @waiting.visit(edit visitor) }
+fn Outbox.visit_tables(edit self, edit visitor: Visitor) {
+  @waiting.visit(edit visitor)
+  @late_acks.visit(edit visitor)
+  @late_order.visit(edit visitor)
+}
+
+fn Outbox.add(edit self, lines: Lines) {
+  if lines.kind is :acked(channel) and @waiting.size() >= far_behind {
+    @late_acks.put(channel.value, LateAck { lines, follows: @waiting.size() })
+    @late_order.remove(channel.value)
+    @late_order.push_back(channel.value)
+  } else {
+    @waiting.push_back(lines)
+    @extra_room += lines.alarm_count() + Int(lines.kind is not :pushed)
+  }
+}
+
+fn Outbox.take_all(edit self) -> List<Lines> {
+  var all = List<Lines>()
+  count = @waiting.size()
+  while @waiting.pop_front() is some(next) {
+    all.push(next)
+    while @late_order.first() is some(channel)
+        and @late_acks.at(channel).follows == count - @waiting.size() {
+      all.push(@late_acks.at(channel).lines)
+      @late_acks.remove(channel)
+      @late_order.remove(channel)
+    }
+  }
+
+  @extra_room = all.sum(taken => taken.alarm_count())
+  all
+}
 
 // Everyone who is connected has an outbox.
 pub type Outboxes {
@@ -92,6 +131,7 @@ pub fn Outboxes.remove(edit self, client: Name) {
 // A full outbox still takes lines, so that its client sees no gap before it's disconnected.
 pub fn Outboxes.tell(edit self, edit tx: Tx, client: Name, lines: Lines) {
   claim @has_same_clients(old self)
+  claim if lines.kind is not :pushed { @too_slow == old @too_slow }
   claim every one: Name {
     @history(one)
       == if one == client and @is_open(one) {
@@ -103,15 +143,16 @@ pub fn Outboxes.tell(edit self, edit tx: Tx, client: Name, lines: Lines) {
 
   edit outbox = @rows.at_to_edit(client)
   if outbox.is_closed { return }
-  outbox.waiting.push_back(lines)
+  outbox.add(lines)
   outbox.history = proof_only(outbox.history + [lines.meaning])
-  outbox.extra_room += lines.alarm_count()
-  if outbox.waiting.size() >= max_waiting + outbox.extra_room { @too_slow.add(client) }
+  is_full = outbox.waiting.size() >= max_waiting + outbox.extra_room
+  if is_full and lines.kind is :pushed { @too_slow.add(client) }
   tx.wake_all(output_added_for(client))
 }
 
 pub fn Outboxes.tell_everyone(edit self, edit tx: Tx, lines: Lines) {
   claim @has_same_clients(old self)
+  claim if lines.kind is not :pushed { @too_slow == old @too_slow }
   claim every one: Name {
     @history(one)
       == if @is_open(one) {
@@ -180,10 +221,7 @@ pub fn Outboxes.take_output(edit self, client: Name) -> Output {
   claim @too_slow == old @too_slow and every one: Name { @agrees_on(old self, one) }
 
   edit outbox = @rows.at_to_edit(client)
-  var lines = List<Lines>()
-  while outbox.waiting.pop_front() is some(next) { lines.push(next) }
-  outbox.extra_room = lines.sum(taken => taken.alarm_count())
-  Output { lines, is_last: outbox.is_closed }
+  Output { lines: outbox.take_all(), is_last: outbox.is_closed }
 }
 
 test "lines leave in order, and nothing is added after the close" {
@@ -205,7 +243,7 @@ test "there's room for one more line behind each open alarm, until those have be
   for _ in 0..takes { _ = outboxes.take_output("ann") }
   for _ in 0..room {
     expect outboxes.too_slow.is_empty()
-    outboxes.tell(edit tx, "ann", Lines.plain("ok ping\n"))
+    outboxes.tell(edit tx, "ann", Lines.plain("relieved\n"))
   }
 
   expect outboxes.too_slow.has("ann")
