@@ -1,11 +1,38 @@
 #!/usr/bin/env python3
 """Has officers answer each of thousands of alarms with its own ack, while others listen."""
 import asyncio
+import time
 
 from harness import (
-    FAST, SHORT, acknowledge_each, broker, check_acked, gas_channels, on_link, open_alarms, timed,
-    write_posts,
+    FAST, SHORT, acknowledge_each, broker, check_acked, connect, gas_channels, on_link, open_alarms,
+    timed, write_posts,
 )
+
+
+async def burst():
+    """An officer's ack for each alarm isn't slowed, but anyone else's acks are."""
+    ann = await on_link("ann", FAST)
+    acks = asyncio.create_task(acknowledge_each(ann, "1 gas", 7000))
+    await asyncio.sleep(0.2)
+    senders = [write_posts(f"s{n}", "gas-north", text=SHORT) for n in range(7)]
+    lines, *_ = await asyncio.wait_for(asyncio.gather(acks, *senders), 10)
+    replies = [line for line in lines if line.startswith("ok ack")]
+    assert replies == [f"ok ack gas-north {n}" for n in range(1, 7001)]
+    await ann.ask("stay")  # Only an officer on duty gets an ok.
+    assert (await ann.ask("open gas-north"))[-1] == "ok open gas-north 0"
+
+    stranger = await connect("stranger")
+    start = time.monotonic()
+    stranger.transport.write(b"ack gas-north 1\n" * 2000)
+    assert await stranger.ask("ping") == ["error not-responsible"] * 2000 + ["ok ping"]
+    assert 4.9 < time.monotonic() - start < 7
+
+
+async def takeover():
+    await open_alarms(10, SHORT)
+    ann = await on_link("ann", FAST)
+    await asyncio.wait_for(acknowledge_each(ann, "10 gas", 10_000), 10)
+    await ann.ask("stay")
 
 
 async def colleagues_acknowledge(count, speed, hoist_posts):
@@ -34,6 +61,8 @@ async def thirty_colleagues():
 
 
 for scene, channels in [
+    (burst, "gas-north gas 60s\n"),
+    (takeover, gas_channels(10, "60s")),
     (eight_colleagues_in_a_storm, "hoist shaft\n" + gas_channels(8, "10m")),
     (thirty_colleagues, "hoist shaft\n" + gas_channels(30, "10m")),
 ]:
