@@ -4,7 +4,7 @@ import tasks
 import server/scenarios {
   checkpoint, close, main_host, run_command, send_sigterm, wait, write_bytes, write_bytes_until,
 }
-import ./clients { SlowClient, connect, receive, send, staff }
+import ./clients { Player, SlowClient, connect, fast, play, receive, send, staff }
 
 const untimed = "north gas\nsouth gas\nbelt fire\n"
 
@@ -1526,5 +1526,136 @@ test "posts that wait for a stuck officer go on when their channel is taken" wit
     expect alarms.filter_map(line => line.words().get(2)?.to_int())
       == List.filled_by(601, at => at + 1)
     expect receive("s").cut_text("ok post north ").1?.contains(" bob\n") == true
+  })
+}
+
+// With a name this long, 64 KB holds under 900 acks, which keeps these scenes small.
+const gas = "gas".pad_end(64, 'x')
+
+// Returns ann, who has been sent 3,000 alarms as they were posted, or else in a takeover.
+fn ann_with_alarms(is_takeover: Bool) -> Player {
+  var all: List<Player> = [Player("ann", fast, if is_takeover { "" } else { "duty 1 gas\n" })]
+  play(edit all, 100ms)
+  for n in 0..3 {
+    all.push(Player("s{n}", fast, "post {gas} leak\n".repeat(1000)))
+  }
+
+  play(edit all, 300ms)
+  if is_takeover { all[0].say("duty 1 gas\n") }
+  play(edit all, 200ms)
+  all.remove(0)
+}
+
+type AckOrder = oldest_first | newest_first | odd_ones_first
+
+fn acks_for_all(order: AckOrder) -> Text {
+  numbers = List.filled_by(3000, at => at + 1)
+  sorted = match order {
+    :oldest_first => numbers
+    :newest_first => numbers.reversed()
+    :odd_ones_first => numbers.sorted_by(number => 1 - number % 2)
+  }
+
+  sorted.map(number => "ack {gas} {number}\n").join("")
+}
+
+// What stands between an officer's acks and their being carried out, or their succeeding.
+type Hitch = no_hitch | own_post_waits | own_lines_are_paced | channel_has_moved
+
+test "however an officer acks each alarm, she stays on duty and her acks aren't slowed"
+    with scenarios {
+  set_time_limit(120s)
+  with_broker("2s", "{gas} gas 10m\nbelt fire\n", () => {
+    var all: List<Player> = [ann_with_alarms(is_takeover: each(true, false))]
+    hitch = each(Hitch.all)
+    match hitch {
+      :no_hitch => {}
+      :own_post_waits => {
+        all.push(Player("bob", 100_000, "duty 1 fire\n"))
+        play(edit all, 100ms)
+        post_burst("burst", "belt", 700)
+        all[0].say("post belt mine\n".repeat(20))
+      }
+      :own_lines_are_paced => all[0].say("stay\n".repeat(1700))
+      :channel_has_moved => {
+        all.push(Player("bob", fast, "duty 1 gas\n"))
+        play(edit all, 100ms)
+        all[0].say("break\nduty 1 fire\n")
+      }
+    }
+
+    all[0].say(acks_for_all(each(AckOrder.all)))
+    if hitch is :own_post_waits | :own_lines_are_paced {
+      play(edit all, 3s)
+      expect all[0].count("ok ack") == 0
+      play(edit all, 3s)
+    }
+
+    play(edit all, 500ms)
+    reply = if hitch is :channel_has_moved { "error not-responsible" } else { "ok ack" }
+    expect all[0].count(reply) == 3000 and all[0].count("bye") == 0
+  })
+}
+
+test "but those acks don't keep her responsible once she has fallen silent" with scenarios {
+  with_broker("2s", "{gas} gas 10m\n", () => {
+    var all: List<Player> = [ann_with_alarms(is_takeover: false)]
+    all[0].say("stay\n".repeat(1700) + acks_for_all(:oldest_first))
+    play(edit all, 200ms)
+    since = checkpoint()
+    wait(1700ms)
+    expect not since.was_logged("uncovered")
+    wait(400ms)
+    expect since.was_logged("uncovered")
+  })
+}
+
+test "an officer's other lines keep to the pace, and her acks use none of it" with scenarios {
+  with_broker("2s", "{gas} gas 10m\n", () => {
+    var all: List<Player> = [ann_with_alarms(is_takeover: false)]
+    has_acked = each(true, false)
+    if has_acked { all[0].say(acks_for_all(:oldest_first)) }
+    line = each("stay\n", "ack {gas} 1\n")
+    all[0].say(line.repeat(1500))
+    play(edit all, 500ms)
+    expect 1000 <= all[0].count("ok stay") + all[0].count("ok ack") - 3000 * Int(has_acked) <= 1102
+  })
+}
+
+test "so do acks for messages that aren't alarms, or from a client who is no officer"
+    with scenarios {
+  (channel, first_lines) = each(("gas-south", "duty 2 gas\n"), ("fire", "listen fire\n"))
+  with_alarms(() => {
+    var all: List<Player> = [Player("ann", fast, first_lines)]
+    play(edit all, 100ms)
+    for n in 0..2 {
+      all.push(Player("s{n}", fast, "post {channel} leak\n".repeat(1000)))
+    }
+
+    all[0].acks_each = true
+    play(edit all, 200ms)
+    if channel == "fire" { all[0].say("open fire\n".repeat(2)) }
+    play(edit all, 500ms)
+    expect 990 <= all[0].count("error") <= 1140
+  })
+}
+
+test "an officer who acks each alarm as she reads it outlasts a long storm or takeover"
+    with scenarios {
+  set_time_limit(120s)
+  with_broker("2s", "{gas} gas 10m\n", () => {
+    is_takeover = each(true, false)
+    var all: List<Player> = [Player("ann", each(200_000, fast), each("", "listen {gas}\n"))]
+    all[0].acks_each = true
+    if not is_takeover { all[0].say("duty 1 gas\n") }
+    play(edit all, 100ms)
+    for n in 0..2 {
+      all.push(Player("s{n}", fast, "post {gas} leak\n".repeat(2000)))
+    }
+
+    play(edit all, 500ms)
+    if is_takeover { all[0].say("duty 1 gas\n") }
+    play(edit all, 8s)
+    expect all[0].numbers("ok ack {gas}").last() == 4000 and all[0].count("bye") == 0
   })
 }
