@@ -67,8 +67,9 @@
   a write, so it also ends a client that stops reading for that long once its connection is full,
   even if a post of its own is waiting.
 - An officer's line counts as heard when it arrives within 64 KB of the one being carried out, even
-  if it then waits its turn. Anyone else is also heard whenever one of their lines is carried out.
-  So an officer sends bulk on another connection, above all in a storm, when their posts may wait.
+  if it then waits its turn. Each ack that they owe adds room for one, up to 16 MB. Anyone else is
+  also heard whenever one of their lines is carried out. So an officer sends bulk on another
+  connection, above all in a storm, when their posts may wait.
 - While an officer is being sent a takeover or a storm, their pings and acks are carried out between
   writes, though the replies come afterward. Any other line waits, and so do those behind it.
 - When waiting posts are about to go on, any new post goes after them, even on another channel. It
@@ -86,6 +87,9 @@
   open files, which the log then says. No places are kept for officers.
 - A bad channels file exits with 2.
 - After a burst of 1,000 lines, a client is slowed to 200 a second. None are dropped for that.
+- Once a client has sent `duty`, it owes one `ack` for each alarm that it's sent, in a message or an
+  `open` or `missed` line. That many acks skip the pace and use none of it, in any order, and even
+  if they're refused or the officer has since been relieved. One that repeats the last never does.
 - If a connection breaks or falls silent with lines still waiting, the posts among the next 1 MB are
   delivered at that same pace, without replies, and other commands aren't carried out. The client
   is off duty at once, but keeps its name and its place until then. Nothing but a post that was

@@ -110,6 +110,8 @@ officer, a sensor that connects twice a second takes 20 by default, but 1,200 wi
 - A channel is *overdue* once it has had an open alarm for its whole time, with the same officer and
   no `ack` that closed anything. It stays so until such an `ack`, or until it changes hands. The new
   officer's time starts at the handover, however long their `open` lines take to read.
+- An officer may answer each alarm with its own `ack`, or many with one. Her one `ack` for each
+  alarm isn't slowed to the *pace* of other lines, which is 200 a second after a burst of 1,000.
 - An `ack` never waits for a listener. A client that's far behind, as described below, may miss an
   `acked` line, but only if a later one for that channel follows it. No other line is skipped or
   reordered.
@@ -219,8 +221,8 @@ which can be longer than your next `hello` waits.
 - Noticing that a client has closed, fallen silent or become too slow, including behind a backlog,
   on a slow link and after a pause of the broker.
 - That a waiting post is kept, and goes on promptly and in its turn.
-- That an officer who reads and pings outlasts a storm or a long takeover. One who also sends an
-  `ack` for each of thousands of alarms can be dropped, as [REVIEWS.md](REVIEWS.md) shows.
+- That an officer who reads and pings outlasts a storm or a long takeover, even if she sends an
+  `ack` for each alarm, and that just those acks skip the pace.
 - The pace, delivering the posts of a sender who has gone, and a `hello`'s wait for its name.
 - Reading commands and the channels file, including which channels have alarms, and that the log has
   every handover.

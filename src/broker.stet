@@ -481,8 +481,9 @@ fn Broker.post(edit self, edit tx: Tx, sender: Name, channel: Name, text: Str) -
     open.add("open {receipt} {sender} {text}\n", watcher)
   }
 
-  marked = Lines.message(channel, number, is_marked: true, sender, text)
-  unmarked = Lines.message(channel, number, is_marked: false, sender, text)
+  is_alarm = @alarms.has(channel)
+  marked = Lines.message(channel, number, is_marked: true, is_alarm, sender, text)
+  unmarked = Lines.message(channel, number, is_marked: false, is_alarm, sender, text)
   for at, one in recipients {
     invariant @outboxes.has_same_clients(old @outboxes)
     invariant every client: Name {

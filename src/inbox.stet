@@ -2,7 +2,8 @@
 import rate_limit { Bucket, BucketLimit }
 import tasks
 import server/listener { Connection }
-import ./command { Command, max_line_size }
+import ./command { Command, Refusal, max_line_size }
+import ./name { Name }
 import ./silence { Pulse }
 import ./waitlist { Post }
 
@@ -14,6 +15,11 @@ const max_leftover_size = 1 << 20
 const never_woken = tasks.Notify.new()
 const read_ahead_size = 64 << 10  // The most that a connection buffers during a wait.
 
+// An officer's buffer also has this much room for each ack that she owes, so that her acks can't
+// hide her pings. The limit is well within a connection's memory.
+const ack_size = 90
+const max_ack_room = 16 << 20
+
 // How far the broker is behind what the client has sent.
 type Backlog =
   | empty
@@ -24,6 +30,9 @@ pub type Inbox {
   allowance: Bucket,
   backlog: Backlog = :empty,
   is_mid_line: Bool = false,
+  is_officer: Bool = false,  // It stays true on a break, since acks may still be on their way.
+  acks_owed: Int = 0,        // One for each alarm that an officer was sent, until she sends one.
+  last_ack: (Name, Int)? = none,
   pub readonly has_ended: Bool = false,  // No more lines can arrive, though some may be waiting.
 }
 
@@ -31,6 +40,23 @@ pub fn Inbox.new() -> Inbox { Inbox { allowance: Bucket.full(pace, Clock.monoton
 
 // Whether the line that was just read had to wait its turn.
 pub fn Inbox.is_behind(self) -> Bool { @backlog is not :empty }
+
+// Call this for the alarms that the client is sent.
+pub fn Inbox.expect_acks(edit self, alarm_count: Int) {
+  if @is_officer { @acks_owed += alarm_count }
+}
+
+// Whether this is an officer's one ack for an alarm, which the pace doesn't apply to.
+pub fn Inbox.is_owed(self, request: Command) -> Bool {
+  request is :ack(channel, number) and @acks_owed > 0 and @last_ack != (channel, number)
+}
+
+// Call this for each command that's carried out.
+pub fn Inbox.count(edit self, request: Command) {
+  if @is_owed(request) { @acks_owed -= 1 }
+  if request is :ack(channel, number) { @last_ack = (channel, number) }
+  if request is :duty(_, _) { @is_officer = true }
+}
 
 // Waits, and meanwhile lets the connection's buffer fill. A line is heard when it arrives there, so
 // call this after anything that may have taken a while.
@@ -49,15 +75,26 @@ pub fn Inbox.read_ahead_until(
   // A read may have brought in the end of an overlong line, which hasn't been heard yet.
   known = if @backlog is :empty { 0 } else { connection.buffered_size() }
   if connection.wait_for(key, time, test) is :peer_closed { @has_ended = true }
+  room = read_ahead_size + min(@acks_owed * ack_size, max_ack_room)
+  if connection.buffered_size() >= read_ahead_size { @fill(edit connection, room) }
   input = connection.buffered()
   if @backlog is not :overflowing and input[known..].has('\n') { Pulse.hear(Clock.monotonic()) }
 
-  @backlog = if input.size >= read_ahead_size {
+  @backlog = if input.size >= room {
     :overflowing
   } else if input.has('\n') {
     :buffered
   } else {
     :empty
+  }
+}
+
+// Buffers what has arrived, up to this size. A wait by itself stops at `read_ahead_size`.
+fn Inbox.fill(edit self, edit connection: Connection, size: Int) {
+  while connection.buffered_size() < size
+      and not @has_ended
+      and Net.peek(connection.socket) is :has_input {
+    connection.fill_buffer() catch :closed { @has_ended = true }
   }
 }
 
@@ -68,16 +105,20 @@ pub fn Inbox.skip_start_of_line(edit self, edit connection: Connection) {
   @is_mid_line = true
 }
 
-// Call this once for each line that's read. Returns whether it's just the end of an overlong one.
-pub fn Inbox.end_line(edit self) -> Bool { replace(edit @is_mid_line, false) }
+// Call this once for each line that's read, since it may be just the end of an overlong one.
+pub fn Inbox.parse(edit self, line: [u8]) -> Command fails Refusal {
+  if replace(edit @is_mid_line, false) { fail Refusal.too_long }
+  command.parse(line)
+}
 
 // Reads the pings and acks that are next in the buffer, as far as the pace allows.
 pub fn Inbox.take_routine(edit self, edit connection: Connection, most: Int) -> List<Command> {
   var requests = List<Command>()
   while requests.size < most and not @is_mid_line {
     (request, size) = routine_line(connection.buffered()) else break
-    if @allowance.try_take(pace, Clock.monotonic()) is :wait(_) { break }
+    if not @is_owed(request) and @allowance.try_take(pace, Clock.monotonic()) is :wait(_) { break }
     connection.skip(size)
+    @count(request)
     requests.push(request)
   }
 

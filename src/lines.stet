@@ -6,6 +6,7 @@ pub type Lines {
   text: Frozen<Text>,
   // The lines of open alarms, which follow `text`. Together they could be too large to join.
   alarms: Frozen<List<Frozen<Text>>>? = none,
+  pub readonly alarm_count: Int = 0,  // How many alarms they show, with or without their texts.
   pub readonly kind: Kind = :pushed,
   pub readonly meaning: ProofOnly<Meaning>,
 }
@@ -21,9 +22,9 @@ pub fn Lines.as_reply(take self) -> Lines {
   Lines { ..self, kind: :reply }
 }
 
-pub fn Lines.alarm_count(self) -> Size { @alarms?.value.size else 0 }
+pub fn Lines.open_count(self) -> Size { @alarms?.value.size else 0 }
 
-pub fn Lines.part_count(self) -> Int { 1 + @alarm_count() }
+pub fn Lines.part_count(self) -> Int { 1 + @open_count() }
 
 pub fn Lines.part(self, at: Int) -> Str {
   require 0 <= at < @part_count()
@@ -72,6 +73,7 @@ pub fn Lines.message(
   channel: Name,
   number: Int,
   is_marked: Bool,
+  is_alarm: Bool,
   sender: Name,
   text: Str,
 ) -> Lines {
@@ -80,6 +82,7 @@ pub fn Lines.message(
   mark = if is_marked { "responsible" } else { "copy" }
   Lines {
     text: Frozen.of("message {channel} {number} {mark} {sender} {text}\n"),
+    alarm_count: Int(is_alarm),
     meaning: proof_only(:message(channel, number, is_marked)),
   }
 }
@@ -98,6 +101,7 @@ pub fn Lines.open_alarms(
   Lines {
     text: Frozen.of(missed),
     alarms: Frozen.of(texts),
+    alarm_count: last - first + 1,
     meaning: proof_only(:open_alarms(channel, first, last)),
   }
 }

@@ -39,7 +39,7 @@ fn Outbox.add(edit self, lines: Lines) {
     @late_order.push_back(channel.value)
   } else {
     @waiting.push_back(lines)
-    @extra_room += lines.alarm_count() + Int(lines.kind is not :pushed)
+    @extra_room += lines.open_count() + Int(lines.kind is not :pushed)
   }
 }
 
@@ -56,7 +56,7 @@ fn Outbox.take_all(edit self) -> List<Lines> {
     }
   }
 
-  @extra_room = all.sum(taken => taken.alarm_count())
+  @extra_room = all.sum(taken => taken.open_count())
   all
 }
 

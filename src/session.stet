@@ -106,11 +106,11 @@ fn converse(edit connection: Connection, edit inbox: Inbox, client: Name) {
   inbox.read_ahead(edit connection, 0s)
   loop {
     match take_turn(edit connection, edit inbox, client) {
-      :heard => {
+      :heard(is_paced) => {
         // An old line doesn't show that an officer is still there. Anyone else may take their time.
         is_stale = inbox.is_behind() and is_on_duty(client)
         if not is_stale { Pulse.hear(Clock.monotonic()) }
-        inbox.keep_pace(edit connection)
+        if is_paced { inbox.keep_pace(edit connection) }
       }
       :post_waits => if not is_on_duty(client) {
         Pulse.hear(Clock.monotonic())
@@ -145,11 +145,12 @@ fn wait_until_posted(client: Name) -> Bool {
   name_changed_for(client).wait_until(forever, () => not is_waiting(client))
 }
 
-type Turn = heard | no_line | post_waits | finished
+type Turn = heard(is_paced: Bool) | no_line | post_waits | finished
 
 // Sends what's in the outbox, and then waits for a line or for more to send.
 fn take_turn(edit connection: Connection, edit inbox: Inbox, client: Name) -> Turn {
   output = shared_state.change(Shared, (state, tx) => state.take_output(edit tx, client))
+  inbox.expect_acks(output.lines.sum(lines => lines.alarm_count))
   send_all(edit connection, edit inbox, client, output.lines)
   if output.is_last { return :finished }
 
@@ -173,9 +174,16 @@ fn take_turn(edit connection: Connection, edit inbox: Inbox, client: Name) -> Tu
   }
 
   whole = line else return :no_line
-  was_too_long = inbox.end_line()
-  if was_too_long { refuse(client, :too_long) } else { run_line(client, whole) }
-  :heard
+  request = inbox.parse(whole) catch refusal {
+    // It's only refused, since closing the connection would take an officer off duty.
+    refuse(client, refusal)
+    return :heard(is_paced: true)
+  }
+
+  is_paced = not inbox.is_owed(request)
+  inbox.count(request)
+  run(client, request)
+  :heard(is_paced)
 }
 
 // Carries out the pings and acks that are next among an officer's lines.
@@ -187,12 +195,6 @@ fn keep_up(
 ) {
   if not is_on_duty(client) or is_waiting(client) { return }
   for request in inbox.take_routine(edit connection, most) { run(client, request) }
-}
-
-// A mistyped command is only refused, since closing the connection would take an officer off duty.
-fn run_line(client: Name, line: [u8]) {
-  request = command.parse(line) catch refusal { return refuse(client, refusal) }
-  run(client, request)
 }
 
 fn run(client: Name, request: Command) {
