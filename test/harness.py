@@ -70,7 +70,7 @@ async def connect(name, *commands):
     return client
 
 
-async def on_link(name, speed, *commands):
+async def on_link(name, speed, *commands, heartbeat=b"ping\n"):
     """Connects a client who pings twice a second, and reads this many bytes a second."""
     client = await connect(name, *commands)
     client.transport.pause_reading()
@@ -81,7 +81,7 @@ async def on_link(name, speed, *commands):
 
     async def ping():
         while not client.transport.is_closing():
-            client.transport.write(b"ping\n")
+            client.transport.write(heartbeat)
             await asyncio.sleep(0.5)
 
     async def read():
