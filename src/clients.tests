@@ -65,6 +65,7 @@ pub fn SlowClient.tick(self, text: Str, reads: Size = 20_000) -> Text {
 pub data Player {
   link: SlowClient,
   speed: Size,
+  has_heartbeat: Bool = true,
   acks_each: Bool = false,
   unsent: List<u8> = [],
   partial: List<u8> = [],
@@ -99,7 +100,7 @@ fn Player.tick(edit self) {
 
   @partial.remove_range(0, end)
   @ticks += 1
-  if @ticks % ticks_per_second == 0 { @say("ping\n") }
+  if @has_heartbeat and @ticks % ticks_per_second == 0 { @say("ping\n") }
   if Net.write_some(@link.socket, @unsent) is :sent(size) { @unsent.remove_range(0, size) }
 }
 
