@@ -30,6 +30,8 @@
 15. A `take` that is refused changes nothing, and doesn't reset the clock.
 16. An officer who keeps reading and pinging isn't dropped because of how she or anyone else
     acknowledges the alarms that they were sent.
+17. The delay to a client's own alarm doesn't grow with the length of a storm that it's listening
+    to.
 
 ## Other rules
 - Channels move only to restore coverage, to give a break or by a `take` of one that's overdue, and
@@ -63,20 +65,19 @@
   broker read them, even if their clients have gone. Each takes one of the clients' places
   meanwhile. Their 2 s stand still while a post under that name waits, and then go on from where
   they were.
-- `--silence` is at least 1s, and applies to every client after its hello. No line is heard during
-  a write, so it also ends a client that stops reading for that long once its connection is full,
-  even if a post of its own is waiting.
+- `--silence` is at least 1s, and applies to every client after its hello. A line that comes during
+  a write is heard only when the write ends. So it also ends a client that stops reading for that
+  long once its connection is full, even if a post of its own is waiting, and there's then no `bye`.
 - An officer's line counts as heard when it arrives within 64 KB of the one being carried out, even
-  if it then waits its turn. Each ack that they owe adds room for one, up to 16 MB. Anyone else is
-  also heard whenever one of their lines is carried out. So an officer sends bulk on another
-  connection, above all in a storm, when their posts may wait.
-- While an officer is being sent a takeover or a storm, their pings and acks are carried out between
-  writes, though the replies come afterward. Any other line waits, and so do those behind it.
+  if it then waits its turn. Each ack that they owe adds room for one, up to 48 MB. Anyone else is
+  also heard whenever one of their lines is carried out, or its reply is written. So an officer
+  sends bulk on another connection, above all in a storm, when their posts may wait.
 - When waiting posts are about to go on, any new post goes after them, even on another channel. It
   doesn't wait for those that are still held up.
 - An officer who closes even just their sending side, while a post of theirs waits, is off duty at
   once. They still get their replies.
 - Messages and notices are sent to a client without waiting for its own unfinished or waiting lines.
+  They do follow the replies to those that have been carried out.
 - A pause of the broker, however long, uses up at most half of the time that a client has left. So
   a silent officer is replaced later than `--silence` if the broker was paused or overloaded.
 - A name, of a client, a channel or a qualification, has 1 to 64 of `a-z 0-9 - _ .`, and starts with

@@ -126,8 +126,7 @@ officer, a sensor that connects twice a second takes 20 by default, but 1,200 wi
   uncovered), `already-responsible`, `not-qualified` and `at-limit`. So an officer who may have to
   step in should go on duty with room to spare.
 - **An `ack` waits behind its officer's own waiting post,** and the clock runs meanwhile. So an
-  officer should post on another connection. During a long takeover, an `ack` also waits behind any
-  command but `ping` and `ack`.
+  officer should post on another connection.
 
 **In a storm of alarms, the senders are slowed.** A post waits, unnumbered and unanswered, while an
 officer on duty who would be sent it is *far behind*, which is 200 lines waiting at the broker. It
@@ -143,6 +142,18 @@ goes on when they catch up or go off duty, even if its sender has gone.
 - A stuck officer holds up a post for at most `--silence`, and is then replaced. One who reads
   slowly can hold it up for longer: until they've read what was ahead of it, and one post of each
   sender.
+
+**A client's lines don't wait for it to catch up on its reading,** on duty or off. They're carried
+out in order, and each reply follows what was already waiting for the client. These can still delay
+a line, and with it all the lines behind it:
+- The pace, unless it's an officer's one `ack` for an alarm.
+- A post's wait for an officer who is far behind. That may be its own sender, whose unread replies
+  count too.
+- A `status`, `recent` or `open` waits if the client's waiting replies come to 256 KB more than its
+  waiting messages and notices. It goes on once the client has read what was already being written.
+  So a client that asks for megabytes of replies should raise its alarms on another connection.
+- Other clients' commands, which take turns with it. While a client's connection is full, the broker
+  also takes up to 0.1 s to notice its next line.
 
 **If you write a sender, rely on a post only once you've read its `ok post`.** It then has its
 number, and is queued for OFFICER and every listener. That doesn't say that anyone has read it, and
@@ -220,6 +231,7 @@ which can be longer than your next `hello` waits.
 - Which alarms' texts are kept, and the order of a takeover's lines.
 - Noticing that a client has closed, fallen silent or become too slow, including behind a backlog,
   on a slow link and after a pause of the broker.
+- That a client's lines don't wait for its reading, however long a storm has lasted.
 - That a waiting post is kept, and goes on promptly and in its turn.
 - That an officer who reads and pings outlasts a storm or a long takeover, even if she sends an
   `ack` for each alarm, and that just those acks skip the pace.

@@ -862,6 +862,10 @@ pub fn Broker.has_clocks(self) -> Bool { not @alarms.is_empty() }
 
 pub fn Broker.has_output(self, client: Name) -> Bool { @outboxes.has_output(client) }
 
+pub fn Broker.has_replies(self, client: Name) -> Bool { @outboxes.has_replies(client) }
+
+pub fn Broker.has_many_replies(self, client: Name) -> Bool { @outboxes.has_many_replies(client) }
+
 pub fn Broker.take_output(edit self, edit tx: Tx, client: Name) -> Output {
   if @outboxes.backlog(client) >= passing_limit { @waitlist.ask_for_round(edit tx) }
   @outboxes.take_output(client)

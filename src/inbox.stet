@@ -16,9 +16,10 @@ const never_woken = tasks.Notify.new()
 const read_ahead_size = 64 << 10  // The most that a connection buffers during a wait.
 
 // An officer's buffer also has this much room for each ack that she owes, so that her acks can't
-// hide her pings. The limit is well within a connection's memory.
+// hide her pings. The limit allows for the largest takeover. A buffer takes up to three times its
+// size while it grows, which has to fit in a connection's memory.
 const ack_size = 90
-const max_ack_room = 16 << 20
+const max_ack_room = 48 << 20
 
 // How far the broker is behind what the client has sent.
 type Backlog =
@@ -111,32 +112,29 @@ pub fn Inbox.parse(edit self, line: [u8]) -> Command fails Refusal {
   command.parse(line)
 }
 
-// Reads the pings and acks that are next in the buffer, as far as the pace allows.
-pub fn Inbox.take_routine(edit self, edit connection: Connection, most: Int) -> List<Command> {
-  var requests = List<Command>()
-  while requests.size < most and not @is_mid_line {
-    (request, size) = routine_line(connection.buffered()) else break
-    if not @is_owed(request) and @allowance.try_take(pace, Clock.monotonic()) is :wait(_) { break }
-    connection.skip(size)
-    @count(request)
-    requests.push(request)
-  }
-
-  @read_ahead(edit connection, 0s)
-  requests
+// The command that's next in the buffer, unless its line is unfinished or will be refused.
+pub fn Inbox.peek(self, connection: Connection) -> Command? {
+  if @is_mid_line { none } else { first_command(connection.buffered()) }
 }
 
-// Returns the ping or ack that the input starts with, if it's whole, and the size of its line.
-fn routine_line(input: [u8]) -> (Command, Size)? {
-  end = try input.find('\n')
-  request = command.parse(input[..end]) catch _ { return none }
-  if request is :ping | :ack(_, _) and end <= max_line_size { (request, end + 1) } else { none }
+pub fn Inbox.is_owed_ack_next(self, connection: Connection) -> Bool {
+  @acks_owed > 0 and @peek(connection) is some(request) and @is_owed(request)
 }
 
-expect routine_line("ping\r\nping\n") == (:ping, 6)
-expect routine_line("ack gas 12\nping\n") == (:ack("gas", 12), 11)
-expect routine_line(each("", "ping", "ack gas 1", "quit\nping\n", "pong\n")) is none
-expect routine_line("{"ping".pad_end(4097)}\n") is none
+fn first_command(input: [u8]) -> Command? { command_in(input[..try input.find('\n')]) }
+
+fn command_in(line: [u8]) -> Command? {
+  if (line.strip_suffix("\r") else line).size > max_line_size { return none }
+  command.parse(line) catch _ { none }
+}
+
+expect first_command("ping\r\nquit\n") == :ping
+expect first_command("ack gas 12\nping\n") == :ack("gas", 12)
+expect first_command(each("", "ping", "ack gas 1", "pong\nping\n")) is none
+expect first_command("{"ping".pad_end(4097)}\n") is none
+
+// Whether the pace allows another line now.
+pub fn Inbox.has_allowance(self) -> Bool { @allowance.remaining(pace, Clock.monotonic()) > 0 }
 
 // Waits until the client may send another line.
 pub fn Inbox.keep_pace(edit self, edit connection: Connection) {
@@ -170,8 +168,7 @@ pub fn Inbox.leftover_posts(self, connection: Connection) -> List<Post> {
 fn posts_in(input: [u8]) -> List<Post> {
   var posts = List<Post>()
   for line in input[..input.find_last('\n') else 0].split('\n') {
-    if (line.strip_suffix("\r") else line).size > max_line_size { continue }
-    request = command.parse(line) catch _ { continue }
+    request = command_in(line) else continue
     if request is :quit { break }
     if request is :post(channel, text) { posts.push(Post { channel, text }) }
   }

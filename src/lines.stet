@@ -26,6 +26,10 @@ pub fn Lines.open_count(self) -> Size { @alarms?.value.size else 0 }
 
 pub fn Lines.part_count(self) -> Int { 1 + @open_count() }
 
+pub fn Lines.size(self) -> Int {
+  @text.value.size + (@alarms?.value.sum(text => text.value.size) else 0)
+}
+
 pub fn Lines.part(self, at: Int) -> Str {
   require 0 <= at < @part_count()
 

@@ -1574,7 +1574,7 @@ test "however an officer acks each alarm, she stays on duty and her acks aren't 
         all.push(Player("bob", 100_000, "duty 1 fire\n"))
         play(edit all, 100ms)
         post_burst("burst", "belt", 700)
-        all[0].say("post belt mine\n".repeat(20))
+        all[0].say("post belt mine\n".repeat(60))
       }
       :own_lines_are_paced => all[0].say("stay\n".repeat(1700))
       :channel_has_moved => {
@@ -1777,10 +1777,15 @@ test "a line that was cut off isn't ended by a goodbye" with scenarios {
     bob = SlowClient()
     _ = bob.tick("hello bob\nlisten north\n")
     post_burst("burst", "north", 200)
+    bob.write("post belt left over\n".repeat(each(0, 1600)))
     if each(true, false) { wait(2100ms) } else { send_sigterm() }
 
-    var output = ""
-    for _ in 0..10 { output.add(bob.tick("", reads: 100_000)) }
+    var output = "", more = bob.read()
+    while not more.is_empty() {
+      output.add(more)
+      more = bob.read()
+    }
+
     expect output.count("bye") == output.count("\nbye")
   })
 }

@@ -7,6 +7,7 @@ import ./name { Name, names_in }
 
 const max_waiting = 5000
 pub const far_behind = 200  // In lines waiting, like `max_waiting`.
+const max_reply_surplus = 256 << 10
 const output_added = tasks.Notify.new()
 
 pub fn output_added_for(client: Name) -> tasks.Notify { output_added.derive_from_text(client) }
@@ -23,6 +24,8 @@ type Outbox {
   // One for each open alarm that's waiting or being written, so that as many more lines may pile up
   // behind them, and one for each waiting reply or `acked` line, so that those don't count.
   extra_room: Int = 0,
+  reply_size: Int = 0,  // Of the replies that are waiting, in bytes.
+  other_size: Int = 0,  // Of the other lines, apart from open alarms.
   history: ProofOnly<List<Meaning>> = proof_only([]),  // Of all that has ever been queued here.
 }
 
@@ -40,6 +43,11 @@ fn Outbox.add(edit self, lines: Lines) {
   } else {
     @waiting.push_back(lines)
     @extra_room += lines.open_count() + Int(lines.kind is not :pushed)
+    if lines.kind is :reply {
+      @reply_size += lines.size()
+    } else {
+      @other_size += lines.part(0).size
+    }
   }
 }
 
@@ -57,6 +65,8 @@ fn Outbox.take_all(edit self) -> List<Lines> {
   }
 
   @extra_room = all.sum(taken => taken.open_count())
+  @reply_size = 0
+  @other_size = 0
   all
 }
 
@@ -213,6 +223,15 @@ pub fn Outboxes.close_full(edit self, edit tx: Tx) -> List<Name> {
 }
 
 pub fn Outboxes.has_output(self, client: Name) -> Bool { not @rows.at(client).waiting.is_empty() }
+
+pub fn Outboxes.has_replies(self, client: Name) -> Bool { @rows.at(client).reply_size > 0 }
+
+// Whether another long reply should wait until these have been taken. That limits their memory,
+// and how long they hold up the next alarm.
+pub fn Outboxes.has_many_replies(self, client: Name) -> Bool {
+  outbox = @rows.at(client)
+  outbox.reply_size >= outbox.other_size + max_reply_surplus
+}
 
 // If `is_last` is set, the connection ends after these lines.
 pub data Output { lines: List<Lines>, is_last: Bool }

@@ -5,7 +5,7 @@ import shared_state
 import tasks
 import server/listener { Connection, EndReason }
 import ./broker { Shared, name_changed_for }
-import ./command { Command, Refusal, max_line_size }
+import ./command { Refusal, max_line_size }
 import ./hello
 import ./inbox { Inbox }
 import ./lines { Lines }
@@ -15,7 +15,7 @@ import ./silence { Pulse, Signs }
 
 const max_clients = 2000
 const disconnect_tries = 5
-const listen_every = 100ms   // While a client's post waits, its lines are heard this often.
+const listen_every = 100ms   // While a post or a write waits, new lines are read this often.
 const write_size = 16 << 10  // Lines are joined into writes of about this many bytes.
 
 pub const options: listener.Options = listener.Options {
@@ -23,7 +23,7 @@ pub const options: listener.Options = listener.Options {
   files_per_connection: 0,
   memory_per_connection: 64 << 10,
   shutdown_timeout: 4s,
-  limits: tasks.Limits { cpu: :per_slice(10s), memory: 64 << 20 },
+  limits: tasks.Limits { cpu: :per_slice(10s), memory: 256 << 20 },
 }
 
 // However a connection ends, even in a panic, its Member is dropped and the broker hears of it.
@@ -73,7 +73,6 @@ pub fn serve(edit connection: Connection, max_silence: Duration) {
   // The listener's timeouts start again with every byte that moves in either direction. That would
   // keep an officer responsible who hasn't finished a line for hours, so the deadline is our own.
   connection.idle_timeout = forever
-  connection.write_timeout = forever
   var inbox = Inbox()
   converse_until_silent(edit connection, edit inbox, member.client, max_silence) catch reason {
     if reason is :aborted | :idle {
@@ -95,7 +94,7 @@ fn converse_until_silent(
       () => converse(edit connection, edit inbox, client),
       () => silence.watch(max_silence),
     ) catch reason {
-      fail if Pulse.has_given_up() { EndReason.idle } else { reason }
+      fail if Pulse.has_given_up() and not Pulse.is_mid_write() { EndReason.idle } else { reason }
     }
   }
 }
@@ -104,24 +103,7 @@ fn converse(edit connection: Connection, edit inbox: Inbox, client: Name) {
   // If the client has closed already, the first reply causes a reset, and some systems then drop
   // what hasn't been read.
   inbox.read_ahead(edit connection, 0s)
-  loop {
-    match take_turn(edit connection, edit inbox, client) {
-      :heard(is_paced) => {
-        // An old line doesn't show that an officer is still there. Anyone else may take their time.
-        is_stale = inbox.is_behind() and is_on_duty(client)
-        if not is_stale { Pulse.hear(Clock.monotonic()) }
-        if is_paced { inbox.keep_pace(edit connection) }
-      }
-      :post_waits => if not is_on_duty(client) {
-        Pulse.hear(Clock.monotonic())
-      } else if inbox.has_ended {
-        // They may have gone, and with no reply to write, nothing else would show it.
-        shared_state.change(Shared, (state, tx) => state.stand_down(edit tx, client))
-      }
-      :no_line => {}
-      :finished => return
-    }
-  }
+  while take_turn(edit connection, edit inbox, client) {}
 }
 
 // A sensor may write its alarms and close without reading. The client goes off duty at once, but
@@ -145,24 +127,31 @@ fn wait_until_posted(client: Name) -> Bool {
   name_changed_for(client).wait_until(forever, () => not is_waiting(client))
 }
 
-type Turn = heard(is_paced: Bool) | no_line | post_waits | finished
-
-// Sends what's in the outbox, and then waits for a line or for more to send.
-fn take_turn(edit connection: Connection, edit inbox: Inbox, client: Name) -> Turn {
+// Sends what's in the outbox, and then waits for a line or for more to send. Returns false if
+// that's the end of the connection.
+fn take_turn(edit connection: Connection, edit inbox: Inbox, client: Name) -> Bool {
   output = shared_state.change(Shared, (state, tx) => state.take_output(edit tx, client))
   inbox.expect_acks(output.lines.sum(lines => lines.alarm_count))
   send_all(edit connection, edit inbox, client, output.lines)
-  if output.is_last { return :finished }
+  if output.is_last { return false }
+
+  // A turn of a storm brings up to this many alarms, and one line a turn wouldn't keep up with
+  // their acks. Taking more would hold up the next alarm.
+  for _ in 0..outbox.far_behind {
+    if not inbox.is_owed_ack_next(connection) or is_waiting(client) { break }
+    carry_out_next(edit connection, edit inbox, client)
+  }
 
   connection.mark_idle()
   output_added = outbox.output_added_for(client)
   if is_waiting(client) {
     inbox.read_ahead_until(edit connection, listen_every, output_added, () => has_output(client))
-    return :post_waits
+    watch_waiting_sender(inbox, client)
+    return true
   }
 
-  // In a storm every turn is long, and one line a turn wouldn't keep up with an officer's pings.
-  if inbox.is_behind() and has_output(client) { keep_up(edit connection, edit inbox, client) }
+  // The read could find the end of the input, and replies to the lines before it would be lost.
+  if has_replies(client) and not inbox.is_behind() { return true }
 
   line = connection.read_line_or(
     max_line_size,
@@ -173,66 +162,138 @@ fn take_turn(edit connection: Connection, edit inbox: Inbox, client: Name) -> Tu
     none
   }
 
-  whole = line else return :no_line
-  request = inbox.parse(whole) catch refusal {
-    // It's only refused, since closing the connection would take an officer off duty.
-    refuse(client, refusal)
-    return :heard(is_paced: true)
-  }
-
-  is_paced = not inbox.is_owed(request)
-  inbox.count(request)
-  run(client, request)
-  :heard(is_paced)
+  if line is some(whole) { carry_out(edit connection, edit inbox, client, whole) }
+  true
 }
 
-// Carries out the pings and acks that are next among an officer's lines.
-fn keep_up(
-  edit connection: Connection,
-  edit inbox: Inbox,
-  client: Name,
-  most: Int = Int.max_value(),
-) {
-  if not is_on_duty(client) or is_waiting(client) { return }
-  for request in inbox.take_routine(edit connection, most) { run(client, request) }
-}
-
-fn run(client: Name, request: Command) {
-  shared_state.change(Shared, (state, tx) => state.run(edit tx, client, request)) catch refusal {
-    refuse(client, refusal)
+fn watch_waiting_sender(inbox: Inbox, client: Name) {
+  if not is_on_duty(client) {
+    Pulse.hear(Clock.monotonic())
+  } else if inbox.has_ended {
+    // They may have gone, and with no reply to write, nothing else would show it.
+    shared_state.change(Shared, (state, tx) => state.stand_down(edit tx, client))
   }
 }
 
-fn refuse(client: Name, refusal: Refusal) {
-  shared_state.change(Shared, (state, tx) => state.refuse(edit tx, client, refusal))
+// A mistyped command is only refused, since closing the connection would take an officer off duty.
+fn carry_out(edit connection: Connection, edit inbox: Inbox, client: Name, line: [u8]) {
+  var is_paced = true
+  {
+    request = inbox.parse(line)
+    is_paced = not inbox.is_owed(request)
+    inbox.count(request)
+    shared_state.change(Shared, (state, tx) => state.run(edit tx, client, request))
+  } catch refusal {
+    shared_state.change(Shared, (state, tx) => state.refuse(edit tx, client, refusal))
+  }
+
+  // An old line doesn't show that an officer is still there. Anyone else may take their time.
+  is_stale = inbox.is_behind() and is_on_duty(client)
+  if not is_stale { Pulse.hear(Clock.monotonic()) }
+  if is_paced { inbox.keep_pace(edit connection) }
 }
 
-// Sending a takeover can last for minutes, so an officer's pings and acks go on between the writes.
-// No more of them are answered than lines were sent, so that the replies can't outgrow the outbox.
+// Whether the client's next line has arrived, and can be carried out without a wait.
+fn is_next_ready(connection: Connection, inbox: Inbox, client: Name) -> Bool {
+  if not inbox.is_behind() or is_waiting(client) { return false }
+  match inbox.peek(connection) {
+    some(request) if inbox.is_owed(request) => true
+    some(:status | :recent(_) | :open(_)) if has_many_replies(client) => false
+    else => inbox.has_allowance()
+  }
+}
+
+// Call this only if the next line is ready.
+fn carry_out_next(edit connection: Connection, edit inbox: Inbox, client: Name) {
+  {
+    line = connection.read_line(max_line_size)
+    carry_out(edit connection, edit inbox, client, line)
+  } catch :too_long {
+    inbox.skip_start_of_line(edit connection)
+  }
+
+  inbox.read_ahead(edit connection, 0s)
+}
+
+// Sending a storm or a takeover can last for minutes, so the client's lines go on meanwhile.
 fn send_all(edit connection: Connection, edit inbox: Inbox, client: Name, all: [Lines]) {
-  var joined = ""
+  var joined = "", has_reply = false
   for lines in all {
     for at in 0..lines.part_count() {
       if joined.size >= write_size {
-        send_now(edit connection, edit inbox, joined)
-        if inbox.is_behind() {
-          keep_up(edit connection, edit inbox, client, joined.count("\n"))
+        send_now(edit connection, edit inbox, client, joined, has_reply)
+        if is_next_ready(connection, inbox, client) {
+          carry_out_next(edit connection, edit inbox, client)
         }
 
         joined.clear()
+        has_reply = false
       }
 
       joined.add(lines.part(at))
+      if lines.kind is :reply { has_reply = true }
     }
   }
 
-  if not joined.is_empty() { send_now(edit connection, edit inbox, joined) }
+  if not joined.is_empty() {
+    send_now(edit connection, edit inbox, client, joined, has_reply)
+  }
 }
 
-fn send_now(edit connection: Connection, edit inbox: Inbox, text: Str) {
-  connection.send(text)
-  connection.flush()  // Or an alarm could be held back until the client's backlog is gone.
+fn send_now(
+  edit connection: Connection,
+  edit inbox: Inbox,
+  client: Name,
+  text: Str,
+  has_reply: Bool,
+) {
+  sent = write_some(connection, text)
+  if sent < text.size {
+    Pulse.start_write()
+
+    // A line may have been cut off, so whatever ends the connection now, no goodbye can follow.
+    finish_write(edit connection, edit inbox, client, text.bytes[sent..]) catch _ {
+      fail EndReason.aborted
+    }
+
+    // Someone off duty may take their time over their replies, too.
+    if has_reply and not is_on_duty(client) { Pulse.hear(Clock.monotonic()) }
+    Pulse.end_write(Clock.monotonic())
+  }
+
+  if not tasks.yield_now() { fail EndReason.draining }
   inbox.read_ahead(edit connection, 0s)
+}
+
+// Carries out the client's lines while it has no room for the rest of a write.
+fn finish_write(edit connection: Connection, edit inbox: Inbox, client: Name, bytes: [u8]) {
+  var sent = 0
+  while sent < bytes.size {
+    inbox.read_ahead(edit connection, 0s)
+    if is_waiting(client) { watch_waiting_sender(inbox, client) }
+    if is_next_ready(connection, inbox, client) {
+      carry_out_next(edit connection, edit inbox, client)
+      _ = tasks.sleep(0s)
+    } else {
+      _ = tasks.limit_waits(listen_every, () => Net.wait_for_any([], [connection.socket]))
+    }
+
+    if tasks.is_canceled() { fail EndReason.aborted }
+    sent += write_some(connection, bytes[sent..])
+  }
+}
+
+fn write_some(connection: Connection, bytes: [u8]) -> Size {
+  :sent(size) = Net.write_some(connection.socket, bytes) else fail EndReason.aborted
+  size
+}
+
+fn has_replies(client: Name) -> Bool {
+  shared_state.read(Shared, state => state.has_replies(client))
+}
+
+fn has_many_replies(client: Name) -> Bool {
+  shared_state.read(Shared, state => state.has_many_replies(client))
 }
 
 fn is_on_duty(client: Name) -> Bool { shared_state.read(Shared, state => state.is_on_duty(client)) }

@@ -3,14 +3,36 @@ import tasks
 
 const shortest_nap = 100ms
 
-pub shared port Pulse = Signs { hear, take_latest, give_up, has_given_up }
+pub shared port Pulse = Signs {
+  hear,
+  start_write,
+  end_write,
+  is_mid_write,
+  take_latest,
+  give_up,
+  has_given_up,
+}
 
 // What one connection's task and its watchdog know of the client.
-pub type Signs { latest: MonotonicTime? = none, is_silent: Bool = false }
+pub type Signs { latest: MonotonicTime? = none, write: Write = :done, is_silent: Bool = false }
+
+// A line that comes while a write waits counts only once the write is done, or a client who has
+// stopped reading could stay by pinging.
+type Write = done | waiting(has_heard: Bool)
 
 pub fn Signs.new() -> Signs { Signs {} }
 
-fn Signs.hear(edit self, at: MonotonicTime) { @latest = at }
+fn Signs.hear(edit self, at: MonotonicTime) {
+  if @write is :done { @latest = at } else { @write = :waiting(true) }
+}
+
+fn Signs.start_write(edit self) { @write = :waiting(false) }
+
+fn Signs.end_write(edit self, at: MonotonicTime) {
+  if replace(edit @write, :done) is :waiting(true) { @latest = at }
+}
+
+fn Signs.is_mid_write(self) -> Bool { @write is not :done }
 
 fn Signs.take_latest(edit self) -> MonotonicTime? { @latest.take() }
 
