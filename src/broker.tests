@@ -443,6 +443,53 @@ test "and when officers take each other's channels" (steps: [(Person, Action, Pe
   check_steps(duties[..] + posts[..] + later[..])
 }
 
+type Crew = Int where 0 <= it < 9
+type Skill = Int where 0 <= it < 6
+type Change = arrive(Limit, Skill, Skill) | arrive_and_ask(Limit, Skill, Skill) | ask | stay | leave
+
+// That model is too slow for more officers. This one tries every waiting break after every change.
+test "the same officers are relieved as if every break were always tried" (
+  changes: [(Crew, Change); 60],
+) {
+  mine = List.filled_by(8, at => Channel { name: Name("c{at}"), needs: Name("q{at % 6}") })
+  var state = Broker(mine), tx = Tx.for_test()
+  var plain = copy state.roster.value, waiting = List<Name>()
+  for crew in 0..9 { expect state.connect(edit tx, Name("o{crew}")) }
+
+  for (crew, change) in changes {
+    officer = Name("o{crew}")
+    requests: List<Command> = match change {
+      :arrive(limit, one, other) | :arrive_and_ask(limit, one, other) => {
+        duty = command.parse("duty {limit} q{one} q{other}")
+        if change is :arrive(_, _, _) { [duty] } else { [duty, :take_break] }
+      }
+      :ask => [:take_break]
+      :stay => [:stay]
+      :leave => [:quit]
+    }
+
+    for request in requests {
+      state.run(edit tx, officer, request) catch _ { continue }
+      match request {
+        :duty(limit, skills) => {
+          expect plain.start_duty(Duty { officer, limit, qualifications: Frozen.of(skills) })
+        }
+        :take_break => waiting.push_unique(officer)
+        :stay => waiting.retain(other => other != officer)
+        else => {
+          plain.end_duty(officer)
+          state.disconnect(edit tx, officer)
+          expect state.connect(edit tx, officer)
+        }
+      }
+
+      for other in waiting { _ = plain.relieve(other) }
+      waiting.retain(other => plain.is_on_duty(other))
+      expect state.roster.duties == plain.duties and state.roster.plan == plain.plan
+    }
+  }
+}
+
 // Leaves the person's outbox with room for just one more message or notice.
 fn Broker.fall_behind(edit self, person: Person) {
   _ = @drain(person)
