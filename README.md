@@ -174,8 +174,9 @@ which can be longer than your next `hello` waits.
 - When someone goes on duty, leaves or is relieved, other channels move only along chains. Each
   chain is the shortest at its turn, though the moves in all may not be the fewest. The search for
   chains always ends.
-- When the broker tries to relieve an officer, it succeeds just if the others can cover all that's
-  covered, and all of that stays covered. Whom it tries, and when, is only tested.
+- When an officer is relieved, all that was covered stays covered. The reshuffle for a break
+  succeeds just if the others can cover all of that. But a quicker search first rules out the breaks
+  that have to wait, and its answer is kept until a newcomer could change it. That's only tested.
 
 **Proved of messages and handovers,** from the broker's start until it stops:
 - Every client has been sent who is responsible for each channel, or that it's uncovered.
@@ -239,8 +240,9 @@ which can be longer than your next `hello` waits.
 - Reading commands and the channels file, including which channels have alarms, and that the log has
   every handover.
 - The largest sizes, on real sockets. With 500 channels and 2,000 officers, a reshuffle took about
-  10 ms, and the slowest command tried, with 500 officers waiting for a break, took 0.05 s. Alarms
-  wait their turn among commands, so one waited 6 s when all 500 reliefs arrived at the same moment.
+  10 ms. Alarms wait their turn among commands, and a shift change should hold one up for at most
+  6 s. One waited 2 s when 500 reliefs arrived at the same moment, and under 1 s behind 1,400
+  newcomers who couldn't relieve any of 250 waiting officers.
   With 1,990 senders in a storm and an officer at 100 Mbit/s, a lone alarm waited 0.2 s.
   With 1,000 of the largest alarms open on each of 500 channels, the broker took 600 MB, and other
   clients waited at most 0.03 s while one officer took them all over. When all 500 channels went
@@ -255,7 +257,7 @@ state.
 ## The code
 
 In src/, reshuffle.stet finds chains, and roster.stet keeps who watches what. Their lemmas are in
-proofs/. feed.stet numbers a channel's messages, and alarms.stet keeps its open alarms and its
+proofs/. shortage.stet finds why a break has to wait. feed.stet numbers a channel's messages, and alarms.stet keeps its open alarms and its
 clock, which the task in overdue.stet runs. broker.stet runs each command as one change, and puts
 the lines of lines.stet in the outboxes of outbox.stet. Its claims use the terms in history.stet. It
 keeps waiting posts in waitlist.stet, and the task in release.stet lets them go on. session.stet

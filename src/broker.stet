@@ -1,5 +1,6 @@
 // The state that all connections share. Each command is one change to it, made on a draft, so no
 // other client sees it half done, and a panic leaves the state as it was.
+import bitset { BitSet }
 import shared_state { KeyQueue, SharedState, Table, Tx, Visitor }
 import tasks
 import ./alarms { Alarms }
@@ -27,6 +28,7 @@ pub type Broker {
   roster: Frozen<Roster>,
   awaiting_relief: KeyQueue<Name> = KeyQueue(),  // Officers who wait for a break, in order.
   asked_for_break: Table<Name, ()> = Table(),    // Any others there have an overdue channel.
+  shortages: Table<Name, BitSet> = Table(),      // Why each of them couldn't be spared.
   feeds: Table<Name, Feed>,
   alarms: Table<Name, Alarms>,  // For each channel that has a time.
   outboxes: Outboxes = Outboxes(),
@@ -198,6 +200,7 @@ fn Broker.visit_tables(edit self, edit visitor: Visitor) {
 
   @awaiting_relief.visit(edit visitor)
   @asked_for_break.visit(edit visitor)
+  @shortages.visit(edit visitor)
   @waitlist.visit_tables(edit visitor)
   @feeds.visit_with_rows(edit visitor, Feed.visit_tables)
   prove are_indexed(@feeds, @channels.value)  // Without this step, the proof needs a long search.
@@ -647,7 +650,9 @@ fn Broker.start_duty(edit self, edit tx: Tx, take duty: Duty) fails Refusal {
   if not roster.start_duty(duty) { fail Refusal.already_on_duty }
 
   // This is the only time to ask again, since nobody's leaving can make another officer spare.
-  @relieve(edit tx, roster, @awaiting_relief.keys())
+  offered = roster.channels_for(duty.officer)
+  helped = @awaiting_relief.keys().filter(one => @shortages.at(one).has_any(offered.value))
+  @relieve(edit tx, roster, helped)
 }
 
 // Adopts a roster, after taking off it each of these officers, in order, who can be spared.
@@ -669,7 +674,13 @@ fn Broker.relieve(edit self, edit tx: Tx, take roster: Roster, officers: [Name])
       if roster.is_on_duty(one) { (old roster).is_on_duty(one) }
     }
 
-    if roster.relieve(officer) { relieved.push(officer) }
+    if roster.shortage_without(officer) is some(channels) {
+      @shortages.put(officer, channels)
+    } else if roster.relieve(officer) {
+      relieved.push(officer)
+    } else {
+      panic("{officer} can't be spared, though nothing is short")
+    }
   }
 
   @adopt(edit tx, roster)
@@ -697,12 +708,13 @@ fn Broker.end_duty(edit self, edit tx: Tx, client: Name) {
 fn Broker.forget_break(edit self, officer: Name) {
   @awaiting_relief.remove(officer)
   @asked_for_break.remove(officer)
+  @shortages.remove(officer)
 }
 
 // An officer stops waiting for a break once they have neither a request nor an overdue channel.
 fn Broker.review_break(edit self, officer: Name) {
   is_overdue = @alarms.any((_, open) => open.clock is :overdue(one) and one == officer)
-  if not is_overdue and not @asked_for_break.has(officer) { @awaiting_relief.remove(officer) }
+  if not is_overdue and not @asked_for_break.has(officer) { @forget_break(officer) }
 }
 
 // The only way that the roster changes. Everyone is told of each channel that changes hands, along

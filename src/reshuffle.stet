@@ -169,7 +169,7 @@ fn cover_one(officers: [Officer], edit plan: Plan) -> Bool {
   false
 }
 
-fn count_loads(officer_count: Size, plan: [Size?]) -> List<Size> {
+pub fn count_loads(officer_count: Size, plan: [Size?]) -> List<Size> {
   claim result.size == officer_count
   claim every at in 0..officer_count { result[at] == load(plan, at) }
 
@@ -198,7 +198,7 @@ fn officers_with_room(rooms: [Room], moves: Size, loads: [Size]) -> List<Size> {
 }
 
 // For each channel, the first of these takers who is qualified for it. This avoids asking every
-// taker about every channel, since a shift change searches again for each break that's waiting.
+// taker about every channel, since a shift change searches again for each newcomer and each break.
 fn first_qualified(officers: [Officer], takers: [Size], channel_count: Size) -> List<Size?> {
   proved require every at in takers { at < officers.size }
   claim result.size == channel_count

@@ -6,6 +6,7 @@ import ./name { Name }
 import ./reshuffle {
   Officer, Plan, improves, is_allowed, is_complete, is_reshuffle, keeps_covered, load,
 }
+import ./shortage
 
 part proofs/roster
 
@@ -160,6 +161,16 @@ pub fn Roster.relieve(edit self, officer: Name) -> Bool {
 
   self = trial
   true
+}
+
+// Returns why `relieve` would refuse this officer, or none if it wouldn't.
+pub fn Roster.shortage_without(self, officer: Name) -> BitSet? {
+  shortage.without(@officers, @plan, try @position(officer))
+}
+
+// The channels that an officer on duty is qualified for.
+pub fn Roster.channels_for(self, officer: Name) -> Frozen<BitSet> {
+  @officers[@position(officer) else panic("{officer} isn't on duty")].channels
 }
 
 // The officer is on duty, qualified for the channel and under their limit.

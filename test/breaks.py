@@ -8,7 +8,7 @@ import statistics
 from harness import CHANNELS, broker, connect, timed
 
 CLIENTS = 2000
-MOST_SECONDS = 0.15
+MOST_SECONDS = 0.01
 TIGHT = 400  # The officers on these first channels want a break. The others have plenty of cover.
 
 
