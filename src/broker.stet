@@ -852,6 +852,7 @@ fn Broker.drop_slow_clients(edit self, edit tx: Tx) {
     }
   }
 
+  if @outboxes.too_slow.is_empty() { return }
   loop {
     clients = @outboxes.close_full(edit tx)
     if clients.is_empty() { return }

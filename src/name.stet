@@ -21,5 +21,11 @@ pub fn names_in<Row: Copy + Owned>(rows: Table<Name, Row>) -> List<Name> {
     (result.count_of(one) > 0) == rows.has(one) and result.count_of(one) <= 1
   }
 
-  rows.keys()
+  names = rows.keys()
+  prove every one: Name { names.has(one) == rows.has(one) }
+  prove every at in 0..names.size {
+    every earlier in 0..at { names[at] != names[earlier] }
+  }
+
+  names
 }
