@@ -92,10 +92,11 @@ pub fn Inbox.read_ahead_until(
 
 // Buffers what has arrived, up to this size. A wait by itself stops at `read_ahead_size`.
 fn Inbox.fill(edit self, edit connection: Connection, size: Int) {
-  while connection.buffered_size() < size
-      and not @has_ended
-      and Net.peek(connection.socket) is :has_input {
-    connection.fill_buffer() catch :closed { @has_ended = true }
+  while connection.buffered_size() < size and Net.peek(connection.socket) is :has_input {
+    connection.fill_buffer() catch :closed {
+      @has_ended = true
+      return
+    }
   }
 }
 
