@@ -1,10 +1,7 @@
 # Notes
 
 ## Open questions
-- **Should an officer who is unqualified, or at their limit, be able to `take` a channel?** The
-  ticket lets any officer on duty take one, but that would break rule 2, which it doesn't name. So
-  they're refused, after the ticket's errors, with `not-qualified` or else `at-limit`. Room could
-  sometimes be made by passing on another of the taker's channels, but the ticket moves only one.
+None.
 
 ## Rules that always hold
 1. No message has two responsible officers: a handover falls between two numbered messages.
@@ -51,6 +48,8 @@
 - A clock starts at the handover, however long the takeover's lines take to read.
 - An officer with an overdue channel waits for a break, whatever `stay` says, until they have none.
   They have one place in line, which they keep for as long as they wait for either reason.
+- An officer who is unqualified or at their limit can't `take`, and gets `not-qualified` or else
+  `at-limit`. A `take` moves one channel only, even if passing on another would make room.
 - An officer who is waiting for a break may `take` a channel, and keeps their place in line.
 - A channel changes hands only when that's announced. So an overdue officer is relieved by a
   newcomer if they can be, even if that newcomer's reshuffle would have moved the overdue channel.
