@@ -203,6 +203,8 @@ which can be longer than your next `hello` waits.
   in a `missed` line.
 - A channel's clock is running, or has run out, just while it has an officer and an open alarm. It's
   always that officer's clock.
+- Carrying out an `ack` or a `ping`, or sending an `error`, disconnects nobody and moves no channel,
+  however far behind anyone is.
 - Making a channel overdue, and relieving its officer, uncovers no channel.
 - A `take` succeeds just if the channel is overdue, and the taker is another officer on duty who is
   qualified and under their limit. It moves that channel alone, and takes nobody off duty. The taker
@@ -212,9 +214,9 @@ which can be longer than your next `hello` waits.
 - "Sent" means recorded as queued for a client, and not that it arrived. The proofs cover which
   notices, messages and open alarms are sent. They don't cover any line's wording, a message's text
   or sender, or the replies, such as `ok post`.
-- They promise nothing to a client once the broker has decided to disconnect it, and don't say when
-  it may decide that. Any line can be the one that drops an officer as too slow, even an `overdue`
-  or an `error`, and that can move or uncover their channels.
+- They promise nothing to a client once the broker has decided to disconnect it, and say little of
+  when it may decide that. Any message or notice can be the one that drops an officer as too slow,
+  even an `overdue`, and that can move or uncover their channels.
 - They don't say how soon anything happens, or that a channel ever becomes overdue.
 - They take the channels, times, qualifications and limits as the broker recorded them.
 - They rely on the library to make each change whole or not at all, even if a run-time check fails.
@@ -225,10 +227,11 @@ which can be longer than your next `hello` waits.
   the proved rules above. A model that tries every assignment checks the lines, and which channels
   move.
 - That what's recorded as queued reaches the socket in order, even when clients race, and without
-  waiting for the client's own lines.
+  waiting for the client's own waiting lines.
 - That a break is given as soon as it can be, and in the order asked, and that an overdue officer
   waits for one, and stops waiting when their channel is taken.
 - When a channel becomes overdue, including after a pause, and who is sent `overdue` and `acked`.
+- Which `acked` lines a client may miss, and that neither they nor replies use up its 5,000 lines.
 - Which alarms' texts are kept, and the order of a takeover's lines.
 - Noticing that a client has closed, fallen silent or become too slow, including behind a backlog,
   on a slow link and after a pause of the broker.
@@ -245,9 +248,10 @@ which can be longer than your next `hello` waits.
   newcomers who couldn't relieve any of 250 waiting officers.
   With 1,990 senders in a storm and an officer at 100 Mbit/s, a lone alarm waited 0.2 s.
   With 1,000 of the largest alarms open on each of 500 channels, the broker took 600 MB, and other
-  clients waited at most 0.03 s while one officer took them all over. When all 500 channels went
-  overdue among 2,000 clients, the last was announced 0.2 s after its time. Among as many, a
-  `take` took 3 ms, and others waited up to 0.11 s while one officer took 497 channels in a row.
+  clients waited at most 0.03 s while one officer took them all over. With short alarms, her 500,000
+  acks took 4 s. With 1,900 listeners, though, each took 5 ms. When all 500 channels went overdue
+  among 2,000 clients, the last was announced 0.2 s after its time. Among as many, a `take` took
+  3 ms, and others waited up to 0.11 s while one officer took 497 channels in a row.
 
 **Checked at run time:** indexes, lookups and arithmetic that aren't proved safe. A command that
 fails such a check changes nothing, and ends only its own connection. But if disconnecting that
@@ -257,9 +261,13 @@ state.
 ## The code
 
 In src/, reshuffle.stet finds chains, and roster.stet keeps who watches what. Their lemmas are in
-proofs/. shortage.stet finds why a break has to wait. feed.stet numbers a channel's messages, and alarms.stet keeps its open alarms and its
-clock, which the task in overdue.stet runs. broker.stet runs each command as one change, and puts
-the lines of lines.stet in the outboxes of outbox.stet. Its claims use the terms in history.stet. It
-keeps waiting posts in waitlist.stet, and the task in release.stet lets them go on. session.stet
-runs a connection: it gets its name from hello.stet, sends the outbox, reads at the pace of
-inbox.stet, and is ended by silence.stet. The scripts in test/ run the built broker.
+proofs/. shortage.stet finds why a break has to wait. feed.stet numbers a channel's messages, and
+alarms.stet keeps its open alarms and its clock, which the task in overdue.stet runs. broker.stet
+runs each command as one change, and puts the lines of lines.stet in the outboxes of outbox.stet.
+Its claims use the terms in history.stet. It keeps waiting posts in waitlist.stet, and the task in
+release.stet lets them go on. session.stet runs a connection: it gets its name from hello.stet,
+sends the outbox, reads at the pace of inbox.stet, and is ended by silence.stet. The scripts in
+test/ run the built broker.
+
+The script in slow/ takes over a minute, so run it by hand, in an empty folder. Set PROGRAM to the
+built broker's path and PORT to a free port.

@@ -1,5 +1,7 @@
 # Reviews
 
+Bugs 1 to 6 below have since been fixed, and the question about `take` is now a rule in NOTES.md.
+
 ## 2027-01-09, at 49d8592
 
 All of this was seen on the built broker, over real sockets. `--silence` is the default, 10s.
