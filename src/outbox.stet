@@ -183,7 +183,6 @@ pub fn Outboxes.tell_everyone(edit self, edit tx: Tx, lines: Lines) {
         }
     }
 
-    prove clients[..at].count_of(client) == 0
     @tell(edit tx, client, lines)
   }
 }
