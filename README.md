@@ -249,7 +249,7 @@ which can be longer than your next `hello` waits.
   With 1,990 senders in a storm and an officer at 100 Mbit/s, a lone alarm waited 0.2 s.
   With 1,000 of the largest alarms open on each of 500 channels, the broker took 600 MB, and other
   clients waited at most 0.03 s while one officer took them all over. With short alarms, her 500,000
-  acks took 4 s. With 1,900 listeners, though, each took 5 ms. When all 500 channels went overdue
+  acks took 4 s. With 1,900 listeners, though, each took 18 ms. When all 500 channels went overdue
   among 2,000 clients, the last was announced 0.2 s after its time. Among as many, a `take` took
   3 ms, and others waited up to 0.11 s while one officer took 497 channels in a row.
 
