@@ -5,10 +5,14 @@ import server/scenarios {
   checkpoint, close, main_host, run_command, send_sigterm, wait, write_bytes, write_bytes_until,
 }
 import ./clients { Player, SlowClient, connect, fast, play, receive, send, staff }
+import ./scenes/traffic {
+  Length, expect_after, flood, marked_numbers, numbered_posts, post_burst, send_backlog, send_hello,
+  size_of, texts_heard_by, texts_in,
+}
 
 const untimed = "north gas\nsouth gas\nbelt fire\n"
 
-fn with_broker(silence: Str = "1h", channels: Str = untimed, scenario: fn()) {
+pub fn with_broker(silence: Str = "1h", channels: Str = untimed, scenario: fn()) {
   scenarios.run(
     main,
     settings: ["--listen", "127.0.0.1:8090", "--channels", "mine.channels", "--silence", silence],
@@ -32,66 +36,6 @@ test "a bad or missing file of channels stops the start" with scenarios {
     expect run_command("--listen 127.0.0.1:8090 --channels missing").exit_code == 2
   })
 }
-
-test "a first line that isn't a hello closes the connection" with scenarios {
-  with_broker(() => {
-    reply = write_bytes("a", "ping\nhello ann\n", 1s)
-    expect reply.bytes() == "error bad-command\n" and reply.is_closed()
-  })
-}
-
-test "a later bad line is only refused" with scenarios {
-  with_broker(() => {
-    connect("ann")
-    expect send("ann", "pong\nping\r\n") == "error bad-command\nok ping\n"
-    expect send("ann", "post north {"x".repeat(9000)}\nping\n") == "error too-long\nok ping\n"
-  })
-}
-
-test "an officer gets alarms while an overlong line of theirs is unfinished" with scenarios {
-  with_broker(() => {
-    staff([("ann", "1 fire")])
-    connect("sensor")
-    expect send("ann", "x".repeat(5000)) == ""
-    expect send("sensor", "post belt smoke\n") == "ok post belt 1 ann\n"
-    expect receive("ann") == "message belt 1 responsible sensor smoke\n"
-    expect send("ann", "post belt tail\nping\n") == "error too-long\nok ping\n"
-  })
-}
-
-type Length = short | longest | one_over | several_over | over_the_buffer
-
-table size_of(length: Length) -> Size {
-  :short           => 4
-  :longest         => 4096
-  :one_over        => 4097
-  :several_over    => 9000
-  :over_the_buffer => 70_000
-}
-
-test "wherever an officer's lines break off, alarms reach them and each line gets one reply" (
-  lines: [(Length, u16, Bool); 3],
-) with scenarios {
-  with_broker(() => {
-    staff([("ann", "1 fire")])
-    connect("sensor")
-    for at, (length, cut, has_cr) in lines {
-      line = "ping".pad_start(size_of(length)) + if has_cr { "\r" } else { "" }
-      sent = line.size - cut % line.size
-      for piece in line[..sent].bytes.chunks(30_000) {
-        expect write_bytes("ann", piece, 100ms).bytes().is_empty()
-      }
-
-      _ = send("sensor", "post belt smoke\n")
-      expect receive("ann") == "message belt {at + 1} responsible sensor smoke\n"
-      expect send("ann", "{line[sent..]}\n")
-        == if length is :short | :longest { "ok ping\n" } else { "error too-long\n" }
-    }
-  })
-}
-
-// The same as `send`, but it outlasts a hello's wait for its name.
-fn send_hello(client: Str, text: Str) -> Text { write_bytes(client, text, 3s).bytes().utf8_lossy() }
 
 test "a name is taken until its client quits or drops" with scenarios {
   with_broker(() => {
@@ -264,14 +208,6 @@ test "a name that's used again doesn't inherit what it listened to" with scenari
     close("desk")
     connect("desk")
     expect send("desk", "post north leak\n") == "ok post north 1 -\n"
-  })
-}
-
-// The numbers of the messages that are marked as the reader's responsibility.
-fn marked_numbers(output: Str) -> List<Int> {
-  output.lines().filter_map(line => {
-    ["message", _, number, "responsible", ..] = line.words().list() else return none
-    number.to_int()
   })
 }
 
@@ -464,16 +400,6 @@ test "an officer is replaced in time even while a write to them is stuck" with s
   })
 }
 
-// Posts to the belt, and returns all that arrives until the last post is answered.
-fn flood(client: Str, count: Size) -> Text {
-  posts = "post belt {"x".repeat(80)}\n".repeat(count)
-  reply = write_bytes_until(client, "{posts}ping\n", 60s, so_far => {
-    so_far.bytes().ends_with("ok ping\n")
-  })
-
-  reply.bytes().utf8_lossy()
-}
-
 test "a fast sender is slowed down, and loses nothing" with scenarios {
   with_broker(() => {
     connect("sensor")
@@ -481,26 +407,6 @@ test "a fast sender is slowed down, and loses nothing" with scenarios {
     for _ in 0..4 { expect flood("sensor", 399).count("ok post") == 399 }
     expect 2900 <= checkpoint().at - since.at < 3500
   })
-}
-
-fn numbered_posts(count: Size) -> Text { List.filled_by(count, at => "post belt {at}\n").join("") }
-
-fn texts_in(output: Str) -> List<Text> {
-  output.lines().filter_map(line => {
-    ["message", _, _, _, _, text] = line.words().list() else return none
-    Text(text)
-  })
-}
-
-// Waits for the belt to go quiet, and returns the text of each message that the client was sent.
-fn texts_heard_by(client: Str) -> List<Text> {
-  var output = "", more = receive(client)
-  while not more.is_empty() {
-    output.add(more)
-    more = receive(client)
-  }
-
-  texts_in(output)
 }
 
 test "the whole posts of a sender who closes without reading are all delivered" with scenarios {
@@ -549,20 +455,6 @@ test "nothing that follows a quit is posted, even if its reply is lost" with sce
     close("sensor")
     expect texts_heard_by("ann") == List.filled_by(count, at => "{at}")
   })
-}
-
-// Sends 1,700 lines at once, which take 3.5 s at the broker's pace. Then has the client read its
-// replies for that long, and send `meanwhile` twice a second.
-fn send_backlog(client: Str, line: Str, meanwhile: Str) -> Text {
-  var output = Text("")
-  for tick in 0..8 {
-    reply = write_bytes(client, if tick == 0 { line.repeat(1700) } else { meanwhile }, 0s)
-    output.add(reply.bytes().utf8_lossy())
-    if reply.is_closed() { return output }
-    wait(500ms)
-  }
-
-  output + receive(client)
 }
 
 test "lines that wait their turn don't keep a silent officer responsible" with scenarios {
@@ -615,17 +507,6 @@ test "an officer whose pings wait behind other lines stays responsible" with sce
   })
 }
 
-// Posts this many of the largest messages, from sensors that close without reading. Each sends only
-// what its connection holds, so that the test doesn't wait when the posts do.
-fn post_burst(sensors: Str, channel: Str, count: Size) {
-  for start in 0..count by 50 {
-    posts = "post {channel} {"x".repeat(1000)}\n".repeat(min(50, count - start))
-    SlowClient().write("hello {sensors}-{start}\n{posts}")
-  }
-
-  wait(100ms)
-}
-
 test "an officer who keeps pinging stays responsible while reading a long burst" with scenarios {
   with_broker(silence: "2s", () => {
     ann = SlowClient()
@@ -654,18 +535,6 @@ test "a storm doesn't leave an officer's pings to pile up until they can't be he
     output.add(ann.tick(""))
     expect not since.was_logged("uncovered belt") and output.count("ok ping") == 85
     expect marked_numbers(output) == List.filled_by(1500, at => at + 1)
-  })
-}
-
-test "nor is the end of an overlong line taken for a ping in a storm" with scenarios {
-  with_broker(() => {
-    ann = SlowClient()
-    var output = ann.tick("hello ann\nduty 1 fire\n{"x".repeat(5000)}")
-    post_burst("sensor", "belt", 500)
-    output.add(ann.tick("ping\nstatus\n"))
-    for _ in 0..30 { output.add(ann.tick("")) }
-    expect output.contains("error too-long") and output.contains("ok status")
-    expect not output.contains("ok ping")
   })
 }
 
@@ -984,7 +853,7 @@ test "a shutdown tells clients, and doesn't wait for them" with scenarios {
 }
 
 // Runs a scene on channels that have alarms, with a sender called s.
-fn with_alarms(silence: Str = "10m", scene: fn()) {
+pub fn with_alarms(silence: Str = "10m", scene: fn()) {
   channels = "gas-north gas 60s\ngas-south gas\nfire fire 60s\nhoist shaft 2s\n"
   with_broker(silence, channels, () => {
     connect("s")
@@ -1118,16 +987,6 @@ test "when an ack, posts and a drop race, the successor gets just what's open" w
     expect lines[1..].map(line => line.cut_last(' ').1)
       == if replies[1].contains("ok ack") { ["3", "4"] } else { ["1", "2", "3", "4"] }
   })
-}
-
-// Checks that the line is announced once, within 100 ms of `time` after `start` begins.
-fn expect_after(time: Duration, line: Str, start: fn()) {
-  since = checkpoint()
-  start()
-  wait(time - 10ms - Duration.from_ms(checkpoint().at - since.at))
-  expect not since.was_logged(line)
-  wait(110ms)
-  expect since.log_lines().count(one => one == "announced \"{line}\"") == 1
 }
 
 // Leaves ann alone with the hoist, which is overdue with two alarms.
@@ -1340,6 +1199,7 @@ test "an officer who stops reading during a takeover is replaced" with scenarios
 }
 
 const north_alarms = "open gas-north 1 ann s a\nopen gas-north 2 ann s b\n"
+
 const north_to_bob = "handover gas-north 3 ann bob\n"
 
 // Runs a scene in which bob has the fire and ann has the rest. Her gas-north is overdue with two
@@ -1675,6 +1535,7 @@ table Chatter | line: Str         | reply: Str {
 }
 
 const overlong_line = "x".repeat(5000)
+
 const storm_channels = "north gas\nsouth gas\nbelt fire 10m\nhoist shaft\n"
 
 fn replies_to(player: Player) -> List<Text> {
