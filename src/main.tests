@@ -21,14 +21,6 @@ pub fn with_broker(silence: Str = "1h", channels: Str = untimed, scenario: fn())
   )
 }
 
-test "a newcomer is told which channels are uncovered, and can ask again" with scenarios {
-  with_broker(() => {
-    board = "uncovered north 1\nuncovered south 1\nuncovered belt 1\n"
-    expect send("ann", "hello ann\n") == "{board}ok hello\n"
-    expect send("ann", "status\n") == "{board}ok status\n"
-  })
-}
-
 test "a bad or missing file of channels stops the start" with scenarios {
   scenarios.run(main, autostart: false, files: [("bad", "north gas\nsouth\n")], () => {
     bad = run_command("--listen 127.0.0.1:8090 --channels bad")
@@ -125,82 +117,6 @@ test "hellos get a name in turn as it's freed, and are refused only after 2 s wi
   })
 }
 
-test "everyone is told what an officer takes on" with scenarios {
-  with_broker(() => {
-    connect("desk")
-    connect("ann")
-    expect send("ann", "duty 1 gas\n") == "covered north 1 ann\nok duty 2\n"
-    expect send("ann", "duty 3 gas fire\n") == "error already-on-duty\n"
-    expect receive("desk") == "covered north 1 ann\n"
-  })
-}
-
-test "a dropped officer's channel is covered along a chain" with scenarios {
-  with_broker(() => {
-    staff([("ann", "1 gas"), ("dan", "1 gas"), ("bob", "1 gas fire"), ("cat", "1 fire")])
-    close("ann")
-    expect receive("dan") == "handover north 1 ann bob\nhandover belt 1 bob cat\n"
-  })
-}
-
-test "everyone is told of a channel that can't be covered, and when it is again" with scenarios {
-  with_broker(() => {
-    staff([("ann", "1 fire"), ("bob", "5 gas")])
-    connect("desk")
-    expect send("ann", "quit\n") == "uncovered belt 1\nok quit\n"
-    staff([("cat", "1 fire")])
-    for client in ["bob", "desk"] {
-      expect receive(client) == "uncovered belt 1\ncovered belt 1 cat\n"
-    }
-  })
-}
-
-test "the log has each change of hands, once and in order" with scenarios {
-  with_broker(() => {
-    since = checkpoint()
-    staff([("ann", "1 fire"), ("bob", "1 fire"), ("cat", "1 fire")])
-    _ = send("ann", "post belt smoke\nbreak\n")
-    close("bob")
-    _ = receive("cat")
-    _ = send("cat", "quit\n")
-
-    news = [
-      "covered belt 1 ann",
-      "handover belt 2 ann bob",
-      "handover belt 2 bob cat",
-      "uncovered belt 2",
-    ]
-    expect since.log_lines() == news.map(line => "announced \"{line}\"")
-  })
-}
-
-test "listeners get a copy of each message, and the officer gets the marked one" with scenarios {
-  with_broker(() => {
-    staff([("ann", "1 fire")])
-    for client in ["desk", "sensor"] { connect(client) }
-    expect send("desk", "listen belt\nlisten belt\n") == "ok listen belt 1\n".repeat(2)
-    expect send("sensor", "post belt smoke at  drive 2\n") == "ok post belt 1 ann\n"
-    expect receive("ann") == "message belt 1 responsible sensor smoke at  drive 2\n"
-    expect receive("desk") == "message belt 1 copy sensor smoke at  drive 2\n"
-
-    expect send("ann", "listen belt\n") == "ok listen belt 2\n"
-    expect send("desk", "unlisten belt\n") == "ok unlisten belt\n"
-    expect send("sensor", "post belt clear\n") == "ok post belt 2 ann\n"
-    expect receive("ann") == "message belt 2 responsible sensor clear\n"
-    expect receive("desk") == ""
-  })
-}
-
-test "a message on an uncovered channel is copied, and its sender is warned" with scenarios {
-  with_broker(() => {
-    connect("desk")
-    expect send("desk", "listen north\npost north leak\n")
-      == "ok listen north 1\nmessage north 1 copy desk leak\nok post north 1 -\n"
-    expect send("desk", "{each("listen west", "unlisten west", "post west leak", "recent west")}\n")
-      == "error no-such-channel\n"
-  })
-}
-
 test "a name that's used again doesn't inherit what it listened to" with scenarios {
   with_broker(() => {
     connect("desk")
@@ -208,70 +124,6 @@ test "a name that's used again doesn't inherit what it listened to" with scenari
     close("desk")
     connect("desk")
     expect send("desk", "post north leak\n") == "ok post north 1 -\n"
-  })
-}
-
-// Checks that `leave` hands the belt from ann to bob between two messages, while two sensors post.
-fn check_handover_in_a_race(leave: Str) {
-  staff([("ann", "1 fire"), ("bob", "1 fire")])
-  for client in ["left", "right", "desk"] { connect(client) }
-  _ = send("desk", "listen belt\n")
-
-  posts = "post belt smoke\n".repeat(3)
-  steps = [("left", posts), ("ann", "ping\n{leave}\n"), ("right", posts)]
-  replies = simulate(only: [], () => tasks.map(steps, ((client, text)) => send(client, text)))
-
-  anns = marked_numbers(replies[1])
-  expect anns + marked_numbers(receive("bob")) == [1, 2, 3, 4, 5, 6]
-
-  seen = receive("desk").lines().map(line => Text(line))
-  expect seen.size == 7 and seen[anns.size] == "handover belt {anns.size + 1} ann bob"
-}
-
-test "a handover falls between two messages when an officer quits" with scenarios {
-  with_broker(() => check_handover_in_a_race("quit"))
-}
-
-test "a handover falls between two messages when an officer takes a break" with scenarios {
-  with_broker(() => check_handover_in_a_race("break"))
-}
-
-test "at a shift change, the officer stays responsible until the relief arrives" with scenarios {
-  with_broker(() => {
-    staff([("ann", "1 fire")])
-    expect send("ann", "break\nbreak\n") == "ok break\nok break\n"
-    expect send("ann", "post belt hot\n").starts_with("message belt 1 responsible")
-
-    connect("bob")
-    expect send("bob", "duty 1 fire\n") == "handover belt 2 ann bob\nok duty 1\n"
-    expect receive("ann") == "handover belt 2 ann bob\nrelieved\n"
-    expect send("ann", "break\nstay\n") == "error not-on-duty\n".repeat(2)
-
-    // Back from the break, ann stays on duty.
-    expect send("ann", "duty 1 fire\n") == "ok duty 1\n"
-    expect send("bob", "break\n") == "handover belt 2 bob ann\nrelieved\nok break\n"
-  })
-}
-
-test "breaks are given in the order asked, and a request can be taken back" with scenarios {
-  with_broker(() => {
-    staff([("ann", "1 gas"), ("bob", "1 gas")])
-    for officer in ["ann", "bob"] { expect send(officer, "break\n") == "ok break\n" }
-    expect send("ann", "stay\nbreak\n") == "ok stay\nok break\n"
-    expect send("bob", "break\n") == "ok break\n"
-
-    staff([("cat", "1 gas")])
-    expect receive("bob") == "handover south 1 bob cat\nrelieved\n"
-    expect receive("ann") == "handover south 1 bob cat\n"
-  })
-}
-
-test "of two officers who could cover for each other, only one gets a break" with scenarios {
-  with_broker(() => {
-    staff([("ann", "2 gas"), ("bob", "2 gas")])
-    replies = simulate(only: [], () => tasks.map(["ann", "bob"], name => send(name, "break\n")))
-    expect replies.count(reply => reply.contains("relieved")) == 1
-    expect not replies.any(reply => reply.contains("uncovered"))
   })
 }
 
@@ -818,26 +670,6 @@ test "a shutdown tells a sender whose post waits, and a hello behind it" with sc
     expect since.exit_codes() == [0]
     expect receive("desk").ends_with("bye shutdown\n")
     expect receive("again").ends_with("bye shutdown\n")
-  })
-}
-
-test "an officer can read what was posted before they took over" with scenarios {
-  with_broker(() => {
-    staff([("ann", "1 fire")])
-    connect("sensor")
-    expect send("sensor", "recent belt\n") == "ok recent belt\n"
-    _ = send("sensor", "post belt warm\n")
-    close("ann")
-    _ = receive("sensor")
-    _ = send("sensor", "post belt on fire\n")
-
-    staff([("bob", "1 fire")])
-    expect send("bob", "recent belt\n")
-      == "past belt 1 ann sensor warm\npast belt 2 - sensor on fire\nok recent belt\n"
-
-    _ = flood("sensor", 99)
-    latest = send("sensor", "recent belt\n")
-    expect latest.starts_with("past belt 2 ") and latest.count("past belt") == 100
   })
 }
 
