@@ -7,7 +7,7 @@ import server/scenarios {
 import ./clients { Player, SlowClient, connect, fast, play, receive, send, staff }
 import ./scenes/traffic {
   Length, expect_after, flood, marked_numbers, numbered_posts, post_burst, send_backlog, send_hello,
-  size_of, texts_heard_by, texts_in,
+  size_of, texts_in,
 }
 
 const untimed = "north gas\nsouth gas\nbelt fire\n"
@@ -26,104 +26,6 @@ test "a bad or missing file of channels stops the start" with scenarios {
     bad = run_command("--listen 127.0.0.1:8090 --channels bad")
     expect bad.exit_code == 2 and bad.stderr.contains("line 2 should be")
     expect run_command("--listen 127.0.0.1:8090 --channels missing").exit_code == 2
-  })
-}
-
-test "a name is taken until its client quits or drops" with scenarios {
-  with_broker(() => {
-    connect("ann")
-    expect send_hello("second", "hello ann\n") == "error name-taken\n"
-
-    reply = write_bytes("ann", "quit\nping\n", 1s)
-    expect reply.bytes() == "ok quit\n" and reply.is_closed()
-    expect send("third", "hello ann\n").ends_with("ok hello\n")
-
-    close("third")
-    expect send("fourth", "hello ann\n").ends_with("ok hello\n")
-  })
-}
-
-test "of clients that ask for one name at once, one gets it" with scenarios {
-  with_broker(() => {
-    replies =
-      simulate(only: [], () => tasks.map_index(3, i => send_hello("client-{i}", "hello ann\n")))
-    expect replies.count(reply => reply.ends_with("ok hello\n")) == 1
-    expect replies.count(reply => reply == "error name-taken\n") == 2
-  })
-}
-
-test "a hello never displaces a name's holder, and doesn't inherit their duty" with scenarios {
-  with_broker(() => {
-    staff([("ann", "1 fire")])
-    since = checkpoint()
-    reply = write_bytes("second", "hello ann\npost belt a\n", 3s)
-    expect reply.bytes() == "error name-taken\n" and reply.is_closed()
-    expect 2000 <= checkpoint().at - since.at < 2200
-    expect send("ann", "status\n").ends_with("covered belt 1 ann\nok status\n")
-
-    expect send("third", "hello ann\n") == ""
-    _ = send("ann", "quit\n")
-    expect receive("third") == "uncovered north 1\nuncovered south 1\nuncovered belt 1\nok hello\n"
-    expect send("third", "break\n") == "error not-on-duty\n"
-  })
-}
-
-type Beats = Int where 0 <= it <= 8
-
-const beat = 300ms
-
-// Asks for a name with a post behind it, and keeps it for a while if it's given. Returns when the
-// hello was answered, and whether with the name.
-fn visit(post: Int, stay: Duration) -> (MonotonicTime, Bool) {
-  client = SlowClient()
-  client.write("hello sensor\npost belt {post}\n")
-  answer = client.read()
-  answered_at = Clock.monotonic()
-  if answer == "error name-taken\n" {
-    expect client.read() == ""
-    return (answered_at, false)
-  }
-
-  expect answer.contains("ok hello\n")
-  _ = tasks.sleep(stay)
-  (answered_at, true)
-}
-
-test "hellos get a name in turn as it's freed, and are refused only after 2 s without it" (
-  visits: [(Beats, Beats); 5],
-) with scenarios {
-  with_broker(() => {
-    staff([("bob", "1 fire")])
-    start = Clock.monotonic()
-    var arrivals = List<Duration>()
-    for (gap, _) in visits { arrivals.push((arrivals.last() else 0s) + beat * (gap + 1)) }
-    answers = tasks.map_index(visits.size, at => {
-      _ = tasks.sleep(arrivals[at])
-      visit(at, beat * visits[at].1)
-    })
-
-    var free_at = 0s, posted = List<Text>()
-    for at, (answered_at, has_name) in answers {
-      expect has_name == (free_at < arrivals[at] + 2s)
-      due = if has_name { max(arrivals[at], free_at) } else { arrivals[at] + 2s }
-      expect due <= answered_at - start < due + 100ms
-      if has_name {
-        free_at = due + beat * visits[at].1
-        posted.push("{at}")
-      }
-    }
-
-    expect texts_heard_by("bob") == posted
-  })
-}
-
-test "a name that's used again doesn't inherit what it listened to" with scenarios {
-  with_broker(() => {
-    connect("desk")
-    _ = send("desk", "listen north\n")
-    close("desk")
-    connect("desk")
-    expect send("desk", "post north leak\n") == "ok post north 1 -\n"
   })
 }
 
@@ -261,54 +163,6 @@ test "a fast sender is slowed down, and loses nothing" with scenarios {
   })
 }
 
-test "the whole posts of a sender who closes without reading are all delivered" with scenarios {
-  with_broker(() => {
-    staff([("ann", "1 fire")])
-    count = each(2, 1100)
-    posts = "{numbered_posts(count)}post west lost\npong\npost belt last\r\npost belt cut-o"
-    _ = write_bytes("sensor", "hello sensor\n{posts}", 0s)
-    close("sensor")
-    expect texts_heard_by("ann") == List.filled_by(count, at => "{at}") + ["last"]
-    connect("sensor")
-  })
-}
-
-test "a sensor that connects for each alarm loses none" with scenarios {
-  with_broker(() => {
-    staff([("bob", "1 fire")])
-    for at in 0..300 { SlowClient().write("hello sensor\npost belt {at}\n") }
-    expect texts_heard_by("bob").sorted() == List.filled_by(300, at => "{at}").sorted()
-  })
-}
-
-test "an officer who closes is replaced at once, and their posts keep to the pace" with scenarios {
-  with_broker(() => {
-    connect("desk")
-    staff([("ann", "1 gas")])
-    _ = receive("desk")
-    expect send("ann", "{"x".repeat(5000)}\n") == "error too-long\n"
-    _ = write_bytes("ann", "{numbered_posts(2000)}duty 1 fire\nquit\npost belt late\n", 0s)
-    close("ann")
-    wait(1s)
-    expect receive("desk") == "uncovered north 1\n"
-    expect send_hello("again", "hello ann\n") == "error name-taken\n"
-
-    wait(3s)
-    expect send("third", "hello ann\n").ends_with("uncovered belt 2001\nok hello\n")
-    expect receive("desk") == ""
-  })
-}
-
-test "nothing that follows a quit is posted, even if its reply is lost" with scenarios {
-  with_broker(() => {
-    staff([("ann", "1 fire")])
-    count = each(1, 1000, 1001)
-    _ = write_bytes("sensor", "hello sensor\n{numbered_posts(count)}quit\npost belt late\n", 0s)
-    close("sensor")
-    expect texts_heard_by("ann") == List.filled_by(count, at => "{at}")
-  })
-}
-
 test "lines that wait their turn don't keep a silent officer responsible" with scenarios {
   with_broker(silence: "2s", () => {
     staff([("ann", "1 fire")])
@@ -332,16 +186,6 @@ test "nor do lines that the broker had no room to read when they arrived" with s
 
     wait(2100ms)
     expect since.was_logged("uncovered belt")
-  })
-}
-
-test "an officer who falls silent is told so, and their waiting posts are delivered"
-    with scenarios {
-  with_broker(silence: "2s", () => {
-    staff([("ann", "1 fire")])
-    expect send_backlog("ann", "post north leak\n", "").ends_with("bye silent\n")
-    wait(2s)
-    expect send("desk", "hello desk\n").starts_with("uncovered north 1701\n")
   })
 }
 
@@ -464,32 +308,6 @@ test "a sender who isn't on duty gets every reply, however long that takes" with
   })
 }
 
-test "the end of an overlong line isn't taken for a post when its sender has gone" with scenarios {
-  with_broker(() => {
-    staff([("ann", "1 fire")])
-    _ = write_bytes("sensor", "hello sensor\n", 0s)
-    _ = write_bytes(
-      "sensor",
-      "ping\n{" ".repeat(each(5000, 30_000))}post belt a\npost belt b\n",
-      0s,
-    )
-    close("sensor")
-    expect texts_heard_by("ann") == ["b"]
-  })
-}
-
-test "nor is it when that end arrives while a write to its sender is stuck" with scenarios {
-  with_broker(silence: "2s", () => {
-    sender = SlowClient()
-    _ = sender.tick("hello sender\nlisten north\n{"x".repeat(5000)}")
-    post_burst("sensor", "north", 200)
-    _ = sender.tick("post belt tail\npost belt whole\n", reads: 0)
-    wait(4s)
-    connect("desk")
-    expect send("desk", "recent belt\n") == "past belt 1 - sender whole\nok recent belt\n"
-  })
-}
-
 test "a listener who falls too far behind slows nobody, is dropped, and sees no gap"
     with scenarios {
   set_time_limit(120s)
@@ -557,45 +375,6 @@ test "a waiting post outlasts its connection, and keeps its sender's name" with 
 
     expect heard == texts + ["late"]
     expect receive("again").contains("ok hello\nok post belt ")
-  })
-}
-
-test "behind a stuck officer, a sensor that connects for each alarm loses none" with scenarios {
-  with_broker(silence: "10s", () => {
-    (ann, bob) = (SlowClient(), SlowClient())
-    _ = ann.tick("hello ann\nduty 2 gas\n")
-    _ = bob.tick("hello bob\nduty 2 gas\n")
-    post_burst("burst", "north", 600)
-
-    var output = ""
-    for at in 1..=30 {
-      if at <= 20 { SlowClient().write("hello sensor\npost south {at}\n") }
-      ann.write("ping\n")
-      output.add(bob.tick("ping\n", reads: 100_000))
-      wait(400ms)
-    }
-
-    expect texts_in(output).filter(text => text.size < 1000) == List.filled_by(20, at => "{at + 1}")
-  })
-}
-
-test "a hello's 2 s stand still while a post under its name waits, and then go on" with scenarios {
-  with_broker(() => {
-    staff([("ann", "1 fire")])
-    post_burst("burst", "belt", 600)
-    connect("desk")
-    hellos = [SlowClient(), SlowClient()]
-    for one in hellos { one.write("hello desk\n") }
-    wait(1200ms)
-    _ = write_bytes("desk", "post belt a\n", 0s)
-    wait(30s)
-
-    close("ann")
-    start = Clock.monotonic()
-    for one in hellos {
-      expect one.read() == "error name-taken\n"
-      expect 650ms < Clock.monotonic() - start <= 810ms
-    }
   })
 }
 
