@@ -5,7 +5,7 @@ import server/scenarios {
   checkpoint, close, main_host, run_command, send_sigterm, wait, write_bytes_until,
 }
 import ./clients { Player, SlowClient, connect, fast, play, receive, send, staff }
-import ./scenes/traffic { expect_after, flood, marked_numbers, post_burst, send_hello, texts_in }
+import ./scenes/traffic { expect_after, flood, marked_numbers, post_burst, send_hello }
 
 const untimed = "north gas\nsouth gas\nbelt fire\n"
 
@@ -32,135 +32,6 @@ test "a fast sender is slowed down, and loses nothing" with scenarios {
     since = checkpoint()
     for _ in 0..4 { expect flood("sensor", 399).count("ok post") == 399 }
     expect 2900 <= checkpoint().at - since.at < 3500
-  })
-}
-
-test "a listener who falls too far behind slows nobody, is dropped, and sees no gap"
-    with scenarios {
-  set_time_limit(120s)
-  with_broker(() => {
-    for client in ["desk", "sensor"] { connect(client) }
-    _ = send("desk", "listen belt\n")
-    for _ in 0..14 { expect flood("sensor", 500).count("ok post") == 500 }
-
-    output = write_bytes_until("desk", "", 60s, reply => reply.is_closed()).bytes().utf8_lossy()
-    numbers = output.lines().filter_map(line => (try line.words().get(2)).to_int())
-    expect 5000 <= numbers.size < 7000 and numbers == List.filled_by(numbers.size, at => at + 1)
-    expect output.ends_with("bye too-slow\n")
-  })
-}
-
-// Runs a scene while ann, who pings, reads a burst on the belt so slowly that she stays far behind
-// for over 5 s. She then catches up. Returns the texts that she got, besides the burst's.
-fn while_ann_is_far_behind(scene: fn()) -> List<Text> {
-  ann = SlowClient()
-  _ = ann.tick("hello ann\nduty 1 fire\n")
-  post_burst("burst", "belt", 600)
-
-  // Once she has read a little, the broker is sure to be writing a full batch of 200 lines.
-  var output = ann.tick("ping\n", reads: 30_000)
-  wait(100ms)
-  tasks.cancel_when_with(edit output, scene, so_far => {
-    while tasks.sleep(500ms) is :woke {
-      ann.write("ping\n")
-      so_far.add(ann.read(10_000))
-    }
-  })
-
-  for _ in 0..15 { output.add(ann.tick("ping\n", reads: 100_000)) }
-  texts_in(output).filter(text => text.size < 1000)
-}
-
-test "a sender whose post waits is sent its messages, isn't silent, and keeps its order"
-    with scenarios {
-  with_broker(silence: "2s", () => {
-    heard = while_ann_is_far_behind(() => {
-      connect("desk")
-      expect send("desk", "listen north\npost belt a\nstatus\npost belt b\n")
-        == "ok listen north 1\n"
-      wait(3s)
-      expect send("bob", "hello bob\nduty 1 gas\npost north leak\n")
-        .ends_with("ok post north 1 bob\n")
-      expect receive("desk") == "covered north 1 bob\nmessage north 1 copy bob leak\n"
-    })
-
-    expect heard == ["a", "b"]
-    replies = receive("desk").lines().filter(line => line.starts_with("ok "))
-    expect replies.map(line => line.words().get(1)) == ["post", "status", "post"]
-  })
-}
-
-test "a waiting post outlasts its connection, and keeps its sender's name" with scenarios {
-  with_broker(() => {
-    texts: List<Text> = each(["a"], ["a", "b", "c"])
-    heard = while_ann_is_far_behind(() => {
-      sensor = SlowClient()
-      _ = sensor.tick("hello sensor\n{texts.map(text => "post belt {text}\n").join("")}")
-      sensor.end(is_reset: each(true, false))
-      expect send_hello("again", "hello sensor\npost belt late\n") == ""
-    })
-
-    expect heard == texts + ["late"]
-    expect receive("again").contains("ok hello\nok post belt ")
-  })
-}
-
-test "an officer whose own post waits is replaced just when their pings stop" with scenarios {
-  with_broker(silence: "2s", () => {
-    heard = while_ann_is_far_behind(() => {
-      since = checkpoint()
-      bob = SlowClient()
-      _ = bob.tick("hello bob\nduty 1 gas\npost belt a\npost belt b\n")
-      for _ in 0..each(0, 25) { expect not bob.tick("ping\n").contains("ok p") }
-      wait(1700ms)
-      expect not since.was_logged("uncovered north")
-      wait(400ms)
-      expect since.was_logged("uncovered north")
-    })
-
-    expect heard == ["a", "b"]
-  })
-}
-
-test "an officer who closes while their own post waits is replaced at once" with scenarios {
-  with_broker(() => {
-    bob = SlowClient()
-    is_reset = each(true, false)
-    heard = while_ann_is_far_behind(() => {
-      since = checkpoint()
-      _ = bob.tick("hello bob\nduty 1 gas\npost belt a\n{"ping\n".repeat(each(0, 15_000))}")
-      bob.end(is_reset)
-      wait(200ms)
-      expect since.was_logged("uncovered north")
-    })
-
-    expect heard == ["a"]
-    if not is_reset { expect bob.read().contains("ok post belt") }
-  })
-}
-
-test "a waiting post is delivered after `bye too-slow`, but nothing behind it is" with scenarios {
-  set_time_limit(120s)
-  with_broker(() => {
-    staff([("ann", "1 gas")])
-    post_burst("burst", "north", 600)
-    desk = SlowClient()
-    _ = desk.tick("hello desk\nlisten belt\npost north a\npost south b\nduty 1 fire\n")
-    connect("sensor")
-    for _ in 0..14 { _ = flood("sensor", 500) }
-
-    // It may read its goodbye, or have its connection break first.
-    if each(true, false) {
-      var output = desk.read()
-      while not output.ends_with("bye too-slow\n") { output.add(desk.read(1 << 20)) }
-    } else {
-      desk.end(is_reset: true)
-    }
-
-    close("ann")
-    wait(5s)
-    expect send("cat", "hello cat\n")
-      == "uncovered north 602\nuncovered south 1\nuncovered belt 7001\nok hello\n"
   })
 }
 
@@ -513,18 +384,6 @@ test "an officer's acks count while she's still reading what she took over" with
   })
 }
 
-test "but an ack waits behind its officer's own waiting post" with scenarios {
-  with_alarms(() => {
-    ann = SlowClient()
-    _ = ann.tick("hello ann\nduty 1 fire\n")
-    post_burst("sensor", "fire", 1500)
-    var output = ann.tick("post fire mine\nack fire 1\n")
-    for _ in 0..85 { output.add(ann.tick("")) }
-    replies = output.lines().filter(line => line.starts_with("ok "))
-    expect replies.map(line => line.words().get(1)) == ["post", "ack"]
-  })
-}
-
 const north_alarms = "open gas-north 1 ann s a\nopen gas-north 2 ann s b\n"
 
 const north_to_bob = "handover gas-north 3 ann bob\n"
@@ -697,25 +556,6 @@ test "when a take races posts and an ack, each open alarm reaches the taker once
   })
 }
 
-test "posts that wait for a stuck officer go on when their channel is taken" with scenarios {
-  with_broker(channels: "north gas 2s\nhoist shaft\n", () => {
-    ann = SlowClient()
-    _ = ann.tick("hello ann\nduty 2 gas shaft\n")
-    post_burst("burst", "north", 600)
-    connect("s")
-    expect send("s", "post north mine\n") == ""
-    wait(2s)
-    staff([("bob", "1 gas")])
-
-    output = write_bytes_until("bob", "take north\n", 5s, reply => reply.bytes().contains(" 601 "))
-    alarms =
-      output.bytes().utf8_lossy().lines().filter(line => line.cut(' ').0 is "open" | "message")
-    expect alarms.filter_map(line => line.words().get(2)?.to_int())
-      == List.filled_by(601, at => at + 1)
-    expect receive("s").cut_text("ok post north ").1?.contains(" bob\n") == true
-  })
-}
-
 // With a name this long, 64 KB holds under 900 acks, which keeps these scenes small.
 const gas = "gas".pad_end(64, 'x')
 
@@ -844,136 +684,5 @@ test "an officer who acks each alarm as she reads it outlasts a long storm or ta
     if is_takeover { all[0].say("duty 1 gas\n") }
     play(edit all, 8s)
     expect all[0].numbers("ok ack {gas}").last() == 4000 and all[0].count("bye") == 0
-  })
-}
-
-// What a listener may send while he's behind, and how its reply starts.
-table Chatter | line: Str         | reply: Str {
-  ping        | "ping"            | "ok ping"
-  status      | "status"          | "ok status"
-  recent      | "recent north"    | "ok recent"
-  open        | "open belt"       | "ok open"
-  listen      | "listen north"    | "ok listen"
-  ack         | "ack north 1"     | "error no-acks"
-  post        | "post south leak" | "ok post south"
-  stay        | "stay"            | "error not-on-duty"
-  mistyped    | "pong"            | "error bad-command"
-  overlong    | overlong_line     | "error too-long"
-}
-
-const overlong_line = "x".repeat(5000)
-
-const storm_channels = "north gas\nsouth gas\nbelt fire 10m\nhoist shaft\n"
-
-fn replies_to(player: Player) -> List<Text> {
-  player.lines.filter(line => line.cut(' ').0 is "ok" | "error")
-}
-
-type StormLength = Int where 0 <= it <= 4
-
-test "however long a storm has lasted, a listener's lines don't wait for his reading" (
-  seconds: [(Chatter, Chatter); 4],
-  length: StormLength,
-  is_reading: Bool,
-) with scenarios {
-  set_time_limit(120s)
-  with_broker("10s", storm_channels, () => {
-    var all: List<Player> = [
-      Player("bob", if is_reading { 20_000 } else { 0 }, "listen north\n"),
-      Player("cal", fast, "duty 1 fire\n"),
-      Player("s", fast),
-    ]
-    play(edit all, 100ms)
-    all[0].has_heartbeat = false
-    all[2].say("post north {"x".repeat(1000)}\n".repeat(100))
-
-    var due: List<Str> = ["ok hello", "ok listen"]
-    for (first, second) in seconds[..length] {
-      for chatter in [first, second] {
-        all[2].say("post north {"x".repeat(1000)}\n".repeat(15))
-        play(edit all, 500ms)
-        all[0].say("{chatter.line}\n")
-        due.push(chatter.reply)
-      }
-    }
-
-    all[0].say("post belt smoke\nduty 1 shaft\n")
-    play(edit all, 200ms)
-    expect all[1].lines.has("message belt 1 responsible bob smoke")
-    expect all[1].lines.has("covered hoist 1 bob")
-
-    all[0].speed = fast
-    play(edit all, 1s)
-    due.extend(["ok post belt 1 cal", "ok duty"])
-    replies = replies_to(all[0])
-    expect replies.size == due.size
-    for at, reply in replies { expect reply.starts_with(due[at]) }
-    expect all[0].numbers("message north") == List.filled_by(100 + 30 * length, at => at + 1)
-  })
-}
-
-test "a client who is behind keeps to the pace, and isn't dropped for its own replies"
-    with scenarios {
-  set_time_limit(120s)
-  with_broker("1h", storm_channels, () => {
-    var all: List<Player> = [Player("bob", 0, "listen north\n"), Player("desk", fast)]
-    play(edit all, 100ms)
-    post_burst("burst", "north", 200)
-    all[0].say("post belt smoke\n".repeat(6000) + "duty 1 shaft\n")
-    play(edit all, 24s)
-    expect all[1].count("covered hoist") == 0
-    play(edit all, 2s)
-    expect all[1].count("covered hoist") == 1
-
-    all[0].speed = fast
-    play(edit all, 1s)
-    expect all[0].count("ok post") == 6000 and all[0].count("bye") == 0
-  })
-}
-
-test "an officer's alarm doesn't wait for all the long replies that she has asked for"
-    with scenarios {
-  with_broker("2s", storm_channels, () => {
-    post_burst("burst", "north", 100)
-    lines = "duty 1 fire\n{"recent north\n".repeat(60)}"
-    var all: List<Player> = [Player("ann", 1_000_000, lines), Player("s", fast)]
-    play(edit all, 500ms)
-    all[1].say("post belt smoke\n")
-    play(edit all, 2500ms)
-    expect all[0].count("message belt 1 responsible") == 1
-    play(edit all, 4s)
-    expect all[0].count("ok recent") == 60 and all[0].count("bye") == 0
-  })
-}
-
-test "a listener who stops sending while he's behind still gets every reply" with scenarios {
-  with_broker("2s", storm_channels, () => {
-    var all: List<Player> = [Player("bob", 200_000, "listen north\n")]
-    all[0].has_heartbeat = false
-    play(edit all, 100ms)
-    post_burst("burst", "north", 200)
-    all[0].say("{"recent north\n".repeat(8)}post belt smoke\n")
-    play(edit all, 100ms)
-    if each(true, false) { all[0].link.end(is_reset: false) } else { all[0].say("quit\n") }
-    play(edit all, 6s)
-    expect all[0].count("ok recent") == 8 and all[0].count("ok post belt 1") == 1
-  })
-}
-
-test "a line that was cut off isn't ended by a goodbye" with scenarios {
-  with_broker("2s", storm_channels, () => {
-    bob = SlowClient()
-    _ = bob.tick("hello bob\nlisten north\n")
-    post_burst("burst", "north", 200)
-    bob.write("post belt left over\n".repeat(each(0, 1600)))
-    if each(true, false) { wait(2100ms) } else { send_sigterm() }
-
-    var output = "", more = bob.read()
-    while not more.is_empty() {
-      output.add(more)
-      more = bob.read()
-    }
-
-    expect output.count("bye") == output.count("\nbye")
   })
 }

@@ -1,0 +1,150 @@
+// A client that's behind in its reading can still act, until it's dropped as too slow.
+import server/scenarios { send_sigterm, wait, write_bytes_until }
+import ../clients { Player, SlowClient, connect, fast, play, send }
+import ../main { with_broker }
+import ./traffic { flood, post_burst }
+
+with scenarios
+
+const storm_channels = "north gas\nsouth gas\nbelt fire 10m\nhoist shaft\n"
+
+const overlong_line = "x".repeat(5000)
+
+// What a listener may send while he's behind, and how its reply starts.
+table Chatter | line: Str         | reply: Str {
+  ping        | "ping"            | "ok ping"
+  status      | "status"          | "ok status"
+  recent      | "recent north"    | "ok recent"
+  open        | "open belt"       | "ok open"
+  listen      | "listen north"    | "ok listen"
+  ack         | "ack north 1"     | "error no-acks"
+  post        | "post south leak" | "ok post south"
+  stay        | "stay"            | "error not-on-duty"
+  mistyped    | "pong"            | "error bad-command"
+  overlong    | overlong_line     | "error too-long"
+}
+
+type StormLength = Int where 0 <= it <= 4
+
+fn replies_to(player: Player) -> List<Text> {
+  player.lines.filter(line => line.cut(' ').0 is "ok" | "error")
+}
+
+test "however long a storm has lasted, a listener's lines don't wait for his reading" (
+  seconds: [(Chatter, Chatter); 4],
+  length: StormLength,
+  is_reading: Bool,
+) {
+  set_time_limit(120s)
+  with_broker("10s", storm_channels, () => {
+    var all: List<Player> = [
+      Player("bob", if is_reading { 20_000 } else { 0 }, "listen north\n"),
+      Player("cal", fast, "duty 1 fire\n"),
+      Player("s", fast),
+    ]
+    play(edit all, 100ms)
+    all[0].has_heartbeat = false
+    all[2].say("post north {"x".repeat(1000)}\n".repeat(100))
+
+    var due: List<Str> = ["ok hello", "ok listen"]
+    for (first, second) in seconds[..length] {
+      for chatter in [first, second] {
+        all[2].say("post north {"x".repeat(1000)}\n".repeat(15))
+        play(edit all, 500ms)
+        all[0].say("{chatter.line}\n")
+        due.push(chatter.reply)
+      }
+    }
+
+    all[0].say("post belt smoke\nduty 1 shaft\n")
+    play(edit all, 200ms)
+    expect all[1].lines.has("message belt 1 responsible bob smoke")
+    expect all[1].lines.has("covered hoist 1 bob")
+
+    all[0].speed = fast
+    play(edit all, 1s)
+    due.extend(["ok post belt 1 cal", "ok duty"])
+    replies = replies_to(all[0])
+    expect replies.size == due.size
+    for at, reply in replies { expect reply.starts_with(due[at]) }
+    expect all[0].numbers("message north") == List.filled_by(100 + 30 * length, at => at + 1)
+  })
+}
+
+test "a client who is behind keeps to the pace, and isn't dropped for its own replies" {
+  set_time_limit(120s)
+  with_broker("1h", storm_channels, () => {
+    var all: List<Player> = [Player("bob", 0, "listen north\n"), Player("desk", fast)]
+    play(edit all, 100ms)
+    post_burst("burst", "north", 200)
+    all[0].say("post belt smoke\n".repeat(6000) + "duty 1 shaft\n")
+    play(edit all, 24s)
+    expect all[1].count("covered hoist") == 0
+    play(edit all, 2s)
+    expect all[1].count("covered hoist") == 1
+
+    all[0].speed = fast
+    play(edit all, 1s)
+    expect all[0].count("ok post") == 6000 and all[0].count("bye") == 0
+  })
+}
+
+test "an officer's alarm doesn't wait for all the long replies that she has asked for" {
+  with_broker("2s", storm_channels, () => {
+    post_burst("burst", "north", 100)
+    lines = "duty 1 fire\n{"recent north\n".repeat(60)}"
+    var all: List<Player> = [Player("ann", 1_000_000, lines), Player("s", fast)]
+    play(edit all, 500ms)
+    all[1].say("post belt smoke\n")
+    play(edit all, 2500ms)
+    expect all[0].count("message belt 1 responsible") == 1
+    play(edit all, 4s)
+    expect all[0].count("ok recent") == 60 and all[0].count("bye") == 0
+  })
+}
+
+test "a listener who stops sending while he's behind still gets every reply" {
+  with_broker("2s", storm_channels, () => {
+    var all: List<Player> = [Player("bob", 200_000, "listen north\n")]
+    all[0].has_heartbeat = false
+    play(edit all, 100ms)
+    post_burst("burst", "north", 200)
+    all[0].say("{"recent north\n".repeat(8)}post belt smoke\n")
+    play(edit all, 100ms)
+    if each(true, false) { all[0].link.end(is_reset: false) } else { all[0].say("quit\n") }
+    play(edit all, 6s)
+    expect all[0].count("ok recent") == 8 and all[0].count("ok post belt 1") == 1
+  })
+}
+
+test "a listener who falls too far behind slows nobody, is dropped, and sees no gap" {
+  set_time_limit(120s)
+  with_broker(() => {
+    for client in ["desk", "sensor"] { connect(client) }
+    _ = send("desk", "listen belt\n")
+    for _ in 0..14 { expect flood("sensor", 500).count("ok post") == 500 }
+
+    output = write_bytes_until("desk", "", 60s, reply => reply.is_closed()).bytes().utf8_lossy()
+    numbers = output.lines().filter_map(line => (try line.words().get(2)).to_int())
+    expect 5000 <= numbers.size < 7000 and numbers == List.filled_by(numbers.size, at => at + 1)
+    expect output.ends_with("bye too-slow\n")
+  })
+}
+
+test "a line that was cut off isn't ended by a goodbye" {
+  with_broker("2s", storm_channels, () => {
+    bob = SlowClient()
+    _ = bob.tick("hello bob\nlisten north\n")
+    post_burst("burst", "north", 200)
+    bob.write("post belt left over\n".repeat(each(0, 1600)))
+    if each(true, false) { wait(2100ms) } else { send_sigterm() }
+
+    var output = "", more = bob.read()
+    while not more.is_empty() {
+      output.add(more)
+      more = bob.read()
+    }
+
+    expect output.count("bye") == output.count("\nbye")
+  })
+}
