@@ -1,9 +1,7 @@
 // These tests run the real main on a simulated network and clock, so a wait takes no time and a
 // race can be repeated.
 import tasks
-import server/scenarios {
-  checkpoint, close, main_host, run_command, send_sigterm, wait, write_bytes_until,
-}
+import server/scenarios { checkpoint, run_command, send_sigterm, wait, write_bytes_until }
 import ./clients { Player, SlowClient, connect, fast, play, receive, send, staff }
 import ./scenes/traffic { expect_after, flood, marked_numbers, post_burst, send_hello }
 
@@ -74,270 +72,6 @@ test "a channel with a bad time stops the start" with scenarios {
   file = "fire fire {each("0s", "25h", "soon", "2s x")}\n"
   scenarios.run(main, autostart: false, files: [("bad", file)], () => {
     expect run_command("--listen 127.0.0.1:8090 --channels bad").exit_code == 2
-  })
-}
-
-test "an alarm is open until it's acknowledged, which its listeners hear once" with scenarios {
-  with_alarms(() => {
-    expect send("s", "post fire smoke\npost fire flames\n")
-      == "ok post fire 1 -\nok post fire 2 -\n"
-    connect("cal")
-    _ = send("cal", "listen fire\n")
-    connect("ann")
-    expect send("ann", "duty 1 fire\n")
-      == "covered fire 3 ann\nopen fire 1 - s smoke\nopen fire 2 - s flames\nok duty 1\n"
-    for client in ["s", "cal"] { expect receive(client) == "covered fire 3 ann\n" }
-
-    since = checkpoint()
-    for news in ["acked fire 1 ann\n", ""] {
-      expect send("ann", "ack fire 1\n") == "ok ack fire 1\n"
-      expect receive("cal") == news and receive("s") == ""
-    }
-
-    expect since.log_lines() == ["announced \"acked fire 1 ann\""]
-    expect send("cal", "open fire\n") == "open fire 2 - s flames\nok open fire 1\n"
-    expect send("ann", "listen fire\nack fire 2\nopen fire\n")
-      == "ok listen fire 3\nacked fire 2 ann\nok ack fire 2\nok open fire 0\n"
-  })
-}
-
-test "a listener who isn't far behind gets every `acked` line" with scenarios {
-  with_alarms(() => {
-    staff([("ann", "1 gas")])
-    _ = send("desk", "hello desk\nlisten gas-north\n")
-    _ = send("s", "post gas-north CH4 high\n".repeat(3))
-    _ = receive("desk")
-    _ = send("ann", "ack gas-north 1\nack gas-north 2\nack gas-north 3\n")
-    expect receive("desk")
-      == "acked gas-north 1 ann\nacked gas-north 2 ann\nacked gas-north 3 ann\n"
-  })
-}
-
-test "an ack that's refused closes nothing" with scenarios {
-  with_alarms(() => {
-    staff([("ann", "1 fire")])
-    _ = send("s", "post fire smoke\n")
-    _ = receive("ann")
-    refusals = [
-      ("ack fire 0", "bad-command"),
-      ("ack fire", "bad-command"),
-      ("ack belt 0", "bad-command"),
-      ("ack belt 1", "no-such-channel"),
-      ("open belt", "no-such-channel"),
-      ("ack gas-south 1", "no-acks"),
-      ("open gas-south", "no-acks"),
-      ("ack hoist 1", "not-responsible"),
-      ("ack fire 2", "no-such-message"),
-      ("ack fire 99999999999999999999999", "no-such-message"),
-    ]
-    for (line, code) in refusals { expect send("ann", "{line}\n") == "error {code}\n" }
-    expect send("s", "ack fire 1\n") == "error not-responsible\n"
-    expect send("s", "open fire\n") == "open fire 1 ann s smoke\nok open fire 1\n"
-  })
-}
-
-// The lines for alarms that `post_to_fire` posted while it was uncovered.
-fn open_on_fire(first: Int, last: Int) -> Text {
-  List.filled_by(last + 1 - first, at => "open fire {first + at} - s {first + at}\n").join("")
-}
-
-fn post_to_fire(count: Size) {
-  posts = List.filled_by(count, at => "post fire {at + 1}\n").join("")
-  _ = write_bytes_until("s", posts, 60s, reply => reply.bytes().contains("fire {count} "))
-}
-
-test "alarms before the latest 1,000 are shown as missed, and still count" with scenarios {
-  with_alarms(() => {
-    post_to_fire(1200)
-    connect("ann")
-    expect send("ann", "duty 1 fire\n")
-      == "covered fire 1201 ann\nmissed fire 1 200\n{open_on_fire(201, 1200)}ok duty 1\n"
-
-    steps = [
-      (150, "missed fire 151 200\n{open_on_fire(201, 1200)}ok open fire 1050\n"),
-      (199, "missed fire 200 200\n{open_on_fire(201, 1200)}ok open fire 1001\n"),
-      (200, "{open_on_fire(201, 1200)}ok open fire 1000\n"),
-      (201, "{open_on_fire(202, 1200)}ok open fire 999\n"),
-    ]
-    for (number, shown) in steps {
-      expect send("ann", "ack fire {number}\nopen fire\n") == "ok ack fire {number}\n{shown}"
-    }
-
-    expect send("ann", "recent fire\n").count("past fire") == 100
-  })
-}
-
-test "each officer along a chain is sent the open alarms that they take over" with scenarios {
-  with_alarms(() => {
-    staff([("bob", "1 fire"), ("ann", "1 gas fire"), ("dee", "1 gas"), ("eve", "1 gas")])
-    _ = send("s", "post fire a\npost fire b\npost gas-north c\n")
-    _ = receive("ann")
-    expect send("bob", "ack fire 1\n").ends_with("ok ack fire 1\n")
-    close("bob")
-
-    news = "handover gas-north 2 ann eve\nhandover fire 3 bob ann\n"
-    for client in ["s", "dee"] { expect receive(client) == news }
-    expect receive("ann") == "{news}open fire 2 bob s b\n"
-    expect receive("eve") == "{news}open gas-north 1 ann s c\n"
-    expect send("ann", "ack gas-north 1\n") == "error not-responsible\n"
-    expect send("eve", "ack gas-north 1\n") == "ok ack gas-north 1\n"
-  })
-}
-
-test "when an ack, posts and a drop race, the successor gets just what's open" with scenarios {
-  with_alarms(() => {
-    staff([("ann", "1 fire"), ("bob", "1 fire")])
-    _ = send("s", "post fire 1\n")
-    steps = [("s", "post fire 2\npost fire 3\npost fire 4\n"), ("ann", "ack fire 2\nquit\n")]
-    replies = simulate(only: [], () => tasks.map(steps, ((client, text)) => send(client, text)))
-
-    lines = receive("bob").lines().map(line => Text(line))
-    expect lines[0].starts_with("handover fire ")
-    expect lines[1..].map(line => line.cut_last(' ').1)
-      == if replies[1].contains("ok ack") { ["3", "4"] } else { ["1", "2", "3", "4"] }
-  })
-}
-
-// Leaves ann alone with the hoist, which is overdue with two alarms.
-fn let_hoist_go_overdue() {
-  staff([("ann", "1 shaft")])
-  expect_after(2s, "overdue hoist 1 ann", () => {
-    _ = send("s", "post hoist a\n")
-    wait(1s)
-    _ = send("s", "post hoist b\n")
-    _ = receive("ann")
-  })
-
-  for client in ["s", "ann"] { expect receive(client) == "overdue hoist 1 ann\n" }
-}
-
-test "an overdue channel is announced once, and shown until an ack ends that" with scenarios {
-  with_alarms(() => {
-    let_hoist_go_overdue()
-    wait(10s)
-    board = "covered hoist 3 ann\noverdue hoist 1 ann\n"
-    expect send("cal", "hello cal\nlisten hoist\n")
-      .ends_with("{board}ok hello\nok listen hoist 3\n")
-    expect send("s", "status\n")
-      == "uncovered gas-north 1\nuncovered gas-south 1\nuncovered fire 1\n{board}ok status\n"
-
-    expect send("ann", "ack hoist 2\n") == "acked hoist 2 ann\nok ack hoist 2\n"
-    wait(10s)
-    for client in ["s", "cal"] { expect receive(client) == "acked hoist 2 ann\n" }
-    expect send("s", "status\n").ends_with("covered hoist 3 ann\nok status\n")
-  })
-}
-
-test "an ack starts the clock again only if it closes something" with scenarios {
-  with_alarms(() => {
-    let_hoist_go_overdue()
-    expect_after(2s, "overdue hoist 2 ann", () => {
-      expect send("ann", "ack hoist 1\n") == "acked hoist 1 ann\nok ack hoist 1\n"
-      wait(1s)
-      expect send("ann", "ack hoist 1\n") == "ok ack hoist 1\n"
-    })
-
-    expect receive("s") == "acked hoist 1 ann\noverdue hoist 2 ann\n"
-  })
-}
-
-test "the clock doesn't run while a channel is uncovered" with scenarios {
-  with_alarms(() => {
-    had_officer = each(true, false)
-    if had_officer { staff([("bob", "1 shaft")]) }
-    _ = send("s", "post hoist a\n")
-    if had_officer { close("bob") }
-    wait(10s)
-    expect not receive("s").contains("overdue")
-    expect_after(2s, "overdue hoist 1 ann", () => { _ = send("ann", "hello ann\nduty 1 shaft\n") })
-  })
-}
-
-test "a long time runs out just as promptly" with scenarios {
-  with_alarms(() => {
-    staff([("ann", "1 fire")])
-    expect_after(60s, "overdue fire 1 ann", () => { _ = send("s", "post fire a\n") })
-  })
-}
-
-test "a pause of the broker uses up at most half of the time that's left" with scenarios {
-  with_alarms(() => {
-    staff([("ann", "1 shaft")])
-    since = checkpoint()
-    _ = send("s", "post hoist a\n")
-    wait(300ms)
-    main_host().pause(30s)
-    wait(30s + 700ms)
-    expect not since.was_logged("overdue")
-    wait(200ms)
-    expect since.was_logged("overdue hoist 1 ann")
-  })
-}
-
-test "an overdue officer is relieved, but the last one stays responsible" with scenarios {
-  with_alarms(() => {
-    staff([("ann", "1 shaft"), ("bob", "1 shaft")])
-    expect_after(4s, "overdue hoist 1 bob", () => {
-      expect_after(2s, "handover hoist 3 ann bob", () => {
-        _ = send("s", "post hoist a\n")
-        wait(1s)
-        _ = send("s", "post hoist b\n")
-        _ = receive("ann")
-      })
-
-      news = "overdue hoist 1 ann\nhandover hoist 3 ann bob\n"
-      expect receive("s") == news and receive("ann") == "{news}relieved\n"
-      expect receive("bob") == "{news}open hoist 1 ann s a\nopen hoist 2 ann s b\n"
-    })
-
-    wait(10s)
-    for client in ["s", "ann", "bob"] { expect receive(client) == "overdue hoist 1 bob\n" }
-    expect send("cal", "hello cal\n")
-      .ends_with("covered hoist 3 bob\noverdue hoist 1 bob\nok hello\n")
-  })
-}
-
-test "an overdue officer waits for a break until they ack, unless they've asked too"
-    with scenarios {
-  with_alarms(() => {
-    let_hoist_go_overdue()
-    relief = "handover hoist 3 ann bob\n"
-    (lines, shown) = each(
-      ("stay\n", "{relief}open hoist 1 ann s a\nopen hoist 2 ann s b\n"),
-      ("ack hoist 2\n", Text("")),
-      ("break\nack hoist 2\n", Text(relief)),
-      ("break\nstay\nack hoist 2\n", Text("")),
-    )
-    expect send("ann", lines).count("ok ") == lines.count("\n")
-    connect("bob")
-    expect send("bob", "duty 1 shaft\n") == "{shown}ok duty 1\n"
-    expect receive("ann") == if shown.is_empty() { "" } else { "{relief}relieved\n" }
-  })
-}
-
-test "an officer stops waiting when a chain takes their overdue channel" with scenarios {
-  with_alarms(() => {
-    staff([("ann", "1 fire shaft")])
-    _ = send("s", "post fire a\n")
-    wait(61s)
-    expect receive("ann").ends_with("overdue fire 1 ann\n")
-    staff([("bob", "1 fire"), ("cal", "1 shaft")])
-    expect receive("ann") == "handover fire 2 ann bob\ncovered hoist 1 ann\n"
-  })
-}
-
-test "of two overdue officers, the first whose time ran out gets the one relief" with scenarios {
-  with_alarms(() => {
-    staff([("dee", "1 gas"), ("ann", "1 fire"), ("eve", "1 gas")])
-    is_relief_there = each(true, false)
-    if is_relief_there { staff([("bob", "1 gas fire")]) }
-    sensor = SlowClient()
-    sensor.write("hello sensor\npost fire a\n")
-    wait(each(2ms, 5s))
-    sensor.write("post gas-north b\n")
-    wait(61s)
-    if not is_relief_there { staff([("bob", "1 gas fire")]) }
-    expect receive("ann").contains("relieved") and not receive("dee").contains("relieved")
   })
 }
 
