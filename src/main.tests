@@ -1,8 +1,10 @@
-// These tests run the real main on a simulated network and clock, so a wait takes no time and a
-// race can be repeated.
-import server/scenarios { checkpoint, run_command, send_sigterm, wait }
-import ./clients { Player, SlowClient, connect, fast, play, receive, send, staff }
-import ./scenes/traffic { flood, marked_numbers, post_burst, send_hello }
+// Scenes run the real main on a simulated network and clock, so a wait takes no time and a race can
+// be repeated. These are about starting and stopping, and scenes/ has a file for each other rule.
+import server/scenarios { checkpoint, run_command, send_sigterm }
+import ./clients { connect, receive, send, staff }
+import ./scenes/traffic { post_burst, send_hello }
+
+with scenarios
 
 const untimed = "north gas\nsouth gas\nbelt fire\n"
 
@@ -15,7 +17,16 @@ pub fn with_broker(silence: Str = "1h", channels: Str = untimed, scenario: fn())
   )
 }
 
-test "a bad or missing file of channels stops the start" with scenarios {
+// Runs a scene on channels that have alarms, with a sender called s.
+pub fn with_alarms(silence: Str = "10m", scene: fn()) {
+  channels = "gas-north gas 60s\ngas-south gas\nfire fire 60s\nhoist shaft 2s\n"
+  with_broker(silence, channels, () => {
+    connect("s")
+    scene()
+  })
+}
+
+test "a bad or missing file of channels stops the start" {
   scenarios.run(main, autostart: false, files: [("bad", "north gas\nsouth\n")], () => {
     bad = run_command("--listen 127.0.0.1:8090 --channels bad")
     expect bad.exit_code == 2 and bad.stderr.contains("line 2 should be")
@@ -23,16 +34,25 @@ test "a bad or missing file of channels stops the start" with scenarios {
   })
 }
 
-test "a fast sender is slowed down, and loses nothing" with scenarios {
-  with_broker(() => {
-    connect("sensor")
-    since = checkpoint()
-    for _ in 0..4 { expect flood("sensor", 399).count("ok post") == 399 }
-    expect 2900 <= checkpoint().at - since.at < 3500
+test "a channel with a bad time stops the start" {
+  file = "fire fire {each("0s", "25h", "soon", "2s x")}\n"
+  scenarios.run(main, autostart: false, files: [("bad", file)], () => {
+    expect run_command("--listen 127.0.0.1:8090 --channels bad").exit_code == 2
   })
 }
 
-test "a shutdown tells a sender whose post waits, and a hello behind it" with scenarios {
+test "a shutdown tells clients, and doesn't wait for them" {
+  with_broker(() => {
+    connect("ann")
+    since = checkpoint()
+    send_sigterm()
+    expect since.exit_codes() == [0]
+    expect checkpoint().at - since.at < 1000
+    expect receive("ann") == "bye shutdown\n"
+  })
+}
+
+test "a shutdown tells a sender whose post waits, and a hello behind it" {
   with_broker(() => {
     staff([("ann", "1 fire")])
     post_burst("burst", "belt", 500)
@@ -44,206 +64,5 @@ test "a shutdown tells a sender whose post waits, and a hello behind it" with sc
     expect since.exit_codes() == [0]
     expect receive("desk").ends_with("bye shutdown\n")
     expect receive("again").ends_with("bye shutdown\n")
-  })
-}
-
-test "a shutdown tells clients, and doesn't wait for them" with scenarios {
-  with_broker(() => {
-    connect("ann")
-    since = checkpoint()
-    send_sigterm()
-    expect since.exit_codes() == [0]
-    expect checkpoint().at - since.at < 1000
-    expect receive("ann") == "bye shutdown\n"
-  })
-}
-
-// Runs a scene on channels that have alarms, with a sender called s.
-pub fn with_alarms(silence: Str = "10m", scene: fn()) {
-  channels = "gas-north gas 60s\ngas-south gas\nfire fire 60s\nhoist shaft 2s\n"
-  with_broker(silence, channels, () => {
-    connect("s")
-    scene()
-  })
-}
-
-test "a channel with a bad time stops the start" with scenarios {
-  file = "fire fire {each("0s", "25h", "soon", "2s x")}\n"
-  scenarios.run(main, autostart: false, files: [("bad", file)], () => {
-    expect run_command("--listen 127.0.0.1:8090 --channels bad").exit_code == 2
-  })
-}
-
-// Has the client read 200 KB a second for this many ticks of 100 ms, and each time acknowledge the
-// latest of the channel's alarms that it has read. Returns all that it read.
-fn read_and_ack(client: SlowClient, channel: Str, ticks: Size, padding: Size = 0) -> Text {
-  var output = "", line = "ping"
-  for _ in 0..ticks {
-    more = client.tick("{line.pad_end(padding)}\n")
-    output.add(more)
-    for whole in more.cut_last('\n').0.lines() {
-      if whole.words().list() is ["message" | "open", on, number, _, ..] and on == channel {
-        line = "ack {channel} {number}"
-      }
-    }
-  }
-
-  output
-}
-
-test "a storm doesn't leave an officer's acks to pile up" with scenarios {
-  with_alarms(silence: "2s", () => {
-    ann = SlowClient()
-    _ = ann.tick("hello ann\nduty 1 shaft\n")
-    post_burst("sensor", "hoist", 1500)
-
-    // With long lines, what would take an hour's storm takes a few seconds.
-    output = read_and_ack(ann, "hoist", 90, padding: each(0, 4000))
-    expect marked_numbers(output) == List.filled_by(1500, at => at + 1)
-    expect not output.contains("overdue")
-    expect ann.tick("open hoist\n").ends_with("ok open hoist 0\n")
-  })
-}
-
-test "an officer's acks count while she's still reading what she took over" with scenarios {
-  with_alarms(silence: "2s", () => {
-    post_burst("sensor", "hoist", 1000)
-    ann = SlowClient()
-    ann.write("hello ann\nduty 1 shaft\n")
-    output = read_and_ack(ann, "hoist", 60, padding: each(0, 4000))
-    expect output.count("open hoist") == 1000 and not output.contains("overdue")
-    expect output.cut_text("ok duty 1\n").0.count("ok ") == 1
-    expect ann.tick("open hoist\n").ends_with("ok open hoist 0\n")
-  })
-}
-
-// With a name this long, 64 KB holds under 900 acks, which keeps these scenes small.
-const gas = "gas".pad_end(64, 'x')
-
-// Returns ann, who has been sent 3,000 alarms as they were posted, or else in a takeover.
-fn ann_with_alarms(is_takeover: Bool) -> Player {
-  var all: List<Player> = [Player("ann", fast, if is_takeover { "" } else { "duty 1 gas\n" })]
-  play(edit all, 100ms)
-  for n in 0..3 {
-    all.push(Player("s{n}", fast, "post {gas} leak\n".repeat(1000)))
-  }
-
-  play(edit all, 300ms)
-  if is_takeover { all[0].say("duty 1 gas\n") }
-  play(edit all, 200ms)
-  all.remove(0)
-}
-
-type AckOrder = oldest_first | newest_first | odd_ones_first
-
-fn acks_for_all(order: AckOrder) -> Text {
-  numbers = List.filled_by(3000, at => at + 1)
-  sorted = match order {
-    :oldest_first => numbers
-    :newest_first => numbers.reversed()
-    :odd_ones_first => numbers.sorted_by(number => 1 - number % 2)
-  }
-
-  sorted.map(number => "ack {gas} {number}\n").join("")
-}
-
-// What stands between an officer's acks and their being carried out, or their succeeding.
-type Hitch = no_hitch | own_post_waits | own_lines_are_paced | channel_has_moved
-
-test "however an officer acks each alarm, she stays on duty and her acks aren't slowed"
-    with scenarios {
-  set_time_limit(120s)
-  with_broker("2s", "{gas} gas 10m\nbelt fire\n", () => {
-    var all: List<Player> = [ann_with_alarms(is_takeover: each(true, false))]
-    hitch = each(Hitch.all)
-    match hitch {
-      :no_hitch => {}
-      :own_post_waits => {
-        all.push(Player("bob", 100_000, "duty 1 fire\n"))
-        play(edit all, 100ms)
-        post_burst("burst", "belt", 700)
-        all[0].say("post belt mine\n".repeat(60))
-      }
-      :own_lines_are_paced => all[0].say("stay\n".repeat(1700))
-      :channel_has_moved => {
-        all.push(Player("bob", fast, "duty 1 gas\n"))
-        play(edit all, 100ms)
-        all[0].say("break\nduty 1 fire\n")
-      }
-    }
-
-    all[0].say(acks_for_all(each(AckOrder.all)))
-    if hitch is :own_post_waits | :own_lines_are_paced {
-      play(edit all, 3s)
-      expect all[0].count("ok ack") == 0
-      play(edit all, 3s)
-    }
-
-    play(edit all, 500ms)
-    reply = if hitch is :channel_has_moved { "error not-responsible" } else { "ok ack" }
-    expect all[0].count(reply) == 3000 and all[0].count("bye") == 0
-  })
-}
-
-test "but those acks don't keep her responsible once she has fallen silent" with scenarios {
-  with_broker("2s", "{gas} gas 10m\n", () => {
-    var all: List<Player> = [ann_with_alarms(is_takeover: false)]
-    all[0].say("stay\n".repeat(1700) + acks_for_all(:oldest_first))
-    play(edit all, 200ms)
-    since = checkpoint()
-    wait(1700ms)
-    expect not since.was_logged("uncovered")
-    wait(400ms)
-    expect since.was_logged("uncovered")
-  })
-}
-
-test "an officer's other lines keep to the pace, and her acks use none of it" with scenarios {
-  with_broker("2s", "{gas} gas 10m\n", () => {
-    var all: List<Player> = [ann_with_alarms(is_takeover: false)]
-    has_acked = each(true, false)
-    if has_acked { all[0].say(acks_for_all(:oldest_first)) }
-    line = each("stay\n", "ack {gas} 1\n")
-    all[0].say(line.repeat(1500))
-    play(edit all, 500ms)
-    expect 1000 <= all[0].count("ok stay") + all[0].count("ok ack") - 3000 * Int(has_acked) <= 1102
-  })
-}
-
-test "so do acks for messages that aren't alarms, or from a client who is no officer"
-    with scenarios {
-  (channel, first_lines) = each(("gas-south", "duty 2 gas\n"), ("fire", "listen fire\n"))
-  with_alarms(() => {
-    var all: List<Player> = [Player("ann", fast, first_lines)]
-    play(edit all, 100ms)
-    for n in 0..2 {
-      all.push(Player("s{n}", fast, "post {channel} leak\n".repeat(1000)))
-    }
-
-    all[0].acks_each = true
-    play(edit all, 200ms)
-    if channel == "fire" { all[0].say("open fire\n".repeat(2)) }
-    play(edit all, 500ms)
-    expect 990 <= all[0].count("error") <= 1140
-  })
-}
-
-test "an officer who acks each alarm as she reads it outlasts a long storm or takeover"
-    with scenarios {
-  set_time_limit(120s)
-  with_broker("2s", "{gas} gas 10m\n", () => {
-    is_takeover = each(true, false)
-    var all: List<Player> = [Player("ann", each(200_000, fast), each("", "listen {gas}\n"))]
-    all[0].acks_each = true
-    if not is_takeover { all[0].say("duty 1 gas\n") }
-    play(edit all, 100ms)
-    for n in 0..2 {
-      all.push(Player("s{n}", fast, "post {gas} leak\n".repeat(2000)))
-    }
-
-    play(edit all, 500ms)
-    if is_takeover { all[0].say("duty 1 gas\n") }
-    play(edit all, 8s)
-    expect all[0].numbers("ok ack {gas}").last() == 4000 and all[0].count("bye") == 0
   })
 }
