@@ -41,6 +41,13 @@ test "a channel with a bad time stops the start" {
   })
 }
 
+test "a --silence of under a second stops the start" {
+  scenarios.run(main, autostart: false, files: [("mine", "gas gas\n")], () => {
+    run = run_command("--listen 127.0.0.1:8090 --channels mine --silence 999ms")
+    expect run.exit_code == 2 and run.stderr.contains("at least 1s")
+  })
+}
+
 test "a shutdown tells clients, and doesn't wait for them" {
   with_broker(() => {
     connect("ann")

@@ -2,7 +2,7 @@
 import tasks
 import server/scenarios { checkpoint, close, write_bytes_until }
 import ../clients { connect, receive, send, staff }
-import ../main { with_alarms }
+import ../main { with_alarms, with_broker }
 
 with scenarios
 
@@ -93,6 +93,22 @@ test "alarms before the latest 1,000 are shown as missed, and still count" {
     }
 
     expect send("ann", "recent fire\n").count("past fire") == 100
+  })
+}
+
+test "an alarm keeps the officer whom it was marked for, and is still recent after its ack" {
+  with_broker("10m", "gas gas 10m\n", () => {
+    connect("s")
+    _ = send("s", "post gas a\n")
+    staff([("ann", "1 gas")])
+    _ = send("s", "post gas b\n")
+    _ = send("ann", "quit\n")
+
+    connect("bob")
+    expect send("bob", "duty 1 gas\n")
+      == "covered gas 3 bob\nopen gas 1 - s a\nopen gas 2 ann s b\nok duty 1\n"
+    expect send("bob", "ack gas 2\nrecent gas\n")
+      == "ok ack gas 2\npast gas 1 - s a\npast gas 2 ann s b\nok recent gas\n"
   })
 }
 

@@ -23,6 +23,29 @@ test "at a shift change, the officer stays responsible until the relief arrives"
   })
 }
 
+test "an officer with no channel is relieved at once, and can come back with other qualifications" {
+  with_broker("10m", "gas gas\n", () => {
+    connect("ann")
+    expect send("ann", "duty 1 first-aid\n") == "ok duty 0\n"
+    expect send("ann", "break\n") == "relieved\nok break\n"
+    expect send("ann", "duty 1 gas\n") == "covered gas 1 ann\nok duty 1\n"
+  })
+}
+
+test "a break waits until there are reliefs for all its channels at the same time" {
+  with_broker("10m", "gas gas\nfire fire\n", () => {
+    staff([("ann", "2 gas fire")])
+    expect send("ann", "break\n") == "ok break\n"
+    staff([("bob", "1 gas")])
+    expect send("bob", "quit\n") == "ok quit\n"
+    staff([("cal", "1 fire")])
+    expect receive("ann") == ""
+
+    staff([("dee", "1 gas")])
+    expect receive("ann") == "handover gas 1 ann dee\nhandover fire 1 ann cal\nrelieved\n"
+  })
+}
+
 test "breaks are given in the order asked, and a request can be taken back" {
   with_broker(() => {
     staff([("ann", "1 gas"), ("bob", "1 gas")])

@@ -13,6 +13,13 @@ test "a first line that isn't a hello closes the connection" {
   })
 }
 
+test "a first line that's too long closes the connection" {
+  with_broker(silence: "10m", () => {
+    reply = write_bytes("a", "{"x".repeat(5000)}\n", 1s)
+    expect reply.bytes() == "bye too-long\n" and reply.is_closed()
+  })
+}
+
 test "a later bad line is only refused" {
   with_broker(() => {
     connect("ann")

@@ -41,6 +41,15 @@ test "listeners get a copy of each message, and the officer gets the marked one"
   })
 }
 
+test "an officer can't stop their own channel's messages" {
+  with_broker("10m", "gas gas\n", () => {
+    staff([("ann", "1 gas")])
+    expect send("ann", "unlisten gas\n") == "ok unlisten gas\n"
+    expect send("ann", "post gas leak\n")
+      == "message gas 1 responsible ann leak\nok post gas 1 ann\n"
+  })
+}
+
 test "a message on an uncovered channel is copied, and its sender is warned" {
   with_broker(() => {
     connect("desk")

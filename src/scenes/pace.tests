@@ -1,6 +1,6 @@
 // A client's lines are slowed to the pace, apart from an officer's one ack for each alarm.
-import server/scenarios { checkpoint, wait }
-import ../clients { Player, SlowClient, connect, fast, play }
+import server/scenarios { checkpoint, wait, write_bytes_until }
+import ../clients { Player, SlowClient, connect, fast, play, staff }
 import ../main { with_alarms, with_broker }
 import ./traffic { flood, marked_numbers, post_burst }
 
@@ -91,6 +91,18 @@ test "acks keep to the pace if they aren't for alarms, or are from a client who 
     if channel == "fire" { all[0].say("open fire\n".repeat(2)) }
     play(edit all, 500ms)
     expect 990 <= all[0].count("error") <= 1140
+  })
+}
+
+test "an officer's acks keep to the pace if she has been sent no alarms" {
+  with_broker("10m", "gas gas 60s\n", () => {
+    staff([("ann", "1 gas")])
+    since = checkpoint()
+    acks = List.filled_by(2000, at => "ack gas {at + 1}\n").join("")
+    replies = "error no-such-message\n".repeat(2000)
+    output = write_bytes_until("ann", acks, 60s, so_far => so_far.bytes().size >= replies.size)
+    expect output.bytes() == replies
+    expect 4900 <= checkpoint().at - since.at < 5500
   })
 }
 

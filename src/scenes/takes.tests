@@ -94,6 +94,22 @@ test "an officer whose overdue channel is taken waits for a break only for anoth
   })
 }
 
+test "an officer who waits for a break may take a channel, and is still relieved later" {
+  with_broker("10m", "gas gas 2s\nhoist shaft\nfire fire\n", () => {
+    staff([("ann", "2 gas shaft"), ("bob", "2 gas fire")])
+    expect send("bob", "break\n") == "ok break\n"
+    connect("s")
+    expect_after(2s, "overdue gas 1 ann", () => { _ = send("s", "post gas leak\n") })
+    expect receive("bob") == "overdue gas 1 ann\n"
+
+    expect send("bob", "take gas\n")
+      == "handover gas 2 ann bob\nopen gas 1 ann s leak\nok take gas\n"
+    expect send("bob", "ack gas 1\n") == "ok ack gas 1\n"
+    staff([("cal", "1 fire")])
+    expect receive("bob") == "handover gas 2 bob ann\nhandover fire 1 bob cal\nrelieved\n"
+  })
+}
+
 test "a take that's refused changes nothing" {
   with_ann_overdue(() => {
     staff([("cal", "1 fire")])
