@@ -415,7 +415,7 @@ test "the rules hold after any commands" (steps: List<(Person, Action)>) { check
 
 // Random steps seldom get this far: every channel has an officer and two messages, and time passes
 // after about every other step.
-test "they hold too when alarms are open from the start" (steps: [(Person, Action, Bool); 40]) {
+test "the rules hold when alarms are open from the start" (steps: [(Person, Action, Bool); 40]) {
   duties: List<(Person, Action)> = [(:ann, :duty(2, :gas_fire)), (:bob, :duty(2, :fire_shaft))]
   posts = Place.all.map(place => (Person.dan, Action.post(place)))
   later = steps.flat_map(((person, action, waits)) => {
@@ -429,7 +429,9 @@ test "they hold too when alarms are open from the start" (steps: [(Person, Actio
 
 // A take seldom succeeds there either, since most overdue officers are relieved. Here each officer
 // has a channel that nobody else can cover, and after every step someone tries to take one.
-test "and when officers take each other's channels" (steps: [(Person, Action, Person, Place); 20]) {
+test "the rules hold when officers take each other's channels" (
+  steps: [(Person, Action, Person, Place); 20],
+) {
   duties: List<(Person, Action)> = [
     (:ann, :duty(3, :gas_shaft)),
     (:bob, :duty(2, :gas_fire)),
@@ -543,7 +545,7 @@ test "whatever fills an officer's outbox takes them off duty in the same change"
   expect lines.size == 5001 and lines.last() == "bye too-slow"
 }
 
-test "so does a take, whether that officer gives the channel or takes it" {
+test "a take that fills its giver's or taker's outbox takes them off duty in the same change" {
   var state = full_room()
   state.say(:ann, "duty 3 gas shaft")
   state.say(:bob, "duty 1 gas")
