@@ -1,6 +1,6 @@
 // A client that's behind in its reading can still act, until it's dropped as too slow.
 import server/scenarios { send_sigterm, wait, write_bytes_until }
-import ../clients { Player, SlowClient, connect, fast, play, send }
+import ../clients { Player, SlowClient, connect, fast, play, receive, send }
 import ../main { with_broker }
 import ./traffic { flood, post_burst }
 
@@ -131,8 +131,11 @@ test "a listener who falls too far behind slows nobody, is dropped, and sees no 
   })
 }
 
+// In a scene, the reset that follows would discard such a goodbye, though a real client could read
+// it as the end of that line. So this also counts the goodbyes that the broker writes.
 test "a line that was cut off isn't ended by a goodbye" {
   with_broker("2s", storm_channels, () => {
+    connect("desk")
     bob = SlowClient()
     _ = bob.tick("hello bob\nlisten north\n")
     post_burst("burst", "north", 200)
@@ -146,5 +149,9 @@ test "a line that was cut off isn't ended by a goodbye" {
     }
 
     expect output.count("bye") == output.count("\nbye")
+
+    // The only one is for the desk, whose lines are whole.
+    expect receive("desk").starts_with("bye ")
+    expect Net.write.calls.count(call => call.args.bytes.starts_with("bye ")) == 1
   })
 }
