@@ -1,7 +1,8 @@
 // A client's lines are slowed to the pace, apart from an officer's one ack for each alarm.
 import server/scenarios { checkpoint, wait, write_bytes_until }
-import ../clients { Player, SlowClient, connect, fast, play, staff }
+import ../clients { SlowClient, connect, staff }
 import ../main { with_alarms, with_broker }
+import ./players { Cast, fast, slow }
 import ./traffic { flood, marked_numbers, post_burst }
 
 with scenarios
@@ -9,18 +10,18 @@ with scenarios
 // With a name this long, 64 KB holds under 900 acks, which keeps these scenes small.
 const gas = "gas".pad_end(64, 'x')
 
-// Returns ann, who has been sent 3,000 alarms as they were posted, or else in a takeover.
-fn ann_with_alarms(is_takeover: Bool) -> Player {
-  var all: List<Player> = [Player("ann", fast, if is_takeover { "" } else { "duty 1 gas\n" })]
-  play(edit all, 100ms)
-  for n in 0..3 {
-    all.push(Player("s{n}", fast, "post {gas} leak\n".repeat(1000)))
-  }
+// Returns a cast of just ann, who has been sent 3,000 alarms as they were posted or in a takeover.
+fn ann_with_alarms(is_takeover: Bool) -> Cast {
+  var cast = Cast {}
+  cast.join("ann", fast, if is_takeover { "" } else { "duty 1 gas\n" })
+  cast.play(100ms)
+  for n in 0..3 { cast.join("s{n}", fast, "post {gas} leak\n".repeat(1000)) }
 
-  play(edit all, 300ms)
-  if is_takeover { all[0].say("duty 1 gas\n") }
-  play(edit all, 200ms)
-  all.remove(0)
+  cast.play(300ms)
+  if is_takeover { cast.at("ann").say("duty 1 gas\n") }
+  cast.play(200ms)
+  cast.players.retain((name, _) => name == "ann")
+  cast
 }
 
 type AckOrder = oldest_first | newest_first | odd_ones_first
@@ -67,30 +68,32 @@ test "a fast sender is slowed down, and loses nothing" {
 
 test "an officer's other lines keep to the pace, and her acks use none of it" {
   with_broker("2s", "{gas} gas 10m\n", () => {
-    var all: List<Player> = [ann_with_alarms(is_takeover: false)]
+    var cast = ann_with_alarms(is_takeover: false)
     has_acked = each(true, false)
-    if has_acked { all[0].say(acks_for_all(:oldest_first)) }
+    if has_acked { cast.at("ann").say(acks_for_all(:oldest_first)) }
     line = each("stay\n", "ack {gas} 1\n")
-    all[0].say(line.repeat(1500))
-    play(edit all, 500ms)
-    expect 1000 <= all[0].count("ok stay") + all[0].count("ok ack") - 3000 * Int(has_acked) <= 1102
+    cast.at("ann").say(line.repeat(1500))
+    cast.play(500ms)
+    ann = cast.at("ann")
+    expect 1000 <= ann.count("ok stay") + ann.count("ok ack") - 3000 * Int(has_acked) <= 1102
   })
 }
 
 test "acks keep to the pace if they aren't for alarms, or are from a client who is no officer" {
   (channel, first_lines) = each(("gas-south", "duty 2 gas\n"), ("fire", "listen fire\n"))
   with_alarms(() => {
-    var all: List<Player> = [Player("ann", fast, first_lines)]
-    play(edit all, 100ms)
+    var cast = Cast {}
+    cast.join("ann", fast, first_lines)
+    cast.play(100ms)
     for n in 0..2 {
-      all.push(Player("s{n}", fast, "post {channel} leak\n".repeat(1000)))
+      cast.join("s{n}", fast, "post {channel} leak\n".repeat(1000))
     }
 
-    all[0].acks_each = true
-    play(edit all, 200ms)
-    if channel == "fire" { all[0].say("open fire\n".repeat(2)) }
-    play(edit all, 500ms)
-    expect 990 <= all[0].count("error") <= 1140
+    cast.at("ann").acks_each = true
+    cast.play(200ms)
+    if channel == "fire" { cast.at("ann").say("open fire\n".repeat(2)) }
+    cast.play(500ms)
+    expect 990 <= cast.at("ann").count("error") <= 1140
   })
 }
 
@@ -109,42 +112,42 @@ test "an officer's acks keep to the pace if she has been sent no alarms" {
 test "however an officer acks each alarm, she stays on duty and her acks aren't slowed" {
   set_time_limit(120s)
   with_broker("2s", "{gas} gas 10m\nbelt fire\n", () => {
-    var all: List<Player> = [ann_with_alarms(is_takeover: each(true, false))]
+    var cast = ann_with_alarms(is_takeover: each(true, false))
     hitch = each(Hitch.all)
     match hitch {
       :no_hitch => {}
       :own_post_waits => {
-        all.push(Player("bob", 100_000, "duty 1 fire\n"))
-        play(edit all, 100ms)
+        cast.join("bob", 100_000, "duty 1 fire\n")
+        cast.play(100ms)
         post_burst("burst", "belt", 700)
-        all[0].say("post belt mine\n".repeat(60))
+        cast.at("ann").say("post belt mine\n".repeat(60))
       }
-      :own_lines_are_paced => all[0].say("stay\n".repeat(1700))
+      :own_lines_are_paced => cast.at("ann").say("stay\n".repeat(1700))
       :channel_has_moved => {
-        all.push(Player("bob", fast, "duty 1 gas\n"))
-        play(edit all, 100ms)
-        all[0].say("break\nduty 1 fire\n")
+        cast.join("bob", fast, "duty 1 gas\n")
+        cast.play(100ms)
+        cast.at("ann").say("break\nduty 1 fire\n")
       }
     }
 
-    all[0].say(acks_for_all(each(AckOrder.all)))
+    cast.at("ann").say(acks_for_all(each(AckOrder.all)))
     if hitch is :own_post_waits | :own_lines_are_paced {
-      play(edit all, 3s)
-      expect all[0].count("ok ack") == 0
-      play(edit all, 3s)
+      cast.play(3s)
+      expect cast.at("ann").count("ok ack") == 0
+      cast.play(3s)
     }
 
-    play(edit all, 500ms)
+    cast.play(500ms)
     reply = if hitch is :channel_has_moved { "error not-responsible" } else { "ok ack" }
-    expect all[0].count(reply) == 3000 and all[0].count("bye") == 0
+    expect cast.at("ann").count(reply) == 3000 and cast.at("ann").count("bye") == 0
   })
 }
 
 test "acks that wait their turn don't keep an officer responsible who has fallen silent" {
   with_broker("2s", "{gas} gas 10m\n", () => {
-    var all: List<Player> = [ann_with_alarms(is_takeover: false)]
-    all[0].say("stay\n".repeat(1700) + acks_for_all(:oldest_first))
-    play(edit all, 200ms)
+    var cast = ann_with_alarms(is_takeover: false)
+    cast.at("ann").say("stay\n".repeat(1700) + acks_for_all(:oldest_first))
+    cast.play(200ms)
     since = checkpoint()
     wait(1700ms)
     expect not since.was_logged("uncovered")
@@ -157,18 +160,18 @@ test "an officer who acks each alarm as she reads it outlasts a long storm or ta
   set_time_limit(120s)
   with_broker("2s", "{gas} gas 10m\n", () => {
     is_takeover = each(true, false)
-    var all: List<Player> = [Player("ann", each(200_000, fast), each("", "listen {gas}\n"))]
-    all[0].acks_each = true
-    if not is_takeover { all[0].say("duty 1 gas\n") }
-    play(edit all, 100ms)
-    for n in 0..2 {
-      all.push(Player("s{n}", fast, "post {gas} leak\n".repeat(2000)))
-    }
+    var cast = Cast {}
+    cast.join("ann", each(slow, fast), each("", "listen {gas}\n"))
+    cast.at("ann").acks_each = true
+    if not is_takeover { cast.at("ann").say("duty 1 gas\n") }
+    cast.play(100ms)
+    for n in 0..2 { cast.join("s{n}", fast, "post {gas} leak\n".repeat(2000)) }
 
-    play(edit all, 500ms)
-    if is_takeover { all[0].say("duty 1 gas\n") }
-    play(edit all, 8s)
-    expect all[0].numbers("ok ack {gas}").last() == 4000 and all[0].count("bye") == 0
+    cast.play(500ms)
+    if is_takeover { cast.at("ann").say("duty 1 gas\n") }
+    cast.play(8s)
+    expect cast.at("ann").numbers("ok ack {gas}").last() == 4000
+      and cast.at("ann").count("bye") == 0
   })
 }
 

@@ -1,7 +1,8 @@
 // A client that's behind in its reading can still act, until it's dropped as too slow.
 import server/scenarios { send_sigterm, wait, write_bytes_until }
-import ../clients { Player, SlowClient, connect, fast, play, receive, send }
+import ../clients { SlowClient, connect, receive, send }
 import ../main { with_broker }
+import ./players { Cast, Player, fast, slow }
 import ./traffic { flood, post_burst }
 
 with scenarios
@@ -37,83 +38,85 @@ test "however long a storm has lasted, a listener's lines don't wait for his rea
 ) {
   set_time_limit(120s)
   with_broker("10s", storm_channels, () => {
-    var all: List<Player> = [
-      Player("bob", if is_reading { 20_000 } else { 0 }, "listen north\n"),
-      Player("cal", fast, "duty 1 fire\n"),
-      Player("s", fast),
-    ]
-    play(edit all, 100ms)
-    all[0].has_heartbeat = false
-    all[2].say("post north {"x".repeat(1000)}\n".repeat(100))
+    var cast = Cast {}
+    cast.join("bob", if is_reading { 20_000 } else { 0 }, "listen north\n")
+    cast.join("cal", fast, "duty 1 fire\n")
+    cast.join("s", fast)
+    cast.play(100ms)
+    cast.at("bob").ping_every = forever
+    cast.at("s").say("post north {"x".repeat(1000)}\n".repeat(100))
 
     var due: List<Str> = ["ok hello", "ok listen"]
     for (first, second) in seconds[..length] {
       for chatter in [first, second] {
-        all[2].say("post north {"x".repeat(1000)}\n".repeat(15))
-        play(edit all, 500ms)
-        all[0].say("{chatter.line}\n")
+        cast.at("s").say("post north {"x".repeat(1000)}\n".repeat(15))
+        cast.play(500ms)
+        cast.at("bob").say("{chatter.line}\n")
         due.push(chatter.reply)
       }
     }
 
-    all[0].say("post belt smoke\nduty 1 shaft\n")
-    play(edit all, 200ms)
-    expect all[1].lines.has("message belt 1 responsible bob smoke")
-    expect all[1].lines.has("covered hoist 1 bob")
+    cast.at("bob").say("post belt smoke\nduty 1 shaft\n")
+    cast.play(200ms)
+    expect cast.at("cal").lines.has("message belt 1 responsible bob smoke")
+    expect cast.at("cal").lines.has("covered hoist 1 bob")
 
-    all[0].speed = fast
-    play(edit all, 1s)
+    cast.at("bob").speed = fast
+    cast.play(1s)
     due.extend(["ok post belt 1 cal", "ok duty"])
-    replies = replies_to(all[0])
+    replies = replies_to(cast.at("bob"))
     expect replies.size == due.size
     for at, reply in replies { expect reply.starts_with(due[at]) }
-    expect all[0].numbers("message north") == List.filled_by(100 + 30 * length, at => at + 1)
+    expect cast.at("bob").numbers("message north")
+      == List.filled_by(100 + 30 * length, at => at + 1)
   })
 }
 
 test "a client who is behind keeps to the pace, and isn't dropped for its own replies" {
   set_time_limit(120s)
   with_broker("1h", storm_channels, () => {
-    var all: List<Player> = [Player("bob", 0, "listen north\n"), Player("desk", fast)]
-    play(edit all, 100ms)
+    var cast = Cast {}
+    cast.join("bob", 0, "listen north\n")
+    cast.join("desk", fast)
+    cast.play(100ms)
     post_burst("burst", "north", 200)
-    all[0].say("post belt smoke\n".repeat(6000) + "duty 1 shaft\n")
-    play(edit all, 24s)
-    expect all[1].count("covered hoist") == 0
-    play(edit all, 2s)
-    expect all[1].count("covered hoist") == 1
+    cast.at("bob").say("post belt smoke\n".repeat(6000) + "duty 1 shaft\n")
+    cast.play(24s)
+    expect cast.at("desk").count("covered hoist") == 0
+    cast.play(2s)
+    expect cast.at("desk").count("covered hoist") == 1
 
-    all[0].speed = fast
-    play(edit all, 1s)
-    expect all[0].count("ok post") == 6000 and all[0].count("bye") == 0
+    cast.at("bob").speed = fast
+    cast.play(1s)
+    expect cast.at("bob").count("ok post") == 6000 and cast.at("bob").count("bye") == 0
   })
 }
 
 test "an officer's alarm doesn't wait for all the long replies that she has asked for" {
   with_broker("2s", storm_channels, () => {
     post_burst("burst", "north", 100)
-    lines = "duty 1 fire\n{"recent north\n".repeat(60)}"
-    var all: List<Player> = [Player("ann", 1_000_000, lines), Player("s", fast)]
-    play(edit all, 500ms)
-    all[1].say("post belt smoke\n")
-    play(edit all, 2500ms)
-    expect all[0].count("message belt 1 responsible") == 1
-    play(edit all, 4s)
-    expect all[0].count("ok recent") == 60 and all[0].count("bye") == 0
+    var cast = Cast {}
+    cast.join("ann", 1_000_000, "duty 1 fire\n{"recent north\n".repeat(60)}")
+    cast.join("s", fast)
+    cast.play(500ms)
+    cast.at("s").say("post belt smoke\n")
+    cast.play(2500ms)
+    expect cast.at("ann").count("message belt 1 responsible") == 1
+    cast.play(4s)
+    expect cast.at("ann").count("ok recent") == 60 and cast.at("ann").count("bye") == 0
   })
 }
 
 test "a listener who stops sending while he's behind still gets every reply" {
   with_broker("2s", storm_channels, () => {
-    var all: List<Player> = [Player("bob", 200_000, "listen north\n")]
-    all[0].has_heartbeat = false
-    play(edit all, 100ms)
+    var bob = Player("bob", slow, "listen north\n", ping_every: forever)
+    bob.play(100ms)
     post_burst("burst", "north", 200)
-    all[0].say("{"recent north\n".repeat(8)}post belt smoke\n")
-    play(edit all, 100ms)
-    if each(true, false) { all[0].link.end(is_reset: false) } else { all[0].say("quit\n") }
-    play(edit all, 6s)
-    expect all[0].count("ok recent") == 8 and all[0].count("ok post belt 1") == 1
+    bob.say("{"recent north\n".repeat(8)}post belt smoke\n")
+    bob.play(100ms)
+    if each(true, false) { bob.link.end(is_reset: false) } else { bob.say("quit\n") }
+    bob.play(6s)
+    expect bob.count("ok recent") == 8 and bob.count("ok post belt 1") == 1
   })
 }
 
