@@ -1,8 +1,8 @@
 // A client's lines are slowed to the pace, apart from an officer's one ack for each alarm.
 import server/scenarios { checkpoint, wait, write_bytes_until }
-import ../clients { SlowClient, connect, staff }
+import ../clients { connect, staff }
 import ../main { with_alarms, with_broker }
-import ./players { Cast, fast, slow }
+import ./players { Cast, Player, fast, slow }
 import ./traffic { flood, marked_numbers, post_burst }
 
 with scenarios
@@ -40,21 +40,20 @@ fn acks_for_all(order: AckOrder) -> Text {
 // What stands between an officer's acks and their being carried out, or their succeeding.
 type Hitch = no_hitch | own_post_waits | own_lines_are_paced | channel_has_moved
 
-// Has the client read 200 KB a second for this many ticks of 100 ms, and each time acknowledge the
-// latest of the channel's alarms that it has read. Returns all that it read.
-fn read_and_ack(client: SlowClient, channel: Str, ticks: Size, padding: Size = 0) -> Text {
-  var output = "", line = "ping"
-  for _ in 0..ticks {
-    more = client.tick("{line.pad_end(padding)}\n")
-    output.add(more)
-    for whole in more.cut_last('\n').0.lines() {
-      if whole.words().list() is ["message" | "open", on, number, _, ..] and on == channel {
-        line = "ack {channel} {number}"
-      }
-    }
-  }
+// Has her acknowledge the latest alarm that she has read, ten times a second. With long lines, what
+// would take an hour's storm takes a few seconds.
+fn keep_acking(edit officer: Player, time: Duration) {
+  officer.acks = :latest_alarm
+  officer.ping_every = 100ms
+  officer.ping_size = each(0, 4000)
+  officer.play(time)
+}
 
-  output
+fn expect_no_open_alarms(edit officer: Player, channel: Str) {
+  officer.ping_every = forever
+  officer.say("open {channel}\n")
+  officer.play(100ms)
+  expect officer.lines.last() == "ok open {channel} 0"
 }
 
 test "a fast sender is slowed down, and loses nothing" {
@@ -89,7 +88,7 @@ test "acks keep to the pace if they aren't for alarms, or are from a client who 
       cast.join("s{n}", fast, "post {channel} leak\n".repeat(1000))
     }
 
-    cast.at("ann").acks_each = true
+    cast.at("ann").acks = :each_alarm
     cast.play(200ms)
     if channel == "fire" { cast.at("ann").say("open fire\n".repeat(2)) }
     cast.play(500ms)
@@ -162,7 +161,7 @@ test "an officer who acks each alarm as she reads it outlasts a long storm or ta
     is_takeover = each(true, false)
     var cast = Cast {}
     cast.join("ann", each(slow, fast), each("", "listen {gas}\n"))
-    cast.at("ann").acks_each = true
+    cast.at("ann").acks = :each_alarm
     if not is_takeover { cast.at("ann").say("duty 1 gas\n") }
     cast.play(100ms)
     for n in 0..2 { cast.join("s{n}", fast, "post {gas} leak\n".repeat(2000)) }
@@ -177,26 +176,23 @@ test "an officer who acks each alarm as she reads it outlasts a long storm or ta
 
 test "a storm doesn't leave an officer's acks to pile up" {
   with_alarms(silence: "2s", () => {
-    ann = SlowClient()
-    _ = ann.tick("hello ann\nduty 1 shaft\n")
+    var ann = Player("ann", slow, "duty 1 shaft\n")
+    ann.play(100ms)
     post_burst("sensor", "hoist", 1500)
-
-    // With long lines, what would take an hour's storm takes a few seconds.
-    output = read_and_ack(ann, "hoist", 90, padding: each(0, 4000))
-    expect marked_numbers(output) == List.filled_by(1500, at => at + 1)
-    expect not output.contains("overdue")
-    expect ann.tick("open hoist\n").ends_with("ok open hoist 0\n")
+    keep_acking(edit ann, 9s)
+    expect marked_numbers(ann.output()) == List.filled_by(1500, at => at + 1)
+    expect ann.count("overdue") == 0
+    expect_no_open_alarms(edit ann, "hoist")
   })
 }
 
 test "an officer's acks count while she's still reading what she took over" {
   with_alarms(silence: "2s", () => {
     post_burst("sensor", "hoist", 1000)
-    ann = SlowClient()
-    ann.write("hello ann\nduty 1 shaft\n")
-    output = read_and_ack(ann, "hoist", 60, padding: each(0, 4000))
-    expect output.count("open hoist") == 1000 and not output.contains("overdue")
-    expect output.cut_text("ok duty 1\n").0.count("ok ") == 1
-    expect ann.tick("open hoist\n").ends_with("ok open hoist 0\n")
+    var ann = Player("ann", slow, "duty 1 shaft\n")
+    keep_acking(edit ann, 6s)
+    expect ann.count("open hoist") == 1000 and ann.count("overdue") == 0
+    expect ann.replies()[..2] == ["ok hello", "ok duty 1"]
+    expect_no_open_alarms(edit ann, "hoist")
   })
 }

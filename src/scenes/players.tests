@@ -8,12 +8,18 @@ pub const fast = 3_000_000
 
 const tick_time = 20ms
 
+// A player acknowledges no alarms, or each as it reads it, or just the latest in place of each
+// ping.
+pub type Acks = no_alarms | each_alarm | latest_alarm
+
 // It reads and writes only while it's being played.
 pub data Player {
   link: SlowClient,
   speed: Size,
   ping_every: Duration,
-  acks_each: Bool = false,
+  acks: Acks = :no_alarms,
+  ping: Text = "ping",
+  ping_size: Size = 0,  // Its pings are padded to this many bytes.
   unsent: List<u8>,
   partial: List<u8> = [],
   lines: List<Text> = [],  // All the whole lines that it has read.
@@ -31,6 +37,13 @@ pub fn Player.new(
 
 pub fn Player.say(edit self, text: Str) { @unsent.extend(text) }
 
+pub fn Player.output(self) -> Text { @lines.map(line => "{line}\n").join("") }
+
+pub fn Player.replies(self) -> List<Text> {
+  @lines.filter(line => line.cut(' ').0 is "ok" | "error")
+}
+
+// How many of its lines start with this.
 pub fn Player.count(self, start: Str) -> Int { @lines.count(line => line.starts_with(start)) }
 
 // The numbers in the lines that start with these words, such as "message gas".
@@ -46,19 +59,24 @@ fn Player.tick(edit self) {
   end = (@partial.find_last('\n') else -1) + 1
   for line in @partial[..end].utf8_lossy().lines() {
     @lines.push(line)
-    if @acks_each and ack_for(line) is some(ack) { @say(ack) }
+    ack = ack_for(line) else continue
+    match @acks {
+      :no_alarms => {}
+      :each_alarm => @say("{ack}\n")
+      :latest_alarm => @ping = ack
+    }
   }
 
   @partial.remove_range(0, end)
   @ticks += 1
-  if @ticks * tick_time.ms() % @ping_every.ms() == 0 { @say("ping\n") }
+  if @ticks * tick_time.ms() % @ping_every.ms() == 0 { @say("{@ping.pad_end(@ping_size)}\n") }
   if Net.write_some(@link.socket, @unsent) is :sent(size) { @unsent.remove_range(0, size) }
 }
 
 fn ack_for(line: Str) -> Text? {
   match line.first_bytes(100).words().list() {
-    ["open", channel, number, ..] => "ack {channel} {number}\n"
-    ["message", channel, number, "responsible", ..] => "ack {channel} {number}\n"
+    ["open", channel, number, ..] => "ack {channel} {number}"
+    ["message", channel, number, "responsible", ..] => "ack {channel} {number}"
     else => none
   }
 }

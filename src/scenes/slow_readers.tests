@@ -27,10 +27,6 @@ table Chatter | line: Str         | reply: Str {
 
 type StormLength = Int where 0 <= it <= 4
 
-fn replies_to(player: Player) -> List<Text> {
-  player.lines.filter(line => line.cut(' ').0 is "ok" | "error")
-}
-
 test "however long a storm has lasted, a listener's lines don't wait for his reading" (
   seconds: [(Chatter, Chatter); 4],
   length: StormLength,
@@ -64,7 +60,7 @@ test "however long a storm has lasted, a listener's lines don't wait for his rea
     cast.at("bob").speed = fast
     cast.play(1s)
     due.extend(["ok post belt 1 cal", "ok duty"])
-    replies = replies_to(cast.at("bob"))
+    replies = cast.at("bob").replies()
     expect replies.size == due.size
     for at, reply in replies { expect reply.starts_with(due[at]) }
     expect cast.at("bob").numbers("message north")
