@@ -1,6 +1,6 @@
 // The clients in a scene.
 import net
-import server/scenarios { wait, write_bytes }
+import server/scenarios { write_bytes }
 import ./lines { Lines }
 
 // What a client would read, for tests that have no connections.
@@ -28,33 +28,25 @@ pub fn staff(duties: [(Str, Str)]) {
   for (officer, _) in duties { _ = receive(officer) }
 }
 
-// A client on a link that carries 200 KB a second. The others read all that there is at once.
-pub data SlowClient { socket: net.Conn }
+// A bare connection, for a client that chooses when to read and how to end. The functions above
+// read all that there is at once.
+pub data Link { socket: net.Conn }
 
-pub fn SlowClient.new() -> SlowClient {
+pub fn Link.new() -> Link {
   :ok(socket) = Net.connect("127.0.0.1", scenarios.port) else panic("the broker isn't listening")
-  SlowClient { socket }
+  Link { socket }
 }
 
-pub fn SlowClient.write(self, text: Str) { _ = Net.write(@socket, text) }
+pub fn Link.write(self, text: Str) { _ = Net.write(@socket, text) }
 
 // Waits for output. It's empty if the connection has ended.
-pub fn SlowClient.read(self, most: Size = 20_000) -> Text {
+pub fn Link.read(self, most: Size = 20_000) -> Text {
   var output = List<u8>()
   _ = Net.read(@socket, edit output, most)
   output.utf8_lossy()
 }
 
 // Resets the connection, or else closes just its sending side.
-pub fn SlowClient.end(self, is_reset: Bool) {
+pub fn Link.end(self, is_reset: Bool) {
   if is_reset { net.reset(@socket) } else { Net.shutdown(@socket) }
-}
-
-// Sends text, and returns what the link carries in the next 100 ms.
-pub fn SlowClient.tick(self, text: Str, reads: Size = 20_000) -> Text {
-  @write(text)
-  wait(100ms)
-  var output = List<u8>()
-  _ = Net.read_some(@socket, edit output, reads)
-  output.utf8_lossy()
 }

@@ -1,7 +1,8 @@
 // A line that isn't a command, or is too long, is refused, and holds nothing up.
 import server/scenarios { write_bytes }
-import ../clients { SlowClient, connect, receive, send, staff }
+import ../clients { connect, receive, send, staff }
 import ../main { with_broker }
+import ./players { Player, slow }
 import ./traffic { Length, post_burst, size_of }
 
 with scenarios
@@ -62,12 +63,11 @@ test "wherever an officer's lines break off, alarms reach them and each line get
 
 test "the end of an overlong line isn't taken for a ping in a storm" {
   with_broker(() => {
-    ann = SlowClient()
-    var output = ann.tick("hello ann\nduty 1 fire\n{"x".repeat(5000)}")
+    var ann = Player("ann", slow, "duty 1 fire\n{"x".repeat(5000)}", ping_every: forever)
+    ann.play(100ms)
     post_burst("sensor", "belt", 500)
-    output.add(ann.tick("ping\nstatus\n"))
-    for _ in 0..30 { output.add(ann.tick("")) }
-    expect output.contains("error too-long") and output.contains("ok status")
-    expect not output.contains("ok ping")
+    ann.say("ping\nstatus\n")
+    ann.play(3100ms)
+    expect ann.replies() == ["ok hello", "ok duty 1", "error too-long", "ok status"]
   })
 }

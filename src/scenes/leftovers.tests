@@ -1,7 +1,8 @@
 // The posts that had arrived when a connection ended are still delivered.
 import server/scenarios { close, wait, write_bytes }
-import ../clients { SlowClient, connect, receive, send, staff }
+import ../clients { connect, receive, send, staff }
 import ../main { with_broker }
+import ./players { Player, slow }
 import ./traffic { numbered_posts, post_burst, send_backlog, send_hello, texts_heard_by }
 
 with scenarios
@@ -71,11 +72,11 @@ test "the end of an overlong line isn't taken for a post when its sender has gon
 
 test "the end of an overlong line isn't taken for a post when it arrives during a stuck write" {
   with_broker(silence: "2s", () => {
-    sender = SlowClient()
-    _ = sender.tick("hello sender\nlisten north\n{"x".repeat(5000)}")
+    var sender = Player("sender", slow, "listen north\n{"x".repeat(5000)}")
+    sender.play(100ms)
     post_burst("sensor", "north", 200)
-    _ = sender.tick("post belt tail\npost belt whole\n", reads: 0)
-    wait(4s)
+    sender.link.write("post belt tail\npost belt whole\n")
+    wait(4100ms)
     connect("desk")
     expect send("desk", "recent belt\n") == "past belt 1 - sender whole\nok recent belt\n"
   })

@@ -1,8 +1,9 @@
 // A name belongs to one connection, and hellos wait in line for it.
 import tasks
 import server/scenarios { checkpoint, close, wait, write_bytes }
-import ../clients { SlowClient, connect, receive, send, staff }
+import ../clients { Link, connect, receive, send, staff }
 import ../main { with_broker }
+import ./players { Cast, slow }
 import ./traffic { post_burst, send_hello, texts_heard_by, texts_in }
 
 with scenarios
@@ -14,7 +15,7 @@ const beat = 300ms
 // Asks for a name with a post behind it, and keeps it for a while if it's given. Returns when the
 // hello was answered, and whether with the name.
 fn visit(post: Int, stay: Duration) -> (MonotonicTime, Bool) {
-  client = SlowClient()
+  client = Link()
   client.write("hello sensor\npost belt {post}\n")
   answer = client.read()
   answered_at = Clock.monotonic()
@@ -108,27 +109,28 @@ test "hellos get a name in turn as it's freed, and are refused only after 2 s wi
 test "a sensor that connects for each alarm loses none" {
   with_broker(() => {
     staff([("bob", "1 fire")])
-    for at in 0..300 { SlowClient().write("hello sensor\npost belt {at}\n") }
+    for at in 0..300 { Link().write("hello sensor\npost belt {at}\n") }
     expect texts_heard_by("bob").sorted() == List.filled_by(300, at => "{at}").sorted()
   })
 }
 
 test "behind a stuck officer, a sensor that connects for each alarm loses none" {
   with_broker(silence: "10s", () => {
-    (ann, bob) = (SlowClient(), SlowClient())
-    _ = ann.tick("hello ann\nduty 2 gas\n")
-    _ = bob.tick("hello bob\nduty 2 gas\n")
-    post_burst("burst", "north", 600)
-
-    var output = ""
-    for at in 1..=30 {
-      if at <= 20 { SlowClient().write("hello sensor\npost south {at}\n") }
-      ann.write("ping\n")
-      output.add(bob.tick("ping\n", reads: 100_000))
-      wait(400ms)
+    var cast = Cast {}
+    for officer in ["ann", "bob"] {
+      cast.join(officer, slow, "duty 2 gas\n")
+      cast.play(100ms)
     }
 
-    expect texts_in(output).filter(text => text.size < 1000) == List.filled_by(20, at => "{at + 1}")
+    cast.at("ann").speed = 0
+    post_burst("burst", "north", 600)
+    for at in 1..=30 {
+      if at <= 20 { Link().write("hello sensor\npost south {at}\n") }
+      cast.play(500ms)
+    }
+
+    expect texts_in(cast.at("bob").output()).filter(text => text.size < 1000)
+      == List.filled_by(20, at => "{at + 1}")
   })
 }
 
@@ -137,7 +139,7 @@ test "a hello's 2 s stand still while a post under its name waits, and then go o
     staff([("ann", "1 fire")])
     post_burst("burst", "belt", 600)
     connect("desk")
-    hellos = [SlowClient(), SlowClient()]
+    hellos = [Link(), Link()]
     for one in hellos { one.write("hello desk\n") }
     wait(1200ms)
     _ = write_bytes("desk", "post belt a\n", 0s)

@@ -1,6 +1,6 @@
 // A channel is overdue once its time has run out, and its officer then waits for a break.
 import server/scenarios { checkpoint, close, main_host, wait }
-import ../clients { SlowClient, connect, receive, send, staff }
+import ../clients { Link, connect, receive, send, staff }
 import ../main { with_alarms }
 import ./traffic { expect_after }
 
@@ -138,7 +138,7 @@ test "of two overdue officers, the first whose time ran out gets the one relief"
     staff([("dee", "1 gas"), ("ann", "1 fire"), ("eve", "1 gas")])
     is_relief_there = each(true, false)
     if is_relief_there { staff([("bob", "1 gas fire")]) }
-    sensor = SlowClient()
+    sensor = Link()
     sensor.write("hello sensor\npost fire a\n")
     wait(each(2ms, 5s))
     sensor.write("post gas-north b\n")

@@ -1,6 +1,6 @@
 // Clients that read at a set speed. They never block, so a scene can play several at once.
 import tasks
-import ../clients { SlowClient }
+import ../clients { Link }
 
 // In bytes a second.
 pub const slow = 200_000
@@ -14,7 +14,7 @@ pub type Acks = no_alarms | each_alarm | latest_alarm
 
 // It reads and writes only while it's being played.
 pub data Player {
-  link: SlowClient,
+  link: Link,
   speed: Size,
   ping_every: Duration,
   acks: Acks = :no_alarms,
@@ -32,7 +32,7 @@ pub fn Player.new(
   first_lines: Str = "",
   ping_every: Duration = 1s,
 ) -> Player {
-  Player { link: SlowClient(), speed, ping_every, unsent: concat(["hello {name}\n", first_lines]) }
+  Player { link: Link(), speed, ping_every, unsent: concat(["hello {name}\n", first_lines]) }
 }
 
 pub fn Player.say(edit self, text: Str) { @unsent.extend(text) }

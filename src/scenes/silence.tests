@@ -1,7 +1,8 @@
 // A client is dropped once it hasn't been heard for the time of --silence, and no sooner.
 import server/scenarios { checkpoint, main_host, wait, write_bytes }
-import ../clients { SlowClient, connect, receive, send, staff }
+import ../clients { connect, receive, send, staff }
 import ../main { with_alarms, with_broker }
+import ./players { Player, slow }
 import ./traffic { Length, marked_numbers, numbered_posts, post_burst, send_backlog, size_of }
 
 with scenarios
@@ -18,6 +19,15 @@ table lines_for(traffic: Traffic) -> Text {
 }
 
 type Ticks = Int where 1 <= it <= 25
+
+// Returns ann, who has the belt, reads slowly and from now on pings ten times a second.
+fn pinging_officer() -> Player {
+  var ann = Player("ann", slow, "duty 1 fire\n")
+  ann.play(100ms)
+  expect ann.lines.last() == "ok duty 1"
+  ann.ping_every = 100ms
+  ann
+}
 
 test "pings keep a client connected, and a silent one is told why it's dropped" {
   with_broker(silence: "10s", () => {
@@ -68,10 +78,11 @@ test "a line that's refused still shows that its client is there" {
 
 test "an officer's line counts from its arrival, whatever its length, even amid alarms" {
   with_broker(silence: "2s", () => {
-    (ann, sensor) = (SlowClient(), SlowClient())
-    _ = ann.tick("hello ann\nduty 1 fire\n")
+    var ann = Player("ann", slow, "duty 1 fire\n", ping_every: forever)
+    var sensor = Player("sensor", slow)
+    ann.play(100ms)
     since = checkpoint()
-    _ = sensor.tick("hello sensor\n")
+    sensor.play(100ms)
     wait(1s)
 
     // The pause has the broker find both at once, so that it writes to ann partway through her
@@ -79,15 +90,14 @@ test "an officer's line counts from its arrival, whatever its length, even amid 
     main_host().pause(100ms)
     length = each(Length.short, :longest, :one_over, :several_over)
     is_ann_first = each(true, false)
-    if not is_ann_first { sensor.write(numbered_posts(900)) }
-    ann.write("{"ping".pad_start(size_of(length))}\n")
-    if is_ann_first { sensor.write(numbered_posts(900)) }
+    if not is_ann_first { sensor.link.write(numbered_posts(900)) }
+    ann.link.write("{"ping".pad_start(size_of(length))}\n")
+    if is_ann_first { sensor.link.write(numbered_posts(900)) }
 
-    var output = ""
-    for _ in 0..19 { output.add(ann.tick("")) }
+    ann.play(1900ms)
     expect not since.was_logged("uncovered belt")
-    expect marked_numbers(output) == List.filled_by(900, at => at + 1)
-    expect output.count(if length is :short | :longest { "ok ping" } else { "error too-long" }) == 1
+    expect marked_numbers(ann.output()) == List.filled_by(900, at => at + 1)
+    expect ann.count(if length is :short | :longest { "ok ping" } else { "error too-long" }) == 1
     wait(400ms)
     expect since.was_logged("uncovered belt")
   })
@@ -160,12 +170,11 @@ test "lines that the broker had no room to read don't keep a silent officer resp
 test "old lines with long replies don't keep a silent officer responsible" {
   with_broker(silence: "2s", () => {
     post_burst("sensor", "north", 100)
-    ann = SlowClient()
+    var ann = Player("ann", slow, "duty 1 fire\n{"recent north\n".repeat(30)}", ping_every: forever)
     since = checkpoint()
-    _ = ann.tick("hello ann\nduty 1 fire\n{"recent north\n".repeat(30)}")
-    for _ in 0..18 { _ = ann.tick("") }
+    ann.play(1900ms)
     expect not since.was_logged("uncovered belt")
-    for _ in 0..2 { _ = ann.tick("") }
+    ann.play(200ms)
     expect since.was_logged("uncovered belt")
   })
 }
@@ -194,31 +203,28 @@ test "a sender who isn't on duty gets every reply, however long that takes" {
 
 test "an officer who keeps pinging stays responsible while reading a long burst" {
   with_broker(silence: "2s", () => {
-    ann = SlowClient()
-    expect ann.tick("hello ann\nduty 1 fire\n").ends_with("ok duty 1\n")
+    var ann = pinging_officer()
     since = checkpoint()
     post_burst("sensor", "belt", 900)
-
-    var output = ""
-    for _ in 0..60 { output.add(ann.tick("ping\n")) }
+    ann.play(6s)
     expect not since.was_logged("uncovered belt")
-    expect marked_numbers(output) == List.filled_by(900, at => at + 1)
+    expect marked_numbers(ann.output()) == List.filled_by(900, at => at + 1)
   })
 }
 
 test "a storm doesn't leave an officer's pings to pile up until they can't be heard" {
   with_broker(silence: "2s", () => {
-    ann = SlowClient()
-    _ = ann.tick("hello ann\nduty 1 fire\n")
+    var ann = pinging_officer()
     since = checkpoint()
     post_burst("sensor", "belt", 1500)
 
     // With long pings, what would take an hour's storm takes a few seconds.
-    var output = ""
-    for _ in 0..85 { output.add(ann.tick("{"ping".pad_end(4000)}\n")) }
-    output.add(ann.tick(""))
-    expect not since.was_logged("uncovered belt") and output.count("ok ping") == 85
-    expect marked_numbers(output) == List.filled_by(1500, at => at + 1)
+    ann.ping_size = 4000
+    ann.play(8500ms)
+    ann.ping_every = forever
+    ann.play(100ms)
+    expect not since.was_logged("uncovered belt") and ann.count("ok ping") == 85
+    expect marked_numbers(ann.output()) == List.filled_by(1500, at => at + 1)
   })
 }
 
@@ -236,11 +242,11 @@ test "an officer is replaced in time even while a write to them is stuck" {
 
 test "pings don't keep an officer responsible who has stopped reading" {
   with_broker(silence: "2s", () => {
-    ann = SlowClient()
-    expect ann.tick("hello ann\nduty 1 fire\n").ends_with("ok duty 1\n")
+    var ann = pinging_officer()
     since = checkpoint()
     post_burst("sensor", "belt", 900)
-    for _ in 0..20 { _ = ann.tick("ping\n", reads: 0) }
+    ann.speed = 0
+    ann.play(2s)
     expect since.was_logged("uncovered belt")
   })
 }
@@ -248,10 +254,11 @@ test "pings don't keep an officer responsible who has stopped reading" {
 test "an officer who stops reading during a takeover is replaced" {
   with_alarms(silence: "2s", () => {
     post_burst("sensor", "fire", 1000)
-    ann = SlowClient()
-    _ = ann.tick("hello ann\nduty 1 fire\n")
+    var ann = Player("ann", slow, "duty 1 fire\n", ping_every: 100ms)
+    ann.play(100ms)
     since = checkpoint()
-    for _ in 0..21 { _ = ann.tick("ping\n", reads: 0) }
+    ann.speed = 0
+    ann.play(2100ms)
     expect since.was_logged("uncovered fire")
   })
 }
@@ -261,10 +268,10 @@ test "whatever the traffic, an officer who reads is replaced just when their lin
 ) {
   with_broker(silence: "2s", () => {
     post_burst("sensor", "north", 20)
-    ann = SlowClient()
+    var ann = Player("ann", slow, "duty 1 fire\n", ping_every: forever)
     since = checkpoint()
     var last_sent = since.at, longest_quiet = 0
-    _ = ann.tick("hello ann\nduty 1 fire\n")
+    ann.play(100ms)
     for at, (traffic, ticks) in steps[..] + [(:quiet, 25)] {
       if traffic is :alarms { post_burst("sensor-{at}", "belt", 600) }
       for tick in 0..ticks {
@@ -279,7 +286,8 @@ test "whatever the traffic, an officer who reads is replaced just when their lin
         expect quiet_for < 2300
         text = lines_for(if tick == 0 { traffic } else { :quiet })
         if not text.is_empty() { last_sent = checkpoint().at }
-        _ = ann.tick(text)
+        ann.say(text)
+        ann.play(100ms)
       }
     }
   })

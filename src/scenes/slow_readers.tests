@@ -1,6 +1,6 @@
 // A client that's behind in its reading can still act, until it's dropped as too slow.
 import server/scenarios { send_sigterm, wait, write_bytes_until }
-import ../clients { SlowClient, connect, receive, send }
+import ../clients { connect, receive, send }
 import ../main { with_broker }
 import ./players { Cast, Player, fast, slow }
 import ./traffic { flood, post_burst }
@@ -135,16 +135,16 @@ test "a listener who falls too far behind slows nobody, is dropped, and sees no 
 test "a line that was cut off isn't ended by a goodbye" {
   with_broker("2s", storm_channels, () => {
     connect("desk")
-    bob = SlowClient()
-    _ = bob.tick("hello bob\nlisten north\n")
+    var bob = Player("bob", slow, "listen north\n")
+    bob.play(100ms)
     post_burst("burst", "north", 200)
-    bob.write("post belt left over\n".repeat(each(0, 1600)))
+    bob.link.write("post belt left over\n".repeat(each(0, 1600)))
     if each(true, false) { wait(2100ms) } else { send_sigterm() }
 
-    var output = "", more = bob.read()
+    var output = "", more = bob.link.read()
     while not more.is_empty() {
       output.add(more)
-      more = bob.read()
+      more = bob.link.read()
     }
 
     expect output.count("bye") == output.count("\nbye")

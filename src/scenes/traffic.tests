@@ -1,6 +1,6 @@
 // What the scenes of several rules send, and how they read what comes back.
 import server/scenarios { checkpoint, wait, write_bytes, write_bytes_until }
-import ../clients { SlowClient, receive }
+import ../clients { Link, receive }
 
 pub type Length = short | longest | one_over | several_over | over_the_buffer
 
@@ -31,7 +31,7 @@ pub fn flood(client: Str, count: Size) -> Text {
 pub fn post_burst(sensors: Str, channel: Str, count: Size) {
   for start in 0..count by 50 {
     posts = "post {channel} {"x".repeat(1000)}\n".repeat(min(50, count - start))
-    SlowClient().write("hello {sensors}-{start}\n{posts}")
+    Link().write("hello {sensors}-{start}\n{posts}")
   }
 
   wait(100ms)

@@ -1,8 +1,9 @@
 // A post waits while an officer who would be sent it is far behind, and isn't lost.
 import tasks
 import server/scenarios { checkpoint, close, wait, write_bytes_until }
-import ../clients { SlowClient, connect, receive, send, staff }
+import ../clients { connect, receive, send, staff }
 import ../main { with_alarms, with_broker }
+import ./players { Player, slow }
 import ./traffic { flood, post_burst, send_hello, texts_in }
 
 with scenarios
@@ -10,22 +11,20 @@ with scenarios
 // Runs a scene while ann, who pings, reads a burst on the belt so slowly that she stays far behind
 // for over 5 s. She then catches up. Returns the texts that she got, besides the burst's.
 fn while_ann_is_far_behind(scene: fn()) -> List<Text> {
-  ann = SlowClient()
-  _ = ann.tick("hello ann\nduty 1 fire\n")
+  var ann = Player("ann", slow, "duty 1 fire\n", ping_every: 100ms)
+  ann.play(100ms)
   post_burst("burst", "belt", 600)
 
   // Once she has read a little, the broker is sure to be writing a full batch of 200 lines.
-  var output = ann.tick("ping\n", reads: 30_000)
-  wait(100ms)
-  tasks.cancel_when_with(edit output, scene, so_far => {
-    while tasks.sleep(500ms) is :woke {
-      ann.write("ping\n")
-      so_far.add(ann.read(10_000))
-    }
-  })
+  ann.speed = 300_000
+  ann.play(100ms)
+  ann.speed = 20_000
+  ann.ping_every = 500ms
+  tasks.cancel_when_with(edit ann, scene, player => player.play(forever))
 
-  for _ in 0..15 { output.add(ann.tick("ping\n", reads: 100_000)) }
-  texts_in(output).filter(text => text.size < 1000)
+  ann.speed = 1_000_000
+  ann.play(1500ms)
+  texts_in(ann.output()).filter(text => text.size < 1000)
 }
 
 test "a sender whose post waits is sent its messages, isn't silent, and keeps its order" {
@@ -48,13 +47,12 @@ test "a sender whose post waits is sent its messages, isn't silent, and keeps it
 
 test "an ack waits behind its officer's own waiting post" {
   with_alarms(() => {
-    ann = SlowClient()
-    _ = ann.tick("hello ann\nduty 1 fire\n")
+    var ann = Player("ann", slow, "duty 1 fire\n", ping_every: forever)
+    ann.play(100ms)
     post_burst("sensor", "fire", 1500)
-    var output = ann.tick("post fire mine\nack fire 1\n")
-    for _ in 0..85 { output.add(ann.tick("")) }
-    replies = output.lines().filter(line => line.starts_with("ok "))
-    expect replies.map(line => line.words().get(1)) == ["post", "ack"]
+    ann.say("post fire mine\nack fire 1\n")
+    ann.play(8600ms)
+    expect ann.replies().map(line => line.words().get(1)) == ["hello", "duty", "post", "ack"]
   })
 }
 
@@ -62,9 +60,9 @@ test "a waiting post outlasts its connection, and keeps its sender's name" {
   with_broker(() => {
     texts: List<Text> = each(["a"], ["a", "b", "c"])
     heard = while_ann_is_far_behind(() => {
-      sensor = SlowClient()
-      _ = sensor.tick("hello sensor\n{texts.map(text => "post belt {text}\n").join("")}")
-      sensor.end(is_reset: each(true, false))
+      var sensor = Player("sensor", slow, texts.map(text => "post belt {text}\n").join(""))
+      sensor.play(100ms)
+      sensor.link.end(is_reset: each(true, false))
       expect send_hello("again", "hello sensor\npost belt late\n") == ""
     })
 
@@ -77,9 +75,14 @@ test "an officer whose own post waits is replaced just when their pings stop" {
   with_broker(silence: "2s", () => {
     heard = while_ann_is_far_behind(() => {
       since = checkpoint()
-      bob = SlowClient()
-      _ = bob.tick("hello bob\nduty 1 gas\npost belt a\npost belt b\n")
-      for _ in 0..each(0, 25) { expect not bob.tick("ping\n").contains("ok p") }
+      var bob = Player("bob", slow, "duty 1 gas\npost belt a\npost belt b\n", ping_every: forever)
+      bob.play(100ms)
+      for _ in 0..each(0, 25) {
+        bob.say("ping\n")
+        bob.play(100ms)
+      }
+
+      expect bob.count("ok p") == 0
       wait(1700ms)
       expect not since.was_logged("uncovered north")
       wait(400ms)
@@ -92,18 +95,19 @@ test "an officer whose own post waits is replaced just when their pings stop" {
 
 test "an officer who closes while their own post waits is replaced at once" {
   with_broker(() => {
-    bob = SlowClient()
+    var bob = Player("bob", slow, "duty 1 gas\npost belt a\n{"ping\n".repeat(each(0, 15_000))}")
     is_reset = each(true, false)
     heard = while_ann_is_far_behind(() => {
       since = checkpoint()
-      _ = bob.tick("hello bob\nduty 1 gas\npost belt a\n{"ping\n".repeat(each(0, 15_000))}")
-      bob.end(is_reset)
+      bob.play(100ms)
+      expect bob.unsent.is_empty()
+      bob.link.end(is_reset)
       wait(200ms)
       expect since.was_logged("uncovered north")
     })
 
     expect heard == ["a"]
-    if not is_reset { expect bob.read().contains("ok post belt") }
+    if not is_reset { expect bob.link.read().contains("ok post belt") }
   })
 }
 
@@ -112,17 +116,17 @@ test "a waiting post is delivered after `bye too-slow`, but nothing behind it is
   with_broker(() => {
     staff([("ann", "1 gas")])
     post_burst("burst", "north", 600)
-    desk = SlowClient()
-    _ = desk.tick("hello desk\nlisten belt\npost north a\npost south b\nduty 1 fire\n")
+    var desk = Player("desk", slow, "listen belt\npost north a\npost south b\nduty 1 fire\n")
+    desk.play(100ms)
     connect("sensor")
     for _ in 0..14 { _ = flood("sensor", 500) }
 
     // It may read its goodbye, or have its connection break first.
     if each(true, false) {
-      var output = desk.read()
-      while not output.ends_with("bye too-slow\n") { output.add(desk.read(1 << 20)) }
+      var output = desk.link.read()
+      while not output.ends_with("bye too-slow\n") { output.add(desk.link.read(1 << 20)) }
     } else {
-      desk.end(is_reset: true)
+      desk.link.end(is_reset: true)
     }
 
     close("ann")
@@ -134,8 +138,8 @@ test "a waiting post is delivered after `bye too-slow`, but nothing behind it is
 
 test "posts that wait for a stuck officer go on when their channel is taken" {
   with_broker(channels: "north gas 2s\nhoist shaft\n", () => {
-    ann = SlowClient()
-    _ = ann.tick("hello ann\nduty 2 gas shaft\n")
+    var ann = Player("ann", slow, "duty 2 gas shaft\n")
+    ann.play(100ms)
     post_burst("burst", "north", 600)
     connect("s")
     expect send("s", "post north mine\n") == ""
