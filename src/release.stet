@@ -2,8 +2,8 @@
 import shared_state
 import tasks
 import ./broker { Shared }
+import ./disconnect
 import ./name { Name }
-import ./session
 import ./waitlist { round_due }
 
 pub fn run() {
@@ -35,7 +35,7 @@ fn release(sender: Name) -> Bool {
 }
 
 fn abandon(sender: Name) {
-  session.disconnect_by(
+  disconnect.or_stop(
     sender,
     () => shared_state.change(Shared, (state, tx) => state.abandon(edit tx, sender)),
   )

@@ -6,6 +6,7 @@ import tasks
 import server/listener { Connection, EndReason }
 import ./broker { Shared, name_changed_for }
 import ./command { Refusal, max_line_size }
+import ./disconnect
 import ./hello
 import ./inbox { Inbox }
 import ./lines { Lines }
@@ -14,7 +15,6 @@ import ./outbox
 import ./silence { Pulse, Signs }
 
 const max_clients = 2000
-const disconnect_tries = 5
 const listen_every = 100ms   // While a post or a write waits, new lines are read this often.
 const write_size = 16 << 10  // Lines are joined into writes of about this many bytes.
 
@@ -27,34 +27,13 @@ pub const options: listener.Options = listener.Options {
 }
 
 // However a connection ends, even in a panic, its Member is dropped and the broker hears of it.
-unique type Member { client: Name } cleanup disconnect(client)
+unique type Member { client: Name } cleanup leave(client)
 
-fn disconnect(client: Name) {
-  disconnect_by(
+fn leave(client: Name) {
+  disconnect.or_stop(
     client,
     () => shared_state.change(Shared, (state, tx) => state.disconnect(edit tx, client)),
   )
-}
-
-// If this failed for good, an officer who has gone would be shown as responsible forever. Stopping
-// the broker is then the only way left to let everyone know.
-pub fn disconnect_by(client: Name, change: concurrent fn()) {
-  for _ in 0..disconnect_tries {
-    if try_to_disconnect(client, change) { return }
-    _ = tasks.sleep(500ms)
-  }
-
-  Log.line("stopping, since {client} can't be disconnected")
-  tasks.quit(1)
-}
-
-fn try_to_disconnect(client: Name, change: concurrent fn()) -> Bool {
-  tasks.isolated(change) catch why {
-    Log.line("couldn't disconnect {client}: {why}")
-    return false
-  }
-
-  true
 }
 
 pub fn serve(edit connection: Connection, max_silence: Duration) {
