@@ -12,10 +12,13 @@ import ./inbox { Inbox }
 import ./lines { Lines }
 import ./name { Name }
 import ./outbox
+import ./owed_acks { OwedAcks }
+import ./pace { Pace }
 import ./silence { Pulse, Signs }
 
 const max_clients = 2000
-const listen_every = 100ms   // While a post or a write waits, new lines are read this often.
+const listen_every = 100ms  // While a post or a write waits, new lines are read this often.
+const never_woken = tasks.Notify.new()
 const write_size = 16 << 10  // Lines are joined into writes of about this many bytes.
 
 pub const options: listener.Options = listener.Options {
@@ -25,6 +28,8 @@ pub const options: listener.Options = listener.Options {
   shutdown_timeout: 4s,
   limits: tasks.Limits { cpu: :per_slice(10s), memory: 256 << 20 },
 }
+
+type Conversation { client: Name, inbox: Inbox = Inbox(), pace: Pace, owed: OwedAcks = OwedAcks() }
 
 // However a connection ends, even in a panic, its Member is dropped and the broker hears of it.
 unique type Member { client: Name } cleanup leave(client)
@@ -52,52 +57,42 @@ pub fn serve(edit connection: Connection, max_silence: Duration) {
   // The listener's timeouts start again with every byte that moves in either direction. That would
   // keep an officer responsible who hasn't finished a line for hours, so the deadline is our own.
   connection.idle_timeout = forever
-  var inbox = Inbox()
-  converse_until_silent(edit connection, edit inbox, member.client, max_silence) catch reason {
-    if reason is :aborted | :idle {
-      post_leftovers(connection, edit inbox, member.client, reason)
-    }
+  var conversation = Conversation { client: member.client, pace: Pace() }
+  conversation.run_until_silent(edit connection, max_silence) catch reason {
+    if reason is :aborted | :idle { conversation.post_leftovers(connection, reason) }
 
     fail reason
   }
 }
 
-fn converse_until_silent(
-  edit connection: Connection,
-  edit inbox: Inbox,
-  client: Name,
-  max_silence: Duration,
-) {
+fn Conversation.run_until_silent(edit self, edit connection: Connection, max_silence: Duration) {
   with Pulse = Signs() {
-    tasks.cancel_when(
-      () => converse(edit connection, edit inbox, client),
-      () => silence.watch(max_silence),
-    ) catch reason {
+    tasks.cancel_when(() => @run(edit connection), () => silence.watch(max_silence)) catch reason {
       fail if Pulse.has_given_up() and not Pulse.is_mid_write() { EndReason.idle } else { reason }
     }
   }
 }
 
-fn converse(edit connection: Connection, edit inbox: Inbox, client: Name) {
+fn Conversation.run(edit self, edit connection: Connection) {
   // If the client has closed already, the first reply causes a reset, and some systems then drop
   // what hasn't been read.
-  inbox.read_ahead(edit connection, 0s)
-  while take_turn(edit connection, edit inbox, client) {}
+  @read_ahead(edit connection, 0s)
+  while @take_turn(edit connection) {}
 }
 
 // A sensor may write its alarms and close without reading. The client goes off duty at once, but
 // keeps its name until these are posted, so that its next connection's posts can't overtake them.
-fn post_leftovers(connection: Connection, edit inbox: Inbox, client: Name, reason: EndReason) {
-  posts = inbox.leftover_posts(connection)
-  if posts.is_empty() and not is_waiting(client) { return }
-  if not shared_state.change(Shared, (state, tx) => state.hang_up(edit tx, client)) { return }
+fn Conversation.post_leftovers(edit self, connection: Connection, reason: EndReason) {
+  posts = @inbox.leftover_posts(connection)
+  if posts.is_empty() and not is_waiting(@client) { return }
+  if not shared_state.change(Shared, (state, tx) => state.hang_up(edit tx, @client)) { return }
 
   tasks.limit_waits(1s, () => send_goodbye(connection.socket, reason))
   Net.shutdown(connection.socket)
-  if not wait_until_posted(client) { return }
+  if not wait_until_posted(@client) { return }
   for post in posts {
-    shared_state.change(Shared, (state, tx) => state.post_unanswered(edit tx, client, post))
-    if not (wait_until_posted(client) and inbox.wait_for_turn()) { return }
+    shared_state.change(Shared, (state, tx) => state.post_unanswered(edit tx, @client, post))
+    if not (wait_until_posted(@client) and wait_for_turn(edit @pace)) { return }
   }
 }
 
@@ -106,104 +101,117 @@ fn wait_until_posted(client: Name) -> Bool {
   name_changed_for(client).wait_until(forever, () => not is_waiting(client))
 }
 
+// Returns false if the broker is shutting down.
+fn wait_for_turn(edit pace: Pace) -> Bool {
+  while pace.try_to_count() is some(delay) {
+    if tasks.sleep(delay) is not :woke { return false }
+  }
+
+  tasks.yield_now()
+}
+
 // Sends what's in the outbox, and then waits for a line or for more to send. Returns false if
 // that's the end of the connection.
-fn take_turn(edit connection: Connection, edit inbox: Inbox, client: Name) -> Bool {
-  output = shared_state.change(Shared, (state, tx) => state.take_output(edit tx, client))
-  inbox.expect_acks(output.lines.sum(lines => lines.alarm_count))
-  send_all(edit connection, edit inbox, client, output.lines)
+fn Conversation.take_turn(edit self, edit connection: Connection) -> Bool {
+  output = shared_state.change(Shared, (state, tx) => state.take_output(edit tx, @client))
+  @owed.add(output.lines.sum(lines => lines.alarm_count))
+  @send_all(edit connection, output.lines)
   if output.is_last { return false }
 
   // A turn of a storm brings up to this many alarms, and one line a turn wouldn't keep up with
   // their acks. Taking more would hold up the next alarm.
   for _ in 0..outbox.far_behind {
-    if not inbox.is_owed_ack_next(connection) or is_waiting(client) { break }
-    carry_out_next(edit connection, edit inbox, client)
+    if not @is_owed_ack_next(connection) or is_waiting(@client) { break }
+    @carry_out_next(edit connection)
   }
 
   connection.mark_idle()
-  output_added = outbox.output_added_for(client)
-  if is_waiting(client) {
-    inbox.read_ahead_until(edit connection, listen_every, output_added, () => has_output(client))
-    watch_waiting_sender(inbox, client)
+  output_added = outbox.output_added_for(@client)
+  if is_waiting(@client) {
+    client = @client
+    @inbox.read_ahead(
+      edit connection,
+      @owed.room(),
+      listen_every,
+      output_added,
+      () => has_output(client),
+    )
+    @watch_waiting_sender()
     return true
   }
 
   // The read could find the end of the input, and replies to the lines before it would be lost.
-  if has_replies(client) and not inbox.is_behind() { return true }
+  if has_replies(@client) and not @inbox.is_behind() { return true }
 
   line = connection.read_line_or(
     max_line_size,
     output_added,
-    () => has_output(client),
+    () => has_output(@client),
   ) catch :too_long {
-    inbox.skip_start_of_line(edit connection)
+    @inbox.skip_start_of_line(edit connection)
     none
   }
 
-  if line is some(whole) { carry_out(edit connection, edit inbox, client, whole) }
+  if line is some(whole) { @carry_out(edit connection, whole) }
   true
 }
 
-fn watch_waiting_sender(inbox: Inbox, client: Name) {
-  if not is_on_duty(client) {
+fn Conversation.watch_waiting_sender(self) {
+  if not is_on_duty(@client) {
     Pulse.hear(Clock.monotonic())
-  } else if inbox.has_ended {
+  } else if @inbox.has_ended {
     // They may have gone, and with no reply to write, nothing else would show it.
-    shared_state.change(Shared, (state, tx) => state.stand_down(edit tx, client))
+    shared_state.change(Shared, (state, tx) => state.stand_down(edit tx, @client))
   }
 }
 
 // A mistyped command is only refused, since closing the connection would take an officer off duty.
-fn carry_out(edit connection: Connection, edit inbox: Inbox, client: Name, line: [u8]) {
+fn Conversation.carry_out(edit self, edit connection: Connection, line: [u8]) {
   var is_paced = true
   {
-    request = inbox.parse(line)
-    is_paced = not inbox.is_owed(request)
-    inbox.count(request)
-    shared_state.change(Shared, (state, tx) => state.run(edit tx, client, request))
+    request = @inbox.parse(line)
+    is_paced = not @owed.settle(request)
+    shared_state.change(Shared, (state, tx) => state.run(edit tx, @client, request))
   } catch refusal {
-    shared_state.change(Shared, (state, tx) => state.refuse(edit tx, client, refusal))
+    shared_state.change(Shared, (state, tx) => state.refuse(edit tx, @client, refusal))
   }
 
   // An old line doesn't show that an officer is still there. Anyone else may take their time.
-  is_stale = inbox.is_behind() and is_on_duty(client)
+  is_stale = @inbox.is_behind() and is_on_duty(@client)
   if not is_stale { Pulse.hear(Clock.monotonic()) }
-  if is_paced { inbox.keep_pace(edit connection) }
+  if is_paced { @keep_pace(edit connection) }
 }
 
 // Whether the client's next line has arrived, and can be carried out without a wait.
-fn is_next_ready(connection: Connection, inbox: Inbox, client: Name) -> Bool {
-  if not inbox.is_behind() or is_waiting(client) { return false }
-  match inbox.peek(connection) {
-    some(request) if inbox.is_owed(request) => true
-    some(:status | :recent(_) | :open(_)) if has_many_replies(client) => false
-    else => inbox.has_allowance()
+fn Conversation.is_next_ready(self, connection: Connection) -> Bool {
+  if not @inbox.is_behind() or is_waiting(@client) { return false }
+  match @inbox.peek(connection) {
+    some(request) if @owed.includes(request) => true
+    some(:status | :recent(_) | :open(_)) if has_many_replies(@client) => false
+    else => @pace.allows_line()
   }
 }
 
 // Call this only if the next line is ready.
-fn carry_out_next(edit connection: Connection, edit inbox: Inbox, client: Name) {
+fn Conversation.carry_out_next(edit self, edit connection: Connection) {
   {
     line = connection.read_line(max_line_size)
-    carry_out(edit connection, edit inbox, client, line)
+    @carry_out(edit connection, line)
   } catch :too_long {
-    inbox.skip_start_of_line(edit connection)
+    @inbox.skip_start_of_line(edit connection)
   }
 
-  inbox.read_ahead(edit connection, 0s)
+  @read_ahead(edit connection, 0s)
 }
 
 // Sending a storm or a takeover can last for minutes, so the client's lines go on meanwhile.
-fn send_all(edit connection: Connection, edit inbox: Inbox, client: Name, all: [Lines]) {
+fn Conversation.send_all(edit self, edit connection: Connection, all: [Lines]) {
   var joined = "", has_reply = false
   for lines in all {
     for at in 0..lines.part_count() {
       if joined.size >= write_size {
-        send_now(edit connection, edit inbox, client, joined, has_reply)
-        if is_next_ready(connection, inbox, client) {
-          carry_out_next(edit connection, edit inbox, client)
-        }
+        @send_now(edit connection, joined, has_reply)
+        if @is_next_ready(connection) { @carry_out_next(edit connection) }
 
         joined.clear()
         has_reply = false
@@ -214,44 +222,34 @@ fn send_all(edit connection: Connection, edit inbox: Inbox, client: Name, all: [
     }
   }
 
-  if not joined.is_empty() {
-    send_now(edit connection, edit inbox, client, joined, has_reply)
-  }
+  if not joined.is_empty() { @send_now(edit connection, joined, has_reply) }
 }
 
-fn send_now(
-  edit connection: Connection,
-  edit inbox: Inbox,
-  client: Name,
-  text: Str,
-  has_reply: Bool,
-) {
+fn Conversation.send_now(edit self, edit connection: Connection, text: Str, has_reply: Bool) {
   sent = write_some(connection, text)
   if sent < text.size {
     Pulse.start_write()
 
     // A line may have been cut off, so whatever ends the connection now, no goodbye can follow.
-    finish_write(edit connection, edit inbox, client, text.bytes[sent..]) catch _ {
-      fail EndReason.aborted
-    }
+    @finish_write(edit connection, text.bytes[sent..]) catch _ { fail EndReason.aborted }
 
     // Someone off duty may take their time over their replies, too.
-    if has_reply and not is_on_duty(client) { Pulse.hear(Clock.monotonic()) }
+    if has_reply and not is_on_duty(@client) { Pulse.hear(Clock.monotonic()) }
     Pulse.end_write(Clock.monotonic())
   }
 
   if not tasks.yield_now() { fail EndReason.draining }
-  inbox.read_ahead(edit connection, 0s)
+  @read_ahead(edit connection, 0s)
 }
 
 // Carries out the client's lines while it has no room for the rest of a write.
-fn finish_write(edit connection: Connection, edit inbox: Inbox, client: Name, bytes: [u8]) {
+fn Conversation.finish_write(edit self, edit connection: Connection, bytes: [u8]) {
   var sent = 0
   while sent < bytes.size {
-    inbox.read_ahead(edit connection, 0s)
-    if is_waiting(client) { watch_waiting_sender(inbox, client) }
-    if is_next_ready(connection, inbox, client) {
-      carry_out_next(edit connection, edit inbox, client)
+    @read_ahead(edit connection, 0s)
+    if is_waiting(@client) { @watch_waiting_sender() }
+    if @is_next_ready(connection) {
+      @carry_out_next(edit connection)
       _ = tasks.sleep(0s)
     } else {
       _ = tasks.limit_waits(listen_every, () => Net.wait_for_any([], [connection.socket]))
@@ -260,6 +258,21 @@ fn finish_write(edit connection: Connection, edit inbox: Inbox, client: Name, by
     if tasks.is_canceled() { fail EndReason.aborted }
     sent += write_some(connection, bytes[sent..])
   }
+}
+
+fn Conversation.is_owed_ack_next(self, connection: Connection) -> Bool {
+  @owed.count > 0 and @inbox.peek(connection) is some(request) and @owed.includes(request)
+}
+
+// Waits until the client may send another line.
+fn Conversation.keep_pace(edit self, edit connection: Connection) {
+  while @pace.try_to_count() is some(delay) { @read_ahead(edit connection, delay) }
+}
+
+// Waits, and meanwhile lets the connection's buffer fill. A line is heard when it arrives there, so
+// call this after anything that may have taken a while.
+fn Conversation.read_ahead(edit self, edit connection: Connection, time: Duration) {
+  @inbox.read_ahead(edit connection, @owed.room(), time, never_woken, () => false)
 }
 
 fn write_some(connection: Connection, bytes: [u8]) -> Size {
