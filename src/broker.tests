@@ -6,6 +6,7 @@ import server/listener
 import server/scenarios { checkpoint, close, wait, write_bytes, write_bytes_until }
 import ./channels { AckTime }
 import ./clients { as_read, connect, receive, send, staff }
+import ./goodbye
 import ./release
 import ./session
 
@@ -679,7 +680,7 @@ fn serve_with_damage(lasting: Duration) -> u8 {
       session.options,
       _ => {},
       connection => session.serve(edit connection, 1h),
-      session.send_goodbye,
+      goodbye.send,
       background: () => { _ = tasks.all(() => damage(lasting), release.run) },
     )
   }

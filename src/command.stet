@@ -50,6 +50,13 @@ pub fn parse(line: [u8]) -> Command fails Refusal {
   command
 }
 
+// For a line that's taken straight from the input, and so may be too long or end in CR. Returns
+// none if it would be refused.
+pub fn in_raw_line(line: [u8]) -> Command? {
+  if (line.strip_suffix("\r") else line).size > max_line_size { return none }
+  parse(line) catch _ { none }
+}
+
 // With a control character, such as CR, a message could pass for a line of the broker's own.
 fn is_message(text: Str) -> Bool {
   1 <= text.size <= max_message_size and not text.char_list().any(char => char.is_unsafe_to_print())

@@ -1,11 +1,9 @@
 // The lines that one client has sent, which the broker reads ahead of carrying them out.
 import tasks
 import server/listener { Connection }
-import ./command { Command, Refusal, max_line_size }
+import ./command { Command, Refusal }
 import ./silence { Pulse }
-import ./waitlist { Post }
 
-const max_leftover_size = 1 << 20
 const read_ahead_size = 64 << 10  // The most that a connection buffers during a wait.
 
 // How far the broker is behind what the client has sent.
@@ -16,8 +14,8 @@ type Backlog =
 
 pub type Inbox {
   backlog: Backlog = :empty,
-  is_mid_line: Bool = false,
-  pub readonly has_ended: Bool = false,  // No more lines can arrive, though some may be waiting.
+  pub readonly is_mid_line: Bool = false,  // What comes next is the rest of an overlong line.
+  pub readonly has_ended: Bool = false,    // No more lines can arrive, though some may be waiting.
 }
 
 pub fn Inbox.new() -> Inbox { Inbox {} }
@@ -79,47 +77,9 @@ pub fn Inbox.peek(self, connection: Connection) -> Command? {
   if @is_mid_line { none } else { first_command(connection.buffered()) }
 }
 
-fn first_command(input: [u8]) -> Command? { command_in(input[..try input.find('\n')]) }
-
-fn command_in(line: [u8]) -> Command? {
-  if (line.strip_suffix("\r") else line).size > max_line_size { return none }
-  command.parse(line) catch _ { none }
-}
+fn first_command(input: [u8]) -> Command? { command.in_raw_line(input[..try input.find('\n')]) }
 
 expect first_command("ping\r\nquit\n") == :ping
 expect first_command("ack gas 12\nping\n") == :ack("gas", 12)
 expect first_command(each("", "ping", "ack gas 1", "pong\nping\n")) is none
 expect first_command("{"ping".pad_end(4097)}\n") is none
-
-// Returns the posts that had arrived but not been read when the connection ended.
-pub fn Inbox.leftover_posts(self, connection: Connection) -> List<Post> {
-  // The connection's own reads fail after a reset, but Linux still has what came before it.
-  var unread = copy connection.buffered()
-  while unread.size < max_leftover_size {
-    room = max_leftover_size - unread.size
-    if Net.read_some(connection.socket, edit unread, room) is not :ok(1..) { break }
-  }
-
-  posts_in(if @is_mid_line { unread.cut('\n').1 else return [] } else { unread })
-}
-
-// Leaves out what would have been refused, an unfinished line, and whatever follows a quit.
-fn posts_in(input: [u8]) -> List<Post> {
-  var posts = List<Post>()
-  for line in input[..input.find_last('\n') else 0].split('\n') {
-    request = command_in(line) else continue
-    if request is :quit { break }
-    if request is :post(channel, text) { posts.push(Post { channel, text }) }
-  }
-
-  posts
-}
-
-const leak = Post { channel: "gas", text: "leak" }
-
-expect posts_in("ping\npost gas leak\r\npost gas\n\npost gas leak\npost gas le") == [leak, leak]
-expect posts_in("post gas leak\nquit\npost gas late\n") == [leak]
-expect posts_in(each("", "post gas leak")).is_empty()
-
-expect posts_in("{"post gas leak".pad_end(4096)}{each("\n", "\r\n")}") == [leak]
-expect posts_in("{"post gas leak".pad_end(4097)}\n").is_empty()

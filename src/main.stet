@@ -9,6 +9,7 @@ import server/config
 import server/listener
 import ./broker { Shared }
 import ./channels { Channel }
+import ./goodbye
 import ./overdue
 import ./release
 import ./session
@@ -37,7 +38,7 @@ fn main() {
       session.options,
       port => Console.line("listening on {address.line_with_port(port)}"),
       connection => session.serve(edit connection, silence),
-      session.send_goodbye,
+      goodbye.send,
       background: () => { _ = tasks.all(release.run, overdue.run) },
     )
     if not has_listened { tasks.quit(1) }

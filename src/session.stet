@@ -1,14 +1,14 @@
 // One client's connection: it passes the client's lines to the broker, and sends what's in the
 // client's outbox.
-import net
 import shared_state
 import tasks
 import server/listener { Connection, EndReason }
-import ./broker { Shared, name_changed_for }
+import ./broker { Shared }
 import ./command { Refusal, max_line_size }
 import ./disconnect
 import ./hello
 import ./inbox { Inbox }
+import ./leftovers
 import ./lines { Lines }
 import ./name { Name }
 import ./outbox
@@ -59,7 +59,9 @@ pub fn serve(edit connection: Connection, max_silence: Duration) {
   connection.idle_timeout = forever
   var conversation = Conversation { client: member.client, pace: Pace() }
   conversation.run_until_silent(edit connection, max_silence) catch reason {
-    if reason is :aborted | :idle { conversation.post_leftovers(connection, reason) }
+    if reason is :aborted | :idle {
+      leftovers.deliver(connection, member.client, conversation.inbox, conversation.pace, reason)
+    }
 
     fail reason
   }
@@ -78,36 +80,6 @@ fn Conversation.run(edit self, edit connection: Connection) {
   // what hasn't been read.
   @read_ahead(edit connection, 0s)
   while @take_turn(edit connection) {}
-}
-
-// A sensor may write its alarms and close without reading. The client goes off duty at once, but
-// keeps its name until these are posted, so that its next connection's posts can't overtake them.
-fn Conversation.post_leftovers(edit self, connection: Connection, reason: EndReason) {
-  posts = @inbox.leftover_posts(connection)
-  if posts.is_empty() and not is_waiting(@client) { return }
-  if not shared_state.change(Shared, (state, tx) => state.hang_up(edit tx, @client)) { return }
-
-  tasks.limit_waits(1s, () => send_goodbye(connection.socket, reason))
-  Net.shutdown(connection.socket)
-  if not wait_until_posted(@client) { return }
-  for post in posts {
-    shared_state.change(Shared, (state, tx) => state.post_unanswered(edit tx, @client, post))
-    if not (wait_until_posted(@client) and wait_for_turn(edit @pace)) { return }
-  }
-}
-
-// Returns false if the broker is shutting down.
-fn wait_until_posted(client: Name) -> Bool {
-  name_changed_for(client).wait_until(forever, () => not is_waiting(client))
-}
-
-// Returns false if the broker is shutting down.
-fn wait_for_turn(edit pace: Pace) -> Bool {
-  while pace.try_to_count() is some(delay) {
-    if tasks.sleep(delay) is not :woke { return false }
-  }
-
-  tasks.yield_now()
 }
 
 // Sends what's in the outbox, and then waits for a line or for more to send. Returns false if
@@ -293,16 +265,3 @@ fn is_on_duty(client: Name) -> Bool { shared_state.read(Shared, state => state.i
 fn is_waiting(client: Name) -> Bool { shared_state.read(Shared, state => state.is_waiting(client)) }
 
 fn has_output(client: Name) -> Bool { shared_state.read(Shared, state => state.has_output(client)) }
-
-// The listener calls this whenever a connection ends, unless `serve` returned normally.
-pub fn send_goodbye(socket: net.Conn, reason: EndReason) {
-  why = match reason {
-    :full => "full"
-    :draining => "shutdown"
-    :idle => "silent"
-    :too_long => "too-long"
-    :stopped(_) | :closed | :aborted => return
-  }
-
-  _ = Net.write(socket, "bye {why}\n")
-}
