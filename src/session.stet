@@ -9,17 +9,16 @@ import ./disconnect
 import ./hello
 import ./inbox { Inbox }
 import ./leftovers
-import ./lines { Lines }
 import ./name { Name }
-import ./outbox
+import ./outbox { Output }
 import ./owed_acks { OwedAcks }
 import ./pace { Pace }
 import ./silence { Pulse, Signs }
+import ./writer { Writer }
 
 const max_clients = 2000
 const listen_every = 100ms  // While a post or a write waits, new lines are read this often.
 const never_woken = tasks.Notify.new()
-const write_size = 16 << 10  // Lines are joined into writes of about this many bytes.
 
 pub const options: listener.Options = listener.Options {
   max_connections: max_clients,
@@ -70,7 +69,9 @@ pub fn serve(edit connection: Connection, max_silence: Duration) {
 fn Conversation.run_until_silent(edit self, edit connection: Connection, max_silence: Duration) {
   with Pulse = Signs() {
     tasks.cancel_when(() => @run(edit connection), () => silence.watch(max_silence)) catch reason {
-      fail if Pulse.has_given_up() and not Pulse.is_mid_write() { EndReason.idle } else { reason }
+      // A line may have been cut off, so whatever ended the connection, no goodbye can follow.
+      if Pulse.is_mid_write() { fail EndReason.aborted }
+      fail if Pulse.has_given_up() { EndReason.idle } else { reason }
     }
   }
 }
@@ -85,10 +86,19 @@ fn Conversation.run(edit self, edit connection: Connection) {
 // Sends what's in the outbox, and then waits for a line or for more to send. Returns false if
 // that's the end of the connection.
 fn Conversation.take_turn(edit self, edit connection: Connection) -> Bool {
-  output = shared_state.change(Shared, (state, tx) => state.take_output(edit tx, @client))
-  @owed.add(output.lines.sum(lines => lines.alarm_count))
-  @send_all(edit connection, output.lines)
-  if output.is_last { return false }
+  Output { lines, is_last } =
+    shared_state.change(Shared, (state, tx) => state.take_output(edit tx, @client))
+  @owed.add(lines.sum(item => item.alarm_count))
+
+  // Writing a storm or a takeover can last for minutes, so the client's lines go on meanwhile.
+  var writer = Writer(lines)
+  while @write_some(edit connection, edit writer) {
+    is_ready = @is_next_ready(connection)
+    if is_ready { @carry_out_next(edit connection) }
+    if writer.is_stuck() { pause_write(connection, is_ready) }
+  }
+
+  if is_last { return false }
 
   // A turn of a storm brings up to this many alarms, and one line a turn wouldn't keep up with
   // their acks. Taking more would hold up the next alarm.
@@ -126,6 +136,41 @@ fn Conversation.take_turn(edit self, edit connection: Connection) -> Bool {
 
   if line is some(whole) { @carry_out(edit connection, whole) }
   true
+}
+
+// Writes what there's room for, and reads ahead. Returns whether there's more to write.
+fn Conversation.write_some(edit self, edit connection: Connection, edit writer: Writer) -> Bool {
+  if writer.is_done() { return false }
+  was_stuck = writer.is_stuck()
+  writer.write_some(connection)
+  if writer.is_stuck() {
+    if not was_stuck { Pulse.start_write() }
+  } else {
+    if was_stuck {
+      // Someone off duty may take their time over their replies, too.
+      if writer.has_reply and not is_on_duty(@client) { Pulse.hear(Clock.monotonic()) }
+      Pulse.end_write(Clock.monotonic())
+    }
+
+    if not tasks.yield_now() { fail EndReason.draining }
+  }
+
+  @read_ahead(edit connection, 0s)
+  if writer.is_stuck() and is_waiting(@client) { @watch_waiting_sender() }
+  not writer.is_done()
+}
+
+// Call this before each new try at a write that's stuck.
+fn pause_write(connection: Connection, has_carried_out_line: Bool) {
+  if has_carried_out_line {
+    // Another line may be ready, so don't wait for room. A sleep of no time still gives the other
+    // clients their turn between two of this one's lines.
+    _ = tasks.sleep(0s)
+  } else {
+    _ = tasks.limit_waits(listen_every, () => Net.wait_for_any([], [connection.socket]))
+  }
+
+  if tasks.is_canceled() { fail EndReason.aborted }
 }
 
 fn Conversation.watch_waiting_sender(self) {
@@ -176,62 +221,6 @@ fn Conversation.carry_out_next(edit self, edit connection: Connection) {
   @read_ahead(edit connection, 0s)
 }
 
-// Sending a storm or a takeover can last for minutes, so the client's lines go on meanwhile.
-fn Conversation.send_all(edit self, edit connection: Connection, all: [Lines]) {
-  var joined = "", has_reply = false
-  for lines in all {
-    for at in 0..lines.part_count() {
-      if joined.size >= write_size {
-        @send_now(edit connection, joined, has_reply)
-        if @is_next_ready(connection) { @carry_out_next(edit connection) }
-
-        joined.clear()
-        has_reply = false
-      }
-
-      joined.add(lines.part(at))
-      if lines.kind is :reply { has_reply = true }
-    }
-  }
-
-  if not joined.is_empty() { @send_now(edit connection, joined, has_reply) }
-}
-
-fn Conversation.send_now(edit self, edit connection: Connection, text: Str, has_reply: Bool) {
-  sent = write_some(connection, text)
-  if sent < text.size {
-    Pulse.start_write()
-
-    // A line may have been cut off, so whatever ends the connection now, no goodbye can follow.
-    @finish_write(edit connection, text.bytes[sent..]) catch _ { fail EndReason.aborted }
-
-    // Someone off duty may take their time over their replies, too.
-    if has_reply and not is_on_duty(@client) { Pulse.hear(Clock.monotonic()) }
-    Pulse.end_write(Clock.monotonic())
-  }
-
-  if not tasks.yield_now() { fail EndReason.draining }
-  @read_ahead(edit connection, 0s)
-}
-
-// Carries out the client's lines while it has no room for the rest of a write.
-fn Conversation.finish_write(edit self, edit connection: Connection, bytes: [u8]) {
-  var sent = 0
-  while sent < bytes.size {
-    @read_ahead(edit connection, 0s)
-    if is_waiting(@client) { @watch_waiting_sender() }
-    if @is_next_ready(connection) {
-      @carry_out_next(edit connection)
-      _ = tasks.sleep(0s)
-    } else {
-      _ = tasks.limit_waits(listen_every, () => Net.wait_for_any([], [connection.socket]))
-    }
-
-    if tasks.is_canceled() { fail EndReason.aborted }
-    sent += write_some(connection, bytes[sent..])
-  }
-}
-
 fn Conversation.is_owed_ack_next(self, connection: Connection) -> Bool {
   @owed.count > 0 and @inbox.peek(connection) is some(request) and @owed.includes(request)
 }
@@ -245,11 +234,6 @@ fn Conversation.keep_pace(edit self, edit connection: Connection) {
 // call this after anything that may have taken a while.
 fn Conversation.read_ahead(edit self, edit connection: Connection, time: Duration) {
   @inbox.read_ahead(edit connection, @owed.room(), time, never_woken, () => false)
-}
-
-fn write_some(connection: Connection, bytes: [u8]) -> Size {
-  :sent(size) = Net.write_some(connection.socket, bytes) else fail EndReason.aborted
-  size
 }
 
 fn has_replies(client: Name) -> Bool {
