@@ -15,13 +15,7 @@ const max_size = 1 << 20
 
 // The client goes off duty at once, but keeps its name until these are posted, so that its next
 // connection's posts can't overtake them.
-pub fn deliver(
-  connection: Connection,
-  client: Name,
-  inbox: Inbox,
-  take pace: Pace,
-  reason: EndReason,
-) {
+pub fn deliver(connection: Connection, client: Name, inbox: Inbox, pace: Pace, reason: EndReason) {
   posts = unread_posts(connection, inbox)
   if posts.is_empty() and not is_waiting(client) { return }
   if not shared_state.change(Shared, (state, tx) => state.hang_up(edit tx, client)) { return }
@@ -29,9 +23,10 @@ pub fn deliver(
   tasks.limit_waits(1s, () => goodbye.send(connection.socket, reason))
   Net.shutdown(connection.socket)
   if not wait_until_posted(client) { return }
+  var pace_left = pace
   for post in posts {
     shared_state.change(Shared, (state, tx) => state.post_unanswered(edit tx, client, post))
-    if not (wait_until_posted(client) and keep_pace(edit pace)) { return }
+    if not (wait_until_posted(client) and keep_pace(edit pace_left)) { return }
   }
 }
 

@@ -1,0 +1,214 @@
+// What a connection does after its hello. It takes turns at writing the client's outbox and
+// carrying out the client's lines.
+import shared_state
+import tasks
+import server/listener { Connection, EndReason }
+import ./broker { Shared }
+import ./command { max_line_size }
+import ./inbox { Inbox }
+import ./name { Name }
+import ./outbox { Output }
+import ./owed_acks { OwedAcks }
+import ./pace { Pace }
+import ./silence { Pulse, Signs }
+import ./writer { Writer }
+
+const listen_every = 100ms  // While a post or a write waits, new lines are read this often.
+const never_woken = tasks.Notify.new()
+
+pub type Conversation {
+  client: Name,
+  pub readonly inbox: Inbox = Inbox(),
+  pub readonly pace: Pace,
+  owed: OwedAcks = OwedAcks(),
+}
+
+pub fn Conversation.new(client: Name) -> Conversation { Conversation { client, pace: Pace() } }
+
+pub fn Conversation.run_until_silent(
+  edit self,
+  edit connection: Connection,
+  max_silence: Duration,
+) {
+  with Pulse = Signs() {
+    tasks.cancel_when(() => @run(edit connection), () => silence.watch(max_silence)) catch reason {
+      // A line may have been cut off, so whatever ended the connection, no goodbye can follow.
+      if Pulse.is_mid_write() { fail EndReason.aborted }
+      fail if Pulse.has_given_up() { EndReason.idle } else { reason }
+    }
+  }
+}
+
+fn Conversation.run(edit self, edit connection: Connection) {
+  // If the client has closed already, the first reply causes a reset, and some systems then drop
+  // what hasn't been read.
+  @read_ahead(edit connection, 0s)
+  while @take_turn(edit connection) {}
+}
+
+// Sends what's in the outbox, and then waits for a line or for more to send. Returns false if
+// that's the end of the connection.
+fn Conversation.take_turn(edit self, edit connection: Connection) -> Bool {
+  Output { lines, is_last } =
+    shared_state.change(Shared, (state, tx) => state.take_output(edit tx, @client))
+  @owed.add(lines.sum(item => item.alarm_count))
+
+  // Writing a storm or a takeover can last for minutes, so the client's lines go on meanwhile.
+  var writer = Writer(lines)
+  while @write_some(edit connection, edit writer) {
+    is_ready = @is_next_ready(connection)
+    if is_ready { @carry_out_next(edit connection) }
+    if writer.is_stuck() { pause_write(connection, is_ready) }
+  }
+
+  if is_last { return false }
+
+  // A turn of a storm brings up to this many alarms, and one line a turn wouldn't keep up with
+  // their acks. Taking more would hold up the next alarm.
+  for _ in 0..outbox.far_behind {
+    if not @is_owed_ack_next(connection) or is_waiting(@client) { break }
+    @carry_out_next(edit connection)
+  }
+
+  connection.mark_idle()
+  output_added = outbox.output_added_for(@client)
+  if is_waiting(@client) {
+    client = @client
+    @inbox.read_ahead(
+      edit connection,
+      @owed.room(),
+      listen_every,
+      output_added,
+      () => has_output(client),
+    )
+    @watch_waiting_sender()
+    return true
+  }
+
+  // The read could find the end of the input, and replies to the lines before it would be lost.
+  if has_replies(@client) and not @inbox.is_behind() { return true }
+
+  line = connection.read_line_or(
+    max_line_size,
+    output_added,
+    () => has_output(@client),
+  ) catch :too_long {
+    @inbox.skip_start_of_line(edit connection)
+    none
+  }
+
+  if line is some(whole) { @carry_out(edit connection, whole) }
+  true
+}
+
+// Writes what there's room for, and reads ahead. Returns whether there's more to write.
+fn Conversation.write_some(edit self, edit connection: Connection, edit writer: Writer) -> Bool {
+  if writer.is_done() { return false }
+  was_stuck = writer.is_stuck()
+  writer.write_some(connection)
+  if writer.is_stuck() {
+    if not was_stuck { Pulse.start_write() }
+  } else {
+    if was_stuck {
+      // Someone off duty may take their time over their replies, too.
+      if writer.has_reply and not is_on_duty(@client) { Pulse.hear(Clock.monotonic()) }
+      Pulse.end_write(Clock.monotonic())
+    }
+
+    if not tasks.yield_now() { fail EndReason.draining }
+  }
+
+  @read_ahead(edit connection, 0s)
+  if writer.is_stuck() and is_waiting(@client) { @watch_waiting_sender() }
+  not writer.is_done()
+}
+
+// Call this before each new try at a write that's stuck.
+fn pause_write(connection: Connection, has_carried_out_line: Bool) {
+  if has_carried_out_line {
+    // Another line may be ready, so don't wait for room. A sleep of no time still gives the other
+    // clients their turn between two of this one's lines.
+    _ = tasks.sleep(0s)
+  } else {
+    _ = tasks.limit_waits(listen_every, () => Net.wait_for_any([], [connection.socket]))
+  }
+
+  if tasks.is_canceled() { fail EndReason.aborted }
+}
+
+fn Conversation.watch_waiting_sender(self) {
+  if not is_on_duty(@client) {
+    Pulse.hear(Clock.monotonic())
+  } else if @inbox.has_ended {
+    // They may have gone, and with no reply to write, nothing else would show it.
+    shared_state.change(Shared, (state, tx) => state.stand_down(edit tx, @client))
+  }
+}
+
+// A mistyped command is only refused, since closing the connection would take an officer off duty.
+fn Conversation.carry_out(edit self, edit connection: Connection, line: [u8]) {
+  var is_paced = true
+  {
+    request = @inbox.parse(line)
+    is_paced = not @owed.settle(request)
+    shared_state.change(Shared, (state, tx) => state.run(edit tx, @client, request))
+  } catch refusal {
+    shared_state.change(Shared, (state, tx) => state.refuse(edit tx, @client, refusal))
+  }
+
+  // An old line doesn't show that an officer is still there. Anyone else may take their time.
+  is_stale = @inbox.is_behind() and is_on_duty(@client)
+  if not is_stale { Pulse.hear(Clock.monotonic()) }
+  if is_paced { @keep_pace(edit connection) }
+}
+
+// Whether the client's next line has arrived, and can be carried out without a wait.
+fn Conversation.is_next_ready(self, connection: Connection) -> Bool {
+  if not @inbox.is_behind() or is_waiting(@client) { return false }
+  match @inbox.peek(connection) {
+    some(request) if @owed.includes(request) => true
+    some(:status | :recent(_) | :open(_)) if has_many_replies(@client) => false
+    else => @pace.allows_line()
+  }
+}
+
+// Call this only if the next line is ready.
+fn Conversation.carry_out_next(edit self, edit connection: Connection) {
+  {
+    line = connection.read_line(max_line_size)
+    @carry_out(edit connection, line)
+  } catch :too_long {
+    @inbox.skip_start_of_line(edit connection)
+  }
+
+  @read_ahead(edit connection, 0s)
+}
+
+fn Conversation.is_owed_ack_next(self, connection: Connection) -> Bool {
+  @owed.count > 0 and @inbox.peek(connection) is some(request) and @owed.includes(request)
+}
+
+// Waits until the client may send another line.
+fn Conversation.keep_pace(edit self, edit connection: Connection) {
+  while @pace.try_to_count() is some(delay) { @read_ahead(edit connection, delay) }
+}
+
+// Waits, and meanwhile lets the connection's buffer fill. A line is heard when it arrives there, so
+// call this after anything that may have taken a while.
+fn Conversation.read_ahead(edit self, edit connection: Connection, time: Duration) {
+  @inbox.read_ahead(edit connection, @owed.room(), time, never_woken, () => false)
+}
+
+fn has_replies(client: Name) -> Bool {
+  shared_state.read(Shared, state => state.has_replies(client))
+}
+
+fn has_many_replies(client: Name) -> Bool {
+  shared_state.read(Shared, state => state.has_many_replies(client))
+}
+
+fn is_on_duty(client: Name) -> Bool { shared_state.read(Shared, state => state.is_on_duty(client)) }
+
+fn is_waiting(client: Name) -> Bool { shared_state.read(Shared, state => state.is_waiting(client)) }
+
+fn has_output(client: Name) -> Bool { shared_state.read(Shared, state => state.has_output(client)) }
