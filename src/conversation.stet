@@ -46,19 +46,22 @@ fn Conversation.run(edit self, edit connection: Connection) {
   while @take_turn(edit connection) {}
 }
 
-// Sends what's in the outbox, and then waits for a line or for more to send. Returns false if
-// that's the end of the connection.
+// The stages of a turn, in order.
+type Stage =
+  | writing  // Output is being written, which in a storm or a takeover can last for minutes.
+  | acking   // It's all written, and an officer's acks for it may have piled up.
+  | idle     // There's nothing to do but wait for a line or for more output.
+
+// Returns false if that's the end of the connection.
 fn Conversation.take_turn(edit self, edit connection: Connection) -> Bool {
   Output { lines, is_last } =
     shared_state.change(Shared, (state, tx) => state.take_output(edit tx, @client))
   @owed.add(lines.sum(item => item.alarm_count))
 
-  // Writing a storm or a takeover can last for minutes, so the client's lines go on meanwhile.
   var writer = Writer(lines)
   while @write_some(edit connection, edit writer) {
-    is_ready = @is_next_ready(connection)
-    if is_ready { @carry_out_next(edit connection) }
-    if writer.is_stuck() { pause_write(connection, is_ready) }
+    has_tried_line = @try_next_line(edit connection, :writing)
+    if writer.is_stuck() { pause_write(connection, has_tried_line) }
   }
 
   if is_last { return false }
@@ -66,13 +69,12 @@ fn Conversation.take_turn(edit self, edit connection: Connection) -> Bool {
   // A turn of a storm brings up to this many alarms, and one line a turn wouldn't keep up with
   // their acks. Taking more would hold up the next alarm.
   for _ in 0..outbox.far_behind {
-    if not @is_owed_ack_next(connection) or is_waiting(@client) { break }
-    @carry_out_next(edit connection)
+    if not @try_next_line(edit connection, :acking) { break }
   }
 
   connection.mark_idle()
-  output_added = outbox.output_added_for(@client)
-  if is_waiting(@client) {
+  if not @try_next_line(edit connection, :idle) and is_waiting(@client) {
+    output_added = outbox.output_added_for(@client)
     client = @client
     @inbox.read_ahead(
       edit connection,
@@ -82,23 +84,74 @@ fn Conversation.take_turn(edit self, edit connection: Connection) -> Bool {
       () => has_output(client),
     )
     @watch_waiting_sender()
-    return true
   }
 
-  // The read could find the end of the input, and replies to the lines before it would be lost.
-  if has_replies(@client) and not @inbox.is_behind() { return true }
+  true
+}
 
-  line = connection.read_line_or(
-    max_line_size,
-    output_added,
-    () => has_output(@client),
-  ) catch :too_long {
+// Whether the client's next line may be carried out now. None may while a post of its own waits.
+fn Conversation.allows_next_line(self, connection: Connection, stage: Stage) -> Bool {
+  is_allowed = match stage {
+    // Only one that has arrived and needn't wait for the pace, so that the output isn't held up.
+    :writing => @inbox.has_queue() and match @inbox.peek(connection) {
+      some(request) if @owed.includes(request) => true
+      some(:status | :recent(_) | :open(_)) if has_many_replies(@client) => false
+      else => @pace.allows_line()
+    }
+    :acking =>
+      @owed.count > 0 and @inbox.peek(connection) is some(request) and @owed.includes(request)
+    // A read could find the end of the input, and replies to the lines before it would be lost.
+    :idle => @inbox.has_queue() or not has_replies(@client)
+  }
+
+  is_allowed and not is_waiting(@client)
+}
+
+// Reads the client's next line and carries it out, or returns false if this stage doesn't allow it.
+// When idle, it waits for that line, but gives up if there's output first.
+fn Conversation.try_next_line(edit self, edit connection: Connection, stage: Stage) -> Bool {
+  if not @allows_next_line(connection, stage) { return false }
+  line = @read_line(edit connection, stage) catch :too_long {
     @inbox.skip_start_of_line(edit connection)
     none
   }
 
   if line is some(whole) { @carry_out(edit connection, whole) }
+
+  // The other stages may go straight on to another line, so they have to know what's left.
+  if stage is not :idle { @read_ahead(edit connection, 0s) }
   true
+}
+
+fn Conversation.read_line(self, edit connection: Connection, stage: Stage) -> List<u8>? {
+  if stage is not :idle { return connection.read_line(max_line_size) }
+  connection.read_line_or(
+    max_line_size,
+    outbox.output_added_for(@client),
+    () => has_output(@client),
+  )
+}
+
+// A mistyped command is only refused, since closing the connection would take an officer off duty.
+fn Conversation.carry_out(edit self, edit connection: Connection, line: [u8]) {
+  var is_paced = true
+  {
+    request = @inbox.parse(line)
+    is_paced = not @owed.settle(request)
+    shared_state.change(Shared, (state, tx) => state.run(edit tx, @client, request))
+  } catch refusal {
+    shared_state.change(Shared, (state, tx) => state.refuse(edit tx, @client, refusal))
+  }
+
+  // An old line doesn't show that an officer is still there. Anyone else may take their time.
+  is_stale = @inbox.has_queue() and is_on_duty(@client)
+  if not is_stale { Pulse.hear(Clock.monotonic()) }
+  if is_paced { @keep_pace(edit connection) }
+}
+
+// Waits until the client may send another line.
+fn Conversation.keep_pace(edit self, edit connection: Connection) {
+  while @pace.try_to_count() is some(delay) { @read_ahead(edit connection, delay) }
 }
 
 // Writes what there's room for, and reads ahead. Returns whether there's more to write.
@@ -124,8 +177,8 @@ fn Conversation.write_some(edit self, edit connection: Connection, edit writer: 
 }
 
 // Call this before each new try at a write that's stuck.
-fn pause_write(connection: Connection, has_carried_out_line: Bool) {
-  if has_carried_out_line {
+fn pause_write(connection: Connection, has_tried_line: Bool) {
+  if has_tried_line {
     // Another line may be ready, so don't wait for room. A sleep of no time still gives the other
     // clients their turn between two of this one's lines.
     _ = tasks.sleep(0s)
@@ -143,54 +196,6 @@ fn Conversation.watch_waiting_sender(self) {
     // They may have gone, and with no reply to write, nothing else would show it.
     shared_state.change(Shared, (state, tx) => state.stand_down(edit tx, @client))
   }
-}
-
-// A mistyped command is only refused, since closing the connection would take an officer off duty.
-fn Conversation.carry_out(edit self, edit connection: Connection, line: [u8]) {
-  var is_paced = true
-  {
-    request = @inbox.parse(line)
-    is_paced = not @owed.settle(request)
-    shared_state.change(Shared, (state, tx) => state.run(edit tx, @client, request))
-  } catch refusal {
-    shared_state.change(Shared, (state, tx) => state.refuse(edit tx, @client, refusal))
-  }
-
-  // An old line doesn't show that an officer is still there. Anyone else may take their time.
-  is_stale = @inbox.is_behind() and is_on_duty(@client)
-  if not is_stale { Pulse.hear(Clock.monotonic()) }
-  if is_paced { @keep_pace(edit connection) }
-}
-
-// Whether the client's next line has arrived, and can be carried out without a wait.
-fn Conversation.is_next_ready(self, connection: Connection) -> Bool {
-  if not @inbox.is_behind() or is_waiting(@client) { return false }
-  match @inbox.peek(connection) {
-    some(request) if @owed.includes(request) => true
-    some(:status | :recent(_) | :open(_)) if has_many_replies(@client) => false
-    else => @pace.allows_line()
-  }
-}
-
-// Call this only if the next line is ready.
-fn Conversation.carry_out_next(edit self, edit connection: Connection) {
-  {
-    line = connection.read_line(max_line_size)
-    @carry_out(edit connection, line)
-  } catch :too_long {
-    @inbox.skip_start_of_line(edit connection)
-  }
-
-  @read_ahead(edit connection, 0s)
-}
-
-fn Conversation.is_owed_ack_next(self, connection: Connection) -> Bool {
-  @owed.count > 0 and @inbox.peek(connection) is some(request) and @owed.includes(request)
-}
-
-// Waits until the client may send another line.
-fn Conversation.keep_pace(edit self, edit connection: Connection) {
-  while @pace.try_to_count() is some(delay) { @read_ahead(edit connection, delay) }
 }
 
 // Waits, and meanwhile lets the connection's buffer fill. A line is heard when it arrives there, so

@@ -6,22 +6,23 @@ import ./silence { Pulse }
 
 const read_ahead_size = 64 << 10  // The most that a connection buffers during a wait.
 
-// How far the broker is behind what the client has sent.
-type Backlog =
+// The whole lines that were waiting their turn when the broker last read ahead.
+type Queue =
   | empty
   | buffered     // Whole lines are waiting in the buffer, and they've all been heard.
   | overflowing  // More is waiting than the buffer holds, and there's no telling how old it is.
 
 pub type Inbox {
-  backlog: Backlog = :empty,
+  queue: Queue = :empty,
   pub readonly is_mid_line: Bool = false,  // What comes next is the rest of an overlong line.
   pub readonly has_ended: Bool = false,    // No more lines can arrive, though some may be waiting.
 }
 
 pub fn Inbox.new() -> Inbox { Inbox {} }
 
-// Whether the line that was just read had to wait its turn.
-pub fn Inbox.is_behind(self) -> Bool { @backlog is not :empty }
+// Whether the last read-ahead left lines waiting their turn. If so, the next line can be read
+// without a wait. Reading it doesn't change the answer, which then says that it had been waiting.
+pub fn Inbox.has_queue(self) -> Bool { @queue is not :empty }
 
 // Lets the connection's buffer fill for this long, or until `test` is true after a wake of `key`.
 pub fn Inbox.read_ahead(
@@ -33,14 +34,14 @@ pub fn Inbox.read_ahead(
   test: concurrent nonblocking fn() -> Bool,
 ) {
   // A read may have brought in the end of an overlong line, which hasn't been heard yet.
-  known = if @backlog is :empty { 0 } else { connection.buffered_size() }
+  known = if @queue is :empty { 0 } else { connection.buffered_size() }
   if connection.wait_for(key, time, test) is :peer_closed { @has_ended = true }
   room = read_ahead_size + extra_room
   if connection.buffered_size() >= read_ahead_size { @fill(edit connection, room) }
   input = connection.buffered()
-  if @backlog is not :overflowing and input[known..].has('\n') { Pulse.hear(Clock.monotonic()) }
+  if @queue is not :overflowing and input[known..].has('\n') { Pulse.hear(Clock.monotonic()) }
 
-  @backlog = if input.size >= room {
+  @queue = if input.size >= room {
     :overflowing
   } else if input.has('\n') {
     :buffered

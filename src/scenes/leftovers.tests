@@ -3,7 +3,7 @@ import server/scenarios { close, wait, write_bytes }
 import ../clients { connect, receive, send, staff }
 import ../main { with_broker }
 import ./players { Player, slow }
-import ./traffic { numbered_posts, post_burst, send_backlog, send_hello, texts_heard_by }
+import ./traffic { numbered_posts, post_burst, send_at_once, send_hello, texts_heard_by }
 
 with scenarios
 
@@ -40,7 +40,7 @@ test "an officer who closes is replaced at once, and their posts keep to the pac
 test "an officer who falls silent is told so, and their waiting posts are delivered" {
   with_broker(silence: "2s", () => {
     staff([("ann", "1 fire")])
-    expect send_backlog("ann", "post north leak\n", "").ends_with("bye silent\n")
+    expect send_at_once("ann", "post north leak\n", "").ends_with("bye silent\n")
     wait(2s)
     expect send("desk", "hello desk\n").starts_with("uncovered north 1701\n")
   })

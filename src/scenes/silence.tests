@@ -3,7 +3,7 @@ import server/scenarios { checkpoint, main_host, wait, write_bytes }
 import ../clients { connect, receive, send, staff }
 import ../main { with_alarms, with_broker }
 import ./players { Player, slow }
-import ./traffic { Length, marked_numbers, numbered_posts, post_burst, send_backlog, size_of }
+import ./traffic { Length, marked_numbers, numbered_posts, post_burst, send_at_once, size_of }
 
 with scenarios
 
@@ -182,10 +182,10 @@ test "old lines with long replies don't keep a silent officer responsible" {
 test "an officer whose pings wait behind other lines stays responsible" {
   with_broker(silence: "2s", () => {
     staff([("ann", "1 fire")])
-    output = send_backlog("ann", "post north leak\n", "ping\n")
+    output = send_at_once("ann", "post north leak\n", "ping\n")
     expect output.count("ok post") == 1700 and output.ends_with("ok ping\n".repeat(7))
 
-    // Once the backlog is gone, each line counts again.
+    // Once those are carried out, each line counts again.
     for _ in 0..3 {
       expect send("ann", "ping\n") == "ok ping\n"
       wait(1s)
@@ -196,7 +196,7 @@ test "an officer whose pings wait behind other lines stays responsible" {
 test "a sender who isn't on duty gets every reply, however long that takes" {
   with_broker(silence: "2s", () => {
     connect("sensor")
-    output = send_backlog("sensor", "post north leak\n", "")
+    output = send_at_once("sensor", "post north leak\n", "")
     expect output.ends_with("ok post north 1700 -\nbye silent\n")
   })
 }

@@ -39,7 +39,7 @@ pub fn post_burst(sensors: Str, channel: Str, count: Size) {
 
 // Sends 1,700 lines at once, which take 3.5 s at the broker's pace. Then has the client read its
 // replies for that long, and send `meanwhile` twice a second.
-pub fn send_backlog(client: Str, line: Str, meanwhile: Str) -> Text {
+pub fn send_at_once(client: Str, line: Str, meanwhile: Str) -> Text {
   var output = Text("")
   for tick in 0..8 {
     reply = write_bytes(client, if tick == 0 { line.repeat(1700) } else { meanwhile }, 0s)
