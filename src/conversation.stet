@@ -74,15 +74,9 @@ fn Conversation.take_turn(edit self, edit connection: Connection) -> Bool {
 
   connection.mark_idle()
   if not @try_next_line(edit connection, :idle) and is_waiting(@client) {
-    output_added = outbox.output_added_for(@client)
     client = @client
-    @inbox.read_ahead(
-      edit connection,
-      @owed.room(),
-      listen_every,
-      output_added,
-      () => has_output(client),
-    )
+    output_added = outbox.output_added_for(client)
+    @read_ahead_until(edit connection, listen_every, output_added, () => has_output(client))
     @watch_waiting_sender()
   }
 
@@ -143,9 +137,7 @@ fn Conversation.carry_out(edit self, edit connection: Connection, line: [u8]) {
     shared_state.change(Shared, (state, tx) => state.refuse(edit tx, @client, refusal))
   }
 
-  // An old line doesn't show that an officer is still there. Anyone else may take their time.
-  is_stale = @inbox.has_queue() and is_on_duty(@client)
-  if not is_stale { Pulse.hear(Clock.monotonic()) }
+  @notice(if @inbox.has_queue() { :queued_line_carried_out } else { :new_line_carried_out })
   if is_paced { @keep_pace(edit connection) }
 }
 
@@ -163,8 +155,7 @@ fn Conversation.write_some(edit self, edit connection: Connection, edit writer: 
     if not was_stuck { Pulse.start_write() }
   } else {
     if was_stuck {
-      // Someone off duty may take their time over their replies, too.
-      if writer.has_reply and not is_on_duty(@client) { Pulse.hear(Clock.monotonic()) }
+      if writer.has_reply { @notice(:stuck_reply_written) }
       Pulse.end_write(Clock.monotonic())
     }
 
@@ -189,11 +180,12 @@ fn pause_write(connection: Connection, has_tried_line: Bool) {
   if tasks.is_canceled() { fail EndReason.aborted }
 }
 
+// Call this often while a post of the client's waits.
 fn Conversation.watch_waiting_sender(self) {
-  if not is_on_duty(@client) {
-    Pulse.hear(Clock.monotonic())
-  } else if @inbox.has_ended {
-    // They may have gone, and with no reply to write, nothing else would show it.
+  @notice(:post_still_waiting)
+
+  // They may have gone, and with no reply to write, nothing else would show it.
+  if @inbox.has_ended and is_on_duty(@client) {
     shared_state.change(Shared, (state, tx) => state.stand_down(edit tx, @client))
   }
 }
@@ -201,7 +193,22 @@ fn Conversation.watch_waiting_sender(self) {
 // Waits, and meanwhile lets the connection's buffer fill. A line is heard when it arrives there, so
 // call this after anything that may have taken a while.
 fn Conversation.read_ahead(edit self, edit connection: Connection, time: Duration) {
-  @inbox.read_ahead(edit connection, @owed.room(), time, never_woken, () => false)
+  @read_ahead_until(edit connection, time, never_woken, () => false)
+}
+
+// The same, but it stops waiting once `test` is true after a wake of `key`.
+fn Conversation.read_ahead_until(
+  edit self,
+  edit connection: Connection,
+  time: Duration,
+  key: tasks.Notify,
+  test: concurrent nonblocking fn() -> Bool,
+) {
+  if @inbox.read_ahead(edit connection, @owed.room(), time, key, test) { @notice(:line_arrived) }
+}
+
+fn Conversation.notice(self, event: silence.Event) {
+  silence.notice(event, () => is_on_duty(@client))
 }
 
 fn has_replies(client: Name) -> Bool {

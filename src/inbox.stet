@@ -2,14 +2,13 @@
 import tasks
 import server/listener { Connection }
 import ./command { Command, Refusal }
-import ./silence { Pulse }
 
 const read_ahead_size = 64 << 10  // The most that a connection buffers during a wait.
 
 // The whole lines that were waiting their turn when the broker last read ahead.
 type Queue =
   | empty
-  | buffered     // Whole lines are waiting in the buffer, and they've all been heard.
+  | buffered     // Whole lines are waiting in the buffer, and each was seen to arrive.
   | overflowing  // More is waiting than the buffer holds, and there's no telling how old it is.
 
 pub type Inbox {
@@ -20,11 +19,12 @@ pub type Inbox {
 
 pub fn Inbox.new() -> Inbox { Inbox {} }
 
-// Whether the last read-ahead left lines waiting their turn. If so, the next line can be read
-// without a wait. Reading it doesn't change the answer, which then says that it had been waiting.
+// Whether the last read-ahead found lines waiting their turn. Reading one doesn't change that, so
+// it tells both whether the next line has arrived and whether one that was just read had waited.
 pub fn Inbox.has_queue(self) -> Bool { @queue is not :empty }
 
 // Lets the connection's buffer fill for this long, or until `test` is true after a wake of `key`.
+// Returns whether that brought in a line which is known to be new.
 pub fn Inbox.read_ahead(
   edit self,
   edit connection: Connection,
@@ -32,14 +32,14 @@ pub fn Inbox.read_ahead(
   time: Duration,
   key: tasks.Notify,
   test: concurrent nonblocking fn() -> Bool,
-) {
-  // A read may have brought in the end of an overlong line, which hasn't been heard yet.
+) -> Bool {
+  // A read may have brought in the end of an overlong line, which hasn't been reported yet.
   known = if @queue is :empty { 0 } else { connection.buffered_size() }
   if connection.wait_for(key, time, test) is :peer_closed { @has_ended = true }
   room = read_ahead_size + extra_room
   if connection.buffered_size() >= read_ahead_size { @fill(edit connection, room) }
   input = connection.buffered()
-  if @queue is not :overflowing and input[known..].has('\n') { Pulse.hear(Clock.monotonic()) }
+  has_new_line = @queue is not :overflowing and input[known..].has('\n')
 
   @queue = if input.size >= room {
     :overflowing
@@ -48,6 +48,8 @@ pub fn Inbox.read_ahead(
   } else {
     :empty
   }
+
+  has_new_line
 }
 
 // Buffers what has arrived, up to this size. A wait by itself stops at `read_ahead_size`.

@@ -3,6 +3,20 @@ import tasks
 
 const shortest_nap = 100ms
 
+// All the times when a client counts as heard. An officer may have vanished since sending a line
+// that had to wait, so only a new one counts for them. Anyone else may take their time.
+pub table Event           | counts_on_duty: Bool {
+  line_arrived            | true
+  new_line_carried_out    | true
+  queued_line_carried_out | false
+  stuck_reply_written     | false
+  post_still_waiting      | false
+}
+
+pub fn notice(event: Event, is_on_duty: fn() -> Bool) {
+  if event.counts_on_duty or not is_on_duty() { Pulse.hear(Clock.monotonic()) }
+}
+
 pub shared port Pulse = Signs {
   hear,
   start_write,
