@@ -220,7 +220,7 @@ pub fn Broker.connect(edit self, edit tx: Tx, client: Name) -> Bool {
   board = @board()
   @outboxes.open(client)
   @outboxes.tell(edit tx, client, board.as_reply())
-  @outboxes.tell(edit tx, client, Lines.plain("ok hello\n", :reply))
+  @outboxes.tell(edit tx, client, Lines.plain("ok hello\n").as_reply())
   true
 }
 
@@ -334,11 +334,8 @@ pub fn Broker.run(edit self, edit tx: Tx, client: Name, command: Command) fails 
     }
     :recent(channel) => {
       feed = @feeds.get(channel) else fail Refusal.no_such_channel
-      @outboxes.tell(
-        edit tx,
-        client,
-        Lines.plain(feed.recent.map(message => message.value).join(""), :reply),
-      )
+      past = Lines.plain(feed.recent.map(message => message.value).join(""))
+      @outboxes.tell(edit tx, client, past.as_reply())
       "recent {channel}"
     }
     :post(channel, text) => return @offer(edit tx, client, Post { channel, text })
@@ -383,7 +380,7 @@ pub fn Broker.run(edit self, edit tx: Tx, client: Name, command: Command) fails 
 
   // Whichever command it was, each officer has still been sent their open alarms.
   prove if (old self).are_alarms_watched() { @are_alarms_watched() }
-  @outboxes.tell(edit tx, client, Lines.plain("ok {reply}\n", :reply))
+  @outboxes.tell(edit tx, client, Lines.plain("ok {reply}\n").as_reply())
   if command is :quit { @outboxes.close(client) }
   @drop_slow_clients(edit tx)
 }
@@ -392,7 +389,7 @@ pub fn Broker.refuse(edit self, edit tx: Tx, client: Name, refusal: Refusal) {
   // An error, such as the reply to an ack that came too late, disconnects nobody.
   claim @outboxes.has_same_clients(old @outboxes) and identical(@roster, old @roster)
 
-  @outboxes.tell(edit tx, client, Lines.plain("error {refusal.code}\n", :reply))
+  @outboxes.tell(edit tx, client, Lines.plain("error {refusal.code}\n").as_reply())
 }
 
 // While a round is due, a new post joins it, or it could take the room that others have waited for.
@@ -446,7 +443,7 @@ fn Broker.post_and_reply(edit self, edit tx: Tx, sender: Name, post: Post) {
 
   reply = @post(edit tx, sender, post.channel, post.text)
   if @outboxes.is_open(sender) {
-    @outboxes.tell(edit tx, sender, Lines.plain("ok {reply}\n", :reply))
+    @outboxes.tell(edit tx, sender, Lines.plain("ok {reply}\n").as_reply())
   }
 
   @drop_slow_clients(edit tx)
@@ -540,7 +537,7 @@ fn Broker.acknowledge(edit self, edit tx: Tx, client: Name, channel: Name, numbe
   if not @alarms.at_to_edit(channel).close_through(number, client) { return }
 
   line = "acked {channel} {number} {client}"
-  news = Lines.plain("{line}\n", :acked(Frozen.of(channel)))
+  news = Lines.acked(channel, "{line}\n")
   tx.log_after_commit("announced {line}")
   if was_overdue {
     @outboxes.tell_everyone(edit tx, news)

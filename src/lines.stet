@@ -12,8 +12,11 @@ pub type Lines {
 }
 
 pub type Kind =
-  | pushed  // A message, a notice or a takeover's open alarms.
-  | reply   // All or part of the answer to one of the client's own lines.
+  // Sent unasked: a message, a notice, a takeover's open alarms, `overdue`, `relieved` or `bye`.
+  | pushed
+  // All or part of the answer to one of the client's own lines. Only `as_reply` makes one.
+  | reply
+  // Also sent unasked, but a later one for the same channel may replace it.
   | acked(channel: Frozen<Name>)
 
 pub fn Lines.as_reply(take self) -> Lines {
@@ -110,9 +113,15 @@ pub fn Lines.open_alarms(
   }
 }
 
-// For any line that isn't a notice, a message or an open alarm.
-pub fn Lines.plain(take text: Text, take kind: Kind = :pushed) -> Lines {
-  claim result.meaning is :other and result.kind == kind
+pub fn Lines.acked(channel: Name, take text: Text) -> Lines {
+  claim result.meaning is :other and result.kind is :acked(_)
 
-  Lines { text: Frozen.of(text), kind, meaning: proof_only(:other) }
+  Lines { text: Frozen.of(text), kind: :acked(Frozen.of(channel)), meaning: proof_only(:other) }
+}
+
+// For any other line.
+pub fn Lines.plain(take text: Text) -> Lines {
+  claim result.meaning is :other and result.kind is :pushed
+
+  Lines { text: Frozen.of(text), meaning: proof_only(:other) }
 }
