@@ -136,7 +136,7 @@ spec fn Broker.is_sent(self, channel: Name, client: Name) -> Bool {
     and (@roster.officer_at(feed.position) == client or feed.listeners.has(client))
 }
 
-// Each officer on duty who would be sent such a post has fewer than `limit` lines waiting.
+// Each officer on duty who would be sent such a post has fewer than `limit` items waiting.
 spec fn Broker.has_room(self, channel: Name, limit: Int) -> Bool {
   every one: Name {
     if @roster.is_on_duty(one) and @is_sent(channel, one) { @outboxes.backlog(one) < limit }

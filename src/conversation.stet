@@ -56,7 +56,7 @@ type Stage =
 fn Conversation.take_turn(edit self, edit connection: Connection) -> Bool {
   Output { lines, is_last } =
     shared_state.change(Shared, (state, tx) => state.take_output(edit tx, @client))
-  @owed.add(lines.sum(item => item.alarm_count))
+  @owed.add(lines.sum(item => item.alarms_shown))
 
   var writer = Writer(lines)
   while @write_some(edit connection, edit writer) {

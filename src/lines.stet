@@ -4,9 +4,10 @@ import ./name { Name }
 // One or more whole lines. Everyone who is sent the same lines shares one copy.
 pub type Lines {
   text: Frozen<Text>,
-  // The lines of open alarms, which follow `text`. Together they could be too large to join.
-  alarms: Frozen<List<Frozen<Text>>>? = none,
-  pub readonly alarm_count: Int = 0,  // How many alarms they show, with or without their texts.
+  // The `open` lines, which follow `text`. Together they could be too large to join.
+  open_lines: Frozen<List<Frozen<Text>>>? = none,
+  // Each is shown as a message, in an `open` line or as one of a `missed` line's.
+  pub readonly alarms_shown: Int = 0,
   pub readonly kind: Kind = :pushed,
   pub readonly meaning: ProofOnly<Meaning>,
 }
@@ -25,18 +26,21 @@ pub fn Lines.as_reply(take self) -> Lines {
   Lines { ..self, kind: :reply }
 }
 
-pub fn Lines.open_count(self) -> Size { @alarms?.value.size else 0 }
+pub fn Lines.open_line_count(self) -> Size { @open_lines?.value.size else 0 }
 
-pub fn Lines.part_count(self) -> Int { 1 + @open_count() }
+pub fn Lines.size_without_open_lines(self) -> Size { @text.value.size }
 
 pub fn Lines.size(self) -> Int {
-  @text.value.size + (@alarms?.value.sum(text => text.value.size) else 0)
+  @text.value.size + (@open_lines?.value.sum(line => line.value.size) else 0)
 }
+
+// The first part is `text`, and each `open` line is another.
+pub fn Lines.part_count(self) -> Int { 1 + @open_line_count() }
 
 pub fn Lines.part(self, at: Int) -> Str {
   require 0 <= at < @part_count()
 
-  if at > 0 and @alarms is some(texts) { texts.value[at - 1].value } else { @text.value }
+  if at > 0 and @open_lines is some(texts) { texts.value[at - 1].value } else { @text.value }
 }
 
 // Claims are about what lines mean, and tests check that their text says so.
@@ -89,7 +93,7 @@ pub fn Lines.message(
   mark = if is_marked { "responsible" } else { "copy" }
   Lines {
     text: Frozen.of("message {channel} {number} {mark} {sender} {text}\n"),
-    alarm_count: Int(is_alarm),
+    alarms_shown: Int(is_alarm),
     meaning: proof_only(:message(channel, number, is_marked)),
   }
 }
@@ -107,8 +111,8 @@ pub fn Lines.open_alarms(
   missed = if first <= last_missed { "missed {channel} {first} {last_missed}\n" } else { "" }
   Lines {
     text: Frozen.of(missed),
-    alarms: Frozen.of(texts),
-    alarm_count: last - first + 1,
+    open_lines: Frozen.of(texts),
+    alarms_shown: last - first + 1,
     meaning: proof_only(:open_alarms(channel, first, last)),
   }
 }

@@ -5,14 +5,17 @@ import tasks
 import ./lines { Lines, Meaning }
 import ./name { Name, names_in }
 
-const max_waiting = 5000
-pub const far_behind = 200  // In lines waiting, like `max_waiting`.
+// An outbox holds items, each of which is one `Lines`. That's usually one line, but it may be many,
+// such as all of a channel's open alarms.
+const max_pushed_items = 5000
+pub const far_behind = 200  // In items of any kind.
+
 const max_reply_surplus = 256 << 10
 const output_added = tasks.Notify.new()
 
 pub fn output_added_for(client: Name) -> tasks.Notify { output_added.derive_from_text(client) }
 
-// An `acked` line that a later one may replace. It follows this many of the waiting lines.
+// An `acked` line that a later one may replace. It follows this many of the waiting items.
 data LateAck { lines: Lines, follows: Size }
 
 type Outbox {
@@ -21,11 +24,14 @@ type Outbox {
   late_acks: Table<Name, LateAck> = Table(),
   late_order: KeyQueue<Name> = KeyQueue(),
   is_closed: Bool = false,
-  // One for each open alarm that's waiting or being written, so that as many more lines may pile up
-  // behind them, and one for each waiting reply or `acked` line, so that those don't count.
-  extra_room: Int = 0,
+  pushed_items: Int = 0,  // How many of the waiting items are pushed. Only those can fill it.
+  // How many `open` lines are waiting or being written. That takes a while, so each makes room for
+  // one more item to pile up behind them.
+  open_lines: Int = 0,
   reply_size: Int = 0,  // Of the replies that are waiting, in bytes.
-  other_size: Int = 0,  // Of the other lines, apart from open alarms.
+  // Of the other waiting items. As many more bytes of replies may wait, so this leaves out `open`
+  // lines, of which a takeover can have hundreds of megabytes.
+  other_size: Int = 0,
   history: ProofOnly<List<Meaning>> = proof_only([]),  // Of all that has ever been queued here.
 }
 
@@ -42,29 +48,35 @@ fn Outbox.add(edit self, lines: Lines) {
     @late_order.push_back(channel.value)
   } else {
     @waiting.push_back(lines)
-    @extra_room += lines.open_count() + Int(lines.kind is not :pushed)
+    if lines.kind is :pushed { @pushed_items += 1 }
+    @open_lines += lines.open_line_count()
     if lines.kind is :reply {
       @reply_size += lines.size()
     } else {
-      @other_size += lines.part(0).size
+      @other_size += lines.size_without_open_lines()
     }
   }
 }
 
+fn Outbox.is_full(self) -> Bool { @pushed_items >= max_pushed_items + @open_lines }
+
+// Each late ack goes back where it would have been, after the items that were waiting when it came.
+// Items leave only here, and all at once, so its `follows` still counts from the front.
 fn Outbox.take_all(edit self) -> List<Lines> {
-  var all = List<Lines>()
-  count = @waiting.size()
+  var all = List<Lines>(), items_taken = 0
   while @waiting.pop_front() is some(next) {
     all.push(next)
-    while @late_order.first() is some(channel)
-        and @late_acks.at(channel).follows == count - @waiting.size() {
+    items_taken += 1
+    while @late_order.first() is some(channel) and @late_acks.at(channel).follows == items_taken {
       all.push(@late_acks.at(channel).lines)
       @late_acks.remove(channel)
       @late_order.remove(channel)
     }
   }
 
-  @extra_room = all.sum(taken => taken.open_count())
+  // The client's task comes back for more only when it has written all that it took last time.
+  @open_lines = all.sum(item => item.open_line_count())
+  @pushed_items = 0
   @reply_size = 0
   @other_size = 0
   all
@@ -113,7 +125,7 @@ pub fn Outboxes.is_open(self, client: Name) -> Bool {
   @rows.get(client) is some(outbox) and not outbox.is_closed
 }
 
-// How many lines are waiting.
+// How many items are waiting, apart from late acks and what is already being written.
 pub fn Outboxes.backlog(self, client: Name) -> Size { @rows.get(client)?.waiting.size() else 0 }
 
 pub fn Outboxes.open(edit self, client: Name) {
@@ -155,8 +167,7 @@ pub fn Outboxes.tell(edit self, edit tx: Tx, client: Name, lines: Lines) {
   if outbox.is_closed { return }
   outbox.add(lines)
   outbox.history = proof_only(outbox.history + [lines.meaning])
-  is_full = outbox.waiting.size() >= max_waiting + outbox.extra_room
-  if is_full and lines.kind is :pushed { @too_slow.add(client) }
+  if outbox.is_full() and lines.kind is :pushed { @too_slow.add(client) }
   tx.wake_all(output_added_for(client))
 }
 

@@ -39,7 +39,7 @@ pub fn Waitlist.remove(edit self, sender: Name) {
   @senders.remove(sender)
 }
 
-// This sender's post waits while an officer who would be sent it has this many lines waiting.
+// This sender's post waits while an officer who would be sent it has this many items waiting.
 pub fn Waitlist.limit_for(self, sender: Name) -> Size {
   claim passing_limit <= result <= far_behind
 
