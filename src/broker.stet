@@ -255,9 +255,9 @@ pub fn Broker.stand_down(edit self, edit tx: Tx, client: Name) {
   @drop_slow_clients(edit tx)
 }
 
-// Posts for a client that has hung up, and so can't be told if there's no such channel.
-pub fn Broker.post_unanswered(edit self, edit tx: Tx, sender: Name, post: Post) {
-  @offer(edit tx, sender, post) catch _ {}
+// The same as `post_or_wait`, for a client that has hung up and so can't be told of a refusal.
+pub fn Broker.post_or_wait_unanswered(edit self, edit tx: Tx, sender: Name, post: Post) {
+  @post_or_wait(edit tx, sender, post) catch _ {}
 }
 
 // Lets a sender's waiting post go on. Returns false if it still has to wait.
@@ -278,7 +278,7 @@ pub fn Broker.release(edit self, edit tx: Tx, sender: Name) -> Bool {
   if @must_wait(sender, post.channel) { return false }
   @waitlist.remove(sender)
   tx.wake_all(name_changed_for(sender))
-  @post_and_reply(edit tx, sender, post)
+  @post_now(edit tx, sender, post)
   true
 }
 
@@ -338,7 +338,7 @@ pub fn Broker.run(edit self, edit tx: Tx, client: Name, command: Command) fails 
       @outboxes.tell(edit tx, client, past.as_reply())
       "recent {channel}"
     }
-    :post(channel, text) => return @offer(edit tx, client, Post { channel, text })
+    :post(channel, text) => return @post_or_wait(edit tx, client, Post { channel, text })
     :open(channel) => {
       count = @alarms_of(channel).open_count()
       @outboxes.tell(edit tx, client, @alarms.at(channel).show(channel).as_reply())
@@ -392,8 +392,9 @@ pub fn Broker.refuse(edit self, edit tx: Tx, client: Name, refusal: Refusal) {
   @outboxes.tell(edit tx, client, Lines.plain("error {refusal.code}\n").as_reply())
 }
 
-// While a round is due, a new post joins it, or it could take the room that others have waited for.
-fn Broker.offer(edit self, edit tx: Tx, sender: Name, post: Post) fails Refusal {
+// Posts now if it can, and otherwise leaves the post waiting. While a round is due, a new post
+// joins it, or it could take the room that others have waited for.
+fn Broker.post_or_wait(edit self, edit tx: Tx, sender: Name, post: Post) fails Refusal {
   claim fails == not (old @feeds).has(post.channel)
   claim if fails { identical(self, old self) }
   claim if (old self).is_settled() { @is_settled() }
@@ -415,7 +416,7 @@ fn Broker.offer(edit self, edit tx: Tx, sender: Name, post: Post) fails Refusal 
     @waitlist.add(sender, post)
     tx.wake_all(name_changed_for(sender))
   } else {
-    @post_and_reply(edit tx, sender, post)
+    @post_now(edit tx, sender, post)
   }
 }
 
@@ -435,13 +436,13 @@ fn Broker.must_wait(self, sender: Name, channel: Name) -> Bool {
     })
 }
 
-fn Broker.post_and_reply(edit self, edit tx: Tx, sender: Name, post: Post) {
+fn Broker.post_now(edit self, edit tx: Tx, sender: Name, post: Post) {
   proved require @has_room(post.channel, far_behind)
   claim @has_numbered_one(post.channel, old self)
   claim if (old self).is_settled() { @is_settled() }
   claim if (old self).are_alarms_watched() { @are_alarms_watched() }
 
-  reply = @post(edit tx, sender, post.channel, post.text)
+  reply = @number_and_send(edit tx, sender, post.channel, post.text)
   if @outboxes.is_open(sender) {
     @outboxes.tell(edit tx, sender, Lines.plain("ok {reply}\n").as_reply())
   }
@@ -450,7 +451,7 @@ fn Broker.post_and_reply(edit self, edit tx: Tx, sender: Name, post: Post) {
 }
 
 // Returns the reply, which tells the sender who is responsible, or that nobody is.
-fn Broker.post(edit self, edit tx: Tx, sender: Name, channel: Name, text: Str) -> Text {
+fn Broker.number_and_send(edit self, edit tx: Tx, sender: Name, channel: Name, text: Str) -> Text {
   // However many clients post, their messages can't pile up in an officer's outbox.
   proved require @has_room(channel, far_behind)
   claim @has_numbered_one(channel, old self)

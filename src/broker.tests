@@ -612,7 +612,8 @@ test "a post that fills a listener's outbox drops them in the same change" {
   state.fall_behind(:ann)
   match each(Posting.all) {
     :live => state.say(:cat, "post belt smoke")
-    :leftover => state.post_unanswered(edit tx, "cat", Post { channel: "belt", text: "smoke" })
+    :leftover =>
+      state.post_or_wait_unanswered(edit tx, "cat", Post { channel: "belt", text: "smoke" })
     :released => {
       state.fall_behind(:bob)
       state.say(:cat, "post belt smoke")

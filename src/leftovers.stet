@@ -25,7 +25,7 @@ pub fn deliver(connection: Connection, client: Name, inbox: Inbox, pace: Pace, r
   if not wait_until_posted(client) { return }
   var pace_left = pace
   for post in posts {
-    shared_state.change(Shared, (state, tx) => state.post_unanswered(edit tx, client, post))
+    shared_state.change(Shared, (state, tx) => state.post_or_wait_unanswered(edit tx, client, post))
     if not (wait_until_posted(client) and keep_pace(edit pace_left)) { return }
   }
 }
