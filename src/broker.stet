@@ -1,9 +1,9 @@
 // The state that all connections share. Each command is one change to it, made on a draft, so no
 // other client sees it half done, and a panic leaves the state as it was.
-import bitset { BitSet }
-import shared_state { KeyQueue, SharedState, Table, Tx, Visitor }
+import shared_state { SharedState, Table, Tx, Visitor }
 import tasks
 import ./alarms { Alarms }
+import ./break_line { BreakLine }
 import ./channels { Channel, are_distinct }
 import ./command { Command, Refusal }
 import ./feed { Delivery, Feed }
@@ -26,9 +26,7 @@ pub fn name_changed_for(client: Name) -> tasks.Notify { name_changed.derive_from
 pub type Broker {
   channels: Frozen<List<Name>>,  // In the roster's order.
   roster: Frozen<Roster>,
-  awaiting_relief: KeyQueue<Name> = KeyQueue(),  // Officers who wait for a break, in order.
-  asked_for_break: Table<Name, ()> = Table(),    // Any others there have an overdue channel.
-  shortages: Table<Name, BitSet> = Table(),      // Why each of them couldn't be spared.
+  break_line: BreakLine = BreakLine(),
   feeds: Table<Name, Feed>,
   alarms: Table<Name, Alarms>,  // For each channel that has a time.
   outboxes: Outboxes = Outboxes(),
@@ -198,9 +196,7 @@ fn Broker.visit_tables(edit self, edit visitor: Visitor) {
   claim if (old self).is_settled() { @is_settled() }  // The library calls this between changes.
   claim if (old self).are_alarms_watched() { @are_alarms_watched() }
 
-  @awaiting_relief.visit(edit visitor)
-  @asked_for_break.visit(edit visitor)
-  @shortages.visit(edit visitor)
+  @break_line.visit_tables(edit visitor)
   @waitlist.visit_tables(edit visitor)
   @feeds.visit_with_rows(edit visitor, Feed.visit_tables)
   prove are_indexed(@feeds, @channels.value)  // Without this step, the proof needs a long search.
@@ -361,14 +357,13 @@ pub fn Broker.run(edit self, edit tx: Tx, client: Name, command: Command) fails 
     }
     :take_break => {
       if not @roster.is_on_duty(client) { fail Refusal.not_on_duty }
-      @asked_for_break.put(client, ())
-      @awaiting_relief.push_back(client)  // Someone who asks again keeps their place.
       @relieve(edit tx, copy @roster.value, [client])
+      @break_line.set_asked(client, true)
       "break"
     }
     :stay => {
       if not @roster.is_on_duty(client) { fail Refusal.not_on_duty }
-      @asked_for_break.remove(client)
+      @break_line.set_asked(client, false)
       @review_break(client)
       "stay"
     }
@@ -617,22 +612,21 @@ fn Broker.mark_overdue(edit self, edit tx: Tx) {
 
   if ran_out.is_empty() { return }
   ran_out.sort_by(((at, _)) => at)
-  var text = "", newly_waiting = List<Name>()
+  var text = "", not_in_line = Set<Name>()
   for (_, channel) in ran_out {
     open = @alarms.at(channel)
     :overdue(officer) = open.clock else panic("the clock of {channel} has just run out")
     line = overdue_line(channel, open.first_open, officer)
     text.add("{line}\n")
     tx.log_after_commit("announced {line}")
-    if not @awaiting_relief.has(officer) { newly_waiting.push(officer) }
-    @awaiting_relief.push_back(officer)
+    if not @break_line.has(officer) { not_in_line.add(officer) }
   }
 
   @outboxes.tell_everyone(edit tx, Lines.plain(text))
 
   // Without this step, the proof needs a long search.
   prove if (old self).are_alarms_watched() { @are_alarms_watched() }
-  @relieve(edit tx, copy @roster.value, newly_waiting)
+  @relieve(edit tx, copy @roster.value, not_in_line.keys())
 }
 
 fn Broker.start_duty(edit self, edit tx: Tx, take duty: Duty) fails Refusal {
@@ -648,12 +642,12 @@ fn Broker.start_duty(edit self, edit tx: Tx, take duty: Duty) fails Refusal {
   if not roster.start_duty(duty) { fail Refusal.already_on_duty }
 
   // This is the only time to ask again, since nobody's leaving can make another officer spare.
-  offered = roster.channels_for(duty.officer)
-  helped = @awaiting_relief.keys().filter(one => @shortages.at(one).has_any(offered.value))
+  helped = @break_line.helped_by(roster.channels_for(duty.officer).value)
   @relieve(edit tx, roster, helped)
 }
 
-// Adopts a roster, after taking off it each of these officers, in order, who can be spared.
+// Adopts a roster, after taking off it each of these officers, in order, who can be spared. The
+// others wait in line for a break.
 fn Broker.relieve(edit self, edit tx: Tx, take roster: Roster, officers: [Name]) {
   proved require roster.needs == @roster.needs
   claim @outboxes.has_same_clients(old @outboxes)
@@ -673,7 +667,7 @@ fn Broker.relieve(edit self, edit tx: Tx, take roster: Roster, officers: [Name])
     }
 
     if roster.shortage_without(officer) is some(channels) {
-      @shortages.put(officer, channels)
+      @break_line.keep_waiting(officer, channels)
     } else if roster.relieve(officer) {
       relieved.push(officer)
     } else {
@@ -683,7 +677,7 @@ fn Broker.relieve(edit self, edit tx: Tx, take roster: Roster, officers: [Name])
 
   @adopt(edit tx, roster)
   for officer in relieved {
-    @forget_break(officer)
+    @break_line.remove(officer)
     @outboxes.tell(edit tx, officer, Lines.plain("relieved\n"))
   }
 }
@@ -699,20 +693,14 @@ fn Broker.end_duty(edit self, edit tx: Tx, client: Name) {
   if not @roster.is_on_duty(client) { return }
   var roster = copy @roster.value
   roster.end_duty(client)
-  @forget_break(client)
+  @break_line.remove(client)
   @adopt(edit tx, roster)
-}
-
-fn Broker.forget_break(edit self, officer: Name) {
-  @awaiting_relief.remove(officer)
-  @asked_for_break.remove(officer)
-  @shortages.remove(officer)
 }
 
 // An officer stops waiting for a break once they have neither a request nor an overdue channel.
 fn Broker.review_break(edit self, officer: Name) {
   is_overdue = @alarms.any((_, open) => open.clock is :overdue(one) and one == officer)
-  if not is_overdue and not @asked_for_break.has(officer) { @forget_break(officer) }
+  if not is_overdue and not @break_line.has_asked(officer) { @break_line.remove(officer) }
 }
 
 // The only way that the roster changes. Everyone is told of each channel that changes hands, along
