@@ -3,14 +3,11 @@
 
 This takes over a minute, so the gate doesn't run it. Run it as README.md says.
 """
-import asyncio
 import pathlib
 import sys
 
 sys.path.append(str(pathlib.Path(__file__).parent.parent / "test"))
-from harness import (
-    LONG, acknowledge_each, broker, check_acked, gas_channels, on_link, open_alarms, timed,
-)
+from harness import LONG, acknowledge_each, check_acked, gas_channels, on_link, open_alarms, run
 
 
 async def takeover_by_a_listener():
@@ -21,5 +18,4 @@ async def takeover_by_a_listener():
     check_acked(lines + await ann.ask("stay"), 12)  # Only an officer on duty gets an ok.
 
 
-with broker("10s", gas_channels(12, "10m")), timed("takeover_by_a_listener"):
-    asyncio.run(asyncio.wait_for(takeover_by_a_listener(), 180))
+run(takeover_by_a_listener(), "10s", gas_channels(12, "10m"), most_seconds=180)

@@ -4,12 +4,12 @@ import asyncio
 import time
 
 from harness import (
-    CHANNELS, FAST, SHORT, acknowledge_each, broker, check_acked, connect, gas_channels, on_link,
-    open_alarms, timed, without_holding_others_up, write_posts,
+    CHANNELS, FAST, SHORT, acknowledge_each, check_acked, connect, gas_channels, on_link,
+    open_alarms, run, without_holding_others_up, write_posts,
 )
 
 
-async def burst(_process):
+async def burst():
     """An officer's ack for each alarm isn't slowed, but anyone else's acks are."""
     ann = await on_link("ann", FAST)
     acks = asyncio.create_task(acknowledge_each(ann, "1 gas", 7000))
@@ -28,20 +28,20 @@ async def burst(_process):
     assert 4.9 < time.monotonic() - start < 7
 
 
-async def takeover(_process):
+async def takeover():
     await open_alarms(10, SHORT)
     ann = await on_link("ann", FAST)
     await asyncio.wait_for(acknowledge_each(ann, "10 gas", 10_000), 10)
     await ann.ask("stay")
 
 
-async def largest_takeover(process):
+async def largest_takeover():
     """She listens to every channel too, and her 500,000 acks don't hold up other clients."""
     await open_alarms(CHANNELS, SHORT)
     ann = await on_link("ann", FAST, *(f"listen c{n}" for n in range(CHANNELS)))
     ann.acks_each = True
     ann.transport.write(f"duty {CHANNELS} gas\n".encode())
-    await without_holding_others_up(process, ann.read_through(f"ok ack c{CHANNELS - 1} 1000"))
+    await without_holding_others_up(ann.read_through(f"ok ack c{CHANNELS - 1} 1000"))
     assert ann.received.count(b"ok ack") == 1000 * CHANNELS
     await ann.ask("stay")
 
@@ -63,20 +63,16 @@ async def colleagues_acknowledge(count, speed, hoist_posts):
     check_acked(lines, count)
 
 
-async def eight_colleagues_in_a_storm(_process):
+async def eight_colleagues_in_a_storm():
     await colleagues_acknowledge(8, 200_000, 2000)
 
 
-async def thirty_colleagues(_process):
+async def thirty_colleagues():
     await colleagues_acknowledge(30, 100_000, 0)
 
 
-for scene, channels in [
-    (burst, "gas-north gas 60s\n"),
-    (takeover, gas_channels(10, "60s")),
-    (largest_takeover, gas_channels(CHANNELS, "10m")),
-    (eight_colleagues_in_a_storm, "hoist shaft\n" + gas_channels(8, "10m")),
-    (thirty_colleagues, "hoist shaft\n" + gas_channels(30, "10m")),
-]:
-    with broker("10s", channels) as process, timed(scene.__name__):
-        asyncio.run(asyncio.wait_for(scene(process), 120))
+run(burst(), "10s", "gas-north gas 60s\n")
+run(takeover(), "10s", gas_channels(10, "60s"))
+run(largest_takeover(), "10s", gas_channels(CHANNELS, "10m"))
+run(eight_colleagues_in_a_storm(), "10s", "hoist shaft\n" + gas_channels(8, "10m"))
+run(thirty_colleagues(), "10s", "hoist shaft\n" + gas_channels(30, "10m"))

@@ -1,16 +1,14 @@
 #!/usr/bin/env python3
 """Has officers take over and acknowledge many alarms, with the kernel's own buffers."""
 import asyncio
-import resource
 import signal
 import time
 
 from harness import (
-    CHANNELS, MBIT, broker, connect, gas_channels, on_link, timed, without_holding_others_up,
-    write_posts,
+    CHANNELS, CLIENTS, MBIT, connect, gas_channels, on_link, run, signal_broker,
+    without_holding_others_up, write_posts,
 )
 
-CLIENTS = 2000
 USUAL = "gas-north gas 60s\ngas-south gas\nfire fire 60s\nhoist shaft 2s\n"
 
 
@@ -29,16 +27,16 @@ async def take_over(count, speed):
     await ann.ask("stay")  # Only an officer on duty gets an ok.
 
 
-async def long_takeover(_process):
+async def long_takeover():
     await take_over(20, 100 * MBIT)
 
 
-async def largest_takeover(process):
+async def largest_takeover():
     """It's far more than a connection may hold in memory, and it doesn't hold up other clients."""
-    await without_holding_others_up(process, take_over(CHANNELS, 10_000 * MBIT))
+    await without_holding_others_up(take_over(CHANNELS, 10_000 * MBIT))
 
 
-async def everything_goes_overdue(_process):
+async def everything_goes_overdue():
     """In a full house, every channel's officer is overdue at about one time, and is relieved."""
     officers = [await connect(f"o{n}", "duty 1 gas") for n in range(CLIENTS - 1)]
     sensor = await connect("sensor")
@@ -54,19 +52,19 @@ async def everything_goes_overdue(_process):
         await one.read_through("relieved")
 
 
-async def paused(process):
+async def paused():
     """An ack that's sent during a pause of the broker is in time, and the clock then goes on."""
     ann = await connect("ann", "duty 1 shaft", "post hoist a", "post hoist b")
-    process.send_signal(signal.SIGSTOP)
+    signal_broker(signal.SIGSTOP)
     await asyncio.sleep(3)
     ann.transport.write(b"ack hoist 1\n")
     start = time.monotonic()
-    process.send_signal(signal.SIGCONT)
+    signal_broker(signal.SIGCONT)
     assert await ann.read_through("overdue") == ["ok ack hoist 1", "overdue hoist 2 ann"]
     assert 2 <= time.monotonic() - start < 2.5
 
 
-async def acks_in_a_storm(_process):
+async def acks_in_a_storm():
     """An officer who keeps acknowledging what she has read is never overdue."""
     ann = await on_link("ann", 10 * MBIT, "duty 1 shaft")
     senders = asyncio.gather(*(write_posts(f"s{n}", "hoist") for n in range(20)))
@@ -86,14 +84,8 @@ async def acks_in_a_storm(_process):
     assert not any(line.startswith(("overdue", "error")) for line in lines)
 
 
-_, most_files = resource.getrlimit(resource.RLIMIT_NOFILE)
-resource.setrlimit(resource.RLIMIT_NOFILE, (min(most_files, 4 * CLIENTS), most_files))
-for scene, silence, channels in [
-    (long_takeover, "2s", gas_channels(20, "10m")),
-    (largest_takeover, "10s", gas_channels(CHANNELS, "10m")),
-    (everything_goes_overdue, "10m", gas_channels(CHANNELS, "3s")),
-    (paused, "10m", USUAL),
-    (acks_in_a_storm, "2s", USUAL),
-]:
-    with broker(silence, channels) as process, timed(scene.__name__):
-        asyncio.run(asyncio.wait_for(scene(process), 120))
+run(long_takeover(), "2s", gas_channels(20, "10m"))
+run(largest_takeover(), "10s", gas_channels(CHANNELS, "10m"))
+run(everything_goes_overdue(), "10m", gas_channels(CHANNELS, "3s"))
+run(paused(), "10m", USUAL)
+run(acks_in_a_storm(), "2s", USUAL)

@@ -2,12 +2,10 @@
 """Limits how long newcomers keep the broker from alarms, while officers wait for breaks."""
 import asyncio
 import itertools
-import resource
 import statistics
 
-from harness import CHANNELS, broker, connect, timed
+from harness import CHANNELS, CLIENTS, about_broker, connect, run, timed
 
-CLIENTS = 2000
 MOST_SECONDS = 0.01
 TIGHT = 400  # The officers on these first channels want a break. The others have plenty of cover.
 
@@ -33,12 +31,11 @@ OTHERS = {
 }
 
 
-def processor_seconds(process):
-    with open(f"/proc/{process.pid}/schedstat") as file:
-        return int(file.read().split()[0]) / 1e9
+def processor_seconds():
+    return int(about_broker("schedstat").split()[0]) / 1e9
 
 
-async def cost_of_a_newcomer(process, waiting, helpers, other):
+async def cost_of_a_newcomer(waiting, helpers, other):
     officers = [await connect(f"o{n}", f"duty {duty}") for n, duty in enumerate(waiting)]
     for n, duty in enumerate([other(n) for n in range(CLIENTS - TIGHT - 10)] + helpers):
         await connect(f"other{n}", f"duty {duty}")
@@ -48,9 +45,9 @@ async def cost_of_a_newcomer(process, waiting, helpers, other):
     costs = []
     for n in range(5):
         newcomer = await connect(f"new{n}")
-        before = processor_seconds(process)
+        before = processor_seconds()
         await newcomer.ask(f"duty {other(n)}")
-        costs.append(processor_seconds(process) - before)
+        costs.append(processor_seconds() - before)
     return statistics.median(costs)
 
 
@@ -71,15 +68,11 @@ async def shift_change():
         await one.read_through("relieved")
 
 
-_, most_files = resource.getrlimit(resource.RLIMIT_NOFILE)
-resource.setrlimit(resource.RLIMIT_NOFILE, (min(most_files, 4 * CLIENTS), most_files))
 costs = []
 for waiting, others in itertools.product(WAITING, OTHERS):
-    with broker("10m") as process:
-        scene = cost_of_a_newcomer(process, *WAITING[waiting], OTHERS[others])
-        costs.append(asyncio.run(asyncio.wait_for(scene, 240)))
+    scene = cost_of_a_newcomer(*WAITING[waiting], OTHERS[others])
+    costs.append(run(scene, "10m", most_seconds=240))
     print(f"{waiting}, among others who are {others}: {costs[-1]:.3f} s", flush=True)
 assert max(costs) < MOST_SECONDS
 
-with broker("10m"):
-    asyncio.run(asyncio.wait_for(shift_change(), 240))
+run(shift_change(), "10m", most_seconds=240)

@@ -3,16 +3,21 @@ import asyncio
 import contextlib
 import os
 import re
+import resource
 import socket
 import subprocess
 import time
 
 PORT = int(os.environ["PORT"])
 CHANNELS = 500
+CLIENTS = 2000
 MBIT = 125_000  # In bytes a second.
 FAST = 10_000 * MBIT
 SHORT, LONG = "CH4 high", "x" * 1000
+NUMBERED = "".join(f"c{n} q{n}\n" for n in range(CHANNELS))  # Channel cN needs qualification qN.
 ALARM = re.compile(rb"^(?:open (\S+ \d+)|message (\S+ \d+) responsible) .*\n", re.MULTILINE)
+
+_broker = None  # The process of the scene that is running.
 
 
 class Client(asyncio.Protocol):
@@ -132,7 +137,17 @@ def check_acked(lines, channel_count):
         assert numbers == sorted(set(numbers)) and numbers[-1] == 1000
 
 
-async def without_holding_others_up(process, work):
+def signal_broker(number):
+    _broker.send_signal(number)
+
+
+def about_broker(name):
+    """Returns one of the broker's files in /proc."""
+    with open(f"/proc/{_broker.pid}/{name}") as file:
+        return file.read()
+
+
+async def without_holding_others_up(work):
     desk = await connect("desk")
     waits = []
 
@@ -146,8 +161,7 @@ async def without_holding_others_up(process, work):
     asking = asyncio.create_task(keep_asking())
     await work
     asking.cancel()
-    with open(f"/proc/{process.pid}/status") as file:
-        peak = next(line.split()[1] for line in file if line.startswith("VmHWM"))
+    peak = re.search(r"VmHWM:\s*(\d+)", about_broker("status"))[1]
     print(f"the longest wait was {max(waits):.2f} s, and the broker took {int(peak) >> 10} MB")
     assert max(waits) < 2
 
@@ -159,20 +173,24 @@ def timed(what):
     print(f"{what}: {time.monotonic() - start:.2f} s", flush=True)
 
 
-@contextlib.contextmanager
-def broker(silence, channels="".join(f"c{n} q{n}\n" for n in range(CHANNELS))):
-    """Starts a broker. Unless you give others, channel cN needs qualification qN."""
+def run(scene, silence, channels=NUMBERED, most_seconds=120):
+    """Runs a scene on a fresh broker, which then has to stop cleanly. Returns its result."""
+    global _broker
+    _, most_files = resource.getrlimit(resource.RLIMIT_NOFILE)
+    resource.setrlimit(resource.RLIMIT_NOFILE, (min(most_files, 4 * CLIENTS), most_files))
     with open("channels", "w") as file:
         file.write(channels)
     command = [os.environ["PROGRAM"], "--listen", f"127.0.0.1:{PORT}", "--channels", "channels"]
     with open("log", "w") as log:
-        process = subprocess.Popen(
+        _broker = subprocess.Popen(
             [*command, "--silence", silence], stdout=subprocess.PIPE, stderr=log
         )
     try:
-        assert process.stdout.readline().startswith(b"listening on")
-        yield process
-        process.terminate()
-        assert process.wait(30) == 0
+        assert _broker.stdout.readline().startswith(b"listening on")
+        with timed(scene.__name__):
+            result = asyncio.run(asyncio.wait_for(scene, most_seconds))
+        _broker.terminate()
+        assert _broker.wait(30) == 0
+        return result
     finally:
-        process.kill()
+        _broker.kill()

@@ -2,7 +2,7 @@
 """Has a listener who is far behind in a storm raise an alarm, or go on duty."""
 import asyncio
 
-from harness import FAST, LONG, broker, connect, on_link, timed, write_posts
+from harness import FAST, LONG, connect, on_link, run, timed, write_posts
 
 
 async def keep_posting():
@@ -39,5 +39,4 @@ async def listener_in_a_storm():
     assert len(numbers) > 4000 and numbers == list(range(1, len(numbers) + 1))
 
 
-with broker("10s", "gas gas\nfire fire\nbelt fire\nhoist shaft\n"):
-    asyncio.run(asyncio.wait_for(listener_in_a_storm(), 120))
+run(listener_in_a_storm(), "10s", "gas gas\nfire fire\nbelt fire\nhoist shaft\n")

@@ -1,11 +1,9 @@
 #!/usr/bin/env python3
 """Runs the built broker at its largest sizes, on real sockets."""
 import asyncio
-import resource
 
-from harness import CHANNELS, broker, connect, timed
+from harness import CHANNELS, CLIENTS, connect, run, timed
 
-CLIENTS = 2000
 EVERYTHING = " ".join(f"q{n}" for n in range(CHANNELS))
 
 
@@ -92,14 +90,8 @@ async def flood_and_silence():
     assert (await bob.ask("status"))[0] == "uncovered c0 44001"
 
 
-_, most_files = resource.getrlimit(resource.RLIMIT_NOFILE)
-resource.setrlimit(resource.RLIMIT_NOFILE, (min(most_files, 4 * CLIENTS), most_files))
-for scene, silence in [
-    (longest_chain, "10m"),
-    (everyone_leaves, "10m"),
-    (everyone_wants_a_break, "10m"),
-    (everyone_listens, "10m"),
-    (flood_and_silence, "4s"),
-]:
-    with broker(silence), timed(scene.__name__):
-        asyncio.run(asyncio.wait_for(scene(), 240))
+run(longest_chain(), "10m", most_seconds=240)
+run(everyone_leaves(), "10m", most_seconds=240)
+run(everyone_wants_a_break(), "10m", most_seconds=240)
+run(everyone_listens(), "10m", most_seconds=240)
+run(flood_and_silence(), "4s", most_seconds=240)

@@ -1,11 +1,9 @@
 #!/usr/bin/env python3
 """Limits how long an alarm waits when many go on duty at once, and others wait for breaks."""
 import asyncio
-import resource
 
-from harness import broker, connect, timed
+from harness import connect, run, timed
 
-CLIENTS = 2000
 MINE = (
     "".join(f"c{n} q{n}\n" for n in range(249))
     + "".join(f"d{n} r{n}\n" for n in range(250))
@@ -58,9 +56,6 @@ async def shift_change(breaks, duties, relieved):
         assert (b"relieved" in one.received) == (n < relieved)
 
 
-_, most_files = resource.getrlimit(resource.RLIMIT_NOFILE)
-resource.setrlimit(resource.RLIMIT_NOFILE, (min(most_files, 4 * CLIENTS), most_files))
 for name, shift in SHIFTS.items():
     print(name, flush=True)
-    with broker("10m", MINE):
-        asyncio.run(asyncio.wait_for(shift_change(*shift), 120))
+    run(shift_change(*shift), "10m", MINE)

@@ -1,13 +1,11 @@
 #!/usr/bin/env python3
 """Sends storms of alarms to officers on links of several speeds, with the kernel's own buffers."""
 import asyncio
-import resource
 import socket
 import time
 
-from harness import MBIT, PORT, broker, connect, on_link, timed
+from harness import CLIENTS, MBIT, PORT, connect, on_link, run
 
-CLIENTS = 2000
 MINE = "gas-north gas\ngas-south gas\nfire fire\nhoist shaft\n"
 
 
@@ -167,18 +165,12 @@ async def everyone_waits():
     assert len({line.split()[4] for line in lines}) == CLIENTS - 1
 
 
-_, most_files = resource.getrlimit(resource.RLIMIT_NOFILE)
-resource.setrlimit(resource.RLIMIT_NOFILE, (min(most_files, 4 * CLIENTS), most_files))
-for scene, silence in [
-    (two_officers, "10s"),
-    (lone_alarms, "10s"),
-    (slow_officer, "2s"),
-    (senders_who_have_gone, "10s"),
-    (stuck_officer, "2s"),
-    (sensor_behind_a_stuck_officer, "10s"),
-    (long_line_of_hellos, "10m"),
-    (stuck_listener, "10m"),
-    (everyone_waits, "10m"),
-]:
-    with broker(silence, MINE), timed(scene.__name__):
-        asyncio.run(asyncio.wait_for(scene(), 60))
+run(two_officers(), "10s", MINE, most_seconds=60)
+run(lone_alarms(), "10s", MINE, most_seconds=60)
+run(slow_officer(), "2s", MINE, most_seconds=60)
+run(senders_who_have_gone(), "10s", MINE, most_seconds=60)
+run(stuck_officer(), "2s", MINE, most_seconds=60)
+run(sensor_behind_a_stuck_officer(), "10s", MINE, most_seconds=60)
+run(long_line_of_hellos(), "10m", MINE, most_seconds=60)
+run(stuck_listener(), "10m", MINE, most_seconds=60)
+run(everyone_waits(), "10m", MINE, most_seconds=60)

@@ -1,9 +1,7 @@
 #!/usr/bin/env python3
 """Has an officer take many overdue channels, with the kernel's own buffers."""
-import asyncio
-
 from harness import (
-    CHANNELS, MBIT, broker, gas_channels, on_link, timed, without_holding_others_up, write_posts,
+    CHANNELS, MBIT, gas_channels, on_link, run, without_holding_others_up, write_posts,
 )
 
 
@@ -31,17 +29,13 @@ async def take_each(count, speed):
     await bob.ask("stay")
 
 
-async def long_takes(_process):
+async def long_takes():
     await take_each(20, 50 * MBIT)
 
 
-async def largest_takes(process):
-    await without_holding_others_up(process, take_each(CHANNELS - 2, 10_000 * MBIT))
+async def largest_takes():
+    await without_holding_others_up(take_each(CHANNELS - 2, 10_000 * MBIT))
 
 
-for scene, silence, channels in [
-    (long_takes, "2s", channels_to_take(20)),
-    (largest_takes, "10s", channels_to_take(CHANNELS - 2)),
-]:
-    with broker(silence, channels) as process, timed(scene.__name__):
-        asyncio.run(asyncio.wait_for(scene(process), 120))
+run(long_takes(), "2s", channels_to_take(20))
+run(largest_takes(), "10s", channels_to_take(CHANNELS - 2))

@@ -6,20 +6,20 @@ import signal
 import socket
 import time
 
-from harness import CHANNELS, PORT, broker, connect, timed
+from harness import CHANNELS, PORT, connect, run, signal_broker
 
 
 async def board(client):
     return (await client.ask("status"))[-CHANNELS - 1 : -1]
 
 
-async def paused(process):
+async def paused():
     """An officer who keeps pinging outlasts a pause of the broker, and a silent one doesn't."""
     ann = await connect("ann", "duty 1 q0")
     await connect("bob", "duty 1 q1")
     for tick in range(16):
         if tick in (1, 7):
-            process.send_signal(signal.SIGSTOP if tick == 1 else signal.SIGCONT)
+            signal_broker(signal.SIGSTOP if tick == 1 else signal.SIGCONT)
         ann.transport.write(b"ping\n")
         await asyncio.sleep(0.5)
     assert (await board(ann))[:2] == ["covered c0 1 ann", "uncovered c1 1"]
@@ -38,7 +38,7 @@ def write_and_close(sender, count, gap):
         connection.sendall("".join(f"post c0 {n}\n" for n in range(count)).encode())
 
 
-async def senders_who_never_read(_process):
+async def senders_who_never_read():
     """Closing with replies unread resets the connection, but what had arrived is delivered."""
     ann = await connect("ann", "duty 1 q0")
     pings = asyncio.create_task(keep_pinging(ann))
@@ -53,7 +53,7 @@ async def senders_who_never_read(_process):
         assert [int(text) for name, text in messages if name == sender] == list(range(count))
 
 
-async def sensor_that_connects_for_each_alarm(_process):
+async def sensor_that_connects_for_each_alarm():
     """Each hello arrives before the broker has noticed the end of the last connection."""
     bob = await connect("bob", "duty 1 q0")
     for n in range(300):
@@ -63,19 +63,19 @@ async def sensor_that_connects_for_each_alarm(_process):
     assert sorted(int(line.split()[-1]) for line in lines) == list(range(300))
 
 
-async def reset_within_an_overlong_line(process):
+async def reset_within_an_overlong_line():
     """The rest of a line that was being skipped doesn't pass for a post."""
     ann = await connect("ann", "duty 1 q0")
     with socket.create_connection(("127.0.0.1", PORT)) as connection:
         connection.sendall(b"hello sensor\n" + b"x" * 5000)
         await asyncio.sleep(0.3)
-        process.send_signal(signal.SIGSTOP)
+        signal_broker(signal.SIGSTOP)
         connection.sendall(b"post c0 tail\npost c0 whole\n")
-    process.send_signal(signal.SIGCONT)
+    signal_broker(signal.SIGCONT)
     assert await ann.read_through("message ") == ["message c0 1 responsible sensor whole"]
 
 
-async def sender_who_only_reads_later(_process):
+async def sender_who_only_reads_later():
     """A sender who shuts its own side still gets every reply, for longer than --silence."""
     sensor = await connect("sensor")
     sensor.transport.write(f"post c0 {'x' * 200}\n".encode() * 1700)
@@ -83,7 +83,7 @@ async def sender_who_only_reads_later(_process):
     assert len(await sensor.read_through("ok post c0 1700 ")) == 1700
 
 
-async def silence_behind_a_backlog(_process):
+async def silence_behind_a_backlog():
     """A backlog doesn't keep a silent officer on duty, even if the kernel holds most of it."""
     desk = await connect("desk")
     pinger = await connect("pinger", "duty 1 q0")
@@ -102,7 +102,7 @@ async def silence_behind_a_backlog(_process):
     assert (await board(desk))[0] == "covered c0 1 pinger"
 
 
-async def alarm_behind_a_backlog(process):
+async def alarm_behind_a_backlog():
     """On a busy broker, an alarm doesn't wait for the officer's own lines to be carried out."""
     ann = await connect("ann", "duty 1 q0")
     with contextlib.ExitStack() as stack:
@@ -114,23 +114,19 @@ async def alarm_behind_a_backlog(process):
             other.recv(1)
 
         # They all take turns, so ann's lines are carried out slowly without ever reaching the pace.
-        process.send_signal(signal.SIGSTOP)
+        signal_broker(signal.SIGSTOP)
         for other in others:
             other.sendall(b"ping\n" * 900)
         ann.transport.write(b"post c0 alarm\n" + b"ping\n" * 700)
-        process.send_signal(signal.SIGCONT)
+        signal_broker(signal.SIGCONT)
         await ann.read_through("message c0 1 responsible")
         assert ann.received.count(b"ok ping") < 700
 
 
-for scene, silence in [
-    (paused, "2s"),
-    (senders_who_never_read, "2s"),
-    (sensor_that_connects_for_each_alarm, "10m"),
-    (reset_within_an_overlong_line, "2s"),
-    (sender_who_only_reads_later, "2s"),
-    (silence_behind_a_backlog, "2s"),
-    (alarm_behind_a_backlog, "10m"),
-]:
-    with broker(silence) as process, timed(scene.__name__):
-        asyncio.run(asyncio.wait_for(scene(process), 60))
+run(paused(), "2s", most_seconds=60)
+run(senders_who_never_read(), "2s", most_seconds=60)
+run(sensor_that_connects_for_each_alarm(), "10m", most_seconds=60)
+run(reset_within_an_overlong_line(), "2s", most_seconds=60)
+run(sender_who_only_reads_later(), "2s", most_seconds=60)
+run(silence_behind_a_backlog(), "2s", most_seconds=60)
+run(alarm_behind_a_backlog(), "10m", most_seconds=60)
