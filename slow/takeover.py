@@ -15,7 +15,7 @@ async def takeover_by_a_listener():
     ann = await on_link("ann", 180_000, *(f"listen c{n}" for n in range(12)))
     lines = await acknowledge_each(ann, "12 gas", 12_000)
     assert sum(line.startswith("open ") for line in lines) == 12_000
-    check_acked(lines + await ann.ask("stay"), 12)  # Only an officer on duty gets an ok.
+    check_acked(lines + await ann.check_on_duty(), 12)
 
 
 run(takeover_by_a_listener(), "10s", gas_channels(12, "10m"), most_seconds=180)

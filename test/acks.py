@@ -18,7 +18,7 @@ async def burst():
     lines, *_ = await asyncio.wait_for(asyncio.gather(acks, *senders), 10)
     replies = [line for line in lines if line.startswith("ok ack")]
     assert replies == [f"ok ack gas-north {n}" for n in range(1, 7001)]
-    await ann.ask("stay")  # Only an officer on duty gets an ok.
+    await ann.check_on_duty()
     assert (await ann.ask("open gas-north"))[-1] == "ok open gas-north 0"
 
     stranger = await connect("stranger")
@@ -32,7 +32,7 @@ async def takeover():
     await open_alarms(10, SHORT)
     ann = await on_link("ann", FAST)
     await asyncio.wait_for(acknowledge_each(ann, "10 gas", 10_000), 10)
-    await ann.ask("stay")
+    await ann.check_on_duty()
 
 
 async def largest_takeover():
@@ -43,7 +43,7 @@ async def largest_takeover():
     ann.transport.write(f"duty {CHANNELS} gas\n".encode())
     await without_holding_others_up(ann.read_through(f"ok ack c{CHANNELS - 1} 1000"))
     assert ann.received.count(b"ok ack") == 1000 * CHANNELS
-    await ann.ask("stay")
+    await ann.check_on_duty()
 
 
 async def colleagues_acknowledge(count, speed, hoist_posts):
@@ -57,7 +57,7 @@ async def colleagues_acknowledge(count, speed, hoist_posts):
     await asyncio.wait_for(acks, 5)
 
     await storm
-    lines = await ann.ask("stay")  # Only an officer on duty gets an ok.
+    lines = await ann.check_on_duty()
     hoist = [int(line.split()[2]) for line in lines if line.startswith("message hoist")]
     assert hoist == list(range(1, hoist_posts + 1))
     check_acked(lines, count)

@@ -5,8 +5,8 @@ import signal
 import time
 
 from harness import (
-    CHANNELS, CLIENTS, MBIT, connect, gas_channels, on_link, run, signal_broker,
-    without_holding_others_up, write_posts,
+    CHANNELS, CLIENTS, FAST, LONG, MBIT, connect, gas_channels, on_link, open_alarms, run,
+    signal_broker, without_holding_others_up, write_posts,
 )
 
 USUAL = "gas-north gas 60s\ngas-south gas\nfire fire 60s\nhoist shaft 2s\n"
@@ -14,17 +14,16 @@ USUAL = "gas-north gas 60s\ngas-south gas\nfire fire 60s\nhoist shaft 2s\n"
 
 async def take_over(count, speed):
     """An officer takes over channels that have 1,000 of the largest alarms each."""
-    for n in range(count):
-        await write_posts("s", f"c{n}")
+    await open_alarms(count, LONG)
     ann = await on_link("ann", speed)
     ann.transport.write(f"duty {count} gas\n".encode())
     await ann.read_through(f"covered c{count - 1} 1001 ann")
     for n in range(count):
         lines = await ann.read_through(f"open c{n} 1000 ")
-        assert lines == [f"open c{n} {number} - s {'x' * 1000}" for number in range(1, 1001)]
+        assert lines == [f"open c{n} {number} - s {LONG}" for number in range(1, 1001)]
         ann.forget_what_was_read()
     assert await ann.read_through("ok duty") == [f"ok duty {count}"]
-    await ann.ask("stay")  # Only an officer on duty gets an ok.
+    await ann.check_on_duty()
 
 
 async def long_takeover():
@@ -33,7 +32,7 @@ async def long_takeover():
 
 async def largest_takeover():
     """It's far more than a connection may hold in memory, and it doesn't hold up other clients."""
-    await without_holding_others_up(take_over(CHANNELS, 10_000 * MBIT))
+    await without_holding_others_up(take_over(CHANNELS, FAST))
 
 
 async def everything_goes_overdue():

@@ -65,6 +65,10 @@ class Client(asyncio.Protocol):
         self.transport.write(f"{line}\n".encode())
         return await self.read_through(f"ok {line.split()[0]}")
 
+    async def check_on_duty(self):
+        """Returns the unread lines. Only an officer on duty gets an ok for a `stay`."""
+        return await self.ask("stay")
+
 
 async def connect(name, *commands):
     loop = asyncio.get_running_loop()

@@ -2,7 +2,7 @@
 """Runs the built broker at its largest sizes, on real sockets."""
 import asyncio
 
-from harness import CHANNELS, CLIENTS, connect, run, timed
+from harness import CHANNELS, CLIENTS, LONG, connect, run, timed
 
 EVERYTHING = " ".join(f"q{n}" for n in range(CHANNELS))
 
@@ -32,7 +32,7 @@ async def everyone_leaves():
     assert len({line.split()[-1] for line in news[:-2]}) == CHANNELS and news[-2] == "relieved"
 
     with timed("20 of the largest messages reach everyone"):
-        chief.transport.write(f"post c0 {'x' * 1000}\n".encode() * 20)
+        chief.transport.write(f"post c0 {LONG}\n".encode() * 20)
         copies = [await one.read_through("message c0 20 ") for one in officers]
     marks = [line.split()[3] for lines in copies for line in lines if line.startswith("message")]
     assert len(marks) == 20 * len(officers) and marks.count("responsible") == 20

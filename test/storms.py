@@ -4,7 +4,7 @@ import asyncio
 import socket
 import time
 
-from harness import CLIENTS, MBIT, PORT, connect, on_link, run
+from harness import CLIENTS, LONG, MBIT, PORT, connect, on_link, run
 
 MINE = "gas-north gas\ngas-south gas\nfire fire\nhoist shaft\n"
 
@@ -38,7 +38,7 @@ async def check_gets_all(officer, mark, total=20_000):
     for *_, sender, text in messages:
         assert int(text) == counts.get(sender, 0)
         counts[sender] = int(text) + 1
-    lines += await officer.ask("stay")  # Only an officer on duty gets an ok.
+    lines += await officer.check_on_duty()
     return [line for line in lines if not line.startswith(("message gas-north", "ok "))]
 
 
@@ -68,7 +68,8 @@ async def lone_alarms():
     await dee.read_through("message hoist 1 responsible")
 
     # It also reaches ann long before the storm's end.
-    assert await check_gets_all(ann, "responsible") == ["message gas-south 1 responsible south leak"]
+    others = await check_gets_all(ann, "responsible")
+    assert others == ["message gas-south 1 responsible south leak"]
     assert ann.received.index(b"message gas-south") < len(ann.received) / 2
     assert await senders == ["ann"] * 20_000
 
@@ -96,7 +97,7 @@ async def stuck_officer():
     officers = await (await storm())
     given = officers.count("ann")
     assert officers == ["ann"] * given + ["bob"] * (20_000 - given)
-    news = [line for line in await bob.ask("stay") if not line.startswith(("message", "ok "))]
+    news = [line for line in await bob.check_on_duty() if not line.startswith(("message", "ok "))]
     assert news == [f"handover gas-north {given + 1} ann bob", "handover gas-south 1 ann bob"]
 
 
@@ -150,11 +151,11 @@ async def everyone_waits():
     ann = await connect("ann", "duty 1 gas")
     ann.transport.pause_reading()
     bulk = await connect("bulk")
-    bulk.transport.write(f"post gas-north {'x' * 1000}\n".encode() * 2000)
+    bulk.transport.write(f"post gas-north {LONG}\n".encode() * 2000)
     await asyncio.sleep(2)
     for n in range(CLIENTS - 2):
         with socket.create_connection(("127.0.0.1", PORT)) as connection:
-            connection.sendall(f"hello s{n}\npost gas-north {'x' * 1000}\n".encode())
+            connection.sendall(f"hello s{n}\npost gas-north {LONG}\n".encode())
             connection.recv(1)
     with socket.create_connection(("127.0.0.1", PORT)) as connection:
         connection.sendall(b"hello late\n")

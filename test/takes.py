@@ -1,7 +1,7 @@
 #!/usr/bin/env python3
 """Has an officer take many overdue channels, with the kernel's own buffers."""
 from harness import (
-    CHANNELS, MBIT, gas_channels, on_link, run, without_holding_others_up, write_posts,
+    CHANNELS, FAST, LONG, MBIT, gas_channels, on_link, run, without_holding_others_up, write_posts,
 )
 
 
@@ -12,7 +12,7 @@ def channels_to_take(count):
 
 async def take_each(count, speed):
     """bob takes ann's overdue channels, which have 1,000 of the largest alarms each."""
-    ann = await on_link("ann", 10_000 * MBIT, f"duty {CHANNELS} gas shaft")
+    ann = await on_link("ann", FAST, f"duty {CHANNELS} gas shaft")
     bob = await on_link("bob", speed, f"duty {CHANNELS} gas fire")
     for n in range(count):
         await write_posts("s", f"c{n}")
@@ -23,10 +23,10 @@ async def take_each(count, speed):
     bob.transport.write("".join(f"take c{n}\n" for n in range(count)).encode())
     for n in range(count):
         await bob.read_through(f"handover c{n} 1001 ann bob")
-        shown = [f"open c{n} {number} ann s {'x' * 1000}" for number in range(1, 1001)]
+        shown = [f"open c{n} {number} ann s {LONG}" for number in range(1, 1001)]
         assert await bob.read_through("ok take") == [*shown, f"ok take c{n}"]
         bob.forget_what_was_read()
-    await bob.ask("stay")
+    await bob.check_on_duty()
 
 
 async def long_takes():
@@ -34,7 +34,7 @@ async def long_takes():
 
 
 async def largest_takes():
-    await without_holding_others_up(take_each(CHANNELS - 2, 10_000 * MBIT))
+    await without_holding_others_up(take_each(CHANNELS - 2, FAST))
 
 
 run(long_takes(), "2s", channels_to_take(20))

@@ -83,16 +83,16 @@ async def sender_who_only_reads_later():
     assert len(await sensor.read_through("ok post c0 1700 ")) == 1700
 
 
-async def silence_behind_a_backlog():
-    """A backlog doesn't keep a silent officer on duty, even if the kernel holds most of it."""
+async def silence_behind_queued_lines():
+    """Queued lines don't keep a silent officer on duty, even if the kernel holds most of them."""
     desk = await connect("desk")
     pinger = await connect("pinger", "duty 1 q0")
     pings = [asyncio.create_task(keep_pinging(one)) for one in (desk, pinger)]
     pinger.transport.write(b"ping\n" * 4000)
-    for backlog in [b"ping\n" * 4000, b"ping\n" * 100_000, f"ping{' ' * 200}\n".encode() * 1650]:
+    for queued in [b"ping\n" * 4000, b"ping\n" * 100_000, f"ping{' ' * 200}\n".encode() * 1650]:
         ann = await connect("ann", "duty 1 q1")
         start = time.monotonic()
-        ann.transport.write(backlog)
+        ann.transport.write(queued)
         await desk.read_through("uncovered c1 ")
         assert 1.9 < time.monotonic() - start < 3.5
         ann.transport.abort()
@@ -102,7 +102,7 @@ async def silence_behind_a_backlog():
     assert (await board(desk))[0] == "covered c0 1 pinger"
 
 
-async def alarm_behind_a_backlog():
+async def alarm_behind_queued_lines():
     """On a busy broker, an alarm doesn't wait for the officer's own lines to be carried out."""
     ann = await connect("ann", "duty 1 q0")
     with contextlib.ExitStack() as stack:
@@ -128,5 +128,5 @@ run(senders_who_never_read(), "2s", most_seconds=60)
 run(sensor_that_connects_for_each_alarm(), "10m", most_seconds=60)
 run(reset_within_an_overlong_line(), "2s", most_seconds=60)
 run(sender_who_only_reads_later(), "2s", most_seconds=60)
-run(silence_behind_a_backlog(), "2s", most_seconds=60)
-run(alarm_behind_a_backlog(), "10m", most_seconds=60)
+run(silence_behind_queued_lines(), "2s", most_seconds=60)
+run(alarm_behind_queued_lines(), "10m", most_seconds=60)
