@@ -15,6 +15,7 @@ MBIT = 125_000  # In bytes a second.
 FAST = 10_000 * MBIT
 SHORT, LONG = "CH4 high", "x" * 1000
 NUMBERED = "".join(f"c{n} q{n}\n" for n in range(CHANNELS))  # Channel cN needs qualification qN.
+EVERYTHING = " ".join(f"q{n}" for n in range(CHANNELS))
 ALARM = re.compile(rb"^(?:open (\S+ \d+)|message (\S+ \d+) responsible) .*\n", re.MULTILINE)
 
 _broker = None  # The process of the scene that is running.

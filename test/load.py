@@ -2,9 +2,7 @@
 """Runs the built broker at its largest sizes, on real sockets."""
 import asyncio
 
-from harness import CHANNELS, CLIENTS, LONG, connect, run, timed
-
-EVERYTHING = " ".join(f"q{n}" for n in range(CHANNELS))
+from harness import CHANNELS, CLIENTS, EVERYTHING, LONG, connect, run, timed
 
 
 async def longest_chain():
@@ -46,19 +44,6 @@ async def everyone_leaves():
             board = (await desk.ask("status"))[-CHANNELS - 1 :]
 
 
-async def everyone_wants_a_break():
-    """A newcomer makes the broker think again about every break, in a full house."""
-    for n in range(CLIENTS - CHANNELS - 1):
-        await connect(f"idle{n}", "duty 1 first-aid")
-    officers = [await connect(f"o{n}", f"duty 1 {EVERYTHING}") for n in range(CHANNELS)]
-    for one in officers:
-        await one.ask("break")
-    with timed("a newcomer relieves one of 500"):
-        relief = await connect("relief")
-        news = await relief.ask(f"duty 1 {EVERYTHING}")
-    assert news == ["handover c0 1 o0 relief", f"ok duty {CHANNELS}"]
-
-
 async def everyone_listens():
     """An officer's leaving is handled even when it touches a million subscriptions."""
     clients = [await connect(f"l{n}") for n in range(CLIENTS)]
@@ -92,6 +77,5 @@ async def flood_and_silence():
 
 run(longest_chain(), "10m", most_seconds=240)
 run(everyone_leaves(), "10m", most_seconds=240)
-run(everyone_wants_a_break(), "10m", most_seconds=240)
 run(everyone_listens(), "10m", most_seconds=240)
 run(flood_and_silence(), "4s", most_seconds=240)
