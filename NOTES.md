@@ -88,4 +88,4 @@ None.
   is higher by one for each `open` line that it's still being sent. Replies and `acked` lines don't
   count toward it, but do toward the 200 of a storm. Toward both, one channel's `missed` and `open`
   lines count as one, and so do a `recent`'s toward the 200.
-- Nothing outlasts a restart, and each channel's numbers then start again at 1.
+- After a restart, each channel's numbers start again at 1.

@@ -1,25 +1,29 @@
 # No Channel Left Unwatched
 
-A mine's message broker, which keeps one qualified officer responsible for every safety channel. It
-numbers each message, copies it to the channel's listeners, and marks the officer's copy. When an
-officer takes a break, leaves or vanishes, it reshuffles channels along the shortest chain that
-restores coverage. If there's no such chain, it tells everyone. On a channel with a time, each
-message is an alarm, which stays open until the officer acknowledges it.
+This is a message broker for a mine. Many people may listen to a safety channel, such as gas or
+fire, and the broker keeps one qualified officer responsible for it. When an officer takes a break,
+leaves or vanishes, the broker moves channels between the others, along the shortest chain that
+covers them again. If that can't be done, it tells everyone.
 
-It has no sign-in and saves nothing, so run it on a trusted network. See [NOTES.md](NOTES.md).
+On a channel that has a time, each message is an *alarm*, which stays open until the officer
+acknowledges it. If that takes too long, everyone is told, and another officer can step in.
 
-## Running it
+The broker has no sign-in and saves nothing, so run it on a trusted network, and read
+[what can still go wrong](#what-can-still-go-wrong).
+
+## From the start to an acknowledged alarm
+
+Build the broker and start it:
 
     stet build
     tmp/main --listen 127.0.0.1:9000 --channels mine.channels --silence 10m
 
-Each line of [the channels file](mine.channels) has a channel and the qualification that it needs,
-and may end with a time from 1s to 24h, which makes its messages alarms. A client that sends no line
-for the time of `--silence` counts as gone. That's 10s unless you set it, and the 10m above is for
-typing by hand. The log, on standard error, has every handover, unless whatever reads it falls 1 MB
-behind. Lines are then dropped, so as not to hold up alarms.
+The file [mine.channels](mine.channels) lists the channels, and gives fire's officer five minutes
+for an alarm. A client that sends nothing for the time of `--silence` counts as gone. That's
+normally 10 seconds, which is too short for typing by hand.
 
-Connect with any TCP client, such as `nc 127.0.0.1 9000`. Here is ann's side of a shift change:
+In a second terminal, run `nc 127.0.0.1 9000`, and type what follows each `>`. Here ann goes on duty
+for at most one channel, with the qualification `fire`:
 
     > hello ann
     uncovered gas-north 1
@@ -30,29 +34,128 @@ Connect with any TCP client, such as `nc 127.0.0.1 9000`. Here is ann's side of 
     > duty 1 fire
     covered fire 1 ann
     ok duty 1
+
+In a third terminal, connect in the same way, and raise an alarm as bob:
+
+    > hello bob
+    uncovered gas-north 1
+    uncovered gas-south 1
+    covered fire 1 ann
+    uncovered hoist 1
+    ok hello
     > post fire smoke at belt 2
-    message fire 1 responsible ann smoke at belt 2
     ok post fire 1 ann
+
+It reaches ann as message 1. She acknowledges it, and then asks for a break:
+
+    message fire 1 responsible bob smoke at belt 2
+    > ack fire 1
+    ok ack fire 1
     > break
     ok break
 
-She stays responsible until someone else sends `hello bob` and `duty 2 fire`. Then she gets:
+She stays responsible until someone can relieve her, as bob now does:
 
+    > duty 1 fire
     handover fire 2 ann bob
-    relieved
+    ok duty 1
 
-Now say that the file has `fire fire 30s`, and ann doesn't acknowledge her alarm. If bob is on duty
-with room to spare, he takes it over after 30 seconds. Here is his side:
+## What is proved, and what is only tested
 
-    overdue fire 1 ann
-    handover fire 2 ann bob
-    open fire 1 ann ann smoke at belt 2
-    > ack fire 1
-    ok ack fire 1
-    > open fire
-    ok open fire 0
+These rules are proved, for any channels, officers and commands:
+- Nobody has a channel beyond their qualifications or limit.
+- A channel is uncovered only if no assignment could cover it along with those that are covered.
+  Every client is sent who is responsible for each channel, or that nobody is.
+- When an officer leaves, only their own channels can be left uncovered. Giving a break, or making a
+  channel overdue, uncovers none.
+- A reshuffle moves channels only along chains, and always ends. Each chain is the shortest at its
+  turn, though the moves in all may not be the fewest.
+- No message is marked for two officers. A handover's notice is sent between two messages, and a
+  client's copy is marked just if the latest notice named that client.
+- A message has a number of its own, and is sent once to the officer and to each listener, and to
+  nobody else. A post to a channel that exists is either numbered or left waiting, and is numbered
+  once when it goes on.
+- A post isn't numbered while an officer on duty who would be sent it has 200 items queued, and
+  isn't held back on its turn unless one has 100. An item is usually a line, but may be many, and
+  counting them is only tested.
+- Only an `ack` from the channel's officer closes an alarm, and it closes none beyond its number.
+  That officer has been sent every open alarm, or at least its number, and the channel's clock runs
+  against them alone.
+- A `take` succeeds just if the channel is overdue, and the taker is another officer on duty who is
+  qualified and has room. It moves only that channel, and gives the taker its open alarms and its
+  whole time.
+- A refused command changes nothing. Carrying out an `ack` or a `ping`, or sending an `error`,
+  disconnects nobody and moves no channel.
+- Once the broker decides to disconnect a client, that client is off duty and its commands do
+  nothing. This leaves out a post that was already waiting, and those left on a broken connection.
 
-## The protocol
+In those rules, "sent" means queued for a client, and not that it arrived. The proofs promise
+nothing to a client that is being disconnected, and any message or notice can be the one that drops
+an officer as too slow, which may uncover a channel. They take the channels and duties as the broker
+recorded them, and rely on the library to make each change whole or not at all.
+
+These things are only tested:
+- Tests check that commands and the channels file are read rightly, that each command calls on the
+  proved rules, and that every line has the right wording, text and readers.
+- They check that a break is given as soon as it can be, and in its turn, against a model that tries
+  every assignment.
+- They check everything about time: when a channel becomes overdue, when a client counts as silent
+  or too slow, the pace, and how long a post or a `hello` waits.
+- They check that lines reach the socket in order, which `acked` lines may be skipped, that an
+  officer who reads and pings outlasts a storm, and that a departed sender's posts are delivered.
+- Scripts run the largest sizes on real sockets. With 500 channels and 2,000 officers, a reshuffle
+  took about 10 ms. A shift change should hold up an alarm for at most 6 s, and 500 reliefs at once
+  took 2 s. With 1,000 of the largest alarms open on every channel, the broker took 600 MB. An
+  officer's 500,000 acks took 4 s, though with 1,900 listeners each took 18 ms.
+
+Indexes, lookups and arithmetic that aren't proved safe are checked as the broker runs. A command
+that fails such a check changes nothing, and ends only its own connection.
+
+## What can still go wrong
+
+An alarm can be lost or go unanswered:
+- Anyone who can connect can go on duty, take an overdue channel and close its alarms, since
+  officers are believed about their qualifications.
+- A restart forgets the open alarms, and doesn't say so. The log doesn't have their texts.
+- On a channel with no time, a message for an officer who has vanished isn't sent to their
+  successor, who has to ask for `recent`. In mine.channels, only fire has a time.
+- A chattering sensor can erase an alarm that nobody has seen, since a channel keeps the texts of
+  only its latest 1,000.
+- An alarm may never be overdue if its channel keeps changing hands, which resets the clock.
+- An uncovered channel's alarm is never overdue, so nobody can take it.
+- A sensor that connects for each alarm can lose one, if its last connection still has its name.
+- Such a sensor's alarms can also be numbered out of order, so that an old reading looks new.
+
+The wrong officer can be responsible:
+- An officer who is at their limit can't `take` a channel, even if a colleague could have one of
+  theirs. So anyone who may have to step in should go on duty with room to spare.
+- A break can hand channels to an officer who is overdue.
+- A break can also hand them to an officer who has vanished unnoticed.
+- An officer can be relieved for an alarm that hasn't reached them yet, since the clock starts at
+  the handover, however long the open alarms take to read.
+- An officer can be relieved for posting to a stuck colleague, since their `ack` waits behind that
+  post while the clock runs. So an officer should post on another connection, above all in bulk.
+
+One client can get in another's way:
+- A stuck officer delays other officers' alarms, on any channel that the stuck one listens to.
+- After a drop that the broker hasn't noticed, an officer can't get their name back until
+  `--silence` has passed, and the dead connection stays responsible.
+- Listeners can fill the 2,000 places for clients, and shut officers out. So can hellos that wait
+  for a name. Behind a stuck officer, a sensor that connects twice a second takes 20 by default, and
+  1,200 with `--silence 10m`.
+- A client's short unread replies are limited only by the pace and `--silence`, and so can use much
+  memory.
+
+## Reference
+
+[NOTES.md](NOTES.md) has the rules that must always hold, and the limits and finer rules that aren't
+given here.
+
+Each line of the channels file has a channel, the qualification that it needs, and perhaps a time
+from 1s to 24h. The log goes to standard error, and has every handover. If whatever reads it falls
+1 MB behind, lines are dropped so as not to hold up alarms.
+
+### Commands
 
 Both sides send lines of UTF-8. Each command gets one reply, `ok …` or `error CODE`, after any other
 lines that it causes.
@@ -73,6 +176,8 @@ lines that it causes.
 | `break` | Asks to go off duty as soon as others can cover the officer's channels | `ok break` |
 | `stay` | Takes that request back | `ok stay` |
 | `quit` | Leaves at once, even if that uncovers a channel | `ok quit` |
+
+### What the broker sends
 
 Every client is sent the first three lines below whenever a channel changes hands. Their N is the
 number of the first message that they apply to.
@@ -97,177 +202,80 @@ The errors are `bad-command`, `bad-message`, `too-long`, `name-taken`, `no-such-
 `no-such-message`, `not-overdue`, `already-responsible`, `not-qualified` and `at-limit`. Only an
 error on the first line closes the connection.
 
-A `hello` whose name is taken waits for it, and never displaces its holder. It waits for up to 2
-seconds, not counting any time that a post under that name waits for an officer. If it gets the
-name, it goes on as usual, with the lines behind it. Otherwise it gets `error name-taken`, and those
-lines are lost. There's no limit on the hellos that wait for one name, and each keeps one of the
-2,000 places for clients. **With a long `--silence` they can fill those places.** Behind a stuck
-officer, a sensor that connects twice a second takes 20 by default, but 1,200 with `--silence 10m`.
+### Names
 
-**An alarm stays open until its channel's officer acknowledges it.**
-- Whoever gets a channel is sent its `missed` and `open` lines unasked, after the notices and before
-  its next message. Nothing is numbered or marked again.
-- A channel is *overdue* once it has had an open alarm for its whole time, with the same officer and
-  no `ack` that closed anything. It stays so until such an `ack`, or until it changes hands. The new
-  officer's time starts at the handover, however long their `open` lines take to read.
-- An officer may answer each alarm with its own `ack`, or many with one. Her one `ack` for each
-  alarm isn't slowed to the *pace* of other lines, which is 200 a second after a burst of 1,000.
-- An `ack` never waits for a listener. A client that's far behind, as described below, may miss an
-  `acked` line, but only if a later one for that channel follows it. No other line is skipped or
-  reordered.
-- An overdue channel's officer waits for a break, whatever `stay` says, and is relieved as soon as
-  others can cover all their channels. Until then they stay responsible.
-- **Another officer on duty can step in with `take CHANNEL`,** and is responsible for the overdue
-  channel at once. It's a handover like any other, so its alarms stay open until the taker
-  acknowledges them. The old officer stays on duty with their other channels, and stops waiting for
-  a break, unless they asked for one or have another overdue channel.
-- A `take` is refused, and changes nothing, with the first of these that applies: `bad-command`,
-  `no-such-channel`, `not-on-duty`, `not-overdue` (also for a channel that has no time or is
-  uncovered), `already-responsible`, `not-qualified` and `at-limit`. So an officer who may have to
-  step in should go on duty with room to spare.
-- **An `ack` waits behind its officer's own waiting post,** and the clock runs meanwhile. So an
-  officer should post on another connection.
+A `hello` whose name is taken waits for up to 2 seconds, not counting any time that a post under
+that name waits, and never displaces the holder. If it doesn't get the name, it gets
+`error name-taken`, and the lines behind it are lost. Any number of hellos may wait, and each keeps
+one of the places for clients.
 
-**In a storm of alarms, the senders are slowed.** A post waits, unnumbered and unanswered, while an
-officer on duty who would be sent it is *far behind*, which is 200 lines waiting at the broker. It
-goes on when they catch up or go off duty, even if its sender has gone.
-- The sender's later lines wait behind it, and waiting senders take turns, one post each. A post
-  that would pass an older one already waits at 100 lines, so that the oldest always gets its turn.
-- The sender is still sent its messages and notices. If it's off duty, the wait isn't its silence.
-- A listener who is off duty slows nobody, and is dropped at 5,000 lines.
-- An officer counts as having stopped reading if their system takes nothing more for the rest of
-  their `--silence`. It takes data in steps, so read at least 1 MB in each `--silence`, which is 100
-  KB a second by default, and ping several times in it. A receive buffer of over 8 MB needs more.
-  With `--silence 2s`, 64 KB a second was enough with a small buffer, and 250 KB with one of 3 MB.
-- A stuck officer holds up a post for at most `--silence`, and is then replaced. One who reads
-  slowly can hold it up for longer: until they've read what was ahead of it, and one post of each
-  sender.
+### Alarms
 
-**A client's lines don't wait for it to catch up on its reading,** on duty or off. They're carried
-out in order, and each reply follows what was already waiting for the client. These can still delay
-a line, and with it all the lines behind it:
-- The pace, unless it's an officer's one `ack` for an alarm.
-- A post's wait for an officer who is far behind. That may be its own sender, whose unread replies
-  count too.
-- A `status`, `recent` or `open` waits if the client's waiting replies come to 256 KB more than its
-  waiting messages and notices. It goes on once the client has read what was already being written.
-  So a client that asks for megabytes of replies should raise its alarms on another connection.
-- Other clients' commands, which take turns with it. While a client's connection is full, the broker
-  also takes up to 0.1 s to notice its next line.
+Whoever gets a channel is sent its `missed` and `open` lines, after the notices. Nothing is numbered
+or marked again. An officer may answer each alarm with its own `ack`, or many with one.
 
-**If you write a sender, rely on a post only once you've read its `ok post`.** It then has its
-number, and is queued for OFFICER and every listener. That doesn't say that anyone has read it, and
-if OFFICER is `-`, nobody is responsible for it. If the connection ends before that reply, the post
-may or may not have been delivered, so send it again and accept a repeat. The broker tries to
-deliver the posts that had reached it, within the limits in NOTES.md, but closing with replies
-unread lets your own system drop what it hasn't sent yet, which is more in a storm. To leave safely,
-send `quit` and read up to `ok quit`. Otherwise the name stays taken until your posts are delivered,
-which can be longer than your next `hello` waits.
+A channel is *overdue* once it has had an open alarm for its whole time, with the same officer and
+no `ack` that closed anything. It stays so until such an `ack`, or until it changes hands. Meanwhile
+its officer stays responsible but waits for a break, whatever `stay` says.
 
-## How sure it is
+A `take` is a handover like any other, and the old officer stays on duty with their other channels.
+It's refused with the first of these that applies: `bad-command`, `no-such-channel`, `not-on-duty`,
+`not-overdue` (also for a channel that has no time or is uncovered), `already-responsible`,
+`not-qualified` and `at-limit`.
 
-**Proved of who watches what,** for any channels and officers:
-- Nobody has a channel beyond their qualifications or limit.
-- A channel is uncovered only if no assignment could cover it along with those that are covered.
-- When an officer leaves, only their own channels can be left uncovered, and everyone else stays on
-  duty.
-- When someone goes on duty, leaves or is relieved, other channels move only along chains. Each
-  chain is the shortest at its turn, though the moves in all may not be the fewest. The search for
-  chains always ends.
-- When an officer is relieved, all that was covered stays covered. The reshuffle for a break
-  succeeds just if the others can cover all of that. But a quicker search first rules out the breaks
-  that have to wait, and its answer is kept until a newcomer could change it. That's only tested.
+### Storms and slow readers
 
-**Proved of messages and handovers,** from the broker's start until it stops:
-- Every client has been sent who is responsible for each channel, or that it's uncovered.
-- A handover falls between two messages, and its notice is sent between them. A client's copy of a
-  message is marked `responsible` just if the channel's latest notice named that client.
-- No message is marked for two officers, and a channel never gives a number to two messages.
-- A message is sent once to the officer and to each listener, and to nobody else.
-- A post to a channel that exists is either numbered or left waiting. When a waiting post goes on,
-  it's numbered once, for whoever is responsible then, and stops waiting.
-- A post is never numbered while an officer on duty who would be sent it has 200 items queued. It's
-  held back on its turn only if such an officer has 100. An item is usually a line, but all of a
-  channel's `open` lines are one, and what's already being written doesn't count. So an officer can
-  be far more than 200 lines behind. The counting is only tested.
-- An officer goes off duty at the moment that the broker decides to disconnect them.
-- A command that's refused changes nothing, not even a clock.
-- Nor does a command from a client that the broker has decided to disconnect. That leaves out a post
-  that was already waiting, and those left over from a broken connection. It's only tested that
-  `bye too-slow` stops the leftovers.
+The *pace* of a client's lines is 200 a second, after a burst of 1,000. An officer's one `ack` for
+each alarm skips it.
 
-**Proved of alarms:**
-- On a channel that has alarms, every message is one. Nothing closes an alarm but an `ack` from the
-  channel's present officer, and that closes none beyond its number.
-- That officer has been sent every open alarm: as a message, in an `open` line, or without its text
-  in a `missed` line.
-- A channel's clock is running, or has run out, just while it has an officer and an open alarm. It's
-  always that officer's clock.
-- Carrying out an `ack` or a `ping`, or sending an `error`, disconnects nobody and moves no channel,
-  however far behind anyone is.
-- Making a channel overdue, and relieving its officer, uncovers no channel.
-- A `take` succeeds just if the channel is overdue, and the taker is another officer on duty who is
-  qualified and under their limit. It moves that channel alone, and takes nobody off duty. The taker
-  is sent its open alarms before any later message, and has the channel's whole time.
+A client is *far behind* when 200 lines are waiting for it at the broker. It may then miss an
+`acked` line, but only if a later one for that channel follows. No other line is skipped or
+reordered. A listener who is off duty slows nobody, and is dropped at 5,000 lines.
 
-**Where the proofs stop:**
-- "Sent" means recorded as queued for a client, and not that it arrived. The proofs cover which
-  notices, messages and open alarms are sent. They don't cover any line's wording, a message's text
-  or sender, or the replies, such as `ok post`.
-- They promise nothing to a client once the broker has decided to disconnect it, and say little of
-  when it may decide that. Any message or notice can be the one that drops an officer as too slow,
-  even an `overdue`, and that can move or uncover their channels.
-- They don't say how soon anything happens, or that a channel ever becomes overdue.
-- They take the channels, times, qualifications and limits as the broker recorded them.
-- They rely on the library to make each change whole or not at all, even if a run-time check fails.
+A post waits, unnumbered and unanswered, while an officer on duty who would be sent it is far
+behind, even if that's its sender. It goes on when they catch up or go off duty, even if its sender
+has gone. Waiting senders take turns, one post each, and a post that would pass an older one already
+waits at 100 lines. A waiting sender is still sent its messages and notices, and if it's off duty,
+the wait doesn't count as silence.
 
-**Only tested:**
-- That each command does what the protocol says, including who listens and which error it gets, and
-  that the lines are worded rightly. So it's tests that tie `duty`, `break`, `post` and `take` to
-  the proved rules above. A model that tries every assignment checks the lines, and which channels
-  move.
-- That what's recorded as queued reaches the socket in order, even when clients race, and without
-  waiting for the client's own waiting lines.
-- That a break is given as soon as it can be, and in the order asked, and that an overdue officer
-  waits for one, and stops waiting when their channel is taken.
-- When a channel becomes overdue, including after a pause, and who is sent `overdue` and `acked`.
-- Which `acked` lines a client may miss, and that neither they nor replies use up its 5,000 lines.
-- Which alarms' texts are kept, and the order of a takeover's lines.
-- Noticing that a client has closed, fallen silent or become too slow, including behind a backlog,
-  on a slow link and after a pause of the broker.
-- That a client's lines don't wait for its reading, however long a storm has lasted.
-- That a waiting post is kept, and goes on promptly and in its turn.
-- That an officer who reads and pings outlasts a storm or a long takeover, even if she sends an
-  `ack` for each alarm, and that just those acks skip the pace.
-- The pace, delivering the posts of a sender who has gone, and a `hello`'s wait for its name.
-- Reading commands and the channels file, including which channels have alarms, and that the log has
-  every handover.
-- The largest sizes, on real sockets. With 500 channels and 2,000 officers, a reshuffle took about
-  10 ms. Alarms wait their turn among commands, and a shift change should hold one up for at most
-  6 s. One waited 2 s when 500 reliefs arrived at the same moment, and under 1 s behind 1,400
-  newcomers who couldn't relieve any of 250 waiting officers.
-  With 1,990 senders in a storm and an officer at 100 Mbit/s, a lone alarm waited 0.2 s.
-  With 1,000 of the largest alarms open on each of 500 channels, the broker took 600 MB, and other
-  clients waited at most 0.03 s while one officer took them all over. With short alarms, her 500,000
-  acks took 4 s. With 1,900 listeners, though, each took 18 ms. When all 500 channels went overdue
-  among 2,000 clients, the last was announced 0.2 s after its time. Among as many, a `take` took
-  3 ms, and others waited up to 0.11 s while one officer took 497 channels in a row.
+A stuck officer holds up a post for at most `--silence`, and is then replaced. A slow one can hold
+it up until they've read what was ahead of it, and one post of each sender. To avoid counting as
+stuck, an officer should read at least 1 MB and ping several times in each `--silence`. A receive
+buffer of over 8 MB needs faster reading.
 
-**Checked at run time:** indexes, lookups and arithmetic that aren't proved safe. A command that
-fails such a check changes nothing, and ends only its own connection. But if disconnecting that
-client, or any other, keeps failing too, the broker exits with 1. Both are tested by damaging its
-state.
+A client's lines are carried out in order, and don't wait for it to catch up on its reading. Each
+reply follows what was already waiting for the client. A line can wait for the pace, for the
+client's own waiting post, for other clients' turns, and for up to 0.1 s while the connection is
+full. A `status`, `recent` or `open` also waits, until the client has read what's being written, if
+its waiting replies come to 256 KB more than its waiting messages and notices. So a client that asks
+for megabytes of replies should raise its alarms on another connection.
+
+### Writing a sender
+
+Rely on a post only once you've read its `ok post`. It then has its number and is queued for the
+officer and the listeners, though nobody may have read it yet. If the connection ends before that
+reply, send the post again and accept a repeat.
+
+To leave safely, send `quit` and read up to `ok quit`. Otherwise the broker tries to deliver the
+posts that reached it, but your own system may drop those that it hasn't sent. Your name also stays
+taken until they're delivered, which can be longer than your next `hello` waits.
 
 ## The code
 
-In src/, reshuffle.stet finds chains, and roster.stet keeps who watches what. Their lemmas are in
-proofs/. shortage.stet finds why a break has to wait. feed.stet numbers a channel's messages, and
-alarms.stet keeps its open alarms and its clock, which the task in overdue.stet runs. broker.stet
-runs each command as one change, and puts the lines of lines.stet in the outboxes of outbox.stet.
-Its claims use the terms in history.stet. It keeps waiting posts in waitlist.stet, and the task in
-release.stet lets them go on. session.stet runs a connection: it gets its name from hello.stet,
-sends the outbox, reads at the pace of inbox.stet, and is ended by silence.stet. The scripts in
-test/ run the built broker.
+| In src/ | What it does |
+|-|-|
+| broker | Runs each command as one change to the shared state. Its claims use the terms in history |
+| roster, reshuffle | Keep who watches what, and find chains. Their lemmas are in proofs/ |
+| break_line, shortage | Keep who waits for a break, and why |
+| feed, alarms, overdue | Number a channel's messages, keep its open alarms, and run its clock |
+| waitlist, release | Keep the waiting posts, and let them go on |
+| channels, command, name, lines | Read the channels file and clients' lines, and word the broker's |
+| session, hello, goodbye, leftovers, disconnect | Start and end a connection |
+| conversation | Takes turns at writing a client's output and carrying out its lines |
+| outbox, writer | Hold what a client has yet to be sent, and write it |
+| inbox, pace, owed_acks, silence | Read a client's lines ahead, slow them, and notice when they stop |
 
-The script in slow/ takes over a minute, so run it by hand, in an empty folder. Set PROGRAM to the
-built broker's path and PORT to a free port.
+To check a change, run `stet prove --thorough` and `stet test --thorough --scripts`. The tests in
+src/scenes/ run the broker on a simulated network, with a file for each rule, and the scripts in
+test/ run the built broker. The script in slow/ takes over a minute, so run it by hand in an empty
+folder, with PROGRAM set to the built broker's path and PORT to a free port.

@@ -1,5 +1,5 @@
-# channel   qualification that its officer needs
+# channel   qualification that its officer needs   time to acknowledge an alarm, if any
 gas-north   gas
 gas-south   gas
-fire        fire
+fire        fire                                   5m
 hoist       shaft
