@@ -50,6 +50,9 @@ test "an ack waits behind its officer's own waiting post" {
     var ann = Player("ann", slow, "duty 1 fire\n", ping_every: forever)
     ann.play(100ms)
     post_burst("sensor", "fire", 1500)
+
+    // Her lines may arrive at any point in the writing of a batch, which takes her a second.
+    ann.play(100ms * each(0..=10))
     ann.say("post fire mine\nack fire 1\n")
     ann.play(8600ms)
     expect ann.replies().map(line => line.words().get(1)) == ["hello", "duty", "post", "ack"]
